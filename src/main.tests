@@ -1,0 +1,54 @@
+// These tests run the real server on a simulated network, disk and clock.
+import server/access_test { Customer }
+import server/request_search
+import server/scenarios { anonymous, day, kill, start, wait }
+import ./samples { bike }
+import ./scenes { log_in, sign_up, submit }
+
+fn with_server(scenario: fn()) { scenarios.run(main, scenario) }
+
+test "an ad is saved once for each idempotency key, even across a crash" with scenarios {
+  with_server(() => {
+    ann = sign_up("ann").with_header("idempotency-key", "k")
+    id = submit(ann, bike()).text_at("id")
+    kill()
+    start([])
+    expect submit(ann, bike()).text_at("id") == id
+  })
+}
+
+test "a stranger's ad, or one that isn't valid, is refused" with scenarios {
+  with_server(() => {
+    expect submit(anonymous(), bike()).status() == 401
+    ann = sign_up("ann")
+    valid = `{"category":"sports","title":"Bike","price_cents":100,"location":"Leeds"}`
+    expect ann.post("/ads", valid).status() == 201
+    for (right, wrong) in [("sports", "boats"), ("Bike", ""), ("100", "-1"), ("Leeds", "")] {
+      expect ann.post("/ads", valid.replace(right, wrong)).status() == 400
+    }
+  })
+}
+
+fn set_up_customer(name: Str) -> Customer {
+  (seller, spare) = (sign_up(name), log_in(name))
+  Customer { people: [seller], leavers: [(spare, spare.new_request("POST", "/logout", ""))] }
+}
+
+test "each route keeps sellers apart" with scenarios {
+  set_time_limit(5m)
+  access_test.run(with_server, set_up_customer)
+}
+
+// This fails if a generated request breaks a rule in state.stet, causes a panic or gets a 500.
+test "no sequence of requests breaks a rule" (seed: request_search.Seed) with scenarios {
+  request_search.run(with_server, seed, set_up_customer)
+}
+
+test "an old session needs the password to delete the account" with scenarios {
+  with_server(() => {
+    ann = sign_up("ann")
+    wait(day)
+    expect ann.delete("/me").status() == 403
+    expect ann.call("DELETE", "/me", `{"password":"ann password"}`).status() == 204
+  })
+}

@@ -1,0 +1,10 @@
+// Ads for the tests.
+import ./ad { Ad }
+
+pub fn sample(title: Str, description: Str = "", dollars: Int = 100) -> Ad {
+  Ad { category: :sports, title, description, price_cents: dollars * 100, location: "Leeds" }
+}
+
+pub fn bike() -> Ad {
+  sample("Red mountain bike", "Trek frame, 21 gears and new disc brakes. Barely used.", 120)
+}

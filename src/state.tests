@@ -1,0 +1,32 @@
+// These tests break each rule in `State.rules` on purpose. The routes never do, so nothing else
+// would notice if a rule were weakened or removed.
+
+// Returns whether the rules let `user_id` make this edit, in a State where Ann has the ad "a".
+fn is_allowed(user_id: Str, make_edit: fn(edit State)) -> Bool {
+  var before = State {}
+  add_ad(edit before, "ann", "a")
+  var after = copy before, tx = saved_state.fake_tx(user_id, Moment.epoch())
+  make_edit(edit after)
+  saved_state.run_rules(before, after, edit tx)
+  tx.broken_rule is none
+}
+
+fn add_ad(edit state: State, seller: Str, id: Str, title: Str = "Bike") {
+  ad = Ad { category: :sports, title, price_cents: 100, location: "Leeds" }
+  state.submissions.put(id, Private(seller, Submission { ad }))
+}
+
+test "a submission is added or removed by its seller, and never edited" {
+  expect is_allowed("ann", state => add_ad(edit state, "ann", "b"))
+  expect is_allowed("ann", state => state.submissions.remove("a"))
+  expect not is_allowed("ann", state => add_ad(edit state, "ann", "a", "Lamp"))
+  expect not is_allowed("bo", state => add_ad(edit state, "ann", "b"))
+  expect not is_allowed("bo", state => state.submissions.remove("a"))
+}
+
+test "a removed member's ads are deleted, and nobody else's are" {
+  var state = State {}, tx = saved_state.fake_tx("ann", Moment.epoch())
+  for seller in ["ann", "bo"] { add_ad(edit state, seller, seller) }
+  state.remove_member(edit tx, "ann")
+  expect state.submissions.all().keys() == ["bo"]
+}

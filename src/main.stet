@@ -7,10 +7,15 @@ import server/auth
 import server/config
 import server/http
 import server/members
+import server/private_rows
 import server/saved_state
+import ./access
 import ./accounts
 import ./selling
 import ./state { database }
+
+// A seller's rows can only be read through one of these.
+claim never uses private_rows.read_as except [access.own_account, access.writer_account]
 
 fn add_routes(edit router: http.Router<Text>) {
   accounts.add_routes(edit router)

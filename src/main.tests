@@ -1,9 +1,10 @@
 // These tests run the real server on a simulated network, disk and clock.
+import tasks
 import server/access_test { Customer }
 import server/request_search
 import server/scenarios { anonymous, day, kill, start, wait }
-import ./samples { bike }
-import ./scenes { log_in, sign_up, submit }
+import ./samples { bike, unrelated }
+import ./scenes { log_in, sign_up, slots_used, submit }
 
 fn with_server(scenario: fn()) { scenarios.run(main, scenario) }
 
@@ -14,6 +15,7 @@ test "an ad is saved once for each idempotency key, even across a crash" with sc
     kill()
     start([])
     expect submit(ann, bike()).text_at("id") == id
+    expect slots_used(ann) == 1
   })
 }
 
@@ -26,6 +28,15 @@ test "a stranger's ad, or one that isn't valid, is refused" with scenarios {
     for (right, wrong) in [("sports", "boats"), ("Bike", ""), ("100", "-1"), ("Leeds", "")] {
       expect ann.post("/ads", valid.replace(right, wrong)).status() == 400
     }
+  })
+}
+
+test "of five ads that are sent at once, three get a slot" with scenarios {
+  with_server(() => {
+    (ann, bo) = (sign_up("ann"), sign_up("bo"))
+    statuses = simulate(only: [], () => tasks.map_index(5, i => submit(ann, unrelated(i)).status()))
+    expect statuses.sorted() == [201, 201, 201, 202, 202]
+    expect slots_used(ann) == 3 and slots_used(bo) == 0
   })
 }
 

@@ -8,3 +8,8 @@ pub fn sample(title: Str, description: Str = "", dollars: Int = 100) -> Ad {
 pub fn bike() -> Ad {
   sample("Red mountain bike", "Trek frame, 21 gears and new disc brakes. Barely used.", 120)
 }
+
+// Returns one of six ads that have nothing to do with each other.
+pub fn unrelated(number: Int) -> Ad {
+  sample(["Tennis racket", "Kayak", "Golf clubs", "Yoga mat", "Ski boots", "Dartboard"][number])
+}

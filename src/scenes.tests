@@ -13,3 +13,8 @@ pub fn log_in(name: Str) -> TestClient {
 }
 
 pub fn submit(seller: TestClient, ad: Ad) -> Reply { seller.post("/ads", json.encode(ad)) }
+
+// Returns how many of the seller's slots for sports are in use.
+pub fn slots_used(seller: TestClient) -> Int {
+  seller.get("/allowance").int_at("categories.7.used")
+}

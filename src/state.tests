@@ -24,6 +24,11 @@ test "a submission is added or removed by its seller, and never edited" {
   expect not is_allowed("bo", state => state.submissions.remove("a"))
 }
 
+test "only its seller changes a ledger" {
+  expect is_allowed("ann", state => state.ledgers.put("ann", Private("ann", Ledger())))
+  expect not is_allowed("bo", state => state.ledgers.put("ann", Private("ann", Ledger())))
+}
+
 test "a removed member's ads are deleted, and nobody else's are" {
   var state = State {}, tx = saved_state.fake_tx("ann", Moment.epoch())
   for seller in ["ann", "bo"] { add_ad(edit state, seller, seller) }

@@ -1,0 +1,29 @@
+// Who may see what. Handlers look inside a seller's rows only through an Account.
+import server/http
+import server/private_rows { Reader }
+import server/saved_state { Tx }
+import ./ledger { Ledger }
+import ./state { State }
+
+// The right to work with one seller's rows.
+pub check Account { reader: Reader }
+
+pub fn own_account(caller: http.SignedIn<Text>) -> Account {
+  claim result.reader.owner == caller.id
+
+  Account { reader: private_rows.read_as(caller.id) }
+}
+
+// The account of whoever a change is for, which a handler can't set.
+pub fn writer_account(tx: Tx) -> Account {
+  claim result.reader.owner == tx.user_id
+
+  Account { reader: private_rows.read_as(tx.user_id) }
+}
+
+pub fn Account.seller(self) -> Str { @reader.owner }
+
+pub fn Account.ledger(self, state: State) -> Ledger {
+  stored = state.ledgers.get(@seller()) else return Ledger()
+  stored.read(@reader) else panic("a ledger is stored under its owner's id")
+}

@@ -1,9 +1,10 @@
 // Who may see what. Handlers look inside a seller's rows only through an Account.
+import error
 import server/http
-import server/private_rows { Reader }
+import server/private_rows { Private, Reader }
 import server/saved_state { Tx }
 import ./ledger { Ledger }
-import ./state { State }
+import ./state { State, Submission }
 
 // The right to work with one seller's rows.
 pub check Account { reader: Reader }
@@ -26,4 +27,10 @@ pub fn Account.seller(self) -> Str { @reader.owner }
 pub fn Account.ledger(self, state: State) -> Ledger {
   stored = state.ledgers.get(@seller()) else return Ledger()
   stored.read(@reader) else panic("a ledger is stored under its owner's id")
+}
+
+// Someone else's ad gets 404, as if it didn't exist.
+pub fn Account.submission(self, state: State, id: Str) -> Submission {
+  stored = error.found(state.submissions.get(id))
+  error.found(stored.read(@reader))
 }

@@ -18,3 +18,21 @@ test "setting the clock back frees no slot" {
   for number in 0..3 { _ = ledger.submit("{number}", :sports, day(100)) }
   expect ledger.submit("fourth", :sports, day(0)).is_over_limit
 }
+
+test "an ad moves to the top once a week, until it ends" {
+  var ledger = Ledger()
+  _ = ledger.submit("a", :sports, day(0))
+  expect ledger.move_to_top(0, day(7) - 1ms) fails :too_soon
+  ledger.move_to_top(0, day(7))
+  expect ledger.top_at(ledger.entries[0]) == day(7)
+  expect ledger.move_to_top(0, day(14) - 1ms) fails :too_soon
+  expect ledger.move_to_top(0, day(30)) fails :not_listed
+}
+
+test "a removed ad keeps its slot, and can't be moved" {
+  var ledger = Ledger()
+  _ = ledger.submit("a", :sports, day(0))
+  ledger.remove(0, day(1))
+  expect ledger.slots_used(:sports, day(1)) == 1
+  expect ledger.move_to_top(0, day(8)) fails :not_listed
+}

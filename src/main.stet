@@ -11,6 +11,7 @@ import server/private_rows
 import server/saved_state
 import ./access
 import ./accounts
+import ./board
 import ./selling
 import ./state { database }
 
@@ -19,6 +20,7 @@ claim never uses private_rows.read_as except [access.own_account, access.writer_
 
 fn add_routes(edit router: http.Router<Text>) {
   accounts.add_routes(edit router)
+  board.add_routes(edit router)
   selling.add_routes(edit router)
   router.health("/healthz", () => true)
 }

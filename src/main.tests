@@ -4,7 +4,7 @@ import server/access_test { Customer }
 import server/request_search
 import server/scenarios { anonymous, day, kill, start, wait }
 import ./samples { bike, unrelated }
-import ./scenes { log_in, sign_up, slots_used, submit }
+import ./scenes { listed, log_in, posted, sign_up, slots_used, submit }
 
 fn with_server(scenario: fn()) { scenarios.run(main, scenario) }
 
@@ -40,14 +40,48 @@ test "of five ads that are sent at once, three get a slot" with scenarios {
   })
 }
 
+test "the list has the latest move on top, and drops removed and ended ads" with scenarios {
+  with_server(() => {
+    (ann, bo) = (sign_up("ann"), sign_up("bo"))
+    (first, second, third) = (posted(ann, bike()), posted(bo, bike()), posted(ann, unrelated(0)))
+    expect listed() == [third, second, first]
+    next = anonymous().get("/categories/sports/ads?limit=2").text_at("next")
+    expect anonymous().get("/categories/sports/ads?from={next}").text_at("ads.0.id") == first
+    expect ann.post("/ads/{first}/top", "").text_at("error") == "too_soon"
+
+    wait(day * 7)
+    expect bo.post("/ads/{first}/top", "").status() == 404
+    expect bo.delete("/ads/{first}").status() == 404
+    expect ann.post("/ads/{first}/top", "").status() == 200
+    expect ann.delete("/ads/{third}").status() == 204
+    expect listed() == [first, second] and slots_used(ann) == 2
+
+    wait(day * 23)
+    expect listed().is_empty()
+  })
+}
+
+test "of two moves that are sent at once, one succeeds" with scenarios {
+  with_server(() => {
+    ann = sign_up("ann")
+    path = "/ads/{posted(ann, bike())}/top"
+    wait(day * 7)
+    statuses = simulate(only: [], () => tasks.map_index(2, _ => ann.post(path, "").status()))
+    expect statuses.sorted() == [200, 409]
+  })
+}
+
 fn set_up_customer(name: Str) -> Customer {
   (seller, spare) = (sign_up(name), log_in(name))
+  id = posted(seller, bike())
+  wait(day * 7)
+  expect seller.post("/ads/{id}/top", "").status() == 200
   Customer { people: [seller], leavers: [(spare, spare.new_request("POST", "/logout", ""))] }
 }
 
 test "each route keeps sellers apart" with scenarios {
   set_time_limit(5m)
-  access_test.run(with_server, set_up_customer)
+  access_test.run(with_server, set_up_customer, [:shared_reply("GET /categories/:category/ads")])
 }
 
 // This fails if a generated request breaks a rule in state.stet, causes a panic or gets a 500.

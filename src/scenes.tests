@@ -18,3 +18,16 @@ pub fn submit(seller: TestClient, ad: Ad) -> Reply { seller.post("/ads", json.en
 pub fn slots_used(seller: TestClient) -> Int {
   seller.get("/allowance").int_at("categories.7.used")
 }
+
+// Returns the ids on the public list for sports, from the top down.
+pub fn listed() -> List<Text> {
+  reply = anonymous().get("/categories/sports/ads")
+  List.filled_by(reply.int_at("ads.size"), i => reply.text_at("ads.{i}.id"))
+}
+
+// Submits an ad that has to be accepted, and returns its id.
+pub fn posted(seller: TestClient, ad: Ad) -> Text {
+  reply = submit(seller, ad)
+  expect reply.status() == 201
+  reply.text_at("id")
+}

@@ -14,12 +14,26 @@ SubmissionIndexes is store.Indexes<Text, Private<Submission>> {
   fn add_keys(edit self, _id: Text, stored: Private<Submission>) { @seller.add(stored.owner) }
 }
 
+// An ad on the public list. It's worked out from the seller's ledger whenever that's saved.
+pub data Listing { seller: Text, ad: Ad, top_at: Moment, ends_at: Moment }
+
+pub data ListingIndexes { seller: store.Index<Text>, place: store.Index<(Text, Moment)> }
+
+pub ListingIndexes is store.Indexes<Text, Listing> {
+  fn add_keys(edit self, _id: Text, listing: Listing) {
+    @seller.add(listing.seller)
+    @place.add((listing.ad.category.name, listing.top_at))
+  }
+}
+
 pub type State {
   // By the ad's id.
   pub submissions: store.Table<Text, Private<Submission>, store.InMemory, SubmissionIndexes> =
     store.Table(),
   // By the seller's id.
   pub ledgers: store.Table<Text, Private<Ledger>> = store.Table(),
+  // By the ad's id.
+  pub listings: store.Table<Text, Listing, store.InMemory, ListingIndexes> = store.Table(),
 }
 
 pub State is store.Tables
@@ -28,7 +42,9 @@ pub const database = saved_state.Database<State>.new()
 
 // Deletes a removed member's ads. The library calls it as that member.
 pub fn State.remove_member(edit self, edit tx: Tx, _member_id: Str) {
-  State { submissions: _, ledgers: _ } = self  // A new table won't compile until it's listed here.
+  // A new table won't compile until it's listed here.
+  State { submissions: _, ledgers: _, listings: _ } = self
+  for id in @listings.all_with_key(it => it.seller, tx.user_id).keys() { @listings.remove(id) }
   @ledgers.remove(tx.user_id)
   for id in @submissions.all_with_key(it => it.seller, tx.user_id).keys() {
     @submissions.remove(id)
@@ -39,7 +55,8 @@ pub State is saved_state.Stored {
   keeps_members = true
 
   fn rules(before: State, after: State, edit tx: Tx) {
-    State { submissions, ledgers } = after  // A new table won't compile until it's listed here.
+    // A new table won't compile until it's listed here.
+    State { submissions, ledgers, listings } = after
 
     by_seller = submissions.all_changes(before.submissions, (_, was, now) => match (was, now) {
       (none, some(row)) | (some(row), none) => row.owner == tx.user_id
@@ -50,5 +67,9 @@ pub State is saved_state.Stored {
 
     own_ledger = ledgers.all_changes(before.ledgers, (seller, _, _) => seller == tx.user_id)
     tx.guard_rule("only its seller changes a ledger", own_ledger)
+
+    own_listings = listings.all_old_rows(before.listings, row => row.seller == tx.user_id)
+      and listings.all_new_values(before.listings, row => row.seller, id => id == tx.user_id)
+    tx.guard_rule("only its seller changes a listing", own_listings)
   }
 }

@@ -14,6 +14,7 @@ fn is_allowed(user_id: Str, make_edit: fn(edit State)) -> Bool {
 fn add_ad(edit state: State, seller: Str, id: Str, title: Str = "Bike") {
   ad = Ad { category: :sports, title, price_cents: 100, location: "Leeds" }
   state.submissions.put(id, Private(seller, Submission { ad }))
+  state.listings.put(id, Listing { seller, ad, top_at: Moment.epoch(), ends_at: Moment.epoch() })
 }
 
 test "a submission is added or removed by its seller, and never edited" {
@@ -29,9 +30,15 @@ test "only its seller changes a ledger" {
   expect not is_allowed("bo", state => state.ledgers.put("ann", Private("ann", Ledger())))
 }
 
+test "only its seller changes a listing" {
+  expect is_allowed("ann", state => state.listings.remove("a"))
+  expect not is_allowed("bo", state => state.listings.remove("a"))
+  expect not is_allowed("ann", state => { _ = state.listings.update("a", it => it.seller = "bo") })
+}
+
 test "a removed member's ads are deleted, and nobody else's are" {
   var state = State {}, tx = saved_state.fake_tx("ann", Moment.epoch())
   for seller in ["ann", "bo"] { add_ad(edit state, seller, seller) }
   state.remove_member(edit tx, "ann")
-  expect state.submissions.all().keys() == ["bo"]
+  expect state.submissions.all().keys() == ["bo"] and state.listings.all().keys() == ["bo"]
 }

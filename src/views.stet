@@ -1,7 +1,35 @@
 // What a seller is shown of their own ads and allowance.
 import json { Json }
-import ./ad { Category }
-import ./ledger { free_slots, Ledger }
+import server/http
+import ./ad { Ad, Category }
+import ./ledger { Entry, free_slots, Ledger, Status }
+
+pub type PageSize = Int where 1 <= it <= 200
+pub data Paging is http.Query { from: Text = "", limit: PageSize = 50 }
+
+pub data AdView {
+  id: Text,
+  ad: Ad,
+  status: Status,
+  posted_at: Moment,
+  top_at: Moment,
+  next_move_at: Moment,
+  ends_at: Moment,
+}
+
+pub AdView is Json
+
+pub fn ad_view(ledger: Ledger, entry: Entry, ad: Ad, now: Moment) -> AdView {
+  AdView {
+    id: entry.id,
+    ad,
+    status: ledger.status(entry, now),
+    posted_at: entry.posted_at,
+    top_at: ledger.top_at(entry),
+    next_move_at: ledger.next_move_at(entry),
+    ends_at: entry.ends_at(),
+  }
+}
 
 pub data CategoryAllowance { category: Category, limit: Int, used: Int, slots_end_at: List<Moment> }
 pub data AllowanceView { categories: List<CategoryAllowance> }

@@ -25,7 +25,7 @@ test "a stranger's ad, or one that isn't valid, is refused" with scenarios {
     ann = sign_up("ann")
     valid = `{"category":"sports","title":"Bike","price_cents":100,"location":"Leeds"}`
     expect ann.post("/ads", valid).status() == 201
-    for (right, wrong) in [("sports", "boats"), ("Bike", ""), ("100", "-1"), ("Leeds", "")] {
+    for (right, wrong) in [("sports", "boats"), ("Bike", "?!"), ("100", "-1"), ("Leeds", "")] {
       expect ann.post("/ads", valid.replace(right, wrong)).status() == 400
     }
   })
@@ -72,9 +72,9 @@ test "of two moves that are sent at once, one succeeds" with scenarios {
 }
 
 fn set_up_customer(name: Str) -> Customer {
-  (seller, spare) = (sign_up(name), log_in(name))
-  id = posted(seller, bike())
+  id = posted(sign_up(name), bike())
   wait(day * 7)
+  (seller, spare) = (log_in(name), log_in(name))
   expect seller.post("/ads/{id}/top", "").status() == 200
   Customer { people: [seller], leavers: [(spare, spare.new_request("POST", "/logout", ""))] }
 }

@@ -5,7 +5,8 @@ import server/private_rows { Private }
 import server/verbs { Verbs }
 import ./access { Account }
 import ./ad { Ad, Category }
-import ./ledger { Ledger, term }
+import ./entry { term }
+import ./ledger { Ledger }
 import ./state { database, Listing, State }
 import ./views { Paging }
 
@@ -22,7 +23,7 @@ pub fn save(edit state: State, account: Account, ledger: Ledger, now: Moment) {
   }
 
   for entry in listed {
-    ad = account.submission(state, entry.id).ad
+    ad = Ad { ..account.submission(state, entry.id).ad, category: entry.listed_under() }
     listing = Listing { seller, ad, top_at: ledger.top_at(entry), ends_at: entry.ends_at() }
     if state.listings.get(entry.id) != some(listing) { state.listings.put(entry.id, listing) }
   }

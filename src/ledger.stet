@@ -1,40 +1,29 @@
-// One seller's allowance. It keeps no counters: slots are worked out from the ads, so there's
-// nothing that could drift from them.
+// One seller's allowance. It keeps no counters: slots and waiting periods are worked out from the
+// ads, so there's nothing that could drift from them.
 import json { Json }
 import server/store
 import ./ad { Category }
+import ./entry { Entry, Item, ItemId, Items, term, Thing }
+import ./letters { Fingerprint }
 
 pub const free_slots = 3            // in each category
-pub const term = 24h * 30           // how long a slot lasts
 pub const waiting_period = 24h * 7  // between two moves to the top
 
-// What the ledger knows of one submission.
-pub data Entry {
-  id: Text,
-  category: Category,
-  posted_at: Moment,
-  is_over_limit: Bool = false,  // Such an ad is kept for moderators, but counts for nothing.
-  is_removed: Bool = false,
-  moved_at: Moment? = none,  // The last time that the seller moved this ad to the top.
-}
-
-pub type Status = listed | removed | ended | over_limit
+pub type Status = listed | replaced | removed | ended | over_limit
 pub Status is Json
 
 pub type Refusal = not_listed | too_soon
 
-pub type Ledger { pub readonly entries: List<Entry> = [] }  // oldest first
+pub type Ledger {
+  pub readonly entries: List<Entry> = [],  // oldest first
+  turns: Int = 0,
+}
+
 pub Ledger is store.Row
 
 pub fn Ledger.new() -> Ledger { Ledger {} }
 
 pub fn Ledger.find(self, id: Str) -> Size? { @entries.find_where(entry => entry.id == id) }
-
-pub fn Entry.ends_at(self) -> Moment { @posted_at + term }
-
-pub fn Entry.slots_held(self, category: Category, now: Moment) -> Int {
-  if not @is_over_limit and @category == category and now < @posted_at + term { 1 } else { 0 }
-}
 
 pub fn Ledger.slots_used(self, category: Category, now: Moment) -> Int {
   @entries.sum(entry => entry.slots_held(category, now))
@@ -47,23 +36,36 @@ pub fn Ledger.slot_ends(self, category: Category, now: Moment) -> List<Moment> {
     .sorted()
 }
 
-pub fn Ledger.submit(edit self, id: Str, category: Category, now: Moment) -> Entry {
-  is_over_limit = @slots_used(category, now) + 1 > free_slots
-  entry = Entry { id, category, posted_at: now, is_over_limit }
-  @entries.push(entry)
-  entry
-}
-
 pub fn Ledger.status(self, entry: Entry, now: Moment) -> Status {
   if entry.is_over_limit { return :over_limit }
   if entry.is_removed { return :removed }
-  if now >= entry.ends_at() { :ended } else { :listed }
+  if not entry.is_running(now) { return :ended }
+  if @entries.any(other => replaces(other, entry)) { :replaced } else { :listed }
 }
 
-// The list is sorted by this, latest first.
-pub fn Ledger.top_at(self, entry: Entry) -> Moment { entry.moved_at else entry.posted_at }
+fn replaces(later: Entry, earlier: Entry) -> Bool {
+  later.turn > earlier.turn and not later.is_over_limit and later.overlaps(earlier)
+}
 
-pub fn Ledger.next_move_at(self, entry: Entry) -> Moment { @top_at(entry) + waiting_period }
+// Returns when a thing last went to the top, by being new or by a move of any ad that offers it.
+fn Ledger.last_on_top(self, thing: Thing) -> Moment {
+  var latest = thing.since
+  for entry in @entries {
+    if entry.moved_at is some(moved_at) and entry.offers(thing) { latest = max(latest, moved_at) }
+  }
+
+  latest
+}
+
+// The list is sorted by this, latest first. No item lifts another that's in the same ad.
+pub fn Ledger.top_at(self, entry: Entry) -> Moment {
+  entry.items.map(item => @last_on_top(item.thing)).min() else panic("an ad has an item")
+}
+
+pub fn Ledger.next_move_at(self, entry: Entry) -> Moment {
+  latest = entry.items.map(item => @last_on_top(item.thing)).max() else panic("an ad has an item")
+  latest + waiting_period
+}
 
 pub fn Ledger.move_to_top(edit self, at: Size, now: Moment) {
   require at < @entries.size
@@ -79,4 +81,44 @@ pub fn Ledger.remove(edit self, at: Size, now: Moment) {
 
   if @status(@entries[at], now) is not :listed { fail Refusal.not_listed }
   @entries[at].is_removed = true
+}
+
+pub data Arrival { id: Text, category: Category, fingerprint: Fingerprint, at: Moment }
+
+// Returns the running ad that differs from this one only in capitals, spacing or punctuation.
+pub fn Ledger.twin(self, fingerprint: Fingerprint, now: Moment) -> read Entry? {
+  @entries.first_where(entry => entry.fingerprint == fingerprint and entry.is_running(now))
+}
+
+pub fn Ledger.submit(edit self, arrival: Arrival) -> Entry {
+  Arrival { id, category, fingerprint, at: now } = arrival
+  @turns += 1
+  twin = @twin(fingerprint, now)
+  items = if twin is some(original) { original.items_repeated() } else { new_items(arrival) }
+  var entry = Entry {
+    id,
+    category,
+    fingerprint,
+    posted_at: now,
+    items,
+    turn: @turns,
+    copy_of: twin?.id,
+  }
+
+  entry.replaced_listed_ad =
+    @entries.any(other => other.overlaps(entry) and @status(other, now) is :listed)
+  entry.is_over_limit =
+    entry.slots() > 0 and @slots_used(category, now) + entry.slots() > free_slots
+  @entries.push(entry)
+  entry
+}
+
+fn new_items(arrival: Arrival) -> Items {
+  first_item = ItemId { ad: arrival.id, index: 0 }
+  [
+    Item {
+      source: :own,
+      thing: Thing { first_item, category: arrival.category, since: arrival.at },
+    },
+  ]
 }

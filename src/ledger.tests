@@ -1,27 +1,32 @@
 fn day(number: Int) -> Moment { Moment.epoch() + 24h * number }
 
+// Submits an ad whose fingerprint is the first word of its id, so "a 2" is a copy of "a".
+fn Ledger.post(edit self, id: Str, category: Category, at: Moment) -> Entry {
+  @submit(Arrival { id, category, fingerprint: id.cut(' ').0, at })
+}
+
 test "each category has three slots, which last 30 days" {
   var ledger = Ledger()
   for number in 0..3 {
-    expect not ledger.submit("{number}", :sports, day(number)).is_over_limit
+    expect not ledger.post("{number}", :sports, day(number)).is_over_limit
   }
 
-  expect ledger.submit("fourth", :sports, day(30) - 1ms).is_over_limit
-  expect not ledger.submit("elsewhere", :garden, day(30) - 1ms).is_over_limit
+  expect ledger.post("fourth", :sports, day(30) - 1ms).is_over_limit
+  expect not ledger.post("elsewhere", :garden, day(30) - 1ms).is_over_limit
   expect ledger.slot_ends(:sports, day(29)) == [day(30), day(31), day(32)]
-  expect not ledger.submit("later", :sports, day(30)).is_over_limit
+  expect not ledger.post("later", :sports, day(30)).is_over_limit
   expect ledger.slots_used(:sports, day(30)) == 3
 }
 
 test "setting the clock back frees no slot" {
   var ledger = Ledger()
-  for number in 0..3 { _ = ledger.submit("{number}", :sports, day(100)) }
-  expect ledger.submit("fourth", :sports, day(0)).is_over_limit
+  for number in 0..3 { _ = ledger.post("{number}", :sports, day(100)) }
+  expect ledger.post("fourth", :sports, day(0)).is_over_limit
 }
 
 test "an ad moves to the top once a week, until it ends" {
   var ledger = Ledger()
-  _ = ledger.submit("a", :sports, day(0))
+  _ = ledger.post("a", :sports, day(0))
   expect ledger.move_to_top(0, day(7) - 1ms) fails :too_soon
   ledger.move_to_top(0, day(7))
   expect ledger.top_at(ledger.entries[0]) == day(7)
@@ -31,8 +36,39 @@ test "an ad moves to the top once a week, until it ends" {
 
 test "a removed ad keeps its slot, and can't be moved" {
   var ledger = Ledger()
-  _ = ledger.submit("a", :sports, day(0))
+  _ = ledger.post("a", :sports, day(0))
   ledger.remove(0, day(1))
   expect ledger.slots_used(:sports, day(1)) == 1
   expect ledger.move_to_top(0, day(8)) fails :not_listed
+}
+
+test "a copy of a listed ad is an edit, and a copy of a removed one is a repost" {
+  var ledger = Ledger()
+  expect ledger.post("a", :sports, day(0)).verdict() is :new
+  expect ledger.post("a 2", :sports, day(1)).verdict() is :edit_
+  expect ledger.status(ledger.entries[0], day(1)) is :replaced
+  ledger.remove(1, day(1))
+  expect ledger.status(ledger.entries[0], day(1)) is :replaced
+  expect ledger.post("a 3", :sports, day(2)).verdict() is :repost
+  expect ledger.slots_used(:sports, day(2)) == 1
+}
+
+test "a repost keeps the original's place, waiting period, category and end" {
+  var ledger = Ledger()
+  for id in ["a", "b", "c"] { _ = ledger.post(id, :sports, day(0)) }
+  ledger.move_to_top(0, day(8))
+  ledger.remove(0, day(9))
+  repost = ledger.post("a 2", :garden, day(10))
+  expect ledger.status(repost, day(10)) is :listed and repost.listed_under() is :sports
+  expect ledger.top_at(repost) == day(8) and repost.ends_at() == day(30)
+  expect ledger.move_to_top(3, day(15) - 1ms) fails :too_soon
+  ledger.move_to_top(3, day(15))
+  expect ledger.slots_used(:sports, day(15)) == 3 and ledger.slots_used(:garden, day(15)) == 0
+  expect ledger.post("a 3", :sports, day(30)).verdict() is :new
+}
+
+test "sending an ad that was over the limit again doesn't get it listed" {
+  var ledger = Ledger()
+  for id in ["a", "b", "c", "d"] { _ = ledger.post(id, :sports, day(0)) }
+  expect ledger.post("d 2", :sports, day(1)).is_over_limit
 }

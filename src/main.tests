@@ -1,8 +1,10 @@
 // These tests run the real server on a simulated network, disk and clock.
+import json
 import tasks
 import server/access_test { Customer }
 import server/request_search
-import server/scenarios { anonymous, day, kill, start, wait }
+import server/scenarios { anonymous, as_user, day, kill, start, wait }
+import ./ad { Ad }
 import ./samples { bike, unrelated }
 import ./scenes { listed, log_in, posted, sign_up, slots_used, submit }
 
@@ -71,7 +73,40 @@ test "of two moves that are sent at once, one succeeds" with scenarios {
   })
 }
 
+test "an ad that's deleted and posted again in capitals is a repost" with scenarios {
+  with_server(() => {
+    ann = sign_up("ann")
+    original = submit(ann, bike())
+    other = posted(ann, unrelated(0))
+    expect ann.delete("/ads/{original.text_at("id")}").status() == 204
+
+    wait(day)
+    repost = submit(ann, Ad { ..bike(), title: "R E D mountain-BIKE!!!", category: :vehicles })
+    expect repost.text_at("verdict") == "repost" and repost.text_at("ad.category") == "sports"
+    expect repost.text_at("repeats.0") == original.text_at("id")
+    expect repost.text_at("next_move_at") == original.text_at("next_move_at")
+    expect listed() == [other, repost.text_at("id")] and slots_used(ann) == 2
+  })
+}
+
+test "the same ad, sent three times at once, takes one slot" with scenarios {
+  with_server(() => {
+    ann = sign_up("ann")
+    verdicts = simulate(only: [], () => {
+      tasks.map_index(3, _ => submit(ann, bike()).text_at("verdict"))
+    })
+
+    expect verdicts.sorted() == ["edit", "edit", "new"]
+    expect slots_used(ann) == 1 and listed().size == 1
+  })
+}
+
 fn set_up_customer(name: Str) -> Customer {
+  // A session that's a week old needs the password to leave, so show the search how to send it.
+  login = anonymous().post("/join", "name={name}2&password={name}+password", :form)
+  password = json.object().put("password", "{name} password").finish()
+  expect as_user("{name}2").with_login(login).call("DELETE", "/me", password).status() == 204
+
   id = posted(sign_up(name), bike())
   wait(day * 7)
   (seller, spare) = (log_in(name), log_in(name))

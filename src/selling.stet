@@ -6,7 +6,7 @@ import server/verbs { Verbs }
 import ./access
 import ./ad { Ad }
 import ./board
-import ./ledger { Refusal }
+import ./ledger { Arrival, Refusal }
 import ./state { database, Submission }
 import ./views { AdView, AllowanceView }
 
@@ -24,7 +24,13 @@ fn submit(caller: SignedIn<Text>, request: Request, ad: Ad) -> Response {
     account = access.writer_account(tx)
     var ledger = account.ledger(state)
     id = tx.new_id()
-    entry = ledger.submit(id, ad.category, tx.now)
+    entry = ledger.submit(Arrival {
+      id,
+      category: ad.category,
+      fingerprint: ad.fingerprint(),
+      at: tx.now,
+    })
+
     state.submissions.insert(id, Private(account.seller(), Submission { ad }))
     board.save(edit state, account, ledger, tx.now)
     status: u16 = if entry.is_over_limit { 202 } else { 201 }

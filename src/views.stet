@@ -2,7 +2,8 @@
 import json { Json }
 import server/http
 import ./ad { Ad, Category }
-import ./ledger { Entry, free_slots, Ledger, Status }
+import ./entry { Entry, Verdict }
+import ./ledger { free_slots, Ledger, Status }
 
 pub type PageSize = Int where 1 <= it <= 200
 pub data Paging is http.Query { from: Text = "", limit: PageSize = 50 }
@@ -10,7 +11,10 @@ pub data Paging is http.Query { from: Text = "", limit: PageSize = 50 }
 pub data AdView {
   id: Text,
   ad: Ad,
+  verdict: Verdict,
   status: Status,
+  slots: Int,
+  repeats: List<Text>,  // The earlier ads whose slots this one shares.
   posted_at: Moment,
   top_at: Moment,
   next_move_at: Moment,
@@ -20,10 +24,18 @@ pub data AdView {
 pub AdView is Json
 
 pub fn ad_view(ledger: Ledger, entry: Entry, ad: Ad, now: Moment) -> AdView {
+  var repeats = List<Text>()
+  for item in entry.items {
+    if item.source is :repeat(earlier) { repeats.push_unique(earlier.ad) }
+  }
+
   AdView {
     id: entry.id,
-    ad,
+    ad: Ad { ..ad, category: entry.listed_under() },
+    verdict: entry.verdict(),
     status: ledger.status(entry, now),
+    slots: entry.slots(),
+    repeats,
     posted_at: entry.posted_at,
     top_at: ledger.top_at(entry),
     next_move_at: ledger.next_move_at(entry),

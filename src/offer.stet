@@ -1,0 +1,74 @@
+// Scores how alike two offers are, by their wording, price and location.
+import json { Json }
+import ./ad { Ad }
+import ./letters
+import ./passage { Passage }
+
+pub const match_score = 65
+
+pub type Offer {
+  pub readonly name: Passage,   // What it is, which for a whole ad is the title.
+  pub readonly whole: Passage,  // All that's said of it.
+  cents: Int,
+  place: Text,
+}
+
+pub fn Offer.of_ad(ad: Ad) -> Offer {
+  Offer {
+    name: Passage(ad.title),
+    whole: Passage("{ad.title}\n{ad.description}"),
+    cents: ad.price_cents,
+    place: letters.of(ad.location),
+  }
+}
+
+pub data Likeness {
+  wording_percent: Int,
+  price_gap_percent: Int,  // of the higher price
+  is_same_location: Bool,
+  has_other_model_number: Bool,  // as in "iPhone 12" and "iPhone 13"
+}
+
+pub Likeness is Json
+
+table points_for_price(gap_percent: Int) -> Int {
+  0..=10  => 10
+  11..=30 => 5
+  31..=50 => 0
+  else    => -15
+}
+
+pub fn Likeness.score(self) -> Int {
+  @wording_percent
+    + points_for_price(@price_gap_percent)
+    + (if @is_same_location { 5 } else { -10 })
+    + (if @has_other_model_number { -35 } else { 0 })
+}
+
+pub fn Likeness.is_match(self) -> Bool {
+  // The same words match whatever the price and the place, and those alone never make a match.
+  claim if @wording_percent == 100 and not @has_other_model_number { result }
+  claim if result { @wording_percent >= 50 }
+
+  @score() >= match_score
+}
+
+pub fn compare(a: Offer, b: Offer) -> Likeness {
+  highest = max(a.cents, b.cents)
+  Likeness {
+    wording_percent: wording_percent(a, b),
+    price_gap_percent: if highest == 0 { 0 } else { 100 * (a.cents - b.cents).abs() / highest },
+    is_same_location: a.place == b.place,
+    has_other_model_number: a.name.has_number_not_in(b.whole) and b.name.has_number_not_in(a.whole),
+  }
+}
+
+// The titles count for half, since a seller may put the same terms of sale under every ad.
+fn wording_percent(a: Offer, b: Offer) -> Int {
+  weight = a.whole.weight + b.whole.weight
+  if weight == 0 { return 0 }
+  overall = 100 * (a.whole.weight_in(b.whole) + b.whole.weight_in(a.whole)) / weight
+  (a_name, b_name) =
+    (a.name.percent_in(b.whole) else overall, b.name.percent_in(a.whole) else overall)
+  (2 * overall + a_name + b_name) / 4
+}

@@ -1,0 +1,54 @@
+import ./samples { bike, sample }
+
+fn is_match(a: Ad, b: Ad) -> Bool {
+  likeness = compare(Offer.of_ad(a), Offer.of_ad(b))
+  expect compare(Offer.of_ad(b), Offer.of_ad(a)) == likeness
+  likeness.is_match()
+}
+
+test "a reworded ad matches" {
+  reworded = each(
+    sample("Mountain bicycle, red", "Hardly used Trek with disc brakes and 21 gears.", 110),
+    sample("BARGAIN!!!", bike().description, 120),
+    sample("Trek with disc brakes", bike().description, 115),
+    sample("Red mountain bike", "", 120),
+    sample("Red mountain bike #2", "{bike().description} Call after six, collection only.", 90),
+    sample("R e d m0untain bike", "Trekframe, 21gears & disc-brakes", 120),
+    Ad { ..bike(), price_cents: 1, location: "York" },
+  )
+  expect is_match(bike(), reworded)
+}
+
+test "another item doesn't match, even at the same price and place" {
+  other = each(
+    sample("Bike helmet", "Red, size M. Barely used.", 120),
+    sample("Blue road bike", "Carbon Bianchi with 18 gears and rim brakes.", 120),
+    sample("Kids bike", "With stabilisers and a bell. Barely used.", 120),
+    sample("For sale", "", 120),
+  )
+  expect not is_match(bike(), other)
+}
+
+test "the same terms of sale don't make two items match" {
+  terms = "Collection only, evenings and weekends. Cash please, no time wasters. Smoke free home."
+  expect not is_match(sample("Oak dining table", terms), sample("Pine wardrobe", terms))
+}
+
+test "another model doesn't match, but another price in the title does" {
+  about = "Unlocked, with box and charger."
+  expect not is_match(sample("iPhone 12", about, 300), sample("iPhone 13", about, 320))
+  expect is_match(sample("iPhone 12, $300", about, 300), sample("iPhone 12, $280", about, 280))
+}
+
+test "price and location decide a close case" {
+  (red, blue) = (sample("Red bike"), sample("Blue bike"))
+  expect is_match(red, blue)
+  expect not is_match(red, Ad { ..blue, price_cents: 4_000 })
+  expect not is_match(red, Ad { ..blue, location: "York" })
+}
+
+test "other scripts are compared too" {
+  expect is_match(sample("Продам горный велосипед"), sample("ВЕЛОСИПЕД горный, срочно"))
+  expect is_match(sample("出售红色山地自行车"), sample("山地自行车，红色"))
+  expect not is_match(sample("出售红色山地自行车"), sample("出售实木餐桌"))
+}

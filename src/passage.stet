@@ -1,0 +1,115 @@
+// Finds the wording that two texts share. A word is shared if the other text has it anywhere, or
+// has its letters in the same order with other spacing, as when "bike" is written "b i k e".
+import ./words { Word }
+
+// Shorter runs of letters turn up in unrelated texts by chance.
+const run_size = 6
+
+const synonyms = Map<Text, Text>.of_pairs([
+  ("bicycle", "bike"),
+  ("couch", "sofa"),
+  ("settee", "sofa"),
+  ("television", "tv"),
+  ("refrigerator", "fridge"),
+  ("smartphone", "phone"),
+  ("automobile", "car"),
+  ("flat", "apartment"),
+  ("wooden", "wood"),
+  ("barely", "hardly"),
+])
+
+// `first` is where the word begins among the passage's letters, and `size` is how many it has.
+data Term { word: Word, stem: u64, first: Size, size: Size }
+
+pub type Passage {
+  text: Text,
+  terms: List<Term>,
+  runs: List<u64>,           // A hash of the run that begins at each letter.
+  known: Set<u64>,           // Every stem and every run.
+  pub readonly weight: Int,  // How many letters its telling words have.
+}
+
+fn hash_of(chars: [Char]) -> u64 {
+  var hash: u64 = 0xcbf29ce484222325
+  for c in chars { hash = (hash ^ u64(Int(c))) *% 0x100000001b3 }
+  hash
+}
+
+fn stem_of(word: Str) -> u64 {
+  singular = if word.size > 3 and not word.ends_with("ss") { word.trim_suffix("s") } else { word }
+  ~hash_of((synonyms.get(singular) else singular).char_list())  // Flipped, to differ from a run.
+}
+
+pub fn Passage.new(text: Str) -> Passage {
+  var terms = List<Term>(), chars = List<Char>(), known = Set<u64>()
+  for word in take words.split(text) {
+    (first, stem) = (chars.size, stem_of(word.letters))
+    for c in word.letters.chars { chars.push(c) }
+    known.add(stem)
+    terms.push(Term { word, stem, first, size: chars.size - first })
+  }
+
+  runs = List.filled_by(max(chars.size - run_size + 1, 0), at => hash_of(chars[at..at + run_size]))
+  known.extend(runs)
+  weight = terms.sum(term => term.weight())
+  Passage { text, terms, runs, known, weight }
+}
+
+fn Term.weight(self) -> Int {
+  if @word.is_telling() { @size } else { 0 }
+}
+
+fn Passage.shares(self, term: Term, other: Passage) -> Bool {
+  if other.known.has(term.stem) { return true }
+
+  // Every letter has to be in a shared run. Taking the last such run covers the most.
+  var next = term.first
+  while next < term.first + term.size {
+    next = shared_run_end(@runs, next, other) else return false
+  }
+
+  true
+}
+
+// Returns the end of the last run that has the letter `at`, and that `other` has too.
+fn shared_run_end(runs: [u64], at: Size, other: Passage) -> Size? {
+  for start in reverse max(at - run_size + 1, 0)..min(at + 1, runs.size) {
+    if other.known.has(runs[start]) { return start + run_size }
+  }
+
+  none
+}
+
+// Returns how much of this passage's weight is in words that `other` shares.
+pub fn Passage.weight_in(self, other: Passage) -> Int {
+  @terms.sum(term => if term.word.is_telling() and @shares(term, other) { term.size } else { 0 })
+}
+
+// Returns none if the passage has no telling words.
+pub fn Passage.percent_in(self, other: Passage) -> Int? {
+  if @weight == 0 { none } else { 100 * @weight_in(other) / @weight }
+}
+
+// Returns the stretches of this text that `other` shares, as they were written, longest first.
+pub fn Passage.phrases_in(self, other: Passage) -> List<Text> {
+  var phrases = List<Text>(), from = 0
+  for at in 0..=@terms.size {
+    term = @terms.get(at)
+    is_shared = term is some(next) and @shares(next, other)
+    if is_shared and term?.word.gap != some(:line) { continue }
+
+    stretch = @terms[from..at]
+    if stretch.any(each => each.word.is_telling()) {
+      phrases.push_unique(@text[stretch[0].word.start..stretch[stretch.size - 1].word.end])
+    }
+
+    from = if is_shared { at } else { at + 1 }
+  }
+
+  phrases.sorted_by(phrase => -phrase.size)
+}
+
+// Whether the passage has a number, other than a price, that `other` doesn't.
+pub fn Passage.has_number_not_in(self, other: Passage) -> Bool {
+  @terms.any(term => term.word.kind is :number and not @shares(term, other))
+}

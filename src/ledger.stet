@@ -83,7 +83,13 @@ pub fn Ledger.remove(edit self, at: Size, now: Moment) {
   @entries[at].is_removed = true
 }
 
-pub data Arrival { id: Text, category: Category, fingerprint: Fingerprint, at: Moment }
+pub data Arrival {
+  id: Text,
+  category: Category,
+  fingerprint: Fingerprint,
+  at: Moment,
+  repeats: List<ItemId?>,  // For each of its items, the earlier one that it seems to repeat.
+} where not repeats.is_empty()
 
 // Returns the running ad that differs from this one only in capitals, spacing or punctuation.
 pub fn Ledger.twin(self, fingerprint: Fingerprint, now: Moment) -> read Entry? {
@@ -91,10 +97,10 @@ pub fn Ledger.twin(self, fingerprint: Fingerprint, now: Moment) -> read Entry? {
 }
 
 pub fn Ledger.submit(edit self, arrival: Arrival) -> Entry {
-  Arrival { id, category, fingerprint, at: now } = arrival
+  Arrival { id, category, fingerprint, at: now, .. } = arrival
   @turns += 1
   twin = @twin(fingerprint, now)
-  items = if twin is some(original) { original.items_repeated() } else { new_items(arrival) }
+  items = if twin is some(original) { original.items_repeated() } else { @items_of(arrival) }
   var entry = Entry {
     id,
     category,
@@ -113,12 +119,23 @@ pub fn Ledger.submit(edit self, arrival: Arrival) -> Entry {
   entry
 }
 
-fn new_items(arrival: Arrival) -> Items {
-  first_item = ItemId { ad: arrival.id, index: 0 }
-  [
-    Item {
-      source: :own,
-      thing: Thing { first_item, category: arrival.category, since: arrival.at },
-    },
-  ]
+fn Ledger.items_of(self, arrival: Arrival) -> Items {
+  var items = List<Item>()
+  for index, repeat in arrival.repeats {
+    if repeat is some(earlier) {
+      thing = @thing_of(earlier) else panic("a match is with one of the seller's items")
+      items.push(Item { source: :repeat(earlier), thing })
+    } else {
+      first_item = ItemId { ad: arrival.id, index }
+      thing = Thing { first_item, category: arrival.category, since: arrival.at }
+      items.push(Item { source: :own, thing })
+    }
+  }
+
+  items
+}
+
+fn Ledger.thing_of(self, item: ItemId) -> Thing? {
+  entry = try @entries.first_where(each => each.id == item.ad)
+  entry.items.get(item.index)?.thing
 }

@@ -1,8 +1,14 @@
 fn day(number: Int) -> Moment { Moment.epoch() + 24h * number }
 
 // Submits an ad whose fingerprint is the first word of its id, so "a 2" is a copy of "a".
-fn Ledger.post(edit self, id: Str, category: Category, at: Moment) -> Entry {
-  @submit(Arrival { id, category, fingerprint: id.cut(' ').0, at })
+fn Ledger.post(
+  edit self,
+  id: Str,
+  category: Category,
+  at: Moment,
+  repeats: [ItemId?] = [none],
+) -> Entry {
+  @submit(Arrival { id, category, fingerprint: id.cut(' ').0, at, repeats })
 }
 
 test "each category has three slots, which last 30 days" {
@@ -71,4 +77,23 @@ test "sending an ad that was over the limit again doesn't get it listed" {
   var ledger = Ledger()
   for id in ["a", "b", "c", "d"] { _ = ledger.post(id, :sports, day(0)) }
   expect ledger.post("d 2", :sports, day(1)).is_over_limit
+}
+
+fn item(ad: Str, index: Size = 0) -> ItemId? { ItemId { ad, index } }
+
+test "a chain of rewordings shares one slot, even when the category is full" {
+  var ledger = Ledger()
+  for id in ["a", "b", "c"] { _ = ledger.post(id, :sports, day(0)) }
+  _ = ledger.post("d", :sports, day(1), [item("a")])
+  last = ledger.post("e", :sports, day(2), [item("d")])
+  expect ledger.status(last, day(2)) is :listed and ledger.next_move_at(last) == day(7)
+  expect ledger.slots_used(:sports, day(2)) == 3
+}
+
+test "a copy repeats its twin, whatever was proposed" {
+  var ledger = Ledger()
+  for id in ["a", "b"] { _ = ledger.post(id, :sports, day(0)) }
+  proposed: List<ItemId?> = each([none], [item("b")], [none, none])
+  expect ledger.post("a 2", :sports, day(1), proposed).items.map(it => it.thing.first_item.ad)
+    == ["a"]
 }

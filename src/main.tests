@@ -5,7 +5,7 @@ import server/access_test { Customer }
 import server/request_search
 import server/scenarios { anonymous, as_user, day, kill, start, wait }
 import ./ad { Ad }
-import ./samples { bike, unrelated }
+import ./samples { bike, reworded_bike, unrelated }
 import ./scenes { listed, log_in, posted, sign_up, slots_used, submit }
 
 fn with_server(scenario: fn()) { scenarios.run(main, scenario) }
@@ -86,6 +86,20 @@ test "an ad that's deleted and posted again in capitals is a repost" with scenar
     expect repost.text_at("repeats.0") == original.text_at("id")
     expect repost.text_at("next_move_at") == original.text_at("next_move_at")
     expect listed() == [other, repost.text_at("id")] and slots_used(ann) == 2
+  })
+}
+
+test "a reworded ad is an edit or a repost, but only of its own seller's ad" with scenarios {
+  with_server(() => {
+    (ann, bo) = (sign_up("ann"), sign_up("bo"))
+    original = posted(ann, bike())
+    is_deleted = each(false, true)
+    if is_deleted { expect ann.delete("/ads/{original}").status() == 204 }
+
+    again = submit(ann, reworded_bike())
+    expect again.text_at("verdict") == if is_deleted { "repost" } else { "edit" }
+    expect listed() == [again.text_at("id")] and slots_used(ann) == 1
+    expect submit(bo, reworded_bike()).text_at("verdict") == "new"
   })
 }
 

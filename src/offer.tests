@@ -1,4 +1,4 @@
-import ./samples { bike, sample }
+import ./samples { bike, reworded_bike, sample }
 
 fn is_match(a: Ad, b: Ad) -> Bool {
   likeness = compare(Offer.of_ad(a), Offer.of_ad(b))
@@ -8,7 +8,7 @@ fn is_match(a: Ad, b: Ad) -> Bool {
 
 test "a reworded ad matches" {
   reworded = each(
-    sample("Mountain bicycle, red", "Hardly used Trek with disc brakes and 21 gears.", 110),
+    reworded_bike(),
     sample("BARGAIN!!!", bike().description, 120),
     sample("Trek with disc brakes", bike().description, 115),
     sample("Red mountain bike", "", 120),

@@ -13,3 +13,7 @@ pub fn bike() -> Ad {
 pub fn unrelated(number: Int) -> Ad {
   sample(["Tennis racket", "Kayak", "Golf clubs", "Yoga mat", "Ski boots", "Dartboard"][number])
 }
+
+pub fn reworded_bike() -> Ad {
+  sample("Mountain bicycle, red", "Hardly used Trek with disc brakes and 21 gears.", 110)
+}

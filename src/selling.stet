@@ -1,13 +1,13 @@
 // The routes for sellers.
 import error
 import server/http { Request, Response, SignedIn }
-import server/private_rows { Private }
 import server/verbs { Verbs }
 import ./access
 import ./ad { Ad }
 import ./board
-import ./ledger { Arrival, Refusal }
-import ./state { database, Submission }
+import ./intake
+import ./ledger { Refusal }
+import ./state { database }
 import ./views { AdView, AllowanceView }
 
 pub fn add_routes(edit router: http.Router<Text>) {
@@ -21,18 +21,8 @@ pub fn add_routes(edit router: http.Router<Text>) {
 // An ad that's over the limit gets 202. It isn't listed, but it's kept for a moderator to look at.
 fn submit(caller: SignedIn<Text>, request: Request, ad: Ad) -> Response {
   database.write(request, caller, (state, tx) => {
-    account = access.writer_account(tx)
-    var ledger = account.ledger(state)
-    id = tx.new_id()
-    entry = ledger.submit(Arrival {
-      id,
-      category: ad.category,
-      fingerprint: ad.fingerprint(),
-      at: tx.now,
-    })
-
-    state.submissions.insert(id, Private(account.seller(), Submission { ad }))
-    board.save(edit state, account, ledger, tx.now)
+    ledger = intake.submit(edit state, access.writer_account(tx), tx.new_id(), ad, tx.now)
+    entry = ledger.entries[ledger.entries.size - 1]
     status: u16 = if entry.is_over_limit { 202 } else { 201 }
     http.json_of(status, views.ad_view(ledger, entry, ad, tx.now))
   })

@@ -3,10 +3,12 @@ import server/private_rows { Private }
 import server/saved_state { Tx }
 import server/store
 import ./ad { Ad }
+import ./entry { Verdict }
 import ./ledger { Ledger }
+import ./matching { Finding }
 
-// An ad as it was sent. It's never edited, since an edit is another submission.
-pub data Submission { ad: Ad }
+// An ad as it was sent and judged. It's never edited, since an edit is another submission.
+pub data Submission { ad: Ad, first_verdict: Verdict, findings: List<Finding> }
 
 data SubmissionIndexes { seller: store.Index<Text> }
 

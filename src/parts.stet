@@ -1,0 +1,121 @@
+// Finds the separately priced items in an ad, as in "Desk $40, lamp $10".
+import unicode
+import ./ad { Ad, Cents }
+import ./words { is_close, Word, word_set }
+
+// An ad with more counts as having this many, which is already far over any allowance.
+pub const max_parts = 12
+
+pub data Part { name: Text, cents: Cents }
+
+// These mark a price that isn't for an item, as in "paid $400" and "$10 for delivery".
+const marks_aside = word_set("""
+  was were paid cost costs bought retail retails rrp msrp originally worth reduced save discount
+  delivery deliver shipping postage deposit bills fee fees total together both everything
+  """)
+
+const marks_aside_after = word_set("new off extra all lot")
+
+const price_talk = word_set("will would can take accept cash yours lowest best least about around")
+  .union(marks_aside)
+  .union(marks_aside_after)
+
+// The words `first..end` are an amount and its currency.
+data Price { first: Size, end: Size, cents: Cents }
+
+// Returns no parts for an ad that offers one item, however many prices it mentions.
+pub fn of(ad: Ad) -> List<Part> {
+  text = "{ad.title}\n{ad.description}"
+  all = words.split(text)
+  prices = without_title_repeats(prices_in(text, all), all, ad.title.size)
+  var parts = List<Part>(), used = 0
+  for at, price in prices {
+    next = prices.get(at + 1)?.first else all.size
+    if is_aside(all, price) { continue }
+    (from, to) = name_of(all, price, used, next) else continue
+    used = max(to, price.end)
+
+    // In "Also a helmet for $20", the ad's own item has no price in the text.
+    also = all[from..to].find_last_where(word => word.letters == "also")
+    if parts.is_empty() and also is not none and price.cents != ad.price_cents {
+      parts.push(Part { name: ad.title, cents: ad.price_cents })
+    }
+
+    name = text[all[from + (also else 0)].start..all[to - 1].end]
+    parts.push(Part { name, cents: price.cents })
+  }
+
+  if parts.size < 2 { [] } else { copy parts.first_items(max_parts) }
+}
+
+fn prices_in(text: Str, all: [Word]) -> List<Price> {
+  var prices = List<Price>()
+  for at, word in all {
+    if word.kind is not :amount { continue }
+    cents = cents_of(word, text[word.start..word.end]) else continue
+    is_free = at > (prices.last()?.end else 0)  // The word before isn't part of another price.
+    if is_free and all[at - 1].kind is :currency and is_close(word.gap) {
+      prices.push(Price { first: at - 1, end: at + 1, cents })
+    } else {
+      prices.push(Price { first: at, end: min(at + 2, all.size), cents })
+    }
+  }
+
+  prices
+}
+
+// Reads "1,200", "1.200" and "12,50". Returns none for a number that's too large to be a price.
+fn cents_of(word: Word, written: Str) -> Cents? {
+  var digits: Cents = 0
+  for c in word.letters.chars {
+    digits = try Cents.of(digits * 10 + try unicode.digit_value(c))
+  }
+
+  match written.bytes {
+    [.., '.' | ',', _, _] => digits
+    [.., '.' | ',', _] => Cents.of(digits * 10)
+    else => Cents.of(digits * 100)
+  }
+}
+
+fn without_title_repeats(prices: [Price], all: [Word], title_size: Size) -> List<Price> {
+  below = prices.filter(price => all[price.first].start > title_size)
+  prices.filter(price => below.has(price) or below.all(other => other.cents != price.cents))
+}
+
+// Looks at the few words on each side of a price that are in its clause.
+fn is_aside(all: [Word], price: Price) -> Bool {
+  for at in reverse max(price.first - 3, 0)..price.first {
+    if not is_close(all[at + 1].gap) or all[at].kind is :amount | :currency { break }
+    if marks_aside.has(all[at].letters) { return true }
+  }
+
+  // The words after it count only if they name nothing, since "$10 new lamp" is an item.
+  size = all[price.end..].find_where(word => not is_close(word.gap)) else all.size - price.end
+  after = all[price.end..price.end + size]
+  after.any(word => marks_aside.has(word.letters) or marks_aside_after.has(word.letters))
+    and after.all(word => word.kind is not :amount)
+    and not names_item(after)
+}
+
+fn names_item(stretch: [Word]) -> Bool {
+  stretch.any(word => word.kind is :plain and not price_talk.has(word.letters))
+}
+
+// Returns the range of words that say what a price is for. Those before `used` name earlier items.
+fn name_of(all: [Word], price: Price, used: Size, next: Size) -> (Size, Size)? {
+  line_start = all[..price.first + 1].find_last_where(word => word.gap is :line) else 0
+  line_size = all[price.end..].find_where(word => word.gap is :line) else all.size - price.end
+  line_end = price.end + line_size
+  is_last_on_line = next >= line_end
+  if is_last_on_line and not names_item(all[line_start..price.first]) {
+    // The line begins with its price, as in "$10 lamp".
+    if names_item(all[price.end..line_end]) { return (price.end, line_end) }
+  }
+
+  for from in [max(line_start, used), used] {
+    if from < price.first and names_item(all[from..price.first]) { return (from, price.first) }
+  }
+
+  none
+}

@@ -1,0 +1,43 @@
+import ./samples { sample }
+
+fn found(title: Str, description: Str) -> Text {
+  of(sample(title, description, 120)).map(part => "{part.name}={part.cents}").join("; ")
+}
+
+expect found("Moving sale", "Oak desk $40, lamp 12.50 eur") == "Oak desk=4000; lamp=1250"
+expect found("Moving sale", "$1,200 piano\n$10 new lamp") == "piano=120000; new lamp=1000"
+
+expect found("Moving sale", "1. Desk\n40€\n2. Lamp\n10€")
+  == "Moving sale\n1. Desk=4000; 2. Lamp=1000"
+
+expect found("Desk $40 lamp $40", "") == "Desk=4000; lamp=4000"
+expect found("Bike", "Only $120. Helmet $20") == "Bike\nOnly=12000; Helmet=2000"
+expect found("Bike", "Rides well. Also a helmet for $20") == "Bike=12000; Also a helmet for=2000"
+
+expect found("Clearance", "Desk, paid $400, now $40\nLamp $10\n$45 for both")
+  == "Desk, paid $400, now=4000; Lamp=1000"
+
+test "an item with several prices is one item" {
+  description = each(
+    "Was $200, now $120",
+    "Paid $400 last year, yours for $120",
+    "Rides well, $120. Delivery $10",
+    "Rides well, $120. Can be sent, $10 for shipping",
+    "Rides well, $120, but will take $100",
+    "This model is $400 new. Mine has a dent, so $120",
+    "Between $100-$120",
+    "Serial 99999999999999999999999 $, rides well $120",
+  )
+  expect found(each("Bike", "Bike, $120"), description) == ""
+}
+
+test "a long list counts as twelve items" {
+  expect of(sample("Books", "novel $1, ".repeat(200))).size == 12
+}
+
+test "any mix of prices and words gives parts that are quoted from the ad" (picks: List<u8>) {
+  pieces: List<Text> = ["$", "€", "eur", "12", "3.5", " ", " ", "\n", ",", "lamp", "also", "was"]
+  text = picks.first_items(300).map(pick => pieces[Int(pick) % pieces.size]).join("")
+  parts = of(sample("Desk", text))
+  expect parts.size != 1 and parts.all(part => "Desk\n{text}".contains(part.name))
+}

@@ -106,11 +106,11 @@ fn names_item(stretch: [Word]) -> Bool {
 fn name_of(all: [Word], price: Price, used: Size, next: Size) -> (Size, Size)? {
   line_start = all[..price.first + 1].find_last_where(word => word.gap is :line) else 0
   line_size = all[price.end..].find_where(word => word.gap is :line) else all.size - price.end
-  line_end = price.end + line_size
-  is_last_on_line = next >= line_end
-  if is_last_on_line and not names_item(all[line_start..price.first]) {
-    // The line begins with its price, as in "$10 lamp".
-    if names_item(all[price.end..line_end]) { return (price.end, line_end) }
+  name_end = min(next, price.end + line_size)
+  if has_prices_first(all[line_start..price.end + line_size])
+      and price.end < name_end
+      and names_item(all[price.end..name_end]) {
+    return (price.end, name_end)
   }
 
   for from in [max(line_start, used), used] {
@@ -118,4 +118,11 @@ fn name_of(all: [Word], price: Price, used: Size, next: Size) -> (Size, Size)? {
   }
 
   none
+}
+
+// Whether a line is like "$40 desk, $10 lamp".
+fn has_prices_first(line: [Word]) -> Bool {
+  first = line.find_where(word => word.kind is :amount) else return false
+  last = line.find_last_where(word => word.kind is :amount) else return false
+  not names_item(line[..first]) and names_item(line[last..])
 }

@@ -10,6 +10,7 @@ expect found("Moving sale", "$1,200 piano\n$10 new lamp") == "piano=120000; new 
 expect found("Moving sale", "1. Desk\n40€\n2. Lamp\n10€")
   == "Moving sale\n1. Desk=4000; 2. Lamp=1000"
 
+expect found("For sale", "$40 desk, $10 lamp") == "desk=4000; lamp=1000"
 expect found("Desk $40 lamp $40", "") == "Desk=4000; lamp=4000"
 expect found("Bike", "Only $120. Helmet $20") == "Bike\nOnly=12000; Helmet=2000"
 expect found("Bike", "Rides well. Also a helmet for $20") == "Bike=12000; Also a helmet for=2000"

@@ -34,13 +34,16 @@ pub data Entry {
   moved_at: Moment? = none,  // The last time that the seller moved this ad to the top.
 }
 
-pub type Verdict = new | edit_ | repost
+pub type Verdict = new | edit_ | repost | bundle
 pub Verdict is Json { edit_ as "edit" }
 
 pub fn Entry.verdict(self) -> Verdict {
+  if @thing_count() > 1 { return :bundle }
   if @slots() > 0 { return :new }
   if @replaced_listed_ad { :edit_ } else { :repost }
 }
+
+pub fn Entry.thing_count(self) -> Int { Set.of(@items.map(item => item.thing.first_item)).size }
 
 // How many slots the ad takes, or would if it weren't over the limit.
 pub fn Entry.slots(self) -> Int { @items.count(item => item.source is :own) }

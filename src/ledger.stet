@@ -96,6 +96,13 @@ pub fn Ledger.twin(self, fingerprint: Fingerprint, now: Moment) -> read Entry? {
   @entries.first_where(entry => entry.fingerprint == fingerprint and entry.is_running(now))
 }
 
+// Returns, for each of an ad's items, what it offers if a submission may repeat that.
+pub fn Ledger.repeatable(self, entry: Entry, now: Moment) -> List<Thing?> {
+  entry.items.map(item => {
+    if not entry.is_over_limit and item.thing.is_running(now) { some(item.thing) } else { none }
+  })
+}
+
 pub fn Ledger.submit(edit self, arrival: Arrival) -> Entry {
   Arrival { id, category, fingerprint, at: now, .. } = arrival
   @turns += 1

@@ -97,3 +97,24 @@ test "a copy repeats its twin, whatever was proposed" {
   expect ledger.post("a 2", :sports, day(1), proposed).items.map(it => it.thing.first_item.ad)
     == ["a"]
 }
+
+test "a bundle takes a slot for each item that has none, or else isn't listed" {
+  var ledger = Ledger()
+  _ = ledger.post("a", :sports, day(0))
+  expect ledger.post("big", :sports, day(1), [none, none, none]).is_over_limit
+  bundle = ledger.post("b", :sports, day(2), [none, item("a"), none])
+  expect bundle.verdict() is :bundle and ledger.slots_used(:sports, day(2)) == 3
+  expect ledger.status(ledger.entries[0], day(2)) is :replaced
+
+  // The new items don't lift the old one or lengthen its life, and it doesn't shorten their wait.
+  expect ledger.top_at(bundle) == day(0) and bundle.ends_at() == day(30)
+  expect ledger.next_move_at(bundle) == day(9)
+}
+
+test "an item that leaves its bundle keeps the bundle's waiting period" {
+  var ledger = Ledger()
+  _ = ledger.post("a", :sports, day(0), [none, none])
+  ledger.move_to_top(0, day(7))
+  single = ledger.post("b", :sports, day(8), [item("a", 1)])
+  expect ledger.next_move_at(single) == day(14) and ledger.slots_used(:sports, day(8)) == 2
+}

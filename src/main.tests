@@ -5,7 +5,7 @@ import server/access_test { Customer }
 import server/request_search
 import server/scenarios { anonymous, as_user, day, kill, start, wait }
 import ./ad { Ad }
-import ./samples { bike, reworded_bike, unrelated }
+import ./samples { bike, reworded_bike, sample, unrelated }
 import ./scenes { listed, log_in, posted, sign_up, slots_used, submit }
 
 fn with_server(scenario: fn()) { scenarios.run(main, scenario) }
@@ -100,6 +100,18 @@ test "a reworded ad is an edit or a repost, but only of its own seller's ad" wit
     expect again.text_at("verdict") == if is_deleted { "repost" } else { "edit" }
     expect listed() == [again.text_at("id")] and slots_used(ann) == 1
     expect submit(bo, reworded_bike()).text_at("verdict") == "new"
+  })
+}
+
+test "a bundle takes a slot for each item, and its copy takes none" with scenarios {
+  with_server(() => {
+    ann = sign_up("ann")
+    bundle = submit(ann, sample("Clearing out", "Kayak $200, golf clubs $80"))
+    expect bundle.text_at("verdict") == "bundle" and bundle.int_at("slots") == 2
+    again = submit(ann, sample("CLEARING OUT", "kayak $2 00 golfclubs $8.0"))
+    expect again.int_at("items") == 2 and again.int_at("slots") == 0
+    expect submit(ann, sample("More", "Skis $50, dartboard $5")).text_at("status") == "over_limit"
+    expect listed() == [again.text_at("id")] and slots_used(ann) == 2
   })
 }
 

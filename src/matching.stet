@@ -2,15 +2,23 @@
 // ledger then decides what that costs.
 import json { Json }
 import ./ad { Ad }
-import ./entry { ItemId }
+import ./entry { ItemId, Thing }
 import ./offer { Likeness, Offer }
+import ./parts { Part }
 
 // One of the seller's recent ads.
-pub data Earlier { id: Text, ad: Ad }
+pub data Earlier {
+  id: Text,
+  ad: Ad,
+  parts: List<Part>,     // Part n is item n.
+  things: List<Thing?>,  // For each of its items, what it offers, if that may be repeated.
+}
 
 // What a moderator is shown of one comparison.
 pub data Finding {
+  item: Size,
   earlier_ad: Text,
+  earlier_item: Size,
   is_match: Bool,
   score: Int,
   likeness: Likeness,
@@ -25,37 +33,108 @@ pub data Judgment {
   findings: List<Finding>,
 }
 
-// Something that a submission might repeat.
-data Candidate { first_item: ItemId, offer: Offer }
+// Something that a submission might repeat: a whole ad, or one part of a bundle.
+data Candidate { items: List<ItemId>, thing: Thing?, offer: Offer }  // A whole bundle has no thing.
 
 // `earlier` is in the order of posting.
-pub fn judge(ad: Ad, earlier: [Earlier]) -> Judgment {
-  // The latest come first, so that they win a tie.
-  candidates = earlier.reversed().map(each => {
-    Candidate { first_item: ItemId { ad: each.id, index: 0 }, offer: Offer.of_ad(each.ad) }
-  })
-
+pub fn judge(ad: Ad, priced: [Part], earlier: [Earlier]) -> Judgment {
+  candidates = candidates_in(earlier)
   whole = Offer.of_ad(ad)
-  best = closest(whole, candidates) else return Judgment { repeats: [none], findings: [] }
-  found = finding(whole, best)
-  Judgment {
-    repeats: [if found.is_match { some(best.first_item) } else { none }],
-    findings: [found],
+  if priced.is_empty() { return as_a_whole(whole, candidates) }
+  by_parts(whole, priced.map(part => Offer.of_part(ad, part)), candidates)
+}
+
+// The latest come first, so that they win a tie.
+fn candidates_in(earlier: [Earlier]) -> List<Candidate> {
+  var candidates = List<Candidate>()
+  for _, known in reverse earlier {
+    items = List.filled_by(known.things.size, index => ItemId { ad: known.id, index })
+    if known.things.all(thing => thing is not none) {
+      thing = if known.things.all(each => each == known.things[0]) { known.things[0] } else { none }
+      candidates.push(Candidate { items, thing, offer: Offer.of_ad(known.ad) })
+    }
+
+    for index, part in known.parts {
+      thing = known.things[index] else continue
+      candidates.push(Candidate {
+        items: [items[index]],
+        thing,
+        offer: Offer.of_part(known.ad, part),
+      })
+    }
   }
+
+  candidates
 }
 
-fn closest(subject: Offer, candidates: [Candidate]) -> read Candidate? {
-  candidates.min_by(candidate => -offer.compare(subject, candidate.offer).score())
+fn as_a_whole(whole: Offer, candidates: [Candidate]) -> Judgment {
+  at = find_closest(whole, candidates) else return Judgment { repeats: [none], findings: [] }
+  best = candidates[at]
+  found = finding(0, whole, best)
+  repeats: List<ItemId?> = if found.is_match { best.items.map(item => some(item)) } else { [none] }
+  Judgment { repeats, findings: [found] }
 }
 
-fn finding(subject: Offer, candidate: Candidate) -> Finding {
+data Pairing { score: Int, part: Size, candidate: Size }
+
+// Pairs each part with an earlier item, the likeliest pairs first.
+fn by_parts(whole: Offer, offers: [Offer], candidates: [Candidate]) -> Judgment {
+  var pairings = List<Pairing>()
+  for part, subject in offers {
+    for candidate, each in candidates {
+      if each.thing is none { continue }
+      pairings.push(Pairing { score: offer.compare(subject, each.offer).score(), part, candidate })
+    }
+  }
+
+  pairings.sort_by_int(pairing => -pairing.score)
+  var chosen = List<Size?>.filled(offers.size, none), findings = List<Finding>()
+  for pairing in pairings {
+    Pairing { score, part, candidate } = pairing
+    if score < offer.match_score { break }
+    if chosen[part] is not none or is_taken(candidates[candidate], chosen, candidates) { continue }
+    chosen[part] = candidate
+    findings.push(finding(part, offers[part], candidates[candidate]))
+  }
+
+  // An ad that gained a priced extra still repeats the ad that it grew from.
+  if chosen.find(none) is some(part) and find_closest(whole, candidates) is some(candidate) {
+    best = candidates[candidate]
+    if best.thing is not none and not is_taken(best, chosen, candidates) {
+      found = finding(part, whole, best)
+      if found.is_match { chosen[part] = candidate }
+      findings.push(found)
+    }
+  }
+
+  repeats = chosen.map(choice => choice.map(candidate => candidates[candidate].items[0]))
+  Judgment { repeats, findings: findings.sorted_by(found => found.item) }
+}
+
+// Two parts may repeat one thing only if one earlier ad had it as two parts. Otherwise two chairs
+// could each repeat another version of the ad for one chair.
+fn is_taken(wanted: Candidate, chosen: [Size?], candidates: [Candidate]) -> Bool {
+  chosen.any(choice => {
+    other = candidates[choice else return false]
+    (a, b) = (wanted.items[0], other.items[0])
+    other.thing == wanted.thing and (a.ad != b.ad or a.index == b.index)
+  })
+}
+
+fn find_closest(subject: Offer, candidates: [Candidate]) -> Size? {
+  candidates.find_min_by(candidate => -offer.compare(subject, candidate.offer).score())
+}
+
+fn finding(item: Size, subject: Offer, candidate: Candidate) -> Finding {
   likeness = offer.compare(subject, candidate.offer)
   Finding {
-    earlier_ad: candidate.first_item.ad,
+    item,
+    earlier_ad: candidate.items[0].ad,
+    earlier_item: candidate.items[0].index,
     is_match: likeness.is_match(),
     score: likeness.score(),
     likeness,
-    phrases: subject.whole.phrases_in(candidate.offer.whole),
-    earlier_phrases: candidate.offer.whole.phrases_in(subject.whole),
+    phrases: subject.own_words().phrases_in(candidate.offer.own_words()),
+    earlier_phrases: candidate.offer.own_words().phrases_in(subject.own_words()),
   }
 }

@@ -1,12 +1,29 @@
 import ./samples { bike, reworded_bike, sample, unrelated }
 
+// Each of these ads' items is a thing of its own.
+fn as_earlier(ads: [Ad]) -> List<Earlier> {
+  List.filled_by(ads.size, at => {
+    priced = parts.of(ads[at])
+    things = List.filled_by(max(priced.size, 1), index => {
+      some(Thing {
+        first_item: ItemId { ad: "{at}", index },
+        category: :sports,
+        since: Moment.epoch(),
+      })
+    })
+
+    Earlier { id: "{at}", ad: ads[at], parts: priced, things }
+  })
+}
+
 // Returns what each of the ad's items repeats, as in "2.0" for the third ad's first item.
-fn repeats(ad: Ad, earlier: [Ad]) -> Text {
-  known = List.filled_by(earlier.size, at => Earlier { id: "{at}", ad: earlier[at] })
-  judge(ad, known).repeats
+fn repeats_among(ad: Ad, earlier: [Earlier]) -> Text {
+  judge(ad, parts.of(ad), earlier).repeats
     .map(repeat => repeat.map(item => "{item.ad}.{item.index}") else "new")
     .join(" ")
 }
+
+fn repeats(ad: Ad, earlier: [Ad]) -> Text { repeats_among(ad, as_earlier(earlier)) }
 
 expect repeats(bike(), []) == "new"
 expect repeats(bike(), [unrelated(0), unrelated(1)]) == "new"
@@ -19,6 +36,37 @@ test "the closest ad wins, and then the latest" {
 
 test "a new ad has a finding too, about the ad that came closest" {
   helmet = sample("Bike helmet", "Barely used.", 20)
-  [found] = judge(helmet, [Earlier { id: "a", ad: bike() }]).findings else panic("one finding")
+  [found] = judge(helmet, [], as_earlier([bike()])).findings else panic("one finding")
   expect not found.is_match and found.phrases == ["Barely used", "Bike"]
+}
+
+fn lot(description: Str) -> Ad { sample("Desk, lamp and more", description, 40) }
+
+test "each part of a bundle is matched by itself" {
+  expect repeats(lot("Desk $40, lamp $10"), []) == "new new"
+  expect repeats(lot("Desk $40, red mountain bike $115"), [bike()]) == "new 0.0"
+  expect repeats(lot("Lamp $9, kayak $90, desk $40"), [lot("Desk $40, lamp $10")]) == "0.1 new 0.0"
+}
+
+test "a bundle is recognized without its prices, and so is one of its items" {
+  earlier = [lot("Oak desk $40, brass lamp $10")]
+  expect repeats(lot("Oak desk and brass lamp"), earlier) == "0.0 0.1"
+  expect repeats(sample("Brass lamp", "Works well.", 10), earlier) == "0.1"
+}
+
+test "an ad that gains a priced extra keeps its slot" {
+  grown = Ad { ..bike(), description: "{bike().description}\nYours today at $120\nHelmet $20" }
+  expect repeats(grown, [bike()]) == "0.0 new"
+}
+
+test "two items can't both repeat the versions of one ad" {
+  var versions = as_earlier([sample("Chair", "", 10), sample("Chair", "", 11)])
+  versions[1].things = versions[0].things
+  expect repeats_among(sample("Seats", "Chair $10, chair $10", 10), versions) == "1.0 new"
+}
+
+test "an item whose slot has ended isn't repeated, though the rest of its bundle is" {
+  var earlier = as_earlier([lot("Desk $40, lamp $10")])
+  earlier[0].things[0] = none
+  expect repeats_among(lot("Desk $40, lamp $10"), earlier) == "new 0.1"
 }

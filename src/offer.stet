@@ -2,6 +2,7 @@
 import json { Json }
 import ./ad { Ad }
 import ./letters
+import ./parts { Part }
 import ./passage { Passage }
 
 pub const match_score = 65
@@ -11,6 +12,7 @@ pub type Offer {
   pub readonly whole: Passage,  // All that's said of it.
   cents: Int,
   place: Text,
+  is_part: Bool = false,
 }
 
 pub fn Offer.of_ad(ad: Ad) -> Offer {
@@ -20,6 +22,22 @@ pub fn Offer.of_ad(ad: Ad) -> Offer {
     cents: ad.price_cents,
     place: letters.of(ad.location),
   }
+}
+
+// One of a bundle's items. The ad's title may say more about it.
+pub fn Offer.of_part(ad: Ad, part: Part) -> Offer {
+  Offer {
+    name: Passage(part.name),
+    whole: Passage("{ad.title}\n{part.name}"),
+    cents: part.cents,
+    place: letters.of(ad.location),
+    is_part: true,
+  }
+}
+
+// The words that are about this offer alone.
+pub fn Offer.own_words(self) -> read Passage {
+  if @is_part { @name } else { @whole }
 }
 
 pub data Likeness {
@@ -56,7 +74,11 @@ pub fn Likeness.is_match(self) -> Bool {
 pub fn compare(a: Offer, b: Offer) -> Likeness {
   highest = max(a.cents, b.cents)
   Likeness {
-    wording_percent: wording_percent(a, b),
+    wording_percent: if a.is_part or b.is_part {
+      name_percent(a, b)
+    } else {
+      wording_percent(a, b)
+    },
     price_gap_percent: if highest == 0 { 0 } else { 100 * (a.cents - b.cents).abs() / highest },
     is_same_location: a.place == b.place,
     has_other_model_number: a.name.has_number_not_in(b.whole) and b.name.has_number_not_in(a.whole),
@@ -71,4 +93,14 @@ fn wording_percent(a: Offer, b: Offer) -> Int {
   (a_name, b_name) =
     (a.name.percent_in(b.whole) else overall, b.name.percent_in(a.whole) else overall)
   (2 * overall + a_name + b_name) / 4
+}
+
+// A part is too short to compare with a description, so each name has to be found in the other
+// offer. The harmonic mean is low unless both are. Two parts leave out their titles, which may
+// name every item in the bundle.
+fn name_percent(a: Offer, b: Offer) -> Int {
+  are_parts = a.is_part and b.is_part
+  a_name = a.name.percent_in(if are_parts { b.name } else { b.whole }) else return 0
+  b_name = b.name.percent_in(if are_parts { a.name } else { a.whole }) else return 0
+  if a_name + b_name == 0 { 0 } else { 2 * a_name * b_name / (a_name + b_name) }
 }

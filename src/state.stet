@@ -6,9 +6,10 @@ import ./ad { Ad }
 import ./entry { Verdict }
 import ./ledger { Ledger }
 import ./matching { Finding }
+import ./parts { Part }
 
 // An ad as it was sent and judged. It's never edited, since an edit is another submission.
-pub data Submission { ad: Ad, first_verdict: Verdict, findings: List<Finding> }
+pub data Submission { ad: Ad, parts: List<Part>, first_verdict: Verdict, findings: List<Finding> }
 
 data SubmissionIndexes { seller: store.Index<Text> }
 

@@ -13,7 +13,13 @@ fn is_allowed(user_id: Str, make_edit: fn(edit State)) -> Bool {
 
 fn add_ad(edit state: State, seller: Str, id: Str, title: Str = "Bike") {
   ad = Ad { category: :sports, title, price_cents: 100, location: "Leeds" }
-  state.submissions.put(id, Private(seller, Submission { ad, first_verdict: :new, findings: [] }))
+  state.submissions.put(id, Private(seller, Submission {
+    ad,
+    parts: [],
+    first_verdict: :new,
+    findings: [],
+  }))
+
   state.listings.put(id, Listing { seller, ad, top_at: Moment.epoch(), ends_at: Moment.epoch() })
 }
 

@@ -13,6 +13,7 @@ pub data AdView {
   ad: Ad,
   verdict: Verdict,
   status: Status,
+  items: Int,
   slots: Int,
   repeats: List<Text>,  // The earlier ads whose slots this one shares.
   posted_at: Moment,
@@ -34,6 +35,7 @@ pub fn ad_view(ledger: Ledger, entry: Entry, ad: Ad, now: Moment) -> AdView {
     ad: Ad { ..ad, category: entry.listed_under() },
     verdict: entry.verdict(),
     status: ledger.status(entry, now),
+    items: entry.thing_count(),
     slots: entry.slots(),
     repeats,
     posted_at: entry.posted_at,

@@ -5,6 +5,7 @@ import ./ad { Ad }
 import ./entry { ItemId, Thing }
 import ./offer { Likeness, Offer }
 import ./parts { Part }
+import ./passage { Passage }
 
 // One of the seller's recent ads.
 pub data Earlier {
@@ -40,7 +41,10 @@ data Candidate { items: List<ItemId>, thing: Thing?, offer: Offer }  // A whole 
 pub fn judge(ad: Ad, priced: [Part], earlier: [Earlier]) -> Judgment {
   candidates = candidates_in(earlier)
   whole = Offer.of_ad(ad)
-  if priced.is_empty() { return as_a_whole(whole, candidates) }
+  if priced.is_empty() {
+    return by_quotes(whole, candidates) else as_a_whole(whole, candidates)
+  }
+
   by_parts(whole, priced.map(part => Offer.of_part(ad, part)), candidates)
 }
 
@@ -73,6 +77,40 @@ fn as_a_whole(whole: Offer, candidates: [Candidate]) -> Judgment {
   found = finding(0, whole, best)
   repeats: List<ItemId?> = if found.is_match { best.items.map(item => some(item)) } else { [none] }
   Judgment { repeats, findings: [found] }
+}
+
+// Finds a bundle that has no prices: an ad that names several earlier items, and says little else.
+fn by_quotes(whole: Offer, candidates: [Candidate]) -> Judgment? {
+  var named = List<(Int, Size)>()
+  for at, candidate in candidates {
+    if candidate.thing is not none and is_named_in(candidate, whole.whole) {
+      named.push((-whole.whole.weight_in(candidate.offer.own_words()), at))
+    }
+  }
+
+  // An ad for "Bike with helmet" accounts for the word "helmet", so that names no second item.
+  var quoted = List<Size>(), accounted = Passage("")
+  for (_, at) in named.sorted() {
+    candidate = candidates[at]
+    is_repeated = quoted.any(other => candidates[other].thing == candidate.thing)
+    if is_repeated or is_named_in(candidate, accounted) { continue }
+    quoted.push(at)
+    accounted = Passage("{accounted.text}\n{candidate.offer.own_words().text}")
+    if quoted.size == parts.max_parts { break }
+  }
+
+  if quoted.size < 2 or (try whole.whole.percent_in(accounted)) < 70 { return none }
+  quoted.sort_by(at => (candidates[at].items[0].ad[..], candidates[at].items[0].index))
+  Judgment {
+    repeats: quoted.map(at => some(candidates[at].items[0])),
+    findings: List.filled_by(quoted.size, item => {
+      Finding { ..finding(item, whole, candidates[quoted[item]]), is_match: true }
+    }),
+  }
+}
+
+fn is_named_in(candidate: Candidate, text: Passage) -> Bool {
+  candidate.offer.name.percent_in(text) is some(percent) and percent >= 80
 }
 
 data Pairing { score: Int, part: Size, candidate: Size }

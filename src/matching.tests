@@ -70,3 +70,23 @@ test "an item whose slot has ended isn't repeated, though the rest of its bundle
   earlier[0].things[0] = none
   expect repeats_among(lot("Desk $40, lamp $10"), earlier) == "new 0.1"
 }
+
+test "an ad that joins two earlier ads is a bundle, though it has no prices" {
+  kayak = sample("Sea kayak", "Fibreglass, with a paddle.", 300)
+  joined = each(
+    sample(
+      "Summer gear",
+      "{bike().title}. {bike().description}\n{kayak.title}. {kayak.description}",
+    ),
+    sample("Sea kayak and red mountain bike"),
+  )
+  expect repeats(joined, [bike(), kayak]) == "0.0 1.0"
+}
+
+test "an ad that only mentions other ads isn't a bundle" {
+  earlier = [sample("Kayak"), sample("Paddle")]
+  expect repeats(sample("Roof rack", "Steel bars that carried my kayak and paddle."), earlier)
+    == "new"
+  both = sample("Bike with helmet")
+  expect repeats(sample("Bicycle with a helmet"), [both, sample("Helmet")]) == "0.0"
+}

@@ -22,7 +22,7 @@ const synonyms = Map<Text, Text>.of_pairs([
 data Term { word: Word, stem: u64, first: Size, size: Size }
 
 pub type Passage {
-  text: Text,
+  pub readonly text: Text,
   terms: List<Term>,
   runs: List<u64>,           // A hash of the run that begins at each letter.
   known: Set<u64>,           // Every stem and every run.

@@ -1,4 +1,5 @@
 // Takes in a submission: compares it with the seller's recent ads, and saves it with its verdict.
+import error
 import server/private_rows { Private }
 import ./access { Account }
 import ./ad { Ad }
@@ -11,6 +12,11 @@ import ./state { State, Submission }
 // Returns the seller's ledger, whose last entry is this ad's.
 pub fn submit(edit state: State, account: Account, id: Str, ad: Ad, now: Moment) -> Ledger {
   var ledger = account.ledger(state)
+  if ledger.is_flooded(now) {
+    fail error.conflict("You've sent too many ads in 30 days.", code: "too_many_submissions")
+  }
+
+  for old_id in ledger.forget_old(now) { state.submissions.remove(old_id) }
   fingerprint = ad.fingerprint()
   twin = ledger.twin(fingerprint, now)?.id
 

@@ -9,6 +9,10 @@ import ./letters { Fingerprint }
 pub const free_slots = 3            // in each category
 pub const waiting_period = 24h * 7  // between two moves to the top
 
+// These bound what one seller can make the server store and compare.
+pub const max_submissions = 200  // in one term
+const kept_for = term * 3
+
 pub type Status = listed | replaced | removed | ended | over_limit
 pub Status is Json
 
@@ -82,6 +86,19 @@ pub fn Ledger.remove(edit self, at: Size, now: Moment) {
   if @status(@entries[at], now) is not :listed { fail Refusal.not_listed }
   @entries[at].is_removed = true
 }
+
+pub fn Ledger.is_flooded(self, now: Moment) -> Bool {
+  @entries.count(entry => now < entry.posted_at + term) >= max_submissions
+}
+
+// Drops the ads that ended long ago, and returns their ids.
+pub fn Ledger.forget_old(edit self, now: Moment) -> List<Text> {
+  forgotten = @entries.filter(entry => is_old(entry, now)).map(entry => entry.id)
+  @entries.retain(entry => not is_old(entry, now))
+  forgotten
+}
+
+fn is_old(entry: Entry, now: Moment) -> Bool { now >= entry.posted_at + kept_for }
 
 pub data Arrival {
   id: Text,

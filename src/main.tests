@@ -115,6 +115,26 @@ test "a bundle takes a slot for each item, and its copy takes none" with scenari
   })
 }
 
+test "a seller sends at most 200 ads in 30 days, and each is kept for 90" with scenarios {
+  set_time_limit(120s)
+  with_server(() => {
+    ann = sign_up("ann")
+    first = posted(ann, bike())
+    for _ in 1..200 { _ = posted(ann, bike()) }
+    expect submit(ann, bike()).text_at("error") == "too_many_submissions"
+
+    wait(day * 30)
+    second = posted(log_in("ann"), bike())
+    expect log_in("ann").get("/ads/{first}").text_at("status") == "ended"
+
+    wait(day * 60)
+    third = posted(log_in("ann"), bike())
+    kept = log_in("ann").get("/ads")
+    expect kept.int_at("ads.size") == 2
+    expect kept.text_at("ads.0.id") == third and kept.text_at("ads.1.id") == second
+  })
+}
+
 test "the same ad, sent three times at once, takes one slot" with scenarios {
   with_server(() => {
     ann = sign_up("ann")

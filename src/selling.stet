@@ -8,10 +8,11 @@ import ./board
 import ./intake
 import ./ledger { Refusal }
 import ./state { database }
-import ./views { AdView, AllowanceView }
+import ./views { AdsView, AdView, AllowanceView, Paging }
 
 pub fn add_routes(edit router: http.Router<Text>) {
   router.write("POST /ads", submit)
+  router.read("GET /ads", list)
   router.read("GET /ads/:id", show)
   router.write("DELETE /ads/:id", remove)
   router.write("POST /ads/:id/top", move_to_top)
@@ -26,6 +27,11 @@ fn submit(caller: SignedIn<Text>, request: Request, ad: Ad) -> Response {
     status: u16 = if entry.is_over_limit { 202 } else { 201 }
     http.json_of(status, views.ad_view(ledger, entry, ad, tx.now))
   })
+}
+
+fn list(caller: SignedIn<Text>, request: Request, paging: Paging) -> AdsView {
+  now = Clock.now()
+  database.read(request, state => views.ads(state, access.own_account(caller), paging, now))
 }
 
 fn show(caller: SignedIn<Text>, request: Request, id: Str) -> AdView {

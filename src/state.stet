@@ -11,9 +11,9 @@ import ./parts { Part }
 // An ad as it was sent and judged. It's never edited, since an edit is another submission.
 pub data Submission { ad: Ad, parts: List<Part>, first_verdict: Verdict, findings: List<Finding> }
 
-data SubmissionIndexes { seller: store.Index<Text> }
+pub data SubmissionIndexes { seller: store.Index<Text> }
 
-SubmissionIndexes is store.Indexes<Text, Private<Submission>> {
+pub SubmissionIndexes is store.Indexes<Text, Private<Submission>> {
   fn add_keys(edit self, _id: Text, stored: Private<Submission>) { @seller.add(stored.owner) }
 }
 

@@ -1,9 +1,11 @@
 // What a seller is shown of their own ads and allowance.
 import json { Json }
 import server/http
+import ./access { Account }
 import ./ad { Ad, Category }
 import ./entry { Entry, Verdict }
 import ./ledger { free_slots, Ledger, Status }
+import ./state { State }
 
 pub type PageSize = Int where 1 <= it <= 200
 pub data Paging is http.Query { from: Text = "", limit: PageSize = 50 }
@@ -43,6 +45,21 @@ pub fn ad_view(ledger: Ledger, entry: Entry, ad: Ad, now: Moment) -> AdView {
     next_move_at: ledger.next_move_at(entry),
     ends_at: entry.ends_at(),
   }
+}
+
+pub data AdsView { ads: List<AdView>, next: Text? }
+pub AdsView is Json { writes_null = true }
+
+// Returns a page of all of a seller's ads, latest first.
+pub fn ads(state: State, account: Account, paging: Paging, now: Moment) -> AdsView {
+  ledger = account.ledger(state)
+  rows = state.submissions.all_with_key(it => it.seller, account.seller()).reversed()
+  page = rows.page(paging.from, paging.limit, (id, _) => {
+    at = ledger.find(id) else panic("every submission is in its seller's ledger")
+    some(ad_view(ledger, ledger.entries[at], account.submission(state, id).ad, now))
+  })
+
+  AdsView { ads: page.items, next: page.next }
 }
 
 pub data CategoryAllowance { category: Category, limit: Int, used: Int, slots_end_at: List<Moment> }

@@ -6,6 +6,9 @@ import server/saved_state { Tx }
 import ./ledger { Ledger }
 import ./state { State, Submission }
 
+pub const moderator_role = 1
+pub const admin_role = 2
+
 // The right to work with one seller's rows.
 pub check Account { reader: Reader }
 
@@ -20,6 +23,11 @@ pub fn writer_account(tx: Tx) -> Account {
   claim result.reader.owner == tx.user_id
 
   Account { reader: private_rows.read_as(tx.user_id) }
+}
+
+// A moderator may look at any seller's rows.
+pub fn reviewed_account(_: http.Staff<Text>, seller: Str) -> Account {
+  Account { reader: private_rows.read_as(seller) }
 }
 
 pub fn Account.seller(self) -> Str { @reader.owner }

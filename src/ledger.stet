@@ -29,6 +29,11 @@ pub fn Ledger.new() -> Ledger { Ledger {} }
 
 pub fn Ledger.find(self, id: Str) -> Size? { @entries.find_where(entry => entry.id == id) }
 
+// For the id of a submission that's known to be this seller's.
+pub fn Ledger.position(self, id: Str) -> Size {
+  @find(id) else panic("every submission is in its seller's ledger")
+}
+
 pub fn Ledger.slots_used(self, category: Category, now: Moment) -> Int {
   @entries.sum(entry => entry.slots_held(category, now))
 }

@@ -12,15 +12,21 @@ import server/saved_state
 import ./access
 import ./accounts
 import ./board
+import ./moderation
 import ./selling
 import ./state { database }
 
 // A seller's rows can only be read through one of these.
-claim never uses private_rows.read_as except [access.own_account, access.writer_account]
+claim never uses private_rows.read_as except [
+  access.own_account,
+  access.writer_account,
+  access.reviewed_account,
+]
 
 fn add_routes(edit router: http.Router<Text>) {
   accounts.add_routes(edit router)
   board.add_routes(edit router)
+  moderation.add_routes(edit router)
   selling.add_routes(edit router)
   router.health("/healthz", () => true)
 }
@@ -36,6 +42,7 @@ fn main() {
   port = settings.port("PORT") else 8080
 
   http_config = http.Config {
+    staff_role: access.moderator_role,
     max_body: 65_536,
     logged_params: ["id"],  // The log shows each write's :id, so it mustn't be a secret.
   }
@@ -43,6 +50,8 @@ fn main() {
   // Check the settings first, since opening the data may upgrade it, and that can't be undone.
   http_config.validate(host)
   with saved_state.Store = database.open() {
+    members.add_admin_from_env("ADMIN_NAME", "ADMIN_PASSWORD", database, role: access.admin_role)
+
     // Up to four cores serve requests. They share what's provided above, and each has its own
     // copy of anything that's created inside this call.
     cores.each(config.core_count(port), _ => {

@@ -6,9 +6,11 @@ import server/request_search
 import server/scenarios { anonymous, as_user, day, kill, start, wait }
 import ./ad { Ad }
 import ./samples { bike, reworded_bike, sample, unrelated }
-import ./scenes { listed, log_in, posted, sign_up, slots_used, submit }
+import ./scenes { appointed, listed, log_in, posted, sign_up, slots_used, submit }
 
-fn with_server(scenario: fn()) { scenarios.run(main, scenario) }
+fn with_server(scenario: fn()) {
+  scenarios.run(main, settings: ["ADMIN_NAME=admin", "ADMIN_PASSWORD=admin password"], scenario)
+}
 
 test "an ad is saved once for each idempotency key, even across a crash" with scenarios {
   with_server(() => {
@@ -147,6 +149,44 @@ test "the same ad, sent three times at once, takes one slot" with scenarios {
   })
 }
 
+test "a moderator sees why an ad was taken for a repost, and its seller doesn't" with scenarios {
+  with_server(() => {
+    (ann, moderator) = (sign_up("ann"), appointed("mo"))
+    original = posted(ann, bike())
+    _ = ann.delete("/ads/{original}")
+    repost = posted(ann, reworded_bike())
+
+    expect moderator.get("/moderation/ads").int_at("ads.size") == 2
+    queue = moderator.get("/moderation/ads?verdict=repost")
+    expect queue.int_at("ads.size") == 1 and queue.text_at("ads.0.id") == repost
+
+    review = moderator.get("/moderation/ads/{repost}")
+    expect review.text_at("findings.0.earlier_ad") == original
+    expect review.json_at("findings.0.phrases")
+      == `["disc brakes and 21 gears","Mountain bicycle, red","Hardly used Trek"]`
+    expect review.text_at("findings.0.earlier_phrases.0") == "disc brakes. Barely used"
+    expect review.int_at("findings.0.likeness.price_gap_percent") == 8
+
+    seller = "/moderation/sellers/{review.text_at("seller")}"
+    expect moderator.get("{seller}/ads").int_at("ads.size") == 2
+    expect moderator.get("{seller}/allowance").body == ann.get("/allowance").body
+    expect ann.get("/moderation/ads/{repost}").status() == 403
+    expect not ann.get("/ads/{repost}").contains("phrases")
+  })
+}
+
+test "only the admin appoints and dismisses moderators" with scenarios {
+  with_server(() => {
+    (ann, moderator, admin) = (sign_up("ann"), appointed("mo"), log_in("admin"))
+    expect ann.put("/moderators/ann", "").status() == 403
+    expect moderator.put("/moderators/ann", "").status() == 403
+    expect admin.put("/moderators/nobody", "").status() == 404
+    expect admin.delete("/moderators/admin").status() == 403
+    expect admin.delete("/moderators/mo").status() == 204
+    expect moderator.get("/moderation/ads").status() == 403
+  })
+}
+
 fn set_up_customer(name: Str) -> Customer {
   // A session that's a week old needs the password to leave, so show the search how to send it.
   login = anonymous().post("/join", "name={name}2&password={name}+password", :form)
@@ -157,7 +197,12 @@ fn set_up_customer(name: Str) -> Customer {
   wait(day * 7)
   (seller, spare) = (log_in(name), log_in(name))
   expect seller.post("/ads/{id}/top", "").status() == 200
-  Customer { people: [seller], leavers: [(spare, spare.new_request("POST", "/logout", ""))] }
+  Customer {
+    people: [seller],
+    staff: [log_in("admin"), appointed("{name}3")],
+    staff_only: ["/moderation/*", "/moderators/*"],
+    leavers: [(spare, spare.new_request("POST", "/logout", ""))],
+  }
 }
 
 test "each route keeps sellers apart" with scenarios {

@@ -31,3 +31,10 @@ pub fn posted(seller: TestClient, ad: Ad) -> Text {
   expect reply.status() == 201
   reply.text_at("id")
 }
+
+// Signs up a member, whom the admin makes a moderator.
+pub fn appointed(name: Str) -> TestClient {
+  member = sign_up(name)
+  expect log_in("admin").put("/moderators/{name}", "").status() == 204
+  member
+}

@@ -11,10 +11,17 @@ import ./parts { Part }
 // An ad as it was sent and judged. It's never edited, since an edit is another submission.
 pub data Submission { ad: Ad, parts: List<Part>, first_verdict: Verdict, findings: List<Finding> }
 
-pub data SubmissionIndexes { seller: store.Index<Text> }
+pub data SubmissionIndexes {
+  seller: store.Index<Text>,
+  verdict: store.Index<Text>,  // Every submission is also under "".
+}
 
 pub SubmissionIndexes is store.Indexes<Text, Private<Submission>> {
-  fn add_keys(edit self, _id: Text, stored: Private<Submission>) { @seller.add(stored.owner) }
+  fn add_keys(edit self, _id: Text, stored: Private<Submission>) {
+    @seller.add(stored.owner)
+    @verdict.add(stored.read_for_index(@verdict).first_verdict.name)
+    @verdict.add("")
+  }
 }
 
 // An ad on the public list. It's worked out from the seller's ledger whenever that's saved.

@@ -55,7 +55,7 @@ pub fn ads(state: State, account: Account, paging: Paging, now: Moment) -> AdsVi
   ledger = account.ledger(state)
   rows = state.submissions.all_with_key(it => it.seller, account.seller()).reversed()
   page = rows.page(paging.from, paging.limit, (id, _) => {
-    at = ledger.find(id) else panic("every submission is in its seller's ledger")
+    at = ledger.position(id)
     some(ad_view(ledger, ledger.entries[at], account.submission(state, id).ad, now))
   })
 

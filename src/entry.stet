@@ -15,8 +15,13 @@ pub fn Thing.is_running(self, now: Moment) -> Bool { now < @since + term }
 
 pub type Source = own | repeat(ItemId)
 
-// `thing` is where the chain of sources leads.
-pub data Item { source: Source, thing: Thing }
+// `thing` is where the chain of sources leads. An item is folded once a moderator has ruled that it
+// isn't a separate one. It keeps its place, since later ads may name it, and the ruling may be
+// undone.
+pub data Item { source: Source, thing: Thing, is_folded: Bool = false }
+
+pub fn Item.takes_slot(self) -> Bool { @source is :own and not @is_folded }
+
 pub type Items = List<Item> where not it.is_empty()
 
 pub data Entry {
@@ -43,33 +48,57 @@ pub fn Entry.verdict(self) -> Verdict {
   if @replaced_listed_ad { :edit_ } else { :repost }
 }
 
-pub fn Entry.thing_count(self) -> Int { Set.of(@items.map(item => item.thing.first_item)).size }
+// Returns each thing that the ad offers, once.
+pub fn Entry.things(self) -> List<Thing> {
+  var things = List<Thing>()
+  for item in @items {
+    if not item.is_folded { things.push_unique(item.thing) }
+  }
+
+  things
+}
+
+pub fn Entry.thing_count(self) -> Int { @things().size }
+
+// A folded item belongs to the ad's first real one.
+pub fn Entry.thing_at(self, index: Int) -> Thing? {
+  item = try @items.get(index)
+  if item.is_folded { @lead().thing } else { item.thing }
+}
+
+fn Entry.lead(self) -> read Item {
+  @items.first_where(item => not item.is_folded) else panic("an ad has an item")
+}
 
 // How many slots the ad takes, or would if it weren't over the limit.
-pub fn Entry.slots(self) -> Int { @items.count(item => item.source is :own) }
+pub fn Entry.slots(self) -> Int { @items.count(item => item.takes_slot()) }
 
 pub fn Entry.slots_held(self, category: Category, now: Moment) -> Int {
   is_held = not @is_over_limit and @category == category and now < @posted_at + term
   if is_held { @slots() } else { 0 }
 }
 
-pub fn Entry.offers(self, thing: Thing) -> Bool { @items.any(item => item.thing == thing) }
+pub fn Entry.offers(self, thing: Thing) -> Bool {
+  @items.any(item => not item.is_folded and item.thing == thing)
+}
 
-pub fn Entry.overlaps(self, other: Entry) -> Bool { @items.any(item => other.offers(item.thing)) }
+pub fn Entry.overlaps(self, other: Entry) -> Bool {
+  @items.any(item => not item.is_folded and other.offers(item.thing))
+}
 
 // An ad ends with the first of its slots.
 pub fn Entry.ends_at(self) -> Moment {
-  (@items.map(item => item.thing.since).min() else panic("an ad has an item")) + term
+  (@things().map(thing => thing.since).min() else panic("an ad has an item")) + term
 }
 
 pub fn Entry.is_running(self, now: Moment) -> Bool {
-  not @is_over_limit and @items.all(item => item.thing.is_running(now))
+  not @is_over_limit and @items.all(item => item.is_folded or item.thing.is_running(now))
 }
 
 // An ad is only listed in a category where it has a slot.
 pub fn Entry.listed_under(self) -> Category {
-  if @items.any(item => item.thing.category == @category) { return @category }
-  @items[0].thing.category
+  if @things().any(thing => thing.category == @category) { return @category }
+  @lead().thing.category
 }
 
 pub fn Entry.original_id(self) -> Text { @copy_of else @id }
@@ -77,6 +106,49 @@ pub fn Entry.original_id(self) -> Text { @copy_of else @id }
 // Returns the items for a copy of this ad.
 pub fn Entry.items_repeated(self) -> Items {
   List.filled_by(@items.size, index => {
-    Item { source: :repeat(ItemId { ad: @id, index }), thing: @items[index].thing }
+    thing = @thing_at(index) else panic("the index is in range")
+    Item { source: :repeat(ItemId { ad: @id, index }), thing }
   })
+}
+
+fn Entry.own_item(self, index: Size) -> Item {
+  first_item = ItemId { ad: @id, index }
+  Item { source: :own, thing: Thing { first_item, category: @category, since: @posted_at } }
+}
+
+pub fn Entry.repeat(edit self, index: Size, earlier: ItemId, thing: Thing) {
+  require index < @items.size
+
+  @items[index] = Item { source: :repeat(earlier), thing }
+}
+
+// Gives a slot of its own to each thing that this ad shares with `other`.
+pub fn Entry.separate_from(edit self, other: Entry) {
+  var separated = List<Thing>()
+  for index in 0..@items.size {
+    Item { thing, is_folded, .. } = @items[index]
+    if is_folded or not other.offers(thing) { continue }
+    item = Item { ..@own_item(index), is_folded: separated.has(thing) }
+    separated.push(thing)
+    @items[index] = item
+  }
+}
+
+// Makes the ad offer `count` things. Items that took a slot are the first to be folded.
+pub fn Entry.recount(edit self, count: Int) {
+  require count >= 1
+
+  while @thing_count() > count {
+    index = @items.find_last_where(item => item.takes_slot())
+      else @items.find_last_where(item => not item.is_folded)
+      else panic("an ad has an item")
+    @items[index].is_folded = true
+  }
+
+  while @thing_count() < count {
+    match @items.find_where(item => item.is_folded) {
+      some(index) => @items[index].is_folded = false
+      none => @items.push(@own_item(@items.size))
+    }
+  }
 }

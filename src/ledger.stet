@@ -1,5 +1,7 @@
 // One seller's allowance. It keeps no counters: slots and waiting periods are worked out from the
 // ads, so there's nothing that could drift from them.
+part rulings
+
 import json { Json }
 import server/store
 import ./ad { Category }
@@ -19,7 +21,8 @@ pub Status is Json
 pub type Refusal = not_listed | too_soon
 
 pub type Ledger {
-  pub readonly entries: List<Entry> = [],  // oldest first
+  pub readonly entries: List<Entry> = [],   // oldest first
+  pub readonly rulings: List<Ruling> = [],  // oldest first
   turns: Int = 0,
 }
 
@@ -68,11 +71,11 @@ fn Ledger.last_on_top(self, thing: Thing) -> Moment {
 
 // The list is sorted by this, latest first. No item lifts another that's in the same ad.
 pub fn Ledger.top_at(self, entry: Entry) -> Moment {
-  entry.items.map(item => @last_on_top(item.thing)).min() else panic("an ad has an item")
+  entry.things().map(thing => @last_on_top(thing)).min() else panic("an ad has an item")
 }
 
 pub fn Ledger.next_move_at(self, entry: Entry) -> Moment {
-  latest = entry.items.map(item => @last_on_top(item.thing)).max() else panic("an ad has an item")
+  latest = entry.things().map(thing => @last_on_top(thing)).max() else panic("an ad has an item")
   latest + waiting_period
 }
 
@@ -120,7 +123,7 @@ pub fn Ledger.twin(self, fingerprint: Fingerprint, now: Moment) -> read Entry? {
 
 // Returns, for each of an ad's items, what it offers if a submission may repeat that.
 pub fn Ledger.repeatable(self, entry: Entry, now: Moment) -> List<Thing?> {
-  entry.items.map(item => {
+  entry.items_repeated().map(item => {
     if not entry.is_over_limit and item.thing.is_running(now) { some(item.thing) } else { none }
   })
 }
@@ -166,5 +169,5 @@ fn Ledger.items_of(self, arrival: Arrival) -> Items {
 
 fn Ledger.thing_of(self, item: ItemId) -> Thing? {
   entry = try @entries.first_where(each => each.id == item.ad)
-  entry.items.get(item.index)?.thing
+  entry.thing_at(item.index)
 }

@@ -118,3 +118,75 @@ test "an item that leaves its bundle keeps the bundle's waiting period" {
   single = ledger.post("b", :sports, day(8), [item("a", 1)])
   expect ledger.next_move_at(single) == day(14) and ledger.slots_used(:sports, day(8)) == 2
 }
+
+fn Ledger.rule_pair(edit self, a: Str, b: Str, items: (Size, Size)?, at: Moment) -> Int {
+  @rule(@pair_ruling(@position(a), @position(b), items, "mo", at))
+}
+
+fn Ledger.same(edit self, a: Str, b: Str, at: Moment) -> Int { @rule_pair(a, b, (0, 0), at) }
+
+fn Ledger.different(edit self, a: Str, b: Str, at: Moment) -> Int { @rule_pair(a, b, none, at) }
+
+fn Ledger.has_items(edit self, id: Str, count: ItemCount, at: Moment) -> Int {
+  @rule(@count_ruling(@position(id), count, "mo", at))
+}
+
+fn Ledger.entry(self, id: Str) -> Entry { @entries[@position(id)] }
+
+fn Ledger.listed(self, now: Moment) -> List<Text> {
+  @entries.filter(entry => @status(entry, now) is :listed).map(entry => entry.id)
+}
+
+test "an ad that was wrongly new gives back its slot once, and takes the original's wait" {
+  var ledger = Ledger()
+  _ = ledger.post("a", :sports, day(0))
+  _ = ledger.post("b", :garden, day(3))
+  _ = ledger.post("c", :garden, day(4), [item("b")])
+  expect ledger.same("c", "a", day(5)) fails :took_no_slot
+  expect ledger.same("a", "b", day(5)) == 1
+  expect ledger.same("b", "a", day(5)) == 0
+  expect ledger.slots_used(:sports, day(5)) == 1 and ledger.slots_used(:garden, day(5)) == 0
+  expect ledger.listed(day(5)) == ["c"] and ledger.next_move_at(ledger.entry("c")) == day(7)
+}
+
+test "a wrong edit gives back the replaced ad, its weekly move, and the new ad's place and term" {
+  var ledger = Ledger()
+  _ = ledger.post("a", :sports, day(0))
+  _ = ledger.post("b", :sports, day(5), [item("a")])
+  _ = ledger.post("b 2", :sports, day(6))
+  ledger.move_to_top(2, day(7))
+  expect ledger.different("b 2", "a", day(8)) == -1
+  expect ledger.listed(day(8)) == ["a", "b 2"] and ledger.entry("b").verdict() is :new
+  expect ledger.next_move_at(ledger.entry("a")) == day(7)
+  expect ledger.entry("b 2").ends_at() == day(35)
+}
+
+test "a wrong bundle gives back its extra slots, and a missed one takes them" {
+  var ledger = Ledger()
+  _ = ledger.post("a", :sports, day(0), [none, none, none])
+  _ = ledger.post("a 2", :sports, day(1))
+  expect ledger.has_items("a 2", 1, day(2)) == 2
+  expect ledger.entry("a").verdict() is :new and ledger.entry("a 2").verdict() is :edit_
+  expect ledger.has_items("a", 5, day(2)) == -4
+  expect ledger.entry("a 2").thing_count() == 5 and ledger.slots_used(:sports, day(2)) == 5
+  expect not ledger.post("a 3", :sports, day(3)).is_over_limit
+}
+
+test "joining a listed ad to a duplicate that the seller removed leaves it listed" {
+  var ledger = Ledger()
+  for id in ["a", "b"] { _ = ledger.post(id, :sports, day(0)) }
+  ledger.remove(1, day(1))
+  expect ledger.same("b", "a", day(2)) == 1 and ledger.listed(day(2)) == ["a"]
+}
+
+test "no ruling makes a copy new, or gives back a slot that wasn't wrongly taken" {
+  var ledger = Ledger()
+  for id in ["a", "a 2"] { _ = ledger.post(id, :sports, day(0)) }
+  expect ledger.different("a 2", "a", day(1)) fails :is_copy
+  _ = ledger.post("big", :sports, day(1), [none, none, none])
+  expect ledger.has_items("big", 1, day(1)) == 0 and ledger.slots_used(:sports, day(1)) == 1
+  _ = ledger.post("b", :sports, day(30))
+  expect ledger.same("b", "a", day(30)) fails :too_old
+  expect ledger.same("b", "big", day(30)) fails :other_over_limit
+  expect ledger.has_items("a", 2, day(30)) fails :too_old
+}

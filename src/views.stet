@@ -29,7 +29,7 @@ pub AdView is Json
 pub fn ad_view(ledger: Ledger, entry: Entry, ad: Ad, now: Moment) -> AdView {
   var repeats = List<Text>()
   for item in entry.items {
-    if item.source is :repeat(earlier) { repeats.push_unique(earlier.ad) }
+    if item.source is :repeat(earlier) and not item.is_folded { repeats.push_unique(earlier.ad) }
   }
 
   AdView {

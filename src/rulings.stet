@@ -1,0 +1,137 @@
+// A moderator's rulings. A ruling corrects the items of the one ad that was misjudged. Slots,
+// waiting periods and places on the list all follow from those, so nothing else has to be undone.
+part of ledger
+
+pub type ItemCount = Int where 1 <= it <= 12
+
+// A ruling names an ad by its id, and knows it again by its fingerprint.
+pub data Named { id: Text, fingerprint: Fingerprint }
+
+pub type Decision =
+  | different(other: Named)
+  | same(item: Size, other: Named, other_item: Size)
+  | items(count: ItemCount)
+
+// If the decision is about a pair, `ad` is the later of the two.
+pub data Ruling { ad: Named, decision: Decision, moderator: Text, at: Moment }
+
+pub type Objection = too_old | is_copy | other_over_limit | no_such_item | took_no_slot
+
+// Returns the ad that a ruling on this one is about: itself, or the one that it's a copy of.
+fn Ledger.original(self, at: Size) -> Size {
+  require at < @entries.size
+
+  @find(@entries[at].original_id()) else fail Objection.too_old
+}
+
+fn Ledger.named(self, at: Size) -> Named {
+  require at < @entries.size
+
+  Named { id: @entries[at].id, fingerprint: @entries[at].fingerprint }
+}
+
+// Makes a ruling that two ads offer different things, or with `items`, that those items of theirs
+// are the same thing. The ads may be given in either order.
+pub fn Ledger.pair_ruling(
+  self,
+  a: Size,
+  b: Size,
+  items: (Size, Size)?,
+  moderator: Str,
+  now: Moment,
+) -> Ruling {
+  require a < @entries.size, b < @entries.size
+
+  (first, second) = (@original(a), @original(b))
+  other = @named(min(first, second))
+  decision: Decision = match items {
+    none => :different(other)
+    some((x, y)) => if first > second { :same(x, other, y) } else { :same(y, other, x) }
+  }
+
+  Ruling { ad: @named(max(first, second)), decision, moderator, at: now }
+}
+
+pub fn Ledger.count_ruling(
+  self,
+  at: Size,
+  count: ItemCount,
+  moderator: Str,
+  now: Moment,
+) -> Ruling {
+  require at < @entries.size
+
+  Ruling { ad: @named(@original(at)), decision: :items(count), moderator, at: now }
+}
+
+// Returns how many slots the seller gets back, which is negative if the ruling takes some.
+pub fn Ledger.rule(edit self, ruling: Ruling) -> Int {
+  at = @position(ruling.ad.id)
+  misjudged = @entries[at]
+  if ruling.at >= misjudged.posted_at + term { fail Objection.too_old }
+  corrected = @corrected(misjudged, ruling.decision)
+  restored = if misjudged.is_over_limit { 0 } else { misjudged.slots() - corrected.slots() }
+
+  var after = copy self
+  after.entries[at] = corrected
+  after.follow_sources()
+  after.keep_listed(self, ruling.at)
+  after.rulings.push(ruling)
+  self = after
+  restored
+}
+
+fn Ledger.corrected(self, misjudged: Entry, decision: Decision) -> Entry {
+  var entry = copy misjudged
+  match decision {
+    :items(count) => entry.recount(count)
+    :different(other) => entry.separate_from(@counterpart(entry, other))
+    :same(item, other, other_item) => {
+      thing = @counterpart(entry, other).thing_at(other_item) else fail Objection.no_such_item
+      current = entry.thing_at(item) else fail Objection.no_such_item
+      if current == thing { return entry }
+      if not thing.is_running(entry.posted_at) { fail Objection.too_old }
+      if not entry.items[item].takes_slot() { fail Objection.took_no_slot }
+      entry.repeat(item, ItemId { ad: other.id, index: other_item }, thing)
+    }
+  }
+
+  entry
+}
+
+fn Ledger.counterpart(self, entry: Entry, other: Named) -> Entry {
+  if other.fingerprint == entry.fingerprint { fail Objection.is_copy }
+  earlier = @entries[@position(other.id)]
+  if earlier.is_over_limit { fail Objection.other_over_limit }
+  earlier
+}
+
+// Carries a correction on to the later ads that repeat the corrected one. A source is always an
+// earlier ad, so one pass is enough. If it has been forgotten, no ruling could have changed it.
+fn Ledger.follow_sources(edit self) {
+  for at in 0..@entries.size {
+    var entry = copy @entries[at]
+    for edit item in entry.items {
+      if item.source is :repeat(earlier) and @thing_of(earlier) is some(thing) {
+        item.thing = thing
+      }
+    }
+
+    if entry.copy_of is some(id) and @find(id) is some(original) {
+      added = @entries[original].items_repeated()
+      for index in entry.items.size..added.size { entry.items.push(added[index]) }
+    }
+
+    @entries[at] = entry
+  }
+}
+
+// When a ruling joins a listed ad to a later one that was removed, the listed one has to stay up.
+fn Ledger.keep_listed(edit self, before: Ledger, now: Moment) {
+  for at, entry in before.entries {
+    if before.status(entry, now) is :listed {
+      @turns += 1
+      @entries[at].turn = @turns
+    }
+  }
+}

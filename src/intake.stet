@@ -4,7 +4,7 @@ import server/private_rows { Private }
 import ./access { Account }
 import ./ad { Ad }
 import ./board
-import ./ledger { Arrival, Ledger }
+import ./ledger { Arrival, Ledger, repeatable }
 import ./matching { Earlier }
 import ./parts
 import ./state { State, Submission }
@@ -22,9 +22,10 @@ pub fn submit(edit state: State, account: Account, id: Str, ad: Ad, now: Moment)
 
   // A copy has its twin's items, however it's punctuated, and is compared only for the findings.
   priced = if twin is none { parts.of(ad) } else { [] }
+  ruled_out = ledger.ruled_out(fingerprint)
   var earlier = List<Earlier>()
   for entry in ledger.entries {
-    things = ledger.repeatable(entry, now)
+    things = repeatable(entry, ruled_out, now)
     if things.all(thing => thing is none) or (twin is not none and twin != some(entry.id)) {
       continue
     }

@@ -1,6 +1,6 @@
 // One seller's allowance. It keeps no counters: slots and waiting periods are worked out from the
 // ads, so there's nothing that could drift from them.
-part rulings
+part precedents, rulings
 
 import json { Json }
 import server/store
@@ -122,9 +122,10 @@ pub fn Ledger.twin(self, fingerprint: Fingerprint, now: Moment) -> read Entry? {
 }
 
 // Returns, for each of an ad's items, what it offers if a submission may repeat that.
-pub fn Ledger.repeatable(self, entry: Entry, now: Moment) -> List<Thing?> {
+pub fn repeatable(entry: Entry, ruled_out: [Thing], now: Moment) -> List<Thing?> {
   entry.items_repeated().map(item => {
-    if not entry.is_over_limit and item.thing.is_running(now) { some(item.thing) } else { none }
+    is_open = not entry.is_over_limit and item.thing.is_running(now)
+    if is_open and not ruled_out.has(item.thing) { some(item.thing) } else { none }
   })
 }
 
@@ -143,6 +144,7 @@ pub fn Ledger.submit(edit self, arrival: Arrival) -> Entry {
     copy_of: twin?.id,
   }
 
+  if twin is none { @follow_precedents(edit entry) }
   entry.replaced_listed_ad =
     @entries.any(other => other.overlaps(entry) and @status(other, now) is :listed)
   entry.is_over_limit =
@@ -151,20 +153,21 @@ pub fn Ledger.submit(edit self, arrival: Arrival) -> Entry {
   entry
 }
 
+// A proposed match counts only if that item may be repeated.
 fn Ledger.items_of(self, arrival: Arrival) -> Items {
-  var items = List<Item>()
-  for index, repeat in arrival.repeats {
-    if repeat is some(earlier) {
-      thing = @thing_of(earlier) else panic("a match is with one of the seller's items")
-      items.push(Item { source: :repeat(earlier), thing })
-    } else {
-      first_item = ItemId { ad: arrival.id, index }
-      thing = Thing { first_item, category: arrival.category, since: arrival.at }
-      items.push(Item { source: :own, thing })
+  ruled_out = @ruled_out(arrival.fingerprint)
+  List.filled_by(arrival.repeats.size, index => {
+    if arrival.repeats[index] is some(earlier) {
+      things = repeatable(@entries[@position(earlier.ad)], ruled_out, arrival.at)
+      if things[earlier.index] is some(thing) { return Item { source: :repeat(earlier), thing } }
     }
-  }
 
-  items
+    first_item = ItemId { ad: arrival.id, index }
+    Item {
+      source: :own,
+      thing: Thing { first_item, category: arrival.category, since: arrival.at },
+    }
+  })
 }
 
 fn Ledger.thing_of(self, item: ItemId) -> Thing? {

@@ -190,3 +190,50 @@ test "no ruling makes a copy new, or gives back a slot that wasn't wrongly taken
   expect ledger.same("b", "big", day(30)) fails :other_over_limit
   expect ledger.has_items("a", 2, day(30)) fails :too_old
 }
+
+test "a ruling of different holds when both ads are posted again, in either order" {
+  var ledger = Ledger()
+  _ = ledger.post("a", :sports, day(0))
+  _ = ledger.post("b", :sports, day(0), [item("a")])
+  _ = ledger.different("b", "a", day(1))
+  _ = ledger.post("b 2", :sports, day(2), [item("a")])
+  expect ledger.listed(day(2)) == ["a", "b 2"]
+
+  expect ledger.forget_old(day(200)).size == 3
+  (first, second) = each(("a 3", "b 3"), ("b 3", "a 3"))
+  _ = ledger.post(first, :sports, day(200))
+  _ = ledger.post("c", :sports, day(200), [item(first)])
+  expect ledger.post(second, :sports, day(200), [item("c")]).verdict() is :new
+}
+
+test "rulings of same and of a count hold when the ads are posted again" {
+  var ledger = Ledger()
+  for id in ["a", "b"] { _ = ledger.post(id, :sports, day(0)) }
+  _ = ledger.same("b", "a", day(1))
+  _ = ledger.post("c", :garden, day(0), [none, none, none, none])
+  _ = ledger.has_items("c", 1, day(1))
+  expect ledger.post("c 2", :garden, day(1), [none, none, none, none]).slots() == 1
+
+  (first, second) = each(("a 2", "b 2"), ("b 2", "a 2"))
+  _ = ledger.post(first, :sports, day(40))
+  expect ledger.post(second, :sports, day(41)).verdict() is :edit_
+}
+
+test "a ruling is undone only by another on the same pair" {
+  var ledger = Ledger()
+  for id in ["a", "b", "c"] { _ = ledger.post(id, :sports, day(0)) }
+  expect ledger.different("c", "b", day(1)) == 0 and ledger.same("b", "a", day(1)) == 1
+  expect ledger.same("c", "a", day(1)) fails :contradicts_ruling
+  expect ledger.same("c", "b", day(1)) == 1
+  expect ledger.different("c", "a", day(1)) fails :contradicts_ruling
+  expect ledger.different("b", "c", day(1)) == -1
+  expect ledger.rulings.map(ruling => ruling.is_overturned) == [true, false, true, false]
+}
+
+test "a ruling doesn't revive an ad that has been posted again" {
+  var ledger = Ledger()
+  _ = ledger.post("a", :sports, day(0))
+  _ = ledger.post("b", :sports, day(29), [item("a")])
+  _ = ledger.post("b 2", :sports, day(31))
+  expect ledger.different("b", "a", day(32)) fails :posted_again
+}

@@ -13,9 +13,22 @@ pub type Decision =
   | items(count: ItemCount)
 
 // If the decision is about a pair, `ad` is the later of the two.
-pub data Ruling { ad: Named, decision: Decision, moderator: Text, at: Moment }
+pub data Ruling {
+  ad: Named,
+  decision: Decision,
+  moderator: Text,
+  at: Moment,
+  is_overturned: Bool = false,
+}
 
-pub type Objection = too_old | is_copy | other_over_limit | no_such_item | took_no_slot
+pub type Objection =
+  | too_old
+  | is_copy
+  | other_over_limit
+  | no_such_item
+  | took_no_slot
+  | contradicts_ruling
+  | posted_again
 
 // Returns the ad that a ruling on this one is about: itself, or the one that it's a copy of.
 fn Ledger.original(self, at: Size) -> Size {
@@ -76,7 +89,13 @@ pub fn Ledger.rule(edit self, ruling: Ruling) -> Int {
   after.entries[at] = corrected
   after.follow_sources()
   after.keep_listed(self, ruling.at)
+  for edit earlier in after.rulings {
+    if ruling.overturns(earlier) { earlier.is_overturned = true }
+  }
+
   after.rulings.push(ruling)
+  if after.revives_a_twin(self, ruling.at) { fail Objection.posted_again }
+  if after.breaks_a_ruling(self, ruling.at) { fail Objection.contradicts_ruling }
   self = after
   restored
 }

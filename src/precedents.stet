@@ -1,0 +1,112 @@
+// How rulings hold afterward. They're looked up by fingerprint and never forgotten, so they apply
+// when the same ads are posted again, even months later.
+part of ledger
+
+fn Ruling.other(self) -> Fingerprint? {
+  match @decision {
+    :different(other) | :same(_, other, _) => other.fingerprint
+    :items(_) => none
+  }
+}
+
+pub fn Ruling.is_about(self, fingerprint: Fingerprint) -> Bool {
+  @ad.fingerprint == fingerprint or @other() == some(fingerprint)
+}
+
+// Returns the fingerprint of the pair's other ad, if the ruling is about a pair with this one.
+fn Ruling.partner_of(self, fingerprint: Fingerprint) -> Fingerprint? {
+  other = try @other()
+  if @ad.fingerprint == fingerprint { return other }
+  if other == fingerprint { @ad.fingerprint } else { none }
+}
+
+// Returns the item that the ad with this fingerprint has in a ruling of `same`, and its partner's.
+fn Ruling.same_items(self, fingerprint: Fingerprint) -> (Size, Size)? {
+  :same(item, _, other_item) = @decision else return none
+  if @ad.fingerprint == fingerprint { (item, other_item) } else { (other_item, item) }
+}
+
+// A ruling takes the place of an earlier one on the same question. Two bundles may have several
+// items in common, so rulings of `same` on different items stand together.
+fn Ruling.overturns(self, earlier: Ruling) -> Bool {
+  fingerprint = @ad.fingerprint
+  if not earlier.is_about(fingerprint) or earlier.partner_of(fingerprint) != @other() {
+    return false
+  }
+
+  (items, earlier_items) = (@same_items(fingerprint), earlier.same_items(fingerprint))
+  items is none or earlier_items is none or items == earlier_items
+}
+
+fn Ledger.standing_about(self, fingerprint: Fingerprint) -> List<Ruling> {
+  @rulings.filter(ruling => not ruling.is_overturned and ruling.is_about(fingerprint))
+}
+
+// Returns the things that an ad with this fingerprint has been ruled not to offer.
+pub fn Ledger.ruled_out(self, fingerprint: Fingerprint) -> List<Thing> {
+  var things = List<Thing>()
+  for ruling in @standing_about(fingerprint) {
+    if ruling.decision is not :different(_) { continue }
+    partner = ruling.partner_of(fingerprint)
+    for entry in @entries {
+      if some(entry.fingerprint) == partner and not entry.is_over_limit {
+        for thing in entry.things() { things.push_unique(thing) }
+      }
+    }
+  }
+
+  things
+}
+
+// Corrects a new entry as the moderators corrected it before.
+fn Ledger.follow_precedents(self, edit entry: Entry) {
+  rulings = @standing_about(entry.fingerprint)
+  ruled_out = @ruled_out(entry.fingerprint)
+  for ruling in rulings {
+    if ruling.decision is :items(count) { entry.recount(count) }
+  }
+
+  for ruling in rulings {
+    (item, index) = ruling.same_items(entry.fingerprint) else continue
+    partner =
+      @twin(ruling.partner_of(entry.fingerprint) else continue, entry.posted_at) else continue
+    thing = partner.thing_at(index) else continue
+    if item < entry.items.size and not ruled_out.has(thing) {
+      entry.repeat(item, ItemId { ad: partner.id, index }, thing)
+    }
+  }
+}
+
+// Whether the ads that are running agree with the ruling.
+fn Ledger.obeys(self, ruling: Ruling, now: Moment) -> Bool {
+  entry = @twin(ruling.ad.fingerprint, now) else return true
+  match ruling.decision {
+    :items(count) => entry.thing_count() == count
+    :different(other) => not entry.overlaps(@twin(other.fingerprint, now) else return true)
+    :same(item, other, other_item) => {
+      partner = @twin(other.fingerprint, now) else return true
+      entry.thing_at(item) == partner.thing_at(other_item)
+    }
+  }
+}
+
+// A ruling on one pair mustn't undo the ruling on another, by way of an ad that's in both.
+fn Ledger.breaks_a_ruling(self, before: Ledger, now: Moment) -> Bool {
+  for at, ruling in @rulings {
+    if ruling.is_overturned or @obeys(ruling, now) { continue }
+    if at >= before.rulings.size or before.obeys(ruling, now) { return true }
+  }
+
+  false
+}
+
+// A ruling can revive an ad that had ended. If the seller has posted it again since, they'd then
+// have two slots for one wording.
+fn Ledger.revives_a_twin(self, before: Ledger, now: Moment) -> Bool {
+  for at, entry in @entries {
+    is_revived = entry.is_running(now) and not before.entries[at].is_running(now)
+    if is_revived and before.twin(entry.fingerprint, now) is not none { return true }
+  }
+
+  false
+}

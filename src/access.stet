@@ -30,6 +30,14 @@ pub fn reviewed_account(_: http.Staff<Text>, seller: Str) -> Account {
   Account { reader: private_rows.read_as(seller) }
 }
 
+// Nobody rules on their own ads.
+pub fn ruled_account(moderator: http.Staff<Text>, seller: Str) -> Account {
+  claim if succeeds { result.reader.owner == seller and seller != moderator.id }
+
+  if seller == moderator.id { fail error.forbidden(code: "own_ad") }
+  reviewed_account(moderator, seller)
+}
+
 pub fn Account.seller(self) -> Str { @reader.owner }
 
 pub fn Account.ledger(self, state: State) -> Ledger {

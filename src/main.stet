@@ -21,6 +21,7 @@ claim never uses private_rows.read_as except [
   access.own_account,
   access.writer_account,
   access.reviewed_account,
+  state.State.rules,
 ]
 
 fn add_routes(edit router: http.Router<Text>) {

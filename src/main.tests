@@ -6,7 +6,7 @@ import server/request_search
 import server/scenarios { anonymous, as_user, day, kill, start, wait }
 import ./ad { Ad }
 import ./samples { bike, reworded_bike, sample, unrelated }
-import ./scenes { appointed, listed, log_in, posted, sign_up, slots_used, submit }
+import ./scenes { appointed, listed, log_in, posted, rule_on, sign_up, slots_used, submit }
 
 fn with_server(scenario: fn()) {
   scenarios.run(main, settings: ["ADMIN_NAME=admin", "ADMIN_PASSWORD=admin password"], scenario)
@@ -175,6 +175,83 @@ test "a moderator sees why an ad was taken for a repost, and its seller doesn't"
   })
 }
 
+test "a ruling of different puts both ads on the list, and holds a month later" with scenarios {
+  with_server(() => {
+    (ann, moderator) = (sign_up("ann"), appointed("mo"))
+    (first, second) = (posted(ann, bike()), posted(ann, reworded_bike()))
+    outcome = rule_on(moderator, second, "different", first)
+    expect outcome.int_at("slots_restored") == -1 and outcome.text_at("corrected.verdict") == "new"
+    expect listed() == [second, first] and slots_used(ann) == 2
+    expect moderator.get("/moderation/ads/{first}").text_at("rulings.0.ruling.decision")
+      == "different"
+
+    wait(day * 31)
+    again = log_in("ann")
+    for ad in [reworded_bike(), bike()] { expect submit(again, ad).text_at("verdict") == "new" }
+  })
+}
+
+test "an ad that was kept off the list as a bundle gets on it after a ruling" with scenarios {
+  with_server(() => {
+    (ann, moderator) = (sign_up("ann"), appointed("mo"))
+    lessons = sample("Tennis lessons", "Child $10, adult $20, couple $30, group $40")
+    path = "/moderation/ads/{submit(ann, lessons).text_at("id")}/rulings"
+    expect listed().is_empty()
+    expect moderator.post(path, `{"decision":"items","count":1}`).int_at("slots_restored") == 0
+    expect submit(ann, lessons).text_at("verdict") == "new"
+
+    edited = Ad { ..lessons, description: "Adult $22, child $11, couple $30, group $40. Evenings." }
+    expect submit(ann, edited).text_at("verdict") == "edit" and slots_used(ann) == 1
+  })
+}
+
+test "two moderators who rule at once give back one slot between them" with scenarios {
+  with_server(() => {
+    (ann, moderators) = (sign_up("ann"), [appointed("mo"), appointed("max")])
+    (first, second) = (posted(ann, unrelated(0)), posted(ann, unrelated(1)))
+    restored = simulate(only: [], () => {
+      tasks.map_index(
+        2,
+        i => rule_on(moderators[i], second, "same", first).int_at("slots_restored"),
+      )
+    })
+
+    expect restored.sorted() == [0, 1] and slots_used(ann) == 1 and listed() == [second]
+  })
+}
+
+test "a ruling is by a moderator, on two ads of one other seller" with scenarios {
+  with_server(() => {
+    (ann, moderator) = (sign_up("ann"), appointed("mo"))
+    (first, second) = (posted(ann, unrelated(0)), posted(ann, unrelated(1)))
+    (own, other_own) = (posted(moderator, unrelated(0)), posted(moderator, unrelated(1)))
+    expect rule_on(ann, second, "same", first).status() == 403
+    expect rule_on(moderator, other_own, "same", own).status() == 403
+    expect rule_on(moderator, second, "same", own).status() == 404
+    expect rule_on(moderator, second, "same", second).text_at("error") == "is_copy"
+    expect slots_used(ann) == 2 and slots_used(moderator) == 2
+  })
+}
+
+// This runs many times, with a crash, a power loss or a disk fault at each write in turn.
+test "whatever fails, an acknowledged ruling is kept, and the list agrees with the slots"
+    with scenarios {
+  with_server(() => {
+    (ann, moderator) = (sign_up("ann"), appointed("mo"))
+    (first, second) = (posted(ann, unrelated(0)), posted(ann, unrelated(1)))
+    replies = simulate(() => tasks.map_index(2, i => {
+      if i == 0 { rule_on(moderator, second, "same", first) } else { submit(ann, bike()) }
+    }))
+
+    expect listed().size == slots_used(ann)
+    if replies[0].end is :status(201) { expect not listed().has(first) }
+    if replies[1].end is :status(201) { expect listed().has(replies[1].text_at("id")) }
+
+    expect rule_on(moderator, second, "same", first).status() == 201
+    expect submit(ann, bike()).status() == 201 and slots_used(ann) == 2
+  })
+}
+
 test "only the admin appoints and dismisses moderators" with scenarios {
   with_server(() => {
     (ann, moderator, admin) = (sign_up("ann"), appointed("mo"), log_in("admin"))
@@ -197,9 +274,11 @@ fn set_up_customer(name: Str) -> Customer {
   wait(day * 7)
   (seller, spare) = (log_in(name), log_in(name))
   expect seller.post("/ads/{id}/top", "").status() == 200
+  moderator = appointed("{name}3")
+  expect rule_on(moderator, posted(seller, reworded_bike()), "different", id).status() == 201
   Customer {
     people: [seller],
-    staff: [log_in("admin"), appointed("{name}3")],
+    staff: [log_in("admin"), moderator],
     staff_only: ["/moderation/*", "/moderators/*"],
     leavers: [(spare, spare.new_request("POST", "/logout", ""))],
   }

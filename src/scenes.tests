@@ -38,3 +38,9 @@ pub fn appointed(name: Str) -> TestClient {
   expect log_in("admin").put("/moderators/{name}", "").status() == 204
   member
 }
+
+// `decision` is "same" or "different".
+pub fn rule_on(moderator: TestClient, id: Str, decision: Str, other: Str) -> Reply {
+  body = json.object().put("decision", decision).put("other", other).finish()
+  moderator.post("/moderation/ads/{id}/rulings", body)
+}

@@ -2,9 +2,10 @@
 import server/private_rows { Private }
 import server/saved_state { Tx }
 import server/store
-import ./ad { Ad }
+import ./access
+import ./ad { Ad, Category }
 import ./entry { Verdict }
-import ./ledger { Ledger }
+import ./ledger { free_slots, Ledger }
 import ./matching { Finding }
 import ./parts { Part }
 
@@ -75,11 +76,32 @@ pub State is saved_state.Stored {
 
     tx.guard_rule("a submission is added or removed by its seller, and never edited", by_seller)
 
-    own_ledger = ledgers.all_changes(before.ledgers, (seller, _, _) => seller == tx.user_id)
-    tx.guard_rule("only its seller changes a ledger", own_ledger)
-
+    is_moderator = tx.role >= access.moderator_role
     own_listings = listings.all_old_rows(before.listings, row => row.seller == tx.user_id)
       and listings.all_new_values(before.listings, row => row.seller, id => id == tx.user_id)
-    tx.guard_rule("only its seller changes a listing", own_listings)
+    tx.guard_rule("only its seller or a moderator changes a listing", own_listings or is_moderator)
+
+    fair_ledgers = ledgers.all_changes(before.ledgers, (seller, was, now) => {
+      if now is none { return seller == tx.user_id }
+      reader = private_rows.read_as(seller)
+      new_ledger = now?.read(reader) else return false
+      old_ledger = was?.read(reader) else Ledger()
+      if seller == tx.user_id {
+        is_sellers_change(old_ledger, new_ledger, tx.now)
+      } else {
+        is_moderator and new_ledger.rulings.size > old_ledger.rulings.size
+      }
+    })
+
+    tx.guard_rule(
+      "a ledger is changed by its seller within the limit, or by a ruling",
+      fair_ledgers,
+    )
   }
+}
+
+fn is_sellers_change(before: Ledger, after: Ledger, now: Moment) -> Bool {
+  after.rulings == before.rulings and Category.all.all(category => {
+    after.slots_used(category, now) <= max(free_slots, before.slots_used(category, now))
+  })
 }

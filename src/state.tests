@@ -1,11 +1,15 @@
 // These tests break each rule in `State.rules` on purpose. The routes never do, so nothing else
 // would notice if a rule were weakened or removed.
 
+import ./ledger { Arrival }
+
 // Returns whether the rules let `user_id` make this edit, in a State where Ann has the ad "a".
+// Anyone whose name begins with "mo" is a moderator.
 fn is_allowed(user_id: Str, make_edit: fn(edit State)) -> Bool {
   var before = State {}
   add_ad(edit before, "ann", "a")
-  var after = copy before, tx = saved_state.fake_tx(user_id, Moment.epoch())
+  role = if user_id.starts_with("mo") { access.moderator_role } else { 0 }
+  var after = copy before, tx = saved_state.fake_tx(user_id, Moment.epoch(), role)
   make_edit(edit after)
   saved_state.run_rules(before, after, edit tx)
   tx.broken_rule is none
@@ -31,12 +35,30 @@ test "a submission is added or removed by its seller, and never edited" {
   expect not is_allowed("bo", state => state.submissions.remove("a"))
 }
 
-test "only its seller changes a ledger" {
-  expect is_allowed("ann", state => state.ledgers.put("ann", Private("ann", Ledger())))
-  expect not is_allowed("bo", state => state.ledgers.put("ann", Private("ann", Ledger())))
+// Saves a ledger with one ad, which has been ruled to have `count` items if that's given.
+fn put_ledger(edit state: State, seller: Str, count: Int? = none) {
+  var kept = Ledger()
+  at = Moment.epoch()
+  _ = kept.submit(Arrival { id: "a", category: :sports, fingerprint: "a", at, repeats: [none] })
+  if count is some(items) {
+    _ = kept.rule(kept.count_ruling(0, items, "mo", at)) catch _ { panic("refused") }
+  }
+
+  state.ledgers.put(seller, Private(seller, kept))
 }
 
-test "only its seller changes a listing" {
+test "a ledger is changed by its seller, or by another's ruling" {
+  expect is_allowed("ann", state => put_ledger(edit state, "ann"))
+  expect is_allowed("mo", state => put_ledger(edit state, "ann", 5))
+  expect not is_allowed("bo", state => put_ledger(edit state, "ann"))
+  expect not is_allowed("bo", state => put_ledger(edit state, "ann", 1))
+  expect not is_allowed("ann", state => put_ledger(edit state, "ann", 1))
+  expect not is_allowed("mo", state => put_ledger(edit state, "ann"))
+  expect not is_allowed("mo", state => put_ledger(edit state, "mo", 1))
+}
+
+test "only its seller or a moderator changes a listing" {
+  expect is_allowed("mo", state => state.listings.remove("a"))
   expect is_allowed("ann", state => state.listings.remove("a"))
   expect not is_allowed("bo", state => state.listings.remove("a"))
   expect not is_allowed("ann", state => { _ = state.listings.update("a", it => it.seller = "bo") })

@@ -144,7 +144,15 @@ pub fn Ledger.submit(edit self, arrival: Arrival) -> Entry {
     copy_of: twin?.id,
   }
 
-  if twin is none { @follow_precedents(edit entry) }
+  if twin is none {
+    // A bundle that was over the limit, or has ended, can't hide its items by other punctuation.
+    if @entries.last_where(other => other.fingerprint == fingerprint) is some(last_time) {
+      entry.recount(max(entry.thing_count(), last_time.thing_count()))
+    }
+
+    @follow_precedents(edit entry)
+  }
+
   entry.replaced_listed_ad =
     @entries.any(other => other.overlaps(entry) and @status(other, now) is :listed)
   entry.is_over_limit =

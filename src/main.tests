@@ -117,6 +117,16 @@ test "a bundle takes a slot for each item, and its copy takes none" with scenari
   })
 }
 
+test "a bundle that was over the limit isn't made new by other spacing" with scenarios {
+  with_server(() => {
+    ann = sign_up("ann")
+    text = "Desk 40 eur, lamp 10 eur, rug 5 eur, vase 2 eur"
+    expect submit(ann, sample("Moving", text)).status() == 202
+    again = submit(ann, sample("Moving", text.replace("eur", "e u r")))
+    expect again.text_at("verdict") == "bundle" and again.status() == 202
+  })
+}
+
 test "a seller sends at most 200 ads in 30 days, and each is kept for 90" with scenarios {
   set_time_limit(120s)
   with_server(() => {
@@ -275,7 +285,10 @@ fn set_up_customer(name: Str) -> Customer {
   (seller, spare) = (log_in(name), log_in(name))
   expect seller.post("/ads/{id}/top", "").status() == 200
   moderator = appointed("{name}3")
-  expect rule_on(moderator, posted(seller, reworded_bike()), "different", id).status() == 201
+  edited = posted(seller, reworded_bike())
+  expect rule_on(moderator, edited, "different", id).status() == 201
+  counted = moderator.post("/moderation/ads/{edited}/rulings", `{"decision":"items","count":1}`)
+  expect counted.status() == 201
   Customer {
     people: [seller],
     staff: [log_in("admin"), moderator],

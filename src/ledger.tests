@@ -1,3 +1,5 @@
+import random
+
 fn day(number: Int) -> Moment { Moment.epoch() + 24h * number }
 
 // Submits an ad whose fingerprint is the first word of its id, so "a 2" is a copy of "a".
@@ -236,4 +238,248 @@ test "a ruling doesn't revive an ad that has been posted again" {
   _ = ledger.post("b", :sports, day(29), [item("a")])
   _ = ledger.post("b 2", :sports, day(31))
   expect ledger.different("b", "a", day(32)) fails :posted_again
+}
+
+// The tests below take random steps. A step names ads by small numbers, so that they often meet.
+type Few = Int where 0 <= it < 6
+type Days = Int where 0 <= it <= 16
+
+type Step =
+  | post(wording: Few, is_sports: Bool, like: Few?)
+  | post_bundle(wording: Few, like: Few?, other_like: Few?)
+  | remove(Few)
+  | move(Few)
+  | wait(Days)
+  | same(Few, Few, item: Bool)
+  | different(Few, Few)
+  | count(Few, Few)
+
+// Returns the position of one of the last few ads.
+fn Ledger.recent(self, back: Few) -> Size? {
+  if @entries.is_empty() { none } else { @entries.size - 1 - back % @entries.size }
+}
+
+fn Ledger.proposal(self, like: Few?) -> ItemId? { item(@entries[try @recent(try like)].id) }
+
+// A plain version of the rules for single ads, which keeps a record for each slot.
+data Slot {
+  is_sports: Bool,
+  ends: Int,
+  may_move: Int,
+  wordings: List<Int>,
+  ads: List<Int>,
+  listed: Int?,
+}
+
+test "without rulings, the ledger agrees with a plain list of slots" (steps: List<Step>) {
+  var ledger = Ledger(), slots = List<Slot>(), today = 0
+  for step in steps {
+    now = day(today)
+    match step {
+      :post(wording, is_sports, like) => {
+        (number, alike) = (ledger.entries.size, like.map(back => ledger.recent(back) else -1))
+        category: Category = if is_sports { :sports } else { :garden }
+        entry = ledger.post("{wording} {number}", category, now, [ledger.proposal(like)])
+        found = slots.find_where(slot => slot.wordings.has(wording))
+          else slots.find_where(slot => slot.ads.has(alike else -1))
+        if found is some(at) {
+          expect entry.verdict() == if slots[at].listed is none { :repost } else { :edit_ }
+          expect not entry.is_over_limit
+          slots[at].wordings.push(wording)
+          slots[at].ads.push(number)
+          slots[at].listed = number
+        } else {
+          is_full = slots.count(slot => slot.is_sports == is_sports) == 3
+          expect entry.verdict() is :new and entry.is_over_limit == is_full
+          if is_full { continue }
+          slots.push(Slot {
+            is_sports,
+            ends: today + 30,
+            may_move: today + 7,
+            wordings: [wording],
+            ads: [number],
+            listed: number,
+          })
+        }
+      }
+      :remove(back) => {
+        at = ledger.recent(back) else continue
+        slot = slots.find_where(each => each.listed == some(at)) else {
+          expect ledger.remove(at, now) fails :not_listed
+          continue
+        }
+
+        ledger.remove(at, now)
+        slots[slot].listed = none
+      }
+      :move(back) => {
+        at = ledger.recent(back) else continue
+        slot = slots.find_where(each => each.listed == some(at)) else {
+          expect ledger.move_to_top(at, now) fails :not_listed
+          continue
+        }
+
+        if today < slots[slot].may_move {
+          expect ledger.move_to_top(at, now) fails :too_soon
+        } else {
+          ledger.move_to_top(at, now)
+          slots[slot].may_move = today + 7
+        }
+      }
+      :wait(days) => {
+        today += days
+        slots.retain(slot => today < slot.ends)
+      }
+      else => {}
+    }
+
+    expect ledger.slots_used(:sports, day(today)) == slots.count(slot => slot.is_sports)
+    expect ledger.slots_used(:garden, day(today)) == slots.count(slot => not slot.is_sports)
+    listed = slots.filter_map(slot => slot.listed).sorted().map(at => ledger.entries[at].id)
+    expect ledger.listed(day(today)) == listed
+  }
+}
+
+fn Ledger.all_slots(self, now: Moment) -> Int {
+  @slots_used(:sports, now) + @slots_used(:garden, now)
+}
+
+// Returns the ruling that a step asks for, if it's one and its ads exist.
+fn Ledger.ruling_in(self, step: Step, now: Moment) -> Ruling? {
+  match step {
+    :same(a, b, item) =>
+      @pair_ruling(try @recent(a), try @recent(b), (if item { 1 } else { 0 }, 0), "mo", now)
+    :different(a, b) => @pair_ruling(try @recent(a), try @recent(b), none, "mo", now)
+    :count(a, count) => @count_ruling(try @recent(a), count + 1, "mo", now)
+    else => none
+  }
+}
+
+fn Ledger.expect_no_harm(self, now: Moment) {
+  listed = @entries.filter(entry => @status(entry, now) is :listed)
+  things = listed.flat_map(entry => entry.things())
+  expect things.all(thing => things.count(other => other == thing) == 1)
+  expect listed.all(a => listed.count(b => b.fingerprint == a.fingerprint) == 1)
+  for category in [Category.sports, Category.garden] {
+    // Each running thing has exactly one slot, and everything on the list has one.
+    var running = List<Thing>()
+    for entry in @entries.filter(each => not each.is_over_limit) {
+      for thing in entry.things() {
+        if thing.category == category and now < thing.since + 24h * 30 {
+          running.push_unique(thing)
+        }
+      }
+    }
+
+    expect running.size == @slots_used(category, now)
+    expect listed.count(entry => entry.listed_under() == category) <= running.size
+  }
+
+  for ruling in @rulings {
+    if ruling.decision is :different(other) and not ruling.is_overturned {
+      ours =
+        @entries.filter(each => each.fingerprint == ruling.ad.fingerprint and each.is_running(now))
+      theirs =
+        @entries.filter(each => each.fingerprint == other.fingerprint and each.is_running(now))
+      expect ours.all(a => theirs.all(b => not a.overlaps(b)))
+    }
+  }
+}
+
+fn take_steps(steps: [Step]) {
+  var ledger = Ledger(), now = day(0)
+  for number, step in steps {
+    before = copy ledger
+    match step {
+      :post(wording, is_sports, like) => {
+        category: Category = if is_sports { :sports } else { :garden }
+        _ = ledger.forget_old(now)
+        _ = ledger.post("{wording} {number}", category, now, [ledger.proposal(like)])
+      }
+      :post_bundle(wording, a, b) => {
+        _ = ledger.post("{wording} {number}", :sports, now, [
+          ledger.proposal(a),
+          ledger.proposal(b),
+        ])
+      }
+      :remove(back) => ledger.remove(ledger.recent(back) else continue, now) catch _ {}
+      :move(back) => ledger.move_to_top(ledger.recent(back) else continue, now) catch _ {}
+      :wait(days) => now = now + 24h * days
+      else => {
+        ruling = (ledger.ruling_in(step, now) catch _ { none }) else continue
+        restored = ledger.rule(ruling) catch _ {
+          expect ledger == before
+          continue
+        }
+
+        expect ledger.all_slots(now) == before.all_slots(now) - restored
+        var again = copy ledger
+        expect again.rule(ruling) == 0 and again.listed(now) == ledger.listed(now)
+      }
+    }
+
+    ledger.expect_no_harm(now)
+  }
+}
+
+test "no mix of posts and rulings does harm" (steps: List<Step>) { take_steps(steps) }
+
+// Generated lists are mostly short, so this also takes long walks.
+test "no long run of posts and rulings does harm" {
+  set_time_limit(120s)
+  for seed in 0..400 {
+    var rng = random.new(u64(seed))
+    take_steps(List.filled_by(80, _ => {
+      (a, b) = (rng.below(6), rng.below(6))
+      like: Few? = if rng.below(2) == 0 { none } else { b }
+      match rng.below(12) {
+        0..=2 => Step.post(a, rng.below(2) == 0, like)
+        3 => :post_bundle(a, like, if a < 3 { none } else { rng.below(6) })
+        4 => :remove(a)
+        5 => :move(a)
+        6 | 7 => :wait(rng.below(17))
+        8 => :same(a, b, rng.below(4) == 0)
+        9 | 10 => :different(a, b)
+        else => :count(a, b % 3)
+      }
+    }))
+  }
+}
+
+// `sources` has the earlier ad that each one is taken to repeat. The ads come two days apart, each
+// in a category of its own so that none is over the limit.
+fn ledger_of(sources: [Int?]) -> Ledger {
+  var ledger = Ledger()
+  for at, source in sources {
+    _ = ledger.post("{at}", Category.all[at], day(2 * at), [
+      source.map(ad => ItemId { ad: "{ad}", index: 0 }),
+    ])
+  }
+
+  ledger
+}
+
+test "after a ruling, everything is as if the verdict had been right from the start" {
+  now = day(9)
+  truth: List<Int?> = [
+    none,
+    each(none, some(0)),
+    each(none, some(0), some(1)),
+    each(none, some(1), some(2)),
+  ]
+  var judged = copy truth
+  wrong = each(1..4)
+  other = truth[wrong] else each(0..wrong)
+  judged[wrong] = if truth[wrong] is none { some(other) } else { none }
+
+  var ledger = ledger_of(judged)
+  _ = ledger.rule_pair("{wrong}", "{other}", truth[wrong].map(_ => (0, 0)), now)
+  right = ledger_of(truth)
+  expect ledger.listed(now) == right.listed(now)
+  expect Category.all.all(it => ledger.slot_ends(it, now) == right.slot_ends(it, now))
+  for at, entry in ledger.entries {
+    expect ledger.next_move_at(entry) == right.next_move_at(right.entries[at])
+    expect ledger.top_at(entry) == right.top_at(right.entries[at])
+    expect entry.ends_at() == right.entries[at].ends_at()
+  }
 }

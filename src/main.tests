@@ -287,7 +287,7 @@ fn set_up_customer(name: Str) -> Customer {
   moderator = appointed("{name}3")
   edited = posted(seller, reworded_bike())
   expect rule_on(moderator, edited, "different", id).status() == 201
-  counted = moderator.post("/moderation/ads/{edited}/rulings", `{"decision":"items","count":1}`)
+  counted = moderator.post("/moderation/ads/{edited}/rulings", `{"decision":"items","count":2}`)
   expect counted.status() == 201
   Customer {
     people: [seller],

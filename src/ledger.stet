@@ -23,7 +23,7 @@ pub type Refusal = not_listed | too_soon
 pub type Ledger {
   pub readonly entries: List<Entry> = [],   // oldest first
   pub readonly rulings: List<Ruling> = [],  // oldest first
-  turns: Int = 0,
+  pub readonly turns: Int = 0,
 }
 
 pub Ledger is store.Row

@@ -45,6 +45,7 @@ fn main() {
   http_config = http.Config {
     staff_role: access.moderator_role,
     max_body: 65_536,
+    calls_per_tenant: 8,    // One comparison can take a second, and much memory.
     logged_params: ["id"],  // The log shows each write's :id, so it mustn't be a secret.
   }
 

@@ -147,6 +147,15 @@ test "a seller sends at most 200 ads in 30 days, and each is kept for 90" with s
   })
 }
 
+test "an ad and its rewording, sent at once, take one slot" with scenarios {
+  with_server(() => {
+    (ann, ads) = (sign_up("ann"), [bike(), reworded_bike()])
+    verdicts =
+      simulate(only: [], () => tasks.map_index(2, i => submit(ann, ads[i]).text_at("verdict")))
+    expect verdicts.sorted() == ["edit", "new"] and slots_used(ann) == 1
+  })
+}
+
 test "the same ad, sent three times at once, takes one slot" with scenarios {
   with_server(() => {
     ann = sign_up("ann")

@@ -1,6 +1,6 @@
 // Finds the wording that two texts share. A word is shared if the other text has it anywhere, or
 // has its letters in the same order with other spacing, as when "bike" is written "b i k e".
-import ./words { Word }
+import ./words { Gap, Kind }
 
 // Shorter runs of letters turn up in unrelated texts by chance.
 const run_size = 6
@@ -18,8 +18,10 @@ const synonyms = Map<Text, Text>.of_pairs([
   ("barely", "hardly"),
 ])
 
-// `first` is where the word begins among the passage's letters, and `size` is how many it has.
-data Term { word: Word, stem: u64, first: Size, size: Size }
+// A word without its text, kept small since a comparison may hold a million. `start` and `end` are
+// byte offsets, `first` is where it begins among the passage's letters, and `size` is how many it
+// has.
+data Term { stem: u64, start: u32, end: u32, first: u32, size: u32, kind: Kind, gap: Gap }
 
 pub type Passage {
   pub readonly text: Text,
@@ -42,11 +44,19 @@ fn stem_of(word: Str) -> u64 {
 
 pub fn Passage.new(text: Str) -> Passage {
   var terms = List<Term>(), chars = List<Char>(), known = Set<u64>()
-  for word in take words.split(text) {
+  for word in words.split(text) {
     (first, stem) = (chars.size, stem_of(word.letters))
     for c in word.letters.chars { chars.push(c) }
     known.add(stem)
-    terms.push(Term { word, stem, first, size: chars.size - first })
+    terms.push(Term {
+      stem,
+      start: u32(word.start),
+      end: u32(word.end),
+      first: u32(first),
+      size: u32(chars.size - first),
+      kind: word.kind,
+      gap: word.gap,
+    })
   }
 
   runs = List.filled_by(max(chars.size - run_size + 1, 0), at => hash_of(chars[at..at + run_size]))
@@ -56,14 +66,14 @@ pub fn Passage.new(text: Str) -> Passage {
 }
 
 fn Term.weight(self) -> Int {
-  if @word.is_telling() { @size } else { 0 }
+  if @kind.is_telling() { @size } else { 0 }
 }
 
 fn Passage.shares(self, term: Term, other: Passage) -> Bool {
   if other.known.has(term.stem) { return true }
 
   // Every letter has to be in a shared run. Taking the last such run covers the most.
-  var next = term.first
+  var next = Int(term.first)
   while next < term.first + term.size {
     next = shared_run_end(@runs, next, other) else return false
   }
@@ -82,7 +92,11 @@ fn shared_run_end(runs: [u64], at: Size, other: Passage) -> Size? {
 
 // Returns how much of this passage's weight is in words that `other` shares.
 pub fn Passage.weight_in(self, other: Passage) -> Int {
-  @terms.sum(term => if term.word.is_telling() and @shares(term, other) { term.size } else { 0 })
+  @terms.sum(term => if term.kind.is_telling() and @shares(term, other) {
+    Int(term.size)
+  } else {
+    0
+  })
 }
 
 // Returns none if the passage has no telling words.
@@ -96,11 +110,11 @@ pub fn Passage.phrases_in(self, other: Passage) -> List<Text> {
   for at in 0..=@terms.size {
     term = @terms.get(at)
     is_shared = term is some(next) and @shares(next, other)
-    if is_shared and term?.word.gap != some(:line) { continue }
+    if is_shared and term?.gap != some(:line) { continue }
 
     stretch = @terms[from..at]
-    if stretch.any(each => each.word.is_telling()) {
-      phrases.push_unique(@text[stretch[0].word.start..stretch[stretch.size - 1].word.end])
+    if stretch.any(each => each.kind.is_telling()) {
+      phrases.push_unique(@text[stretch[0].start..stretch[stretch.size - 1].end])
     }
 
     from = if is_shared { at } else { at + 1 }
@@ -111,5 +125,5 @@ pub fn Passage.phrases_in(self, other: Passage) -> List<Text> {
 
 // Whether the passage has a number, other than a price, that `other` doesn't.
 pub fn Passage.has_number_not_in(self, other: Passage) -> Bool {
-  @terms.any(term => term.word.kind is :number and not @shares(term, other))
+  @terms.any(term => term.kind is :number and not @shares(term, other))
 }

@@ -21,8 +21,13 @@ pub fn add_routes(edit router: http.Router<Text>) {
 
 // An ad that's over the limit gets 202. It isn't listed, but it's kept for a moderator to look at.
 fn submit(caller: SignedIn<Text>, request: Request, ad: Ad) -> Response {
+  now = Clock.now()
+  short = database.read(request, state => {
+    intake.shortlist(state, access.own_account(caller), ad, now)
+  })
+
   database.write(request, caller, (state, tx) => {
-    ledger = intake.submit(edit state, access.writer_account(tx), tx.new_id(), ad, tx.now)
+    ledger = intake.submit(edit state, access.writer_account(tx), tx.new_id(), ad, short, tx.now)
     entry = ledger.entries[ledger.entries.size - 1]
     status: u16 = if entry.is_over_limit { 202 } else { 201 }
     http.json_of(status, views.ad_view(ledger, entry, ad, tx.now))

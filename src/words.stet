@@ -103,5 +103,5 @@ fn mark_amounts(edit words: List<Word>) {
 
 pub fn is_close(gap: Gap) -> Bool { gap is :nothing | :space }
 
-// Whether the word says something about what's for sale.
-pub fn Word.is_telling(self) -> Bool { @kind is :plain | :number }
+// Whether such a word says something about what's for sale.
+pub fn Kind.is_telling(self) -> Bool { self is :plain | :number }

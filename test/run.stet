@@ -7,7 +7,22 @@ import web
 
 data Login is Json { name: Text, password: Text }
 data Joined is Json { token: Text }
-data Posted is Json { id: Text }
+data Ad is Json { category: Text, title: Text, description: Text, price_cents: Int, location: Text }
+data Posted is Json { id: Text, verdict: Text }
+data Listed is Json { ads: List<Entry> }
+data Entry { id: Text }
+
+// Returns an ad with every field at its limit, which differs from the others only in a number.
+fn longest_ad(version: Int) -> Ad {
+  words = List.filled_by(400, at => (at * 7919).to_radix(36, 4)).join(" ")
+  Ad {
+    category: "sports",
+    title: "Red mountain bike ".repeat(7).first_bytes(120),
+    description: "{version} {words}".first_bytes(2_000),
+    price_cents: 1_000_000_000_000,
+    location: "L".repeat(80),
+  }
+}
 
 // Starts the server, and waits until it says that it's ready.
 fn start() -> exec.Child {
@@ -24,8 +39,22 @@ fn main() {
   login = Login { name: "ann", password: "a long password" }
   token = api.post_json<Joined>("/join", json.encode(login)).token
   api.auth = web.bearer_from_secret(copy token, url)
-  ad = `{"category":"sports","title":"Bike","price_cents":100,"location":"Leeds"}`
-  _ = api.post_json<Posted>("/ads", ad)
+  var latest = ""
+  for version in 0..200 {
+    posted = api.post_json<Posted>("/ads", json.encode(longest_ad(version)))
+    if posted.verdict != (if version == 0 { "new" } else { "edit" }) {
+      panic("the verdict is wrong")
+    }
+
+    latest = posted.id
+  }
+
+  // The ads are really on the disk.
+  _ = exec.stop(server, :kill, 0s)
+  server = start()
+  if api.get_json<Listed>("/ads?limit=200").ads.size != 200 { panic("an ad is lost") }
+  listed = api.get_json<Listed>("/categories/sports/ads").ads
+  if listed != [Entry { id: latest }] { panic("the list is wrong") }
 
   // On Windows, :term is a kill.
   stopped = exec.stop(server, :term, 10s)

@@ -50,6 +50,8 @@ pub fn Entry.verdict(self) -> Verdict {
 
 // Returns each thing that the ad offers, once.
 pub fn Entry.things(self) -> List<Thing> {
+  claim every item in @items { item.is_folded or result.has(item.thing) }
+
   var things = List<Thing>()
   for item in @items {
     if not item.is_folded { things.push_unique(item.thing) }
@@ -105,6 +107,8 @@ pub fn Entry.original_id(self) -> Text { @copy_of else @id }
 
 // Returns the items for a copy of this ad.
 pub fn Entry.items_repeated(self) -> Items {
+  claim every item in result { not item.takes_slot() }
+
   List.filled_by(@items.size, index => {
     thing = @thing_at(index) else panic("the index is in range")
     Item { source: :repeat(ItemId { ad: @id, index }), thing }

@@ -61,6 +61,11 @@ fn replaces(later: Entry, earlier: Entry) -> Bool {
 
 // Returns when a thing last went to the top, by being new or by a move of any ad that offers it.
 fn Ledger.last_on_top(self, thing: Thing) -> Moment {
+  claim result >= thing.since
+  claim every entry in @entries {
+    if entry.moved_at is some(moved_at) and entry.offers(thing) { result >= moved_at }
+  }
+
   var latest = thing.since
   for entry in @entries {
     if entry.moved_at is some(moved_at) and entry.offers(thing) { latest = max(latest, moved_at) }
@@ -82,6 +87,23 @@ pub fn Ledger.next_move_at(self, entry: Entry) -> Moment {
 pub fn Ledger.move_to_top(edit self, at: Size, now: Moment) {
   require at < @entries.size
 
+  // Each thing in the ad has waited a week since it was new, and since any ad that offers it moved.
+  claim if succeeds {
+    every item in (old @entries)[at].items {
+      item.is_folded
+        or now >= item.thing.since + 24h * 7 and every other in old @entries {
+          if other.moved_at is some(moved_at) and other.offers(item.thing) {
+            now >= moved_at + 24h * 7
+          }
+        }
+    }
+  }
+
+  claim succeeds
+    == ((old self).status((old @entries)[at], now) is :listed
+      and now >= (old self).next_move_at((old @entries)[at]))
+  claim if succeeds { @entries[at].moved_at == now } else { identical(self, old self) }
+
   if @status(@entries[at], now) is not :listed { fail Refusal.not_listed }
   if now < @next_move_at(@entries[at]) { fail Refusal.too_soon }
   @entries[at].moved_at = now
@@ -90,6 +112,10 @@ pub fn Ledger.move_to_top(edit self, at: Size, now: Moment) {
 // Takes an ad off the list. Its slot stays in use.
 pub fn Ledger.remove(edit self, at: Size, now: Moment) {
   require at < @entries.size
+
+  claim every category: Category {
+    @slots_used(category, now) == (old self).slots_used(category, now)
+  }
 
   if @status(@entries[at], now) is not :listed { fail Refusal.not_listed }
   @entries[at].is_removed = true
@@ -101,6 +127,10 @@ pub fn Ledger.is_flooded(self, now: Moment) -> Bool {
 
 // Drops the ads that ended long ago, and returns their ids.
 pub fn Ledger.forget_old(edit self, now: Moment) -> List<Text> {
+  claim every category: Category {
+    @slots_used(category, now) == (old self).slots_used(category, now)
+  }
+
   forgotten = @entries.filter(entry => is_old(entry, now)).map(entry => entry.id)
   @entries.retain(entry => not is_old(entry, now))
   forgotten
@@ -130,6 +160,33 @@ pub fn repeatable(entry: Entry, ruled_out: [Thing], now: Moment) -> List<Thing?>
 }
 
 pub fn Ledger.submit(edit self, arrival: Arrival) -> Entry {
+  claim @entries == old @entries + [result]
+
+  // Nobody posts their way over the limit, and nobody is held back who is within it.
+  claim every category: Category {
+    @slots_used(category, arrival.at) <= max(3, (old self).slots_used(category, arrival.at))
+  }
+
+  claim result.is_over_limit
+    == (result.slots() > 0
+      and (old self).slots_used(arrival.category, arrival.at) + result.slots() > 3)
+
+  // A copy of a running ad is never new, and takes no slot.
+  claim if (old @entries).any(
+    it => it.fingerprint == arrival.fingerprint and it.is_running(arrival.at)
+  ) {
+    result.slots() == 0 and result.verdict() is not :new
+  }
+
+  // An edit or a repost takes no slot, and no submission restarts a waiting period.
+  claim if result.verdict() is :edit_ | :repost {
+    every category: Category {
+      @slots_used(category, arrival.at) == (old self).slots_used(category, arrival.at)
+    }
+  }
+
+  claim result.moved_at is none
+
   Arrival { id, category, fingerprint, at: now, .. } = arrival
   @turns += 1
   twin = @twin(fingerprint, now)

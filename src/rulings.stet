@@ -79,6 +79,29 @@ pub fn Ledger.count_ruling(
 
 // Returns how many slots the seller gets back, which is negative if the ruling takes some.
 pub fn Ledger.rule(edit self, ruling: Ruling) -> Int {
+  claim if fails { identical(self, old self) }
+
+  // The answer is just what the seller's use falls by, in the misjudged ad's category alone.
+  claim if succeeds and (old self).find(ruling.ad.id) is some(ruled) {
+    every category: Category {
+      (old self).slots_used(category, ruling.at) - @slots_used(category, ruling.at)
+        == if category == (old @entries)[ruled].category { result } else { 0 }
+    }
+  }
+
+  // No ad gives back more than it took, and no other ad's slots change.
+  claim if succeeds and (old self).find(ruling.ad.id) is some(ruled) {
+    @entries.size == (old @entries).size and every at, entry in old @entries {
+      if at == ruled {
+        result == if entry.is_over_limit { 0 } else { entry.slots() - @entries[at].slots() }
+      } else {
+        @entries[at].slots() == entry.slots()
+      }
+    }
+  }
+
+  claim if succeeds and ruling.decision is :same(_, _, _) { 0 <= result <= 1 }
+
   at = @position(ruling.ad.id)
   misjudged = @entries[at]
   if ruling.at >= misjudged.posted_at + term { fail Objection.too_old }
@@ -96,6 +119,14 @@ pub fn Ledger.rule(edit self, ruling: Ruling) -> Int {
   after.rulings.push(ruling)
   if after.revives_a_twin(self, ruling.at) { fail Objection.posted_again }
   if after.breaks_a_ruling(self, ruling.at) { fail Objection.contradicts_ruling }
+  prove every category: Category {
+    @slots_used(category, ruling.at) - after.slots_used(category, ruling.at)
+      == misjudged.slots_held(category, ruling.at)
+        - after.entries[at].slots_held(category, ruling.at)
+  } by {
+    one_entry_differs(@entries, after.entries, at, category, ruling.at)
+  }
+
   self = after
   restored
 }
@@ -128,6 +159,8 @@ fn Ledger.counterpart(self, entry: Entry, other: Named) -> Entry {
 // Carries a correction on to the later ads that repeat the corrected one. A source is always an
 // earlier ad, so one pass is enough. If it has been forgotten, no ruling could have changed it.
 fn Ledger.follow_sources(edit self) {
+  claim has_same_slots(@entries, old @entries)
+
   for at in 0..@entries.size {
     var entry = copy @entries[at]
     for edit item in entry.items {
@@ -147,10 +180,31 @@ fn Ledger.follow_sources(edit self) {
 
 // When a ruling joins a listed ad to a later one that was removed, the listed one has to stay up.
 fn Ledger.keep_listed(edit self, before: Ledger, now: Moment) {
+  claim has_same_slots(@entries, old @entries)
+
   for at, entry in before.entries {
     if before.status(entry, now) is :listed {
       @turns += 1
       @entries[at].turn = @turns
     }
   }
+}
+
+spec fn has_same_slots(a: [Entry], b: [Entry]) -> Bool {
+  a.size == b.size and every at in 0..a.size {
+    a[at].slots() == b[at].slots()
+      and a[at].category == b[at].category
+      and a[at].posted_at == b[at].posted_at
+      and a[at].is_over_limit == b[at].is_over_limit
+  }
+}
+
+proof fn one_entry_differs(a: [Entry], b: [Entry], at: Size, category: Category, now: Moment) {
+  require a.size == b.size, at < a.size
+  require every i in 0..a.size {
+    i == at or a[i].slots_held(category, now) == b[i].slots_held(category, now)
+  }
+
+  claim a.sum(it => it.slots_held(category, now)) - b.sum(it => it.slots_held(category, now))
+    == a[at].slots_held(category, now) - b[at].slots_held(category, now)
 }

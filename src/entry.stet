@@ -64,6 +64,8 @@ pub fn Entry.thing_count(self) -> Int { @things().size }
 
 // A folded item belongs to the ad's first real one.
 pub fn Entry.thing_at(self, index: Int) -> Thing? {
+  claim if result is some(thing) { @offers(thing) }
+
   item = try @items.get(index)
   if item.is_folded { @lead().thing } else { item.thing }
 }
@@ -107,7 +109,7 @@ pub fn Entry.original_id(self) -> Text { @copy_of else @id }
 
 // Returns the items for a copy of this ad.
 pub fn Entry.items_repeated(self) -> Items {
-  claim every item in result { not item.takes_slot() }
+  claim every item in result { not item.takes_slot() and @offers(item.thing) }
 
   List.filled_by(@items.size, index => {
     thing = @thing_at(index) else panic("the index is in range")
@@ -141,6 +143,11 @@ pub fn Entry.separate_from(edit self, other: Entry) {
 // Makes the ad offer `count` things. Items that took a slot are the first to be folded.
 pub fn Entry.recount(edit self, count: Int) {
   require count >= 1
+  claim @thing_count() >= count
+  claim every item in @items {
+    item.source is :own
+      or any was in old @items { was.source is not :own and was.thing == item.thing }
+  }
 
   while @thing_count() > count {
     index = @items.find_last_where(item => item.takes_slot())

@@ -153,6 +153,10 @@ pub fn Ledger.twin(self, fingerprint: Fingerprint, now: Moment) -> read Entry? {
 
 // Returns, for each of an ad's items, what it offers if a submission may repeat that.
 pub fn repeatable(entry: Entry, ruled_out: [Thing], now: Moment) -> List<Thing?> {
+  claim every open in result {
+    if open is some(thing) { not entry.is_over_limit and entry.offers(thing) }
+  }
+
   entry.items_repeated().map(item => {
     is_open = not entry.is_over_limit and item.thing.is_running(now)
     if is_open and not ruled_out.has(item.thing) { some(item.thing) } else { none }
@@ -187,6 +191,9 @@ pub fn Ledger.submit(edit self, arrival: Arrival) -> Entry {
 
   claim result.moved_at is none
 
+  // An item without a slot is something that an earlier ad offered, and so has that ad's wait.
+  claim is_backed(result.items, old @entries)
+
   Arrival { id, category, fingerprint, at: now, .. } = arrival
   @turns += 1
   twin = @twin(fingerprint, now)
@@ -218,8 +225,17 @@ pub fn Ledger.submit(edit self, arrival: Arrival) -> Entry {
   entry
 }
 
+spec fn is_backed(items: [Item], entries: [Entry]) -> Bool {
+  every item in items {
+    item.source is :own
+      or any entry in entries { not entry.is_over_limit and entry.offers(item.thing) }
+  }
+}
+
 // A proposed match counts only if that item may be repeated.
 fn Ledger.items_of(self, arrival: Arrival) -> Items {
+  claim is_backed(result, @entries)
+
   ruled_out = @ruled_out(arrival.fingerprint)
   List.filled_by(arrival.repeats.size, index => {
     if arrival.repeats[index] is some(earlier) {

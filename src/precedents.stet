@@ -60,6 +60,8 @@ pub fn Ledger.ruled_out(self, fingerprint: Fingerprint) -> List<Thing> {
 
 // Corrects a new entry as the moderators corrected it before.
 fn Ledger.follow_precedents(self, edit entry: Entry) {
+  claim if is_backed((old entry).items, @entries) { is_backed(entry.items, @entries) }
+
   rulings = @standing_about(entry.fingerprint)
   ruled_out = @ruled_out(entry.fingerprint)
   for ruling in rulings {

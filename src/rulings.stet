@@ -132,6 +132,12 @@ pub fn Ledger.rule(edit self, ruling: Ruling) -> Int {
 }
 
 fn Ledger.corrected(self, misjudged: Entry, decision: Decision) -> Entry {
+  // A ruling of `same` gives back exactly one slot, unless the two items were one thing already.
+  claim if succeeds and decision is :same(item, other, other_item) {
+    was_same = misjudged.thing_at(item) == @entries[@position(other.id)].thing_at(other_item)
+    result.slots() == misjudged.slots() - if was_same { 0 } else { 1 }
+  }
+
   var entry = copy misjudged
   match decision {
     :items(count) => entry.recount(count)

@@ -1,6 +1,7 @@
 // What the ledger knows of one submission. An ad offers one or more items. Each item either takes
 // a slot of its own, or repeats an item of an earlier ad, and so offers the same thing.
 import json { Json }
+import server/http
 import ./ad { Category }
 import ./letters { Fingerprint }
 
@@ -41,6 +42,7 @@ pub data Entry {
 
 pub type Verdict = new | edit_ | repost | bundle
 pub Verdict is Json { edit_ as "edit" }
+pub Verdict is http.Query { edit_ as "edit" }
 
 pub fn Entry.verdict(self) -> Verdict {
   if @thing_count() > 1 { return :bundle }

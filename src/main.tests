@@ -179,6 +179,8 @@ test "a moderator sees why an ad was taken for a repost, and its seller doesn't"
     queue = moderator.get("/moderation/ads?verdict=repost")
     expect queue.int_at("ads.size") == 1 and queue.text_at("ads.0.id") == repost
 
+    expect moderator.get("/moderation/ads?verdict=edit").int_at("ads.size") == 0
+
     review = moderator.get("/moderation/ads/{repost}")
     expect review.text_at("findings.0.earlier_ad") == original
     expect review.json_at("findings.0.phrases")

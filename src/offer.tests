@@ -19,6 +19,13 @@ test "a reworded ad matches" {
   expect is_match(bike(), reworded)
 }
 
+test "an ad that's rewritten from end to end matches" {
+  sofa = sample("Grey 3-seater sofa", "IKEA Kivik, washable covers, no pets. Must collect.", 200)
+  couch =
+    sample("Comfy gray couch, seats three", "Kivik from Ikea. Covers can be washed. Pet free.", 190)
+  expect is_match(sofa, couch)
+}
+
 test "another item doesn't match, even at the same price and place" {
   other = each(
     sample("Bike helmet", "Red, size M. Barely used.", 120),

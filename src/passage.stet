@@ -16,7 +16,13 @@ const synonyms = Map<Text, Text>.of_pairs([
   ("flat", "apartment"),
   ("wooden", "wood"),
   ("barely", "hardly"),
+  ("gray", "grey"),
+  ("two", "2"),
+  ("three", "3"),
+  ("four", "4"),
 ])
+
+const endings: List<Text> = ["able", "ing", "ed", "er", "e"]
 
 // A word without its text, kept small since a comparison may hold a million. `start` and `end` are
 // byte offsets, `first` is where it begins among the passage's letters, and `size` is how many it
@@ -39,7 +45,9 @@ fn hash_of(chars: [Char]) -> u64 {
 
 fn stem_of(word: Str) -> u64 {
   singular = if word.size > 3 and not word.ends_with("ss") { word.trim_suffix("s") } else { word }
-  ~hash_of((synonyms.get(singular) else singular).char_list())  // Flipped, to differ from a run.
+  usual = synonyms.get(singular) else singular
+  ending = endings.first_where(each => usual.ends_with(each) and usual.size >= each.size + 4)
+  ~hash_of(usual.trim_suffix(ending else "").char_list())  // Flipped, to differ from a run.
 }
 
 pub fn Passage.new(text: Str) -> Passage {

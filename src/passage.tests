@@ -6,6 +6,7 @@ expect percent("Red bikes", "Selling my bicycle, red") == 100
 expect percent("M o u n t a i n bike", "mountainbike") == 100
 expect percent("mountainbike", "M o u n t a i n bike") == 100
 expect percent("Blue bike for sale, $20", "Red bike for sale, $20") == 50
+expect percent("washable 3-seater", "Seats three, can be washed") == 100
 expect percent("table", "portable") == 0
 expect percent("For sale", "For sale") is none
 

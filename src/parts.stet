@@ -25,9 +25,18 @@ data Price { first: Size, end: Size, cents: Cents }
 
 // Returns no parts for an ad that offers one item, however many prices it mentions.
 pub fn of(ad: Ad) -> List<Part> {
+  for parts in [with_currency(ad), in_price_list(ad)] {
+    if parts.size >= 2 { return copy parts.first_items(max_parts) }
+  }
+
+  []
+}
+
+fn with_currency(ad: Ad) -> List<Part> {
   text = "{ad.title}\n{ad.description}"
   all = words.split(text)
-  prices = without_title_repeats(prices_in(text, all), all, ad.title.size)
+  marked = without_remarks(prices_in(text, all), text, all)
+  prices = without_title_repeats(marked, all, ad.title.size)
   var parts = List<Part>(), used = 0
   for at, price in prices {
     next = prices.get(at + 1)?.first else all.size
@@ -45,7 +54,7 @@ pub fn of(ad: Ad) -> List<Part> {
     parts.push(Part { name, cents: price.cents })
   }
 
-  if parts.size < 2 { [] } else { copy parts.first_items(max_parts) }
+  parts
 }
 
 fn prices_in(text: Str, all: [Word]) -> List<Price> {
@@ -76,6 +85,29 @@ fn cents_of(word: Word, written: Str) -> Cents? {
     [.., '.' | ',', _] => Cents.of(digits * 10)
     else => Cents.of(digits * 100)
   }
+}
+
+// In "New tires ($60), asking $250" the price in brackets is a remark, but not if they all are.
+fn without_remarks(prices: [Price], text: Str, all: [Word]) -> List<Price> {
+  plain = prices.filter(price => not text[..all[price.first].start].ends_with("("))
+  if plain.is_empty() { copy prices } else { plain }
+}
+
+// Reads lines with no currency, such as "Desk: 40". "Gears: 21" looks the same, so the numbers
+// count as prices only if the ad's price is one of them, or their total.
+fn in_price_list(ad: Ad) -> List<Part> {
+  parts = ad.description.lines().filter_map(line => {
+    all = words.split(line)
+    number = try all.last()
+    name = all[..all.size - 1]
+    if number.kind is not :number or not names_item(name) { return none }
+    cents = try cents_of(number, line[number.start..number.end])
+    Part { name: line[name[0].start..name[name.size - 1].end], cents }
+  })
+
+  has_price = parts.any(part => part.cents == ad.price_cents)
+    or parts.sum(part => part.cents) == ad.price_cents
+  if has_price { parts } else { [] }
 }
 
 fn without_title_repeats(prices: [Price], all: [Word], title_size: Size) -> List<Price> {

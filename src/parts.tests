@@ -11,6 +11,9 @@ expect found("Moving sale", "1. Desk\n40€\n2. Lamp\n10€")
   == "Moving sale\n1. Desk=4000; 2. Lamp=1000"
 
 expect found("For sale", "$40 desk, $10 lamp") == "desk=4000; lamp=1000"
+expect found("Moving sale", "Desk ($40), lamp ($10)") == "Desk=4000; lamp=1000"
+expect found("Moving sale", "- Desk: 120\n- Lamp: 10") == "Desk=12000; Lamp=1000"
+expect found("Moving sale", "Desk 100\nLamp 20") == "Desk=10000; Lamp=2000"
 expect found("Desk $40 lamp $40", "") == "Desk=4000; lamp=4000"
 expect found("Bike", "Only $120. Helmet $20") == "Bike\nOnly=12000; Helmet=2000"
 expect found("Bike", "Rides well. Also a helmet for $20") == "Bike=12000; Also a helmet for=2000"
@@ -26,6 +29,9 @@ test "an item with several prices is one item" {
     "Rides well, $120. Can be sent, $10 for shipping",
     "Rides well, $120, but will take $100",
     "This model is $400 new. Mine has a dent, so $120",
+    "New tires ($60) fitted last month. Asking $120",
+    "Gears: 21\nWeight: 12",
+    "Price: 120\nGears: 21",
     "Between $100-$120",
     "Serial 99999999999999999999999 $, rides well $120",
   )

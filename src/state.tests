@@ -57,6 +57,19 @@ test "a ledger is changed by its seller, or by another's ruling" {
   expect not is_allowed("mo", state => put_ledger(edit state, "mo", 1))
 }
 
+test "a seller's own change can't take them over the limit" {
+  count = each(3, 4)
+
+  // Each ad is sent after the last has ended, but all are counted at the epoch.
+  var kept = Ledger()
+  for number in 0..count {
+    (id, at) = ("{number}", Moment.epoch() + 24h * 30 * number)
+    _ = kept.submit(Arrival { id, category: :sports, fingerprint: id, at, repeats: [none] })
+  }
+
+  expect is_allowed("ann", state => state.ledgers.put("ann", Private("ann", kept))) == (count == 3)
+}
+
 test "only its seller or a moderator changes a listing" {
   expect is_allowed("mo", state => state.listings.remove("a"))
   expect is_allowed("ann", state => state.listings.remove("a"))

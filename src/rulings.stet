@@ -100,7 +100,15 @@ pub fn Ledger.rule(edit self, ruling: Ruling) -> Int {
     }
   }
 
-  claim if succeeds and ruling.decision is :same(_, _, _) { 0 <= result <= 1 }
+  // A ruling of `same` gives back exactly one slot, unless the two items were one thing already.
+  claim if succeeds
+      and ruling.decision is :same(item, other, other_item)
+      and (old self).find(ruling.ad.id) is some(ruled)
+      and (old self).find(other.id) is some(earlier) {
+    entry = (old @entries)[ruled]
+    was_same = entry.thing_at(item) == (old @entries)[earlier].thing_at(other_item)
+    result == if was_same or entry.is_over_limit { 0 } else { 1 }
+  }
 
   at = @position(ruling.ad.id)
   misjudged = @entries[at]
@@ -132,12 +140,6 @@ pub fn Ledger.rule(edit self, ruling: Ruling) -> Int {
 }
 
 fn Ledger.corrected(self, misjudged: Entry, decision: Decision) -> Entry {
-  // A ruling of `same` gives back exactly one slot, unless the two items were one thing already.
-  claim if succeeds and decision is :same(item, other, other_item) {
-    was_same = misjudged.thing_at(item) == @entries[@position(other.id)].thing_at(other_item)
-    result.slots() == misjudged.slots() - if was_same { 0 } else { 1 }
-  }
-
   var entry = copy misjudged
   match decision {
     :items(count) => entry.recount(count)

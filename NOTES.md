@@ -22,3 +22,47 @@
 5. A ruling gives me back exactly what was wrongly taken: no less, no more, and only once.
 6. A ruling holds for that pair of ads, until a moderator rules on the same pair again.
 7. Only I can post, delete or move my ads, and only a moderator can rule on them.
+
+## Other rules that a user would notice
+
+### Matching
+- An ad is a *copy* of a running one if its title, description and location have the same letters,
+  digits and currency signs, whatever its price and category. Accents and other symbols are ignored.
+- Any other ad is scored against each of the seller's recent ads, in every category. The score is
+  the percentage of shared wording, of which the titles are half. A close price adds up to 10 and a
+  distant one takes 15, the same location adds 5 and another takes 10, and different numbers in the
+  titles ("iPhone 12", "iPhone 13") take 35. The best score of 65 or more wins, and then the latest ad.
+- Filler words, synonyms and price talk are English. Other languages are compared word for word.
+- Several prices make a bundle, unless they're remarks such as "paid $400" or "delivery $10". A
+  bundle counts as 12 items at most.
+- A list of items with no prices is a bundle only if they're the seller's earlier ads. Otherwise it
+  looks like a list of features, and is left to a moderator.
+- A wording that had several items last time has at least as many when it's sent again.
+- Sellers see which ads theirs repeats, but not the scores or phrases.
+
+### The list
+- An edit or a repost gets a new id, and keeps the original's place, end and category.
+- A thing is on the list in one ad at a time. Posting one item of a bundle alone replaces the
+  bundle, and the other items can be posted again for nothing.
+- A bundle has the place and the end of its oldest item.
+- Only a listed ad can be deleted or moved.
+- An ad that's over the limit takes no slot, and is never listed later by itself. The seller sends it
+  again once a slot is free or a moderator has ruled.
+
+### Rulings
+- A ruling on a pair corrects the later ad, and a ruling on a copy corrects the ad that it copies.
+  The ads that repeat the corrected one follow it.
+- A slot is given back by a ruling on the ad that took it, and not on a rewording of that ad.
+- The corrected ad has to be under 30 days old. For `same`, the earlier ad has to have been running
+  when the later one was posted.
+- `different` charges the slot from when the ad was posted, so `slots_restored` is negative. The ad
+  gets the place that it would have had, and an ad that it wrongly replaced is listed again.
+- If `same` joins two listed ads, the later stays. If only one was listed, that one stays.
+- A ruling applies for good to copies of its two ads. A rewording follows the ad that it's closest to.
+- A ruling is refused if it would undo one on another pair, or revive an ad that's been posted again.
+
+### Limits
+- A title has up to 120 characters, a description 2,000 and a location 80. A price is in cents, of
+  one currency for the whole site.
+- A seller may send 200 submissions in 30 days, and have 8 requests open at once.
+- A submission is deleted when its seller sends another, 90 days or more later.

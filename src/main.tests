@@ -5,7 +5,7 @@ import server/access_test { Customer }
 import server/request_search
 import server/scenarios { anonymous, as_user, day, kill, start, wait }
 import ./ad { Ad }
-import ./samples { bike, reworded_bike, sample, unrelated }
+import ./samples { bike, oak, oak_chairs, oak_table, reworded_bike, sample, unrelated }
 import ./scenes { appointed, listed, log_in, posted, rule_on, sign_up, slots_used, submit }
 
 fn with_server(scenario: fn()) {
@@ -102,6 +102,68 @@ test "a reworded ad is an edit or a repost, but only of its own seller's ad" wit
     expect again.text_at("verdict") == if is_deleted { "repost" } else { "edit" }
     expect listed() == [again.text_at("id")] and slots_used(ann) == 1
     expect submit(bo, reworded_bike()).text_at("verdict") == "new"
+  })
+}
+
+test "another item in much the same words is new, and both are listed" with scenarios {
+  history = "Full service history, long MOT"
+  (first, second) = each(
+    (oak_table(), oak_chairs()),
+    (sample("Ford Fiesta 2014", history, 3400), sample("Ford Focus 2014", history, 3900)),
+    (sample("Girls winter coat"), sample("Boys winter coat")),
+  )
+  with_server(() => {
+    ann = sign_up("ann")
+    (earlier, later) = (posted(ann, first), submit(ann, second))
+    expect later.text_at("verdict") == "new"
+    expect listed() == [later.text_at("id"), earlier] and slots_used(ann) == 2
+  })
+}
+
+test "another item doesn't repeat an old version of a listed ad either" with scenarios {
+  with_server(() => {
+    ann = sign_up("ann")
+    _ = posted(ann, oak_table())
+    (large, chairs) = (submit(ann, oak("Large oak dining table", 140)), submit(ann, oak_chairs()))
+    expect large.text_at("verdict") == "edit" and chairs.text_at("verdict") == "new"
+    expect listed() == [chairs.text_at("id"), large.text_at("id")] and slots_used(ann) == 2
+  })
+}
+
+test "mending a typo in the title is an edit" with scenarios {
+  with_server(() => {
+    ann = sign_up("ann")
+    _ = posted(ann, sample("Red mountian bike", "Trek, 21 gears", 120))
+    mended = submit(ann, sample("Red mountain bike", "Trek, 21 gears", 120))
+    expect mended.text_at("verdict") == "edit" and slots_used(ann) == 1
+  })
+}
+
+test "a deleted ad that comes back with other words in its title is a repost" with scenarios {
+  with_server(() => {
+    ann = sign_up("ann")
+    sofa = submit(ann, sample("Grey corner sofa", "Seats five, from DFS, three years old", 300))
+    expect ann.delete("/ads/{sofa.text_at("id")}").status() == 204
+
+    wait(day)
+    couch = submit(ann, sample("L-shaped couch in gray", "DFS, 3 years old, seats 5", 280))
+    expect couch.text_at("verdict") == "repost" and slots_used(ann) == 1
+    expect couch.text_at("next_move_at") == sofa.text_at("next_move_at")
+  })
+}
+
+test "a ruling of same holds for two ads whose titles tell them apart" with scenarios {
+  with_server(() => {
+    (ann, moderator) = (sign_up("ann"), appointed("mo"))
+    (first, second) = (posted(ann, oak_table()), posted(ann, oak_chairs()))
+    expect rule_on(moderator, second, "same", first).int_at("slots_restored") == 1
+    expect listed() == [second]
+    expect submit(ann, oak_table()).text_at("verdict") == "edit" and slots_used(ann) == 1
+
+    wait(day * 31)
+    again = log_in("ann")
+    expect submit(again, oak_chairs()).text_at("verdict") == "new"
+    expect submit(again, oak_table()).text_at("verdict") == "edit" and slots_used(again) == 1
   })
 }
 

@@ -17,3 +17,9 @@ pub fn unrelated(number: Int) -> Ad {
 pub fn reworded_bike() -> Ad {
   sample("Mountain bicycle, red", "Hardly used Trek with disc brakes and 21 gears.", 110)
 }
+
+pub fn oak(title: Str, dollars: Int) -> Ad { sample(title, "Solid oak. Collection only.", dollars) }
+
+pub fn oak_table() -> Ad { oak("Oak dining table", 150) }
+
+pub fn oak_chairs() -> Ad { oak("Oak dining chairs", 120) }

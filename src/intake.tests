@@ -1,0 +1,86 @@
+import server/saved_state
+import ./access
+import ./ad { Category }
+import ./samples { sample }
+
+// One seller's ads, all sent at the same moment.
+type Seller { state: State = State {}, account: Account }
+
+fn Seller.new() -> Seller {
+  Seller { account: access.writer_account(saved_state.fake_tx("ann", Moment.epoch())) }
+}
+
+fn Seller.shortlist(self, ad: Ad) -> Shortlist { shortlist(@state, @account, ad, Moment.epoch()) }
+
+// Each ad goes in the next category, so that the first 30 are within the limit.
+fn Seller.finish(edit self, ad: Ad, short: Shortlist) -> Entry {
+  number = @account.ledger(@state).entries.size
+  placed = Ad { ..ad, category: Category.all[number % Category.all.size] }
+  submit(edit @state, @account, "{number}", placed, short, Moment.epoch()).entries[number]
+}
+
+fn Seller.post(edit self, ad: Ad) -> Entry { @finish(ad, @shortlist(ad)) }
+
+fn Seller.delete(edit self, id: Str) {
+  var ledger = @account.ledger(@state)
+  ledger.remove(ledger.position(id), Moment.epoch())
+  board.save(edit @state, @account, ledger, Moment.epoch())
+}
+
+fn Seller.listed(self) -> List<Text> { @state.listings.all().keys().sorted() }
+
+// Any two of these ads share enough wording to match, so only their titles can tell them apart.
+type Wearer = girls | boys | mens
+type Color = red | blue
+data Coat { wearer: Wearer, color: Color?, lining: Color? }
+
+fn Coat.ad(self) -> Ad {
+  title = "{@wearer.name} waterproof winter coat {@color?.name else ""}"
+  sample(title, "Collection only. {@lining?.name else ""}")
+}
+
+fn Coat.has_title_word_not_in(self, other: Coat) -> Bool {
+  @wearer != other.wearer or (@color is not none and not [other.color, other.lining].has(@color))
+}
+
+// A plain record of one thing for sale, with every wording that it has had.
+data Slot { versions: List<Coat>, ids: List<Text>, listed: Text? }
+
+fn Slot.is_open_to(self, coat: Coat) -> Bool {
+  @listed is none or @versions.any(version => {
+    not (version.has_title_word_not_in(coat) and coat.has_title_word_not_in(version))
+  })
+}
+
+type Step = post(Coat) | delete(slot: u8)
+
+test "an ad leaves the list only for its own item, and is new only if it has to be" (
+  steps: List<Step>,
+) {
+  var seller = Seller(), slots = List<Slot>()
+  for step in steps.first_items(30) {
+    match step {
+      :post(coat) => {
+        entry = seller.post(coat.ad())
+        if slots.any(slot => slot.is_open_to(coat)) {
+          :repeat(earlier) = entry.items[0].source else panic("a rewording took a slot")
+          edit slot = slots.first_where(each => each.ids.has(earlier.ad)) else panic("no such ad")
+          expect slot.is_open_to(coat)
+          expect entry.verdict() == if slot.listed is none { :repost } else { :edit_ }
+          slot.versions.push(coat)
+          slot.ids.push(entry.id)
+          slot.listed = entry.id
+        } else {
+          expect entry.verdict() is :new
+          slots.push(Slot { versions: [coat], ids: [entry.id], listed: entry.id })
+        }
+      }
+      :delete(number) => {
+        if slots.is_empty() { continue }
+        seller.delete(slots[Int(number) % slots.size].listed.take() else continue)
+      }
+    }
+
+    expect seller.listed() == slots.filter_map(slot => slot.listed).sorted()
+  }
+}

@@ -12,6 +12,10 @@
   spec says "never", so that wins over the right to overrule, even for "1.5 kW" and "15 kW".
 - **What if a ruling shows that a seller owes a slot that they don't have?** The ruling stands, the
   ads stay up, and the seller is over the limit until enough slots end.
+- **Which title counts when a listed item has had several?** Each version is compared by itself, so
+  a submission repeats the item if it matches any version that the titles don't tell it from.
+- **Is an item single if it's been in a bundle too?** That goes by the ad that it's compared with.
+  The titles can tell it from an ad for the item alone, but never from the item's line in a bundle.
 - **What about one person with several accounts?** Each account is its own seller.
 
 ## Rules that must always hold
@@ -22,6 +26,7 @@
 5. A ruling gives me back exactly what was wrongly taken: no less, no more, and only once.
 6. A ruling holds for that pair of ads, until a moderator rules on the same pair again.
 7. Only I can post, delete or move my ads, and only a moderator can rule on them.
+8. If I delete an ad and post it reworded, a swapped title word doesn't stop it being a repost.
 
 ## Other rules that a user would notice
 
@@ -32,11 +37,14 @@
   the percentage of shared wording, of which the titles are half. A close price adds up to 10 and a
   distant one takes 15, the same location adds 5 and another takes 10, and different numbers in the
   titles ("iPhone 12", "iPhone 13") take 35. The best score of 65 or more wins, and then the latest ad.
+  An ad that the titles rule out (README.md) is passed over.
+- In telling titles apart, a number that isn't a price is a word, and is never taken for a typo.
 - Filler words, synonyms and price talk are English. Other languages are compared word for word.
 - Several prices make a bundle, unless they're remarks such as "paid $400" or "delivery $10". A
   bundle counts as 12 items at most.
 - A list of items with no prices is a bundle only if they're the seller's earlier ads. Otherwise it
-  looks like a list of features, and is left to a moderator.
+  looks like a list of features, and is left to a moderator. An ad doesn't join two earlier ones
+  that match each other, if the titles tell it from either.
 - A wording that had several items last time has at least as many when it's sent again.
 - Sellers see which ads theirs repeats, but not the scores or phrases.
 

@@ -13,6 +13,24 @@ with the seller's recent ads, by wording, price and location, and gets a verdict
 
 Moderators see the matching phrases, and can overrule a verdict. NOTES.md has the finer rules.
 
+### Telling two items apart
+While an earlier single item is on the list, in any version, a single-item submission doesn't repeat
+it if **each of the two titles has a word that the other ad has nowhere** in its title or
+description. So "Oak dining chairs" is new beside "Oak dining table", and "Large oak dining table" is
+an edit.
+
+- Filler words and prices don't count, and endings, synonyms and spacing are allowed for. A word of
+  five or more letters is also found with one character added, dropped or changed, or two neighbors
+  swapped.
+- The submission may still match another ad. If none does, moderators see the closest with its
+  phrases, and `is_match` is false however high its score.
+- Copies and rulings come first. An item that's off the list, and the items of a bundle, are matched
+  by their scores alone.
+
+Its limits: swapping a title word while the ad is listed costs a slot, until a moderator rules the
+two `same`. And a word can be found by chance, as "table" is in "cable", or "mens coat" in "womens
+coat". Those ads are left to their scores.
+
 ## Running it
 
     stet build

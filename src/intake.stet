@@ -69,6 +69,7 @@ fn judge(
 
   // A copy has its twin's items, however it's punctuated, and is compared only for the findings.
   priced = if twin is none { parts.of(ad) } else { [] }
+  listed = if twin is none { ledger.listed_things(now) } else { [] }
   var earlier = List<Earlier>()
   for entry in ledger.entries {
     is_compared = if twin is some(id) { entry.id == id } else { is_wanted(entry) }
@@ -76,7 +77,8 @@ fn judge(
     things = repeatable(entry, ruled_out, now)
     if things.all(thing => thing is none) { continue }
     known = account.submission(state, entry.id)
-    earlier.push(Earlier { id: entry.id, ad: known.ad, parts: known.parts, things })
+    is_listed = listed.any(thing => entry.offers(thing))
+    earlier.push(Earlier { id: entry.id, ad: known.ad, parts: known.parts, things, is_listed })
   }
 
   judgment = matching.judge(ad, priced, earlier)

@@ -55,6 +55,11 @@ pub fn Ledger.status(self, entry: Entry, now: Moment) -> Status {
   if @entries.any(other => replaces(other, entry)) { :replaced } else { :listed }
 }
 
+// Returns the things that are on the list, in whichever ad.
+pub fn Ledger.listed_things(self, now: Moment) -> List<Thing> {
+  @entries.filter(entry => @status(entry, now) is :listed).flat_map(entry => entry.things())
+}
+
 fn replaces(later: Entry, earlier: Entry) -> Bool {
   later.turn > earlier.turn and not later.is_over_limit and later.overlaps(earlier)
 }

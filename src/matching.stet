@@ -13,6 +13,7 @@ pub data Earlier {
   ad: Ad,
   parts: List<Part>,     // Part n is item n.
   things: List<Thing?>,  // For each of its items, what it offers, if that may be repeated.
+  is_listed: Bool,       // Whether something that it offers is on the list, in any version.
 }
 
 // What a moderator is shown of one comparison.
@@ -35,12 +36,23 @@ pub data Judgment {
 }
 
 // Something that a submission might repeat: a whole ad, or one part of a bundle.
-data Candidate { items: List<ItemId>, thing: Thing?, offer: Offer }  // A whole bundle has no thing.
+data Candidate {
+  items: List<ItemId>,
+  thing: Thing?,  // A whole bundle has no thing.
+  offer: Offer,
+  is_listed: Bool,
+  // Its ad is for one item, and the titles say that the submission isn't that.
+  is_told_apart: Bool,
+}
+
+// Whether a submission of one item may repeat this. Nobody needs to disguise an ad that's still on
+// the list, so there the titles are believed.
+fn Candidate.is_open(self) -> Bool { not (@is_listed and @is_told_apart) }
 
 // `earlier` is in the order of posting.
 pub fn judge(ad: Ad, priced: [Part], earlier: [Earlier]) -> Judgment {
-  candidates = candidates_in(earlier)
   whole = Offer.of_ad(ad)
+  candidates = candidates_in(earlier, whole)
   if priced.is_empty() {
     return by_quotes(whole, candidates) else as_a_whole(whole, candidates)
   }
@@ -49,13 +61,17 @@ pub fn judge(ad: Ad, priced: [Part], earlier: [Earlier]) -> Judgment {
 }
 
 // The latest come first, so that they win a tie.
-fn candidates_in(earlier: [Earlier]) -> List<Candidate> {
+fn candidates_in(earlier: [Earlier], whole: Offer) -> List<Candidate> {
   var candidates = List<Candidate>()
   for _, known in reverse earlier {
     items = List.filled_by(known.things.size, index => ItemId { ad: known.id, index })
+    is_listed = known.is_listed
+    var is_told_apart = false
     if known.things.all(thing => thing is not none) {
       thing = if known.things.all(each => each == known.things[0]) { known.things[0] } else { none }
-      candidates.push(Candidate { items, thing, offer: Offer.of_ad(known.ad) })
+      known_whole = Offer.of_ad(known.ad)
+      is_told_apart = thing is not none and offer.are_told_apart(whole, known_whole)
+      candidates.push(Candidate { items, thing, offer: known_whole, is_listed, is_told_apart })
     }
 
     for index, part in known.parts {
@@ -64,6 +80,8 @@ fn candidates_in(earlier: [Earlier]) -> List<Candidate> {
         items: [items[index]],
         thing,
         offer: Offer.of_part(known.ad, part),
+        is_listed,
+        is_told_apart,
       })
     }
   }
@@ -72,11 +90,17 @@ fn candidates_in(earlier: [Earlier]) -> List<Candidate> {
 }
 
 fn as_a_whole(whole: Offer, candidates: [Candidate]) -> Judgment {
-  at = find_closest(whole, candidates) else return Judgment { repeats: [none], findings: [] }
+  scores = candidates.map(candidate => offer.compare(whole, candidate.offer).score())
+  ranked = scores.sorted_indexes((a, b) => a > b)
+  closest = candidates[ranked.first() else return Judgment { repeats: [none], findings: [] }]
+  matches = ranked.filter(at => scores[at] >= offer.match_score)
+  at = matches.first_where(each => candidates[each].is_open()) else {
+    found = Finding { ..finding(0, whole, closest), is_match: false }
+    return Judgment { repeats: [none], findings: [found] }
+  }
+
   best = candidates[at]
-  found = finding(0, whole, best)
-  repeats: List<ItemId?> = if found.is_match { best.items.map(item => some(item)) } else { [none] }
-  Judgment { repeats, findings: [found] }
+  Judgment { repeats: best.items.map(item => some(item)), findings: [finding(0, whole, best)] }
 }
 
 // Finds a bundle that has no prices: an ad that names several earlier items, and says little else.
@@ -94,6 +118,7 @@ fn by_quotes(whole: Offer, candidates: [Candidate]) -> Judgment? {
     candidate = candidates[at]
     is_repeated = quoted.any(other => candidates[other].thing == candidate.thing)
     if is_repeated or is_named_in(candidate, accounted) { continue }
+    if quoted.any(other => is_named_by_likeness(candidate, candidates[other])) { continue }
     quoted.push(at)
     accounted = Passage("{accounted.text}\n{candidate.offer.own_words().text}")
     if quoted.size == parts.max_parts { break }
@@ -111,6 +136,12 @@ fn by_quotes(whole: Offer, candidates: [Candidate]) -> Judgment? {
 
 fn is_named_in(candidate: Candidate, text: Passage) -> Bool {
   candidate.offer.name.percent_in(text) is some(percent) and percent >= 80
+}
+
+// A boys' red coat has most of the words of a girls' red coat and of a boys' blue one. But that's
+// because the two are alike, and not because it offers both.
+fn is_named_by_likeness(a: Candidate, b: Candidate) -> Bool {
+  (a.is_told_apart or b.is_told_apart) and offer.compare(a.offer, b.offer).is_match()
 }
 
 data Pairing { score: Int, part: Size, candidate: Size }

@@ -1,6 +1,6 @@
-import ./samples { bike, reworded_bike, sample, unrelated }
+import ./samples { bike, oak, oak_chairs, oak_table, reworded_bike, sample, unrelated }
 
-// Each of these ads' items is a thing of its own.
+// Each of these ads' items is a thing of its own, and is on the list.
 fn as_earlier(ads: [Ad]) -> List<Earlier> {
   List.filled_by(ads.size, at => {
     priced = parts.of(ads[at])
@@ -12,7 +12,7 @@ fn as_earlier(ads: [Ad]) -> List<Earlier> {
       })
     })
 
-    Earlier { id: "{at}", ad: ads[at], parts: priced, things }
+    Earlier { id: "{at}", ad: ads[at], parts: priced, things, is_listed: true }
   })
 }
 
@@ -38,6 +38,33 @@ test "a new ad has a finding too, about the ad that came closest" {
   helmet = sample("Bike helmet", "Barely used.", 20)
   [found] = judge(helmet, [], as_earlier([bike()])).findings else panic("one finding")
   expect not found.is_match and found.phrases == ["Barely used", "Bike"]
+}
+
+test "an ad that's told apart from the closest may repeat another, or else is shown the closest" {
+  dining_set = sample("Dining chairs", "Oak, set of four. Collection only.", 60)
+  expect repeats(oak_chairs(), [dining_set, oak_table()]) == "0.0"
+
+  earlier = as_earlier([oak_table(), bike()])
+  [found] = judge(oak_chairs(), [], earlier).findings else panic("one finding")
+  expect found.earlier_ad == "0" and not found.is_match and found.score >= offer.match_score
+  expect found.phrases == ["Solid oak. Collection only", "Oak dining"]
+}
+
+test "titles don't tell an ad from one that's off the list, or from a bundle's item" {
+  var deleted = as_earlier([oak_table()])
+  deleted[0].is_listed = false
+  expect repeats_among(oak_chairs(), deleted) == "0.0"
+
+  bundle = sample("Moving sale", "Oak dining table $150, lamp $10")
+  expect repeats(oak_chairs(), [bundle]) == "0.0"
+  expect repeats(sample("Moving sale", "Oak dining chairs $140, lamp $10"), [oak_table()])
+    == "0.0 new"
+}
+
+test "a bundle that was ruled to be one item is told apart by its title" {
+  var earlier = as_earlier([sample("Tennis lessons", "Child $10, adult lessons $20")])
+  earlier[0].things[1] = earlier[0].things[0]
+  expect repeats_among(sample("Golf lessons", "Adult", 20), earlier) == "new"
 }
 
 fn lot(description: Str) -> Ad { sample("Desk, lamp and more", description, 40) }
@@ -81,6 +108,12 @@ test "an ad that joins two earlier ads is a bundle, though it has no prices" {
     sample("Sea kayak and red mountain bike"),
   )
   expect repeats(joined, [bike(), kayak]) == "0.0 1.0"
+}
+
+test "an ad joins two that are alike only if it has the whole of both titles" {
+  coats = [sample("Girls waterproof winter coat, red"), sample("Boys waterproof winter coat, blue")]
+  expect repeats(sample("Boys waterproof winter coat, red"), coats) == "new"
+  expect repeats(oak("Oak dining table and chairs", 250), [oak_table(), oak_chairs()]) == "0.0 1.0"
 }
 
 test "an ad that only mentions other ads isn't a bundle" {

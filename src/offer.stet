@@ -85,6 +85,11 @@ pub fn compare(a: Offer, b: Offer) -> Likeness {
   }
 }
 
+// Whether each title has a word that the other ad has nowhere.
+pub fn are_told_apart(a: Offer, b: Offer) -> Bool {
+  a.name.has_word_not_in(b.whole) and b.name.has_word_not_in(a.whole)
+}
+
 // The titles count for half, since a seller may put the same terms of sale under every ad.
 fn wording_percent(a: Offer, b: Offer) -> Int {
   weight = a.whole.weight + b.whole.weight

@@ -54,6 +54,19 @@ test "price and location decide a close case" {
   expect not is_match(red, Ad { ..blue, location: "York" })
 }
 
+fn is_apart(a: Ad, b: Ad) -> Bool {
+  (first, second) = (Offer.of_ad(a), Offer.of_ad(b))
+  expect are_told_apart(first, second) == are_told_apart(second, first)
+  are_told_apart(first, second)
+}
+
+test "two ads are told apart only if each title has a word that the other ad lacks" {
+  expect is_apart(sample("Red bike"), sample("Blue bike"))
+  expect not is_apart(sample("Red bike"), sample("Large red bike"))
+  expect not is_apart(sample("Red bike"), sample("Trek bike", "In red."))
+  expect not is_apart(sample("Red bike", "Trek"), sample("Red bike", "Bianchi"))
+}
+
 test "other scripts are compared too" {
   expect is_match(sample("Продам горный велосипед"), sample("ВЕЛОСИПЕД горный, срочно"))
   expect is_match(sample("出售红色山地自行车"), sample("山地自行车，红色"))

@@ -5,6 +5,9 @@ import ./words { Gap, Kind }
 // Shorter runs of letters turn up in unrelated texts by chance.
 const run_size = 6
 
+// A shorter word that's one character off is too often another word, as "boys" and "toys" are.
+const min_typo_size = 5
+
 const synonyms = Map<Text, Text>.of_pairs([
   ("bicycle", "bike"),
   ("couch", "sofa"),
@@ -32,6 +35,7 @@ data Term { stem: u64, start: u32, end: u32, first: u32, size: u32, kind: Kind, 
 pub type Passage {
   pub readonly text: Text,
   terms: List<Term>,
+  chars: List<Char>,         // The letters of all its words.
   runs: List<u64>,           // A hash of the run that begins at each letter.
   known: Set<u64>,           // Every stem and every run.
   pub readonly weight: Int,  // How many letters its telling words have.
@@ -70,7 +74,7 @@ pub fn Passage.new(text: Str) -> Passage {
   runs = List.filled_by(max(chars.size - run_size + 1, 0), at => hash_of(chars[at..at + run_size]))
   known.extend(runs)
   weight = terms.sum(term => term.weight())
-  Passage { text, terms, runs, known, weight }
+  Passage { text, terms, chars, runs, known, weight }
 }
 
 fn Term.weight(self) -> Int {
@@ -134,4 +138,37 @@ pub fn Passage.phrases_in(self, other: Passage) -> List<Text> {
 // Whether the passage has a number, other than a price, that `other` doesn't.
 pub fn Passage.has_number_not_in(self, other: Passage) -> Bool {
   @terms.any(term => term.kind is :number and not @shares(term, other))
+}
+
+// Whether the passage has a telling word that `other` has nowhere, even with a typo.
+pub fn Passage.has_word_not_in(self, other: Passage) -> Bool {
+  @terms.any(term => {
+    if not term.kind.is_telling() or @shares(term, other) { return false }
+    may_have_typo = term.kind is :plain and term.size >= min_typo_size
+    not (may_have_typo and other.nearly_has(@chars[term.first..term.first + term.size]))
+  })
+}
+
+// A typo may split a word into several, as in "m0untain", so this tries each stretch of words.
+fn Passage.nearly_has(self, word: [Char]) -> Bool {
+  for at, first in @terms {
+    for last in @terms[at..] {
+      written = @chars[first.first..last.first + last.size]
+      if written.size > word.size + 1 { break }
+      if written.size >= word.size - 1 and is_within_a_typo(word, written) { return true }
+    }
+  }
+
+  false
+}
+
+// A typo adds, drops or changes one character, or swaps two neighbors.
+fn is_within_a_typo(a: [Char], b: [Char]) -> Bool {
+  start = a.common_prefix(b).size
+  end = a[start..].common_suffix(b[start..]).size
+  match (a[start..a.size - end], b[start..b.size - end]) {
+    ([] | [_], [] | [_]) => true
+    ([w, x], [y, z]) => w == z and x == y
+    else => false
+  }
 }

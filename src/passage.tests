@@ -19,3 +19,39 @@ test "a text shares all of itself, and each phrase is quoted from it" (text: Tex
   expect percent(text, text) is none | some(100)
   expect phrases(text, other + text).all(phrase => text.contains(phrase))
 }
+
+fn lacks(other: Str, text: Str) -> Bool { Passage(text).has_word_not_in(Passage(other)) }
+
+expect not lacks("Bicycles, gray", "Nice grey bike for sale, $20")
+expect not lacks("Red mountainbike", "Mountain bike")
+expect not lacks("Red m0untain bike", "mountain")
+expect lacks("Toys", "Boys")
+expect lacks("Lego 75192", "Lego 75193")
+
+// Returns every word that's one typo away from this one, in the letters that are given.
+fn with_a_typo(word: Str, alphabet: [Text]) -> List<Text> {
+  var found = List<Text>()
+  for at in 0..=word.size {
+    (before, after) = (word[..at], word[at..])
+    for c in alphabet { found.push("{before}{c}{after}") }
+    if after.size < 1 { continue }
+    found.push("{before}{after[1..]}")
+    for c in alphabet { found.push("{before}{c}{after[1..]}") }
+    if after.size >= 2 { found.push("{before}{after[1..2]}{after[..1]}{after[2..]}") }
+  }
+
+  found
+}
+
+test "a word of five letters is found with one typo and not with two, and a shorter one with none" {
+  alphabet: List<Text> = ["x", "y", "z"]
+  var all: List<Text> = [""], at = 0
+  while all[at].size < 7 {
+    all.append(alphabet.map(c => all[at] + c))
+    at += 1
+  }
+
+  word = each("xyzx", "xyzxy", "xxyyz", "xxxxx", "xyxyx")
+  allowed = Set.of(if word.size >= 5 { with_a_typo(word, alphabet) } else { [Text(word)] })
+  for other in all { expect lacks(other, word) == not allowed.has(other) }
+}

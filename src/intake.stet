@@ -21,7 +21,8 @@ pub fn shortlist(state: State, account: Account, ad: Ad, now: Moment) -> Shortli
   ledger = account.ledger(state)
   if ledger.is_flooded(now) { return Shortlist { seen_turns: ledger.turns } }
   (_, judgment) = judge(state, account, ledger, ad, now, _ => true)
-  Shortlist { closest: judgment.findings.map(found => found.earlier_ad), seen_turns: ledger.turns }
+  closest = judgment.findings.map(found => found.earlier_ad) + judgment.contenders
+  Shortlist { closest, seen_turns: ledger.turns }
 }
 
 // Returns the seller's ledger, whose last entry is this ad's.
@@ -43,7 +44,7 @@ pub fn submit(
   }
 
   for old_id in ledger.forget_old(now) { state.submissions.remove(old_id) }
-  (priced, Judgment { repeats, findings }) = judge(state, account, ledger, ad, now, entry => {
+  (priced, Judgment { repeats, findings, .. }) = judge(state, account, ledger, ad, now, entry => {
     entry.turn > short.seen_turns or short.closest.has(entry.id)
   })
 

@@ -84,3 +84,38 @@ test "an ad leaves the list only for its own item, and is new only if it has to 
     expect seller.listed() == slots.filter_map(slot => slot.listed).sorted()
   }
 }
+
+// Whether an ad can be repeated depends on the list, which may change once the shortlist is made.
+test "an ad that arrives between the shortlist and the change counts as if it had come first" (
+  steps: List<Step>,
+  first: Coat,
+  second: Coat,
+) {
+  var seller = Seller()
+  for step in steps.first_items(20) {
+    match step {
+      :post(coat) => _ = seller.post(coat.ad())
+      :delete(number) => {
+        listed = seller.listed()
+        if not listed.is_empty() { seller.delete(listed[Int(number) % listed.size]) }
+      }
+    }
+  }
+
+  early = seller.shortlist(second.ad())
+  _ = seller.post(first.ad())
+  var in_turn = copy seller
+  expect seller.finish(second.ad(), early) == in_turn.post(second.ad())
+}
+
+test "an ad repeats the next closest, if the closest is listed again while it's being compared" {
+  var seller = Seller()
+  (girls, boys) = (sample("Girls winter coat", "", 100), sample("Boys winter coat", "", 80))
+  for ad in [girls, boys] { _ = seller.post(ad) }
+  for id in ["0", "1"] { seller.delete(id) }
+
+  kids = sample("Kids winter coat", "", 105)
+  early = seller.shortlist(kids)
+  expect early.closest[0] == "0" and seller.post(girls).verdict() is :repost
+  expect seller.finish(kids, early).verdict() is :repost
+}

@@ -218,6 +218,15 @@ test "an ad and its rewording, sent at once, take one slot" with scenarios {
   })
 }
 
+test "two items in much the same words, sent at once, are both listed" with scenarios {
+  with_server(() => {
+    (ann, ads) = (sign_up("ann"), [oak_table(), oak_chairs()])
+    verdicts =
+      simulate(only: [], () => tasks.map_index(2, i => submit(ann, ads[i]).text_at("verdict")))
+    expect verdicts == ["new", "new"] and listed().size == 2
+  })
+}
+
 test "the same ad, sent three times at once, takes one slot" with scenarios {
   with_server(() => {
     ann = sign_up("ann")

@@ -33,6 +33,7 @@ pub Finding is Json
 pub data Judgment {
   repeats: List<ItemId?>,  // For each of the ad's items, the earlier one that it repeats.
   findings: List<Finding>,
+  contenders: List<Text> = [],  // The ads that it could repeat if others were on or off the list.
 }
 
 // Something that a submission might repeat: a whole ad, or one part of a bundle.
@@ -94,13 +95,29 @@ fn as_a_whole(whole: Offer, candidates: [Candidate]) -> Judgment {
   ranked = scores.sorted_indexes((a, b) => a > b)
   closest = candidates[ranked.first() else return Judgment { repeats: [none], findings: [] }]
   matches = ranked.filter(at => scores[at] >= offer.match_score)
+  contenders = contenders_among(matches, candidates)
   at = matches.first_where(each => candidates[each].is_open()) else {
     found = Finding { ..finding(0, whole, closest), is_match: false }
-    return Judgment { repeats: [none], findings: [found] }
+    return Judgment { repeats: [none], findings: [found], contenders }
   }
 
   best = candidates[at]
-  Judgment { repeats: best.items.map(item => some(item)), findings: [finding(0, whole, best)] }
+  repeats = best.items.map(item => some(item))
+  Judgment { repeats, findings: [finding(0, whole, best)], contenders }
+}
+
+// Returns each thing's best match, down to the first match that's open whatever is on the list.
+fn contenders_among(matches: [Int], candidates: [Candidate]) -> List<Text> {
+  var ads = List<Text>(), things = List<Thing?>()
+  for at in matches {
+    Candidate { items, thing, is_told_apart, .. } = candidates[at]
+    if is_told_apart and things.has(thing) { continue }
+    ads.push(items[0].ad)
+    things.push(thing)
+    if not is_told_apart { break }
+  }
+
+  ads
 }
 
 // Finds a bundle that has no prices: an ad that names several earlier items, and says little else.

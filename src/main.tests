@@ -179,6 +179,40 @@ test "a bundle takes a slot for each item, and its copy takes none" with scenari
   })
 }
 
+test "one item with a second price takes one slot" with scenarios {
+  ad = each(
+    sample("Sofa", "£200, or £220 delivered", 200),
+    sample("Canon camera", "Selling for £300. These go for £450 on eBay.", 300),
+    sample("Double room", "£110 per week or £475 per month", 475),
+    sample(
+      "Ford Fiesta 2014",
+      "Road tax £30 a year. New clutch fitted at £450. Price £3400.",
+      3400,
+    ),
+  )
+  with_server(() => {
+    ann = sign_up("ann")
+    reply = submit(ann, ad)
+    expect reply.text_at("verdict") == "new" and reply.int_at("items") == 1
+    expect slots_used(ann) == 1
+  })
+}
+
+test "two named prices of one kind make a bundle, and so does also" with scenarios {
+  (ad, items) = each(
+    (sample("Rooms to let", "Attic room £100 per week\nGarden room £120 per week", 100), 2),
+    (sample("Red bike", "£120. Also a helmet for £20", 120), 2),
+    (sample("Moving sale", "£40 desk, £10 lamp", 40), 2),
+    (sample("Red bike", "£120. Helmet £20. Lock £10.", 120), 3),
+  )
+  with_server(() => {
+    ann = sign_up("ann")
+    reply = submit(ann, ad)
+    expect reply.text_at("verdict") == "bundle" and reply.int_at("items") == items
+    expect slots_used(ann) == items
+  })
+}
+
 test "a bundle that was over the limit isn't made new by other spacing" with scenarios {
   with_server(() => {
     ann = sign_up("ann")

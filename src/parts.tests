@@ -48,3 +48,43 @@ test "any mix of prices and words gives parts that are quoted from the ad" (pick
   parts = of(sample("Desk", text))
   expect parts.size != 1 and parts.all(part => "Desk\n{text}".contains(part.name))
 }
+
+type Span = hour | day | night | week | month | year
+type Link = per | a | an | slash
+type Label = desk | lamp | unnamed | remark
+type Layout = sentences | lines | prices_first | names_above
+
+data Mention { label: Label, rate: (Link, Span)? }
+
+fn Mention.is_named(self) -> Bool { @label is :desk | :lamp }
+
+fn Mention.written(self, pounds: Int, layout: Layout) -> Text {
+  price = match @rate {
+    none => "£{pounds}"
+    some((:slash, span)) => "£{pounds}/{span.name}"
+    some((link, span)) => "£{pounds} {link.name} {span.name}"
+  }
+
+  name = if @is_named() { @label.name } else { "" }
+  paid = if @label is :remark { "paid " } else { "" }
+  match layout {
+    :sentences => "{name} {paid}{price}. "
+    :lines => "{name} {paid}{price}\n"
+    :prices_first => "{paid}{price} {name}\n"
+    :names_above => "{name}\n{paid}{price}\n"
+  }
+}
+
+test "prices make a bundle just when two of one kind have names" (
+  drawn: List<Mention>,
+  layout: Layout,
+) {
+  // Short ads are the ones that may go either way.
+  for mentions in drawn.first_items(40).chunks(4) {
+    text = List.filled_by(mentions.size, at => mentions[at].written(10 + at, layout)).join("")
+    kinds = mentions.filter(it => it.is_named()).map(it => it.rate.map(rate => rate.1))
+    is_bundle = kinds.any(kind => kinds.count(other => other == kind) >= 2)
+    parts = of(sample("Red bike", text, 10))
+    expect if is_bundle { parts.size >= kinds.size } else { parts.is_empty() }
+  }
+}

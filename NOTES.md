@@ -16,6 +16,10 @@
   a submission repeats the item if it matches any version that the titles don't tell it from.
 - **Is an item single if it's been in a bundle too?** That goes by the ad that it's compared with.
   The titles can tell it from an ad for the item alone, but never from the item's line in a bundle.
+- **What about an ad that was saved as a bundle, but whose prices no longer make one?** It stays a
+  bundle, and so does the same wording if it's sent again while that ad is kept, since other
+  punctuation mustn't make an ad new. A ruling of one item frees it. So does rewording it, once it
+  has ended or if it was over the limit.
 - **What about one person with several accounts?** Each account is its own seller.
 
 ## Rules that must always hold
@@ -40,8 +44,11 @@
   An ad that the titles rule out (README.md) is passed over.
 - In telling titles apart, a number that isn't a price is a word, and is never taken for a typo.
 - Filler words, synonyms and price talk are English. Other languages are compared word for word.
-- Several prices make a bundle, unless they're remarks such as "paid $400" or "delivery $10". A
-  bundle counts as 12 items at most.
+- A price's name is the words since the price before it, or those after it on a line like "$40 desk,
+  $10 lamp". The words of a rate aren't a name, and "$40. A year old" isn't a rate.
+- A price that's in both the title and the description is read where the description has it, unless
+  the title is a bundle by itself.
+- A bundle counts as 12 items at most.
 - A list of items with no prices is a bundle only if they're the seller's earlier ads. Otherwise it
   looks like a list of features, and is left to a moderator. An ad doesn't join two earlier ones
   that match each other, if the titles tell it from either.

@@ -31,6 +31,22 @@ Its limits: swapping a title word while the ad is listed costs a slot, until a m
 two `same`. And a word can be found by chance, as "table" is in "cable", or "mens coat" in "womens
 coat". Those ads are left to their scores.
 
+### When prices make a bundle
+Prices make a bundle only if **two or more are of one kind, and each has a name of its own**.
+
+- A price followed by "per", "a", "an" or "/", and then hour, day, night, week, month or year, is a
+  rate. Each period is a kind, and all other prices are one more kind.
+- A price in the description that has only the title to name it has no name of its own. So "Sofa":
+  "£200, or £220 delivered" is one item.
+- An item that's added by "also" makes a bundle. Remarks such as "paid $400" or "delivery $10" don't
+  count.
+- Once an ad is a bundle, its other prices count as items too, so "Bike": "£120. Helmet £20. Lock
+  £10." has three.
+
+Its limits: two named prices that aren't for sale still look like a bundle, as in "New clutch £450,
+new tyres £200". And "Bike": "Only $120. Helmet $20" is one item. A moderator can rule otherwise on
+either.
+
 ## Running it
 
     stet build

@@ -23,13 +23,22 @@ const price_talk = word_set("will would can take accept cash yours lowest best l
 // The words `first..end` are an amount and its currency.
 data Price { first: Size, end: Size, cents: Cents }
 
+// The words `from..to` say what the price is for.
+data Named { price: Price, from: Size, to: Size }
+
+type Period = hour | day | night | week | month | year
+
+// The words from the end of a price up to `end` are like "per week".
+data Rate { period: Period, end: Size }
+
 // Returns no parts for an ad that offers one item, however many prices it mentions.
 pub fn of(ad: Ad) -> List<Part> {
-  for parts in [with_currency(ad), in_price_list(ad)] {
-    if parts.size >= 2 { return copy parts.first_items(max_parts) }
+  (priced, listed) = (with_currency(ad), in_price_list(ad))
+  if priced.size >= 2 and (listed.size >= 2 or prices_make_bundle(ad)) {
+    return copy priced.first_items(max_parts)
   }
 
-  []
+  if listed.size >= 2 { copy listed.first_items(max_parts) } else { [] }
 }
 
 fn with_currency(ad: Ad) -> List<Part> {
@@ -37,12 +46,9 @@ fn with_currency(ad: Ad) -> List<Part> {
   all = words.split(text)
   marked = without_remarks(prices_in(text, all), text, all)
   prices = without_title_repeats(marked, all, ad.title.size)
-  var parts = List<Part>(), used = 0
-  for at, price in prices {
-    next = prices.get(at + 1)?.first else all.size
-    if is_aside(all, price) { continue }
-    (from, to) = name_of(all, price, used, next) else continue
-    used = max(to, price.end)
+  var parts = List<Part>()
+  for named in with_names(prices, all, all) {
+    Named { price, from, to } = named
 
     // In "Also a helmet for $20", the ad's own item has no price in the text.
     also = all[from..to].find_last_where(word => word.letters == "also")
@@ -55,6 +61,83 @@ fn with_currency(ad: Ad) -> List<Part> {
   }
 
   parts
+}
+
+// Leaves out the asides, and the prices that nothing names. `naming` is `all`, perhaps with more
+// fillers.
+fn with_names(prices: [Price], all: [Word], naming: [Word]) -> List<Named> {
+  var named = List<Named>(), used = 0
+  for at, price in prices {
+    next = prices.get(at + 1)?.first else all.size
+    if is_aside(all, price) { continue }
+    (from, to) = name_of(naming, price, used, next) else continue
+    used = max(to, price.end)
+    named.push(Named { price, from, to })
+  }
+
+  named
+}
+
+// Whether two prices of one kind each have a name of their own, or "also" adds an item.
+fn prices_make_bundle(ad: Ad) -> Bool {
+  text = "{ad.title}\n{ad.description}"
+  all = words.split(text)
+  found = prices_in(text, all)
+
+  // "Per week" says what kind of price it is, and not what it's for.
+  var naming = copy all
+  for price in found {
+    rate = rate_of(price, text, all) else continue
+    for edit word in naming[price.end..rate.end] { word.kind = :filler }
+  }
+
+  // The title may be a bundle by itself, though the description repeats its prices.
+  marked = without_remarks(found, text, all)
+  title_words = all.count(word => word.start < ad.title.size)
+  in_title = marked.filter(price => price.first < title_words)
+  for prices in [without_title_repeats(marked, all, ad.title.size), in_title] {
+    var kinds = List<Period?>()
+    for at, named in with_names(prices, all, naming) {
+      is_main_item = at == 0 and named.price.cents == ad.price_cents
+      if not is_main_item and is_added(named, all) { return true }
+      if not has_own_name(named, naming, title_words) { continue }
+      kind = rate_of(named.price, text, all)?.period
+      if kinds.has(kind) { return true }
+      kinds.push(kind)
+    }
+  }
+
+  false
+}
+
+// Reads "per week", "a year" or "/night" after a price, but not the age in "$40. A year old".
+fn rate_of(price: Price, text: Str, all: [Word]) -> Rate? {
+  next = try all.get(price.end)
+  if next.letters == "per" or (next.letters is "a" | "an" and is_close(next.gap)) {
+    unit = try all.get(price.end + 1)
+    if not is_close(unit.gap) { return none }
+    return Rate { period: try Period.from_name(unit.letters), end: price.end + 2 }
+  }
+
+  if not text[all[price.end - 1].end..next.start].contains("/") { return none }
+  Rate { period: try Period.from_name(next.letters), end: price.end + 1 }
+}
+
+// The title can name its own prices, but not one in the description.
+fn has_own_name(named: Named, naming: [Word], title_words: Size) -> Bool {
+  named.price.first < title_words
+    or names_item(naming[max(named.from, title_words)..max(named.to, title_words)])
+}
+
+// Whether "also" leads up to a price, or is in its clause. In "$220 delivered. Also has cushions"
+// it's neither.
+fn is_added(named: Named, all: [Word]) -> Bool {
+  Named { price, from, .. } = named
+  previous = all[..price.first].find_last_where(word => word.kind is :amount) else 0
+  start = min(from, max(previous, line_start_of(all, price)))
+  size = all[price.end..].find_where(word => not is_close(word.gap) or word.kind is :amount)
+    else all.size - price.end
+  all[start..price.end + size].any(word => word.letters == "also")
 }
 
 fn prices_in(text: Str, all: [Word]) -> List<Price> {
@@ -136,7 +219,7 @@ fn names_item(stretch: [Word]) -> Bool {
 
 // Returns the range of words that say what a price is for. Those before `used` name earlier items.
 fn name_of(all: [Word], price: Price, used: Size, next: Size) -> (Size, Size)? {
-  line_start = all[..price.first + 1].find_last_where(word => word.gap is :line) else 0
+  line_start = line_start_of(all, price)
   line_size = all[price.end..].find_where(word => word.gap is :line) else all.size - price.end
   name_end = min(next, price.end + line_size)
   if has_prices_first(all[line_start..price.end + line_size])
@@ -150,6 +233,10 @@ fn name_of(all: [Word], price: Price, used: Size, next: Size) -> (Size, Size)? {
   }
 
   none
+}
+
+fn line_start_of(all: [Word], price: Price) -> Size {
+  all[..price.first + 1].find_last_where(word => word.gap is :line) else 0
 }
 
 // Whether a line is like "$40 desk, $10 lamp".

@@ -74,6 +74,7 @@
   gets the place that it would have had, and an ad that it wrongly replaced is listed again.
 - If `same` joins two listed ads, the later stays. If only one was listed, that one stays.
 - A ruling applies for good to copies of its two ads. A rewording follows the ad that it's closest to.
+- An ad keeps an item that was ruled `same`, even if its wording no longer reads as a bundle.
 - A ruling is refused if it would undo one on another pair, or revive an ad that's been posted again.
 
 ### Limits

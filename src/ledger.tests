@@ -221,6 +221,18 @@ test "rulings of same and of a count hold when the ads are posted again" {
   expect ledger.post(second, :sports, day(41)).verdict() is :edit_
 }
 
+test "a ruling of same on a bundle's item holds though its wording now reads as one item" {
+  var ledger = Ledger()
+  _ = ledger.post("a", :sports, day(0))
+  _ = ledger.post("b", :sports, day(0), [none, none])
+  expect ledger.rule_pair("b", "a", (1, 0), day(1)) == 1
+  expect ledger.forget_old(day(200)).size == 2
+
+  for id in each(["a 2", "b 2"], ["b 2", "a 2"]) { _ = ledger.post(id, :sports, day(200)) }
+  expect ledger.entry("b 2").thing_at(1) == ledger.entry("a 2").thing_at(0)
+  expect ledger.slots_used(:sports, day(200)) == 2
+}
+
 test "a ruling is undone only by another on the same pair" {
   var ledger = Ledger()
   for id in ["a", "b", "c"] { _ = ledger.post(id, :sports, day(0)) }

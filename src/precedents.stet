@@ -68,8 +68,12 @@ fn Ledger.follow_precedents(self, edit entry: Entry) {
     if ruling.decision is :items(count) { entry.recount(count) }
   }
 
+  is_counted = rulings.any(ruling => ruling.decision is :items(_))
   for ruling in rulings {
     (item, index) = ruling.same_items(entry.fingerprint) else continue
+
+    // The ad keeps the item that was ruled on, even if its wording no longer reads as a bundle.
+    if item >= entry.items.size and not is_counted { entry.recount(item + 1) }
     partner =
       @twin(ruling.partner_of(entry.fingerprint) else continue, entry.posted_at) else continue
     thing = partner.thing_at(index) else continue

@@ -48,6 +48,7 @@
   $10 lamp". The words of a rate aren't a name, and "$40. A year old" isn't a rate.
 - A price that's in both the title and the description is read where the description has it, unless
   the title is a bundle by itself.
+- A single item with several prices is also matched by the name of each, once it's off the list.
 - A bundle counts as 12 items at most.
 - A list of items with no prices is a bundle only if they're the seller's earlier ads. Otherwise it
   looks like a list of features, and is left to a moderator. An ad doesn't join two earlier ones

@@ -198,6 +198,16 @@ test "one item with a second price takes one slot" with scenarios {
   })
 }
 
+test "a deleted ad with a second price is a repost when it's reworded" with scenarios {
+  with_server(() => {
+    ann = sign_up("ann")
+    sofa = posted(ann, sample("Sofa", "£200, or £220 delivered", 200))
+    expect ann.delete("/ads/{sofa}").status() == 204
+    couch = submit(ann, sample("Grey couch", "Seats five, from DFS, three years old", 200))
+    expect couch.text_at("verdict") == "repost" and slots_used(ann) == 1
+  })
+}
+
 test "two named prices of one kind make a bundle, and so does also" with scenarios {
   (ad, items) = each(
     (sample("Rooms to let", "Attic room £100 per week\nGarden room £120 per week", 100), 2),

@@ -42,13 +42,14 @@ data Candidate {
   thing: Thing?,  // A whole bundle has no thing.
   offer: Offer,
   is_listed: Bool,
-  // Its ad is for one item, and the titles say that the submission isn't that.
-  is_told_apart: Bool,
+  // Its ad is for one item, and either their titles tell that from the submission, or this is only
+  // the name of one of its prices.
+  is_doubtful: Bool,
 }
 
-// Whether a submission of one item may repeat this. Nobody needs to disguise an ad that's still on
-// the list, so there the titles are believed.
-fn Candidate.is_open(self) -> Bool { not (@is_listed and @is_told_apart) }
+// Whether a submission of one item may repeat this. The seller gets the benefit of the doubt while
+// the earlier item is on the list, since a wrong match would take it down.
+fn Candidate.is_open(self) -> Bool { not (@is_listed and @is_doubtful) }
 
 // `earlier` is in the order of posting.
 pub fn judge(ad: Ad, priced: [Part], earlier: [Earlier]) -> Judgment {
@@ -67,12 +68,15 @@ fn candidates_in(earlier: [Earlier], whole: Offer) -> List<Candidate> {
   for _, known in reverse earlier {
     items = List.filled_by(known.things.size, index => ItemId { ad: known.id, index })
     is_listed = known.is_listed
-    var is_told_apart = false
+    var is_doubtful = false
     if known.things.all(thing => thing is not none) {
       thing = if known.things.all(each => each == known.things[0]) { known.things[0] } else { none }
       known_whole = Offer.of_ad(known.ad)
-      is_told_apart = thing is not none and offer.are_told_apart(whole, known_whole)
-      candidates.push(Candidate { items, thing, offer: known_whole, is_listed, is_told_apart })
+      is_doubtful = thing is not none and offer.are_told_apart(whole, known_whole)
+      candidates.push(Candidate { items, thing, offer: known_whole, is_listed, is_doubtful })
+      if thing is not none and not is_listed and known.parts.is_empty() {
+        candidates.append(by_price_names(known.ad, items, thing))
+      }
     }
 
     for index, part in known.parts {
@@ -82,12 +86,21 @@ fn candidates_in(earlier: [Earlier], whole: Offer) -> List<Candidate> {
         thing,
         offer: Offer.of_part(known.ad, part),
         is_listed,
-        is_told_apart,
+        is_doubtful,
       })
     }
   }
 
   candidates
+}
+
+// A deleted ad with several prices is known by what each is for, even if they made no bundle.
+fn by_price_names(ad: Ad, items: [ItemId], thing: Thing?) -> List<Candidate> {
+  priced = parts.with_currency(ad)
+  if priced.size < 2 { return [] }
+  priced.first_items(parts.max_parts).map(part => {
+    Candidate { items, thing, offer: Offer.of_part(ad, part), is_listed: false, is_doubtful: true }
+  })
 }
 
 fn as_a_whole(whole: Offer, candidates: [Candidate]) -> Judgment {
@@ -110,11 +123,11 @@ fn as_a_whole(whole: Offer, candidates: [Candidate]) -> Judgment {
 fn contenders_among(matches: [Int], candidates: [Candidate]) -> List<Text> {
   var ads = List<Text>(), things = List<Thing?>()
   for at in matches {
-    Candidate { items, thing, is_told_apart, .. } = candidates[at]
-    if is_told_apart and things.has(thing) { continue }
+    Candidate { items, thing, is_doubtful, .. } = candidates[at]
+    if is_doubtful and things.has(thing) { continue }
     ads.push(items[0].ad)
     things.push(thing)
-    if not is_told_apart { break }
+    if not is_doubtful { break }
   }
 
   ads
@@ -158,7 +171,7 @@ fn is_named_in(candidate: Candidate, text: Passage) -> Bool {
 // A boys' red coat has most of the words of a girls' red coat and of a boys' blue one. But that's
 // because the two are alike, and not because it offers both.
 fn is_named_by_likeness(a: Candidate, b: Candidate) -> Bool {
-  (a.is_told_apart or b.is_told_apart) and offer.compare(a.offer, b.offer).is_match()
+  (a.is_doubtful or b.is_doubtful) and offer.compare(a.offer, b.offer).is_match()
 }
 
 data Pairing { score: Int, part: Size, candidate: Size }

@@ -61,6 +61,13 @@ test "titles don't tell an ad from one that's off the list, or from a bundle's i
     == "0.0 new"
 }
 
+test "the name of a price finds a single item only once that's off the list" {
+  var earlier = as_earlier([sample("Bike", "Only $120. Helmet $20", 120)])
+  expect repeats_among(sample("Helmet", "", 20), earlier) == "new"
+  earlier[0].is_listed = false
+  expect repeats_among(sample("Helmet", "", 20), earlier) == "0.0"
+}
+
 test "a bundle that was ruled to be one item is told apart by its title" {
   var earlier = as_earlier([sample("Tennis lessons", "Child $10, adult lessons $20")])
   earlier[0].things[1] = earlier[0].things[0]

@@ -41,7 +41,8 @@ pub fn of(ad: Ad) -> List<Part> {
   if listed.size >= 2 { copy listed.first_items(max_parts) } else { [] }
 }
 
-fn with_currency(ad: Ad) -> List<Part> {
+// Returns what each price seems to be for, whether or not they make a bundle.
+pub fn with_currency(ad: Ad) -> List<Part> {
   text = "{ad.title}\n{ad.description}"
   all = words.split(text)
   marked = without_remarks(prices_in(text, all), text, all)

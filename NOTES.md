@@ -1,6 +1,11 @@
 # Notes
 
 ## Open questions about the spec
+- **What if an ad arrives that can't follow all of its rulings?** The spec has a ruling hold for its
+  pair, so it doesn't bind a third ad. If A was ruled the same as B and as C, then B and C can still
+  be posted as two things once they've all ended, and A can't repeat both. In such a clash,
+  `different` and a count of items always hold, and `same` gives way to them and to a later `same`.
+  Should a ruling reach through to a third ad, so that there's no clash?
 - **How many is "a few", and for how long?** Three slots in each category. A slot lasts 30 days from
   the first posting, and deleting the ad doesn't give it back. The ad runs for those 30 days.
 - **What is "recent"?** An ad whose 30 days are still running, deleted or not. After that, the same

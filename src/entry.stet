@@ -142,8 +142,14 @@ pub fn Entry.separate_from(edit self, other: Entry) {
   }
 }
 
-// Makes the ad offer `count` things. Items that took a slot are the first to be folded.
-pub fn Entry.recount(edit self, count: Int) {
+// Adds items of its own to the ad, until it has `size`.
+pub fn Entry.grow_to(edit self, size: Int) {
+  while @items.size < size { @items.push(@own_item(@items.size)) }
+}
+
+// Makes the ad offer `count` things. Items that took a slot are the first to be folded, and those
+// that offer one of `kept` are the last.
+pub fn Entry.recount(edit self, count: Int, kept: [Thing] = []) {
   require count >= 1
   claim @thing_count() >= count
   claim every item in @items {
@@ -153,6 +159,7 @@ pub fn Entry.recount(edit self, count: Int) {
 
   while @thing_count() > count {
     index = @items.find_last_where(item => item.takes_slot())
+      else @items.find_last_where(item => not item.is_folded and not kept.has(item.thing))
       else @items.find_last_where(item => not item.is_folded)
       else panic("an ad has an item")
     @items[index].is_folded = true

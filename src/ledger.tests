@@ -233,6 +233,54 @@ test "a ruling of same on a bundle's item holds though its wording now reads as 
   expect ledger.slots_used(:sports, day(200)) == 2
 }
 
+// Rules that "b" has `count` items, and that its second is what "a" offers. Both have ended by
+// day 40.
+fn ruled_bundle(count: ItemCount) -> Ledger {
+  var ledger = Ledger()
+  _ = ledger.post("a", :sports, day(0))
+  _ = ledger.post("b", :sports, day(0), [none, none])
+  _ = ledger.rule_pair("b", "a", (1, 0), day(1))
+  _ = ledger.has_items("b", count, day(1))
+  ledger
+}
+
+test "rulings of same and of a count hold together, however the ad is read next time" {
+  count = each(1, 2)
+  var ledger = ruled_bundle(count)
+  _ = ledger.post("other", :garden, day(40))
+  _ = ledger.post("a 2", :sports, day(40))
+  proposed: List<ItemId?> = each([none], [none, none], [item("a 2")], [item("other"), none])
+  again = ledger.post("b 2", :sports, day(40), proposed)
+  expect again.thing_count() == count and again.thing_at(1) == ledger.entry("a 2").thing_at(0)
+}
+
+test "a ruling of same holds for an item that a count has folded, if its partner comes later" {
+  var ledger = ruled_bundle(1)
+  _ = ledger.post("b 2", :sports, day(40))
+  expect ledger.post("a 2", :sports, day(40)).verdict() is :edit_
+}
+
+test "an ad that was ruled the same as two separate ones follows the later ruling" {
+  var ledger = Ledger()
+  for id in ["a", "b", "c"] { _ = ledger.post(id, :sports, day(0)) }
+  expect ledger.same("b", "a", day(1)) == 1 and ledger.same("c", "a", day(1)) == 1
+
+  for id in ["b 2", "c 2"] { _ = ledger.post(id, :sports, day(40)) }
+  expect ledger.post("a 2", :sports, day(40)).slots() == 0
+  expect ledger.listed(day(40)) == ["b 2", "a 2"]
+}
+
+test "different wins over same, if a third ad has made them clash" {
+  var ledger = Ledger()
+  for id in ["a", "b", "c"] { _ = ledger.post(id, :sports, day(0)) }
+  expect ledger.different("c", "b", day(1)) == 0 and ledger.same("b", "a", day(1)) == 1
+
+  _ = ledger.post("a 2", :sports, day(40))
+  _ = ledger.post("c 2", :sports, day(40), [item("a 2")])
+  expect ledger.post("b 2", :sports, day(40)).verdict() is :new
+  expect ledger.listed(day(40)) == ["c 2", "b 2"]
+}
+
 test "a ruling is undone only by another on the same pair" {
   var ledger = Ledger()
   for id in ["a", "b", "c"] { _ = ledger.post(id, :sports, day(0)) }
@@ -388,12 +436,33 @@ fn Ledger.expect_no_harm(self, now: Moment) {
   }
 
   for ruling in @rulings {
-    if ruling.decision is :different(other) and not ruling.is_overturned {
-      ours =
-        @entries.filter(each => each.fingerprint == ruling.ad.fingerprint and each.is_running(now))
-      theirs =
-        @entries.filter(each => each.fingerprint == other.fingerprint and each.is_running(now))
-      expect ours.all(a => theirs.all(b => not a.overlaps(b)))
+    if not ruling.is_overturned { @expect_to_hold(ruling, now) }
+  }
+}
+
+fn Ledger.running_copies(self, ad: Named, now: Moment) -> List<Entry> {
+  @entries.filter(each => each.fingerprint == ad.fingerprint and each.is_running(now))
+}
+
+// Every running copy of the ruling's ads has to agree with it. A ruling of `same` may give way if
+// one of its ads has been ruled on as part of another pair.
+fn Ledger.expect_to_hold(self, ruling: Ruling, now: Moment) {
+  ours = @running_copies(ruling.ad, now)
+  match ruling.decision {
+    :items(count) => expect ours.all(each => each.thing_count() == count)
+    :different(other) => {
+      expect ours.all(a => @running_copies(other, now).all(b => not a.overlaps(b)))
+    }
+    :same(item, other, other_item) => {
+      on_pairs = @rulings.count(each => {
+        is_related = each.is_about(ruling.ad.fingerprint) or each.is_about(other.fingerprint)
+        is_related and not each.is_overturned and each.decision is not :items(_)
+      })
+
+      if on_pairs > 1 { return }
+      for theirs in @running_copies(other, now) {
+        expect ours.all(each => each.thing_at(item) == theirs.thing_at(other_item))
+      }
     }
   }
 }

@@ -64,22 +64,23 @@ fn Ledger.follow_precedents(self, edit entry: Entry) {
 
   rulings = @standing_about(entry.fingerprint)
   ruled_out = @ruled_out(entry.fingerprint)
-  for ruling in rulings {
-    if ruling.decision is :items(count) { entry.recount(count) }
-  }
-
-  is_counted = rulings.any(ruling => ruling.decision is :items(_))
+  var tied = List<Thing>()
   for ruling in rulings {
     (item, index) = ruling.same_items(entry.fingerprint) else continue
 
     // The ad keeps the item that was ruled on, even if its wording no longer reads as a bundle.
-    if item >= entry.items.size and not is_counted { entry.recount(item + 1) }
+    entry.grow_to(item + 1)
     partner =
       @twin(ruling.partner_of(entry.fingerprint) else continue, entry.posted_at) else continue
     thing = partner.thing_at(index) else continue
-    if item < entry.items.size and not ruled_out.has(thing) {
-      entry.repeat(item, ItemId { ad: partner.id, index }, thing)
-    }
+    if ruled_out.has(thing) { continue }
+    entry.repeat(item, ItemId { ad: partner.id, index }, thing)
+    tied.push(thing)
+  }
+
+  // The count comes last, since a ruling of `same` can add a thing to the ad or join two.
+  for ruling in rulings {
+    if ruling.decision is :items(count) { entry.recount(count, tied) }
   }
 }
 

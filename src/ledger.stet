@@ -7,6 +7,7 @@ import server/store
 import ./ad { Category }
 import ./entry { Entry, Item, ItemId, Items, term, Thing }
 import ./letters { Fingerprint }
+import ./proofs/lists
 
 pub const free_slots = 3            // in each category
 pub const waiting_period = 24h * 7  // between two moves to the top
@@ -38,11 +39,28 @@ pub fn Ledger.position(self, id: Str) -> Size {
 }
 
 pub fn Ledger.slots_used(self, category: Category, now: Moment) -> Int {
+  // Each item of its own takes a slot for 30 days, even if its ad is deleted or replaced.
+  claim result == @entries.sum(entry => {
+    is_counted = entry.category == category and now < entry.posted_at + 24h * 30
+    own_items = entry.items.count(item => item.source is :own and not item.is_folded)
+    if is_counted and not entry.is_over_limit { own_items } else { 0 }
+  })
+
   @entries.sum(entry => entry.slots_held(category, now))
 }
 
 // Returns when each slot that's in use ends, soonest first.
 pub fn Ledger.slot_ends(self, category: Category, now: Moment) -> List<Moment> {
+  claim result.size == @slots_used(category, now) by {
+    lists.flat_map_size(
+      @entries,
+      entry => List.filled(entry.slots_held(category, now), entry.posted_at + term),
+      entry => entry.slots_held(category, now),
+    )
+  }
+
+  claim every end in result { now < end }
+
   @entries
     .flat_map(entry => List.filled(entry.slots_held(category, now), entry.posted_at + term))
     .sorted()
@@ -122,6 +140,9 @@ pub fn Ledger.remove(edit self, at: Size, now: Moment) {
     @slots_used(category, now) == (old self).slots_used(category, now)
   }
 
+  claim succeeds == ((old self).status((old @entries)[at], now) is :listed)
+  claim if succeeds { @status(@entries[at], now) is :removed } else { identical(self, old self) }
+
   if @status(@entries[at], now) is not :listed { fail Refusal.not_listed }
   @entries[at].is_removed = true
 }
@@ -174,6 +195,15 @@ pub fn Ledger.submit(edit self, arrival: Arrival) -> Entry {
   // Nobody posts their way over the limit, and nobody is held back who is within it.
   claim every category: Category {
     @slots_used(category, arrival.at) <= max(3, (old self).slots_used(category, arrival.at))
+  }
+
+  // What an ad is said to take is what it takes, except at the last moment that a clock can show.
+  claim if arrival.at < arrival.at + term {
+    every category: Category {
+      is_charged = category == arrival.category and not result.is_over_limit
+      @slots_used(category, arrival.at) - (old self).slots_used(category, arrival.at)
+        == if is_charged { result.slots() } else { 0 }
+    }
   }
 
   claim result.is_over_limit

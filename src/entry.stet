@@ -53,6 +53,8 @@ pub fn Entry.verdict(self) -> Verdict {
 // Returns each thing that the ad offers, once.
 pub fn Entry.things(self) -> List<Thing> {
   claim every item in @items { item.is_folded or result.has(item.thing) }
+  claim every thing in result { @offers(thing) }
+  claim result.all_distinct(thing => thing)
 
   var things = List<Thing>()
   for item in @items {
@@ -111,7 +113,12 @@ pub fn Entry.original_id(self) -> Text { @copy_of else @id }
 
 // Returns the items for a copy of this ad.
 pub fn Entry.items_repeated(self) -> Items {
-  claim every item in result { not item.takes_slot() and @offers(item.thing) }
+  claim result.size == @items.size
+  claim every index, item in result {
+    item.source == :repeat(ItemId { ad: @id, index }) and not item.is_folded and @offers(item.thing)
+  }
+
+  claim every index, item in @items { item.is_folded or result[index].thing == item.thing }
 
   List.filled_by(@items.size, index => {
     thing = @thing_at(index) else panic("the index is in range")
@@ -154,7 +161,7 @@ pub fn Entry.recount(edit self, count: Int, kept: [Thing] = []) {
   claim @thing_count() >= count
   claim every item in @items {
     item.source is :own
-      or any was in old @items { was.source is not :own and was.thing == item.thing }
+      or any was in old @items { was.source == item.source and was.thing == item.thing }
   }
 
   while @thing_count() > count {

@@ -84,6 +84,8 @@ fn replaces(later: Entry, earlier: Entry) -> Bool {
 
 // Returns when a thing last went to the top, by being new or by a move of any ad that offers it.
 fn Ledger.last_on_top(self, thing: Thing) -> Moment {
+  claim result == thing.since
+    or any entry in @entries { entry.moved_at == result and entry.offers(thing) }
   claim result >= thing.since
   claim every entry in @entries {
     if entry.moved_at is some(moved_at) and entry.offers(thing) { result >= moved_at }
@@ -103,25 +105,28 @@ pub fn Ledger.top_at(self, entry: Entry) -> Moment {
 }
 
 pub fn Ledger.next_move_at(self, entry: Entry) -> Moment {
+  claim every now: Moment { (now >= result) == has_waited(entry, @entries, now) }
+
   latest = entry.things().map(thing => @last_on_top(thing)).max() else panic("an ad has an item")
   latest + waiting_period
+}
+
+// Each thing in the ad has waited a week since it was new, and since any ad that offers it moved.
+spec fn has_waited(entry: Entry, entries: [Entry], now: Moment) -> Bool {
+  every item in entry.items {
+    item.is_folded
+      or now >= item.thing.since + 24h * 7 and every other in entries {
+        if other.moved_at is some(moved_at) and other.offers(item.thing) {
+          now >= moved_at + 24h * 7
+        }
+      }
+  }
 }
 
 pub fn Ledger.move_to_top(edit self, at: Size, now: Moment) {
   require at < @entries.size
 
-  // Each thing in the ad has waited a week since it was new, and since any ad that offers it moved.
-  claim if succeeds {
-    every item in (old @entries)[at].items {
-      item.is_folded
-        or now >= item.thing.since + 24h * 7 and every other in old @entries {
-          if other.moved_at is some(moved_at) and other.offers(item.thing) {
-            now >= moved_at + 24h * 7
-          }
-        }
-    }
-  }
-
+  claim if succeeds { has_waited((old @entries)[at], old @entries, now) }
   claim succeeds
     == ((old self).status((old @entries)[at], now) is :listed
       and now >= (old self).next_move_at((old @entries)[at]))
@@ -179,6 +184,7 @@ pub fn Ledger.twin(self, fingerprint: Fingerprint, now: Moment) -> read Entry? {
 
 // Returns, for each of an ad's items, what it offers if a submission may repeat that.
 pub fn repeatable(entry: Entry, ruled_out: [Thing], now: Moment) -> List<Thing?> {
+  claim result.size == entry.items.size
   claim every open in result {
     if open is some(thing) { not entry.is_over_limit and entry.offers(thing) }
   }
@@ -229,6 +235,25 @@ pub fn Ledger.submit(edit self, arrival: Arrival) -> Entry {
   // An item without a slot is something that an earlier ad offered, and so has that ad's wait.
   claim is_backed(result.items, old @entries)
 
+  // An edit or a repost has the `next_move_at` of the ad that it repeats. If that's a bundle, it
+  // has the wait of its own item alone, which may be shorter.
+  claim if result.verdict() is :edit_ | :repost {
+    every original in old @entries {
+      if original.overlaps(result) and original.thing_count() == 1 {
+        @next_move_at(result) == (old self).next_move_at(original)
+      }
+    }
+  }
+
+  // The same goes for a bundle that's posted again whole, and no earlier ad's wait changes.
+  claim every original in old @entries {
+    if offer_the_same(result, original) {
+      @next_move_at(result) == (old self).next_move_at(original)
+    }
+  }
+
+  claim every entry in old @entries { @next_move_at(entry) == (old self).next_move_at(entry) }
+
   Arrival { id, category, fingerprint, at: now, .. } = arrival
   @turns += 1
   twin = @twin(fingerprint, now)
@@ -260,11 +285,23 @@ pub fn Ledger.submit(edit self, arrival: Arrival) -> Entry {
   entry
 }
 
+// Each item that's a repeat names an ad that offers its thing, and that wasn't over the limit.
 spec fn is_backed(items: [Item], entries: [Entry]) -> Bool {
   every item in items {
-    item.source is :own
-      or any entry in entries { not entry.is_over_limit and entry.offers(item.thing) }
+    if item.source is :repeat(earlier) {
+      any entry in entries {
+        entry.id == earlier.ad
+          and earlier.index < entry.items.size
+          and not entry.is_over_limit
+          and entry.offers(item.thing)
+      }
+    }
   }
+}
+
+spec fn offer_the_same(a: Entry, b: Entry) -> Bool {
+  every item in a.items { item.is_folded or b.offers(item.thing) }
+    and every item in b.items { item.is_folded or a.offers(item.thing) }
 }
 
 // A proposed match counts only if that item may be repeated.

@@ -1,5 +1,7 @@
 // What the ledger knows of one submission. An ad offers one or more items. Each item either takes
 // a slot of its own, or repeats an item of an earlier ad, and so offers the same thing.
+part proofs/things
+
 import json { Json }
 import server/http
 import ./ad { Category }
@@ -52,26 +54,52 @@ pub fn Entry.verdict(self) -> Verdict {
 
 // Returns each thing that the ad offers, once.
 pub fn Entry.things(self) -> List<Thing> {
-  claim every item in @items { item.is_folded or result.has(item.thing) }
-  claim every thing in result { @offers(thing) }
-  claim result.all_distinct(thing => thing)
+  claim result == things_in(@items)
 
   var things = List<Thing>()
-  for item in @items {
+  for at, item in @items {
+    invariant things == things_in(@items[..at])
+
     if not item.is_folded { things.push_unique(item.thing) }
   }
 
   things
 }
 
-pub fn Entry.thing_count(self) -> Int { @things().size }
+pub fn Entry.thing_count(self) -> Int {
+  claim result == things_in(@items).size
+
+  @things().size
+}
+
+pub spec fn is_offered(thing: Thing, items: [Item]) -> Bool {
+  any item in items { not item.is_folded and item.thing == thing }
+}
+
+pub spec fn things_in(items: [Item]) -> [Thing] {
+  claim every item in items { item.is_folded or result.has(item.thing) }
+  claim every thing in result { is_offered(thing, items) }
+  claim result.all_distinct(thing => thing)
+  claim result.size <= items.size
+
+  last = items.last() else return []
+  before = things_in(items[..items.size - 1])
+  if last.is_folded or before.has(last.thing) { before } else { before + [last.thing] }
+}
 
 // A folded item belongs to the ad's first real one.
 pub fn Entry.thing_at(self, index: Int) -> Thing? {
+  claim result == thing_in(@items, index)
   claim if result is some(thing) { @offers(thing) }
+  claim (result is none) == (index < 0 or index >= @items.size)
 
   item = try @items.get(index)
   if item.is_folded { @lead().thing } else { item.thing }
+}
+
+pub spec fn thing_in(items: [Item], index: Int) -> Thing? {
+  item = try items.get(index)
+  if item.is_folded { items.first_where(each => not each.is_folded)?.thing } else { item.thing }
 }
 
 fn Entry.lead(self) -> read Item {
@@ -118,7 +146,7 @@ pub fn Entry.items_repeated(self) -> Items {
     item.source == :repeat(ItemId { ad: @id, index }) and not item.is_folded and @offers(item.thing)
   }
 
-  claim every index, item in @items { item.is_folded or result[index].thing == item.thing }
+  claim every index, item in result { thing_in(@items, index) == item.thing }
 
   List.filled_by(@items.size, index => {
     thing = @thing_at(index) else panic("the index is in range")
@@ -158,7 +186,16 @@ pub fn Entry.grow_to(edit self, size: Int) {
 // that offer one of `kept` are the last.
 pub fn Entry.recount(edit self, count: Int, kept: [Thing] = []) {
   require count >= 1
-  claim @thing_count() >= count
+  claim @thing_count() == count
+  claim identical(self, Entry { ..old self, items: @items }) and @items.size >= (old @items).size
+  claim if kept.size <= count {
+    every index, was in old @items {
+      if was.source is not :own and not was.is_folded and kept.has(was.thing) {
+        @items[index] == was
+      }
+    }
+  }
+
   claim every item in @items {
     item.source is :own
       or any was in old @items { was.source == item.source and was.thing == item.thing }
@@ -169,13 +206,23 @@ pub fn Entry.recount(edit self, count: Int, kept: [Thing] = []) {
       else @items.find_last_where(item => not item.is_folded and not kept.has(item.thing))
       else @items.find_last_where(item => not item.is_folded)
       else panic("an ad has an item")
+    proof no_more_than(@items, kept)
     @items[index].is_folded = true
   }
 
   while @thing_count() < count {
+    invariant things_in(@items).size <= count
+
+    spec before = @items
     match @items.find_where(item => item.is_folded) {
       some(index) => @items[index].is_folded = false
       none => @items.push(@own_item(@items.size))
     }
+
+    proof adds_a_thing(
+      before,
+      @items,
+      @items[before.find_where(item => item.is_folded) else before.size].thing,
+    )
   }
 }

@@ -5,7 +5,7 @@ part precedents, rulings
 import json { Json }
 import server/store
 import ./ad { Category }
-import ./entry { Entry, Item, ItemId, Items, term, Thing }
+import ./entry { Entry, Item, ItemId, Items, term, Thing, thing_in, things_in }
 import ./letters { Fingerprint }
 import ./proofs/lists
 
@@ -26,6 +26,8 @@ pub type Ledger {
   pub readonly rulings: List<Ruling> = [],  // oldest first
   pub readonly turns: Int = 0,
 }
+  // Nothing that a seller does, and no passing of time, drops a ruling.
+  claim every method except [rule] { @rulings == old @rulings }
 
 pub Ledger is store.Row
 
@@ -179,6 +181,14 @@ pub data Arrival {
 
 // Returns the running ad that differs from this one only in capitals, spacing or punctuation.
 pub fn Ledger.twin(self, fingerprint: Fingerprint, now: Moment) -> read Entry? {
+  claim (result is none) == every entry in @entries {
+    entry.fingerprint != fingerprint or not entry.is_running(now)
+  }
+
+  claim if result is some(found) {
+    @entries.has(found) and found.fingerprint == fingerprint and found.is_running(now)
+  }
+
   @entries.first_where(entry => entry.fingerprint == fingerprint and entry.is_running(now))
 }
 
@@ -186,7 +196,9 @@ pub fn Ledger.twin(self, fingerprint: Fingerprint, now: Moment) -> read Entry? {
 pub fn repeatable(entry: Entry, ruled_out: [Thing], now: Moment) -> List<Thing?> {
   claim result.size == entry.items.size
   claim every open in result {
-    if open is some(thing) { not entry.is_over_limit and entry.offers(thing) }
+    if open is some(thing) {
+      not entry.is_over_limit and entry.offers(thing) and not ruled_out.has(thing)
+    }
   }
 
   entry.items_repeated().map(item => {
@@ -254,6 +266,17 @@ pub fn Ledger.submit(edit self, arrival: Arrival) -> Entry {
 
   claim every entry in old @entries { @next_move_at(entry) == (old self).next_move_at(entry) }
 
+  // The rulings hold: a copy offers just what its twin does, and any other ad is corrected by them.
+  claim result.fingerprint == arrival.fingerprint and result.posted_at == arrival.at
+  claim match (old self).twin(arrival.fingerprint, arrival.at) {
+    some(original) => offer_the_same(result, original) and every index in 0..original.items.size {
+      thing_in(result.items, index) == thing_in(original.items, index)
+    }
+    none => keeps_apart(result, old self)
+      and has_ruled_count(result, old @rulings)
+      and keeps_together(result, old self)
+  }
+
   Arrival { id, category, fingerprint, at: now, .. } = arrival
   @turns += 1
   twin = @twin(fingerprint, now)
@@ -307,6 +330,9 @@ spec fn offer_the_same(a: Entry, b: Entry) -> Bool {
 // A proposed match counts only if that item may be repeated.
 fn Ledger.items_of(self, arrival: Arrival) -> Items {
   claim is_backed(result, @entries)
+  claim every item in result {
+    item.source is :own or not is_ruled_out(item.thing, arrival.fingerprint, self)
+  }
 
   ruled_out = @ruled_out(arrival.fingerprint)
   List.filled_by(arrival.repeats.size, index => {

@@ -44,14 +44,20 @@ fn Ledger.standing_about(self, fingerprint: Fingerprint) -> List<Ruling> {
 
 // Returns the things that an ad with this fingerprint has been ruled not to offer.
 pub fn Ledger.ruled_out(self, fingerprint: Fingerprint) -> List<Thing> {
+  claim every thing: Thing { result.has(thing) == is_ruled_out(thing, fingerprint, self) }
+
+  partners = @standing_about(fingerprint).filter_map(ruling => {
+    if ruling.decision is :different(_) { ruling.partner_of(fingerprint) } else { none }
+  })
+
+  prove every other: Fingerprint {
+    partners.has(other) == are_ruled_different(fingerprint, other, @rulings)
+  }
+
   var things = List<Thing>()
-  for ruling in @standing_about(fingerprint) {
-    if ruling.decision is not :different(_) { continue }
-    partner = ruling.partner_of(fingerprint)
-    for entry in @entries {
-      if some(entry.fingerprint) == partner and not entry.is_over_limit {
-        for thing in entry.things() { things.push_unique(thing) }
-      }
+  for entry in @entries {
+    if partners.has(entry.fingerprint) and not entry.is_over_limit {
+      for thing in entry.things() { things.push_unique(thing) }
     }
   }
 
@@ -61,11 +67,31 @@ pub fn Ledger.ruled_out(self, fingerprint: Fingerprint) -> List<Thing> {
 // Corrects a new entry as the moderators corrected it before.
 fn Ledger.follow_precedents(self, edit entry: Entry) {
   claim if is_backed((old entry).items, @entries) { is_backed(entry.items, @entries) }
+  claim identical(entry, Entry { ..old entry, items: entry.items })
+  claim if keeps_apart(old entry, self) { keeps_apart(entry, self) }
+  claim has_ruled_count(entry, @rulings)
+  claim keeps_together(entry, self)
 
-  rulings = @standing_about(entry.fingerprint)
+  tied = @follow_ties(edit entry)
+
+  // The count comes last, since a ruling of `same` can add a thing to the ad or join two.
+  if @ruled_count(entry.fingerprint) is some(count) { entry.recount(count, tied) }
+}
+
+// Follows the rulings of `same`, and returns the things that they gave the ad.
+fn Ledger.follow_ties(self, edit entry: Entry) -> List<Thing> {
+  claim if is_backed((old entry).items, @entries) { is_backed(entry.items, @entries) }
+  claim identical(entry, Entry { ..old entry, items: entry.items })
+  claim if keeps_apart(old entry, self) { keeps_apart(entry, self) }
+  claim result.size <= @rulings.count(ruling => tie_in(ruling, entry.fingerprint) is not none)
+  claim follows_ties(entry, result, self, @rulings.size)
+
   ruled_out = @ruled_out(entry.fingerprint)
   var tied = List<Thing>()
-  for ruling in rulings {
+  for done, ruling in @rulings {
+    invariant follows_ties(entry, tied, self, done)
+
+    if ruling.is_overturned or not ruling.is_about(entry.fingerprint) { continue }
     (item, index) = ruling.same_items(entry.fingerprint) else continue
 
     // The ad keeps the item that was ruled on, even if its wording no longer reads as a bundle.
@@ -78,9 +104,121 @@ fn Ledger.follow_precedents(self, edit entry: Entry) {
     tied.push(thing)
   }
 
-  // The count comes last, since a ruling of `same` can add a thing to the ad or join two.
-  for ruling in rulings {
-    if ruling.decision is :items(count) { entry.recount(count, tied) }
+  tied
+}
+
+fn Ledger.ruled_count(self, fingerprint: Fingerprint) -> ItemCount? {
+  for _, ruling in reverse @rulings {
+    is_standing = not ruling.is_overturned and ruling.is_about(fingerprint)
+    if is_standing and ruling.decision is :items(count) { return count }
+  }
+
+  none
+}
+
+// The claims read rulings through the spec functions below, which share nothing with the code
+// above.
+spec fn are_ruled_different(a: Fingerprint, b: Fingerprint, rulings: [Ruling]) -> Bool {
+  any ruling in rulings {
+    not ruling.is_overturned
+      and ruling.decision is :different(other)
+      and ((ruling.ad.fingerprint == a and other.fingerprint == b)
+        or (ruling.ad.fingerprint == b and other.fingerprint == a))
+  }
+}
+
+spec fn is_ruled_out(thing: Thing, fingerprint: Fingerprint, ledger: Ledger) -> Bool {
+  any other in ledger.entries {
+    not other.is_over_limit
+      and other.offers(thing)
+      and are_ruled_different(fingerprint, other.fingerprint, ledger.rulings)
+  }
+}
+
+// The ad repeats nothing that's offered by one that it was ruled `different` from.
+spec fn keeps_apart(entry: Entry, ledger: Ledger) -> Bool {
+  every item in entry.items {
+    item.source is :own or not is_ruled_out(item.thing, entry.fingerprint, ledger)
+  }
+}
+
+spec fn count_in(ruling: Ruling, fingerprint: Fingerprint) -> Int? {
+  if ruling.is_overturned or ruling.ad.fingerprint != fingerprint { return none }
+  if ruling.decision is :items(count) { count } else { none }
+}
+
+// The ad offers as many things as the latest count of it says.
+spec fn has_ruled_count(entry: Entry, rulings: [Ruling]) -> Bool {
+  every at, ruling in rulings {
+    is_latest = every later in at + 1..rulings.size {
+      count_in(rulings[later], entry.fingerprint) is none
+    }
+
+    if is_latest and count_in(ruling, entry.fingerprint) is some(count) {
+      things_in(entry.items).size == count
+    }
+  }
+}
+
+// A ruling of `same`, as one of its two ads sees it.
+spec data Tie { item: Int, partner: Fingerprint, partner_item: Int }
+
+spec fn tie_in(ruling: Ruling, fingerprint: Fingerprint) -> Tie? {
+  :same(item, other, other_item) = ruling.decision else return none
+  if ruling.is_overturned { return none }
+  if ruling.ad.fingerprint == fingerprint {
+    return Tie { item, partner: other.fingerprint, partner_item: other_item }
+  }
+
+  if other.fingerprint != fingerprint { return none }
+  Tie { item: other_item, partner: ruling.ad.fingerprint, partner_item: item }
+}
+
+// Returns the item that the ruling at `at` is about, and the running thing that it has to be. The
+// ruling gives way to a later one on that item, and to a ruling of `different`.
+spec fn owed_thing(
+  ledger: Ledger,
+  at: Int,
+  fingerprint: Fingerprint,
+  now: Moment,
+) -> (Int, Thing)? {
+  tie = try tie_in(try ledger.rulings.get(at), fingerprint)
+  if any later in at + 1..ledger.rulings.size {
+    tie_in(ledger.rulings[later], fingerprint)?.item == tie.item
+  } {
+    return none
+  }
+
+  partner = try ledger.twin(tie.partner, now)
+  thing = try thing_in(partner.items, tie.partner_item)
+  if is_ruled_out(thing, fingerprint, ledger) { none } else { (tie.item, thing) }
+}
+
+spec fn follows_ties(entry: Entry, tied: [Thing], ledger: Ledger, done: Int) -> Bool {
+  every at in 0..done {
+    if owed_thing(ledger, at, entry.fingerprint, entry.posted_at) is some((index, thing)) {
+      tied.has(thing)
+        and entry.items.get(index) is some(item)
+        and item.source is not :own
+        and not item.is_folded
+        and item.thing == thing
+    }
+  }
+}
+
+// The ad offers what its rulings of `same` call for, unless they're more than its ruled count.
+spec fn keeps_together(entry: Entry, ledger: Ledger) -> Bool {
+  ties = ledger.rulings.count(ruling => tie_in(ruling, entry.fingerprint) is not none)
+  if any ruling in ledger.rulings {
+    count_in(ruling, entry.fingerprint) is some(count) and count < ties
+  } {
+    return true
+  }
+
+  every at in 0..ledger.rulings.size {
+    if owed_thing(ledger, at, entry.fingerprint, entry.posted_at) is some((item, thing)) {
+      thing_in(entry.items, item) == thing
+    }
   }
 }
 

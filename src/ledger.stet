@@ -1,11 +1,11 @@
 // One seller's allowance. It keeps no counters: slots and waiting periods are worked out from the
 // ads, so there's nothing that could drift from them.
-part precedents, rulings
+part holding, precedents, rulings
 
 import json { Json }
 import server/store
 import ./ad { Category }
-import ./entry { Entry, Item, ItemId, Items, term, Thing, thing_in, things_in }
+import ./entry { Entry, is_offered, Item, ItemId, Items, term, Thing, thing_in, things_in }
 import ./letters { Fingerprint }
 import ./proofs/lists
 

@@ -55,6 +55,19 @@ pub fn Ledger.pair_ruling(
 ) -> Ruling {
   require a < @entries.size, b < @entries.size
 
+  // It's about the originals of the two ads, the later one first, and each item goes with its ad.
+  claim if succeeds {
+    @find(@entries[a].original_id()) is some(first)
+      and @find(@entries[b].original_id()) is some(second)
+      and is_named(result.ad, @entries[max(first, second)])
+      and match result.decision {
+        :different(other) => items is none and is_named(other, @entries[min(first, second)])
+        :same(x, other, y) => items == some(if first > second { (x, y) } else { (y, x) })
+          and is_named(other, @entries[min(first, second)])
+        :items(_) => false
+      }
+  }
+
   (first, second) = (@original(a), @original(b))
   other = @named(min(first, second))
   decision: Decision = match items {
@@ -74,7 +87,17 @@ pub fn Ledger.count_ruling(
 ) -> Ruling {
   require at < @entries.size
 
+  claim if succeeds {
+    @find(@entries[at].original_id()) is some(first)
+      and is_named(result.ad, @entries[first])
+      and result.decision == :items(count)
+  }
+
   Ruling { ad: @named(@original(at)), decision: :items(count), moderator, at: now }
+}
+
+spec fn is_named(name: Named, entry: Entry) -> Bool {
+  name.id == entry.id and name.fingerprint == entry.fingerprint
 }
 
 // Returns how many slots the seller gets back, which is negative if the ruling takes some.
@@ -108,6 +131,24 @@ pub fn Ledger.rule(edit self, ruling: Ruling) -> Int {
     entry = (old @entries)[ruled]
     was_same = entry.thing_at(item) == (old @entries)[earlier].thing_at(other_item)
     result == if was_same or entry.is_over_limit { 0 } else { 1 }
+  }
+
+  // The ruling is kept, and overturns none but those on the same ad or pair.
+  claim if succeeds {
+    @rulings.size == (old @rulings).size + 1
+      and @rulings.last() == ruling
+      and every at, was in old @rulings {
+        @rulings[at]
+          == Ruling { ..was, is_overturned: was.is_overturned or answers_again(ruling, was) }
+      }
+  }
+
+  // The running ads agree with it, and with every other ruling that they agreed with before.
+  claim if succeeds {
+    every at, each in @rulings {
+      is_due = at == (old @rulings).size or agrees_with(each, old self, ruling.at)
+      if is_due and not each.is_overturned { agrees_with(each, self, ruling.at) }
+    }
   }
 
   at = @position(ruling.ad.id)

@@ -154,6 +154,18 @@ pub fn Entry.items_repeated(self) -> Items {
   })
 }
 
+// Each item of the ad's own offers a thing that began with it.
+pub spec fn owns_its_things(entry: Entry) -> Bool {
+  every index, item in entry.items {
+    if item.source is :own {
+      item.thing.first_item.ad == entry.id
+        and item.thing.first_item.index == index
+        and item.thing.category == entry.category
+        and item.thing.since == entry.posted_at
+    }
+  }
+}
+
 fn Entry.own_item(self, index: Size) -> Item {
   first_item = ItemId { ad: @id, index }
   Item { source: :own, thing: Thing { first_item, category: @category, since: @posted_at } }
@@ -167,6 +179,10 @@ pub fn Entry.repeat(edit self, index: Size, earlier: ItemId, thing: Thing) {
 
 // Gives a slot of its own to each thing that this ad shares with `other`.
 pub fn Entry.separate_from(edit self, other: Entry) {
+  claim if owns_its_things(old self) { owns_its_things(self) }
+  claim identical(self, Entry { ..old self, items: @items }) and @items.size == (old @items).size
+  claim every index, item in @items { item.source is :own or item == (old @items)[index] }
+
   var separated = List<Thing>()
   for index in 0..@items.size {
     Item { thing, is_folded, .. } = @items[index]
@@ -187,6 +203,7 @@ pub fn Entry.grow_to(edit self, size: Int) {
 pub fn Entry.recount(edit self, count: Int, kept: [Thing] = []) {
   require count >= 1
   claim @thing_count() == count
+  claim if owns_its_things(old self) { owns_its_things(self) }
   claim identical(self, Entry { ..old self, items: @items }) and @items.size >= (old @items).size
   claim if kept.size <= count {
     every index, was in old @items {

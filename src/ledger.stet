@@ -1,11 +1,13 @@
 // One seller's allowance. It keeps no counters: slots and waiting periods are worked out from the
 // ads, so there's nothing that could drift from them.
-part holding, precedents, rulings
+part holding, precedents, rulings, soundness, proofs/sources
 
 import json { Json }
 import server/store
 import ./ad { Category }
-import ./entry { Entry, is_offered, Item, ItemId, Items, term, Thing, thing_in, things_in }
+import ./entry {
+  Entry, owns_its_things, is_offered, Item, ItemId, Items, term, Thing, thing_in, things_in,
+}
 import ./letters { Fingerprint }
 import ./proofs/lists
 
@@ -31,7 +33,11 @@ pub type Ledger {
 
 pub Ledger is store.Row
 
-pub fn Ledger.new() -> Ledger { Ledger {} }
+pub fn Ledger.new() -> Ledger {
+  claim every now: Moment { is_sound(result.entries, now) }
+
+  Ledger {}
+}
 
 pub fn Ledger.find(self, id: Str) -> Size? { @entries.find_where(entry => entry.id == id) }
 
@@ -128,6 +134,7 @@ spec fn has_waited(entry: Entry, entries: [Entry], now: Moment) -> Bool {
 pub fn Ledger.move_to_top(edit self, at: Size, now: Moment) {
   require at < @entries.size
 
+  claim if is_sound(old @entries, now) { is_sound(@entries, now) }
   claim if succeeds { has_waited((old @entries)[at], old @entries, now) }
   claim succeeds
     == ((old self).status((old @entries)[at], now) is :listed
@@ -147,6 +154,7 @@ pub fn Ledger.remove(edit self, at: Size, now: Moment) {
     @slots_used(category, now) == (old self).slots_used(category, now)
   }
 
+  claim if is_sound(old @entries, now) { is_sound(@entries, now) }
   claim succeeds == ((old self).status((old @entries)[at], now) is :listed)
   claim if succeeds { @status(@entries[at], now) is :removed } else { identical(self, old self) }
 
@@ -162,6 +170,10 @@ pub fn Ledger.is_flooded(self, now: Moment) -> Bool {
 pub fn Ledger.forget_old(edit self, now: Moment) -> List<Text> {
   claim every category: Category {
     @slots_used(category, now) == (old self).slots_used(category, now)
+  }
+
+  claim if is_sound(old @entries, now) { is_sound(@entries, now) } by {
+    forgetting_is_sound(old @entries, now)
   }
 
   forgotten = @entries.filter(entry => is_old(entry, now)).map(entry => entry.id)
@@ -209,6 +221,11 @@ pub fn repeatable(entry: Entry, ruled_out: [Thing], now: Moment) -> List<Thing?>
 
 pub fn Ledger.submit(edit self, arrival: Arrival) -> Entry {
   claim @entries == old @entries + [result]
+  claim if is_sound(old @entries, arrival.at) and is_unused(arrival.id, old @entries) {
+    is_sound(@entries, arrival.at)
+  } by {
+    adding_is_sound(old @entries, result)
+  }
 
   // Nobody posts their way over the limit, and nobody is held back who is within it.
   claim every category: Category {

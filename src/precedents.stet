@@ -71,6 +71,7 @@ fn Ledger.follow_precedents(self, edit entry: Entry) {
   claim if is_backed((old entry).items, @entries) { is_backed(entry.items, @entries) }
   claim identical(entry, Entry { ..old entry, items: entry.items })
   claim if keeps_apart(old entry, self) { keeps_apart(entry, self) }
+  claim if owns_its_things(old entry) { owns_its_things(entry) }
   claim has_ruled_count(entry, @rulings)
   claim keeps_together(entry, self)
 
@@ -85,6 +86,7 @@ fn Ledger.follow_ties(self, edit entry: Entry) -> List<Thing> {
   claim if is_backed((old entry).items, @entries) { is_backed(entry.items, @entries) }
   claim identical(entry, Entry { ..old entry, items: entry.items })
   claim if keeps_apart(old entry, self) { keeps_apart(entry, self) }
+  claim if owns_its_things(old entry) { owns_its_things(entry) }
   claim result.size <= @rulings.count(ruling => tie_in(ruling, entry.fingerprint) is not none)
   claim follows_ties(entry, result, self, @rulings.size)
 

@@ -103,6 +103,9 @@ spec fn is_named(name: Named, entry: Entry) -> Bool {
 // Returns how many slots the seller gets back, which is negative if the ruling takes some.
 pub fn Ledger.rule(edit self, ruling: Ruling) -> Int {
   claim if fails { identical(self, old self) }
+  claim if is_sound(old @entries, ruling.at) and names_later_ad_first(ruling, old @entries) {
+    is_sound(@entries, ruling.at)
+  }
 
   // The answer is just what the seller's use falls by, in the misjudged ad's category alone.
   claim if succeeds and (old self).find(ruling.ad.id) is some(ruled) {
@@ -159,8 +162,15 @@ pub fn Ledger.rule(edit self, ruling: Ruling) -> Int {
 
   var after = copy self
   after.entries[at] = corrected
+  spec was_sound = is_sound(@entries, ruling.at) and names_later_ad_first(ruling, @entries)
+  prove if was_sound { is_traceable(after.entries, ruling.at) } by {
+    correcting_is_traceable(@entries, at, after.entries[at], ruling)
+  }
+
   after.follow_sources()
+  prove if was_sound { is_sound(after.entries, ruling.at) }
   after.keep_listed(self, ruling.at)
+  prove if was_sound { is_sound(after.entries, ruling.at) }
   for edit earlier in after.rulings {
     if ruling.overturns(earlier) { earlier.is_overturned = true }
   }
@@ -181,6 +191,8 @@ pub fn Ledger.rule(edit self, ruling: Ruling) -> Int {
 }
 
 fn Ledger.corrected(self, misjudged: Entry, decision: Decision) -> Entry {
+  claim if succeeds { is_correction(result, misjudged, decision, @entries) }
+
   var entry = copy misjudged
   match decision {
     :items(count) => entry.recount(count)
@@ -209,27 +221,46 @@ fn Ledger.counterpart(self, entry: Entry, other: Named) -> Entry {
 // earlier ad, so one pass is enough. If it has been forgotten, no ruling could have changed it.
 fn Ledger.follow_sources(edit self) {
   claim has_same_slots(@entries, old @entries)
+  claim every now: Moment {
+    if is_traceable(old @entries, now) { is_sound(@entries, now) }
+  }
 
   for at in 0..@entries.size {
-    var entry = copy @entries[at]
-    for edit item in entry.items {
-      if item.source is :repeat(earlier) and @thing_of(earlier) is some(thing) {
-        item.thing = thing
-      }
+    invariant has_same_slots(@entries, old @entries)
+    invariant every now: Moment {
+      if is_traceable(old @entries, now) { is_sound_up_to(@entries, at, now) }
     }
 
-    if entry.copy_of is some(id) and @find(id) is some(original) {
-      added = @entries[original].items_repeated()
-      for index in entry.items.size..added.size { entry.items.push(added[index]) }
-    }
-
+    entry = @following_sources(@entries[at])
+    proof following_is_traceable(@entries, at, entry)
     @entries[at] = entry
   }
+}
+
+fn Ledger.following_sources(self, stale: Entry) -> Entry {
+  claim follows_sources(result, stale, @entries)
+  claim result.slots() == stale.slots()
+
+  var entry = copy stale
+  for edit item in entry.items {
+    if item.source is :repeat(earlier) and @thing_of(earlier) is some(thing) { item.thing = thing }
+  }
+
+  if entry.copy_of is some(id) and @find(id) is some(original) {
+    added = @entries[original].items_repeated()
+    for index in entry.items.size..added.size { entry.items.push(added[index]) }
+  }
+
+  entry
 }
 
 // When a ruling joins a listed ad to a later one that was removed, the listed one has to stay up.
 fn Ledger.keep_listed(edit self, before: Ledger, now: Moment) {
   claim has_same_slots(@entries, old @entries)
+  claim has_same_links(@entries, old @entries)
+  claim if is_sound(old @entries, now) { is_sound(@entries, now) } by {
+    same_links_are_sound(old @entries, @entries, now)
+  }
 
   for at, entry in before.entries {
     if before.status(entry, now) is :listed {

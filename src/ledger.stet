@@ -1,6 +1,6 @@
 // One seller's allowance. It keeps no counters: slots and waiting periods are worked out from the
 // ads, so there's nothing that could drift from them.
-part holding, precedents, rulings, soundness, proofs/sources
+part holding, precedents, rulings, soundness, proofs/slots, proofs/sources
 
 import json { Json }
 import server/store

@@ -72,3 +72,17 @@ spec fn names_later_ad_first(ruling: Ruling, entries: [Entry]) -> Bool {
     }
   }
 }
+
+// The count of slots in use is the number of running things that the seller's ads offer in that
+// category. So nothing is charged twice, nothing runs for free, and no slot is held for nothing.
+pub proof fn each_thing_has_one_slot(ledger: Ledger, category: Category, now: Moment) {
+  require is_sound(ledger.entries, now)
+
+  offered = things_in(
+    ledger.entries.filter(entry => not entry.is_over_limit).flat_map(entry => entry.items)
+  )
+  claim ledger.slots_used(category, now)
+    == offered.count(thing => thing.category == category and now < thing.since + 24h * 30)
+
+  counts_running_things(ledger.entries, category, now)
+}

@@ -1,0 +1,138 @@
+// Lemmas that tie the slots of a sound ledger to the things that its ads offer.
+part of ledger
+
+spec fn holds_slot_for(entry: Entry, thing: Thing) -> Bool {
+  any item in entry.items {
+    item.source is :own and not item.is_folded and item.thing == thing
+  }
+}
+
+// Following the sources of a running thing leads to the ad that took its slot.
+proof fn has_a_holder(entries: [Entry], at: Int, item: Item, now: Moment) {
+  require is_sound(entries, now), 0 <= at < entries.size, entries[at].items.has(item)
+  require item.source is not :own, now < item.thing.since + term
+  decreases at
+
+  claim any from in 0..at {
+    not entries[from].is_over_limit and holds_slot_for(entries[from], item.thing)
+  }
+
+  prove names_earlier_ads(entries, at, now) and agrees_with_sources(entries, at)
+
+  :repeat(earlier) = item.source else return
+  from = entries.find_where(source => source.id == earlier.ad) else return
+  offering = entries[from].items.first_where(
+    each => not each.is_folded and each.thing == item.thing
+  ) else return
+  if offering.source is not :own {
+    has_a_holder(entries, from, offering, now)
+  } else {
+    prove holds_slot_for(entries[from], item.thing)
+  }
+}
+
+spec fn held_by(entry: Entry, category: Category, now: Moment) -> [Thing] {
+  claim result.size == entry.slots_held(category, now)
+  claim every thing: Thing {
+    result.has(thing) == (is_held(entry, category, now) and holds_slot_for(entry, thing))
+  }
+
+  if is_held(entry, category, now) { slotted(entry.items) } else { [] }
+}
+
+spec fn is_held(entry: Entry, category: Category, now: Moment) -> Bool {
+  not entry.is_over_limit and entry.category == category and now < entry.posted_at + term
+}
+
+spec fn slotted(items: [Item]) -> [Thing] {
+  claim result.size == items.count(item => item.takes_slot())
+  claim every item in items { not item.takes_slot() or result.has(item.thing) }
+  claim every thing in result {
+    any item in items { item.takes_slot() and item.thing == thing }
+  }
+
+  claim if every index, item in items {
+    item.source is not :own or item.thing.first_item.index == index
+  } {
+    result.all_distinct(thing => thing)
+  }
+
+  last = items.last() else return []
+  slotted(items[..items.size - 1]) + if last.takes_slot() { [last.thing] } else { [] }
+}
+
+spec fn all_held(entries: [Entry], category: Category, now: Moment) -> [Thing] {
+  claim result.size == entries.sum(entry => entry.slots_held(category, now))
+  claim every thing: Thing {
+    result.has(thing) == any entry in entries {
+      is_held(entry, category, now) and holds_slot_for(entry, thing)
+    }
+  }
+
+  last = entries.last() else return []
+  all_held(entries[..entries.size - 1], category, now) + held_by(last, category, now)
+}
+
+proof fn held_once(entries: [Entry], category: Category, now: Moment) {
+  require is_in_order(entries, now)
+
+  claim all_held(entries, category, now).all_distinct(thing => thing)
+
+  last = entries.last() else return
+  held_once(entries[..entries.size - 1], category, now)
+  prove every thing in held_by(last, category, now) { thing.first_item.ad == last.id }
+  prove every thing in all_held(entries[..entries.size - 1], category, now) {
+    thing.first_item.ad != last.id
+  }
+}
+
+proof fn held_is_offered(entries: [Entry], thing: Thing, category: Category, now: Moment) {
+  require is_in_order(entries, now), all_held(entries, category, now).has(thing)
+
+  accepted = entries.filter(entry => not entry.is_over_limit)
+  claim is_offered(thing, accepted.flat_map(entry => entry.items))
+  claim thing.category == category and now < thing.since + term
+
+  holder = entries.first_where(
+    entry => is_held(entry, category, now) and holds_slot_for(entry, thing)
+  ) else return
+  item = holder.items.first_where(each => each.takes_slot() and each.thing == thing) else return
+  prove accepted.has(holder)
+  prove accepted.flat_map(entry => entry.items).has(item)
+}
+
+proof fn counts_running_things(entries: [Entry], category: Category, now: Moment) {
+  require is_sound(entries, now)
+
+  items = entries.filter(entry => not entry.is_over_limit).flat_map(entry => entry.items)
+  running =
+    things_in(items).filter(thing => thing.category == category and now < thing.since + term)
+  claim entries.sum(entry => entry.slots_held(category, now)) == running.size
+
+  held = all_held(entries, category, now)
+  held_once(entries, category, now)
+  prove every at, entry in entries {
+    every item in entry.items {
+      if not entry.is_over_limit
+          and not item.is_folded
+          and item.thing.category == category
+          and now < item.thing.since + term {
+        held.has(item.thing)
+      }
+    }
+  } by {
+    if item.source is not :own {
+      has_a_holder(entries, at, item, now)
+    } else {
+      prove holds_slot_for(entry, item.thing)
+    }
+  }
+
+  prove every thing in running { held.has(thing) }
+  prove every thing in held { running.has(thing) } by {
+    held_is_offered(entries, thing, category, now)
+  }
+
+  pigeonhole(running, thing => thing, held)
+  pigeonhole(held, thing => thing, running)
+}

@@ -182,9 +182,23 @@ pub fn Entry.separate_from(edit self, other: Entry) {
   claim if owns_its_things(old self) { owns_its_things(self) }
   claim identical(self, Entry { ..old self, items: @items }) and @items.size == (old @items).size
   claim every index, item in @items { item.source is :own or item == (old @items)[index] }
+  claim if every item in old @items { not (item.takes_slot() and other.offers(item.thing)) } {
+    @slots() - (old self).slots() == things_in(old @items).count(thing => other.offers(thing))
+  }
 
   var separated = List<Thing>()
   for index in 0..@items.size {
+    invariant @items.size == (old @items).size
+      and every i in index..@items.size { @items[i] == (old @items)[i] }
+    invariant every each: Thing {
+      separated.has(each) == (other.offers(each) and things_in((old @items)[..index]).has(each))
+    }
+
+    invariant if every item in old @items { not (item.takes_slot() and other.offers(item.thing)) } {
+      @slots() - (old self).slots()
+        == things_in((old @items)[..index]).count(thing => other.offers(thing))
+    }
+
     Item { thing, is_folded, .. } = @items[index]
     if is_folded or not other.offers(thing) { continue }
     item = Item { ..@own_item(index), is_folded: separated.has(thing) }
@@ -203,6 +217,10 @@ pub fn Entry.grow_to(edit self, size: Int) {
 pub fn Entry.recount(edit self, count: Int, kept: [Thing] = []) {
   require count >= 1
   claim @thing_count() == count
+  claim if has_separate_things(old self) {
+    is_fair_recount((old self).slots() - @slots(), old self, count)
+  }
+
   claim if owns_its_things(old self) { owns_its_things(self) }
   claim identical(self, Entry { ..old self, items: @items }) and @items.size >= (old @items).size
   claim if kept.size <= count {
@@ -218,17 +236,45 @@ pub fn Entry.recount(edit self, count: Int, kept: [Thing] = []) {
       or any was in old @items { was.source == item.source and was.thing == item.thing }
   }
 
+  spec was_separate = has_separate_things(self)
+  spec had = things_in(@items).size
   while @thing_count() > count {
+    invariant things_in(@items).size >= min(count, had) and things_in(@items).size <= had
+    invariant had > count or identical(self, old self)
+    invariant if was_separate {
+      has_separate_things(self)
+        and (old self).slots() - @slots() == min(had - things_in(@items).size, (old self).slots())
+    }
+
+    spec before = self
     index = @items.find_last_where(item => item.takes_slot())
       else @items.find_last_where(item => not item.is_folded and not kept.has(item.thing))
       else @items.find_last_where(item => not item.is_folded)
       else panic("an ad has an item")
     proof no_more_than(@items, kept)
     @items[index].is_folded = true
+    proof adds_a_thing(@items, before.items, @items[index].thing)
+    prove if was_separate and before.items[index].takes_slot() {
+      not is_offered(@items[index].thing, @items)
+    }
   }
 
   while @thing_count() < count {
     invariant things_in(@items).size <= count
+    invariant if had >= count { things_in(@items).size == count }
+    invariant if was_separate { has_separate_things(self) }
+    invariant if was_separate and had >= count {
+      (old self).slots() - @slots() == min(had - count, (old self).slots())
+    }
+
+    invariant if was_separate and had < count {
+      0 <= @slots() - (old self).slots() <= things_in(@items).size - had
+    }
+
+    invariant if was_separate and had < count and not has_folded_repeat(old @items) {
+      not has_folded_repeat(@items)
+        and @slots() - (old self).slots() == things_in(@items).size - had
+    }
 
     spec before = @items
     match @items.find_where(item => item.is_folded) {
@@ -241,5 +287,29 @@ pub fn Entry.recount(edit self, count: Int, kept: [Thing] = []) {
       @items,
       @items[before.find_where(item => item.is_folded) else before.size].thing,
     )
+  }
+}
+
+// Whether `restored` is the right number of slots to give back when an ad is recounted. If an
+// earlier count folded an item that's a repeat, that comes back for nothing.
+pub spec fn is_fair_recount(restored: Int, entry: Entry, count: Int) -> Bool {
+  surplus = things_in(entry.items).size - count
+  if surplus < 0 and has_folded_repeat(entry.items) {
+    surplus <= restored <= 0
+  } else {
+    restored == min(surplus, entry.slots())
+  }
+}
+
+spec fn has_folded_repeat(items: [Item]) -> Bool {
+  any item in items { item.is_folded and item.source is not :own }
+}
+
+// No item of the ad repeats one of its own.
+pub spec fn has_separate_things(entry: Entry) -> Bool {
+  owns_its_things(entry) and every item in entry.items {
+    item.source is :own
+      or item.thing.first_item.ad != entry.id
+      or item.thing.since != entry.posted_at
   }
 }

@@ -6,7 +6,8 @@ import json { Json }
 import server/store
 import ./ad { Category }
 import ./entry {
-  Entry, owns_its_things, is_offered, Item, ItemId, Items, term, Thing, thing_in, things_in,
+  Entry, owns_its_things, has_separate_things, is_fair_recount, is_offered, Item, ItemId, Items,
+  term, Thing, thing_in, things_in,
 }
 import ./letters { Fingerprint }
 import ./proofs/lists
@@ -281,7 +282,9 @@ pub fn Ledger.submit(edit self, arrival: Arrival) -> Entry {
     }
   }
 
-  claim every entry in old @entries { @next_move_at(entry) == (old self).next_move_at(entry) }
+  claim every entry in old @entries {
+    entry.thing_count() == 0 or @next_move_at(entry) == (old self).next_move_at(entry)
+  }
 
   // The rulings hold: a copy offers just what its twin does, and any other ad is corrected by them.
   claim result.fingerprint == arrival.fingerprint and result.posted_at == arrival.at

@@ -136,6 +136,17 @@ pub fn Ledger.rule(edit self, ruling: Ruling) -> Int {
     result == if was_same or entry.is_over_limit { 0 } else { 1 }
   }
 
+  // `different` charges a slot for each thing that the two ads shared. A lower count gives back a
+  // slot for each thing too many, up to all that the ad took, and a higher one charges for the
+  // rest.
+  claim if succeeds
+      and is_sound(old @entries, ruling.at)
+      and names_later_ad_first(ruling, old @entries)
+      and (old self).find(ruling.ad.id) is some(ruled)
+      and not (old @entries)[ruled].is_over_limit {
+    is_fair(result, (old @entries)[ruled], ruling.decision, old @entries)
+  }
+
   // The ruling is kept, and overturns none but those on the same ad or pair.
   claim if succeeds {
     @rulings.size == (old @rulings).size + 1
@@ -160,9 +171,15 @@ pub fn Ledger.rule(edit self, ruling: Ruling) -> Int {
   corrected = @corrected(misjudged, ruling.decision)
   restored = if misjudged.is_over_limit { 0 } else { misjudged.slots() - corrected.slots() }
 
+  spec was_sound = is_sound(@entries, ruling.at) and names_later_ad_first(ruling, @entries)
+  prove if was_sound {
+    is_fair(misjudged.slots() - corrected.slots(), misjudged, ruling.decision, @entries)
+  } by {
+    own_things_are_new(@entries, at, ruling.at)
+  }
+
   var after = copy self
   after.entries[at] = corrected
-  spec was_sound = is_sound(@entries, ruling.at) and names_later_ad_first(ruling, @entries)
   prove if was_sound { is_traceable(after.entries, ruling.at) } by {
     correcting_is_traceable(@entries, at, after.entries[at], ruling)
   }
@@ -190,8 +207,34 @@ pub fn Ledger.rule(edit self, ruling: Ruling) -> Int {
   restored
 }
 
+// Whether `restored` is the right amount for a ruling of `different`, or of a count.
+spec fn is_fair(restored: Int, entry: Entry, decision: Decision, entries: [Entry]) -> Bool {
+  match decision {
+    :different(other) => every earlier in entries {
+      if earlier.id == other.id {
+        restored == -things_in(entry.items).count(thing => earlier.offers(thing))
+      }
+    }
+    :items(count) => is_fair_recount(restored, entry, count)
+    :same(_, _, _) => true
+  }
+}
+
 fn Ledger.corrected(self, misjudged: Entry, decision: Decision) -> Entry {
   claim if succeeds { is_correction(result, misjudged, decision, @entries) }
+  claim if succeeds and decision is :items(count) and has_separate_things(misjudged) {
+    is_fair_recount(misjudged.slots() - result.slots(), misjudged, count)
+  }
+
+  claim if succeeds
+      and decision is :different(other)
+      and @find(other.id) is some(at)
+      and every item in misjudged.items {
+        not (item.takes_slot() and @entries[at].offers(item.thing))
+      } {
+    result.slots() - misjudged.slots()
+      == things_in(misjudged.items).count(thing => @entries[at].offers(thing))
+  }
 
   var entry = copy misjudged
   match decision {

@@ -136,3 +136,23 @@ proof fn counts_running_things(entries: [Entry], category: Category, now: Moment
   pigeonhole(running, thing => thing, held)
   pigeonhole(held, thing => thing, running)
 }
+
+// What an ad took a slot for is offered by no earlier ad, and by none of its other items.
+proof fn own_things_are_new(entries: [Entry], at: Size, now: Moment) {
+  require is_sound(entries, now), at < entries.size, now < entries[at].posted_at + term
+
+  claim has_separate_things(entries[at])
+  claim every item in entries[at].items {
+    every from in 0..at { not (item.takes_slot() and entries[from].offers(item.thing)) }
+  }
+
+  prove every from in 0..=at {
+    every item in entries[from].items {
+      if item.source is not :own and item.thing.since == entries[at].posted_at {
+        item.thing.first_item.ad != entries[at].id
+      }
+    }
+  } by {
+    has_a_holder(entries, from, item, now)
+  }
+}

@@ -53,6 +53,27 @@ fn Candidate.is_open(self) -> Bool { not (@is_listed and @is_doubtful) }
 
 // `earlier` is in the order of posting.
 pub fn judge(ad: Ad, priced: [Part], earlier: [Earlier]) -> Judgment {
+  // A single item repeats no listed one that the titles tell it from.
+  claim if priced.is_empty() and not joins_two_things(result, earlier) {
+    every repeat in result.repeats {
+      if repeat is some(item) {
+        any known in earlier {
+          has_item(known, item)
+            and not (known.is_listed and is_single(known) and are_told_apart(ad, known.ad))
+        }
+      }
+    }
+  }
+
+  // If it scores as a match for an ad that's off the list, it's never new, whatever the titles.
+  claim if priced.is_empty() and any known in earlier {
+    not known.is_listed and is_repeatable(known) and is_alike(ad, known.ad)
+  } {
+    every repeat in result.repeats {
+      repeat is some(item) and any known in earlier { has_item(known, item) }
+    }
+  }
+
   whole = Offer.of_ad(ad)
   candidates = candidates_in(earlier, whole)
   if priced.is_empty() {
@@ -62,33 +83,92 @@ pub fn judge(ad: Ad, priced: [Part], earlier: [Earlier]) -> Judgment {
   by_parts(whole, priced.map(part => Offer.of_part(ad, part)), candidates)
 }
 
+pub fn are_told_apart(a: Ad, b: Ad) -> Bool { offer.are_told_apart(Offer.of_ad(a), Offer.of_ad(b)) }
+pub fn is_alike(a: Ad, b: Ad) -> Bool { offer.compare(Offer.of_ad(a), Offer.of_ad(b)).is_match() }
+
+pub spec fn is_repeatable(known: Earlier) -> Bool {
+  known.things.size > 0 and every thing in known.things { thing is not none }
+}
+
+pub spec fn is_single(known: Earlier) -> Bool {
+  is_repeatable(known) and every thing in known.things { thing == known.things[0] }
+}
+
+pub spec fn has_item(known: Earlier, item: ItemId) -> Bool {
+  known.id == item.ad and known.things.get(item.index) is some(some(_))
+}
+
+pub spec fn joins_two_things(judgment: Judgment, earlier: [Earlier]) -> Bool {
+  judgment.repeats is [some(a), some(b), ..] and any first in earlier {
+    any second in earlier {
+      has_item(first, a) and has_item(second, b) and first.things[a.index] != second.things[b.index]
+    }
+  }
+}
+
+spec fn is_from(candidate: Candidate, known: Earlier) -> Bool {
+  candidate.is_listed == known.is_listed and every item in candidate.items {
+    has_item(known, item)
+      and (candidate.thing is none or known.things[item.index] == candidate.thing)
+  }
+}
+
 // The latest come first, so that they win a tie.
 fn candidates_in(earlier: [Earlier], whole: Offer) -> List<Candidate> {
-  var candidates = List<Candidate>()
-  for _, known in reverse earlier {
-    items = List.filled_by(known.things.size, index => ItemId { ad: known.id, index })
-    is_listed = known.is_listed
-    var is_doubtful = false
-    if known.things.all(thing => thing is not none) {
-      thing = if known.things.all(each => each == known.things[0]) { known.things[0] } else { none }
-      known_whole = Offer.of_ad(known.ad)
-      is_doubtful = thing is not none and offer.are_told_apart(whole, known_whole)
-      candidates.push(Candidate { items, thing, offer: known_whole, is_listed, is_doubtful })
-      if thing is not none and not is_listed and known.parts.is_empty() {
-        candidates.append(by_price_names(known.ad, items, thing))
+  claim every candidate in result {
+    any known in earlier {
+      is_from(candidate, known)
+        and (candidate.is_doubtful
+          or not (is_single(known) and offer.are_told_apart(whole, Offer.of_ad(known.ad))))
+    }
+  }
+
+  claim every known in earlier {
+    if is_repeatable(known) {
+      any candidate in result {
+        candidate.is_listed == known.is_listed and identical(candidate.offer, Offer.of_ad(known.ad))
       }
     }
+  }
 
-    for index, part in known.parts {
-      thing = known.things[index] else continue
-      candidates.push(Candidate {
-        items: [items[index]],
-        thing,
-        offer: Offer.of_part(known.ad, part),
-        is_listed,
-        is_doubtful,
-      })
+  var candidates = List<Candidate>()
+  for _, known in reverse earlier { candidates.append(candidates_of(known, whole)) }
+  candidates
+}
+
+fn candidates_of(known: Earlier, whole: Offer) -> List<Candidate> {
+  claim every candidate in result { is_from(candidate, known) }
+  claim if is_single(known) and offer.are_told_apart(whole, Offer.of_ad(known.ad)) {
+    every candidate in result { candidate.is_doubtful }
+  }
+
+  claim if is_repeatable(known) {
+    result.size > 0 and identical(result[0].offer, Offer.of_ad(known.ad))
+  }
+
+  var candidates = List<Candidate>()
+  items = List.filled_by(known.things.size, index => ItemId { ad: known.id, index })
+  is_listed = known.is_listed
+  var is_doubtful = false
+  if known.things.all(thing => thing is not none) {
+    thing = if known.things.all(each => each == known.things[0]) { known.things[0] } else { none }
+    known_whole = Offer.of_ad(known.ad)
+    is_doubtful = thing is not none and offer.are_told_apart(whole, known_whole)
+    candidates.push(Candidate { items, thing, offer: known_whole, is_listed, is_doubtful })
+    if thing is not none and not is_listed and known.parts.is_empty() {
+      candidates.append(by_price_names(known.ad, items, thing))
     }
+  }
+
+  for index, part in known.parts {
+    thing = known.things[index] else continue
+    candidates.push(Candidate {
+      items: [items[index]],
+      thing,
+      offer: Offer.of_part(known.ad, part),
+      is_listed,
+      is_doubtful,
+    })
   }
 
   candidates
@@ -96,6 +176,13 @@ fn candidates_in(earlier: [Earlier], whole: Offer) -> List<Candidate> {
 
 // A deleted ad with several prices is known by what each is for, even if they made no bundle.
 fn by_price_names(ad: Ad, items: [ItemId], thing: Thing?) -> List<Candidate> {
+  claim every candidate in result {
+    candidate.items == items
+      and candidate.thing == thing
+      and not candidate.is_listed
+      and candidate.is_doubtful
+  }
+
   priced = parts.with_currency(ad)
   if priced.size < 2 { return [] }
   priced.first_items(parts.max_parts).map(part => {
@@ -104,6 +191,16 @@ fn by_price_names(ad: Ad, items: [ItemId], thing: Thing?) -> List<Candidate> {
 }
 
 fn as_a_whole(whole: Offer, candidates: [Candidate]) -> Judgment {
+  claim if any candidate in candidates {
+    candidate.is_open() and offer.compare(whole, candidate.offer).is_match()
+  } {
+    any best in candidates {
+      best.is_open() and result.repeats == best.items.map(item => some(item))
+    }
+  } else {
+    result.repeats == [none]
+  }
+
   scores = candidates.map(candidate => offer.compare(whole, candidate.offer).score())
   ranked = scores.sorted_indexes((a, b) => a > b)
   closest = candidates[ranked.first() else return Judgment { repeats: [none], findings: [] }]
@@ -135,8 +232,30 @@ fn contenders_among(matches: [Int], candidates: [Candidate]) -> List<Text> {
 
 // Finds a bundle that has no prices: an ad that names several earlier items, and says little else.
 fn by_quotes(whole: Offer, candidates: [Candidate]) -> Judgment? {
+  claim if result is some(judgment) {
+    every repeat in judgment.repeats {
+      any candidate in candidates { repeat is some(item) and candidate.items.has(item) }
+    }
+  }
+
+  claim if result is some(judgment) {
+    judgment.repeats is [some(a), some(b), ..] and any first in candidates {
+      any second in candidates {
+        first.items.has(a)
+          and second.items.has(b)
+          and first.thing is not none
+          and second.thing is not none
+          and first.thing != second.thing
+      }
+    }
+  }
+
   var named = List<(Int, Size)>()
   for at, candidate in candidates {
+    invariant every each in named {
+      each.1 < candidates.size and candidates[each.1].thing is not none
+    }
+
     if candidate.thing is not none and is_named_in(candidate, whole.whole) {
       named.push((-whole.whole.weight_in(candidate.offer.own_words()), at))
     }
@@ -145,6 +264,8 @@ fn by_quotes(whole: Offer, candidates: [Candidate]) -> Judgment? {
   // An ad for "Bike with helmet" accounts for the word "helmet", so that names no second item.
   var quoted = List<Size>(), accounted = Passage("")
   for (_, at) in named.sorted() {
+    invariant are_other_things(quoted, candidates)
+
     candidate = candidates[at]
     is_repeated = quoted.any(other => candidates[other].thing == candidate.thing)
     if is_repeated or is_named_in(candidate, accounted) { continue }
@@ -156,12 +277,19 @@ fn by_quotes(whole: Offer, candidates: [Candidate]) -> Judgment? {
 
   if quoted.size < 2 or (try whole.whole.percent_in(accounted)) < 70 { return none }
   quoted.sort_by(at => (candidates[at].items[0].ad[..], candidates[at].items[0].index))
+  prove are_other_things(quoted, candidates)
+  prove candidates[quoted[0]].thing != candidates[quoted[1]].thing
   Judgment {
     repeats: quoted.map(at => some(candidates[at].items[0])),
     findings: List.filled_by(quoted.size, item => {
       Finding { ..finding(item, whole, candidates[quoted[item]]), is_match: true }
     }),
   }
+}
+
+spec fn are_other_things(chosen: [Size], candidates: [Candidate]) -> Bool {
+  every at in chosen { candidates.get(at)?.thing is not none }
+    and chosen.all_distinct(at => candidates.get(at)?.thing)
 }
 
 fn is_named_in(candidate: Candidate, text: Passage) -> Bool {

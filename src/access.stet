@@ -3,6 +3,7 @@ import error
 import server/http
 import server/private_rows { Private, Reader }
 import server/saved_state { Tx }
+import ./ad { Ad }
 import ./ledger { Ledger }
 import ./state { State, Submission }
 
@@ -47,6 +48,13 @@ pub fn Account.ledger(self, state: State) -> Ledger {
 
 // Someone else's ad gets 404, as if it didn't exist.
 pub fn Account.submission(self, state: State, id: Str) -> Submission {
+  claim if succeeds { @ad(state, id) == result.ad }
+
   stored = error.found(state.submissions.get(id))
   error.found(stored.read(@reader))
+}
+
+// The seller's ad with this id, for claims.
+pub spec fn Account.ad(self, state: State, id: Str) -> Ad? {
+  (try (try state.submissions.row(id)).read(@reader)).ad
 }

@@ -217,6 +217,7 @@ pub fn Entry.grow_to(edit self, size: Int) {
 pub fn Entry.recount(edit self, count: Int, kept: [Thing] = []) {
   require count >= 1
   claim @thing_count() == count
+  claim if (old self).thing_count() == count { identical(self, old self) }
   claim if has_separate_things(old self) {
     is_fair_recount((old self).slots() - @slots(), old self, count)
   }
@@ -262,6 +263,7 @@ pub fn Entry.recount(edit self, count: Int, kept: [Thing] = []) {
   while @thing_count() < count {
     invariant things_in(@items).size <= count
     invariant if had >= count { things_in(@items).size == count }
+    invariant had != count or identical(self, old self)
     invariant if was_separate { has_separate_things(self) }
     invariant if was_separate and had >= count {
       (old self).slots() - @slots() == min(had - count, (old self).slots())

@@ -84,7 +84,13 @@ pub fn Ledger.status(self, entry: Entry, now: Moment) -> Status {
 
 // Returns the things that are on the list, in whichever ad.
 pub fn Ledger.listed_things(self, now: Moment) -> List<Thing> {
+  claim every thing: Thing { result.has(thing) == @is_on_list(thing, now) }
+
   @entries.filter(entry => @status(entry, now) is :listed).flat_map(entry => entry.things())
+}
+
+pub spec fn Ledger.is_on_list(self, thing: Thing, now: Moment) -> Bool {
+  any entry in @entries { entry.offers(thing) and @status(entry, now) is :listed }
 }
 
 fn replaces(later: Entry, earlier: Entry) -> Bool {
@@ -208,10 +214,10 @@ pub fn Ledger.twin(self, fingerprint: Fingerprint, now: Moment) -> read Entry? {
 // Returns, for each of an ad's items, what it offers if a submission may repeat that.
 pub fn repeatable(entry: Entry, ruled_out: [Thing], now: Moment) -> List<Thing?> {
   claim result.size == entry.items.size
-  claim every open in result {
-    if open is some(thing) {
-      not entry.is_over_limit and entry.offers(thing) and not ruled_out.has(thing)
-    }
+  claim every index, open in result {
+    thing = thing_in(entry.items, index)
+    is_open = thing is some(each) and each.is_running(now) and not ruled_out.has(each)
+    thing is not none and open == if is_open and not entry.is_over_limit { thing } else { none }
   }
 
   entry.items_repeated().map(item => {
@@ -297,6 +303,18 @@ pub fn Ledger.submit(edit self, arrival: Arrival) -> Entry {
       and keeps_together(result, old self)
   }
 
+  // Where no copy or ruling comes first, a single item is what was proposed, if that may be
+  // repeated.
+  claim if (old self).is_unsettled(arrival.fingerprint, arrival.at)
+      and result.verdict() is not :bundle {
+    is_as_proposed(result.items, arrival, old self)
+  }
+
+  // An ad takes down none but those that it shares a thing with.
+  claim every entry in old @entries {
+    result.overlaps(entry) or @status(entry, arrival.at) == (old self).status(entry, arrival.at)
+  }
+
   Arrival { id, category, fingerprint, at: now, .. } = arrival
   @turns += 1
   twin = @twin(fingerprint, now)
@@ -347,9 +365,36 @@ spec fn offer_the_same(a: Entry, b: Entry) -> Bool {
     and every item in b.items { item.is_folded or a.offers(item.thing) }
 }
 
+// Whether an ad with this wording would be no copy, and has no ruling to follow.
+pub spec fn Ledger.is_unsettled(self, fingerprint: Fingerprint, now: Moment) -> Bool {
+  @twin(fingerprint, now) is none
+    and every ruling in @rulings { ruling.is_overturned or not ruling.is_about(fingerprint) }
+}
+
+// Returns the thing that an earlier item offers, if that's running and its ad wasn't over the
+// limit.
+pub spec fn Ledger.running_thing(self, item: ItemId, now: Moment) -> Thing? {
+  source = try @entries.first_where(entry => entry.id == item.ad)
+  thing = try thing_in(source.items, item.index)
+  if thing.is_running(now) and not source.is_over_limit { thing } else { none }
+}
+
+pub spec fn is_as_proposed(items: [Item], arrival: Arrival, ledger: Ledger) -> Bool {
+  items.size == arrival.repeats.size and every index, item in items {
+    not item.is_folded
+      and if arrival.repeats[index] is some(earlier)
+          and ledger.running_thing(earlier, arrival.at) is some(thing) {
+            item.source == :repeat(earlier) and item.thing == thing
+          } else {
+            item.source is :own and item.thing.first_item.ad == arrival.id
+          }
+  }
+}
+
 // A proposed match counts only if that item may be repeated.
 fn Ledger.items_of(self, arrival: Arrival) -> Items {
   claim is_backed(result, @entries)
+  claim if @is_unsettled(arrival.fingerprint, arrival.at) { is_as_proposed(result, arrival, self) }
   claim every item in result {
     item.source is :own or not is_ruled_out(item.thing, arrival.fingerprint, self)
   }

@@ -1,0 +1,64 @@
+// Links what matching is told of the earlier ads to what the ledger has.
+part of intake
+
+spec fn joins_two_things(repeats: [ItemId?], ledger: Ledger, now: Moment) -> Bool {
+  repeats is [some(a), some(b), ..]
+    and ledger.running_thing(a, now) is some(first)
+    and ledger.running_thing(b, now) is some(second)
+    and first != second
+}
+
+// What matching is told of an ad is what the ledger says of it.
+spec fn describes(known: Earlier, entry: Entry, ledger: Ledger, now: Moment) -> Bool {
+  known.id == entry.id
+    and known.things.size == entry.items.size
+    and known.is_listed
+      == any item in entry.items { not item.is_folded and ledger.is_on_list(item.thing, now) }
+    and every index, open in known.things {
+      thing_in(entry.items, index) is some(thing)
+        and open
+          == if thing.is_running(now) and not entry.is_over_limit { some(thing) } else { none }
+    }
+}
+
+// So a match with one of its items is a running thing, and the titles can protect that if it's
+// listed.
+spec fn is_truthful(
+  known: Earlier,
+  state: State,
+  account: Account,
+  ledger: Ledger,
+  now: Moment,
+) -> Bool {
+  every item: ItemId {
+    if matching.has_item(known, item) {
+      known.things[item.index] is some(thing)
+        and ledger.running_thing(item, now) == thing
+        and any entry in ledger.entries {
+          entry.offers(thing)
+            and account.ad(state, entry.id) == known.ad
+            and (not (ledger.is_on_list(thing, now) and is_single(entry))
+              or (known.is_listed and matching.is_single(known)))
+        }
+    }
+  }
+}
+
+proof fn is_described(known: Earlier, state: State, account: Account, ledger: Ledger, now: Moment) {
+  require ledger.entries.all_distinct(entry => entry.id)
+  require any entry in ledger.entries {
+    describes(known, entry, ledger, now) and account.ad(state, entry.id) == known.ad
+  }
+
+  claim is_truthful(known, state, account, ledger, now)
+
+  entry = ledger.entries.first_where(
+    each => describes(known, each, ledger, now) and account.ad(state, each.id) == known.ad
+  ) else return
+  prove ledger.entries.first_where(each => each.id == known.id) == entry
+  prove every open in known.things {
+    if open is some(thing) {
+      entry.offers(thing) and (not is_single(entry) or matching.is_single(known))
+    }
+  }
+}

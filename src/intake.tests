@@ -119,3 +119,76 @@ test "an ad repeats the next closest, if the closest is listed again while it's 
   expect early.closest[0] == "0" and seller.post(girls).verdict() is :repost
   expect seller.finish(kids, early).verdict() is :repost
 }
+
+// Ads whose words overlap, some of which name others or give them prices.
+type Goods = bike | helmet | bike_with_helmet | red_bike | oak_table | oak_chairs
+type Offered = single(Goods, is_cheap: Bool) | priced(Goods, Goods) | joined(Goods, Goods)
+
+fn Goods.words(self) -> Text { @name.replace("_", " ") }
+
+fn Offered.ad(self) -> Ad {
+  match self {
+    :single(goods, is_cheap) =>
+      sample(goods.words(), if is_cheap { "Collect" } else { "" }, if is_cheap { 60 } else { 100 })
+    :priced(a, b) => sample("Moving", "{a.words()} $100, {b.words()} $60")
+    :joined(a, b) => sample("{a.words()} and {b.words()}")
+  }
+}
+
+type Event = post(Offered) | delete(u8)
+
+fn Seller.take_part_in(edit self, event: Event) {
+  match event {
+    :post(offered) => _ = @post(offered.ad())
+    :delete(number) => {
+      listed = @listed()
+      if not listed.is_empty() { @delete(listed[Int(number) % listed.size]) }
+    }
+  }
+}
+
+fn Seller.expect_shortlist_to_suffice(self, ad: Ad, meanwhile: Event?) {
+  var quick = copy self
+  short = quick.shortlist(ad)
+  if meanwhile is some(event) { quick.take_part_in(event) }
+  var slow = copy quick
+  everything = Shortlist { seen_turns: 0 }
+  expect quick.finish(ad, short) == slow.finish(ad, everything)
+}
+
+test "the shortlist gives the verdict that comparing every ad would" (
+  events: List<Event>,
+  offered: Offered,
+  meanwhile: Event?,
+) {
+  var seller = Seller()
+  for event in events.first_items(20) { seller.take_part_in(event) }
+  seller.expect_shortlist_to_suffice(offered.ad(), meanwhile)
+}
+
+test "the shortlist keeps each ad that a bundle's verdict turns on" {
+  case: (List<Offered>, Offered, Offered?) = each(
+    // The oak table took the helmet's slot.
+    (
+      [:priced(:bike, :bike_with_helmet), :priced(:helmet, :bike)],
+      :priced(:oak_table, :bike_with_helmet),
+      none,
+    ),
+    // The helmet was charged a second slot.
+    (
+      [:joined(:helmet, :oak_chairs), :priced(:oak_table, :helmet)],
+      :priced(:helmet, :bike_with_helmet),
+      :priced(:bike, :bike_with_helmet),
+    ),
+    // One of the two items was missed.
+    (
+      [:priced(:red_bike, :bike), :priced(:oak_table, :helmet), :joined(:bike, :bike_with_helmet)],
+      :joined(:bike_with_helmet, :bike),
+      :priced(:bike, :bike_with_helmet),
+    ),
+  )
+  (earlier, offered, meanwhile) = case
+  var seller = Seller()
+  for each_ad in earlier { _ = seller.post(each_ad.ad()) }
+  seller.expect_shortlist_to_suffice(offered.ad(), meanwhile.map(other => Event.post(other)))
+}

@@ -33,8 +33,12 @@ pub Finding is Json
 pub data Judgment {
   repeats: List<ItemId?>,  // For each of the ad's items, the earlier one that it repeats.
   findings: List<Finding>,
-  contenders: List<Text> = [],  // The ads that it could repeat if others were on or off the list.
+  // The other ads that bear on the result, or that would if the list changed.
+  contenders: List<Text> = [],
 }
+
+// Contenders are compared again while other writers wait, so a bundle gets only so many spare ones.
+const max_runners_up = 30
 
 // Something that a submission might repeat: a whole ad, or one part of a bundle.
 data Candidate {
@@ -77,7 +81,9 @@ pub fn judge(ad: Ad, priced: [Part], earlier: [Earlier]) -> Judgment {
   whole = Offer.of_ad(ad)
   candidates = candidates_in(earlier, whole)
   if priced.is_empty() {
-    return by_quotes(whole, candidates) else as_a_whole(whole, candidates)
+    (quotes, single) = (quotes_in(whole, candidates), as_a_whole(whole, candidates))
+    contenders = single.contenders + quotes.contenders
+    return Judgment { ..(by_quotes(whole, candidates, quotes) else single), contenders }
   }
 
   by_parts(whole, priced.map(part => Offer.of_part(ad, part)), candidates)
@@ -230,8 +236,46 @@ fn contenders_among(matches: [Int], candidates: [Candidate]) -> List<Text> {
   ads
 }
 
+// The candidates that an ad names, and all that their own ads say of them.
+data Quotes { quoted: List<Size>, accounted: Passage, contenders: List<Text> }
+
+fn quotes_in(whole: Offer, candidates: [Candidate]) -> Quotes {
+  claim are_other_things(result.quoted, candidates)
+
+  var named = List<(Int, Size)>()
+  for at, candidate in candidates {
+    invariant every each in named {
+      each.1 < candidates.size and candidates[each.1].thing is not none
+    }
+
+    if candidate.thing is not none and is_named_in(candidate, whole.whole) {
+      named.push((-whole.whole.weight_in(candidate.offer.own_words()), at))
+    }
+  }
+
+  // An ad for "Bike with helmet" accounts for the word "helmet", so that names no second item.
+  var quoted = List<Size>(), accounted = Passage("")
+  named.sort()
+  for (_, at) in named {
+    invariant are_other_things(quoted, candidates)
+
+    candidate = candidates[at]
+    is_repeated = quoted.any(other => candidates[other].thing == candidate.thing)
+    if is_repeated or is_named_in(candidate, accounted) { continue }
+    if quoted.any(other => is_named_by_likeness(candidate, candidates[other])) { continue }
+    quoted.push(at)
+    accounted = Passage("{accounted.text}\n{candidate.offer.own_words().text}")
+    if quoted.size == parts.max_parts { break }
+  }
+
+  contending = quoted + named.first_items(max_runners_up).map(((_, at)) => at)
+  Quotes { quoted, accounted, contenders: contending.map(at => candidates[at].items[0].ad) }
+}
+
 // Finds a bundle that has no prices: an ad that names several earlier items, and says little else.
-fn by_quotes(whole: Offer, candidates: [Candidate]) -> Judgment? {
+fn by_quotes(whole: Offer, candidates: [Candidate], quotes: Quotes) -> Judgment? {
+  proved require are_other_things(quotes.quoted, candidates)
+
   claim if result is some(judgment) {
     every repeat in judgment.repeats {
       any candidate in candidates { repeat is some(item) and candidate.items.has(item) }
@@ -250,33 +294,9 @@ fn by_quotes(whole: Offer, candidates: [Candidate]) -> Judgment? {
     }
   }
 
-  var named = List<(Int, Size)>()
-  for at, candidate in candidates {
-    invariant every each in named {
-      each.1 < candidates.size and candidates[each.1].thing is not none
-    }
-
-    if candidate.thing is not none and is_named_in(candidate, whole.whole) {
-      named.push((-whole.whole.weight_in(candidate.offer.own_words()), at))
-    }
-  }
-
-  // An ad for "Bike with helmet" accounts for the word "helmet", so that names no second item.
-  var quoted = List<Size>(), accounted = Passage("")
-  for (_, at) in named.sorted() {
-    invariant are_other_things(quoted, candidates)
-
-    candidate = candidates[at]
-    is_repeated = quoted.any(other => candidates[other].thing == candidate.thing)
-    if is_repeated or is_named_in(candidate, accounted) { continue }
-    if quoted.any(other => is_named_by_likeness(candidate, candidates[other])) { continue }
-    quoted.push(at)
-    accounted = Passage("{accounted.text}\n{candidate.offer.own_words().text}")
-    if quoted.size == parts.max_parts { break }
-  }
-
-  if quoted.size < 2 or (try whole.whole.percent_in(accounted)) < 70 { return none }
-  quoted.sort_by(at => (candidates[at].items[0].ad[..], candidates[at].items[0].index))
+  if quotes.quoted.size < 2 or (try whole.whole.percent_in(quotes.accounted)) < 70 { return none }
+  quoted =
+    quotes.quoted.sorted_by(at => (candidates[at].items[0].ad[..], candidates[at].items[0].index))
   prove are_other_things(quoted, candidates)
   prove candidates[quoted[0]].thing != candidates[quoted[1]].thing
   Judgment {
@@ -325,7 +345,8 @@ fn by_parts(whole: Offer, offers: [Offer], candidates: [Candidate]) -> Judgment 
   }
 
   // An ad that gained a priced extra still repeats the ad that it grew from.
-  if chosen.find(none) is some(part) and find_closest(whole, candidates) is some(candidate) {
+  closest = find_closest(whole, candidates)
+  if chosen.find(none) is some(part) and closest is some(candidate) {
     best = candidates[candidate]
     if best.thing is not none and not is_taken(best, chosen, candidates) {
       found = finding(part, whole, best)
@@ -334,8 +355,25 @@ fn by_parts(whole: Offer, offers: [Offer], candidates: [Candidate]) -> Judgment 
     }
   }
 
+  var contenders = runners_up(pairings, candidates)
+  if closest is some(at) { contenders.push(candidates[at].items[0].ad) }
   repeats = chosen.map(choice => choice.map(candidate => candidates[candidate].items[0]))
-  Judgment { repeats, findings: findings.sorted_by(found => found.item) }
+  Judgment { repeats, findings: findings.sorted_by(found => found.item), contenders }
+}
+
+// Returns the ads with each part's best match for each thing. A part may fall back on any of them,
+// if an ad that arrives meanwhile gives its first choice to another part.
+fn runners_up(ranked: [Pairing], candidates: [Candidate]) -> List<Text> {
+  var ads = List<Text>(), seen = Set<(Size, Thing?)>()
+  for pairing in ranked {
+    if pairing.score < offer.match_score or ads.size == max_runners_up { break }
+    candidate = candidates[pairing.candidate]
+    if seen.has((pairing.part, candidate.thing)) { continue }
+    seen.add((pairing.part, candidate.thing))
+    ads.push_unique(candidate.items[0].ad)
+  }
+
+  ads
 }
 
 // Two parts may repeat one thing only if one earlier ad had it as two parts. Otherwise two chairs

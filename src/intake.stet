@@ -22,7 +22,9 @@ const max_unseen = 30
 
 pub fn shortlist(state: State, account: Account, ad: Ad, now: Moment) -> Shortlist {
   ledger = account.ledger(state)
-  if ledger.is_flooded(now) { return Shortlist { seen_turns: ledger.turns } }
+
+  // The change will refuse this ad. It's seen nothing, in case the seller has room again by then.
+  if ledger.is_flooded(now) { return Shortlist { seen_turns: 0 } }
   (_, judgment) = judge(state, account, ledger, ad, now, _ => true)
   closest = judgment.findings.map(found => found.earlier_ad) + judgment.contenders
   Shortlist { closest, seen_turns: ledger.turns }

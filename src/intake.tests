@@ -1,7 +1,9 @@
 import server/saved_state
 import ./access
 import ./ad { Category }
-import ./samples { sample }
+import ./entry { term }
+import ./ledger { max_submissions }
+import ./samples { bike, reworded_bike, sample }
 
 // One seller's ads, all sent at the same moment.
 type Seller { state: State = State {}, account: Account }
@@ -191,4 +193,33 @@ test "the shortlist keeps each ad that a bundle's verdict turns on" {
   var seller = Seller()
   for each_ad in earlier { _ = seller.post(each_ad.ad()) }
   seller.expect_shortlist_to_suffice(offered.ad(), meanwhile.map(other => Event.post(other)))
+}
+
+test "an ad is sent back if too many others arrived while it was compared" {
+  var seller = Seller()
+  (short, count) = (seller.shortlist(reworded_bike()), each(30, 31))
+  for _ in 0..count { _ = seller.post(bike()) }
+  if count == 30 {
+    expect seller.finish(reworded_bike(), short).verdict() is :edit_
+  } else {
+    expect seller.finish(reworded_bike(), short) fails error.Error { code: "busy", .. }
+  }
+}
+
+test "an ad that went uncompared, since its seller had sent too many, isn't taken for new" {
+  var seller = Seller()
+  _ = seller.post(sample("Kayak"))
+  end = Moment.epoch() + term
+  for number in 1..max_submissions {
+    short = shortlist(seller.state, seller.account, bike(), end - 1h)
+    _ = submit(edit seller.state, seller.account, "{number}", bike(), short, end - 1h)
+  }
+
+  // The kayak stops counting between the shortlist and the change.
+  ad = reworded_bike()
+  early = shortlist(seller.state, seller.account, ad, end - 1ms)
+  expect submit(edit seller.state, seller.account, "late", ad, early, end) fails error.Error {
+    code: "busy",
+    ..,
+  }
 }

@@ -5,6 +5,7 @@ import server/private_rows { Private, Reader }
 import server/saved_state { Tx }
 import ./ad { Ad }
 import ./ledger { Ledger }
+import ./parts { Part }
 import ./state { State, Submission }
 
 pub const moderator_role = 1
@@ -48,13 +49,29 @@ pub fn Account.ledger(self, state: State) -> Ledger {
 
 // Someone else's ad gets 404, as if it didn't exist.
 pub fn Account.submission(self, state: State, id: Str) -> Submission {
-  claim if succeeds { @ad(state, id) == result.ad }
-
   stored = error.found(state.submissions.get(id))
   error.found(stored.read(@reader))
 }
 
-// The seller's ad with this id, for claims.
-pub spec fn Account.ad(self, state: State, id: Str) -> Ad? {
-  (try (try state.submissions.row(id)).read(@reader)).ad
+// What a seller wrote in an ad, without anything that's only for moderators.
+pub data Wording { ad: Ad, parts: List<Part> }
+
+// For the id of an entry in this seller's ledger.
+pub fn Account.wording(self, state: State, id: Str) -> Wording {
+  claim @stored_wording(state, Text(id)) == result
+
+  stored = state.submissions.get(id) else panic("every entry has a submission")
+  known = stored.read(@reader) else panic("an entry's submission is its seller's")
+  Wording { ad: known.ad, parts: known.parts }
+}
+
+pub fn Account.wordings(self, state: State, ids: [Text?]) -> List<Wording?> {
+  claim identical(result, ids.map(id => @stored_wording(state, id)))
+
+  ids.map(id => id.map(each => @wording(state, each)))
+}
+
+pub spec fn Account.stored_wording(self, state: State, id: Text?) -> Wording? {
+  known = try (try state.submissions.row(try id)).read(@reader)
+  Wording { ad: known.ad, parts: known.parts }
 }

@@ -23,7 +23,7 @@ pub fn save(edit state: State, account: Account, ledger: Ledger, now: Moment) {
   }
 
   for entry in listed {
-    ad = Ad { ..account.submission(state, entry.id).ad, category: entry.listed_under() }
+    ad = Ad { ..account.wording(state, entry.id).ad, category: entry.listed_under() }
     listing = Listing { seller, ad, top_at: ledger.top_at(entry), ends_at: entry.ends_at() }
     if state.listings.get(entry.id) != some(listing) { state.listings.put(entry.id, listing) }
   }

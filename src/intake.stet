@@ -3,11 +3,11 @@ part proofs/earlier_ads
 
 import error
 import server/private_rows { Private }
-import ./access { Account }
+import ./access { Account, Wording }
 import ./ad { Ad }
 import ./board
 import ./entry { Entry, ItemId, Thing, thing_in }
-import ./ledger { Arrival, Ledger, repeatable }
+import ./ledger { Arrival, is_as_proposed, Ledger, repeatable }
 import ./letters { Fingerprint }
 import ./matching { Earlier, Judgment }
 import ./parts { Part }
@@ -18,27 +18,33 @@ import ./state { State, Submission }
 // ones, and any that have arrived since.
 pub data Shortlist { closest: List<Text> = [], seen_turns: Int }
 
+const everything = Shortlist { seen_turns: 0 }
+
 const max_unseen = 30
 
 pub fn shortlist(state: State, account: Account, ad: Ad, now: Moment) -> Shortlist {
   ledger = account.ledger(state)
 
-  // The change will refuse this ad. It's seen nothing, in case the seller has room again by then.
-  if ledger.is_flooded(now) { return Shortlist { seen_turns: 0 } }
-  (_, judgment) = judge(state, account, ledger, ad, now, _ => true)
+  // The change will refuse this ad. Nothing has been ruled out, in case there's room again by then.
+  if ledger.is_flooded(now) { return everything }
+  wordings = account.wordings(state, to_compare(ledger, ad, everything, now))
+  (_, judgment) = judge(ledger, wordings, ad, now)
   closest = judgment.findings.map(found => found.earlier_ad) + judgment.contenders
   Shortlist { closest, seen_turns: ledger.turns }
 }
 
-// Returns the seller's ledger, whose last entry is this ad's.
-pub fn submit(
-  edit state: State,
+// The ledger's last entry is the new ad's, and `forgotten` has the ids of those that it has
+// dropped.
+pub data Admission { ledger: Ledger, submission: Submission, forgotten: List<Text> }
+
+pub fn decide(
+  state: State,
   account: Account,
   id: Str,
   ad: Ad,
   short: Shortlist,
   now: Moment,
-) -> Ledger {
+) -> Admission {
   var ledger = account.ledger(state)
   if ledger.is_flooded(now) {
     fail error.conflict("You've sent too many ads in 30 days.", code: "too_many_submissions")
@@ -48,33 +54,53 @@ pub fn submit(
     fail error.conflict("You've sent too many ads at once. Send this one again.", code: "busy")
   }
 
-  for old_id in ledger.forget_old(now) { state.submissions.remove(old_id) }
-  submission = admit(state, account, edit ledger, id, ad, short, now)
-  state.submissions.insert(id, Private(account.seller(), submission))
-  board.save(edit state, account, ledger, now)
-  ledger
+  forgotten = ledger.forget_old(now)
+  wordings = account.wordings(state, to_compare(ledger, ad, short, now))
+  submission = admit(edit ledger, wordings, id, ad, now)
+  Admission { ledger, submission, forgotten }
+}
+
+pub fn save(edit state: State, account: Account, id: Str, admission: Admission, now: Moment)
+    fails nothing {
+  for old_id in admission.forgotten { state.submissions.remove(old_id) }
+  state.submissions.insert(id, Private(account.seller(), admission.submission))
+  board.save(edit state, account, admission.ledger, now)
+}
+
+// Returns the id of each entry that the ad is to be compared with, and none for the others. That's
+// its twin, or else the shortlisted ones that haven't ended.
+fn to_compare(ledger: Ledger, ad: Ad, short: Shortlist, now: Moment) -> List<Text?> {
+  claim result.size == ledger.entries.size and every at, entry in ledger.entries {
+    if result[at] is some(id) {
+      id == entry.id
+    } else {
+      ledger.twin(ad.fingerprint(), now) is not none
+        or not short.has(entry)
+        or every item in entry.items { not item.thing.is_running(now) }
+    }
+  }
+
+  twin = ledger.twin(ad.fingerprint(), now)?.id
+  ledger.entries.map(entry => {
+    is_wanted = if twin is some(id) { entry.id == id } else { short.has(entry) }
+    if is_wanted and entry.items.any(item => item.thing.is_running(now)) {
+      some(entry.id)
+    } else {
+      none
+    }
+  })
 }
 
 // Judges the ad, and adds it to the ledger.
-fn admit(
-  state: State,
-  account: Account,
-  edit ledger: Ledger,
-  id: Str,
-  ad: Ad,
-  short: Shortlist,
-  now: Moment,
-) -> Submission {
+fn admit(edit ledger: Ledger, wordings: [Wording?], id: Str, ad: Ad, now: Moment) -> Submission {
   spec is_by_wording = goes_by_wording(old ledger, ad.fingerprint(), parts.of(ad), now)
 
   // A listed item stays up if the titles tell the submission from each of its versions.
-  claim if succeeds and is_by_wording and result.first_verdict is not :bundle {
+  claim if is_by_wording and result.first_verdict is not :bundle {
     every listed in (old ledger).entries {
-      is_another_item = every version in (old ledger).entries {
-        if version.overlaps(listed) {
-          is_single(version)
-            and account.ad(state, version.id) is some(known)
-            and matching.are_told_apart(ad, known)
+      is_another_item = every at, version in (old ledger).entries {
+        if version.overlaps(listed) and ad_at(wordings, at) is some(known) {
+          is_single(version) and matching.are_told_apart(ad, known)
         }
       }
 
@@ -86,23 +112,40 @@ fn admit(
   }
 
   // A rewording of an ad that's off the list is never new, whatever the titles.
-  claim if succeeds and is_by_wording {
-    every gone in (old ledger).entries {
-      if short.has(gone)
-          and is_off_list(gone, old ledger, now)
-          and account.ad(state, gone.id) is some(known)
+  claim if is_by_wording {
+    every at, gone in (old ledger).entries {
+      if is_off_list(gone, old ledger, now)
+          and ad_at(wordings, at) is some(known)
           and matching.is_alike(ad, known) {
         result.first_verdict is not :new
       }
     }
   }
 
-  claim if succeeds { ledger.entries.last()?.verdict() == result.first_verdict }
+  claim ledger.entries.last()?.verdict() == result.first_verdict
 
-  (priced, Judgment { repeats, findings, .. }) =
-    judge(state, account, ledger, ad, now, entry => short.has(entry))
+  (priced, Judgment { repeats, findings, .. }) = judge(ledger, wordings, ad, now)
   arrival = Arrival { id, category: ad.category, fingerprint: ad.fingerprint(), at: now, repeats }
-  first_verdict = ledger.submit(arrival).verdict()
+  entry = ledger.submit(arrival)
+  first_verdict = entry.verdict()
+  prove if is_by_wording and first_verdict is not :bundle {
+    is_as_proposed(entry.items, arrival, old ledger)
+      and not joins_two_things(arrival.repeats, old ledger, now)
+  }
+
+  prove every item in entry.items {
+    if is_by_wording
+        and first_verdict is not :bundle
+        and item.thing.first_item.ad != id
+        and (old ledger).is_on_list(item.thing, now) {
+      any at, version in (old ledger).entries {
+        version.offers(item.thing)
+          and ad_at(wordings, at) is some(known)
+          and not (is_single(version) and matching.are_told_apart(ad, known))
+      }
+    }
+  }
+
   Submission { ad, parts: priced, first_verdict, findings }
 }
 
@@ -120,6 +163,8 @@ spec fn goes_by_wording(
     and ledger.entries.all_distinct(entry => entry.id)
 }
 
+spec fn ad_at(wordings: [Wording?], at: Int) -> Ad? { (try (try wordings.get(at))).ad }
+
 spec fn is_single(entry: Entry) -> Bool {
   every a in entry.items {
     every b in entry.items { a.is_folded or b.is_folded or a.thing == b.thing }
@@ -132,21 +177,14 @@ spec fn is_off_list(entry: Entry, ledger: Ledger, now: Moment) -> Bool {
     and every item in entry.items { item.is_folded or not ledger.is_on_list(item.thing, now) }
 }
 
-fn judge(
-  state: State,
-  account: Account,
-  ledger: Ledger,
-  ad: Ad,
-  now: Moment,
-  is_wanted: fn(Entry) -> Bool,
-) -> (List<Part>, Judgment) {
+fn judge(ledger: Ledger, wordings: [Wording?], ad: Ad, now: Moment) -> (List<Part>, Judgment) {
   spec is_by_wording = goes_by_wording(ledger, ad.fingerprint(), parts.of(ad), now)
-  claim if succeeds and is_by_wording and not joins_two_things(result.1.repeats, ledger, now) {
+  claim if is_by_wording and not joins_two_things(result.1.repeats, ledger, now) {
     every repeat in result.1.repeats {
       if repeat is some(item) {
-        ledger.running_thing(item, now) is some(thing) and any entry in ledger.entries {
+        ledger.running_thing(item, now) is some(thing) and any at, entry in ledger.entries {
           entry.offers(thing)
-            and account.ad(state, entry.id) is some(known)
+            and ad_at(wordings, at) is some(known)
             and not (ledger.is_on_list(thing, now)
               and is_single(entry)
               and matching.are_told_apart(ad, known))
@@ -155,10 +193,9 @@ fn judge(
     }
   }
 
-  claim if succeeds and is_by_wording and any gone in ledger.entries {
-    is_wanted(gone)
-      and is_off_list(gone, ledger, now)
-      and account.ad(state, gone.id) is some(known)
+  claim if is_by_wording and any at, gone in ledger.entries {
+    is_off_list(gone, ledger, now)
+      and ad_at(wordings, at) is some(known)
       and matching.is_alike(ad, known)
   } {
     every repeat in result.1.repeats {
@@ -169,12 +206,12 @@ fn judge(
   // A copy has its twin's items, however it's punctuated, and is compared only for the findings.
   fingerprint = ad.fingerprint()
   priced = if ledger.twin(fingerprint, now) is none { parts.of(ad) } else { [] }
-  earlier = earlier_ads(state, account, ledger, fingerprint, now, is_wanted)
+  earlier = earlier_ads(ledger, wordings, fingerprint, now)
   judgment = matching.judge(ad, priced, earlier)
   prove every known in earlier {
-    if is_by_wording { is_truthful(known, state, account, ledger, now) }
+    if is_by_wording { is_truthful(known, ledger, wordings, now) }
   } by {
-    is_described(known, state, account, ledger, now)
+    is_described(known, ledger, wordings, now)
   }
 
   prove if is_by_wording and matching.joins_two_things(judgment, earlier) {
@@ -182,12 +219,10 @@ fn judge(
   }
 
   prove if is_by_wording {
-    every gone in ledger.entries {
-      if is_wanted(gone) and is_off_list(gone, ledger, now) {
+    every at, gone in ledger.entries {
+      if ad_at(wordings, at) is not none and is_off_list(gone, ledger, now) {
         any known in earlier {
-          account.ad(state, gone.id) == known.ad
-            and not known.is_listed
-            and matching.is_repeatable(known)
+          ad_at(wordings, at) == known.ad and not known.is_listed and matching.is_repeatable(known)
         }
       }
     }
@@ -196,67 +231,62 @@ fn judge(
   (priced, judgment)
 }
 
-// Returns the ads to compare a submission with: its twin, or else those that it could repeat.
+// Returns what matching needs to know of each ad that has something to repeat.
 fn earlier_ads(
-  state: State,
-  account: Account,
   ledger: Ledger,
+  wordings: [Wording?],
   fingerprint: Fingerprint,
   now: Moment,
-  is_wanted: fn(Entry) -> Bool,
 ) -> List<Earlier> {
-  claim if succeeds and ledger.is_unsettled(fingerprint, now) {
+  claim if ledger.is_unsettled(fingerprint, now) {
     every known in result {
-      any entry in ledger.entries {
-        describes(known, entry, ledger, now) and account.ad(state, entry.id) == known.ad
+      any at, entry in ledger.entries {
+        describes(known, entry, ledger, now) and ad_at(wordings, at) == known.ad
       }
     }
   }
 
-  claim if succeeds and ledger.is_unsettled(fingerprint, now) {
-    every entry in ledger.entries {
-      if is_wanted(entry) and entry.is_running(now) {
+  claim if ledger.is_unsettled(fingerprint, now) {
+    every at, entry in ledger.entries {
+      if ad_at(wordings, at) is not none and entry.is_running(now) {
         any known in result {
-          describes(known, entry, ledger, now) and account.ad(state, entry.id) == known.ad
+          describes(known, entry, ledger, now) and ad_at(wordings, at) == known.ad
         }
       }
     }
   }
 
-  twin = ledger.twin(fingerprint, now)?.id
   ruled_out = ledger.ruled_out(fingerprint)
-  listed = if twin is none { ledger.listed_things(now) } else { [] }
+  listed = if ledger.twin(fingerprint, now) is none { ledger.listed_things(now) } else { [] }
   spec is_unsettled = ledger.is_unsettled(fingerprint, now)
   prove if is_unsettled {
     every thing: Thing { not ruled_out.has(thing) }
   }
 
   var earlier = List<Earlier>()
-  for done, entry in ledger.entries {
+  for at, entry in ledger.entries {
     invariant if is_unsettled {
       every known in earlier {
-        any each in ledger.entries {
-          describes(known, each, ledger, now) and account.ad(state, each.id) == known.ad
+        any i, each in ledger.entries {
+          describes(known, each, ledger, now) and ad_at(wordings, i) == known.ad
         }
       }
     }
 
     invariant if is_unsettled {
-      every each in ledger.entries[..done] {
-        if is_wanted(each) and each.is_running(now) {
+      every i, each in ledger.entries[..at] {
+        if ad_at(wordings, i) is not none and each.is_running(now) {
           any known in earlier {
-            describes(known, each, ledger, now) and account.ad(state, each.id) == known.ad
+            describes(known, each, ledger, now) and ad_at(wordings, i) == known.ad
           }
         }
       }
     }
 
-    is_compared = if twin is some(id) { entry.id == id } else { is_wanted(entry) }
-    if not is_compared { continue }
+    known = wordings[at] else continue
     things = repeatable(entry, ruled_out, now)
     prove if is_unsettled and entry.is_running(now) { things[0] is not none }
     if things.all(thing => thing is none) { continue }
-    known = account.submission(state, entry.id)
     is_listed = listed.any(thing => entry.offers(thing))
     earlier.push(Earlier { id: entry.id, ad: known.ad, parts: known.parts, things, is_listed })
     prove if is_unsettled { describes(earlier[earlier.size - 1], entry, ledger, now) }

@@ -5,6 +5,19 @@ import ./entry { term }
 import ./ledger { max_submissions }
 import ./samples { bike, reworded_bike, sample }
 
+fn submit(
+  edit state: State,
+  account: Account,
+  id: Str,
+  ad: Ad,
+  short: Shortlist,
+  now: Moment,
+) -> Ledger {
+  admission = decide(state, account, id, ad, short, now)
+  save(edit state, account, id, admission, now)
+  admission.ledger
+}
+
 // One seller's ads, all sent at the same moment.
 type Seller { state: State = State {}, account: Account }
 
@@ -154,7 +167,6 @@ fn Seller.expect_shortlist_to_suffice(self, ad: Ad, meanwhile: Event?) {
   short = quick.shortlist(ad)
   if meanwhile is some(event) { quick.take_part_in(event) }
   var slow = copy quick
-  everything = Shortlist { seen_turns: 0 }
   expect quick.finish(ad, short) == slow.finish(ad, everything)
 }
 

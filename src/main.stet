@@ -13,6 +13,7 @@ import ./access
 import ./accounts
 import ./board
 import ./moderation
+import ./privacy
 import ./selling
 import ./state { database }
 

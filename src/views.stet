@@ -1,4 +1,5 @@
 // What a seller is shown of their own ads and allowance.
+import error
 import json { Json }
 import server/http
 import ./access { Account }
@@ -47,19 +48,27 @@ pub fn ad_view(ledger: Ledger, entry: Entry, ad: Ad, now: Moment) -> AdView {
   }
 }
 
+pub fn one_ad(state: State, account: Account, id: Str, now: Moment) -> AdView {
+  ledger = account.ledger(state)
+  at = error.found(ledger.find(id))
+  ad_view(ledger, ledger.entries[at], account.wording(state, id).ad, now)
+}
+
 pub data AdsView { ads: List<AdView>, next: Text? }
 pub AdsView is Json { writes_null = true }
 
 // Returns a page of all of a seller's ads, latest first.
 pub fn ads(state: State, account: Account, paging: Paging, now: Moment) -> AdsView {
-  ledger = account.ledger(state)
   rows = state.submissions.all_with_key(it => it.seller, account.seller()).reversed()
-  page = rows.page(paging.from, paging.limit, (id, _) => {
-    at = ledger.position(id)
-    some(ad_view(ledger, ledger.entries[at], account.submission(state, id).ad, now))
-  })
+  page = rows.page<Text>(paging.from, paging.limit, (id, _) => some(id))
+  AdsView { ads: some_ads(state, account, page.items, now), next: page.next }
+}
 
-  AdsView { ads: page.items, next: page.next }
+pub fn some_ads(state: State, account: Account, ids: [Text], now: Moment) -> List<AdView> {
+  ledger = account.ledger(state)
+  ids.map(
+    id => ad_view(ledger, ledger.entries[ledger.position(id)], account.wording(state, id).ad, now)
+  )
 }
 
 pub data CategoryAllowance { category: Category, limit: Int, used: Int, slots_end_at: List<Moment> }

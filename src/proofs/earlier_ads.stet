@@ -23,20 +23,14 @@ spec fn describes(known: Earlier, entry: Entry, ledger: Ledger, now: Moment) -> 
 
 // So a match with one of its items is a running thing, and the titles can protect that if it's
 // listed.
-spec fn is_truthful(
-  known: Earlier,
-  state: State,
-  account: Account,
-  ledger: Ledger,
-  now: Moment,
-) -> Bool {
+spec fn is_truthful(known: Earlier, ledger: Ledger, wordings: [Wording?], now: Moment) -> Bool {
   every item: ItemId {
     if matching.has_item(known, item) {
       known.things[item.index] is some(thing)
         and ledger.running_thing(item, now) == thing
-        and any entry in ledger.entries {
+        and any at, entry in ledger.entries {
           entry.offers(thing)
-            and account.ad(state, entry.id) == known.ad
+            and ad_at(wordings, at) == known.ad
             and (not (ledger.is_on_list(thing, now) and is_single(entry))
               or (known.is_listed and matching.is_single(known)))
         }
@@ -44,21 +38,24 @@ spec fn is_truthful(
   }
 }
 
-proof fn is_described(known: Earlier, state: State, account: Account, ledger: Ledger, now: Moment) {
+proof fn is_described(known: Earlier, ledger: Ledger, wordings: [Wording?], now: Moment) {
   require ledger.entries.all_distinct(entry => entry.id)
-  require any entry in ledger.entries {
-    describes(known, entry, ledger, now) and account.ad(state, entry.id) == known.ad
+  require any at, entry in ledger.entries {
+    describes(known, entry, ledger, now) and ad_at(wordings, at) == known.ad
   }
 
-  claim is_truthful(known, state, account, ledger, now)
+  claim is_truthful(known, ledger, wordings, now)
 
-  entry = ledger.entries.first_where(
-    each => describes(known, each, ledger, now) and account.ad(state, each.id) == known.ad
-  ) else return
-  prove ledger.entries.first_where(each => each.id == known.id) == entry
-  prove every open in known.things {
-    if open is some(thing) {
-      entry.offers(thing) and (not is_single(entry) or matching.is_single(known))
+  prove every at, entry in ledger.entries {
+    if describes(known, entry, ledger, now) and ad_at(wordings, at) == known.ad {
+      is_truthful(known, ledger, wordings, now)
+    }
+  } by {
+    prove ledger.entries.first_where(each => each.id == known.id) == entry
+    prove every open in known.things {
+      if open is some(thing) {
+        entry.offers(thing) and (not is_single(entry) or matching.is_single(known))
+      }
     }
   }
 }

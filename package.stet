@@ -6,3 +6,6 @@ limits src/main.stet
   may read $BACKUP_SENT
   // `including` lets an operator link a subfolder to another disk, which they name in MORE_DATA.
   may edit ($DATA or data) including $MORE_DATA
+  // Scores and phrases are worked out in one place, which stores them for moderators.
+  only src/intake may use src/matching.judge
+  only src/matching may use src/offer.compare

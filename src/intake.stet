@@ -45,6 +45,11 @@ pub fn decide(
   short: Shortlist,
   now: Moment,
 ) -> Admission {
+  // No ad is refused for what it says.
+  claim fails
+    == (account.ledger(state).is_flooded(now)
+      or account.ledger(state).entries.count(entry => entry.turn > short.seen_turns) > 30)
+
   var ledger = account.ledger(state)
   if ledger.is_flooded(now) {
     fail error.conflict("You've sent too many ads in 30 days.", code: "too_many_submissions")
@@ -146,7 +151,7 @@ fn admit(edit ledger: Ledger, wordings: [Wording?], id: Str, ad: Ad, now: Moment
     }
   }
 
-  Submission { ad, parts: priced, first_verdict, findings }
+  Submission(ad, priced, first_verdict, findings)
 }
 
 fn Shortlist.has(self, entry: Entry) -> Bool { entry.turn > @seen_turns or @closest.has(entry.id) }

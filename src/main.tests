@@ -4,6 +4,7 @@ import tasks
 import server/access_test { Customer }
 import server/request_search
 import server/scenarios { anonymous, as_user, day, kill, start, wait }
+import server/two_worlds
 import ./ad { Ad }
 import ./samples { bike, oak, oak_chairs, oak_table, reworded_bike, sample, unrelated }
 import ./scenes { appointed, listed, log_in, posted, rule_on, sign_up, slots_used, submit }
@@ -426,6 +427,58 @@ fn set_up_customer(name: Str) -> Customer {
 test "each route keeps sellers apart" with scenarios {
   set_time_limit(5m)
   access_test.run(with_server, set_up_customer, [:shared_reply("GET /categories/:category/ads")])
+}
+
+test "no reply to a seller or a stranger has scores or phrases" with scenarios {
+  with_server(() => {
+    ann = sign_up("ann")
+    _ = posted(ann, bike())
+    wait(day * 7)
+    again = submit(ann, reworded_bike())
+    path = "/ads/{again.text_at("id")}"
+    for reply in [
+      again,
+      ann.get(path),
+      ann.post("{path}/top", ""),
+      ann.get("/ads"),
+      ann.get("/allowance"),
+      anonymous().get("/categories/sports/ads"),
+    ] {
+      expect reply.status() < 300
+      expect not ["score", "percent", "phrases", "is_match"].any(word => reply.contains(word))
+    }
+  })
+}
+
+test "nobody else can tell what a seller sent that isn't listed" with scenarios {
+  set_time_limit(5m)
+  two_worlds.run(with_server, worlds => {
+    (ann, bo) = (sign_up("ann"), sign_up("bo"))
+    for number in 0..3 { _ = posted(ann, unrelated(number)) }
+    own = posted(bo, unrelated(0))
+    wait(day * 7)
+    held = worlds.secretly(owner: ann, outsiders: [bo, anonymous()], () => submit(ann, bike()))
+    for id in [own, held.text_at("id")] { _ = bo.post("/ads/{id}/top", "") }
+    for ad in [reworded_bike(), bike()] { _ = posted(bo, ad) }
+    worlds.also_get(["/ads?limit=1", "/categories/sports/ads?limit=1"])
+  })
+}
+
+test "a ruling on one seller's ads makes no difference to another's" with scenarios {
+  set_time_limit(5m)
+  two_worlds.run(with_server, worlds => {
+    (ann, bo, moderator) = (sign_up("ann"), sign_up("bo"), appointed("mo"))
+    (first, second) = (posted(ann, unrelated(0)), posted(ann, unrelated(1)))
+    for id in [first, second] { expect ann.delete("/ads/{id}").status() == 204 }
+    _ = worlds.secretly(
+      owner: moderator,
+      outsiders: [bo, anonymous()],
+      () => rule_on(moderator, second, "same", first),
+    )
+    own = [0, 1].map(number => posted(bo, unrelated(number)))
+    wait(day * 7)
+    for id in own + [first, second] { _ = bo.post("/ads/{id}/top", "") }
+  })
 }
 
 // This fails if a generated request breaks a rule in state.stet, causes a panic or gets a 500.

@@ -14,6 +14,8 @@ import ./state { database }
 import ./views { AdsView, AdView, AllowanceView, Paging }
 
 pub fn add_routes(edit router: http.Router<Text>) {
+  claim before http.Router.adds(_, route, _) { route.entry is :staff }
+
   router.read("GET /moderation/ads", list)
   router.read("GET /moderation/ads/:id", show)
   router.write("POST /moderation/ads/:id/rulings", rule)
@@ -87,7 +89,7 @@ fn show(moderator: Staff<Text>, request: Request, id: Str) -> Review {
       first_verdict: known.first_verdict,
       copy_of: entry.copy_of,
       parts: known.parts,
-      findings: known.findings,
+      findings: known.findings_for(moderator),
       rulings: ledger.rulings.filter(ruling => ruling.is_about(entry.fingerprint)).map(view_of),
     }
   })

@@ -36,7 +36,10 @@ fn with_other(state: State, account: Account, secret: Secret) -> State {
   match secret {
     :findings(id, findings) => {
       known = account.submission(state, id) catch _ { return other }
-      other.submissions.put(id, Private(account.seller(), Submission { ..known, findings }))
+      other.submissions.put(
+        id,
+        Private(account.seller(), Submission(known.ad, known.parts, known.first_verdict, findings)),
+      )
     }
     :submission(id, row) => {
       if state.submissions.get(id)?.owner == account.seller() or row?.owner == account.seller() {

@@ -1,4 +1,5 @@
 // The stored data, and the rules that every change to it has to pass.
+import server/http
 import server/private_rows { Private }
 import server/saved_state { Tx }
 import server/store
@@ -10,7 +11,28 @@ import ./matching { Finding }
 import ./parts { Part }
 
 // An ad as it was sent and judged. It's never edited, since an edit is another submission.
-pub data Submission { ad: Ad, parts: List<Part>, first_verdict: Verdict, findings: List<Finding> }
+pub type Submission {
+  pub readonly ad: Ad,
+  pub readonly parts: List<Part>,
+  pub readonly first_verdict: Verdict,
+  findings: List<Finding>,
+}
+
+pub Submission is store.Row
+pub Submission is Equal
+
+pub fn Submission.new(
+  ad: Ad,
+  priced: [Part],
+  first_verdict: Verdict,
+  findings: [Finding],
+) -> Submission {
+  Submission { ad, parts: priced, first_verdict, findings }
+}
+
+// The scores and phrases would show a seller how to slip past them, so it takes a moderator to
+// look.
+pub fn Submission.findings_for(self, _moderator: http.Staff<Text>) -> List<Finding> { @findings }
 
 pub data SubmissionIndexes {
   seller: store.Index<Text>,

@@ -32,11 +32,13 @@ pub fn reviewed_account(_: http.Staff<Text>, seller: Str) -> Account {
   Account { reader: private_rows.read_as(seller) }
 }
 
-// Nobody rules on their own ads.
-pub fn ruled_account(moderator: http.Staff<Text>, seller: Str) -> Account {
-  claim if succeeds { result.reader.owner == seller and seller != moderator.id }
+// Only a moderator rules, and nobody on their own ads.
+pub fn ruled_account(moderator: http.Staff<Text>, tx: Tx, seller: Str) -> Account {
+  claim succeeds == (seller != tx.user_id and tx.role >= moderator_role)
+  claim if succeeds { result.reader.owner == seller }
 
-  if seller == moderator.id { fail error.forbidden(code: "own_ad") }
+  if tx.role < moderator_role { fail error.forbidden() }
+  if seller == tx.user_id { fail error.forbidden(code: "own_ad") }
   reviewed_account(moderator, seller)
 }
 

@@ -4,10 +4,10 @@ part proofs/earlier_ads
 import error
 import server/private_rows { Private }
 import ./access { Account, Wording }
-import ./ad { Ad }
+import ./ad { Ad, Category }
 import ./board
 import ./entry { Entry, ItemId, Thing, thing_in }
-import ./ledger { Arrival, is_as_proposed, Ledger, repeatable }
+import ./ledger { Arrival, is_as_proposed, Ledger, repeatable, slots_taken }
 import ./letters { Fingerprint }
 import ./matching { Earlier, Judgment }
 import ./parts { Part }
@@ -45,6 +45,14 @@ pub fn decide(
   short: Shortlist,
   now: Moment,
 ) -> Admission {
+  claim if succeeds {
+    before = account.ledger(state)
+    result.ledger.rulings == before.rulings and every category: Category {
+      slots_taken(result.ledger.entries, category, now)
+        <= max(3, slots_taken(before.entries, category, now))
+    }
+  }
+
   // No ad is refused for what it says.
   claim fails
     == (account.ledger(state).is_flooded(now)
@@ -67,7 +75,23 @@ pub fn decide(
 
 pub fn save(edit state: State, account: Account, id: Str, admission: Admission, now: Moment)
     fails nothing {
-  for old_id in admission.forgotten { state.submissions.remove(old_id) }
+  claim board.saves_only(state, old state, account, admission.ledger)
+  claim every each: Text {
+    (was, is_now) = ((old state).submissions.row(each), state.submissions.row(each))
+    was == is_now
+      or (was is none and is_now?.owner == account.seller())
+      or (is_now is none and was?.owner == account.seller())
+  }
+
+  if state.submissions.has(id) { panic("a new id is unused") }
+  for old_id in admission.forgotten {
+    if state.submissions.get(old_id)?.owner != account.seller() {
+      panic("an entry's submission is its seller's")
+    }
+
+    state.submissions.remove(old_id)
+  }
+
   state.submissions.insert(id, Private(account.seller(), admission.submission))
   board.save(edit state, account, admission.ledger, now)
 }
@@ -98,10 +122,9 @@ fn to_compare(ledger: Ledger, ad: Ad, short: Shortlist, now: Moment) -> List<Tex
 
 // Judges the ad, and adds it to the ledger.
 fn admit(edit ledger: Ledger, wordings: [Wording?], id: Str, ad: Ad, now: Moment) -> Submission {
-  spec is_by_wording = goes_by_wording(old ledger, ad.fingerprint(), parts.of(ad), now)
-
   // A listed item stays up if the titles tell the submission from each of its versions.
-  claim if is_by_wording and result.first_verdict is not :bundle {
+  claim if goes_by_wording(old ledger, ad.fingerprint(), parts.of(ad), now)
+      and result.first_verdict is not :bundle {
     every listed in (old ledger).entries {
       is_another_item = every at, version in (old ledger).entries {
         if version.overlaps(listed) and ad_at(wordings, at) is some(known) {
@@ -117,7 +140,7 @@ fn admit(edit ledger: Ledger, wordings: [Wording?], id: Str, ad: Ad, now: Moment
   }
 
   // A rewording of an ad that's off the list is never new, whatever the titles.
-  claim if is_by_wording {
+  claim if goes_by_wording(old ledger, ad.fingerprint(), parts.of(ad), now) {
     every at, gone in (old ledger).entries {
       if is_off_list(gone, old ledger, now)
           and ad_at(wordings, at) is some(known)
@@ -127,12 +150,18 @@ fn admit(edit ledger: Ledger, wordings: [Wording?], id: Str, ad: Ad, now: Moment
     }
   }
 
+  claim ledger.rulings == (old ledger).rulings and every category: Category {
+    slots_taken(ledger.entries, category, now)
+      <= max(3, slots_taken((old ledger).entries, category, now))
+  }
+
   claim ledger.entries.last()?.verdict() == result.first_verdict
 
   (priced, Judgment { repeats, findings, .. }) = judge(ledger, wordings, ad, now)
   arrival = Arrival { id, category: ad.category, fingerprint: ad.fingerprint(), at: now, repeats }
   entry = ledger.submit(arrival)
   first_verdict = entry.verdict()
+  spec is_by_wording = goes_by_wording(old ledger, arrival.fingerprint, priced, now)
   prove if is_by_wording and first_verdict is not :bundle {
     is_as_proposed(entry.items, arrival, old ledger)
       and not joins_two_things(arrival.repeats, old ledger, now)
@@ -183,8 +212,9 @@ spec fn is_off_list(entry: Entry, ledger: Ledger, now: Moment) -> Bool {
 }
 
 fn judge(ledger: Ledger, wordings: [Wording?], ad: Ad, now: Moment) -> (List<Part>, Judgment) {
-  spec is_by_wording = goes_by_wording(ledger, ad.fingerprint(), parts.of(ad), now)
-  claim if is_by_wording and not joins_two_things(result.1.repeats, ledger, now) {
+  claim ledger.twin(ad.fingerprint(), now) is not none or result.0 == parts.of(ad)
+  claim if goes_by_wording(ledger, ad.fingerprint(), result.0, now)
+      and not joins_two_things(result.1.repeats, ledger, now) {
     every repeat in result.1.repeats {
       if repeat is some(item) {
         ledger.running_thing(item, now) is some(thing) and any at, entry in ledger.entries {
@@ -198,11 +228,12 @@ fn judge(ledger: Ledger, wordings: [Wording?], ad: Ad, now: Moment) -> (List<Par
     }
   }
 
-  claim if is_by_wording and any at, gone in ledger.entries {
-    is_off_list(gone, ledger, now)
-      and ad_at(wordings, at) is some(known)
-      and matching.is_alike(ad, known)
-  } {
+  claim if goes_by_wording(ledger, ad.fingerprint(), result.0, now)
+      and any at, gone in ledger.entries {
+        is_off_list(gone, ledger, now)
+          and ad_at(wordings, at) is some(known)
+          and matching.is_alike(ad, known)
+      } {
     every repeat in result.1.repeats {
       repeat is some(item) and ledger.running_thing(item, now) is not none
     }
@@ -213,6 +244,7 @@ fn judge(ledger: Ledger, wordings: [Wording?], ad: Ad, now: Moment) -> (List<Par
   priced = if ledger.twin(fingerprint, now) is none { parts.of(ad) } else { [] }
   earlier = earlier_ads(ledger, wordings, fingerprint, now)
   judgment = matching.judge(ad, priced, earlier)
+  spec is_by_wording = goes_by_wording(ledger, fingerprint, priced, now)
   prove every known in earlier {
     if is_by_wording { is_truthful(known, ledger, wordings, now) }
   } by {

@@ -48,14 +48,18 @@ pub fn Ledger.position(self, id: Str) -> Size {
 }
 
 pub fn Ledger.slots_used(self, category: Category, now: Moment) -> Int {
-  // Each item of its own takes a slot for 30 days, even if its ad is deleted or replaced.
-  claim result == @entries.sum(entry => {
+  claim result == slots_taken(@entries, category, now)
+
+  @entries.sum(entry => entry.slots_held(category, now))
+}
+
+// Each item of an ad's own takes a slot for 30 days, even if the ad is deleted or replaced.
+pub spec fn slots_taken(entries: [Entry], category: Category, now: Moment) -> Int {
+  entries.sum(entry => {
     is_counted = entry.category == category and now < entry.posted_at + 24h * 30
     own_items = entry.items.count(item => item.source is :own and not item.is_folded)
     if is_counted and not entry.is_over_limit { own_items } else { 0 }
   })
-
-  @entries.sum(entry => entry.slots_held(category, now))
 }
 
 // Returns when each slot that's in use ends, soonest first.
@@ -176,7 +180,7 @@ pub fn Ledger.is_flooded(self, now: Moment) -> Bool {
 // Drops the ads that ended long ago, and returns their ids.
 pub fn Ledger.forget_old(edit self, now: Moment) -> List<Text> {
   claim every category: Category {
-    @slots_used(category, now) == (old self).slots_used(category, now)
+    slots_taken(@entries, category, now) == slots_taken(old @entries, category, now)
   }
 
   claim if is_sound(old @entries, now) { is_sound(@entries, now) } by {
@@ -236,7 +240,8 @@ pub fn Ledger.submit(edit self, arrival: Arrival) -> Entry {
 
   // Nobody posts their way over the limit, and nobody is held back who is within it.
   claim every category: Category {
-    @slots_used(category, arrival.at) <= max(3, (old self).slots_used(category, arrival.at))
+    slots_taken(@entries, category, arrival.at)
+      <= max(3, slots_taken(old @entries, category, arrival.at))
   }
 
   // What an ad is said to take is what it takes, except at the last moment that a clock can show.
@@ -283,9 +288,13 @@ pub fn Ledger.submit(edit self, arrival: Arrival) -> Entry {
 
   // The same goes for a bundle that's posted again whole, and no earlier ad's wait changes.
   claim every original in old @entries {
-    if offer_the_same(result, original) {
-      @next_move_at(result) == (old self).next_move_at(original)
+    if offer_the_same(result, original)
+        and @next_move_at(result) returns next
+        and (old self).next_move_at(original) returns was {
+      next == was
     }
+  } by {
+    has_same_wait(result, original, old @entries)
   }
 
   claim every entry in old @entries {

@@ -99,7 +99,7 @@ data Outcome is Json { slots_restored: Int, corrected: AdView }
 
 fn rule(moderator: Staff<Text>, request: Request, id: Str, order: Order) -> Response {
   database.write(request, moderator, (state, tx) => {
-    account = access.ruled_account(moderator, error.found(state.submissions.get(id)).owner)
+    account = access.ruled_account(moderator, tx, error.found(state.submissions.get(id)).owner)
     var ledger = account.ledger(state)
     (ruling, slots_restored) = {
       made = ruling_for(ledger, ledger.position(id), order, tx)

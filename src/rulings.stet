@@ -147,6 +147,8 @@ pub fn Ledger.rule(edit self, ruling: Ruling) -> Int {
     is_fair(result, (old @entries)[ruled], ruling.decision, old @entries)
   }
 
+  claim has_same_ads(@entries, old @entries)
+
   // The ruling is kept, and overturns none but those on the same ad or pair.
   claim if succeeds {
     @rulings.size == (old @rulings).size + 1
@@ -263,13 +265,13 @@ fn Ledger.counterpart(self, entry: Entry, other: Named) -> Entry {
 // Carries a correction on to the later ads that repeat the corrected one. A source is always an
 // earlier ad, so one pass is enough. If it has been forgotten, no ruling could have changed it.
 fn Ledger.follow_sources(edit self) {
-  claim has_same_slots(@entries, old @entries)
+  claim has_same_slots(@entries, old @entries) and has_same_ads(@entries, old @entries)
   claim every now: Moment {
     if is_traceable(old @entries, now) { is_sound(@entries, now) }
   }
 
   for at in 0..@entries.size {
-    invariant has_same_slots(@entries, old @entries)
+    invariant has_same_slots(@entries, old @entries) and has_same_ads(@entries, old @entries)
     invariant every now: Moment {
       if is_traceable(old @entries, now) { is_sound_up_to(@entries, at, now) }
     }
@@ -299,7 +301,7 @@ fn Ledger.following_sources(self, stale: Entry) -> Entry {
 
 // When a ruling joins a listed ad to a later one that was removed, the listed one has to stay up.
 fn Ledger.keep_listed(edit self, before: Ledger, now: Moment) {
-  claim has_same_slots(@entries, old @entries)
+  claim has_same_slots(@entries, old @entries) and has_same_ads(@entries, old @entries)
   claim has_same_links(@entries, old @entries)
   claim if is_sound(old @entries, now) { is_sound(@entries, now) } by {
     same_links_are_sound(old @entries, @entries, now)
@@ -310,6 +312,13 @@ fn Ledger.keep_listed(edit self, before: Ledger, now: Moment) {
       @turns += 1
       @entries[at].turn = @turns
     }
+  }
+}
+
+// No ad has been posted, deleted or moved.
+pub spec fn has_same_ads(a: [Entry], b: [Entry]) -> Bool {
+  a.size == b.size and every at in 0..a.size {
+    identical(a[at], Entry { ..b[at], items: a[at].items, turn: a[at].turn })
   }
 }
 

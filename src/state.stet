@@ -96,12 +96,18 @@ pub State is saved_state.Stored {
       else => false
     })
 
-    tx.guard_rule("a submission is added or removed by its seller, and never edited", by_seller)
+    kept_by_seller =
+      tx.keeps_rule("a submission is added or removed by its seller, and never edited", by_seller)
+    proved require kept_by_seller
 
     is_moderator = tx.role >= access.moderator_role
     own_listings = listings.all_old_rows(before.listings, row => row.seller == tx.user_id)
       and listings.all_new_values(before.listings, row => row.seller, id => id == tx.user_id)
-    tx.guard_rule("only its seller or a moderator changes a listing", own_listings or is_moderator)
+    kept_own_listings = tx.keeps_rule(
+      "only its seller or a moderator changes a listing",
+      own_listings or is_moderator,
+    )
+    proved require kept_own_listings
 
     fair_ledgers = ledgers.all_changes(before.ledgers, (seller, was, now) => {
       if now is none { return seller == tx.user_id }
@@ -111,14 +117,15 @@ pub State is saved_state.Stored {
       if seller == tx.user_id {
         is_sellers_change(old_ledger, new_ledger, tx.now)
       } else {
-        is_moderator and new_ledger.rulings.size > old_ledger.rulings.size
+        is_moderator and is_ruling_by(tx.user_id, old_ledger, new_ledger)
       }
     })
 
-    tx.guard_rule(
+    kept_fair_ledgers = tx.keeps_rule(
       "a ledger is changed by its seller within the limit, or by a ruling",
       fair_ledgers,
     )
+    proved require kept_fair_ledgers
   }
 }
 
@@ -126,4 +133,15 @@ fn is_sellers_change(before: Ledger, after: Ledger, now: Moment) -> Bool {
   after.rulings == before.rulings and Category.all.all(category => {
     after.slots_used(category, now) <= max(free_slots, before.slots_used(category, now))
   })
+}
+
+// A moderator adds one ruling in their own name, and posts, deletes and moves nothing.
+fn is_ruling_by(moderator: Str, before: Ledger, after: Ledger) -> Bool {
+  after.rulings.size == before.rulings.size + 1
+    and after.rulings[before.rulings.size].moderator == moderator
+    and after.entries.size == before.entries.size
+    and every at, was in before.entries {
+      entry = after.entries[at]
+      entry.id == was.id and entry.is_removed == was.is_removed and entry.moved_at == was.moved_at
+    }
 }

@@ -5,9 +5,10 @@ import ./ledger { Arrival }
 
 // Returns whether the rules let `user_id` make this edit, in a State where Ann has the ad "a".
 // Anyone whose name begins with "mo" is a moderator.
-fn is_allowed(user_id: Str, make_edit: fn(edit State)) -> Bool {
+fn is_allowed(user_id: Str, make_edit: fn(edit State), has_ledger: Bool = false) -> Bool {
   var before = State {}
   add_ad(edit before, "ann", "a")
+  if has_ledger { put_ledger(edit before, "ann") }
   role = if user_id.starts_with("mo") { access.moderator_role } else { 0 }
   var after = copy before, tx = saved_state.fake_tx(user_id, Moment.epoch(), role)
   make_edit(edit after)
@@ -49,12 +50,40 @@ fn put_ledger(edit state: State, seller: Str, count: Int? = none) {
 
 test "a ledger is changed by its seller, or by another's ruling" {
   expect is_allowed("ann", state => put_ledger(edit state, "ann"))
-  expect is_allowed("mo", state => put_ledger(edit state, "ann", 5))
+  expect is_allowed("mo", state => put_ledger(edit state, "ann", 5), has_ledger: true)
+  expect not is_allowed("bo", state => put_ledger(edit state, "ann", 5), has_ledger: true)
   expect not is_allowed("bo", state => put_ledger(edit state, "ann"))
   expect not is_allowed("bo", state => put_ledger(edit state, "ann", 1))
   expect not is_allowed("ann", state => put_ledger(edit state, "ann", 1))
   expect not is_allowed("mo", state => put_ledger(edit state, "ann"))
+  expect not is_allowed("mo", state => put_ledger(edit state, "ann", 5))
+  expect not is_allowed("bo", state => state.ledgers.remove("ann"), has_ledger: true)
+  expect not is_allowed("ann", state => state.ledgers.put("ann", Private("bo", Ledger())))
   expect not is_allowed("mo", state => put_ledger(edit state, "mo", 1))
+}
+
+type Extra = nothing | post | delete | move | rule_again
+
+test "a moderator rules in their own name, and does nothing else to the seller's ads" {
+  (user_id, extra) = (each("mo", "moira"), each(Extra.all))
+  var state = State {}
+  put_ledger(edit state, "ann", 2)
+  var kept = access.writer_account(saved_state.fake_tx("ann", Moment.epoch())).ledger(state)
+  at = Moment.epoch() + 24h * 7
+  match extra {
+    :nothing => {}
+    :post =>
+      _ = kept.submit(Arrival { id: "b", category: :sports, fingerprint: "b", at, repeats: [none] })
+    :delete => kept.remove(0, at)
+    :move => kept.move_to_top(0, at)
+    :rule_again => _ = kept.rule(kept.count_ruling(0, 1, "mo", at))
+  }
+
+  expect is_allowed(
+    user_id,
+    after => after.ledgers.put("ann", Private("ann", kept)),
+    has_ledger: true,
+  ) == (user_id == "mo" and extra is :nothing)
 }
 
 test "a seller's own change can't take them over the limit" {

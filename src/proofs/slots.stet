@@ -1,4 +1,4 @@
-// Lemmas that tie the slots of a sound ledger to the things that its ads offer.
+// Lemmas that tie a ledger's slots and waiting periods to the things that its ads offer.
 part of ledger
 
 spec fn holds_slot_for(entry: Entry, thing: Thing) -> Bool {
@@ -154,5 +154,13 @@ proof fn own_things_are_new(entries: [Entry], at: Size, now: Moment) {
     }
   } by {
     has_a_holder(entries, from, item, now)
+  }
+}
+
+proof fn has_same_wait(entry: Entry, original: Entry, entries: [Entry]) {
+  require offer_the_same(entry, original), entry.moved_at is none
+
+  claim every now: Moment {
+    has_waited(entry, entries + [entry], now) == has_waited(original, entries, now)
   }
 }

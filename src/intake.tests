@@ -1,3 +1,4 @@
+import unicode
 import server/saved_state
 import ./access
 import ./ad { Category }
@@ -233,5 +234,57 @@ test "an ad that went uncompared, since its seller had sent too many, isn't take
   expect submit(edit seller.state, seller.account, "late", ad, early, end) fails error.Error {
     code: "busy",
     ..,
+  }
+}
+
+// Pieces that the readers of prices and words treat specially, to be joined in any order.
+const pieces: List<Text> = (
+  "desk|Lamp|also|paid|for|per|a|week|/|$|£|eur|0|40|1,200|9999999999999999"
+    + "| | | |\n|.|, |(|)|:|é|ß|ﬃ|山|\u{200b}"
+).split('|').map(piece => Text(piece))
+
+type Pieces = List<u8> where it.size <= 30
+
+fn text_of(numbers: [u8]) -> Text {
+  numbers.map(number => pieces[Int(number) % pieces.size]).join("")
+}
+
+type Disguise = capitals | spaced_out | run_together | dotted
+
+fn Disguise.on(self, text: Str) -> Text {
+  match self {
+    :capitals => unicode.upper(text)
+    :spaced_out => text.char_list().map(c => "{c}").join(" ")
+    :run_together => text.replace(" ", "").replace("\n", "").replace(",", "")
+    :dotted => text.replace(" ", ".\n")
+  }
+}
+
+test "whatever an ad says, other capitals, spacing or punctuation get it no slot" (
+  ads: List<(Pieces, Pieces)>,
+  disguise: Disguise,
+  is_deleted: Bool,
+  is_free: Bool,
+) {
+  var seller = Seller()
+  for (title, description) in ads.first_items(5) {
+    ad = sample(
+      "x {text_of(title.first_items(3))}",
+      text_of(description),
+      if is_free { 0 } else { 40 },
+    )
+    first = seller.post(ad)
+    if is_deleted and not first.is_over_limit { seller.delete(first.id) }
+    again = seller.post(Ad {
+      ..ad,
+      title: disguise.on(ad.title),
+      description: disguise.on(ad.description),
+    })
+
+    if first.is_over_limit {
+      expect again.thing_count() >= first.thing_count()
+    } else {
+      expect again.slots() == 0 and again.things() == first.things()
+    }
   }
 }

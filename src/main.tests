@@ -370,6 +370,52 @@ test "a ruling is by a moderator, on two ads of one other seller" with scenarios
   })
 }
 
+test "a ruling that can't be made gets 409, and says why" with scenarios {
+  with_server(() => {
+    (ann, moderator) = (sign_up("ann"), appointed("mo"))
+    (first, edited) = (posted(ann, bike()), posted(ann, reworded_bike()))
+    (second, third) = (posted(ann, unrelated(0)), posted(ann, unrelated(1)))
+    held = submit(ann, unrelated(2)).text_at("id")
+    later = posted(ann, Ad { ..unrelated(3), category: :garden })
+    expect rule_on(moderator, third, "different", second).status() == 201
+    expect rule_on(moderator, second, "same", first).status() == 201
+    expect rule_on(moderator, later, "same", first).status() == 201
+
+    far = json.object().put("decision", "same").put("other", first).put("item", 1).finish()
+    for (reply, code) in [
+      (moderator.post("/moderation/ads/{third}/rulings", far), "no_such_item"),
+      (rule_on(moderator, later, "same", held), "other_over_limit"),
+      (rule_on(moderator, later, "same", third), "took_no_slot"),
+      (rule_on(moderator, third, "same", edited), "contradicts_ruling"),
+    ] {
+      expect reply.status() == 409 and reply.text_at("error") == code
+    }
+
+    expect slots_used(ann) == 2
+    wait(day * 30)
+    expect rule_on(log_in("mo"), third, "same", first).text_at("error") == "too_old"
+  })
+}
+
+test "a ruling of same on one of a bundle's items gives back that item's slot" with scenarios {
+  with_server(() => {
+    (ann, moderator) = (sign_up("ann"), appointed("mo"))
+    single = posted(ann, unrelated(0))
+    wait(day)
+    bundle = posted(ann, sample("Clearing out", "Desk $40, lamp $10"))
+    expect slots_used(ann) == 3
+
+    // Whichever ad the ruling is sent to, `item` is that ad's and `other_item` is the other's.
+    (id, other, field) = each((bundle, single, "item"), (single, bundle, "other_item"))
+    order = json.object().put("decision", "same").put("other", other).put(field, 1).finish()
+    outcome = moderator.post("/moderation/ads/{id}/rulings", order)
+    expect outcome.int_at("slots_restored") == 1 and outcome.text_at("corrected.id") == bundle
+    expect submit(ann, sample("Lamp", "", 10)).text_at("ends_at")
+      == ann.get("/ads/{single}").text_at("ends_at")
+    expect slots_used(ann) == 2
+  })
+}
+
 // This runs many times, with a crash, a power loss or a disk fault at each write in turn.
 test "whatever fails, an acknowledged ruling is kept, and the list agrees with the slots"
     with scenarios {

@@ -28,7 +28,6 @@ pub fn save(edit state: State, account: Account, ledger: Ledger, now: Moment) {
   seller = account.seller()
   listed = ledger.entries.filter(entry => ledger.status(entry, now) is :listed)
   ids = state.listings.all_with_key(it => it.seller, seller).keys()
-  prove every id in ids { state.listings.row(id)?.seller == seller }
   for done, id in ids {
     invariant spares_others(state, old state, seller)
     invariant every each: Text {

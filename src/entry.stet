@@ -57,9 +57,7 @@ pub fn Entry.things(self) -> List<Thing> {
   claim result == things_in(@items)
 
   var things = List<Thing>()
-  for at, item in @items {
-    invariant things == things_in(@items[..at])
-
+  for item in @items {
     if not item.is_folded { things.push_unique(item.thing) }
   }
 
@@ -188,8 +186,6 @@ pub fn Entry.separate_from(edit self, other: Entry) {
 
   var separated = List<Thing>()
   for index in 0..@items.size {
-    invariant @items.size == (old @items).size
-      and every i in index..@items.size { @items[i] == (old @items)[i] }
     invariant every each: Thing {
       separated.has(each) == (other.offers(each) and things_in((old @items)[..index]).has(each))
     }
@@ -241,7 +237,6 @@ pub fn Entry.recount(edit self, count: Int, kept: [Thing] = []) {
   spec had = things_in(@items).size
   while @thing_count() > count {
     invariant things_in(@items).size >= min(count, had) and things_in(@items).size <= had
-    invariant had > count or identical(self, old self)
     invariant if was_separate {
       has_separate_things(self)
         and (old self).slots() - @slots() == min(had - things_in(@items).size, (old self).slots())
@@ -255,15 +250,10 @@ pub fn Entry.recount(edit self, count: Int, kept: [Thing] = []) {
     proof no_more_than(@items, kept)
     @items[index].is_folded = true
     proof adds_a_thing(@items, before.items, @items[index].thing)
-    prove if was_separate and before.items[index].takes_slot() {
-      not is_offered(@items[index].thing, @items)
-    }
   }
 
   while @thing_count() < count {
-    invariant things_in(@items).size <= count
     invariant if had >= count { things_in(@items).size == count }
-    invariant had != count or identical(self, old self)
     invariant if was_separate { has_separate_things(self) }
     invariant if was_separate and had >= count {
       (old self).slots() - @slots() == min(had - count, (old self).slots())

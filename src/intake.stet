@@ -251,10 +251,6 @@ fn judge(ledger: Ledger, wordings: [Wording?], ad: Ad, now: Moment) -> (List<Par
     is_described(known, ledger, wordings, now)
   }
 
-  prove if is_by_wording and matching.joins_two_things(judgment, earlier) {
-    joins_two_things(judgment.repeats, ledger, now)
-  }
-
   prove if is_by_wording {
     every at, gone in ledger.entries {
       if ad_at(wordings, at) is not none and is_off_list(gone, ledger, now) {
@@ -303,14 +299,6 @@ fn earlier_ads(
   var earlier = List<Earlier>()
   for at, entry in ledger.entries {
     invariant if is_unsettled {
-      every known in earlier {
-        any i, each in ledger.entries {
-          describes(known, each, ledger, now) and ad_at(wordings, i) == known.ad
-        }
-      }
-    }
-
-    invariant if is_unsettled {
       every i, each in ledger.entries[..at] {
         if ad_at(wordings, i) is not none and each.is_running(now) {
           any known in earlier {
@@ -322,11 +310,9 @@ fn earlier_ads(
 
     known = wordings[at] else continue
     things = repeatable(entry, ruled_out, now)
-    prove if is_unsettled and entry.is_running(now) { things[0] is not none }
     if things.all(thing => thing is none) { continue }
     is_listed = listed.any(thing => entry.offers(thing))
     earlier.push(Earlier { id: entry.id, ad: known.ad, parts: known.parts, things, is_listed })
-    prove if is_unsettled { describes(earlier[earlier.size - 1], entry, ledger, now) }
   }
 
   earlier

@@ -297,8 +297,6 @@ fn by_quotes(whole: Offer, candidates: [Candidate], quotes: Quotes) -> Judgment?
   if quotes.quoted.size < 2 or (try whole.whole.percent_in(quotes.accounted)) < 70 { return none }
   quoted =
     quotes.quoted.sorted_by(at => (candidates[at].items[0].ad[..], candidates[at].items[0].index))
-  prove are_other_things(quoted, candidates)
-  prove candidates[quoted[0]].thing != candidates[quoted[1]].thing
   Judgment {
     repeats: quoted.map(at => some(candidates[at].items[0])),
     findings: List.filled_by(quoted.size, item => {

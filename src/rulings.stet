@@ -187,9 +187,7 @@ pub fn Ledger.rule(edit self, ruling: Ruling) -> Int {
   }
 
   after.follow_sources()
-  prove if was_sound { is_sound(after.entries, ruling.at) }
   after.keep_listed(self, ruling.at)
-  prove if was_sound { is_sound(after.entries, ruling.at) }
   for edit earlier in after.rulings {
     if ruling.overturns(earlier) { earlier.is_overturned = true }
   }
@@ -271,7 +269,6 @@ fn Ledger.follow_sources(edit self) {
   }
 
   for at in 0..@entries.size {
-    invariant has_same_slots(@entries, old @entries) and has_same_ads(@entries, old @entries)
     invariant every now: Moment {
       if is_traceable(old @entries, now) { is_sound_up_to(@entries, at, now) }
     }

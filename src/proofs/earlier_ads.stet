@@ -45,17 +45,4 @@ proof fn is_described(known: Earlier, ledger: Ledger, wordings: [Wording?], now:
   }
 
   claim is_truthful(known, ledger, wordings, now)
-
-  prove every at, entry in ledger.entries {
-    if describes(known, entry, ledger, now) and ad_at(wordings, at) == known.ad {
-      is_truthful(known, ledger, wordings, now)
-    }
-  } by {
-    prove ledger.entries.first_where(each => each.id == known.id) == entry
-    prove every open in known.things {
-      if open is some(thing) {
-        entry.offers(thing) and (not is_single(entry) or matching.is_single(known))
-      }
-    }
-  }
 }

@@ -17,18 +17,12 @@ proof fn has_a_holder(entries: [Entry], at: Int, item: Item, now: Moment) {
     not entries[from].is_over_limit and holds_slot_for(entries[from], item.thing)
   }
 
-  prove names_earlier_ads(entries, at, now) and agrees_with_sources(entries, at)
-
   :repeat(earlier) = item.source else return
   from = entries.find_where(source => source.id == earlier.ad) else return
   offering = entries[from].items.first_where(
     each => not each.is_folded and each.thing == item.thing
   ) else return
-  if offering.source is not :own {
-    has_a_holder(entries, from, offering, now)
-  } else {
-    prove holds_slot_for(entries[from], item.thing)
-  }
+  if offering.source is not :own { has_a_holder(entries, from, offering, now) }
 }
 
 spec fn held_by(entry: Entry, category: Category, now: Moment) -> [Thing] {
@@ -80,7 +74,6 @@ proof fn held_once(entries: [Entry], category: Category, now: Moment) {
 
   last = entries.last() else return
   held_once(entries[..entries.size - 1], category, now)
-  prove every thing in held_by(last, category, now) { thing.first_item.ad == last.id }
   prove every thing in all_held(entries[..entries.size - 1], category, now) {
     thing.first_item.ad != last.id
   }
@@ -97,7 +90,6 @@ proof fn held_is_offered(entries: [Entry], thing: Thing, category: Category, now
     entry => is_held(entry, category, now) and holds_slot_for(entry, thing)
   ) else return
   item = holder.items.first_where(each => each.takes_slot() and each.thing == thing) else return
-  prove accepted.has(holder)
   prove accepted.flat_map(entry => entry.items).has(item)
 }
 
@@ -121,11 +113,7 @@ proof fn counts_running_things(entries: [Entry], category: Category, now: Moment
       }
     }
   } by {
-    if item.source is not :own {
-      has_a_holder(entries, at, item, now)
-    } else {
-      prove holds_slot_for(entry, item.thing)
-    }
+    if item.source is not :own { has_a_holder(entries, at, item, now) }
   }
 
   prove every thing in running { held.has(thing) }

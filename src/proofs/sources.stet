@@ -32,8 +32,6 @@ proof fn forgetting_is_sound(entries: [Entry], now: Moment) {
   first = entries.find_where(entry => not is_old(entry, now)) else entries.size
   filter_none(entries[..first], entry => not is_old(entry, now))
   filter_all(entries[first..], entry => not is_old(entry, now))
-  filter_join(entries[..first], entries[first..], entry => not is_old(entry, now))
-  prove entries[..first] + entries[first..] == entries
   prove entries.filter(entry => not is_old(entry, now)) == entries[first..]
   prove every at in first..entries.size {
     names_earlier_ads(entries[first..], at - first, now)
@@ -110,15 +108,5 @@ proof fn following_is_traceable(entries: [Entry], at: Size, entry: Entry) {
     if is_sound_up_to(entries, at, now) {
       is_sound_up_to(entries.with_item_at(at, entry), at + 1, now)
     }
-  } by {
-    following_at(entries, at, entry, now)
   }
-}
-
-proof fn following_at(entries: [Entry], at: Size, entry: Entry, now: Moment) {
-  require at < entries.size, follows_sources(entry, entries[at], entries)
-  require is_traceable(entries, now), every i in 0..at { agrees_with_sources(entries, i) }
-
-  claim is_traceable(entries.with_item_at(at, entry), now)
-  claim every i in 0..at + 1 { agrees_with_sources(entries.with_item_at(at, entry), i) }
 }

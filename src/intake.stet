@@ -18,6 +18,7 @@ import ./state { State, Submission }
 // ones, and any that have arrived since.
 pub data Shortlist { closest: List<Text> = [], seen_turns: Int }
 
+// Turns count from 1, so this has every entry.
 const everything = Shortlist { seen_turns: 0 }
 
 const max_unseen = 30
@@ -37,6 +38,7 @@ pub fn shortlist(state: State, account: Account, ad: Ad, now: Moment) -> Shortli
 // dropped.
 pub data Admission { ledger: Ledger, submission: Submission, forgotten: List<Text> }
 
+// Works out what a submission does, for `save` to store.
 pub fn decide(
   state: State,
   account: Account,

@@ -89,6 +89,7 @@ pub fn judge(ad: Ad, priced: [Part], earlier: [Earlier]) -> Judgment {
   by_parts(whole, priced.map(part => Offer.of_part(ad, part)), candidates)
 }
 
+// The two judgments of wording that the claims take as given.
 pub fn are_told_apart(a: Ad, b: Ad) -> Bool { offer.are_told_apart(Offer.of_ad(a), Offer.of_ad(b)) }
 pub fn is_alike(a: Ad, b: Ad) -> Bool { offer.compare(Offer.of_ad(a), Offer.of_ad(b)).is_match() }
 

@@ -68,6 +68,13 @@ pub fn Ledger.pair_ruling(
       }
   }
 
+  // An ad that's paired with itself, or with its copy, is refused when the ruling is applied.
+  claim if succeeds
+      and @entries.all_distinct(entry => entry.id)
+      and @entries[a].original_id() != @entries[b].original_id() {
+    names_later_ad_first(result, @entries)
+  }
+
   (first, second) = (@original(a), @original(b))
   other = @named(min(first, second))
   decision: Decision = match items {
@@ -148,6 +155,14 @@ pub fn Ledger.rule(edit self, ruling: Ruling) -> Int {
   }
 
   claim has_same_ads(@entries, old @entries)
+
+  // No ruling parts an ad from its own copy.
+  claim if ruling.decision is :different(other) | :same(_, other, _)
+      and other.fingerprint == ruling.ad.fingerprint
+      and (old self).find(ruling.ad.id) is some(ruled)
+      and is_named(ruling.ad, (old @entries)[ruled]) {
+    fails
+  }
 
   // The ruling is kept, and overturns none but those on the same ad or pair.
   claim if succeeds {

@@ -36,6 +36,8 @@
 6. A ruling holds for that pair of ads, until a moderator rules on the same pair again.
 7. Only I can post, delete or move my ads, and only a moderator can rule on them.
 8. If I delete an ad and post it reworded, a swapped title word doesn't stop it being a repost.
+9. If the titles tell my new item from a listed one, posting it doesn't take the listed one down.
+10. No reply to me has scores or phrases, or anything of another seller's that isn't on the list.
 
 ## Other rules that a user would notice
 
@@ -87,4 +89,8 @@
 - A title has up to 120 characters, a description 2,000 and a location 80. A price is in cents, of
   one currency for the whole site.
 - A seller may send 200 submissions in 30 days, and have 8 requests open at once.
+- A submission gets 409 `busy`, and has to be sent again, if it would be judged against more than 30
+  ads that it wasn't compared with beforehand, as when that many arrive meanwhile.
+- If another of the seller's ads arrives while a bundle is being compared, the bundle falls back on
+  30 other matching ads at most.
 - A submission is deleted when its seller sends another, 90 days or more later.

@@ -101,24 +101,80 @@ An error is `{"error": code, "message": text}`. A ruling is one of these:
 
 ## What's proved, and what isn't
 
-Proved, of the ledger that keeps a seller's allowance:
+The proofs cover calls that finish without a panic, and take the store library's word for what it
+does. Those marked * also assume that no id is used twice, and that the clock isn't set back. Under
+those terms every ledger is proved to stay sound (src/soundness.stet). Nothing checks that of a
+ledger as it's read from the disk.
+
+### Proved
+
+**Slots**
 - No submission takes a seller past three slots in a category, and one is held back only if it would.
-- An ad with the same fingerprint as a running one is never new, and takes no slot. That capitals,
-  spacing and punctuation don't change a fingerprint is only tested, for every assigned character.
-- An edit or a repost leaves the slots in use as they were. What it offers is something that an
-  earlier ad offered, so it has that ad's waiting period.
+- The count of slots in use is the number of items that took a slot there in the last 30 days. That's
+  just the number of running things that the seller's ads offer there, each counted once.*
+- A submission adds to that count what its `slots` says, or nothing if it's over the limit. So an
+  edit or a repost leaves it as it was. Deleting an ad frees no slot.
+- An ad with the same fingerprint as a running one is never new, and takes no slot.
+- After each change, a seller's rows on the public list are just the ads that their ledger has listed.
+
+**Waiting periods**
 - An ad moves to the top only if each thing in it has waited a week since it was new, and since any
-  ad that offers it last moved.
-- Deleting an ad frees no slot.
-- A ruling changes the slots of one ad alone, and `slots_restored` is exactly what the seller's use
-  falls by. A ruling of `same` gives back exactly one slot, or none if the items were one thing
-  already or the ad was over the limit. A refused ruling changes nothing.
+  ad that offers it last moved. `next_move_at` is exactly when that is.
+- An edit or a repost of a single ad has that ad's `next_move_at`, and so does a bundle that's posted
+  again whole. No submission changes an earlier ad's.
 
-Checked on every change: only a seller changes their own ads, and stays within the limit; only a
-moderator rules, and not on their own ads; and a ruling takes effect without undoing another.
+**What a ruling gives back**
+- It changes the slots of one ad alone, and `slots_restored` is exactly what the seller's use falls
+  by. That's 0 for an ad that was over the limit. A refused ruling changes nothing.
+- `same` gives back one slot, or none if the items were one thing already.
+- `different` charges one slot for each thing that the two ads shared.*
+- A lower count of `items` gives back a slot for each thing too many, up to all that the ad took. A
+  higher one charges a slot for each thing added. If an earlier count folded away an item that was a
+  repeat, it's only proved to charge no more than that.*
 
-Only tested: the count of slots in use, which the proofs rely on; which ads are alike and which are bundles, since that's a judgment of wording; that
-`different` and `items` charge the right amount; that a ruling puts waiting periods and the list as
-a right verdict would have; that rulings hold for later submissions; the public list; who may see
-what; and crashes and simultaneous requests. slow/ has a script for the costliest history that the
-limits allow, where a submission takes about a second.
+**That a ruling holds**
+- It's never dropped from its ledger, and is overturned only by a ruling on the same pair, or by
+  another count of the same ad.
+- A copy of a running ad offers just what that ad does. Any other ad repeats nothing of an ad that its
+  wording was ruled `different` from, and offers as many things as its ruled count.
+- It also offers what a running ad does, if its wording was ruled the `same` as that. This leaves out
+  a clash with a `different`, with a later `same` on that item, or with a count that's less than its
+  number of `same` rulings. NOTES.md has that as an open question.
+
+**Titles,** for a submission that's no copy, has no ruling on its wording, and isn't a bundle
+- A listed item stays up if each of its versions is a single item that the titles tell from it.
+- It's never new if it scores as a match for a running ad that's off the list, whatever the titles,
+  as long as that ad was shortlisted for comparison.
+
+**Who may change and see what**
+- No route lets anyone but its seller add or remove a submission, or edits one. Only the seller or a
+  moderator changes a listing. A seller's own change keeps within the limit, and leaves the rulings
+  alone unless it deletes the whole ledger, as leaving does. A moderator's adds one ruling in their
+  own name to someone else's ledger, and posts, deletes and moves nothing. These are checked on every
+  change too.
+- The stored scores and phrases, and other sellers' submissions and ledgers, make no difference to
+  the reply or refusal that a seller gets from the `/ads` and `/allowance` routes (src/privacy.stet).
+  That stops at the handlers in src/selling.stet, which have to pass the real caller. It leaves out
+  timing, and which ids and cursor the store picks for a page of `GET /ads`. A verdict does of course
+  depend on the submission's own score.
+- Every `/moderation` route is for moderators, and the compiler lets no other caller read an ad's
+  stored scores and phrases.
+
+### Checked at run time
+A ruling is refused unless the running ads then agree with it, and with each other ruling that they
+agreed with before. It's proved that no ruling skips that check. It looks at the first running copy
+of each ad.
+
+### Only tested
+- Which ads are alike, which titles tell two apart, and which prices make a bundle, since those are
+  judgments of wording. So is which part of a bundle repeats which item.
+- That capitals, spacing and punctuation don't change a fingerprint, for every assigned character.
+- That the shortlist gives the verdict that comparing every ad would, even if another ad arrives or
+  is deleted meanwhile.
+- That a fair ruling is accepted, that all the copies of its ads follow it, and that it puts waiting
+  periods and the list as a right verdict would have.
+- That a thing is listed in one ad at a time, and the public list's order, contents and end dates.
+- That the whole server shows nobody another seller's unlisted ads or rulings, by running it with
+  and without them.
+- Crashes and simultaneous requests. slow/ has a script for the costliest history that the limits
+  allow, where a submission takes about a second.

@@ -102,9 +102,9 @@ An error is `{"error": code, "message": text}`. A ruling is one of these:
 ## What's proved, and what isn't
 
 The proofs cover calls that finish without a panic, and take the store library's word for what it
-does. Those marked * also assume that no id is used twice, and that the clock isn't set back. Under
-those terms every ledger is proved to stay sound (src/soundness.stet). Nothing checks that of a
-ledger as it's read from the disk.
+does. Those marked * also assume that no id is used twice, and that the clock isn't set back. On
+those terms a new ledger is sound (src/soundness.stet), and each of its methods is proved to keep it
+so. Nothing checks that of a ledger as it's read from the disk.
 
 ### Proved
 
@@ -115,7 +115,8 @@ ledger as it's read from the disk.
 - A submission adds to that count what its `slots` says, or nothing if it's over the limit. So an
   edit or a repost leaves it as it was. Deleting an ad frees no slot.
 - An ad with the same fingerprint as a running one is never new, and takes no slot.
-- After each change, a seller's rows on the public list are just the ads that their ledger has listed.
+- When `board.save` stores a ledger, as today's routes all do, the seller's rows on the public list
+  become just the ads that the ledger has listed.
 
 **Waiting periods**
 - An ad moves to the top only if each thing in it has waited a week since it was new, and since any
@@ -157,8 +158,8 @@ ledger as it's read from the disk.
   That stops at the handlers in src/selling.stet, which have to pass the real caller. It leaves out
   timing, and which ids and cursor the store picks for a page of `GET /ads`. A verdict does of course
   depend on the submission's own score.
-- Every `/moderation` route is for moderators, and the compiler lets no other caller read an ad's
-  stored scores and phrases.
+- Every route in src/moderation.stet is for moderators. Outside src/state.stet, code can't read an
+  ad's stored scores and phrases without a moderator's request, or it won't compile.
 
 ### Checked at run time
 A ruling is refused unless the running ads then agree with it, and with each other ruling that they

@@ -131,6 +131,27 @@ test "another item doesn't repeat an old version of a listed ad either" with sce
   })
 }
 
+test "another item that mentions a listed extra doesn't take down its look-alike" with scenarios {
+  (first, extra, second) = each(
+    (
+      sample("Girls waterproof winter coat"),
+      sample("Gloves", "", 10),
+      sample("Boys waterproof winter coat", "With gloves"),
+    ),
+    (
+      sample("Ford Fiesta Zetec hatchback 2014", "Full service history", 3400),
+      sample("Roof bars", "", 40),
+      sample("Ford Fiesta Zetec hatchback 2016", "Full service history. Roof bars.", 4400),
+    ),
+  )
+  with_server(() => {
+    ann = sign_up("ann")
+    (earlier, other, later) = (posted(ann, first), posted(ann, extra), submit(ann, second))
+    expect later.text_at("verdict") == "new"
+    expect listed() == [later.text_at("id"), other, earlier] and slots_used(ann) == 3
+  })
+}
+
 test "mending a typo in the title is an edit" with scenarios {
   with_server(() => {
     ann = sign_up("ann")

@@ -113,6 +113,7 @@ test "an ad that joins two earlier ads is a bundle, though it has no prices" {
       "{bike().title}. {bike().description}\n{kayak.title}. {kayak.description}",
     ),
     sample("Sea kayak and red mountain bike"),
+    sample("Sea kayak and mountain bike"),
   )
   expect repeats(joined, [bike(), kayak]) == "0.0 1.0"
 }

@@ -101,6 +101,32 @@ test "an ad leaves the list only for its own item, and is new only if it has to 
   }
 }
 
+type Extra = gloves | scarf | umbrella
+
+test "a coat stays up beside one that the titles tell from it, whatever extras that one names" (
+  first: Coat,
+  second: Coat,
+  extras: List<Extra>,
+  is_in_title: Bool,
+) {
+  var seller = Seller()
+  listed = seller.post(first.ad())
+  for extra in Extra.all { _ = seller.post(sample(extra.name)) }
+
+  (plain, mention) = (second.ad(), extras.first_items(3).map(it => " with {it.name}").join(""))
+  _ = seller.post(
+    if is_in_title {
+      sample(plain.title + mention, plain.description)
+    } else {
+      sample(plain.title, plain.description + mention)
+    }
+  )
+
+  if first.has_title_word_not_in(second) and second.has_title_word_not_in(first) {
+    expect seller.listed().has(listed.id)
+  }
+}
+
 // Whether an ad can be repeated depends on the list, which may change once the shortlist is made.
 test "an ad that arrives between the shortlist and the change counts as if it had come first" (
   steps: List<Step>,

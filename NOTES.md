@@ -59,7 +59,8 @@
 - A bundle counts as 12 items at most.
 - A list of items with no prices is a bundle only if they're the seller's earlier ads. Otherwise it
   looks like a list of features, and is left to a moderator. An ad doesn't join two earlier ones
-  that match each other, if the titles tell it from either.
+  that match each other, if the titles tell it from either. Nor does it join a listed item that the
+  titles tell it from, if its title has a word that none of the joined ads has.
 - A wording that had several items last time has at least as many when it's sent again.
 - Sellers see which ads theirs repeats, but not the scores or phrases.
 

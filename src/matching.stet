@@ -296,6 +296,12 @@ fn by_quotes(whole: Offer, candidates: [Candidate], quotes: Quotes) -> Judgment?
   }
 
   if quotes.quoted.size < 2 or (try whole.whole.percent_in(quotes.accounted)) < 70 { return none }
+
+  // A boys' coat "with gloves" has most of the words of a girls' coat and of some gloves. So the
+  // titles protect a listed item here too, with the joined ads together as the other ad.
+  is_another_item = whole.name.has_word_not_in(quotes.accounted)
+  if is_another_item and quotes.quoted.any(at => not candidates[at].is_open()) { return none }
+
   quoted =
     quotes.quoted.sorted_by(at => (candidates[at].items[0].ad[..], candidates[at].items[0].index))
   Judgment {

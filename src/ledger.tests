@@ -233,6 +233,17 @@ test "a ruling of same on a bundle's item holds though its wording now reads as 
   expect ledger.slots_used(:sports, day(200)) == 2
 }
 
+test "a ruling of same holds for an item that outlasts its bundle" {
+  var ledger = Ledger()
+  _ = ledger.post("a", :sports, day(0))
+  _ = ledger.post("b", :sports, day(0), [none, none])
+  _ = ledger.rule_pair("b", "a", (1, 0), day(1))
+
+  _ = ledger.post("old", :garden, day(40))
+  _ = ledger.post("b 2", :garden, day(60), [item("old"), none])
+  expect ledger.post("a 2", :sports, day(71)).verdict() is :repost
+}
+
 // Rules that "b" has `count` items, and that its second is what "a" offers. Both have ended by
 // day 40.
 fn ruled_bundle(count: ItemCount) -> Ledger {

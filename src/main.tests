@@ -255,6 +255,39 @@ test "a bundle that was over the limit isn't made new by other spacing" with sce
   })
 }
 
+test "a bundle that has ended isn't charged again for an item that's still running" with scenarios {
+  (bundle, again) = each(
+    (sample("Kayak and red mountain bike"), sample("Kayak and red mountain bike")),
+    (
+      sample("Clearing out", "Red mountain bike 120 eur, kayak 100 eur"),
+      sample("Clearing out", "Red mountain bike 120 e u r, kayak 100 e u r"),
+    ),
+  )
+  with_server(() => {
+    _ = posted(sign_up("ann"), bike())
+    wait(day * 20)
+    for ad in [sample("Kayak", "Fibreglass, with a paddle."), bundle] {
+      _ = posted(log_in("ann"), ad)
+    }
+
+    // The bike's slot has ended, and the bundle with it.
+    wait(day * 11)
+    ann = log_in("ann")
+    reply = submit(ann, again)
+    expect reply.int_at("items") == 2 and reply.int_at("slots") == 1 and slots_used(ann) == 2
+  })
+}
+
+test "a bundle that was over the limit keeps its repeats, whatever its spacing" with scenarios {
+  with_server(() => {
+    ann = sign_up("ann")
+    for ad in [bike(), unrelated(0), unrelated(1)] { _ = posted(ann, ad) }
+    text = "Red mountain bike 120 eur, tent 40 eur"
+    expect submit(ann, sample("Clearing out", text)).int_at("slots") == 1
+    expect submit(ann, sample("Clearing out", text.replace("eur", "e u r"))).int_at("slots") == 1
+  })
+}
+
 test "a seller sends at most 200 ads in 30 days, and each is kept for 90" with scenarios {
   set_time_limit(120s)
   with_server(() => {

@@ -74,9 +74,12 @@ spec fn owed_thing(
     return none
   }
 
-  partner = try ledger.twin(tie.partner, now)
+  // An item may outlast its bundle.
+  partner = try (ledger.twin(tie.partner, now)
+    else ledger.entries.last_where(it => it.fingerprint == tie.partner and not it.is_over_limit))
   thing = try thing_in(partner.items, tie.partner_item)
-  if is_ruled_out(thing, fingerprint, ledger) { none } else { (tie.item, thing) }
+  is_owed = thing.is_running(now) and not is_ruled_out(thing, fingerprint, ledger)
+  if is_owed { (tie.item, thing) } else { none }
 }
 
 spec fn follows_ties(entry: Entry, tied: [Thing], ledger: Ledger, done: Int) -> Bool {

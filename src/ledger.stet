@@ -215,6 +215,11 @@ pub fn Ledger.twin(self, fingerprint: Fingerprint, now: Moment) -> read Entry? {
   @entries.first_where(entry => entry.fingerprint == fingerprint and entry.is_running(now))
 }
 
+// Returns the latest ad with this wording, even if it has ended or was over the limit.
+fn Ledger.last_time(self, fingerprint: Fingerprint) -> read Entry? {
+  @entries.last_where(entry => entry.fingerprint == fingerprint)
+}
+
 // Returns, for each of an ad's items, what it offers if a submission may repeat that.
 pub fn repeatable(entry: Entry, ruled_out: [Thing], now: Moment) -> List<Thing?> {
   claim result.size == entry.items.size
@@ -262,6 +267,13 @@ pub fn Ledger.submit(edit self, arrival: Arrival) -> Entry {
     it => it.fingerprint == arrival.fingerprint and it.is_running(arrival.at)
   ) {
     result.slots() == 0 and result.verdict() is not :new
+  }
+
+  // A bundle that's sent again, once it has ended or been held back, doesn't pay twice for an item.
+  claim if (old self).is_unsettled(arrival.fingerprint, arrival.at)
+      and (old self).last_time(arrival.fingerprint) is some(last_time)
+      and last_time.thing_count() > 1 {
+    result.thing_count() >= 2 and pays_for_none_twice(result, last_time, old @entries)
   }
 
   // An edit or a repost takes no slot, and no submission restarts a waiting period.
@@ -340,7 +352,7 @@ pub fn Ledger.submit(edit self, arrival: Arrival) -> Entry {
 
   if twin is none {
     // A bundle that was over the limit, or has ended, can't hide its items by other punctuation.
-    if @entries.last_where(other => other.fingerprint == fingerprint) is some(last_time) {
+    if @last_time(fingerprint) is some(last_time) {
       entry.recount(max(entry.thing_count(), last_time.thing_count()))
     }
 
@@ -366,6 +378,15 @@ spec fn is_backed(items: [Item], entries: [Entry]) -> Bool {
           and entry.offers(item.thing)
       }
     }
+  }
+}
+
+// If the ad takes a slot, then it shares each one that's still running from the last time.
+spec fn pays_for_none_twice(entry: Entry, last_time: Entry, entries: [Entry]) -> Bool {
+  every item in entry.items { not item.takes_slot() } or every was in last_time.items {
+    has_slot = was.thing.is_running(entry.posted_at)
+      and any other in entries { not other.is_over_limit and other.offers(was.thing) }
+    was.is_folded or not has_slot or entry.offers(was.thing)
   }
 }
 

@@ -61,7 +61,8 @@
   looks like a list of features, and is left to a moderator. An ad doesn't join two earlier ones
   that match each other, if the titles tell it from either. Nor does it join a listed item that the
   titles tell it from, if its title has a word that none of the joined ads has.
-- A wording that had several items last time has at least as many when it's sent again.
+- A wording that had several items last time has at least as many when it's sent again, and isn't
+  charged for those that still have a slot.
 - Sellers see which ads theirs repeats, but not the scores or phrases.
 
 ### The list

@@ -175,6 +175,15 @@ pub fn Entry.repeat(edit self, index: Size, earlier: ItemId, thing: Thing) {
   @items[index] = Item { source: :repeat(earlier), thing }
 }
 
+// Unless the ad offers `thing` already, one of the items that take a slot repeats it instead. The
+// one at `likeliest` is tried first.
+pub fn Entry.share_slot(edit self, likeliest: Size, earlier: ItemId, thing: Thing) {
+  if @offers(thing) { return }
+  is_open = likeliest < @items.size and @items[likeliest].takes_slot()
+  index = if is_open { likeliest } else { @items.find_where(item => item.takes_slot()) else return }
+  @repeat(index, earlier, thing)
+}
+
 // Gives a slot of its own to each thing that this ad shares with `other`.
 pub fn Entry.separate_from(edit self, other: Entry) {
   claim if owns_its_things(old self) { owns_its_things(self) }

@@ -351,9 +351,8 @@ pub fn Ledger.submit(edit self, arrival: Arrival) -> Entry {
   }
 
   if twin is none {
-    // A bundle that was over the limit, or has ended, can't hide its items by other punctuation.
-    if @last_time(fingerprint) is some(last_time) {
-      entry.recount(max(entry.thing_count(), last_time.thing_count()))
+    if @last_time(fingerprint) is some(last_time) and last_time.thing_count() > 1 {
+      @follow_last_time(edit entry, last_time)
     }
 
     @follow_precedents(edit entry)
@@ -365,6 +364,38 @@ pub fn Ledger.submit(edit self, arrival: Arrival) -> Entry {
     entry.slots() > 0 and @slots_used(category, now) + entry.slots() > free_slots
   @entries.push(entry)
   entry
+}
+
+// A bundle that was over the limit, or has ended, may not be read or matched as it was then. That
+// mustn't hide any of its items, or charge again for one that still has a slot.
+fn Ledger.follow_last_time(self, edit entry: Entry, last_time: Entry) {
+  require last_time.thing_count() > 1
+
+  claim entry.thing_count() >= 2
+  claim if is_backed((old entry).items, @entries) { is_backed(entry.items, @entries) }
+  claim identical(entry, Entry { ..old entry, items: entry.items })
+  claim if keeps_apart(old entry, self) { keeps_apart(entry, self) }
+  claim if owns_its_things(old entry) { owns_its_things(entry) }
+  claim if @is_unsettled(entry.fingerprint, entry.posted_at) {
+    pays_for_none_twice(entry, last_time, @entries)
+  }
+
+  entry.recount(max(entry.thing_count(), last_time.thing_count()))
+  ruled_out = @ruled_out(entry.fingerprint)
+  for index, was in last_time.items {
+    if was.is_folded or not was.thing.is_running(entry.posted_at) { continue }
+    if ruled_out.has(was.thing) { continue }
+    entry.share_slot(index, @first_offer(was.thing) else continue, was.thing)
+  }
+}
+
+// Returns the earliest item that offers a thing, outside the ads that were over the limit.
+fn Ledger.first_offer(self, thing: Thing) -> ItemId? {
+  entry = try @entries.first_where(each => not each.is_over_limit and each.offers(thing))
+  ItemId {
+    ad: entry.id,
+    index: try entry.items.find_where(it => not it.is_folded and it.thing == thing),
+  }
 }
 
 // Each item that's a repeat names an ad that offers its thing, and that wasn't over the limit.

@@ -103,14 +103,21 @@ fn Ledger.follow_ties(self, edit entry: Entry) -> List<Thing> {
     // The ad keeps the item that was ruled on, even if its wording no longer reads as a bundle.
     entry.grow_to(item + 1)
     partner =
-      @twin(ruling.partner_of(entry.fingerprint) else continue, entry.posted_at) else continue
+      @current_ad(ruling.partner_of(entry.fingerprint) else continue, entry.posted_at) else continue
     thing = partner.thing_at(index) else continue
-    if ruled_out.has(thing) { continue }
+    if not thing.is_running(entry.posted_at) or ruled_out.has(thing) { continue }
     entry.repeat(item, ItemId { ad: partner.id, index }, thing)
     tied.push(thing)
   }
 
   tied
+}
+
+// Returns the running ad with this wording, or else the last that got on the list, since an item
+// may outlast its bundle.
+fn Ledger.current_ad(self, fingerprint: Fingerprint, now: Moment) -> read Entry? {
+  @twin(fingerprint, now)
+    else @entries.last_where(entry => entry.fingerprint == fingerprint and not entry.is_over_limit)
 }
 
 fn Ledger.ruled_count(self, fingerprint: Fingerprint) -> ItemCount? {

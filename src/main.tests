@@ -382,6 +382,17 @@ test "a ruling of different puts both ads on the list, and holds a month later" 
   })
 }
 
+test "one item that was taken for a bundle pays one slot when it's ruled different" with scenarios {
+  with_server(() => {
+    (ann, moderator) = (sign_up("ann"), appointed("mo"))
+    set = sample("Oak dining set", "Table £150, chairs £120. Solid oak. Collection only.", 150)
+    (first, bench) = (posted(ann, set), posted(ann, oak("Oak dining bench", 140)))
+    outcome = rule_on(moderator, bench, "different", first)
+    expect outcome.int_at("slots_restored") == -1 and outcome.text_at("corrected.verdict") == "new"
+    expect listed() == [bench, first] and slots_used(ann) == 3
+  })
+}
+
 test "an ad that was kept off the list as a bundle gets on it after a ruling" with scenarios {
   with_server(() => {
     (ann, moderator) = (sign_up("ann"), appointed("mo"))

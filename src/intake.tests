@@ -4,7 +4,7 @@ import ./access
 import ./ad { Category }
 import ./entry { term }
 import ./ledger { max_submissions }
-import ./samples { bike, reworded_bike, sample }
+import ./samples { bike, Offered, reworded_bike, sample }
 
 fn submit(
   edit state: State,
@@ -160,21 +160,6 @@ test "an ad repeats the next closest, if the closest is listed again while it's 
   early = seller.shortlist(kids)
   expect early.closest[0] == "0" and seller.post(girls).verdict() is :repost
   expect seller.finish(kids, early).verdict() is :repost
-}
-
-// Ads whose words overlap, some of which name others or give them prices.
-type Goods = bike | helmet | bike_with_helmet | red_bike | oak_table | oak_chairs
-type Offered = single(Goods, is_cheap: Bool) | priced(Goods, Goods) | joined(Goods, Goods)
-
-fn Goods.words(self) -> Text { @name.replace("_", " ") }
-
-fn Offered.ad(self) -> Ad {
-  match self {
-    :single(goods, is_cheap) =>
-      sample(goods.words(), if is_cheap { "Collect" } else { "" }, if is_cheap { 60 } else { 100 })
-    :priced(a, b) => sample("Moving", "{a.words()} $100, {b.words()} $60")
-    :joined(a, b) => sample("{a.words()} and {b.words()}")
-  }
 }
 
 type Event = post(Offered) | delete(u8)

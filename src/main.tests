@@ -5,8 +5,10 @@ import server/access_test { Customer }
 import server/request_search
 import server/scenarios { anonymous, as_user, day, kill, start, wait }
 import server/two_worlds
-import ./ad { Ad }
-import ./samples { bike, oak, oak_chairs, oak_table, reworded_bike, sample, unrelated }
+import ./ad { Ad, Category }
+import ./samples {
+  bike, Goods, oak, oak_chairs, oak_table, Offered, reworded_bike, sample, unrelated,
+}
 import ./scenes { appointed, listed, log_in, posted, rule_on, sign_up, slots_used, submit }
 
 fn with_server(scenario: fn()) {
@@ -390,6 +392,31 @@ test "one item that was taken for a bundle pays one slot when it's ruled differe
     outcome = rule_on(moderator, bench, "different", first)
     expect outcome.int_at("slots_restored") == -1 and outcome.text_at("corrected.verdict") == "new"
     expect listed() == [bench, first] and slots_used(ann) == 3
+  })
+}
+
+test "an ad that's ruled different from all the others takes the slots that it would alone" (
+  a: Goods,
+  b: Goods,
+) with scenarios {
+  offered: Offered = each(:single(a, true), :priced(b, a), :joined(b, a))
+  earlier: List<Offered> =
+    each([:single(a, false), :single(b, false)], [:priced(a, b)], [:joined(a, b), :priced(a, b)])
+  others = earlier.map(it => it.ad()).filter(it => it.fingerprint() != offered.ad().fingerprint())
+  with_server(() => {
+    (ann, bo, admin) = (sign_up("ann"), sign_up("bo"), log_in("admin"))
+    ids = List.filled_by(others.size, at => posted(ann, Ad {
+      ..others[at],
+      category: Category.all[at],
+    }))
+
+    id = posted(ann, offered.ad())
+    for other in ids {
+      expect rule_on(admin, id, "different", other).status() == 201
+    }
+
+    _ = posted(bo, offered.ad())
+    expect slots_used(ann) == slots_used(bo)
   })
 }
 

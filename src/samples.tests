@@ -23,3 +23,18 @@ pub fn oak(title: Str, dollars: Int) -> Ad { sample(title, "Solid oak. Collectio
 pub fn oak_table() -> Ad { oak("Oak dining table", 150) }
 
 pub fn oak_chairs() -> Ad { oak("Oak dining chairs", 120) }
+
+// Ads whose words overlap, some of which name others or give them prices.
+pub type Goods = bike | helmet | bike_with_helmet | red_bike | oak_table | oak_chairs
+pub type Offered = single(Goods, is_cheap: Bool) | priced(Goods, Goods) | joined(Goods, Goods)
+
+fn Goods.words(self) -> Text { @name.replace("_", " ") }
+
+pub fn Offered.ad(self) -> Ad {
+  match self {
+    :single(goods, is_cheap) =>
+      sample(goods.words(), if is_cheap { "Collect" } else { "" }, if is_cheap { 60 } else { 100 })
+    :priced(a, b) => sample("Moving", "{a.words()} $100, {b.words()} $60")
+    :joined(a, b) => sample("{a.words()} and {b.words()}")
+  }
+}

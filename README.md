@@ -128,7 +128,9 @@ so. Nothing checks that of a ledger as it's read from the disk.
 - It changes the slots of one ad alone, and `slots_restored` is exactly what the seller's use falls
   by. That's 0 for an ad that was over the limit. A refused ruling changes nothing.
 - `same` gives back one slot, or none if the items were one thing already.
-- `different` charges one slot for each thing that the two ads shared.*
+- `different` charges one slot for each thing that the two ads shared. But an ad that's a bundle
+  neither by its prices nor by a count pays for one, and only if it has no slot yet.* Looking up
+  whether it had such prices is only tested.
 - A lower count of `items` gives back a slot for each thing too many, up to all that the ad took. A
   higher one charges a slot for each thing added. If an earlier count folded away an item that was a
   repeat, it's only proved to charge no more than that.*

@@ -184,13 +184,15 @@ pub fn Entry.share_slot(edit self, likeliest: Size, earlier: ItemId, thing: Thin
   @repeat(index, earlier, thing)
 }
 
-// Gives a slot of its own to each thing that this ad shares with `other`.
-pub fn Entry.separate_from(edit self, other: Entry) {
+// Gives a slot of its own to each thing that this ad shares with `other`. If it's a bundle only by
+// what it matched, then those things are one item, and need one slot between them.
+pub fn Entry.separate_from(edit self, other: Entry, is_itemized: Bool) {
   claim if owns_its_things(old self) { owns_its_things(self) }
   claim identical(self, Entry { ..old self, items: @items }) and @items.size == (old @items).size
   claim every index, item in @items { item.source is :own or item == (old @items)[index] }
   claim if every item in old @items { not (item.takes_slot() and other.offers(item.thing)) } {
-    @slots() - (old self).slots() == things_in(old @items).count(thing => other.offers(thing))
+    @slots() - (old self).slots()
+      == cost_of_parting(old @items, other, (old self).slots(), is_itemized)
   }
 
   var separated = List<Thing>()
@@ -201,15 +203,22 @@ pub fn Entry.separate_from(edit self, other: Entry) {
 
     invariant if every item in old @items { not (item.takes_slot() and other.offers(item.thing)) } {
       @slots() - (old self).slots()
-        == things_in((old @items)[..index]).count(thing => other.offers(thing))
+        == cost_of_parting((old @items)[..index], other, (old self).slots(), is_itemized)
     }
 
     Item { thing, is_folded, .. } = @items[index]
     if is_folded or not other.offers(thing) { continue }
-    item = Item { ..@own_item(index), is_folded: separated.has(thing) }
+    has_slot = if is_itemized { separated.has(thing) } else { @slots() > 0 }
+    item = Item { ..@own_item(index), is_folded: has_slot }
     separated.push(thing)
     @items[index] = item
   }
+}
+
+// What an ad that has `slots` already is charged when these items are parted from `other`.
+pub spec fn cost_of_parting(items: [Item], other: Entry, slots: Int, is_itemized: Bool) -> Int {
+  shared = things_in(items).count(thing => other.offers(thing))
+  if is_itemized { shared } else if slots == 0 { min(shared, 1) } else { 0 }
 }
 
 // Adds items of its own to the ad, until it has `size`.

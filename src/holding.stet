@@ -32,6 +32,10 @@ spec fn count_in(ruling: Ruling, fingerprint: Fingerprint) -> Int? {
   if ruling.decision is :items(count) { count } else { none }
 }
 
+spec fn is_counted(fingerprint: Fingerprint, rulings: [Ruling]) -> Bool {
+  any ruling in rulings { count_in(ruling, fingerprint) is not none }
+}
+
 // The ad offers as many things as the latest count of it says.
 spec fn has_ruled_count(entry: Entry, rulings: [Ruling]) -> Bool {
   every at, ruling in rulings {

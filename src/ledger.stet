@@ -6,8 +6,8 @@ import json { Json }
 import server/store
 import ./ad { Category }
 import ./entry {
-  Entry, owns_its_things, has_separate_things, is_fair_recount, is_offered, Item, ItemId, Items,
-  term, Thing, thing_in, things_in,
+  cost_of_parting, Entry, owns_its_things, has_separate_things, is_fair_recount, is_offered, Item,
+  ItemId, Items, term, Thing, thing_in, things_in,
 }
 import ./letters { Fingerprint }
 import ./proofs/lists

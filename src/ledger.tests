@@ -122,7 +122,7 @@ test "an item that leaves its bundle keeps the bundle's waiting period" {
 }
 
 fn Ledger.rule_pair(edit self, a: Str, b: Str, items: (Size, Size)?, at: Moment) -> Int {
-  @rule(@pair_ruling(@position(a), @position(b), items, "mo", at))
+  @rule(@pair_ruling(@position(a), @position(b), items, "mo", at), is_priced: true)
 }
 
 fn Ledger.same(edit self, a: Str, b: Str, at: Moment) -> Int { @rule_pair(a, b, (0, 0), at) }
@@ -130,7 +130,7 @@ fn Ledger.same(edit self, a: Str, b: Str, at: Moment) -> Int { @rule_pair(a, b, 
 fn Ledger.different(edit self, a: Str, b: Str, at: Moment) -> Int { @rule_pair(a, b, none, at) }
 
 fn Ledger.has_items(edit self, id: Str, count: ItemCount, at: Moment) -> Int {
-  @rule(@count_ruling(@position(id), count, "mo", at))
+  @rule(@count_ruling(@position(id), count, "mo", at), is_priced: true)
 }
 
 fn Ledger.entry(self, id: Str) -> Entry { @entries[@position(id)] }
@@ -499,14 +499,15 @@ fn take_steps(steps: [Step]) {
       :wait(days) => now = now + 24h * days
       else => {
         ruling = (ledger.ruling_in(step, now) catch _ { none }) else continue
-        restored = ledger.rule(ruling) catch _ {
+        is_priced = number % 2 == 0
+        restored = ledger.rule(ruling, is_priced) catch _ {
           expect ledger == before
           continue
         }
 
         expect ledger.all_slots(now) == before.all_slots(now) - restored
         var again = copy ledger
-        expect again.rule(ruling) == 0 and again.listed(now) == ledger.listed(now)
+        expect again.rule(ruling, is_priced) == 0 and again.listed(now) == ledger.listed(now)
       }
     }
 

@@ -103,7 +103,12 @@ fn rule(moderator: Staff<Text>, request: Request, id: Str, order: Order) -> Resp
     var ledger = account.ledger(state)
     (ruling, slots_restored) = {
       made = ruling_for(ledger, ledger.position(id), order, tx)
-      (made, ledger.rule(made))
+      is_priced = ledger.entries.any(entry => {
+        entry.fingerprint == made.ad.fingerprint
+          and not account.wording(state, entry.id).parts.is_empty()
+      })
+
+      (made, ledger.rule(made, is_priced))
     } catch Objection(objection) {
       fail explained(objection)
     }

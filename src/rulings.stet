@@ -108,7 +108,8 @@ spec fn is_named(name: Named, entry: Entry) -> Bool {
 }
 
 // Returns how many slots the seller gets back, which is negative if the ruling takes some.
-pub fn Ledger.rule(edit self, ruling: Ruling) -> Int {
+// `is_priced` says whether the ruled ad's wording was ever read as a bundle by its prices.
+pub fn Ledger.rule(edit self, ruling: Ruling, is_priced: Bool) -> Int {
   claim if fails { identical(self, old self) }
   claim if is_sound(old @entries, ruling.at) and names_later_ad_first(ruling, old @entries) {
     is_sound(@entries, ruling.at)
@@ -143,15 +144,16 @@ pub fn Ledger.rule(edit self, ruling: Ruling) -> Int {
     result == if was_same or entry.is_over_limit { 0 } else { 1 }
   }
 
-  // `different` charges a slot for each thing that the two ads shared. A lower count gives back a
-  // slot for each thing too many, up to all that the ad took, and a higher one charges for the
-  // rest.
+  // `different` charges a slot for each thing that the two ads shared, or one in all if neither
+  // prices nor a count made the ad a bundle. A lower count gives back a slot for each thing too
+  // many, up to all that the ad took, and a higher one charges for the rest.
   claim if succeeds
       and is_sound(old @entries, ruling.at)
       and names_later_ad_first(ruling, old @entries)
       and (old self).find(ruling.ad.id) is some(ruled)
       and not (old @entries)[ruled].is_over_limit {
-    is_fair(result, (old @entries)[ruled], ruling.decision, old @entries)
+    is_itemized = is_priced or is_counted(ruling.ad.fingerprint, old @rulings)
+    is_fair(result, (old @entries)[ruled], ruling.decision, is_itemized, old @entries)
   }
 
   claim has_same_ads(@entries, old @entries)
@@ -185,12 +187,19 @@ pub fn Ledger.rule(edit self, ruling: Ruling) -> Int {
   at = @position(ruling.ad.id)
   misjudged = @entries[at]
   if ruling.at >= misjudged.posted_at + term { fail Objection.too_old }
-  corrected = @corrected(misjudged, ruling.decision)
+  is_itemized = is_priced or @ruled_count(ruling.ad.fingerprint) is not none
+  corrected = @corrected(misjudged, ruling.decision, is_itemized)
   restored = if misjudged.is_over_limit { 0 } else { misjudged.slots() - corrected.slots() }
 
   spec was_sound = is_sound(@entries, ruling.at) and names_later_ad_first(ruling, @entries)
   prove if was_sound {
-    is_fair(misjudged.slots() - corrected.slots(), misjudged, ruling.decision, @entries)
+    is_fair(
+      misjudged.slots() - corrected.slots(),
+      misjudged,
+      ruling.decision,
+      is_itemized,
+      @entries,
+    )
   } by {
     own_things_are_new(@entries, at, ruling.at)
   }
@@ -223,11 +232,17 @@ pub fn Ledger.rule(edit self, ruling: Ruling) -> Int {
 }
 
 // Whether `restored` is the right amount for a ruling of `different`, or of a count.
-spec fn is_fair(restored: Int, entry: Entry, decision: Decision, entries: [Entry]) -> Bool {
+spec fn is_fair(
+  restored: Int,
+  entry: Entry,
+  decision: Decision,
+  is_itemized: Bool,
+  entries: [Entry],
+) -> Bool {
   match decision {
     :different(other) => every earlier in entries {
       if earlier.id == other.id {
-        restored == -things_in(entry.items).count(thing => earlier.offers(thing))
+        restored == -cost_of_parting(entry.items, earlier, entry.slots(), is_itemized)
       }
     }
     :items(count) => is_fair_recount(restored, entry, count)
@@ -235,7 +250,7 @@ spec fn is_fair(restored: Int, entry: Entry, decision: Decision, entries: [Entry
   }
 }
 
-fn Ledger.corrected(self, misjudged: Entry, decision: Decision) -> Entry {
+fn Ledger.corrected(self, misjudged: Entry, decision: Decision, is_itemized: Bool) -> Entry {
   claim if succeeds { is_correction(result, misjudged, decision, @entries) }
   claim if succeeds and decision is :items(count) and has_separate_things(misjudged) {
     is_fair_recount(misjudged.slots() - result.slots(), misjudged, count)
@@ -248,13 +263,13 @@ fn Ledger.corrected(self, misjudged: Entry, decision: Decision) -> Entry {
         not (item.takes_slot() and @entries[at].offers(item.thing))
       } {
     result.slots() - misjudged.slots()
-      == things_in(misjudged.items).count(thing => @entries[at].offers(thing))
+      == cost_of_parting(misjudged.items, @entries[at], misjudged.slots(), is_itemized)
   }
 
   var entry = copy misjudged
   match decision {
     :items(count) => entry.recount(count)
-    :different(other) => entry.separate_from(@counterpart(entry, other))
+    :different(other) => entry.separate_from(@counterpart(entry, other), is_itemized)
     :same(item, other, other_item) => {
       thing = @counterpart(entry, other).thing_at(other_item) else fail Objection.no_such_item
       current = entry.thing_at(item) else fail Objection.no_such_item

@@ -42,7 +42,9 @@ fn put_ledger(edit state: State, seller: Str, count: Int? = none) {
   at = Moment.epoch()
   _ = kept.submit(Arrival { id: "a", category: :sports, fingerprint: "a", at, repeats: [none] })
   if count is some(items) {
-    _ = kept.rule(kept.count_ruling(0, items, "mo", at)) catch _ { panic("refused") }
+    _ = kept.rule(kept.count_ruling(0, items, "mo", at), is_priced: false) catch _ {
+      panic("refused")
+    }
   }
 
   state.ledgers.put(seller, Private(seller, kept))
@@ -76,7 +78,7 @@ test "a moderator rules in their own name, and does nothing else to the seller's
       _ = kept.submit(Arrival { id: "b", category: :sports, fingerprint: "b", at, repeats: [none] })
     :delete => kept.remove(0, at)
     :move => kept.move_to_top(0, at)
-    :rule_again => _ = kept.rule(kept.count_ruling(0, 1, "mo", at))
+    :rule_again => _ = kept.rule(kept.count_ruling(0, 1, "mo", at), is_priced: false)
   }
 
   expect is_allowed(

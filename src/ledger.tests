@@ -174,6 +174,21 @@ test "a wrong bundle gives back its extra slots, and a missed one takes them" {
   expect not ledger.post("a 3", :sports, day(3)).is_over_limit
 }
 
+test "a count that's raised again brings back a repeat before it charges a slot" {
+  var ledger = Ledger()
+  for id in ["a", "b"] { _ = ledger.post(id, :garden, day(0)) }
+  _ = ledger.post("c", :sports, day(0), [none, item("a"), item("b")])
+  expect ledger.has_items("c", 1, day(1)) == 1 and ledger.has_items("c", 2, day(1)) == 0
+}
+
+test "a count can be raised after an item that it folded was ruled different" {
+  var ledger = Ledger()
+  for id in ["a", "b"] { _ = ledger.post(id, :garden, day(0)) }
+  _ = ledger.post("c", :sports, day(0), [item("a"), item("b")])
+  expect ledger.has_items("c", 1, day(1)) == 0 and ledger.different("c", "b", day(1)) == 0
+  expect ledger.has_items("c", 2, day(1)) == -1 and ledger.listed(day(1)) == ["b", "c"]
+}
+
 test "joining a listed ad to a duplicate that the seller removed leaves it listed" {
   var ledger = Ledger()
   for id in ["a", "b"] { _ = ledger.post(id, :sports, day(0)) }

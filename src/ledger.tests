@@ -591,3 +591,42 @@ test "after a ruling, everything is as if the verdict had been right from the st
     expect entry.ends_at() == right.entries[at].ends_at()
   }
 }
+
+// Returns a ledger with a bundle, and an earlier ad "n" for each item n that `is_repeat`.
+fn ledger_with_bundle(is_repeat: [Bool]) -> Ledger {
+  var ledger = Ledger()
+  for at in 0..is_repeat.size { _ = ledger.post("{at}", :garden, day(0)) }
+  _ = ledger.post(
+    "bundle",
+    :sports,
+    day(1),
+    List.filled_by(is_repeat.size, at => {
+      if is_repeat[at] { item("{at}") } else { none }
+    }),
+  )
+
+  ledger
+}
+
+test "a count that's been corrected costs what the right count would have" {
+  var right = ledger_with_bundle([each(true, false), each(true, false), each(true, false)])
+  var corrected = copy right
+  _ = corrected.has_items("bundle", each(1..=4), day(2))
+
+  // A count doesn't say which items it keeps, so one with a `different` is put back to all three.
+  (count, other): (ItemCount, Int?) = if each(true, false) {
+    (each(1..=4), none)
+  } else {
+    (3, each(0..3))
+  }
+
+  if other is some(at) {
+    _ = right.different("bundle", "{at}", day(2))
+    _ = corrected.different("bundle", "{at}", day(2))
+  }
+
+  _ = right.has_items("bundle", count, day(2))
+  _ = corrected.has_items("bundle", count, day(2))
+  expect corrected.all_slots(day(2)) == right.all_slots(day(2))
+  expect corrected.listed(day(2)) == right.listed(day(2))
+}

@@ -84,6 +84,7 @@
   gets the place that it would have had, and an ad that it wrongly replaced is listed again.
 - An ad that was a bundle only by what it matched, and not by its prices or a count, pays one slot
   in all for `different`. If it really has more items, that takes a count.
+- A lower count drops the items that took a slot first, and a higher one brings back repeats first.
 - If `same` joins two listed ads, the later stays. If only one was listed, that one stays.
 - A ruling applies for good to copies of its two ads. A rewording follows the ad that it's closest to.
 - An ad keeps an item that was ruled `same`, even if its wording no longer reads as a bundle.

@@ -207,7 +207,14 @@ pub fn Entry.separate_from(edit self, other: Entry, is_itemized: Bool) {
     }
 
     Item { thing, is_folded, .. } = @items[index]
-    if is_folded or not other.offers(thing) { continue }
+    if not other.offers(thing) { continue }
+
+    // A folded item is parted too, since a higher count would bring it back.
+    if is_folded {
+      @items[index] = Item { ..@own_item(index), is_folded }
+      continue
+    }
+
     has_slot = if is_itemized { separated.has(thing) } else { @slots() > 0 }
     item = Item { ..@own_item(index), is_folded: has_slot }
     separated.push(thing)
@@ -227,7 +234,7 @@ pub fn Entry.grow_to(edit self, size: Int) {
 }
 
 // Makes the ad offer `count` things. Items that took a slot are the first to be folded, and those
-// that offer one of `kept` are the last.
+// that offer one of `kept` are the last. Repeats are the first to be brought back.
 pub fn Entry.recount(edit self, count: Int, kept: [Thing] = []) {
   require count >= 1
   claim @thing_count() == count
@@ -287,16 +294,14 @@ pub fn Entry.recount(edit self, count: Int, kept: [Thing] = []) {
     }
 
     spec before = @items
-    match @items.find_where(item => item.is_folded) {
+    folded = @items.find_where(item => item.is_folded and item.source is not :own)
+      else @items.find_where(item => item.is_folded)
+    match folded {
       some(index) => @items[index].is_folded = false
       none => @items.push(@own_item(@items.size))
     }
 
-    proof adds_a_thing(
-      before,
-      @items,
-      @items[before.find_where(item => item.is_folded) else before.size].thing,
-    )
+    proof adds_a_thing(before, @items, @items[folded else before.size].thing)
   }
 }
 

@@ -222,6 +222,19 @@ test "one item with a second price takes one slot" with scenarios {
   })
 }
 
+test "one item whose details are listed with numbers takes one slot" with scenarios {
+  ad = each(
+    sample("Desk", "Width 120\nDepth 60\nHeight 75", 60),
+    sample("Flat to let", "Rent: 475\nBedrooms: 2\nBathrooms: 1", 475),
+    sample("Sofa", "Grey sofa 200\nCall Ann on 07700 900123", 200),
+    sample("Sofa", "Comfy sofa, was 400\nGrey sofa now 200", 200),
+  )
+  with_server(() => {
+    ann = sign_up("ann")
+    expect submit(ann, ad).text_at("verdict") == "new" and slots_used(ann) == 1
+  })
+}
+
 test "a deleted ad with a second price is a repost when it's reworded" with scenarios {
   with_server(() => {
     ann = sign_up("ann")

@@ -64,6 +64,8 @@ test "these are still bundles" {
     ("Bike", "$120. Also $20 for a helmet", 2),
     ("Bike", "$120\n$20 helmet also available", 2),
     ("Lamp $10, desk $40", "Asking $40", 2),
+    ("Moving sale", "Desk was 200 now 120\nLamp was 20 now 10", 2),
+    ("Bikes", "Racer with 21 gears 120\nTandem with 7 gears 90", 2),
     ("Moving sale", "$120, or $130 delivered\nDesk: 100\nLamp: 20", 2),
   )
   expect of(sample(title, description, 120)).size == count
@@ -125,5 +127,35 @@ test "prices make a bundle only when two of one kind have names" (
     may_miss =
       layout is :sentences and mentions.any(it => it.label is :remark and it.rate is not none)
     expect may_miss or counted.size >= kinds.size
+  }
+}
+
+type Goods = desk | lamp | phone | car_seats
+type Detail = width | seat_height | bedrooms | mileage | frame_size
+
+type Line = item(Goods) | detail(Detail) | remark(is_before: Bool) | phone_number(is_split: Bool)
+
+fn Line.written(self, number: Int, link: Str) -> Text {
+  match self {
+    :item(goods) => "{goods.name.replace("_", " ")}{link}{number}"
+    :detail(detail) => "{detail.name.replace("_", " ")}{link}{number}"
+    :remark(true) => "Oak finish, was{link}{number}"
+    :remark(false) => "Local delivery{link}{number}"
+    :phone_number(true) => "Ring Ann{link}07700 900123"
+    :phone_number(false) => "Phone{link}07700900123"
+  }
+}
+
+test "in a list with no currency, only the lines that price an item count" (
+  drawn: List<Line>,
+  has_colons: Bool,
+) {
+  // The first line's number is the ad's price.
+  for lines in drawn.first_items(40).chunks(4) {
+    link = if has_colons { ": " } else { " " }
+    text = List.filled_by(lines.size, at => lines[at].written(120 + at, link)).join("\n")
+    items = lines.count(line => line is :item(_))
+    expect of(sample("For sale", text, 120)).size
+      == if lines[0] is :item(_) and items >= 2 { items } else { 0 }
   }
 }

@@ -55,6 +55,9 @@
   $10 lamp". The words of a rate aren't a name, and "$40. A year old" isn't a rate.
 - A price that's in both the title and the description is read where the description has it, unless
   the title is a bundle by itself.
+- Lines that end in a number with no currency ("Desk: 40") are prices too, if the ad's price is one
+  of them or their total. Remarks, phone numbers that begin with 0, and common details such as
+  "Width 60" or "Bedrooms: 2" aren't.
 - A single item with several prices is also matched by the name of each, once it's off the list.
 - A bundle counts as 12 items at most.
 - A list of items with no prices is a bundle only if they're the seller's earlier ads. Otherwise it

@@ -20,6 +20,12 @@ const price_talk = word_set("will would can take accept cash yours lowest best l
   .union(marks_aside)
   .union(marks_aside_after)
 
+// A number that follows one of these describes an item, as in "Seat height 45".
+const details = word_set("""
+  width depth height length diameter size weight capacity age year mileage miles gears owners
+  bedrooms bathrooms quantity qty
+  """)
+
 // The words `first..end` are an amount and its currency.
 data Price { first: Size, end: Size, cents: Cents }
 
@@ -177,7 +183,7 @@ fn without_remarks(prices: [Price], text: Str, all: [Word]) -> List<Price> {
   if plain.is_empty() { copy prices } else { plain }
 }
 
-// Reads lines with no currency, such as "Desk: 40". "Gears: 21" looks the same, so the numbers
+// Reads lines with no currency, such as "Desk: 40". "Shelves: 4" looks the same, so the numbers
 // count as prices only if the ad's price is one of them, or their total.
 fn in_price_list(ad: Ad) -> List<Part> {
   parts = ad.description.lines().filter_map(line => {
@@ -186,12 +192,27 @@ fn in_price_list(ad: Ad) -> List<Part> {
     name = all[..all.size - 1]
     if number.kind is not :number or not names_item(name) { return none }
     cents = try cents_of(number, line[number.start..number.end])
+    if all.any(is_phone_number) or is_detail(name) or ends_in_aside(all, cents) { return none }
     Part { name: line[name[0].start..name[name.size - 1].end], cents }
   })
 
   has_price = parts.any(part => part.cents == ad.price_cents)
     or parts.sum(part => part.cents) == ad.price_cents
   if has_price { parts } else { [] }
+}
+
+fn is_phone_number(word: Word) -> Bool { word.letters.starts_with("0") and word.letters.size >= 4 }
+
+// In "Racer with 21 gears 120" the detail has a number of its own.
+fn is_detail(name: [Word]) -> Bool {
+  name.last() is some(word) and details.has(word.letters) and name.all(it => it.kind is not :number)
+}
+
+// In "Desk was 60 now 40" the remark is about the first number.
+fn ends_in_aside(line: [Word], cents: Cents) -> Bool {
+  start = line[..line.size - 1].find_last_where(word => word.kind is :number) else 0
+  stretch = line[start..]
+  is_aside(stretch, Price { first: stretch.size - 1, end: stretch.size, cents })
 }
 
 fn without_title_repeats(prices: [Price], all: [Word], title_size: Size) -> List<Price> {

@@ -178,6 +178,20 @@ pub fn Entry.repeat(edit self, index: Size, earlier: ItemId, thing: Thing) {
 // Unless the ad offers `thing` already, one of the items that take a slot repeats it instead. The
 // one at `likeliest` is tried first.
 pub fn Entry.share_slot(edit self, likeliest: Size, earlier: ItemId, thing: Thing) {
+  claim if (old self).thing_count() >= 2 { @thing_count() >= 2 }
+  claim identical(self, Entry { ..old self, items: @items }) and @items.size == (old @items).size
+  claim @offers(thing) or every item in @items { not item.takes_slot() }
+  claim if owns_its_things(old self) {
+    every each: Thing {
+      if (old self).offers(each) and each.first_item.ad != @id { @offers(each) }
+    }
+  }
+
+  claim every index, was in old @items {
+    @items[index] == was
+      or (was.takes_slot() and @items[index] == Item { source: :repeat(earlier), thing })
+  }
+
   if @offers(thing) { return }
   is_open = likeliest < @items.size and @items[likeliest].takes_slot()
   index = if is_open { likeliest } else { @items.find_where(item => item.takes_slot()) else return }

@@ -273,7 +273,7 @@ pub fn Ledger.submit(edit self, arrival: Arrival) -> Entry {
   claim if (old self).is_unsettled(arrival.fingerprint, arrival.at)
       and (old self).last_time(arrival.fingerprint) is some(last_time)
       and last_time.thing_count() > 1 {
-    result.thing_count() >= 2 and pays_for_none_twice(result, last_time, old @entries)
+    result.thing_count() >= 2 and pays_for_none_twice(result, last_time.items, old @entries)
   }
 
   // An edit or a repost takes no slot, and no submission restarts a waiting period.
@@ -376,13 +376,19 @@ fn Ledger.follow_last_time(self, edit entry: Entry, last_time: Entry) {
   claim identical(entry, Entry { ..old entry, items: entry.items })
   claim if keeps_apart(old entry, self) { keeps_apart(entry, self) }
   claim if owns_its_things(old entry) { owns_its_things(entry) }
-  claim if @is_unsettled(entry.fingerprint, entry.posted_at) {
-    pays_for_none_twice(entry, last_time, @entries)
+  claim if @is_unsettled(entry.fingerprint, entry.posted_at) and owns_its_things(old entry) {
+    pays_for_none_twice(entry, last_time.items, @entries)
   }
 
   entry.recount(max(entry.thing_count(), last_time.thing_count()))
   ruled_out = @ruled_out(entry.fingerprint)
   for index, was in last_time.items {
+    invariant entry.thing_count() >= 2
+    invariant if owns_its_things(old entry) { owns_its_things(entry) }
+    invariant if @is_unsettled(entry.fingerprint, entry.posted_at) and owns_its_things(old entry) {
+      pays_for_none_twice(entry, last_time.items[..index], @entries)
+    }
+
     if was.is_folded or not was.thing.is_running(entry.posted_at) { continue }
     if ruled_out.has(was.thing) { continue }
     entry.share_slot(index, @first_offer(was.thing) else continue, was.thing)
@@ -413,9 +419,10 @@ spec fn is_backed(items: [Item], entries: [Entry]) -> Bool {
 }
 
 // If the ad takes a slot, then it shares each one that's still running from the last time.
-spec fn pays_for_none_twice(entry: Entry, last_time: Entry, entries: [Entry]) -> Bool {
-  every item in entry.items { not item.takes_slot() } or every was in last_time.items {
+spec fn pays_for_none_twice(entry: Entry, last_time: [Item], entries: [Entry]) -> Bool {
+  every item in entry.items { not item.takes_slot() } or every was in last_time {
     has_slot = was.thing.is_running(entry.posted_at)
+      and was.thing.first_item.ad != entry.id
       and any other in entries { not other.is_over_limit and other.offers(was.thing) }
     was.is_folded or not has_slot or entry.offers(was.thing)
   }

@@ -239,8 +239,6 @@ pub fn Ledger.submit(edit self, arrival: Arrival) -> Entry {
   claim @entries == old @entries + [result]
   claim if is_sound(old @entries, arrival.at) and is_unused(arrival.id, old @entries) {
     is_sound(@entries, arrival.at)
-  } by {
-    adding_is_sound(old @entries, result)
   }
 
   // Nobody posts their way over the limit, and nobody is held back who is within it.
@@ -383,7 +381,6 @@ fn Ledger.follow_last_time(self, edit entry: Entry, last_time: Entry) {
   entry.recount(max(entry.thing_count(), last_time.thing_count()))
   ruled_out = @ruled_out(entry.fingerprint)
   for index, was in last_time.items {
-    invariant entry.thing_count() >= 2
     invariant if owns_its_things(old entry) { owns_its_things(entry) }
     invariant if @is_unsettled(entry.fingerprint, entry.posted_at) and owns_its_things(old entry) {
       pays_for_none_twice(entry, last_time.items[..index], @entries)

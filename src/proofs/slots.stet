@@ -85,12 +85,6 @@ proof fn held_is_offered(entries: [Entry], thing: Thing, category: Category, now
   accepted = entries.filter(entry => not entry.is_over_limit)
   claim is_offered(thing, accepted.flat_map(entry => entry.items))
   claim thing.category == category and now < thing.since + term
-
-  holder = entries.first_where(
-    entry => is_held(entry, category, now) and holds_slot_for(entry, thing)
-  ) else return
-  item = holder.items.first_where(each => each.takes_slot() and each.thing == thing) else return
-  prove accepted.flat_map(entry => entry.items).has(item)
 }
 
 proof fn counts_running_things(entries: [Entry], category: Category, now: Moment) {

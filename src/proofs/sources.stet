@@ -32,23 +32,12 @@ proof fn forgetting_is_sound(entries: [Entry], now: Moment) {
   first = entries.find_where(entry => not is_old(entry, now)) else entries.size
   filter_none(entries[..first], entry => not is_old(entry, now))
   filter_all(entries[first..], entry => not is_old(entry, now))
-  prove entries.filter(entry => not is_old(entry, now)) == entries[first..]
   prove every at in first..entries.size {
     names_earlier_ads(entries[first..], at - first, now)
       and agrees_with_sources(entries[first..], at - first)
   } by {
     prove names_earlier_ads(entries, at, now) and agrees_with_sources(entries, at)
   }
-}
-
-proof fn adding_is_sound(entries: [Entry], entry: Entry) {
-  require is_sound(entries, entry.posted_at), is_unused(entry.id, entries)
-  require owns_its_things(entry), is_backed(entry.items, entries)
-  require if entry.copy_of is some(id) {
-    any source in entries { source.id == id and not source.is_over_limit }
-  }
-
-  claim is_sound(entries + [entry], entry.posted_at)
 }
 
 // Each repeat was there before, or is the one that a ruling of `same` asks for.

@@ -19,28 +19,28 @@ fn submit(
   admission.ledger
 }
 
-// One seller's ads, all sent at the same moment.
-type Seller { state: State = State {}, account: Account }
+// One seller's ads, and a clock that stands still unless a test moves it.
+type Seller { state: State = State {}, account: Account, now: Moment = Moment.epoch() }
 
 fn Seller.new() -> Seller {
   Seller { account: access.writer_account(saved_state.fake_tx("ann", Moment.epoch())) }
 }
 
-fn Seller.shortlist(self, ad: Ad) -> Shortlist { shortlist(@state, @account, ad, Moment.epoch()) }
+fn Seller.shortlist(self, ad: Ad) -> Shortlist { shortlist(@state, @account, ad, @now) }
 
 // Each ad goes in the next category, so that the first 30 are within the limit.
 fn Seller.finish(edit self, ad: Ad, short: Shortlist) -> Entry {
   number = @account.ledger(@state).entries.size
   placed = Ad { ..ad, category: Category.all[number % Category.all.size] }
-  submit(edit @state, @account, "{number}", placed, short, Moment.epoch()).entries[number]
+  submit(edit @state, @account, "{number}", placed, short, @now).entries[number]
 }
 
 fn Seller.post(edit self, ad: Ad) -> Entry { @finish(ad, @shortlist(ad)) }
 
 fn Seller.delete(edit self, id: Str) {
   var ledger = @account.ledger(@state)
-  ledger.remove(ledger.position(id), Moment.epoch())
-  board.save(edit @state, @account, ledger, Moment.epoch())
+  ledger.remove(ledger.position(id), @now)
+  board.save(edit @state, @account, ledger, @now)
 }
 
 fn Seller.listed(self) -> List<Text> { @state.listings.all().keys().sorted() }
@@ -246,6 +246,20 @@ test "an ad that went uncompared, since its seller had sent too many, isn't take
     code: "busy",
     ..,
   }
+}
+
+test "an ad repeats the next closest, if the closest ends while it's being compared" {
+  var seller = Seller()
+  _ = seller.post(sample("Girls winter coat", "", 100))
+  seller.now = seller.now + 24h
+  _ = seller.post(sample("Boys winter coat", "", 80))
+  seller.delete("1")
+
+  seller.now = Moment.epoch() + term - 1ms
+  again = sample("Girls winter coat", "Warm", 100)
+  early = seller.shortlist(again)
+  seller.now = seller.now + 1ms
+  expect seller.finish(again, early).verdict() is :repost
 }
 
 // Pieces that the readers of prices and words treat specially, to be joined in any order.

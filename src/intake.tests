@@ -43,6 +43,12 @@ fn Seller.delete(edit self, id: Str) {
   board.save(edit @state, @account, ledger, @now)
 }
 
+fn Seller.rule_same(edit self, a: Size, b: Size) {
+  var ledger = @account.ledger(@state)
+  _ = ledger.rule(ledger.pair_ruling(a, b, (0, 0), "mo", @now), is_priced: false)
+  board.save(edit @state, @account, ledger, @now)
+}
+
 fn Seller.listed(self) -> List<Text> { @state.listings.all().keys().sorted() }
 
 // Any two of these ads share enough wording to match, so only their titles can tell them apart.
@@ -190,6 +196,28 @@ test "the shortlist gives the verdict that comparing every ad would" (
   var seller = Seller()
   for event in events.first_items(20) { seller.take_part_in(event) }
   seller.expect_shortlist_to_suffice(offered.ad(), meanwhile)
+}
+
+test "the shortlist gives that verdict too if an ad ends meanwhile, by time or by a ruling" (
+  coats: [Coat; 3],
+  coat: Coat,
+) {
+  var seller = Seller()
+  for earlier in coats {
+    _ = seller.post(earlier.ad())
+    seller.now = seller.now + 24h
+  }
+
+  for id in seller.listed() { seller.delete(id) }
+
+  // Either the first ad is about to end, or it has, and the second is ruled to be the same.
+  is_ruled = each(false, true) and coats[0] != coats[1]
+  seller.now = Moment.epoch() + term - if is_ruled { 0ms } else { 1ms }
+  short = seller.shortlist(coat.ad())
+  if is_ruled { seller.rule_same(1, 0) } else { seller.now = seller.now + 1ms }
+
+  var slow = copy seller
+  expect seller.finish(coat.ad(), short) == slow.finish(coat.ad(), everything)
 }
 
 test "the shortlist keeps each ad that a bundle's verdict turns on" {

@@ -98,7 +98,8 @@
   one currency for the whole site.
 - A seller may send 200 submissions in 30 days, and have 8 requests open at once.
 - A submission gets 409 `busy`, and has to be sent again, if it would be judged against more than 30
-  ads that it wasn't compared with beforehand, as when that many arrive meanwhile.
+  ads that it wasn't compared with beforehand, as when that many arrive meanwhile. If a slot ends or
+  a moderator rules meanwhile, all of the seller's ads count toward that.
 - If another of the seller's ads arrives while a bundle is being compared, the bundle falls back on
   30 other matching ads at most.
 - A submission is deleted when its seller sends another, 90 days or more later.

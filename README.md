@@ -172,8 +172,8 @@ of each ad.
 - Which ads are alike, which titles tell two apart, and which prices make a bundle, since those are
   judgments of wording. So is which part of a bundle repeats which item.
 - That capitals, spacing and punctuation don't change a fingerprint, for every assigned character.
-- That the shortlist gives the verdict that comparing every ad would, even if another ad arrives or
-  is deleted meanwhile.
+- That the shortlist gives the verdict that comparing every ad would, even if another ad arrives, is
+  deleted or ends meanwhile.
 - That a fair ruling is accepted, that all the copies of its ads follow it, and that it puts waiting
   periods and the list as a right verdict would have.
 - That a thing is listed in one ad at a time, and the public list's order, contents and end dates.

@@ -16,7 +16,12 @@ import ./state { State, Submission }
 // Comparing an ad with hundreds of long ones can take a second, and every other writer waits for a
 // change. So that's done in a read first. The change then judges the ad against just the closest
 // ones, and any that have arrived since.
-pub data Shortlist { closest: List<Text> = [], seen_turns: Int }
+pub data Shortlist {
+  closest: List<Text> = [],
+  seen_turns: Int,
+  seen_rulings: Int = 0,
+  made_at: Moment = Moment.epoch(),
+}
 
 // Turns count from 1, so this has every entry.
 const everything = Shortlist { seen_turns: 0 }
@@ -31,7 +36,7 @@ pub fn shortlist(state: State, account: Account, ad: Ad, now: Moment) -> Shortli
   wordings = account.wordings(state, to_compare(ledger, ad, everything, now))
   (_, judgment) = judge(ledger, wordings, ad, now)
   closest = judgment.findings.map(found => found.earlier_ad) + judgment.contenders
-  Shortlist { closest, seen_turns: ledger.turns }
+  Shortlist { closest, seen_turns: ledger.turns, seen_rulings: ledger.rulings.size, made_at: now }
 }
 
 // The ledger's last entry is the new ad's, and `forgotten` has the ids of those that it has
@@ -56,21 +61,24 @@ pub fn decide(
   }
 
   // No ad is refused for what it says.
-  claim fails
-    == (account.ledger(state).is_flooded(now)
-      or account.ledger(state).entries.count(entry => entry.turn > short.seen_turns) > 30)
+  claim {
+    before = account.ledger(state)
+    seen_turns = short.as_of(before, now).seen_turns
+    fails == (before.is_flooded(now) or before.entries.count(entry => entry.turn > seen_turns) > 30)
+  }
 
   var ledger = account.ledger(state)
   if ledger.is_flooded(now) {
     fail error.conflict("You've sent too many ads in 30 days.", code: "too_many_submissions")
   }
 
-  if ledger.entries.count(entry => entry.turn > short.seen_turns) > max_unseen {
+  current = short.as_of(ledger, now)
+  if ledger.entries.count(entry => entry.turn > current.seen_turns) > max_unseen {
     fail error.conflict("You've sent too many ads at once. Send this one again.", code: "busy")
   }
 
   forgotten = ledger.forget_old(now)
-  wordings = account.wordings(state, to_compare(ledger, ad, short, now))
+  wordings = account.wordings(state, to_compare(ledger, ad, current, now))
   submission = admit(edit ledger, wordings, id, ad, now)
   Admission { ledger, submission, forgotten }
 }
@@ -183,6 +191,16 @@ fn admit(edit ledger: Ledger, wordings: [Wording?], id: Str, ad: Ad, now: Moment
   }
 
   Submission(ad, priced, first_verdict, findings)
+}
+
+// If a thing has ended or a moderator has ruled since, the closest ads may be out of the running,
+// and any other could win.
+fn Shortlist.as_of(self, ledger: Ledger, now: Moment) -> Shortlist {
+  has_any_ended = ledger.entries.any(entry => {
+    entry.items.any(item => item.thing.is_running(@made_at) and not item.thing.is_running(now))
+  })
+
+  if has_any_ended or ledger.rulings.size != @seen_rulings { everything } else { self }
 }
 
 fn Shortlist.has(self, entry: Entry) -> Bool { entry.turn > @seen_turns or @closest.has(entry.id) }

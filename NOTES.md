@@ -1,6 +1,28 @@
 # Notes
 
 ## Open questions about the spec
+- **May a bundle bring items into a category from slots in others?** Today it may. Five cars posted
+  under three categories can be joined in one ad under vehicles, which uses one slot there. The
+  other way is to charge each item in the category that the bundle is listed in.
+- **Should a ruling reach every version of an ad?** Today it corrects only the one that it names. A
+  count of 1 on a rewording of a wrong bundle gives back nothing, and a count of 3 on each of two
+  versions charges five slots. `different` on a rewording of a wrong edit lists both versions, and
+  leaves the replaced ad down. The moderator has to rule on the first version instead.
+- **Does the week run on past a slot's end?** Not today. An ad that moved to the top on day 28 is new
+  on day 30, and so is on top again. It could instead keep its place until the week is up.
+- **Should a ruling revive an ended ad that's since been posted in other words?** Today `different`
+  does, so both are listed and charged until a moderator rules them `same`. Only a copy stops it.
+  The other way is never to revive an ad.
+- **Should one item that matches a whole bundle count as all its items?** Today it does. "Oak dining
+  bench" replaces a priced "Oak dining set", and unless a moderator rules, the same words take two
+  slots next month. It could count as one, but then a bundle could drop its prices to pay less.
+- **Should a title word be found inside a longer one?** Today "Mens winter coat" is an edit of a
+  listed "Womens winter coat", and takes it down, since spacing is allowed for. Asking for whole
+  words would charge a slot for some edits that run words together.
+- **Does "also" reach into the next sentence?** Today it does, so "£300. Also comes with a bag. These
+  go for £450 on eBay" is a bundle. If it didn't, "Also a helmet. Barely used. £20" wouldn't be one.
+- **How much memory may one seller use?** Eight submissions at once, against 200 of the largest ads,
+  take about 1.8 GB between them. Allowing fewer at once would lower that.
 - **What if an ad arrives that can't follow all of its rulings?** The spec has a ruling hold for its
   pair, so it doesn't bind a third ad. If A was ruled the same as B and as C, then B and C can still
   be posted as two things once they've all ended, and A can't repeat both. In such a clash,
@@ -25,13 +47,14 @@
   bundle, and so does the same wording if it's sent again while that ad is kept, since other
   punctuation mustn't make an ad new. A ruling of one item frees it. So does rewording it, once it
   has ended or if it was over the limit.
-- **What about one person with several accounts?** Each account is its own seller.
+- **What about one person with several accounts?** Each account is its own seller. Deleting an
+  account and joining again, even by the same name, gives a fresh allowance and drops its rulings.
 
 ## Rules that must always hold
 1. Nobody gets more free ads in a category than the limit, unless a moderator's ruling puts them over.
 2. Changing only capitals, spacing or punctuation never makes my ad new.
 3. An edit or a repost doesn't use a second slot, and keeps the original's waiting period.
-4. Nothing moves to the top more than once a week, whichever ad it's in.
+4. While its slot lasts, nothing moves to the top more than once a week, whichever ad it's in.
 5. A ruling gives me back exactly what was wrongly taken: no less, no more, and only once.
 6. A ruling holds for that pair of ads, until a moderator rules on the same pair again.
 7. Only I can post, delete or move my ads, and only a moderator can rule on them.
@@ -88,10 +111,11 @@
 - An ad that was a bundle only by what it matched, and not by its prices or a count, pays one slot
   in all for `different`. If it really has more items, that takes a count.
 - A lower count drops the items that took a slot first, and a higher one brings back repeats first.
-- If `same` joins two listed ads, the later stays. If only one was listed, that one stays.
+- If `same` joins two listed ads, the later stays. If only one was listed, that one stays. An ad
+  that was new then shows as a `repost`, either way.
 - A ruling applies for good to copies of its two ads. A rewording follows the ad that it's closest to.
 - An ad keeps an item that was ruled `same`, even if its wording no longer reads as a bundle.
-- A ruling is refused if it would undo one on another pair, or revive an ad that's been posted again.
+- A ruling is refused if it would undo one on another pair, or revive an ad whose copy is running.
 
 ### Limits
 - A title has up to 120 characters, a description 2,000 and a location 80. A price is in cents, of

@@ -115,6 +115,8 @@ so. Nothing checks that of a ledger as it's read from the disk.
 - A submission adds to that count what its `slots` says, or nothing if it's over the limit. So an
   edit or a repost leaves it as it was. Deleting an ad frees no slot.
 - An ad with the same fingerprint as a running one is never new, and takes no slot.
+- A bundle that has ended or was over the limit is still a bundle when it's sent again. If it takes a
+  slot, it shares each one that its items still have. This leaves out a wording with a ruling on it.*
 - When `board.save` stores a ledger, as today's routes all do, the seller's rows on the public list
   become just the ads that the ledger has listed.
 
@@ -129,8 +131,8 @@ so. Nothing checks that of a ledger as it's read from the disk.
   by. That's 0 for an ad that was over the limit. A refused ruling changes nothing.
 - `same` gives back one slot, or none if the items were one thing already.
 - `different` charges one slot for each thing that the two ads shared. But an ad that's a bundle
-  neither by its prices nor by a count pays for one, and only if it has no slot yet.* Looking up
-  whether it had such prices is only tested.
+  neither by its prices nor by a count pays for just one, or none if it has a slot already.* Looking
+  up whether it had such prices is only tested.
 - A lower count of `items` gives back a slot for each thing too many, up to all that the ad took. A
   higher one charges a slot for each thing added. If an earlier count folded away an item that was a
   repeat, it's only proved to charge no more than that.*
@@ -140,11 +142,11 @@ so. Nothing checks that of a ledger as it's read from the disk.
   another count of the same ad.
 - A copy of a running ad offers just what that ad does. Any other ad repeats nothing of an ad that its
   wording was ruled `different` from, and offers as many things as its ruled count.
-- It also offers what a running ad does, if its wording was ruled the `same` as that. This leaves out
-  a clash with a `different`, with a later `same` on that item, or with a count that's less than its
-  number of `same` rulings. NOTES.md has that as an open question.
+- It also offers a running item that it was ruled the `same` as, even if that item's bundle has ended.
+  This leaves out a clash with a `different`, with a later `same` on that item, or with a count
+  that's less than its number of `same` rulings. NOTES.md has that as an open question.
 
-**Titles,** for a submission that's no copy, has no ruling on its wording, and isn't a bundle
+**Titles,** for a submission that's no copy, has no ruling on its wording, and isn't judged a bundle
 - A listed item stays up if each of its versions is a single item that the titles tell from it.
 - It's never new if it scores as a match for a running ad that's off the list, whatever the titles,
   as long as that ad was shortlisted for comparison.
@@ -170,12 +172,14 @@ of each ad.
 
 ### Only tested
 - Which ads are alike, which titles tell two apart, and which prices make a bundle, since those are
-  judgments of wording. So is which part of a bundle repeats which item.
+  judgments of wording. So is which part of a bundle repeats which item, and that a look-alike
+  isn't taken for a bundle of the listed ads that it mentions.
 - That capitals, spacing and punctuation don't change a fingerprint, for every assigned character.
 - That the shortlist gives the verdict that comparing every ad would, even if another ad arrives, is
   deleted or ends meanwhile.
 - That a fair ruling is accepted, that all the copies of its ads follow it, and that it puts waiting
-  periods and the list as a right verdict would have.
+  periods and the list as a right verdict would have. That a corrected count costs what the right
+  one would have.
 - That a thing is listed in one ad at a time, and the public list's order, contents and end dates.
 - That the whole server shows nobody another seller's unlisted ads or rulings, by running it with
   and without them.

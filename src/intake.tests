@@ -318,12 +318,14 @@ test "whatever an ad says, other capitals, spacing or punctuation get it no slot
   disguise: Disguise,
   is_deleted: Bool,
   is_free: Bool,
+  has_price_list: Bool,
 ) {
   var seller = Seller()
+  price_list = if has_price_list { "\nRug 1 eur, vase 2 eur, pan 3 eur, mug 4 eur" } else { "" }
   for (title, description) in ads.first_items(5) {
     ad = sample(
       "x {text_of(title.first_items(3))}",
-      text_of(description),
+      text_of(description) + price_list,
       if is_free { 0 } else { 40 },
     )
     first = seller.post(ad)

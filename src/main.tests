@@ -9,7 +9,9 @@ import ./ad { Ad, Category }
 import ./samples {
   bike, Goods, oak, oak_chairs, oak_table, Offered, reworded_bike, sample, unrelated,
 }
-import ./scenes { appointed, listed, log_in, posted, rule_on, sign_up, slots_used, submit }
+import ./scenes {
+  appointed, count_items, listed, log_in, posted, rule_on, sign_up, slots_used, submit,
+}
 
 fn with_server(scenario: fn()) {
   scenarios.run(main, settings: ["ADMIN_NAME=admin", "ADMIN_PASSWORD=admin password"], scenario)
@@ -444,6 +446,22 @@ test "an ad that was kept off the list as a bundle gets on it after a ruling" wi
 
     edited = Ad { ..lessons, description: "Adult $22, child $11, couple $30, group $40. Evenings." }
     expect submit(ann, edited).text_at("verdict") == "edit" and slots_used(ann) == 1
+  })
+}
+
+test "a count on a rewording of a wrong bundle gives back the slot, once" with scenarios {
+  with_server(() => {
+    (ann, moderator) = (sign_up("ann"), appointed("mo"))
+    car = sample("Ford Focus", "New clutch £450, new tyres £200. Drives well, long MOT.", 1500)
+    bundle = submit(ann, car)
+    expect bundle.text_at("verdict") == "bundle" and slots_used(ann) == 2
+
+    first = bundle.text_at("id")
+    second = posted(ann, Ad { ..car, description: "New clutch, new tyres. Drives well, long MOT." })
+    expect count_items(moderator, second, 1) == 1
+    expect slots_used(ann) == 1 and listed() == [second]
+    for id in [first, second] { expect ann.get("/ads/{id}").int_at("items") == 1 }
+    expect count_items(moderator, first, 1) == 0
   })
 }
 

@@ -44,3 +44,9 @@ pub fn rule_on(moderator: TestClient, id: Str, decision: Str, other: Str) -> Rep
   body = json.object().put("decision", decision).put("other", other).finish()
   moderator.post("/moderation/ads/{id}/rulings", body)
 }
+
+// Rules that an ad has `count` items, and returns how many slots that gave back.
+pub fn count_items(moderator: TestClient, id: Str, count: Int) -> Int {
+  body = json.object().put("decision", "items").put("count", count).finish()
+  moderator.post("/moderation/ads/{id}/rulings", body).int_at("slots_restored")
+}

@@ -630,3 +630,35 @@ test "a count that's been corrected costs what the right count would have" {
   expect corrected.all_slots(day(2)) == right.all_slots(day(2))
   expect corrected.listed(day(2)) == right.listed(day(2))
 }
+
+// Submits an ad that's taken to repeat the whole of an earlier one.
+fn Ledger.reword(
+  edit self,
+  id: Str,
+  earlier: Str,
+  at: Moment,
+  category: Category = :sports,
+) -> Entry {
+  @post(id, category, at, List.filled_by(@entry(earlier).items.size, index => item(earlier, index)))
+}
+
+type Three = Int where 1 <= it <= 3
+
+test "a lower count on any version of a bundle leaves the seller paying for that many" (
+  size: Three,
+  count: Three,
+  sources: List<Few>,
+  ruled: Few,
+) {
+  var ledger = Ledger()
+  _ = ledger.post("first", :sports, day(0), List<ItemId?>.filled(size, none))
+  for number, back in sources.first_items(5) {
+    _ = ledger.reword("{number}", ledger.entries[ledger.recent(back) else 0].id, day(number))
+  }
+
+  (listed, right) = (ledger.listed(day(9)), min(count, size))
+  expect ledger.has_items(ledger.entries[ledger.recent(ruled) else 0].id, right, day(9))
+    == size - right
+  expect ledger.all_slots(day(9)) == right and ledger.listed(day(9)) == listed
+  expect ledger.entries.all(entry => entry.thing_count() == right)
+}

@@ -103,7 +103,12 @@
 ### Rulings
 - A ruling on a pair corrects the later ad, and a ruling on a copy corrects the ad that it copies.
   The ads that repeat the corrected one follow it.
-- A slot is given back by a ruling on the ad that took it, and not on a rewording of that ad.
+- `same` gives a slot back only on the ad that took it, and not on a rewording of that ad.
+- Two ads are *versions* if they offer just the same items, leaving counts aside. An ad that wasn't
+  listed when it was sent is nobody's version.
+- A lower count also corrects each version that has more items and no count of its own. A count is
+  lower if the ad has more items than that, or had before any count. That doesn't bind the other
+  versions' wordings when they're posted again.
 - The corrected ad has to be under 30 days old. For `same`, the earlier ad has to have been running
   when the later one was posted.
 - `different` charges the slot from when the ad was posted, so `slots_restored` is negative. The ad

@@ -33,6 +33,7 @@ pub data Entry {
   fingerprint: Fingerprint,
   posted_at: Moment,
   items: Items,
+  judged_size: Size = 1,  // The items after this many are there only because of a count.
   // Of two ads that offer the same thing, the one with the later turn replaces the other.
   turn: Int,
   copy_of: Text? = none,  // The first running ad with this fingerprint, whose items this repeats.

@@ -1,6 +1,6 @@
 // One seller's allowance. It keeps no counters: slots and waiting periods are worked out from the
 // ads, so there's nothing that could drift from them.
-part holding, precedents, rulings, soundness, proofs/slots, proofs/sources
+part holding, precedents, rulings, soundness, upgrade, versions, proofs/slots, proofs/sources
 
 import json { Json }
 import server/store
@@ -32,7 +32,10 @@ pub type Ledger {
   // Nothing that a seller does, and no passing of time, drops a ruling.
   claim every method except [rule] { @rulings == old @rulings }
 
-pub Ledger is store.Row
+pub Ledger is store.Row {
+  version = 2
+  fn upgrade(take old: LedgerV1) -> Ledger { old.upgraded() }
+}
 
 pub fn Ledger.new() -> Ledger {
   claim every now: Moment { is_sound(result.entries, now) }
@@ -51,6 +54,10 @@ pub fn Ledger.slots_used(self, category: Category, now: Moment) -> Int {
   claim result == slots_taken(@entries, category, now)
 
   @entries.sum(entry => entry.slots_held(category, now))
+}
+
+fn Ledger.all_slots(self, now: Moment) -> Int {
+  Category.all.sum(category => @slots_used(category, now))
 }
 
 // Each item of an ad's own takes a slot for 30 days, even if the ad is deleted or replaced.
@@ -344,6 +351,7 @@ pub fn Ledger.submit(edit self, arrival: Arrival) -> Entry {
     fingerprint,
     posted_at: now,
     items,
+    judged_size: @judged_size(arrival),
     turn: @turns,
     copy_of: twin?.id,
   }

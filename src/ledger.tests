@@ -426,10 +426,6 @@ test "without rulings, the ledger agrees with a plain list of slots" (steps: Lis
   }
 }
 
-fn Ledger.all_slots(self, now: Moment) -> Int {
-  @slots_used(:sports, now) + @slots_used(:garden, now)
-}
-
 // Returns the ruling that a step asks for, if it's one and its ads exist.
 fn Ledger.ruling_in(self, step: Step, now: Moment) -> Ruling? {
   match step {
@@ -661,4 +657,31 @@ test "a lower count on any version of a bundle leaves the seller paying for that
     == size - right
   expect ledger.all_slots(day(9)) == right and ledger.listed(day(9)) == listed
   expect ledger.entries.all(entry => entry.thing_count() == right)
+}
+
+test "a lower count leaves alone a counted version, and an ad with other items" {
+  var ledger = Ledger()
+  _ = ledger.post("a", :sports, day(0), [none, none])
+  _ = ledger.reword("counted", "a", day(1))
+  _ = ledger.post("part", :sports, day(2), [item("a")])
+  _ = ledger.post("larger", :sports, day(3), [item("a"), item("a", 1), none])
+  expect ledger.has_items("part", 1, day(4)) == 0 and ledger.has_items("a", 2, day(4)) == 0
+  expect ledger.has_items("counted", 1, day(4)) == 0
+  expect ledger.entries.map(entry => entry.thing_count()) == [2, 1, 1, 3]
+}
+
+test "a ledger that was saved without judged sizes gets them, and is otherwise the same" {
+  var ledger = Ledger()
+  _ = ledger.post("missed", :sports, day(0))
+  _ = ledger.post("priced", :garden, day(0), [none, none, none])
+  _ = ledger.has_items("missed", 3, day(1))
+  _ = ledger.has_items("priced", 2, day(1))
+  for id in ["missed", "priced"] {
+    _ = ledger.reword("reworded_{id}", id, day(2))
+    _ = ledger.post("{id} copy", :sports, day(2))
+  }
+
+  expect ledger.entries.map(entry => entry.judged_size) == [1, 3, 1, 1, 3, 3]
+  entries = ledger.entries.map(entry => Entry { ..entry, judged_size: 1 })
+  expect LedgerV1 { entries, rulings: ledger.rulings, turns: ledger.turns }.upgraded() == ledger
 }

@@ -1,5 +1,5 @@
-// A moderator's rulings. A ruling corrects the items of the one ad that was misjudged. Slots,
-// waiting periods and places on the list all follow from those, so nothing else has to be undone.
+// A moderator's rulings. A ruling corrects the items of the ads that were misjudged. Slots, waiting
+// periods and places on the list all follow from those, so nothing else has to be undone.
 part of ledger
 
 pub type ItemCount = Int where 1 <= it <= 12
@@ -115,16 +115,22 @@ pub fn Ledger.rule(edit self, ruling: Ruling, is_priced: Bool) -> Int {
     is_sound(@entries, ruling.at)
   }
 
-  // The answer is just what the seller's use falls by, in the misjudged ad's category alone.
-  claim if succeeds and (old self).find(ruling.ad.id) is some(ruled) {
+  // The answer is just what the seller's use falls by.
+  claim if succeeds {
+    result == (old self).all_slots(ruling.at) - @all_slots(ruling.at)
+  }
+
+  // Unless the ruling reaches other versions, that's in the misjudged ad's category alone.
+  spec is_alone = not (old self).reaches_versions(ruling)
+  claim if succeeds and is_alone and (old self).find(ruling.ad.id) is some(ruled) {
     every category: Category {
       (old self).slots_used(category, ruling.at) - @slots_used(category, ruling.at)
         == if category == (old @entries)[ruled].category { result } else { 0 }
     }
   }
 
-  // No ad gives back more than it took, and no other ad's slots change.
-  claim if succeeds and (old self).find(ruling.ad.id) is some(ruled) {
+  // The ad then gives back no more than it took, and no other ad's slots change.
+  claim if succeeds and is_alone and (old self).find(ruling.ad.id) is some(ruled) {
     @entries.size == (old @entries).size and every at, entry in old @entries {
       if at == ruled {
         result == if entry.is_over_limit { 0 } else { entry.slots() - @entries[at].slots() }
@@ -148,6 +154,7 @@ pub fn Ledger.rule(edit self, ruling: Ruling, is_priced: Bool) -> Int {
   // prices nor a count made the ad a bundle. A lower count gives back a slot for each thing too
   // many, up to all that the ad took, and a higher one charges for the rest.
   claim if succeeds
+      and is_alone
       and is_sound(old @entries, ruling.at)
       and names_later_ad_first(ruling, old @entries)
       and (old self).find(ruling.ad.id) is some(ruled)
@@ -189,7 +196,6 @@ pub fn Ledger.rule(edit self, ruling: Ruling, is_priced: Bool) -> Int {
   if ruling.at >= misjudged.posted_at + term { fail Objection.too_old }
   is_itemized = is_priced or @ruled_count(ruling.ad.fingerprint) is not none
   corrected = @corrected(misjudged, ruling.decision, is_itemized)
-  restored = if misjudged.is_over_limit { 0 } else { misjudged.slots() - corrected.slots() }
 
   spec was_sound = is_sound(@entries, ruling.at) and names_later_ad_first(ruling, @entries)
   prove if was_sound {
@@ -211,6 +217,11 @@ pub fn Ledger.rule(edit self, ruling: Ruling, is_priced: Bool) -> Int {
   }
 
   after.follow_sources()
+  if ruling.decision is :items(count) {
+    bounds = @bounds_after_count(at, count)
+    if not bounds.is_empty() { after.recount_versions(bounds) }
+  }
+
   after.keep_listed(self, ruling.at)
   for edit earlier in after.rulings {
     if ruling.overturns(earlier) { earlier.is_overturned = true }
@@ -227,8 +238,18 @@ pub fn Ledger.rule(edit self, ruling: Ruling, is_priced: Bool) -> Int {
     one_entry_differs(@entries, after.entries, at, category, ruling.at)
   }
 
+  restored = @all_slots(ruling.at) - after.all_slots(ruling.at)
   self = after
   restored
+}
+
+// Whether the ruling may correct other ads than the one that it names.
+spec fn Ledger.reaches_versions(self, ruling: Ruling) -> Bool {
+  ruled = @find(ruling.ad.id) else return false
+  match ruling.decision {
+    :items(count) => not @bounds_after_count(ruled, count).is_empty()
+    :different(_) | :same(_, _, _) => false
+  }
 }
 
 // Whether `restored` is the right amount for a ruling of `different`, or of a count.

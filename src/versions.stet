@@ -1,0 +1,93 @@
+// Two ads are versions if they offer just the same items, leaving counts aside. Moderators rule on
+// whichever is listed, so a ruling may have to correct the others.
+part of ledger
+
+// Returns how many items a submission has by its wording, and not by a count.
+fn Ledger.judged_size(self, arrival: Arrival) -> Size {
+  if @twin(arrival.fingerprint, arrival.at) is some(original) { return original.judged_size }
+
+  // An ad that repeats the whole of a counted one is proposed with the items that the count added.
+  proposed = arrival.repeats.find_where(repeat => {
+    repeat is some(earlier) and earlier.index >= @entries[@position(earlier.ad)].judged_size
+  }) else arrival.repeats.size
+
+  last_time = @last_time(arrival.fingerprint).map(it => min(it.judged_size, it.thing_count()))
+  max(proposed, last_time else 1)
+}
+
+// Returns the positions of an ad's versions, oldest first. These include the ad and its copies.
+fn Ledger.versions_of(self, entry: Entry) -> List<Size> {
+  claim every at in result { at < @entries.size and not @entries[at].is_over_limit }
+
+  if entry.is_over_limit { return [] }
+  origins = @origins()
+  things = judged_things(entry, origins)
+  var versions = List<Size>()
+  for at, other in @entries {
+    if not other.is_over_limit and judged_things(other, origins) == things { versions.push(at) }
+  }
+
+  versions
+}
+
+// Returns what each item would offer if no count had folded any.
+fn Ledger.origins(self) -> Map<ItemId, Thing> {
+  var origins = Map<ItemId, Thing>()
+  for entry in @entries {
+    for index, item in entry.items {
+      origins[ItemId { ad: entry.id, index }] = origin_of(item, origins)
+    }
+  }
+
+  origins
+}
+
+fn origin_of(item: Item, origins: Map<ItemId, Thing>) -> Thing {
+  if item.source is :repeat(earlier) { origins.get(earlier) else item.thing } else { item.thing }
+}
+
+fn judged_things(entry: Entry, origins: Map<ItemId, Thing>) -> Set<Thing> {
+  Set.of(entry.items.first_items(entry.judged_size).map(item => origin_of(item, origins)))
+}
+
+// How many things a version may be left with. One with no count of its own has a range, since it
+// follows the ad that it repeats.
+data Bounds { least: Int, most: Int }
+
+// Returns the bounds that a count of the ad at `ruled` puts on its versions, by their positions.
+// It's empty if the ad has no other version. Copies are left to follow their originals.
+fn Ledger.bounds_after_count(self, ruled: Size, count: ItemCount) -> Map<Size, Bounds> {
+  require ruled < @entries.size
+
+  var bounds = Map<Size, Bounds>()
+  versions = @versions_of(@entries[ruled]).filter(at => @entries[at].copy_of is none)
+  if versions.size < 2 { return bounds }
+
+  is_lower = count < max(@entries[ruled].thing_count(), @entries[ruled].judged_size)
+  for at in versions {
+    had = @entries[at].thing_count()
+    bounds[at] = if at == ruled {
+      Bounds { least: count, most: count }
+    } else if @ruled_count(@entries[at].fingerprint) is not none {
+      Bounds { least: had, most: had }
+    } else if is_lower {
+      Bounds { least: min(had, count), most: count }
+    } else {
+      Bounds { least: had, most: max(had, count) }
+    }
+  }
+
+  bounds
+}
+
+// Brings each version within its bounds, and carries that on to the ads that repeat it.
+fn Ledger.recount_versions(edit self, bounds: Map<Size, Bounds>) {
+  for at in 0..@entries.size {
+    var entry = @following_sources(@entries[at])
+    if bounds.get(at) is some(Bounds { least, most }) {
+      entry.recount(entry.thing_count().clamp(least, most))
+    }
+
+    @entries[at] = entry
+  }
+}

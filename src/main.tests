@@ -3,7 +3,7 @@ import json
 import tasks
 import server/access_test { Customer }
 import server/request_search
-import server/scenarios { anonymous, as_user, day, kill, start, wait }
+import server/scenarios { TestClient, anonymous, as_user, day, kill, start, wait }
 import server/two_worlds
 import ./ad { Ad, Category }
 import ./samples {
@@ -462,6 +462,37 @@ test "a count on a rewording of a wrong bundle gives back the slot, once" with s
     expect slots_used(ann) == 1 and listed() == [second]
     for id in [first, second] { expect ann.get("/ads/{id}").int_at("items") == 1 }
     expect count_items(moderator, first, 1) == 0
+  })
+}
+
+// Posts an ad for three items that's taken for one, and then an edit of it.
+fn missed_bundle(seller: TestClient) -> List<Text> {
+  ad = sample("Desk, lamp and bookcase", "Message for prices", 80)
+  first = posted(seller, ad)
+  edited = submit(seller, Ad { ..ad, description: "{ad.description}. Collection only." })
+  expect edited.text_at("verdict") == "edit"
+  [first, edited.text_at("id")]
+}
+
+test "a count on each of two versions charges for each item once" with scenarios {
+  with_server(() => {
+    (ann, moderator) = (sign_up("ann"), appointed("mo"))
+    ids = missed_bundle(ann)
+    order = each(ids, ids.reversed())
+    expect order.map(id => count_items(moderator, id, 3)) == [-2, 0] and slots_used(ann) == 3
+    expect listed() == [ids[1]]
+    expect count_items(moderator, ids[1], 1) == 0 and count_items(moderator, ids[0], 1) == 2
+    expect slots_used(ann) == 1
+  })
+}
+
+test "two moderators who count two versions at once charge for each item once" with scenarios {
+  with_server(() => {
+    (ann, moderators) = (sign_up("ann"), [appointed("mo"), appointed("max")])
+    ids = missed_bundle(ann)
+    restored =
+      simulate(only: [], () => tasks.map_index(2, i => count_items(moderators[i], ids[i], 3)))
+    expect restored.sorted() == [-2, 0] and slots_used(ann) == 3
   })
 }
 

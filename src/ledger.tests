@@ -685,3 +685,64 @@ test "a ledger that was saved without judged sizes gets them, and is otherwise t
   entries = ledger.entries.map(entry => Entry { ..entry, judged_size: 1 })
   expect LedgerV1 { entries, rulings: ledger.rulings, turns: ledger.turns }.upgraded() == ledger
 }
+
+type Change = reword(Few, is_sports: Bool) | send_again(Few) | count(Few, Few)
+
+// Makes each change to the versions of one ad, which are the ledger's entries from `first` on. Its
+// other items have their slots in earlier ads.
+fn Ledger.change_versions(edit self, first: Size, changes: [Change], now: Moment) {
+  for change in changes {
+    (id, before) = ("{@entries.size}", @all_slots(now))
+    match change {
+      :reword(which, is_sports) => {
+        category: Category = if is_sports { :sports } else { :garden }
+        _ = @reword(id, @version(first, which).id, now, category)
+      }
+      :send_again(which) => _ = @post("{@version(first, which).fingerprint} {id}", :sports, now)
+      :count(which, count) => {
+        ruled = @version(first, which).id
+        expect @has_items(ruled, count + 1, now) == before - @all_slots(now)
+        expect @entry(ruled).thing_count() == count + 1
+      }
+    }
+
+    most = @entries[first..].map(entry => entry.thing_count()).max() else 0
+    expect @all_slots(now) == max(most, first)
+    @expect_no_harm(now)
+    expect @listed(now).filter(each => @position(each) >= first) == [@entries[@entries.size - 1].id]
+  }
+}
+
+fn Ledger.version(self, first: Size, which: Few) -> Entry {
+  @entries[first + which % (@entries.size - first)]
+}
+
+test "versions take as many slots as the one with the most items, whatever is counted" (
+  size: Three,
+  repeated: Few,
+  changes: List<Change>,
+) {
+  var ledger = Ledger()
+  singles = repeated % (size + 1)
+  for number in 0..singles { _ = ledger.post("single{number}", :sports, day(0)) }
+  proposed = List.filled_by(size, at => if at < singles { item("single{at}") } else { none })
+  _ = ledger.post("first", :sports, day(1), proposed.reversed())
+  ledger.change_versions(if size == 1 { 0 } else { singles }, changes, day(2))
+}
+
+test "counted versions share their slots when they're posted again next month" (
+  counts: [Three; 4],
+  sources: [Few; 4],
+) {
+  var ledger = Ledger()
+  _ = ledger.post("0", :sports, day(0))
+  for number in 1..4 { _ = ledger.reword("{number}", "0", day(0)) }
+  for number, count in counts { _ = ledger.has_items("{number}", count, day(1)) }
+
+  _ = ledger.post("0 again", :sports, day(40))
+  for number in 1..4 {
+    again = ledger.reword("{number} again", "{sources[number] % number} again", day(40))
+    expect again.thing_count() == counts[number] and ledger.listed(day(40)) == [again.id]
+    expect ledger.all_slots(day(40)) == (counts[..number + 1].max() else 0)
+  }
+}

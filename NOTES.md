@@ -61,6 +61,7 @@
 8. If I delete an ad and post it reworded, a swapped title word doesn't stop it being a repost.
 9. If the titles tell my new item from a listed one, posting it doesn't take the listed one down.
 10. No reply to me has scores or phrases, or anything of another seller's that isn't on the list.
+11. However many versions of my ad are ruled on, I pay for each item once.
 
 ## Other rules that a user would notice
 
@@ -109,6 +110,9 @@
 - A lower count also corrects each version that has more items and no count of its own. A count is
   lower if the ad has more items than that, or had before any count. That doesn't bind the other
   versions' wordings when they're posted again.
+- Versions share their slots, and between them take as many as the one with the most items would.
+  That holds when counted wordings are posted again too. An item's slot runs from the earliest
+  version that has it, in the category that that one was sent to.
 - The corrected ad has to be under 30 days old. For `same`, the earlier ad has to have been running
   when the later one was posted.
 - `different` charges the slot from when the ad was posted, so `slots_restored` is negative. The ad

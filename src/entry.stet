@@ -248,6 +248,17 @@ pub fn Entry.grow_to(edit self, size: Int) {
   while @items.size < size { @items.push(@own_item(@items.size)) }
 }
 
+// An added item is spare once it only repeats what the ad offers anyway. It's folded as one of the
+// ad's own, so that a count brings it back in its place, along with the later ads that name it.
+pub fn Entry.fold_spare_items(edit self) {
+  for index in @judged_size..@items.size {
+    thing = @items[index].thing
+    if @items[..index].any(item => not item.is_folded and item.thing == thing) {
+      @items[index] = Item { ..@own_item(index), is_folded: true }
+    }
+  }
+}
+
 // Makes the ad offer `count` things. Items that took a slot are the first to be folded, and those
 // that offer one of `kept` are the last. Repeats are the first to be brought back.
 pub fn Entry.recount(edit self, count: Int, kept: [Thing] = []) {

@@ -357,6 +357,7 @@ pub fn Ledger.submit(edit self, arrival: Arrival) -> Entry {
   }
 
   if twin is none {
+    @follow_versions(edit entry)
     if @last_time(fingerprint) is some(last_time) and last_time.thing_count() > 1 {
       @follow_last_time(edit entry, last_time)
     }
@@ -396,13 +397,13 @@ fn Ledger.follow_last_time(self, edit entry: Entry, last_time: Entry) {
 
     if was.is_folded or not was.thing.is_running(entry.posted_at) { continue }
     if ruled_out.has(was.thing) { continue }
-    entry.share_slot(index, @first_offer(was.thing) else continue, was.thing)
+    entry.share_slot(index, first_offer(@entries, was.thing) else continue, was.thing)
   }
 }
 
 // Returns the earliest item that offers a thing, outside the ads that were over the limit.
-fn Ledger.first_offer(self, thing: Thing) -> ItemId? {
-  entry = try @entries.first_where(each => not each.is_over_limit and each.offers(thing))
+fn first_offer(entries: [Entry], thing: Thing) -> ItemId? {
+  entry = try entries.first_where(each => not each.is_over_limit and each.offers(thing))
   ItemId {
     ad: entry.id,
     index: try entry.items.find_where(it => not it.is_folded and it.thing == thing),

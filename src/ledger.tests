@@ -746,3 +746,18 @@ test "counted versions share their slots when they're posted again next month" (
     expect ledger.all_slots(day(40)) == (counts[..number + 1].max() else 0)
   }
 }
+
+test "an ad that's the same as an added item stays with it, whichever version has the slot" {
+  var ledger = Ledger()
+  _ = ledger.post("a", :sports, day(0))
+  _ = ledger.reword("b", "a", day(1))
+  _ = ledger.post("lamp", :garden, day(2))
+  expect ledger.has_items("b", 3, day(3)) == -2
+    and ledger.rule_pair("lamp", "b", (0, 1), day(3)) == 1
+  for count in [3, 1, 2] {
+    expect ledger.has_items("a", count, day(3)) == 0
+    expect ledger.entry("lamp").thing_at(0) != ledger.entry("a").thing_at(0)
+  }
+
+  expect ledger.slot_ends(:sports, day(3)) == [day(30), day(30), day(31)]
+}

@@ -231,9 +231,11 @@ pub fn Ledger.rule(edit self, ruling: Ruling, is_priced: Bool) -> Int {
   if after.revives_a_twin(self, ruling.at) { fail Objection.posted_again }
   if after.breaks_a_ruling(self, ruling.at) { fail Objection.contradicts_ruling }
   prove every category: Category {
-    @slots_used(category, ruling.at) - after.slots_used(category, ruling.at)
-      == misjudged.slots_held(category, ruling.at)
-        - after.entries[at].slots_held(category, ruling.at)
+    if is_alone {
+      @slots_used(category, ruling.at) - after.slots_used(category, ruling.at)
+        == misjudged.slots_held(category, ruling.at)
+          - after.entries[at].slots_held(category, ruling.at)
+    }
   } by {
     one_entry_differs(@entries, after.entries, at, category, ruling.at)
   }

@@ -80,14 +80,44 @@ fn Ledger.bounds_after_count(self, ruled: Size, count: ItemCount) -> Map<Size, B
   bounds
 }
 
-// Brings each version within its bounds, and carries that on to the ads that repeat it.
+// Brings each version within its bounds, and carries that on to the ads that repeat it. An item's
+// slot ends up with the earliest version that has it, whichever was counted first.
 fn Ledger.recount_versions(edit self, bounds: Map<Size, Bounds>) {
+  var earlier = List<Size>()
   for at in 0..@entries.size {
     var entry = @following_sources(@entries[at])
     if bounds.get(at) is some(Bounds { least, most }) {
+      if entry.thing_count() < least { entry.fold_spare_items() }
       entry.recount(entry.thing_count().clamp(least, most))
+      share_slots(edit entry, @entries[..at], earlier, @ruled_out(entry.fingerprint))
+      earlier.push(at)
     }
 
     @entries[at] = entry
+  }
+}
+
+// If a count or its last posting gives a submission more items than it was judged to have, those
+// are first the ones that its versions have paid for.
+fn Ledger.follow_versions(self, edit entry: Entry) {
+  count = @ruled_count(entry.fingerprint) else @last_time(entry.fingerprint)?.thing_count() else 1
+  if count <= max(entry.thing_count(), 1) or entry.judged_size > entry.items.size { return }
+  versions = @versions_of(entry)
+  if versions.is_empty() { return }
+
+  entry.recount(count)
+  share_slots(edit entry, @entries, versions, @ruled_out(entry.fingerprint))
+}
+
+// Leaves an ad with a slot of its own only if it offers all that its earlier versions have one for.
+// That includes a repeat that a count has folded, whose slot is in the ad that it repeats.
+fn share_slots(edit entry: Entry, earlier: [Entry], versions: [Size], ruled_out: [Thing]) {
+  for at in versions {
+    if entry.slots() == 0 { return }
+    for index, item in earlier[at].items {
+      if (item.is_folded and item.source is :own) or entry.offers(item.thing) { continue }
+      if not item.thing.is_running(entry.posted_at) or ruled_out.has(item.thing) { continue }
+      entry.share_slot(index, first_offer(earlier, item.thing) else continue, item.thing)
+    }
   }
 }

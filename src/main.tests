@@ -496,6 +496,38 @@ test "two moderators who count two versions at once charge for each item once" w
   })
 }
 
+// Returns an ad whose description has been added to that many times.
+fn coat(wearer: Str, edits: Size) -> Ad {
+  added = [". Collection only.", " Lined.", " Hooded.", " Belted."].first_items(edits).join("")
+  sample("{wearer} winter coat", "Warm wool, navy, hardly worn{added}", 30)
+}
+
+test "different on an edit of a wrong match lists each item once" with scenarios {
+  with_server(() => {
+    (ann, moderator) = (sign_up("ann"), appointed("mo"))
+    (a, b) = (posted(ann, coat("Womens", 0)), posted(ann, coat("Mens", 0)))
+    c = posted(ann, coat("Mens", 1))
+    expect [b, c].map(id => moderator.get("/moderation/ads/{id}").int_at("findings.0.score"))
+      == [101, 108]
+    expect rule_on(moderator, c, "different", a).int_at("slots_restored") == -1
+    expect listed() == [c, a] and slots_used(ann) == 2
+    expect rule_on(moderator, b, "different", a).int_at("slots_restored") == 0
+    expect listed() == [c, a] and slots_used(ann) == 2
+  })
+}
+
+test "different on a wrong match with an edit lists that edit again" with scenarios {
+  with_server(() => {
+    (ann, moderator) = (sign_up("ann"), appointed("mo"))
+    (a, b) = (posted(ann, coat("Womens", 0)), posted(ann, coat("Womens", 1)))
+    c = posted(ann, coat("Mens", 1))
+    expect [b, c].map(id => moderator.get("/moderation/ads/{id}").int_at("findings.0.score"))
+      == [109, 102]
+    expect rule_on(moderator, c, "different", a).int_at("slots_restored") == -1
+    expect listed() == [c, b] and slots_used(ann) == 2
+  })
+}
+
 test "two moderators who rule at once give back one slot between them" with scenarios {
   with_server(() => {
     (ann, moderators) = (sign_up("ann"), [appointed("mo"), appointed("max")])

@@ -528,6 +528,27 @@ test "different on a wrong match with an edit lists that edit again" with scenar
   })
 }
 
+test "different on any version of each of two items lists the latest of each" with scenarios {
+  (edits, later_edits, has_copies) = (each(0..3), each(0..3), each(false, true))
+  (i, j) = (each(0..=edits), each(0..=later_edits))
+  with_server(() => {
+    (ann, admin) = (sign_up("ann"), log_in("admin"))
+    var womens = List<Text>(), mens = List<Text>()
+    for number in 0..=edits {
+      if has_copies { _ = posted(ann, coat("Womens", number)) }
+      womens.push(posted(ann, coat("Womens", number)))
+    }
+
+    for number in edits..=edits + later_edits {
+      if has_copies { _ = posted(ann, coat("Mens", number)) }
+      mens.push(posted(ann, coat("Mens", number)))
+    }
+
+    expect rule_on(admin, mens[j], "different", womens[i]).int_at("slots_restored") == -1
+    expect listed() == [mens[later_edits], womens[edits]] and slots_used(ann) == 2
+  })
+}
+
 test "two moderators who rule at once give back one slot between them" with scenarios {
   with_server(() => {
     (ann, moderators) = (sign_up("ann"), [appointed("mo"), appointed("max")])

@@ -104,6 +104,9 @@
 ### Rulings
 - A ruling on a pair corrects the later ad, and a ruling on a copy corrects the ad that it copies.
   The ads that repeat the corrected one follow it.
+- But if only other versions join two single ads, `different` undoes the weakest match between them
+  (README.md), and corrects the ad that made it. It's refused if there's none that it may undo. The
+  ruling holds for the pair that the moderator named, and the reply shows the later of those.
 - `same` gives a slot back only on the ad that took it, and not on a rewording of that ad.
 - Two ads are *versions* if they offer just the same items, leaving counts aside. An ad that wasn't
   listed when it was sent is nobody's version.

@@ -47,6 +47,16 @@ Its limits: two named prices that aren't for sale still look like a bundle, as i
 new tyres £200". And "Bike": "Only $120. Helmet $20" is one item. A moderator can rule otherwise on
 either.
 
+### Which match a ruling undoes
+Two ads are *versions* if they offer just the same items, leaving counts aside. When two single ads
+are ruled `different`, and only other versions join them, **the match with the lowest score on the
+way from one to the other is undone**, and the latest on a tie. A copy is never undone, nor is a
+match that a ruling of `same` depends on.
+
+Its limit: that's a guess. If a true rewording scored lower than the wrong match, it's the one that's
+parted, so one item is listed twice and the other stays down. A moderator can rule the parted pair
+`same` or, to leave nothing to guess, rule on the ad that was misjudged and the one that it repeats.
+
 ## Running it
 
     stet build

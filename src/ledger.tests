@@ -761,3 +761,57 @@ test "an ad that's the same as an added item stays with it, whichever version ha
 
   expect ledger.slot_ends(:sports, day(3)) == [day(30), day(30), day(31)]
 }
+
+// Makes a ruling of `different`, where ad "n" matched its source with `scores[n]`.
+fn Ledger.different_by(edit self, a: Str, b: Str, scores: [Int], at: Moment) -> Int {
+  by_id = Map.of_pairs(List.filled_by(scores.size, number => ("{number}", scores[number])))
+  @rule(@pair_ruling(@position(a), @position(b), none, "mo", at), is_priced: false, scores: by_id)
+}
+
+test "different is as if the weakest match between two ads had never been made" (
+  picks: [Few; 6],
+  scores: [Three; 6],
+  a: Few,
+  b: Few,
+) {
+  if a == b { return }
+  sources = List.filled_by(6, at => if at == 0 { none } else { some(picks[at] % at) })
+  var way = List<Int>(), ends = [a, b]
+  while ends[0] != ends[1] {
+    ends.sort()
+    way.push(ends[1])
+    ends[1] = picks[ends[1]] % ends[1]
+  }
+
+  // The way has the latest first.
+  var truth = copy sources, ledger = ledger_of(sources)
+  truth[way.min_by(at => scores[at]) else 0] = none
+  (right, now) = (ledger_of(truth), day(11))
+  expect ledger.different_by("{a}", "{b}", scores.map(it => Int(it)), now) == -1
+  expect ledger.listed(now) == right.listed(now)
+  expect ledger.entries.map(it => it.items) == right.entries.map(it => it.items)
+  expect ledger.rulings.map(ruling => ruling.ad.id) == ["{max(a, b)}"]
+}
+
+test "different undoes no match that a ruling of same depends on" {
+  var ledger = ledger_of([none, 0, 1, 2])
+  scores = [0, 70, 80, 90]
+  expect ledger.same("2", "0", day(7)) == 0
+
+  var tied = copy ledger
+  _ = tied.same("3", "2", day(7))
+  expect tied.different_by("3", "0", scores, day(7)) fails :contradicts_ruling
+
+  expect ledger.different_by("3", "0", scores, day(7)) == -1 and ledger.listed(day(7)) == ["2", "3"]
+  expect ledger.different_by("2", "0", scores, day(7)) == -1
+  expect ledger.listed(day(7)) == ["0", "2", "3"] and ledger.entry("1").verdict() is :new
+}
+
+test "different corrects the later ad, if it's a bundle or a bundle joins the two" {
+  var ledger = Ledger()
+  _ = ledger.post("0", :sports, day(0))
+  _ = ledger.post("1", :sports, day(0), [item("0"), none])
+  _ = ledger.post("2", :sports, day(0), each([item("1")], [item("1"), item("1", 1)]))
+  expect ledger.different_by("2", "0", [0, 70, 100], day(1)) == -1
+  expect ledger.entries.map(entry => entry.slots()) == [1, 1, 1]
+}

@@ -4,13 +4,13 @@ import json { Json }
 import server/http { Request, Response, Staff }
 import server/saved_state { Tx }
 import server/verbs { Verbs }
-import ./access
+import ./access { Account }
 import ./board
 import ./entry { Verdict }
 import ./ledger { ItemCount, Ledger, Objection, Ruling }
 import ./matching { Finding }
 import ./parts { Part }
-import ./state { database }
+import ./state { database, State }
 import ./views { AdsView, AdView, AllowanceView, Paging }
 
 pub fn add_routes(edit router: http.Router<Text>) {
@@ -108,7 +108,7 @@ fn rule(moderator: Staff<Text>, request: Request, id: Str, order: Order) -> Resp
           and not account.wording(state, entry.id).parts.is_empty()
       })
 
-      (made, ledger.rule(made, is_priced))
+      (made, ledger.rule(made, is_priced, match_scores(state, account, ledger, moderator)))
     } catch Objection(objection) {
       fail explained(objection)
     }
@@ -118,6 +118,22 @@ fn rule(moderator: Staff<Text>, request: Request, id: Str, order: Order) -> Resp
     corrected = views.ad_view(ledger, entry, account.submission(state, entry.id).ad, tx.now)
     http.json_of(201, Outcome { slots_restored, corrected })
   })
+}
+
+// Returns the score of each ad that was a match, or the lowest if it matched several items.
+fn match_scores(
+  state: State,
+  account: Account,
+  ledger: Ledger,
+  moderator: Staff<Text>,
+) -> Map<Text, Int> {
+  var scores = Map<Text, Int>()
+  for entry in ledger.entries {
+    matches = account.submission(state, entry.id).findings_for(moderator).filter(it => it.is_match)
+    scores[entry.id] = matches.map(found => found.score).min() else continue
+  }
+
+  scores
 }
 
 // Both ads of a pair have to be the same seller's.

@@ -108,8 +108,14 @@ spec fn is_named(name: Named, entry: Entry) -> Bool {
 }
 
 // Returns how many slots the seller gets back, which is negative if the ruling takes some.
-// `is_priced` says whether the ruled ad's wording was ever read as a bundle by its prices.
-pub fn Ledger.rule(edit self, ruling: Ruling, is_priced: Bool) -> Int {
+// `is_priced` says whether the ruled ad's wording was ever read as a bundle by its prices. `scores`
+// has the score of each ad that was a match, by its id.
+pub fn Ledger.rule(
+  edit self,
+  ruling: Ruling,
+  is_priced: Bool,
+  scores: Map<Text, Int> = Map(),
+) -> Int {
   claim if fails { identical(self, old self) }
   claim if is_sound(old @entries, ruling.at) and names_later_ad_first(ruling, old @entries) {
     is_sound(@entries, ruling.at)
@@ -120,9 +126,10 @@ pub fn Ledger.rule(edit self, ruling: Ruling, is_priced: Bool) -> Int {
     result == (old self).all_slots(ruling.at) - @all_slots(ruling.at)
   }
 
-  // Unless the ruling reaches other versions, that's in the misjudged ad's category alone.
-  spec is_alone = not (old self).reaches_versions(ruling)
-  claim if succeeds and is_alone and (old self).find(ruling.ad.id) is some(ruled) {
+  // Unless it's a count of an ad with other versions, that's in the misjudged ad's category alone.
+  spec is_alone = not (old self).counts_versions(ruling)
+  spec correction = (old self).correction_for(ruling, scores) else ruling
+  claim if succeeds and is_alone and (old self).find(correction.ad.id) is some(ruled) {
     every category: Category {
       (old self).slots_used(category, ruling.at) - @slots_used(category, ruling.at)
         == if category == (old @entries)[ruled].category { result } else { 0 }
@@ -130,7 +137,7 @@ pub fn Ledger.rule(edit self, ruling: Ruling, is_priced: Bool) -> Int {
   }
 
   // The ad then gives back no more than it took, and no other ad's slots change.
-  claim if succeeds and is_alone and (old self).find(ruling.ad.id) is some(ruled) {
+  claim if succeeds and is_alone and (old self).find(correction.ad.id) is some(ruled) {
     @entries.size == (old @entries).size and every at, entry in old @entries {
       if at == ruled {
         result == if entry.is_over_limit { 0 } else { entry.slots() - @entries[at].slots() }
@@ -157,10 +164,10 @@ pub fn Ledger.rule(edit self, ruling: Ruling, is_priced: Bool) -> Int {
       and is_alone
       and is_sound(old @entries, ruling.at)
       and names_later_ad_first(ruling, old @entries)
-      and (old self).find(ruling.ad.id) is some(ruled)
+      and (old self).find(correction.ad.id) is some(ruled)
       and not (old @entries)[ruled].is_over_limit {
-    is_itemized = is_priced or is_counted(ruling.ad.fingerprint, old @rulings)
-    is_fair(result, (old @entries)[ruled], ruling.decision, is_itemized, old @entries)
+    is_itemized = is_priced or is_counted(correction.ad.fingerprint, old @rulings)
+    is_fair(result, (old @entries)[ruled], correction.decision, is_itemized, old @entries)
   }
 
   claim has_same_ads(@entries, old @entries)
@@ -191,21 +198,16 @@ pub fn Ledger.rule(edit self, ruling: Ruling, is_priced: Bool) -> Int {
     }
   }
 
-  at = @position(ruling.ad.id)
+  fix = @correction_for(ruling, scores) else fail Objection.contradicts_ruling
+  at = @position(fix.ad.id)
   misjudged = @entries[at]
   if ruling.at >= misjudged.posted_at + term { fail Objection.too_old }
-  is_itemized = is_priced or @ruled_count(ruling.ad.fingerprint) is not none
-  corrected = @corrected(misjudged, ruling.decision, is_itemized)
+  is_itemized = is_priced or @ruled_count(fix.ad.fingerprint) is not none
+  corrected = @corrected(misjudged, fix.decision, is_itemized)
 
   spec was_sound = is_sound(@entries, ruling.at) and names_later_ad_first(ruling, @entries)
   prove if was_sound {
-    is_fair(
-      misjudged.slots() - corrected.slots(),
-      misjudged,
-      ruling.decision,
-      is_itemized,
-      @entries,
-    )
+    is_fair(misjudged.slots() - corrected.slots(), misjudged, fix.decision, is_itemized, @entries)
   } by {
     own_things_are_new(@entries, at, ruling.at)
   }
@@ -213,7 +215,7 @@ pub fn Ledger.rule(edit self, ruling: Ruling, is_priced: Bool) -> Int {
   var after = copy self
   after.entries[at] = corrected
   prove if was_sound { is_traceable(after.entries, ruling.at) } by {
-    correcting_is_traceable(@entries, at, after.entries[at], ruling)
+    correcting_is_traceable(@entries, at, after.entries[at], fix)
   }
 
   after.follow_sources()
@@ -245,13 +247,10 @@ pub fn Ledger.rule(edit self, ruling: Ruling, is_priced: Bool) -> Int {
   restored
 }
 
-// Whether the ruling may correct other ads than the one that it names.
-spec fn Ledger.reaches_versions(self, ruling: Ruling) -> Bool {
-  ruled = @find(ruling.ad.id) else return false
-  match ruling.decision {
-    :items(count) => not @bounds_after_count(ruled, count).is_empty()
-    :different(_) | :same(_, _, _) => false
-  }
+spec fn Ledger.counts_versions(self, ruling: Ruling) -> Bool {
+  ruling.decision is :items(count)
+    and @find(ruling.ad.id) is some(ruled)
+    and not @bounds_after_count(ruled, count).is_empty()
 }
 
 // Whether `restored` is the right amount for a ruling of `different`, or of a count.

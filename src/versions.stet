@@ -121,3 +121,77 @@ fn share_slots(edit entry: Entry, earlier: [Entry], versions: [Size], ruled_out:
     }
   }
 }
+
+// An ad and the one that it repeats, by their positions.
+data Link { ad: Size, source: Size }
+
+// Returns the ruling that would have named the misjudged ad. That's this one, unless it parts two
+// single ads that are joined only through other versions. The weakest match between them is then
+// the likeliest to be wrong. Returns none if only copies and rulings of `same` join them.
+fn Ledger.correction_for(self, ruling: Ruling, scores: Map<Text, Int>) -> Ruling? {
+  claim if ruling.decision is not :different(_) { result == ruling }
+  claim if result is some(correction)
+      and names_later_ad_first(ruling, @entries)
+      and @entries.all_distinct(entry => entry.id) {
+    names_later_ad_first(correction, @entries)
+  }
+
+  :different(other) = ruling.decision else return ruling
+  (later, earlier) = (@position(ruling.ad.id), @position(other.id))
+  [thing] = @entries[later].things() else return ruling
+  if @entries[earlier].things() != [thing] { return ruling }
+
+  way = @way_between(later, earlier, thing)
+  versions = @versions_of(@entries[later]) + @versions_of(@entries[earlier])
+  if way.size < 2 or not way.all(link => versions.has(link.ad) and versions.has(link.source)) {
+    return ruling
+  }
+
+  tied = @links_ruled_same(thing, ruling)
+  matches = way.filter(link => @entries[link.ad].copy_of is none and not tied.has(link))
+  weakest = try matches.min_by(link => (scores.get(@entries[link.ad].id) else 0, -link.ad))
+  Ruling { ..ruling, ad: @named(weakest.ad), decision: :different(@named(weakest.source)) }
+}
+
+// Returns the links that join two ads that offer a thing.
+fn Ledger.way_between(self, a: Size, b: Size, thing: Thing) -> List<Link> {
+  claim every link in result { link.source < link.ad }
+
+  (from_a, from_b) = (@links_back(a, thing), @links_back(b, thing))
+  from_a.filter(link => not from_b.has(link)) + from_b.filter(link => not from_a.has(link))
+}
+
+// Returns the links from an ad back to the one that took the thing's slot.
+fn Ledger.links_back(self, from: Size, thing: Thing) -> List<Link> {
+  claim every link in result { link.source < link.ad }
+
+  var links = List<Link>(), ad = from
+  while @entries[ad].items.first_where(item => not item.is_folded and item.thing == thing)?.source
+      is some(:repeat(earlier)) {
+    source = @entries[..ad].find_where(entry => entry.id == earlier.ad) else break
+    links.push(Link { ad, source })
+    ad = source
+  }
+
+  links
+}
+
+// Returns the links that a ruling of `same` depends on, unless `latest` overturns it.
+fn Ledger.links_ruled_same(self, thing: Thing, latest: Ruling) -> List<Link> {
+  var links = List<Link>()
+  for ruling in @rulings {
+    :same(_, other, _) = ruling.decision else continue
+    if ruling.is_overturned or latest.overturns(ruling) { continue }
+    a = @find_offer(ruling.ad.fingerprint, thing) else continue
+    b = @find_offer(other.fingerprint, thing) else continue
+    links.append(@way_between(a, b, thing))
+  }
+
+  links
+}
+
+fn Ledger.find_offer(self, fingerprint: Fingerprint, thing: Thing) -> Size? {
+  @entries.find_where(entry => {
+    entry.fingerprint == fingerprint and not entry.is_over_limit and entry.offers(thing)
+  })
+}

@@ -205,6 +205,43 @@ test "a bundle takes a slot for each item, and its copy takes none" with scenari
   })
 }
 
+fn car(title: Str, pounds: Int, category: Category) -> Ad {
+  Ad { ..sample(title, "", pounds), category }
+}
+
+fn cars(lines: [Str], category: Category) -> Ad {
+  Ad { ..sample("Cars for sale", lines.join("\n"), 2000), category }
+}
+
+test "a bundle of items with slots in two categories isn't listed" with scenarios {
+  with_server(() => {
+    ann = sign_up("ann")
+    fiesta = posted(ann, car("Ford Fiesta", 2000, :vehicles))
+    civic = posted(ann, car("Honda Civic", 3000, :other))
+    both = submit(ann, cars(["Ford Fiesta £2000", "Honda Civic £3000"], :vehicles))
+    expect both.status() == 202 and both.text_at("verdict") == "bundle"
+    expect both.text_at("status") == "mixed_categories"
+    expect listed(:vehicles) == [fiesta] and listed(:other) == [civic]
+    expect slots_used(ann, :vehicles) == 1 and slots_used(ann, :other) == 1
+  })
+}
+
+test "a bundle's new items count in the category that it was sent to" with scenarios {
+  with_server(() => {
+    ann = sign_up("ann")
+    _ = posted(ann, car("Ford Fiesta", 2000, :other))
+    _ = posted(ann, car("Honda Civic", 3000, :other))
+    lines = ["Ford Fiesta £2000", "Honda Civic £3000", "Skoda Fabia £1800"]
+    two = submit(ann, cars(lines[..2], :vehicles))
+    expect two.int_at("slots") == 0 and listed(:other) == [two.text_at("id")]
+
+    expect submit(ann, cars(lines, :vehicles)).text_at("status") == "mixed_categories"
+    expect slots_used(ann, :vehicles) == 0 and listed(:other) == [two.text_at("id")]
+    three = posted(ann, cars(lines, :other))
+    expect listed(:other) == [three] and slots_used(ann, :other) == 3
+  })
+}
+
 test "one item with a second price takes one slot" with scenarios {
   ad = each(
     sample("Sofa", "£200, or £220 delivered", 200),

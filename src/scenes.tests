@@ -1,7 +1,7 @@
 // Helpers for the tests that run the real server on a simulated network, disk and clock.
 import json
 import server/scenarios { Reply, TestClient, anonymous, as_user }
-import ./ad { Ad }
+import ./ad { Ad, Category }
 
 pub fn sign_up(name: Str) -> TestClient {
   as_user(name).with_login(anonymous().post("/join", "name={name}&password={name}+password", :form))
@@ -14,14 +14,13 @@ pub fn log_in(name: Str) -> TestClient {
 
 pub fn submit(seller: TestClient, ad: Ad) -> Reply { seller.post("/ads", json.encode(ad)) }
 
-// Returns how many of the seller's slots for sports are in use.
-pub fn slots_used(seller: TestClient) -> Int {
-  seller.get("/allowance").int_at("categories.7.used")
+pub fn slots_used(seller: TestClient, category: Category = :sports) -> Int {
+  seller.get("/allowance").int_at("categories.{Int(category)}.used")
 }
 
-// Returns the ids on the public list for sports, from the top down.
-pub fn listed() -> List<Text> {
-  reply = anonymous().get("/categories/sports/ads")
+// Returns the ids on a public list, from the top down.
+pub fn listed(category: Category = :sports) -> List<Text> {
+  reply = anonymous().get("/categories/{category.name}/ads")
   List.filled_by(reply.int_at("ads.size"), i => reply.text_at("ads.{i}.id"))
 }
 

@@ -815,3 +815,23 @@ test "different corrects the later ad, if it's a bundle or a bundle joins the tw
   expect ledger.different_by("2", "0", [0, 70, 100], day(1)) == -1
   expect ledger.entries.map(entry => entry.slots()) == [1, 1, 1]
 }
+
+data Posting { is_sports: Bool, like: [Few?; 3], size: Three, is_next_week: Bool }
+
+test "nobody posts their way to more than three items on one list" (postings: List<Posting>) {
+  var ledger = Ledger(), now = day(0)
+  for number in 0..6 {
+    _ = ledger.post("single{number}", if number < 3 { :sports } else { :garden }, now)
+  }
+
+  for number, posting in postings {
+    if posting.is_next_week { now = now + 24h * 7 }
+    proposed = posting.like[..posting.size].map(like => ledger.proposal(like))
+    _ = ledger.post("{number}", if posting.is_sports { :sports } else { :garden }, now, proposed)
+
+    listed = ledger.entries.filter(entry => ledger.status(entry, now) is :listed)
+    for category in [Category.sports, Category.garden] {
+      expect listed.filter(it => it.listed_under() == category).sum(it => it.thing_count()) <= 3
+    }
+  }
+}

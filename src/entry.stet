@@ -4,6 +4,7 @@ part proofs/things
 
 import json { Json }
 import server/http
+import server/store
 import ./ad { Category }
 import ./letters { Fingerprint }
 
@@ -38,10 +39,12 @@ pub data Entry {
   turn: Int,
   copy_of: Text? = none,  // The first running ad with this fingerprint, whose items this repeats.
   replaced_listed_ad: Bool = false,
-  is_over_limit: Bool = false,  // Such an ad is kept for moderators, but counts for nothing.
+  is_held_back: Bool = false,  // Such an ad is kept for moderators, but counts for nothing.
   is_removed: Bool = false,
   moved_at: Moment? = none,  // The last time that the seller moved this ad to the top.
 }
+
+pub Entry is store.Row { is_held_back as "is_over_limit" }
 
 pub type Verdict = new | edit_ | repost | bundle
 pub Verdict is Json { edit_ as "edit" }
@@ -105,11 +108,11 @@ fn Entry.lead(self) -> read Item {
   @items.first_where(item => not item.is_folded) else panic("an ad has an item")
 }
 
-// How many slots the ad takes, or would if it weren't over the limit.
+// How many slots the ad takes, or would if it weren't held back.
 pub fn Entry.slots(self) -> Int { @items.count(item => item.takes_slot()) }
 
 pub fn Entry.slots_held(self, category: Category, now: Moment) -> Int {
-  is_held = not @is_over_limit and @category == category and now < @posted_at + term
+  is_held = not @is_held_back and @category == category and now < @posted_at + term
   if is_held { @slots() } else { 0 }
 }
 
@@ -127,7 +130,7 @@ pub fn Entry.ends_at(self) -> Moment {
 }
 
 pub fn Entry.is_running(self, now: Moment) -> Bool {
-  not @is_over_limit and @items.all(item => item.is_folded or item.thing.is_running(now))
+  not @is_held_back and @items.all(item => item.is_folded or item.thing.is_running(now))
 }
 
 // An ad is only listed in a category where it has a slot.

@@ -14,7 +14,7 @@ spec fn are_ruled_different(a: Fingerprint, b: Fingerprint, rulings: [Ruling]) -
 
 spec fn is_ruled_out(thing: Thing, fingerprint: Fingerprint, ledger: Ledger) -> Bool {
   any other in ledger.entries {
-    not other.is_over_limit
+    not other.is_held_back
       and other.offers(thing)
       and are_ruled_different(fingerprint, other.fingerprint, ledger.rulings)
   }
@@ -80,7 +80,7 @@ spec fn owed_thing(
 
   // An item may outlast its bundle.
   partner = try (ledger.twin(tie.partner, now)
-    else ledger.entries.last_where(it => it.fingerprint == tie.partner and not it.is_over_limit))
+    else ledger.entries.last_where(it => it.fingerprint == tie.partner and not it.is_held_back))
   thing = try thing_in(partner.items, tie.partner_item)
   is_owed = thing.is_running(now) and not is_ruled_out(thing, fingerprint, ledger)
   if is_owed { (tie.item, thing) } else { none }

@@ -329,14 +329,14 @@ test "whatever an ad says, other capitals, spacing or punctuation get it no slot
       if is_free { 0 } else { 40 },
     )
     first = seller.post(ad)
-    if is_deleted and not first.is_over_limit { seller.delete(first.id) }
+    if is_deleted and not first.is_held_back { seller.delete(first.id) }
     again = seller.post(Ad {
       ..ad,
       title: disguise.on(ad.title),
       description: disguise.on(ad.description),
     })
 
-    if first.is_over_limit {
+    if first.is_held_back {
       expect again.thing_count() >= first.thing_count()
     } else {
       expect again.slots() == 0 and again.things() == first.things()

@@ -65,7 +65,7 @@ pub spec fn slots_taken(entries: [Entry], category: Category, now: Moment) -> In
   entries.sum(entry => {
     is_counted = entry.category == category and now < entry.posted_at + 24h * 30
     own_items = entry.items.count(item => item.source is :own and not item.is_folded)
-    if is_counted and not entry.is_over_limit { own_items } else { 0 }
+    if is_counted and not entry.is_held_back { own_items } else { 0 }
   })
 }
 
@@ -87,7 +87,7 @@ pub fn Ledger.slot_ends(self, category: Category, now: Moment) -> List<Moment> {
 }
 
 pub fn Ledger.status(self, entry: Entry, now: Moment) -> Status {
-  if entry.is_over_limit { return :over_limit }
+  if entry.is_held_back { return :over_limit }
   if entry.is_removed { return :removed }
   if not entry.is_running(now) { return :ended }
   if @entries.any(other => replaces(other, entry)) { :replaced } else { :listed }
@@ -105,7 +105,7 @@ pub spec fn Ledger.is_on_list(self, thing: Thing, now: Moment) -> Bool {
 }
 
 fn replaces(later: Entry, earlier: Entry) -> Bool {
-  later.turn > earlier.turn and not later.is_over_limit and later.overlaps(earlier)
+  later.turn > earlier.turn and not later.is_held_back and later.overlaps(earlier)
 }
 
 // Returns when a thing last went to the top, by being new or by a move of any ad that offers it.
@@ -222,7 +222,7 @@ pub fn Ledger.twin(self, fingerprint: Fingerprint, now: Moment) -> read Entry? {
   @entries.first_where(entry => entry.fingerprint == fingerprint and entry.is_running(now))
 }
 
-// Returns the latest ad with this wording, even if it has ended or was over the limit.
+// Returns the latest ad with this wording, even if it has ended or was held back.
 fn Ledger.last_time(self, fingerprint: Fingerprint) -> read Entry? {
   @entries.last_where(entry => entry.fingerprint == fingerprint)
 }
@@ -233,11 +233,11 @@ pub fn repeatable(entry: Entry, ruled_out: [Thing], now: Moment) -> List<Thing?>
   claim every index, open in result {
     thing = thing_in(entry.items, index)
     is_open = thing is some(each) and each.is_running(now) and not ruled_out.has(each)
-    thing is not none and open == if is_open and not entry.is_over_limit { thing } else { none }
+    thing is not none and open == if is_open and not entry.is_held_back { thing } else { none }
   }
 
   entry.items_repeated().map(item => {
-    is_open = not entry.is_over_limit and item.thing.is_running(now)
+    is_open = not entry.is_held_back and item.thing.is_running(now)
     if is_open and not ruled_out.has(item.thing) { some(item.thing) } else { none }
   })
 }
@@ -257,13 +257,13 @@ pub fn Ledger.submit(edit self, arrival: Arrival) -> Entry {
   // What an ad is said to take is what it takes, except at the last moment that a clock can show.
   claim if arrival.at < arrival.at + term {
     every category: Category {
-      is_charged = category == arrival.category and not result.is_over_limit
+      is_charged = category == arrival.category and not result.is_held_back
       @slots_used(category, arrival.at) - (old self).slots_used(category, arrival.at)
         == if is_charged { result.slots() } else { 0 }
     }
   }
 
-  claim result.is_over_limit
+  claim result.is_held_back
     == (result.slots() > 0
       and (old self).slots_used(arrival.category, arrival.at) + result.slots() > 3)
 
@@ -367,13 +367,12 @@ pub fn Ledger.submit(edit self, arrival: Arrival) -> Entry {
 
   entry.replaced_listed_ad =
     @entries.any(other => other.overlaps(entry) and @status(other, now) is :listed)
-  entry.is_over_limit =
-    entry.slots() > 0 and @slots_used(category, now) + entry.slots() > free_slots
+  entry.is_held_back = entry.slots() > 0 and @slots_used(category, now) + entry.slots() > free_slots
   @entries.push(entry)
   entry
 }
 
-// A bundle that was over the limit, or has ended, may not be read or matched as it was then. That
+// A bundle that was held back, or has ended, may not be read or matched as it was then. That
 // mustn't hide any of its items, or charge again for one that still has a slot.
 fn Ledger.follow_last_time(self, edit entry: Entry, last_time: Entry) {
   require last_time.thing_count() > 1
@@ -401,23 +400,23 @@ fn Ledger.follow_last_time(self, edit entry: Entry, last_time: Entry) {
   }
 }
 
-// Returns the earliest item that offers a thing, outside the ads that were over the limit.
+// Returns the earliest item that offers a thing, outside the ads that were held back.
 fn first_offer(entries: [Entry], thing: Thing) -> ItemId? {
-  entry = try entries.first_where(each => not each.is_over_limit and each.offers(thing))
+  entry = try entries.first_where(each => not each.is_held_back and each.offers(thing))
   ItemId {
     ad: entry.id,
     index: try entry.items.find_where(it => not it.is_folded and it.thing == thing),
   }
 }
 
-// Each item that's a repeat names an ad that offers its thing, and that wasn't over the limit.
+// Each item that's a repeat names an ad that offers its thing, and that wasn't held back.
 spec fn is_backed(items: [Item], entries: [Entry]) -> Bool {
   every item in items {
     if item.source is :repeat(earlier) {
       any entry in entries {
         entry.id == earlier.ad
           and earlier.index < entry.items.size
-          and not entry.is_over_limit
+          and not entry.is_held_back
           and entry.offers(item.thing)
       }
     }
@@ -429,7 +428,7 @@ spec fn pays_for_none_twice(entry: Entry, last_time: [Item], entries: [Entry]) -
   every item in entry.items { not item.takes_slot() } or every was in last_time {
     has_slot = was.thing.is_running(entry.posted_at)
       and was.thing.first_item.ad != entry.id
-      and any other in entries { not other.is_over_limit and other.offers(was.thing) }
+      and any other in entries { not other.is_held_back and other.offers(was.thing) }
     was.is_folded or not has_slot or entry.offers(was.thing)
   }
 }
@@ -445,12 +444,11 @@ pub spec fn Ledger.is_unsettled(self, fingerprint: Fingerprint, now: Moment) -> 
     and every ruling in @rulings { ruling.is_overturned or not ruling.is_about(fingerprint) }
 }
 
-// Returns the thing that an earlier item offers, if that's running and its ad wasn't over the
-// limit.
+// Returns the thing that an earlier item offers, if that's running and its ad wasn't held back.
 pub spec fn Ledger.running_thing(self, item: ItemId, now: Moment) -> Thing? {
   source = try @entries.first_where(entry => entry.id == item.ad)
   thing = try thing_in(source.items, item.index)
-  if thing.is_running(now) and not source.is_over_limit { thing } else { none }
+  if thing.is_running(now) and not source.is_held_back { thing } else { none }
 }
 
 pub spec fn is_as_proposed(items: [Item], arrival: Arrival, ledger: Ledger) -> Bool {

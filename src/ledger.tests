@@ -16,20 +16,20 @@ fn Ledger.post(
 test "each category has three slots, which last 30 days" {
   var ledger = Ledger()
   for number in 0..3 {
-    expect not ledger.post("{number}", :sports, day(number)).is_over_limit
+    expect not ledger.post("{number}", :sports, day(number)).is_held_back
   }
 
-  expect ledger.post("fourth", :sports, day(30) - 1ms).is_over_limit
-  expect not ledger.post("elsewhere", :garden, day(30) - 1ms).is_over_limit
+  expect ledger.post("fourth", :sports, day(30) - 1ms).is_held_back
+  expect not ledger.post("elsewhere", :garden, day(30) - 1ms).is_held_back
   expect ledger.slot_ends(:sports, day(29)) == [day(30), day(31), day(32)]
-  expect not ledger.post("later", :sports, day(30)).is_over_limit
+  expect not ledger.post("later", :sports, day(30)).is_held_back
   expect ledger.slots_used(:sports, day(30)) == 3
 }
 
 test "setting the clock back frees no slot" {
   var ledger = Ledger()
   for number in 0..3 { _ = ledger.post("{number}", :sports, day(100)) }
-  expect ledger.post("fourth", :sports, day(0)).is_over_limit
+  expect ledger.post("fourth", :sports, day(0)).is_held_back
 }
 
 test "an ad moves to the top once a week, until it ends" {
@@ -78,7 +78,7 @@ test "a repost keeps the original's place, waiting period, category and end" {
 test "sending an ad that was over the limit again doesn't get it listed" {
   var ledger = Ledger()
   for id in ["a", "b", "c", "d"] { _ = ledger.post(id, :sports, day(0)) }
-  expect ledger.post("d 2", :sports, day(1)).is_over_limit
+  expect ledger.post("d 2", :sports, day(1)).is_held_back
 }
 
 fn item(ad: Str, index: Size = 0) -> ItemId? { ItemId { ad, index } }
@@ -103,7 +103,7 @@ test "a copy repeats its twin, whatever was proposed" {
 test "a bundle takes a slot for each item that has none, or else isn't listed" {
   var ledger = Ledger()
   _ = ledger.post("a", :sports, day(0))
-  expect ledger.post("big", :sports, day(1), [none, none, none]).is_over_limit
+  expect ledger.post("big", :sports, day(1), [none, none, none]).is_held_back
   bundle = ledger.post("b", :sports, day(2), [none, item("a"), none])
   expect bundle.verdict() is :bundle and ledger.slots_used(:sports, day(2)) == 3
   expect ledger.status(ledger.entries[0], day(2)) is :replaced
@@ -171,7 +171,7 @@ test "a wrong bundle gives back its extra slots, and a missed one takes them" {
   expect ledger.entry("a").verdict() is :new and ledger.entry("a 2").verdict() is :edit_
   expect ledger.has_items("a", 5, day(2)) == -4
   expect ledger.entry("a 2").thing_count() == 5 and ledger.slots_used(:sports, day(2)) == 5
-  expect not ledger.post("a 3", :sports, day(3)).is_over_limit
+  expect not ledger.post("a 3", :sports, day(3)).is_held_back
 }
 
 test "a count that's raised again brings back a repeat before it charges a slot" {
@@ -370,13 +370,13 @@ test "without rulings, the ledger agrees with a plain list of slots" (steps: Lis
           else slots.find_where(slot => slot.ads.has(alike else -1))
         if found is some(at) {
           expect entry.verdict() == if slots[at].listed is none { :repost } else { :edit_ }
-          expect not entry.is_over_limit
+          expect not entry.is_held_back
           slots[at].wordings.push(wording)
           slots[at].ads.push(number)
           slots[at].listed = number
         } else {
           is_full = slots.count(slot => slot.is_sports == is_sports) == 3
-          expect entry.verdict() is :new and entry.is_over_limit == is_full
+          expect entry.verdict() is :new and entry.is_held_back == is_full
           if is_full { continue }
           slots.push(Slot {
             is_sports,
@@ -445,7 +445,7 @@ fn Ledger.expect_no_harm(self, now: Moment) {
   for category in [Category.sports, Category.garden] {
     // Each running thing has exactly one slot, and everything on the list has one.
     var running = List<Thing>()
-    for entry in @entries.filter(each => not each.is_over_limit) {
+    for entry in @entries.filter(each => not each.is_held_back) {
       for thing in entry.things() {
         if thing.category == category and now < thing.since + 24h * 30 {
           running.push_unique(thing)

@@ -58,7 +58,7 @@ pub fn Ledger.ruled_out(self, fingerprint: Fingerprint) -> List<Thing> {
 
   var things = List<Thing>()
   for entry in @entries {
-    if partners.has(entry.fingerprint) and not entry.is_over_limit {
+    if partners.has(entry.fingerprint) and not entry.is_held_back {
       for thing in entry.things() { things.push_unique(thing) }
     }
   }
@@ -117,7 +117,7 @@ fn Ledger.follow_ties(self, edit entry: Entry) -> List<Thing> {
 // may outlast its bundle.
 fn Ledger.current_ad(self, fingerprint: Fingerprint, now: Moment) -> read Entry? {
   @twin(fingerprint, now)
-    else @entries.last_where(entry => entry.fingerprint == fingerprint and not entry.is_over_limit)
+    else @entries.last_where(entry => entry.fingerprint == fingerprint and not entry.is_held_back)
 }
 
 fn Ledger.ruled_count(self, fingerprint: Fingerprint) -> ItemCount? {

@@ -140,7 +140,7 @@ pub fn Ledger.rule(
   claim if succeeds and is_alone and (old self).find(correction.ad.id) is some(ruled) {
     @entries.size == (old @entries).size and every at, entry in old @entries {
       if at == ruled {
-        result == if entry.is_over_limit { 0 } else { entry.slots() - @entries[at].slots() }
+        result == if entry.is_held_back { 0 } else { entry.slots() - @entries[at].slots() }
       } else {
         @entries[at].slots() == entry.slots()
       }
@@ -154,7 +154,7 @@ pub fn Ledger.rule(
       and (old self).find(other.id) is some(earlier) {
     entry = (old @entries)[ruled]
     was_same = entry.thing_at(item) == (old @entries)[earlier].thing_at(other_item)
-    result == if was_same or entry.is_over_limit { 0 } else { 1 }
+    result == if was_same or entry.is_held_back { 0 } else { 1 }
   }
 
   // `different` charges a slot for each thing that the two ads shared, or one in all if neither
@@ -165,7 +165,7 @@ pub fn Ledger.rule(
       and is_sound(old @entries, ruling.at)
       and names_later_ad_first(ruling, old @entries)
       and (old self).find(correction.ad.id) is some(ruled)
-      and not (old @entries)[ruled].is_over_limit {
+      and not (old @entries)[ruled].is_held_back {
     is_itemized = is_priced or is_counted(correction.ad.fingerprint, old @rulings)
     is_fair(result, (old @entries)[ruled], correction.decision, is_itemized, old @entries)
   }
@@ -308,7 +308,7 @@ fn Ledger.corrected(self, misjudged: Entry, decision: Decision, is_itemized: Boo
 fn Ledger.counterpart(self, entry: Entry, other: Named) -> Entry {
   if other.fingerprint == entry.fingerprint { fail Objection.is_copy }
   earlier = @entries[@position(other.id)]
-  if earlier.is_over_limit { fail Objection.other_over_limit }
+  if earlier.is_held_back { fail Objection.other_over_limit }
   earlier
 }
 
@@ -376,7 +376,7 @@ spec fn has_same_slots(a: [Entry], b: [Entry]) -> Bool {
     a[at].slots() == b[at].slots()
       and a[at].category == b[at].category
       and a[at].posted_at == b[at].posted_at
-      and a[at].is_over_limit == b[at].is_over_limit
+      and a[at].is_held_back == b[at].is_held_back
   }
 }
 

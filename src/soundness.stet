@@ -17,12 +17,12 @@ spec fn is_in_order(entries: [Entry], now: Moment) -> Bool {
   }
 }
 
-// What an ad repeats or copies is earlier, and wasn't over the limit. If that ad has been
+// What an ad repeats or copies is earlier, and wasn't held back. If that ad has been
 // forgotten, then the thing has ended.
 spec fn names_earlier_ads(entries: [Entry], at: Int, now: Moment) -> Bool {
   entry = entries.get(at) else return false
   every from, source in entries {
-    if entry.copy_of == source.id { from < at and not source.is_over_limit }
+    if entry.copy_of == source.id { from < at and not source.is_held_back }
   }
     and every item in entry.items {
       item.thing.since <= entry.posted_at
@@ -30,7 +30,7 @@ spec fn names_earlier_ads(entries: [Entry], at: Int, now: Moment) -> Bool {
           (now >= item.thing.since + term or any source in entries { source.id == earlier.ad })
             and every from, source in entries {
               if source.id == earlier.ad {
-                from < at and not source.is_over_limit and earlier.index < source.items.size
+                from < at and not source.is_held_back and earlier.index < source.items.size
               }
             }
         }
@@ -78,9 +78,8 @@ spec fn names_later_ad_first(ruling: Ruling, entries: [Entry]) -> Bool {
 pub proof fn each_thing_has_one_slot(ledger: Ledger, category: Category, now: Moment) {
   require is_sound(ledger.entries, now)
 
-  offered = things_in(
-    ledger.entries.filter(entry => not entry.is_over_limit).flat_map(entry => entry.items)
-  )
+  offered =
+    things_in(ledger.entries.filter(entry => not entry.is_held_back).flat_map(entry => entry.items))
   claim ledger.slots_used(category, now)
     == offered.count(thing => thing.category == category and now < thing.since + 24h * 30)
 

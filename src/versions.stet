@@ -17,14 +17,14 @@ fn Ledger.judged_size(self, arrival: Arrival) -> Size {
 
 // Returns the positions of an ad's versions, oldest first. These include the ad and its copies.
 fn Ledger.versions_of(self, entry: Entry) -> List<Size> {
-  claim every at in result { at < @entries.size and not @entries[at].is_over_limit }
+  claim every at in result { at < @entries.size and not @entries[at].is_held_back }
 
-  if entry.is_over_limit { return [] }
+  if entry.is_held_back { return [] }
   origins = @origins()
   things = judged_things(entry, origins)
   var versions = List<Size>()
   for at, other in @entries {
-    if not other.is_over_limit and judged_things(other, origins) == things { versions.push(at) }
+    if not other.is_held_back and judged_things(other, origins) == things { versions.push(at) }
   }
 
   versions
@@ -192,6 +192,6 @@ fn Ledger.links_ruled_same(self, thing: Thing, latest: Ruling) -> List<Link> {
 
 fn Ledger.find_offer(self, fingerprint: Fingerprint, thing: Thing) -> Size? {
   @entries.find_where(entry => {
-    entry.fingerprint == fingerprint and not entry.is_over_limit and entry.offers(thing)
+    entry.fingerprint == fingerprint and not entry.is_held_back and entry.offers(thing)
   })
 }

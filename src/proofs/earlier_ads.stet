@@ -17,7 +17,7 @@ spec fn describes(known: Earlier, entry: Entry, ledger: Ledger, now: Moment) -> 
     and every index, open in known.things {
       thing_in(entry.items, index) is some(thing)
         and open
-          == if thing.is_running(now) and not entry.is_over_limit { some(thing) } else { none }
+          == if thing.is_running(now) and not entry.is_held_back { some(thing) } else { none }
     }
 }
 

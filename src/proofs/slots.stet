@@ -14,7 +14,7 @@ proof fn has_a_holder(entries: [Entry], at: Int, item: Item, now: Moment) {
   decreases at
 
   claim any from in 0..at {
-    not entries[from].is_over_limit and holds_slot_for(entries[from], item.thing)
+    not entries[from].is_held_back and holds_slot_for(entries[from], item.thing)
   }
 
   :repeat(earlier) = item.source else return
@@ -35,7 +35,7 @@ spec fn held_by(entry: Entry, category: Category, now: Moment) -> [Thing] {
 }
 
 spec fn is_held(entry: Entry, category: Category, now: Moment) -> Bool {
-  not entry.is_over_limit and entry.category == category and now < entry.posted_at + term
+  not entry.is_held_back and entry.category == category and now < entry.posted_at + term
 }
 
 spec fn slotted(items: [Item]) -> [Thing] {
@@ -82,7 +82,7 @@ proof fn held_once(entries: [Entry], category: Category, now: Moment) {
 proof fn held_is_offered(entries: [Entry], thing: Thing, category: Category, now: Moment) {
   require is_in_order(entries, now), all_held(entries, category, now).has(thing)
 
-  accepted = entries.filter(entry => not entry.is_over_limit)
+  accepted = entries.filter(entry => not entry.is_held_back)
   claim is_offered(thing, accepted.flat_map(entry => entry.items))
   claim thing.category == category and now < thing.since + term
 }
@@ -90,7 +90,7 @@ proof fn held_is_offered(entries: [Entry], thing: Thing, category: Category, now
 proof fn counts_running_things(entries: [Entry], category: Category, now: Moment) {
   require is_sound(entries, now)
 
-  items = entries.filter(entry => not entry.is_over_limit).flat_map(entry => entry.items)
+  items = entries.filter(entry => not entry.is_held_back).flat_map(entry => entry.items)
   running =
     things_in(items).filter(thing => thing.category == category and now < thing.since + term)
   claim entries.sum(entry => entry.slots_held(category, now)) == running.size
@@ -99,7 +99,7 @@ proof fn counts_running_things(entries: [Entry], category: Category, now: Moment
   held_once(entries, category, now)
   prove every at, entry in entries {
     every item in entry.items {
-      if not entry.is_over_limit
+      if not entry.is_held_back
           and not item.is_folded
           and item.thing.category == category
           and now < item.thing.since + term {

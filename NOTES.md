@@ -62,6 +62,7 @@
 9. If the titles tell my new item from a listed one, posting it doesn't take the listed one down.
 10. No reply to me has scores or phrases, or anything of another seller's that isn't on the list.
 11. However many versions of my ad are ruled on, I pay for each item once.
+12. Nobody posts their way to more than three items on one category's list.
 
 ## Other rules that a user would notice
 
@@ -97,9 +98,13 @@
 - A thing is on the list in one ad at a time. Posting one item of a bundle alone replaces the
   bundle, and the other items can be posted again for nothing.
 - A bundle has the place and the end of its oldest item.
+- A bundle whose items would have their slots in more than one category is `mixed_categories`, even
+  if it's over the limit too. Its new items count in the category that it was sent to.
+- The exception is where one running ad, listed or not, already offers all of those items, as a saved
+  bundle or a ruling can bring about. The bundle then goes on that ad's list, wherever it was sent.
 - Only a listed ad can be deleted or moved.
-- An ad that's over the limit takes no slot, and is never listed later by itself. The seller sends it
-  again once a slot is free or a moderator has ruled.
+- An ad that's over the limit or mixed takes no slot, replaces nothing, and is never listed later by
+  itself. The seller sends it again once a slot is free or a moderator has ruled.
 
 ### Rulings
 - A ruling on a pair corrects the later ad, and a ruling on a copy corrects the ad that it copies.

@@ -11,6 +11,8 @@ with the seller's recent ads, by wording, price and location, and gets a verdict
 | `repost` | matches an ad that's off the list | none | the original's |
 | `bundle` | prices several items, or joins several earlier ads | one for each item that has none | the longest of its items' |
 
+A bundle isn't listed if its items would have their slots in more than one category.
+
 Moderators see the matching phrases, and can overrule a verdict. NOTES.md has the finer rules.
 
 ### Telling two items apart
@@ -88,7 +90,7 @@ In another shell:
 | Anyone | `POST /join`, `POST /login` | Takes a `name` and a `password`, and returns a bearer `token` |
 | | `GET /categories/:category/ads` | The public list, from the top down |
 | | `GET /healthz` | Says that the server is up |
-| Seller | `POST /ads` | Submits an ad, or an edit of one: 201, or 202 if it's over the limit and so not listed |
+| Seller | `POST /ads` | Submits an ad, or an edit of one: 201, or 202 if it's held back as `over_limit` or `mixed_categories` |
 | | `GET /ads`, `GET /ads/:id` | Their ads, each with its `verdict`, `status` and `next_move_at` |
 | | `DELETE /ads/:id` | Takes an ad off the list |
 | | `POST /ads/:id/top` | Moves an ad to the top, or gets 409 `too_soon` |

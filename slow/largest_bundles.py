@@ -6,7 +6,6 @@ Run it with the built server's path in PROGRAM. It takes a few minutes."""
 import json, os, random, subprocess, tempfile, threading, time, urllib.request
 
 PORT = os.environ.get("PORT", "8123")
-CATEGORIES = ["sports", "garden", "hobbies", "other"]
 SCRIPTS = {"latin": (0x61, 0x7B), "han": (0x4E00, 0x6000), "hangul": (0xAC00, 0xD000)}
 
 
@@ -41,24 +40,34 @@ def send_bundles(script, admin):
         time.sleep(0.05)
         neighbor_times.append(call("POST", "/ads", ad("other", "Lamp", ""), neighbor)[1])
 
-    for version in range(200):
-        # The first four ads take the twelve slots that the rest repeat.
-        offered = names[3 * version : 3 * version + 3] if version < 4 else names
-        description = "".join(f"{name} $10\n" for name in offered) + str(version)
+    def count(id, items):
+        return call("POST", f"/moderation/ads/{id}/rulings", {"decision": "items", "count": items}, admin)
+
+    def bundle(version):
+        return ad("sports", title, "".join(f"{name} $10\n" for name in names) + str(version))
+
+    # It takes a moderator to get twelve items on one list.
+    count(call("POST", "/ads", bundle(0), seller)[0]["id"], 1)
+    first = call("POST", "/ads", bundle(0), seller)[0]["id"]
+    assert count(first, 12)[0]["slots_restored"] == -11
+
+    for version in range(2, 200):
         other = threading.Thread(target=post_as_neighbor)
         other.start()
-        reply, took = call("POST", "/ads", ad(CATEGORIES[version % 4], title, description), seller)
+        reply, took = call("POST", "/ads", bundle(version), seller)
         other.join()
-        assert (reply["status"], reply["slots"]) == ("listed", 3 if version < 4 else 0), reply
+        assert (reply["status"], reply["slots"]) == ("listed", 0) and reply["items"] == 12, reply
         times.append(took)
         ids.append(reply["id"])
 
-    outcome, ruling = call("POST", f"/moderation/ads/{ids[0]}/rulings", {"decision": "items", "count": 1}, admin)
-    assert outcome["slots_restored"] == 2
+    # The last version takes over the first one's slots, and then gives them back.
+    rulings = [count(ids[-1], 12), count(first, 1), count(ids[-1], 1)]
+    assert [outcome["slots_restored"] for outcome, _ in rulings] == [0, 0, 11]
+    ruling = max(took for _, took in rulings)
     reads = [("/moderation/ads?limit=200", admin), (f"/moderation/ads/{ids[-1]}", admin), ("/ads?limit=200", seller)]
     read = max(call("GET", path, None, token)[1] for path, token in reads)
     print(f"{script}: post {max(times):.2f} s, neighbor {max(neighbor_times):.2f} s, ruling {ruling:.2f} s, read {read:.2f} s")
-    assert len(neighbor_times) == 200 and max(neighbor_times) < 0.5
+    assert len(neighbor_times) == 198 and max(neighbor_times) < 0.5
 
 
 random.seed(1)

@@ -39,7 +39,9 @@ pub data Entry {
   turn: Int,
   copy_of: Text? = none,  // The first running ad with this fingerprint, whose items this repeats.
   replaced_listed_ad: Bool = false,
-  is_held_back: Bool = false,  // Such an ad is kept for moderators, but counts for nothing.
+  is_held_back: Bool = false,    // Such an ad is kept for moderators, but counts for nothing.
+  is_mixed: Bool = false,        // It was held back for having items in several categories.
+  kept_under: Category? = none,  // If it wasn't, the list that those items were on together.
   is_removed: Bool = false,
   moved_at: Moment? = none,  // The last time that the seller moved this ad to the top.
 }
@@ -133,8 +135,22 @@ pub fn Entry.is_running(self, now: Moment) -> Bool {
   not @is_held_back and @items.all(item => item.is_folded or item.thing.is_running(now))
 }
 
-// An ad is only listed in a category where it has a slot.
+pub fn Entry.offers_all_of(self, other: Entry) -> Bool {
+  other.items.all(item => item.is_folded or @offers(item.thing))
+}
+
+pub fn Entry.spans_categories(self) -> Bool {
+  @items.any(
+    a => @items.any(
+      b => not a.is_folded and not b.is_folded and a.thing.category != b.thing.category
+    )
+  )
+}
+
+// An ad is listed in a category where it has a slot. But items from several stay on the list that
+// they're on, or their seller could carry them to another.
 pub fn Entry.listed_under(self) -> Category {
+  if @kept_under is some(category) and @spans_categories() { return category }
   if @things().any(thing => thing.category == @category) { return @category }
   @lead().thing.category
 }

@@ -28,11 +28,15 @@ fn Seller.new() -> Seller {
 
 fn Seller.shortlist(self, ad: Ad) -> Shortlist { shortlist(@state, @account, ad, @now) }
 
-// Each ad goes in the next category, so that the first 30 are within the limit.
+// Each ad goes in the first category where it isn't held back, if there is one.
 fn Seller.finish(edit self, ad: Ad, short: Shortlist) -> Entry {
   number = @account.ledger(@state).entries.size
-  placed = Ad { ..ad, category: Category.all[number % Category.all.size] }
-  submit(edit @state, @account, "{number}", placed, short, @now).entries[number]
+  category = Category.all.first_where(category => {
+    tried = decide(@state, @account, "{number}", Ad { ..ad, category }, short, @now)
+    not tried.ledger.entries[number].is_held_back
+  }) else ad.category
+
+  submit(edit @state, @account, "{number}", Ad { ..ad, category }, short, @now).entries[number]
 }
 
 fn Seller.post(edit self, ad: Ad) -> Entry { @finish(ad, @shortlist(ad)) }

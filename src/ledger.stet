@@ -19,7 +19,7 @@ pub const waiting_period = 24h * 7  // between two moves to the top
 pub const max_submissions = 200  // in one term
 const kept_for = term * 3
 
-pub type Status = listed | replaced | removed | ended | over_limit
+pub type Status = listed | replaced | removed | ended | over_limit | mixed_categories
 pub Status is Json
 
 pub type Refusal = not_listed | too_soon
@@ -87,7 +87,10 @@ pub fn Ledger.slot_ends(self, category: Category, now: Moment) -> List<Moment> {
 }
 
 pub fn Ledger.status(self, entry: Entry, now: Moment) -> Status {
-  if entry.is_held_back { return :over_limit }
+  if entry.is_held_back {
+    return if entry.is_mixed { :mixed_categories } else { :over_limit }
+  }
+
   if entry.is_removed { return :removed }
   if not entry.is_running(now) { return :ended }
   if @entries.any(other => replaces(other, entry)) { :replaced } else { :listed }
@@ -248,7 +251,7 @@ pub fn Ledger.submit(edit self, arrival: Arrival) -> Entry {
     is_sound(@entries, arrival.at)
   }
 
-  // Nobody posts their way over the limit, and nobody is held back who is within it.
+  // Nobody posts their way over the limit.
   claim every category: Category {
     slots_taken(@entries, category, arrival.at)
       <= max(3, slots_taken(old @entries, category, arrival.at))
@@ -263,9 +266,23 @@ pub fn Ledger.submit(edit self, arrival: Arrival) -> Entry {
     }
   }
 
+  // An ad is held back only for that, or for bringing together items from several categories.
   claim result.is_held_back
-    == (result.slots() > 0
-      and (old self).slots_used(arrival.category, arrival.at) + result.slots() > 3)
+    == (result.is_mixed
+      or (result.slots() > 0
+        and (old self).slots_used(arrival.category, arrival.at) + result.slots() > 3))
+  claim result.is_mixed
+    == (not is_in_one_category(result) and every other in old @entries {
+      not (other.is_running(arrival.at) and offers_all(other, result))
+    })
+
+  // No item is put on another list than its slot's, unless a running ad has them all there already.
+  claim if not result.is_held_back and result.listed_under() returns list {
+    every item in result.items { item.is_folded or item.thing.category == list }
+      or any other in old @entries {
+        other.is_running(arrival.at) and offers_all(other, result) and other.listed_under() == list
+      }
+  }
 
   // A copy of a running ad is never new, and takes no slot.
   claim if (old @entries).any(
@@ -367,7 +384,15 @@ pub fn Ledger.submit(edit self, arrival: Arrival) -> Entry {
 
   entry.replaced_listed_ad =
     @entries.any(other => other.overlaps(entry) and @status(other, now) is :listed)
-  entry.is_held_back = entry.slots() > 0 and @slots_used(category, now) + entry.slots() > free_slots
+  if entry.spans_categories() {
+    match @entries.last_where(other => other.is_running(now) and other.offers_all_of(entry)) {
+      some(other) => entry.kept_under = other.listed_under()
+      none => entry.is_mixed = true
+    }
+  }
+
+  is_over_limit = entry.slots() > 0 and @slots_used(category, now) + entry.slots() > free_slots
+  entry.is_held_back = entry.is_mixed or is_over_limit
   @entries.push(entry)
   entry
 }
@@ -433,10 +458,19 @@ spec fn pays_for_none_twice(entry: Entry, last_time: [Item], entries: [Entry]) -
   }
 }
 
-spec fn offer_the_same(a: Entry, b: Entry) -> Bool {
-  every item in a.items { item.is_folded or b.offers(item.thing) }
-    and every item in b.items { item.is_folded or a.offers(item.thing) }
+spec fn is_in_one_category(entry: Entry) -> Bool {
+  every a in entry.items {
+    every b in entry.items {
+      a.is_folded or b.is_folded or a.thing.category == b.thing.category
+    }
+  }
 }
+
+spec fn offers_all(entry: Entry, other: Entry) -> Bool {
+  every item in other.items { item.is_folded or entry.offers(item.thing) }
+}
+
+spec fn offer_the_same(a: Entry, b: Entry) -> Bool { offers_all(a, b) and offers_all(b, a) }
 
 // Whether an ad with this wording would be no copy, and has no ruling to follow.
 pub spec fn Ledger.is_unsettled(self, fingerprint: Fingerprint, now: Moment) -> Bool {

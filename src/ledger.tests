@@ -176,7 +176,7 @@ test "a wrong bundle gives back its extra slots, and a missed one takes them" {
 
 test "a count that's raised again brings back a repeat before it charges a slot" {
   var ledger = Ledger()
-  for id in ["a", "b"] { _ = ledger.post(id, :garden, day(0)) }
+  for id in ["a", "b"] { _ = ledger.post(id, :sports, day(0)) }
   _ = ledger.post("c", :sports, day(0), [none, item("a"), item("b")])
   expect ledger.has_items("c", 1, day(1)) == 1 and ledger.has_items("c", 2, day(1)) == 0
 }
@@ -273,7 +273,7 @@ fn ruled_bundle(count: ItemCount) -> Ledger {
 test "rulings of same and of a count hold together, however the ad is read next time" {
   count = each(1, 2)
   var ledger = ruled_bundle(count)
-  _ = ledger.post("other", :garden, day(40))
+  _ = ledger.post("other", :sports, day(40))
   _ = ledger.post("a 2", :sports, day(40))
   proposed: List<ItemId?> = each([none], [none, none], [item("a 2")], [item("other"), none])
   again = ledger.post("b 2", :sports, day(40), proposed)
@@ -591,8 +591,11 @@ test "after a ruling, everything is as if the verdict had been right from the st
 // Returns a ledger with a bundle, and an earlier ad "n" for each item n that `is_repeat`.
 fn ledger_with_bundle(is_repeat: [Bool]) -> Ledger {
   var ledger = Ledger()
-  for at in 0..is_repeat.size { _ = ledger.post("{at}", :garden, day(0)) }
-  _ = ledger.post(
+  for at in 0..is_repeat.size {
+    _ = ledger.post("{at}", if is_repeat[at] { :sports } else { :garden }, day(0))
+  }
+
+  bundle = ledger.post(
     "bundle",
     :sports,
     day(1),
@@ -601,6 +604,7 @@ fn ledger_with_bundle(is_repeat: [Bool]) -> Ledger {
     }),
   )
 
+  expect not bundle.is_held_back
   ledger
 }
 
@@ -834,4 +838,32 @@ test "nobody posts their way to more than three items on one list" (postings: Li
       expect listed.filter(it => it.listed_under() == category).sum(it => it.thing_count()) <= 3
     }
   }
+}
+
+test "a mixed bundle is held back as that even if it's over the limit, and can be ruled on" {
+  var ledger = Ledger()
+  for id in ["a", "b", "c"] { _ = ledger.post(id, :sports, day(0)) }
+  _ = ledger.post("d", :garden, day(0))
+  mixed = ledger.post("mixed", :sports, day(1), [item("d"), each(item("a"), none)])
+  expect ledger.status(mixed, day(1)) is :mixed_categories
+  expect ledger.listed(day(1)) == ["a", "b", "c", "d"] and ledger.all_slots(day(1)) == 4
+  expect ledger.post("mixed 2", :sports, day(1), [item("d")]).is_mixed
+
+  expect ledger.has_items("mixed", 1, day(2)) == 0 and ledger.all_slots(day(2)) == 4
+  _ = ledger.post("mixed 3", :sports, day(2), [item("d")])
+  expect ledger.listed(day(2)) == ["a", "b", "c", "mixed 3"]
+}
+
+test "a bundle that a ruling has mixed can be edited and reposted, and stays on its list" {
+  var ledger = Ledger()
+  _ = ledger.post("a", :garden, day(0))
+  _ = ledger.post("b", :hobbies, day(0))
+  _ = ledger.post("c", :sports, day(0), [none, none, none])
+  for index, other in ["a", "b"] { _ = ledger.rule_pair("c", other, (index, 0), day(1)) }
+  if each(false, true) { ledger.remove(2, day(1)) }
+
+  proposed: List<ItemId?> = each([item("c"), item("c", 1), item("c", 2)], [item("c"), item("c", 1)])
+  again = ledger.post(each("c 2", "d"), each(:sports, :garden), day(2), proposed)
+  expect ledger.listed(day(2)) == [again.id] and again.listed_under() is :sports
+  expect ledger.post("larger", :sports, day(2), proposed + [none]).is_mixed
 }

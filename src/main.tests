@@ -457,18 +457,14 @@ test "an ad that's ruled different from all the others takes the slots that it w
   others = earlier.map(it => it.ad()).filter(it => it.fingerprint() != offered.ad().fingerprint())
   with_server(() => {
     (ann, bo, admin) = (sign_up("ann"), sign_up("bo"), log_in("admin"))
-    ids = List.filled_by(others.size, at => posted(ann, Ad {
-      ..others[at],
-      category: Category.all[at],
-    }))
-
+    ids = others.map(other => posted(ann, other))
     id = posted(ann, offered.ad())
     for other in ids {
       expect rule_on(admin, id, "different", other).status() == 201
     }
 
     _ = posted(bo, offered.ad())
-    expect slots_used(ann) == slots_used(bo)
+    expect ann.get("/ads/{id}").int_at("slots") == slots_used(bo)
   })
 }
 

@@ -26,8 +26,8 @@ fn submit(caller: SignedIn<Text>, request: Request, ad: Ad) -> Response {
   database.write(request, caller, (state, tx) => {
     view = actions.submit(edit state, access.writer_account(tx), tx.new_id(), ad, short, tx.now)
 
-    // An ad that's over the limit isn't listed, but it's kept for a moderator to look at.
-    status: u16 = if view.status is :over_limit { 202 } else { 201 }
+    // An ad that's held back isn't listed, but it's kept for a moderator to look at.
+    status: u16 = if view.status is :over_limit | :mixed_categories { 202 } else { 201 }
     http.json_of(status, view)
   })
 }

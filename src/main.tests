@@ -1,9 +1,10 @@
 // These tests run the real server on a simulated network, disk and clock.
 import json
 import tasks
+import time
 import server/access_test { Customer }
 import server/request_search
-import server/scenarios { TestClient, anonymous, as_user, day, kill, start, wait }
+import server/scenarios { Reply, TestClient, anonymous, as_user, day, kill, start, wait }
 import server/two_worlds
 import ./ad { Ad, Category }
 import ./samples {
@@ -67,6 +68,51 @@ test "the list has the latest move on top, and drops removed and ended ads" with
 
     wait(day * 23)
     expect listed().is_empty()
+  })
+}
+
+fn trek() -> Ad { sample("Red mountain bike", "Trek, 21 gears", 120) }
+
+fn reworded_trek() -> Ad { sample("Mountain bicycle, red", "21 gears. Trek!", 110) }
+
+// Has Ann post an ad today, and move it to the top on another day. Returns that move's reply, on
+// day 31.
+fn moved_and_ended(ad: Ad, moved_on: Int) -> Reply {
+  id = posted(sign_up("ann"), ad)
+  wait(day * moved_on)
+  moved = log_in("ann").post("/ads/{id}/top", "")
+  wait(day * (31 - moved_on))
+  moved
+}
+
+fn moment(reply: Reply, field: Str) -> Moment {
+  time.parse(reply.text_at(field)) else panic("no time")
+}
+
+test "an ad that's posted again after its end waits out its week" with scenarios {
+  with_server(() => {
+    moved = moved_and_ended(trek(), 28)
+    other = posted(sign_up("bo"), unrelated(0))
+    again = submit(log_in("ann"), each(reworded_trek(), trek()))
+    expect again.text_at("verdict") == "new" and again.int_at("slots") == 1
+    for field in ["top_at", "next_move_at"] { expect again.text_at(field) == moved.text_at(field) }
+    expect moment(again, "ends_at") == moment(again, "posted_at") + day * 30
+    expect listed() == [other, again.text_at("id")]
+
+    path = "/ads/{again.text_at("id")}/top"
+    wait(day * 3)
+    expect log_in("ann").post(path, "").text_at("error") == "too_soon"
+    wait(day)
+    expect log_in("ann").post(path, "").status() == 200
+  })
+}
+
+test "an ad that's posted again once its week is up goes to the top" with scenarios {
+  with_server(() => {
+    _ = moved_and_ended(trek(), 21)
+    again = submit(log_in("ann"), reworded_trek())
+    expect again.text_at("top_at") == again.text_at("posted_at")
+    expect moment(again, "next_move_at") == moment(again, "posted_at") + day * 7
   })
 }
 

@@ -20,7 +20,12 @@ fn submit(
 }
 
 // One seller's ads, and a clock that stands still unless a test moves it.
-type Seller { state: State = State {}, account: Account, now: Moment = Moment.epoch() }
+type Seller {
+  state: State = State {},
+  account: Account,
+  now: Moment = Moment.epoch(),
+  sent: Int = 0,
+}
 
 fn Seller.new() -> Seller {
   Seller { account: access.writer_account(saved_state.fake_tx("ann", Moment.epoch())) }
@@ -30,13 +35,15 @@ fn Seller.shortlist(self, ad: Ad) -> Shortlist { shortlist(@state, @account, ad,
 
 // Each ad goes in the first category where it isn't held back, if there is one.
 fn Seller.finish(edit self, ad: Ad, short: Shortlist) -> Entry {
-  number = @account.ledger(@state).entries.size
+  id = "{@sent}"
+  @sent += 1
   category = Category.all.first_where(category => {
-    tried = decide(@state, @account, "{number}", Ad { ..ad, category }, short, @now)
-    not tried.ledger.entries[number].is_held_back
+    tried = decide(@state, @account, id, Ad { ..ad, category }, short, @now).ledger
+    not tried.entries[tried.position(id)].is_held_back
   }) else ad.category
 
-  submit(edit @state, @account, "{number}", Ad { ..ad, category }, short, @now).entries[number]
+  ledger = submit(edit @state, @account, id, Ad { ..ad, category }, short, @now)
+  ledger.entries[ledger.position(id)]
 }
 
 fn Seller.post(edit self, ad: Ad) -> Entry { @finish(ad, @shortlist(ad)) }
@@ -44,6 +51,12 @@ fn Seller.post(edit self, ad: Ad) -> Entry { @finish(ad, @shortlist(ad)) }
 fn Seller.delete(edit self, id: Str) {
   var ledger = @account.ledger(@state)
   ledger.remove(ledger.position(id), @now)
+  board.save(edit @state, @account, ledger, @now)
+}
+
+fn Seller.move(edit self, id: Str) {
+  var ledger = @account.ledger(@state)
+  ledger.move_to_top(ledger.position(id), @now)
   board.save(edit @state, @account, ledger, @now)
 }
 
@@ -292,6 +305,78 @@ test "an ad repeats the next closest, if the closest ends while it's being compa
   early = seller.shortlist(again)
   seller.now = seller.now + 1ms
   expect seller.finish(again, early).verdict() is :repost
+}
+
+type Gear = kayak | dartboard | tent
+
+type Action =
+  | post(Gear, is_reworded: Bool)
+  | bundle(without: Gear, is_reworded: Bool)
+  | delete
+  | move
+
+type Days = Int where 0 <= it <= 9
+
+// When an item was last on top and when its slot ends, whichever ads it has been in.
+data History { top_at: Moment, ends_at: Moment }
+
+fn ad_for(gear: [Gear], is_reworded: Bool) -> Ad {
+  if gear is [one] {
+    return sample(one.name, if is_reworded { "Collect" } else { "" })
+  }
+
+  lines = gear.map(each => "{each.name} $100")
+  sample("Moving", (if is_reworded { lines.reversed() } else { lines }).join("\n"))
+}
+
+test "an item is on top once a week and no more, whichever ad it's in" (
+  steps: List<(Days, Action)>,
+) {
+  var seller = Seller(), histories = Map<Gear, History>(), offered = Map<Text, List<Gear>>()
+
+  // The steps begin near the end of each item's slot.
+  first: List<(Days, Action)> = [(0, :post(:tent, false)), (2, :bundle(:tent, false)), (9, :move)]
+  for (days, action) in first + [(9, Action.move), (7, Action.move)] + steps.first_items(20) {
+    seller.now = seller.now + 24h * days
+    now = seller.now
+    listed = seller.listed().filter(id => offered[id].all(each => now < histories[each].ends_at))
+    (gear, is_reworded): (List<Gear>, Bool) = match action {
+      :post(one, is_reworded) => ([one], is_reworded)
+      :bundle(without, is_reworded) => (Gear.all.filter(each => each != without), is_reworded)
+      :delete => {
+        seller.delete(listed.last() else continue)
+        continue
+      }
+      :move => {
+        for id in listed {
+          if offered[id].any(each => now < histories[each].top_at + 24h * 7) {
+            expect seller.move(id) fails :too_soon
+            continue
+          }
+
+          seller.move(id)
+          for each in offered[id] { histories[each].top_at = now }
+        }
+
+        continue
+      }
+    }
+
+    entry = seller.post(ad_for(gear, is_reworded))
+    offered[entry.id] = gear
+    ended = gear.filter(each => now >= (histories.get(each)?.ends_at else now))
+    expect entry.slots() == ended.size
+    for each in ended {
+      last = histories.get(each)?.top_at else now
+      histories[each] = History {
+        top_at: if now < last + 24h * 7 { last } else { now },
+        ends_at: now + term,
+      }
+    }
+
+    (ledger, tops) = (seller.account.ledger(seller.state), gear.map(each => histories[each].top_at))
+    expect ledger.top_at(entry) == tops.min() and ledger.next_move_at(entry) - 24h * 7 == tops.max()
+  }
 }
 
 // Pieces that the readers of prices and words treat specially, to be joined in any order.

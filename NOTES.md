@@ -54,7 +54,7 @@
 1. Nobody gets more free ads in a category than the limit, unless a moderator's ruling puts them over.
 2. Changing only capitals, spacing or punctuation never makes my ad new.
 3. An edit or a repost doesn't use a second slot, and keeps the original's waiting period.
-4. While its slot lasts, nothing moves to the top more than once a week, whichever ad it's in.
+4. Nothing moves to the top more than once a week, whichever ad it's in.
 5. A ruling gives me back exactly what was wrongly taken: no less, no more, and only once.
 6. A ruling holds for that pair of ads, until a moderator rules on the same pair again.
 7. Only I can post, delete or move my ads, and only a moderator can rule on them.
@@ -98,6 +98,11 @@
 - A thing is on the list in one ad at a time. Posting one item of a bundle alone replaces the
   bundle, and the other items can be posted again for nothing.
 - A bundle has the place and the end of its oldest item.
+- If a submission would have repeated an ad but for its having ended, and that ad's week is still
+  running, it keeps that ad's `top_at` and `next_move_at`. It's still `new`, and takes a slot for a
+  fresh 30 days. The same goes for each item of a bundle. One item that matches a whole bundle keeps
+  the latest week in it.
+- Moderators see that match. A ruling of `different` on any version of each of the two lifts the wait.
 - A bundle whose items would have their slots in more than one category is `mixed_categories`, even
   if it's over the limit too. Its new items count in the category that it was sent to.
 - The exception is where one running ad, listed or not, already offers all of those items, as a saved
@@ -140,7 +145,8 @@
 - A seller may send 200 submissions in 30 days, and have 8 requests open at once.
 - A submission gets 409 `busy`, and has to be sent again, if it would be judged against more than 30
   ads that it wasn't compared with beforehand, as when that many arrive meanwhile. If a slot ends or
-  a moderator rules meanwhile, all of the seller's ads count toward that.
+  a moderator rules meanwhile, or the week of an ended ad that it's close to runs out, all of the
+  seller's ads count toward that.
 - If another of the seller's ads arrives while a bundle is being compared, the bundle falls back on
   30 other matching ads at most.
 - A submission is deleted when its seller sends another, 90 days or more later.

@@ -6,7 +6,7 @@ with the seller's recent ads, by wording, price and location, and gets a verdict
 
 | Verdict | It | Slots | Waiting period |
 |-|-|-|-|
-| `new` | matches nothing | one | a week from now |
+| `new` | matches nothing | one | a week from now, or the rest of the week of an ended ad that it would have repeated |
 | `edit` | matches a listed ad, and replaces it | none | the original's |
 | `repost` | matches an ad that's off the list | none | the original's |
 | `bundle` | prices several items, or joins several earlier ads | one for each item that has none | the longest of its items' |

@@ -6,7 +6,7 @@ import server/verbs { Verbs }
 import ./access { Account }
 import ./ad { Ad, Category }
 import ./entry { term }
-import ./ledger { Ledger }
+import ./ledger { Ledger, waiting_period }
 import ./state { database, Listing, State }
 import ./views { Paging }
 
@@ -81,9 +81,10 @@ PublicAds is Json { writes_null = true }
 fn list(_: Anyone, request: Request, category: Category, paging: Paging) -> PublicAds {
   now = Clock.now()
   database.read(request, state => {
-    // A listing's row outlives its end, until its seller's next change.
+    // A listing's row outlives its end, until its seller's next change. A running one's place may
+    // be up to a week older than its slot.
     rows = state.listings.all_by(it => it.place).under(category.name)
-    running = rows.after((category.name, now - term)).reversed()
+    running = rows.after((category.name, now - term - waiting_period)).reversed()
     page = running.page(paging.from, paging.limit, (id, listing) => {
       if now >= listing.ends_at { return none }
       PublicAd { id, ad: listing.ad, top_at: listing.top_at }

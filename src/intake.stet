@@ -7,7 +7,7 @@ import ./access { Account, Wording }
 import ./ad { Ad, Category }
 import ./board
 import ./entry { Entry, ItemId, Thing, thing_in }
-import ./ledger { Arrival, is_as_proposed, Ledger, repeatable, slots_taken }
+import ./ledger { Arrival, is_as_proposed, Ledger, repeatable, slots_taken, waiting_period }
 import ./letters { Fingerprint }
 import ./matching { Earlier, Judgment }
 import ./parts { Part }
@@ -35,7 +35,8 @@ pub fn shortlist(state: State, account: Account, ad: Ad, now: Moment) -> Shortli
   if ledger.is_flooded(now) { return everything }
   wordings = account.wordings(state, to_compare(ledger, ad, everything, now))
   (_, judgment) = judge(ledger, wordings, ad, now)
-  closest = judgment.findings.map(found => found.earlier_ad) + judgment.contenders
+  unended = judge_unended(ledger, wordings, judgment, ad, now)
+  closest = judgment.closest_ads() + (unended?.closest_ads() else [])
   Shortlist { closest, seen_turns: ledger.turns, seen_rulings: ledger.rulings.size, made_at: now }
 }
 
@@ -107,7 +108,7 @@ pub fn save(edit state: State, account: Account, id: Str, admission: Admission, 
 }
 
 // Returns the id of each entry that the ad is to be compared with, and none for the others. That's
-// its twin, or else the shortlisted ones that haven't ended.
+// its twin, or else the shortlisted ones whose slot or week is running.
 fn to_compare(ledger: Ledger, ad: Ad, short: Shortlist, now: Moment) -> List<Text?> {
   claim result.size == ledger.entries.size and every at, entry in ledger.entries {
     if result[at] is some(id) {
@@ -122,7 +123,8 @@ fn to_compare(ledger: Ledger, ad: Ad, short: Shortlist, now: Moment) -> List<Tex
   twin = ledger.twin(ad.fingerprint(), now)?.id
   ledger.entries.map(entry => {
     is_wanted = if twin is some(id) { entry.id == id } else { short.has(entry) }
-    if is_wanted and entry.items.any(item => item.thing.is_running(now)) {
+    if is_wanted
+        and (entry.items.any(item => item.thing.is_running(now)) or ledger.has_lapsed(entry, now)) {
       some(entry.id)
     } else {
       none
@@ -167,8 +169,20 @@ fn admit(edit ledger: Ledger, wordings: [Wording?], id: Str, ad: Ad, now: Moment
 
   claim ledger.entries.last()?.verdict() == result.first_verdict
 
-  (priced, Judgment { repeats, findings, .. }) = judge(ledger, wordings, ad, now)
+  (priced, judgment) = judge(ledger, wordings, ad, now)
+  Judgment { repeats, .. } = judgment
   arrival = Arrival { id, category: ad.category, fingerprint: ad.fingerprint(), at: now, repeats }
+  unended = judge_unended(ledger, wordings, judgment, ad, now).map(would => {
+    (
+      ledger.entry_for(Arrival {
+        ..arrival,
+        at: now - waiting_period,
+        repeats: would.repeats,
+      }).items,
+      would.findings,
+    )
+  })
+
   entry = ledger.submit(arrival)
   first_verdict = entry.verdict()
   spec is_by_wording = goes_by_wording(old ledger, arrival.fingerprint, priced, now)
@@ -190,14 +204,48 @@ fn admit(edit ledger: Ledger, wordings: [Wording?], id: Str, ad: Ad, now: Moment
     }
   }
 
+  // Moderators see why an ad waits out another's week, so that they can rule on that pair.
+  var findings = copy judgment.findings
+  if unended is some((items, matches)) and ledger.keep_weeks(entry, items) {
+    for found in matches {
+      if found.is_match { findings.push_unique(found) }
+    }
+  }
+
   Submission(ad, priced, first_verdict, findings)
 }
 
-// If a thing has ended or a moderator has ruled since, the closest ads may be out of the running,
-// and any other could win.
+// Judges the ad as if the ones that have lapsed were still running, as they all were a week ago. Of
+// the others, it takes just the closest. Returns none if it has no lapsed ad to be compared with.
+fn judge_unended(
+  ledger: Ledger,
+  wordings: [Wording?],
+  judgment: Judgment,
+  ad: Ad,
+  now: Moment,
+) -> Judgment? {
+  lapsed = List.filled_by(
+    wordings.size,
+    at => wordings[at] is not none and ledger.has_lapsed(ledger.entries[at], now),
+  )
+  if not lapsed.has(true) { return none }
+
+  closest = judgment.closest_ads()
+  recalled = List.filled_by(wordings.size, at => {
+    if lapsed[at] or closest.has(ledger.entries[at].id) { wordings[at] } else { none }
+  })
+
+  judge(ledger, recalled, ad, now - waiting_period).1
+}
+
+// If a thing or a lapsed ad's week has ended since, or a moderator has ruled, the closest ads may
+// be out of the running, and any other could win.
 fn Shortlist.as_of(self, ledger: Ledger, now: Moment) -> Shortlist {
   has_any_ended = ledger.entries.any(entry => {
     entry.items.any(item => item.thing.is_running(@made_at) and not item.thing.is_running(now))
+      or (@closest.has(entry.id)
+        and ledger.has_lapsed(entry, @made_at)
+        and not ledger.has_lapsed(entry, now))
   })
 
   if has_any_ended or ledger.rulings.size != @seen_rulings { everything } else { self }

@@ -379,6 +379,61 @@ test "an item is on top once a week and no more, whichever ad it's in" (
   }
 }
 
+fn day(number: Int) -> Moment { Moment.epoch() + 24h * number }
+
+// Returns the top_at and next_move_at of an ad that's posted on day 31, if the listed ones all
+// moved on day 28.
+fn Seller.times_after_end(edit self, ad: Ad) -> (Moment, Moment) {
+  @now = day(28)
+  for id in @listed() { @move(id) }
+  @now = day(31)
+  entry = @post(ad)
+  ledger = @account.ledger(@state)
+  (ledger.top_at(entry), ledger.next_move_at(entry))
+}
+
+test "an ended bundle's week is kept however it's posted again" {
+  var seller = Seller()
+  _ = seller.post(sample("Kayak"))
+  seller.now = day(each(0, 10))
+  _ = seller.post(sample("Tent"))
+  bundle = each(sample("Kayak and tent"), sample("Camping gear", "Kayak $100, tent $100"))
+  _ = seller.post(bundle)
+  again =
+    each(bundle, Ad { ..bundle, description: bundle.description.replace("$", "") + " Collect." })
+  expect seller.times_after_end(again) == (day(28), day(35))
+}
+
+test "rulings of same and of a count decide whose week an ad keeps" {
+  var seller = Seller()
+  for ad in [sample("Kayak"), sample("Canoe for two")] { _ = seller.post(ad) }
+  seller.rule_same(1, 0)
+  var ledger = seller.account.ledger(seller.state)
+  _ = ledger.rule(ledger.count_ruling(1, each(1, 3), "mo", seller.now), is_priced: false)
+  board.save(edit seller.state, seller.account, ledger, seller.now)
+  expect seller.times_after_end(sample(each("Kayak", "Canoe for two"))) == (day(28), day(35))
+}
+
+test "an ad keeps the next closest one's week, if the closest's ends while it's being compared" {
+  var seller = Seller()
+  for ad in [sample("Girls winter coat", "", 100), sample("Boys winter coat", "", 80)] {
+    _ = seller.post(ad)
+  }
+
+  for number in 0..2 {
+    seller.now = day(27 + number)
+    seller.move("{number}")
+    seller.delete("{number}")
+  }
+
+  seller.now = day(34) - 1ms
+  again = sample("Girls winter coat", "Warm", 100)
+  early = seller.shortlist(again)
+  seller.now = day(34)
+  entry = seller.finish(again, early)
+  expect seller.account.ledger(seller.state).top_at(entry) == day(28)
+}
+
 // Pieces that the readers of prices and words treat specially, to be joined in any order.
 const pieces: List<Text> = (
   "desk|Lamp|also|paid|for|per|a|week|/|$|£|eur|0|40|1,200|9999999999999999"

@@ -1,6 +1,6 @@
 // One seller's allowance. It keeps no counters: slots and waiting periods are worked out from the
 // ads, so there's nothing that could drift from them.
-part holding, precedents, rulings, soundness, upgrade, versions, proofs/slots, proofs/sources
+part holding, precedents, rulings, soundness, upgrade, versions, weeks, proofs/slots, proofs/sources
 
 import json { Json }
 import server/store
@@ -28,6 +28,7 @@ pub type Ledger {
   pub readonly entries: List<Entry> = [],   // oldest first
   pub readonly rulings: List<Ruling> = [],  // oldest first
   pub readonly turns: Int = 0,
+  pub readonly weeks: List<Week> = [],
 }
   // Nothing that a seller does, and no passing of time, drops a ruling.
   claim every method except [rule] { @rulings == old @rulings }
@@ -113,14 +114,14 @@ fn replaces(later: Entry, earlier: Entry) -> Bool {
 
 // Returns when a thing last went to the top, by being new or by a move of any ad that offers it.
 fn Ledger.last_on_top(self, thing: Thing) -> Moment {
-  claim result == thing.since
+  claim result == week_start(thing, @weeks)
     or any entry in @entries { entry.moved_at == result and entry.offers(thing) }
-  claim result >= thing.since
+  claim result >= week_start(thing, @weeks)
   claim every entry in @entries {
     if entry.moved_at is some(moved_at) and entry.offers(thing) { result >= moved_at }
   }
 
-  var latest = thing.since
+  var latest = first_on_top(thing, @weeks)
   for entry in @entries {
     if entry.moved_at is some(moved_at) and entry.offers(thing) { latest = max(latest, moved_at) }
   }
@@ -134,17 +135,17 @@ pub fn Ledger.top_at(self, entry: Entry) -> Moment {
 }
 
 pub fn Ledger.next_move_at(self, entry: Entry) -> Moment {
-  claim every now: Moment { (now >= result) == has_waited(entry, @entries, now) }
+  claim every now: Moment { (now >= result) == has_waited(entry, @entries, @weeks, now) }
 
   latest = entry.things().map(thing => @last_on_top(thing)).max() else panic("an ad has an item")
   latest + waiting_period
 }
 
-// Each thing in the ad has waited a week since it was new, and since any ad that offers it moved.
-spec fn has_waited(entry: Entry, entries: [Entry], now: Moment) -> Bool {
+// Each thing in the ad has waited out its first week, and a week since any ad that offers it moved.
+spec fn has_waited(entry: Entry, entries: [Entry], weeks: [Week], now: Moment) -> Bool {
   every item in entry.items {
     item.is_folded
-      or now >= item.thing.since + 24h * 7 and every other in entries {
+      or now >= week_start(item.thing, weeks) + 24h * 7 and every other in entries {
         if other.moved_at is some(moved_at) and other.offers(item.thing) {
           now >= moved_at + 24h * 7
         }
@@ -156,7 +157,7 @@ pub fn Ledger.move_to_top(edit self, at: Size, now: Moment) {
   require at < @entries.size
 
   claim if is_sound(old @entries, now) { is_sound(@entries, now) }
-  claim if succeeds { has_waited((old @entries)[at], old @entries, now) }
+  claim if succeeds { has_waited((old @entries)[at], old @entries, @weeks, now) }
   claim succeeds
     == ((old self).status((old @entries)[at], now) is :listed
       and now >= (old self).next_move_at((old @entries)[at]))
@@ -199,6 +200,7 @@ pub fn Ledger.forget_old(edit self, now: Moment) -> List<Text> {
 
   forgotten = @entries.filter(entry => is_old(entry, now)).map(entry => entry.id)
   @entries.retain(entry => not is_old(entry, now))
+  @weeks.retain(week => now < week.thing.since + kept_for + term)
   forgotten
 }
 
@@ -328,7 +330,7 @@ pub fn Ledger.submit(edit self, arrival: Arrival) -> Entry {
       next == was
     }
   } by {
-    has_same_wait(result, original, old @entries)
+    has_same_wait(result, original, old @entries, @weeks)
   }
 
   claim every entry in old @entries {
@@ -358,30 +360,9 @@ pub fn Ledger.submit(edit self, arrival: Arrival) -> Entry {
     result.overlaps(entry) or @status(entry, arrival.at) == (old self).status(entry, arrival.at)
   }
 
-  Arrival { id, category, fingerprint, at: now, .. } = arrival
-  @turns += 1
-  twin = @twin(fingerprint, now)
-  items = if twin is some(original) { original.items_repeated() } else { @items_of(arrival) }
-  var entry = Entry {
-    id,
-    category,
-    fingerprint,
-    posted_at: now,
-    items,
-    judged_size: @judged_size(arrival),
-    turn: @turns,
-    copy_of: twin?.id,
-  }
-
-  if twin is none {
-    @follow_versions(edit entry)
-    if @last_time(fingerprint) is some(last_time) and last_time.thing_count() > 1 {
-      @follow_last_time(edit entry, last_time)
-    }
-
-    @follow_precedents(edit entry)
-  }
-
+  Arrival { category, at: now, .. } = arrival
+  var entry = @entry_for(arrival)
+  @turns = entry.turn
   entry.replaced_listed_ad =
     @entries.any(other => other.overlaps(entry) and @status(other, now) is :listed)
   if entry.spans_categories() {
@@ -394,6 +375,34 @@ pub fn Ledger.submit(edit self, arrival: Arrival) -> Entry {
   is_over_limit = entry.slots() > 0 and @slots_used(category, now) + entry.slots() > free_slots
   entry.is_held_back = entry.is_mixed or is_over_limit
   @entries.push(entry)
+  entry
+}
+
+// Returns an entry with the items that a submission has, once copies and rulings are allowed for.
+pub fn Ledger.entry_for(self, arrival: Arrival) -> Entry {
+  Arrival { id, category, fingerprint, at: now, .. } = arrival
+  twin = @twin(fingerprint, now)
+  items = if twin is some(original) { original.items_repeated() } else { @items_of(arrival) }
+  var entry = Entry {
+    id,
+    category,
+    fingerprint,
+    posted_at: now,
+    items,
+    judged_size: @judged_size(arrival),
+    turn: @turns + 1,
+    copy_of: twin?.id,
+  }
+
+  if twin is none {
+    @follow_versions(edit entry)
+    if @last_time(fingerprint) is some(last_time) and last_time.thing_count() > 1 {
+      @follow_last_time(edit entry, last_time)
+    }
+
+    @follow_precedents(edit entry)
+  }
+
   entry
 }
 

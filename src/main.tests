@@ -107,6 +107,43 @@ test "an ad that's posted again after its end waits out its week" with scenarios
   })
 }
 
+test "an ad that waits out a week stays on the list for all of its 30 days" with scenarios {
+  with_server(() => {
+    _ = moved_and_ended(trek(), 25)
+    again = posted(log_in("ann"), reworded_trek())
+    wait(day * 30 - 1m)
+    expect listed() == [again]
+    wait(1m)
+    expect listed().is_empty()
+  })
+}
+
+test "a moderator sees why an ad waits out a week, and different lifts that" with scenarios {
+  with_server(() => {
+    ended = moved_and_ended(trek(), 28).text_at("id")
+    (ann, admin) = (log_in("ann"), log_in("admin"))
+    again = submit(ann, reworded_trek())
+    expect admin.get("/moderation/ads/{again.text_at("id")}").text_at("findings.0.earlier_ad")
+      == ended
+
+    edited = submit(ann, Ad { ..reworded_trek(), description: "21 gears. Trek! Collect." })
+    expect edited.text_at("top_at") == again.text_at("top_at")
+    outcome = rule_on(admin, each(again, edited).text_at("id"), "different", ended)
+    expect outcome.int_at("slots_restored") == 0
+    expect outcome.text_at("corrected.top_at") == again.text_at("posted_at")
+    expect anonymous().get("/categories/sports/ads").text_at("ads.0.top_at")
+      == again.text_at("posted_at")
+  })
+}
+
+test "another item doesn't wait out the week of an ad that the titles tell it from" with scenarios {
+  with_server(() => {
+    _ = moved_and_ended(oak_table(), 28)
+    chairs = submit(log_in("ann"), oak_chairs())
+    expect chairs.text_at("top_at") == chairs.text_at("posted_at")
+  })
+}
+
 test "an ad that's posted again once its week is up goes to the top" with scenarios {
   with_server(() => {
     _ = moved_and_ended(trek(), 21)

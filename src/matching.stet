@@ -37,6 +37,10 @@ pub data Judgment {
   contenders: List<Text> = [],
 }
 
+pub fn Judgment.closest_ads(self) -> List<Text> {
+  @findings.map(found => found.earlier_ad) + @contenders
+}
+
 // Contenders are compared again while other writers wait, so a bundle gets only so many spare ones.
 const max_runners_up = 30
 

@@ -224,6 +224,10 @@ pub fn Ledger.rule(
     if not bounds.is_empty() { after.recount_versions(bounds) }
   }
 
+  if ruling.decision is :different(other) {
+    after.weeks = @weeks_apart(@entries[@position(ruling.ad.id)], @entries[@position(other.id)])
+  }
+
   after.keep_listed(self, ruling.at)
   for edit earlier in after.rulings {
     if ruling.overturns(earlier) { earlier.is_overturned = true }

@@ -139,10 +139,10 @@ proof fn own_things_are_new(entries: [Entry], at: Size, now: Moment) {
   }
 }
 
-proof fn has_same_wait(entry: Entry, original: Entry, entries: [Entry]) {
+proof fn has_same_wait(entry: Entry, original: Entry, entries: [Entry], weeks: [Week]) {
   require offer_the_same(entry, original), entry.moved_at is none
 
   claim every now: Moment {
-    has_waited(entry, entries + [entry], now) == has_waited(original, entries, now)
+    has_waited(entry, entries + [entry], weeks, now) == has_waited(original, entries, weeks, now)
   }
 }

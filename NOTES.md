@@ -1,54 +1,9 @@
 # Notes
 
 ## Open questions about the spec
-- **May a bundle bring items into a category from slots in others?** Today it may. Five cars posted
-  under three categories can be joined in one ad under vehicles, which uses one slot there. The
-  other way is to charge each item in the category that the bundle is listed in.
-- **Should a ruling reach every version of an ad?** Today it corrects only the one that it names. A
-  count of 1 on a rewording of a wrong bundle gives back nothing, and a count of 3 on each of two
-  versions charges five slots. `different` on a rewording of a wrong edit lists both versions, and
-  leaves the replaced ad down. The moderator has to rule on the first version instead.
-- **Does the week run on past a slot's end?** Not today. An ad that moved to the top on day 28 is new
-  on day 30, and so is on top again. It could instead keep its place until the week is up.
-- **Should a ruling revive an ended ad that's since been posted in other words?** Today `different`
-  does, so both are listed and charged until a moderator rules them `same`. Only a copy stops it.
-  The other way is never to revive an ad.
-- **Should one item that matches a whole bundle count as all its items?** Today it does. "Oak dining
-  bench" replaces a priced "Oak dining set", and unless a moderator rules, the same words take two
-  slots next month. It could count as one, but then a bundle could drop its prices to pay less.
-- **Should a title word be found inside a longer one?** Today "Mens winter coat" is an edit of a
-  listed "Womens winter coat", and takes it down, since spacing is allowed for. Asking for whole
-  words would charge a slot for some edits that run words together.
-- **Does "also" reach into the next sentence?** Today it does, so "£300. Also comes with a bag. These
-  go for £450 on eBay" is a bundle. If it didn't, "Also a helmet. Barely used. £20" wouldn't be one.
-- **How much memory may one seller use?** Eight submissions at once, against 200 of the largest ads,
-  take about 1.8 GB between them. Allowing fewer at once would lower that.
-- **What if an ad arrives that can't follow all of its rulings?** The spec has a ruling hold for its
-  pair, so it doesn't bind a third ad. If A was ruled the same as B and as C, then B and C can still
-  be posted as two things once they've all ended, and A can't repeat both. In such a clash,
-  `different` and a count of items always hold, and `same` gives way to them and to a later `same`.
-  Should a ruling reach through to a third ad, so that there's no clash?
-- **How many is "a few", and for how long?** Three slots in each category. A slot lasts 30 days from
-  the first posting, and deleting the ad doesn't give it back. The ad runs for those 30 days.
-- **What is "recent"?** An ad whose 30 days are still running, deleted or not. After that, the same
-  ad is new again, and takes a new slot.
-- **Is the weekly move for each seller or each ad?** For each ad, since the spec gives the original
-  a waiting period. Being posted as new counts as a move.
-- **What happens to a bundle?** It takes a slot for each item that doesn't have one yet.
-- **May a moderator call an ad new that differs only in capitals, spacing or punctuation?** No. The
-  spec says "never", so that wins over the right to overrule, even for "1.5 kW" and "15 kW".
-- **What if a ruling shows that a seller owes a slot that they don't have?** The ruling stands, the
-  ads stay up, and the seller is over the limit until enough slots end.
-- **Which title counts when a listed item has had several?** Each version is compared by itself, so
-  a submission repeats the item if it matches any version that the titles don't tell it from.
-- **Is an item single if it's been in a bundle too?** That goes by the ad that it's compared with.
-  The titles can tell it from an ad for the item alone, but never from the item's line in a bundle.
-- **What about an ad that was saved as a bundle, but whose prices no longer make one?** It stays a
-  bundle, and so does the same wording if it's sent again while that ad is kept, since other
-  punctuation mustn't make an ad new. A ruling of one item frees it. So does rewording it, once it
-  has ended or if it was over the limit.
-- **What about one person with several accounts?** Each account is its own seller. Deleting an
-  account and joining again, even by the same name, gives a fresh allowance and drops its rulings.
+- **May the seller of a mixed bundle fill the rest of its list?** Today they may. A saved bundle, or
+  one that a ruling has mixed, keeps its list, where it may use one slot. Two more ads can be posted
+  there, so that list can have more than three items until the bundle ends.
 
 ## Rules that must always hold
 1. Nobody gets more free ads in a category than the limit, unless a moderator's ruling puts them over.
@@ -56,7 +11,9 @@
 3. An edit or a repost doesn't use a second slot, and keeps the original's waiting period.
 4. Nothing moves to the top more than once a week, whichever ad it's in.
 5. A ruling gives me back exactly what was wrongly taken: no less, no more, and only once.
-6. A ruling holds for that pair of ads, until a moderator rules on the same pair again.
+6. A ruling holds for that pair of ads, until a moderator rules on the same pair again. It binds no
+   third ad, so a later ad may not be able to follow all of its rulings. In such a clash, `different`
+   and a count always hold, and `same` gives way to them and to a later `same`.
 7. Only I can post, delete or move my ads, and only a moderator can rule on them.
 8. If I delete an ad and post it reworded, a swapped title word doesn't stop it being a repost.
 9. If the titles tell my new item from a listed one, posting it doesn't take the listed one down.
@@ -66,7 +23,14 @@
 
 ## Other rules that a user would notice
 
+### Slots
+- A slot lasts 30 days from the first posting, and so does its ad. Deleting the ad doesn't give it back.
+- The weekly move is for each ad, and being posted as new counts as a move.
+- Each account is its own seller. Deleting one and joining again, even by the same name, gives a
+  fresh allowance and drops its rulings.
+
 ### Matching
+- An ad is *recent* while its 30 days are running, deleted or not. After that, the same ad is new.
 - An ad is a *copy* of a running one if its title, description and location have the same letters,
   digits and currency signs, whatever its price and category. Accents and other symbols are ignored.
 - Any other ad is scored against each of the seller's recent ads, in every category. The score is
@@ -74,6 +38,11 @@
   distant one takes 15, the same location adds 5 and another takes 10, and different numbers in the
   titles ("iPhone 12", "iPhone 13") take 35. The best score of 65 or more wins, and then the latest ad.
   An ad that the titles rule out (README.md) is passed over.
+- Each version of a listed item is compared by itself, so a submission repeats the item if it
+  matches any version that the titles don't tell it from. They can tell it from an ad for the item
+  alone, but never from the item's line in a bundle.
+- A title word may be found inside a longer one, so "Mens winter coat" is an edit of a listed "Womens
+  winter coat".
 - In telling titles apart, a number that isn't a price is a word, and is never taken for a typo.
 - Filler words, synonyms and price talk are English. Other languages are compared word for word.
 - A price's name is the words since the price before it, or those after it on a line like "$40 desk,
@@ -85,6 +54,11 @@
   "Width 60" or "Bedrooms: 2" aren't.
 - A single item with several prices is also matched by the name of each, once it's off the list.
 - A bundle counts as 12 items at most.
+- "Also" reaches into the next sentence, so "Also a helmet. Barely used. £20" adds an item.
+- One item that matches a whole bundle counts as all its items, unless a moderator rules otherwise.
+- An ad that was saved as a bundle stays one, even if its prices no longer make one. So does the same
+  wording while that ad is kept. A count of 1 frees it, and so does rewording it once it has ended or
+  if it was held back.
 - A list of items with no prices is a bundle only if they're the seller's earlier ads. Otherwise it
   looks like a list of features, and is left to a moderator. An ad doesn't join two earlier ones
   that match each other, if the titles tell it from either. Nor does it join a listed item that the
@@ -123,6 +97,8 @@
 - A lower count also corrects each version that has more items and no count of its own. A count is
   lower if the ad has more items than that, or had before any count. That doesn't bind the other
   versions' wordings when they're posted again.
+- In an ad that was saved before versions were told apart, a count that was as high as its number of
+  items is taken to have added its last ones.
 - Versions share their slots, and between them take as many as the one with the most items would.
   That holds when counted wordings are posted again too. An item's slot runs from the earliest
   version that has it, in the category that that one was sent to.
@@ -138,11 +114,18 @@
 - A ruling applies for good to copies of its two ads. A rewording follows the ad that it's closest to.
 - An ad keeps an item that was ruled `same`, even if its wording no longer reads as a bundle.
 - A ruling is refused if it would undo one on another pair, or revive an ad whose copy is running.
+- `different` does revive an ended ad that's since been posted in other words. Both are then listed
+  and charged, until a moderator rules them `same`.
+- No ruling makes an ad new that differs only in capitals, spacing or punctuation, even for "1.5 kW"
+  and "15 kW".
+- If a ruling shows that a seller owes a slot that they don't have, the ads stay up, and the seller
+  is over the limit until enough slots end.
 
 ### Limits
 - A title has up to 120 characters, a description 2,000 and a location 80. A price is in cents, of
   one currency for the whole site.
-- A seller may send 200 submissions in 30 days, and have 8 requests open at once.
+- A seller may send 200 submissions in 30 days, and have 8 requests open at once. Eight of the
+  largest take about 1.8 GB between them.
 - A submission gets 409 `busy`, and has to be sent again, if it would be judged against more than 30
   ads that it wasn't compared with beforehand, as when that many arrive meanwhile. If a slot ends or
   a moderator rules meanwhile, or the week of an ended ad that it's close to runs out, all of the

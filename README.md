@@ -156,7 +156,7 @@ so. Nothing checks that of a ledger as it's read from the disk.
   wording was ruled `different` from, and offers as many things as its ruled count.
 - It also offers a running item that it was ruled the `same` as, even if that item's bundle has ended.
   This leaves out a clash with a `different`, with a later `same` on that item, or with a count
-  that's less than its number of `same` rulings. NOTES.md has that as an open question.
+  that's less than its number of `same` rulings. Rule 6 in NOTES.md gives the order in a clash.
 
 **Titles,** for a submission that's no copy, has no ruling on its wording, and isn't judged a bundle
 - A listed item stays up if each of its versions is a single item that the titles tell from it.

@@ -270,6 +270,10 @@ pub fn Entry.grow_to(edit self, size: Int) {
 // An added item is spare once it only repeats what the ad offers anyway. It's folded as one of the
 // ad's own, so that a count brings it back in its place, along with the later ads that name it.
 pub fn Entry.fold_spare_items(edit self) {
+  claim if owns_its_things(old self) { owns_its_things(self) }
+  claim identical(self, Entry { ..old self, items: @items }) and @items.size == (old @items).size
+  claim every index, item in @items { item.source is :own or item == (old @items)[index] }
+
   for index in @judged_size..@items.size {
     thing = @items[index].thing
     if @items[..index].any(item => not item.is_folded and item.thing == thing) {

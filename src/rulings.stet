@@ -147,6 +147,17 @@ pub fn Ledger.rule(
     }
   }
 
+  // Otherwise it changes the slots of none but that ad's versions.
+  claim if succeeds
+      and ruling.decision is :items(count)
+      and (old self).find(ruling.ad.id) is some(ruled) {
+    every at, entry in old @entries {
+      at == ruled
+        or (old self).bounds_after_count(ruled, count).has(at)
+        or @entries[at].slots() == entry.slots()
+    }
+  }
+
   // A ruling of `same` gives back exactly one slot, unless the two items were one thing already.
   claim if succeeds
       and ruling.decision is :same(item, other, other_item)
@@ -199,12 +210,27 @@ pub fn Ledger.rule(
   }
 
   fix = @correction_for(ruling, scores) else fail Objection.contradicts_ruling
+  prove fix == correction
+  prove if ruling.decision is not :different(_) { fix == ruling }
   at = @position(fix.ad.id)
+  prove @find(correction.ad.id) == at
   misjudged = @entries[at]
   if ruling.at >= misjudged.posted_at + term { fail Objection.too_old }
   is_itemized = is_priced or @ruled_count(fix.ad.fingerprint) is not none
   corrected = @corrected(misjudged, fix.decision, is_itemized)
 
+  prove if ruling.decision is :different(other) | :same(_, other, _) {
+    other.fingerprint != ruling.ad.fingerprint
+      or not is_named(ruling.ad, @entries[@find(ruling.ad.id) else at])
+  }
+
+  prove if ruling.decision is :same(item, other, other_item) and @find(other.id) is some(earlier) {
+    was_same = misjudged.thing_at(item) == @entries[earlier].thing_at(other_item)
+    misjudged.slots() - corrected.slots() == if was_same { 0 } else { 1 }
+  }
+
+  prove is_itemized == (is_priced or is_counted(fix.ad.fingerprint, @rulings))
+  spec slots_left = corrected.slots()
   spec was_sound = is_sound(@entries, ruling.at) and names_later_ad_first(ruling, @entries)
   prove if was_sound {
     is_fair(misjudged.slots() - corrected.slots(), misjudged, fix.decision, is_itemized, @entries)
@@ -246,7 +272,15 @@ pub fn Ledger.rule(
     one_entry_differs(@entries, after.entries, at, category, ruling.at)
   }
 
+  prove if is_alone { after.entries[at].slots() == slots_left }
   restored = @all_slots(ruling.at) - after.all_slots(ruling.at)
+  prove if is_alone {
+    restored
+      == if misjudged.is_held_back { 0 } else { misjudged.slots() - after.entries[at].slots() }
+  } by {
+    one_category_differs(self, after, misjudged.category, ruling.at)
+  }
+
   self = after
   restored
 }

@@ -83,23 +83,57 @@ fn Ledger.bounds_after_count(self, ruled: Size, count: ItemCount) -> Map<Size, B
 // Brings each version within its bounds, and carries that on to the ads that repeat it. An item's
 // slot ends up with the earliest version that has it, whichever was counted first.
 fn Ledger.recount_versions(edit self, bounds: Map<Size, Bounds>) {
-  var earlier = List<Size>()
+  claim has_same_ads(@entries, old @entries)
+  claim every at, entry in old @entries { bounds.has(at) or @entries[at].slots() == entry.slots() }
+  claim every now: Moment {
+    if is_sound(old @entries, now) { is_sound(@entries, now) }
+  }
+
+  var versions = List<Size>()
   for at in 0..@entries.size {
-    var entry = @following_sources(@entries[at])
-    if bounds.get(at) is some(Bounds { least, most }) {
-      if entry.thing_count() < least { entry.fold_spare_items() }
-      entry.recount(entry.thing_count().clamp(least, most))
-      share_slots(edit entry, @entries[..at], earlier, @ruled_out(entry.fingerprint))
-      earlier.push(at)
+    invariant has_same_ads(@entries, old @entries)
+    invariant every i, entry in old @entries {
+      bounds.has(i) or @entries[i].slots() == entry.slots()
     }
 
-    @entries[at] = entry
+    invariant every now: Moment {
+      if is_traceable(old @entries, now) { is_sound_up_to(@entries, at, now) }
+    }
+
+    followed = @following_sources(@entries[at])
+    proof following_is_traceable(@entries, at, followed)
+    @entries[at] = followed
+
+    fitted = @fitted(at, bounds.get(at) else continue, versions)
+    proof fitting_is_sound(@entries, at, fitted)
+    @entries[at] = fitted
+    versions.push(at)
   }
+}
+
+fn Ledger.fitted(self, at: Size, bounds: Bounds, earlier_versions: [Size]) -> Entry {
+  require at < @entries.size
+
+  claim is_refit(result, @entries[at], @entries[..at])
+
+  var entry = copy @entries[at]
+  if entry.thing_count() < bounds.least { entry.fold_spare_items() }
+  entry.recount(entry.thing_count().clamp(bounds.least, bounds.most))
+  share_slots(edit entry, @entries[..at], earlier_versions, @ruled_out(entry.fingerprint))
+  entry
 }
 
 // If a count or its last posting gives a submission more items than it was judged to have, those
 // are first the ones that its versions have paid for.
 fn Ledger.follow_versions(self, edit entry: Entry) {
+  claim if is_backed((old entry).items, @entries) { is_backed(entry.items, @entries) }
+  claim identical(entry, Entry { ..old entry, items: entry.items })
+  claim if keeps_apart(old entry, self) { keeps_apart(entry, self) }
+  claim if owns_its_things(old entry) { owns_its_things(entry) }
+  claim identical(entry, old entry)
+    or not @is_unsettled(entry.fingerprint, entry.posted_at)
+    or (@last_time(entry.fingerprint) is some(last_time) and last_time.thing_count() > 1)
+
   count = @ruled_count(entry.fingerprint) else @last_time(entry.fingerprint)?.thing_count() else 1
   if count <= max(entry.thing_count(), 1) or entry.judged_size > entry.items.size { return }
   versions = @versions_of(entry)
@@ -112,13 +146,28 @@ fn Ledger.follow_versions(self, edit entry: Entry) {
 // Leaves an ad with a slot of its own only if it offers all that its earlier versions have one for.
 // That includes a repeat that a count has folded, whose slot is in the ad that it repeats.
 fn share_slots(edit entry: Entry, earlier: [Entry], versions: [Size], ruled_out: [Thing]) {
+  claim identical(entry, Entry { ..old entry, items: entry.items })
+  claim only_shares(entry.items, (old entry).items, earlier, ruled_out)
+
   for at in versions {
+    invariant only_shares(entry.items, (old entry).items, earlier, ruled_out)
+
     if entry.slots() == 0 { return }
     for index, item in earlier[at].items {
+      invariant only_shares(entry.items, (old entry).items, earlier, ruled_out)
+
       if (item.is_folded and item.source is :own) or entry.offers(item.thing) { continue }
       if not item.thing.is_running(entry.posted_at) or ruled_out.has(item.thing) { continue }
       entry.share_slot(index, first_offer(earlier, item.thing) else continue, item.thing)
     }
+  }
+}
+
+// Each item is as it was, or has given up its slot to repeat an earlier ad's.
+spec fn only_shares(items: [Item], before: [Item], earlier: [Entry], ruled_out: [Thing]) -> Bool {
+  items.size == before.size and every index, item in items {
+    item == before[index]
+      or (item.source is not :own and is_backed([item], earlier) and not ruled_out.has(item.thing))
   }
 }
 
@@ -129,7 +178,24 @@ data Link { ad: Size, source: Size }
 // single ads that are joined only through other versions. The weakest match between them is then
 // the likeliest to be wrong. Returns none if only copies and rulings of `same` join them.
 fn Ledger.correction_for(self, ruling: Ruling, scores: Map<Text, Int>) -> Ruling? {
-  claim if ruling.decision is not :different(_) { result == ruling }
+  claim result == ruling
+    or (ruling.decision is :different(other)
+      and other.fingerprint != ruling.ad.fingerprint
+      and (result is none or result?.decision is some(:different(_))))
+  claim result is none or result?.at == ruling.at
+
+  // A ruling on a bundle corrects the ad that it names, and no other ruling corrects a copy.
+  claim if ruling.decision is :different(other)
+      and @find(ruling.ad.id) is some(later)
+      and @find(other.id) is some(earlier)
+      and (@entries[later].thing_count() > 1 or @entries[earlier].thing_count() > 1) {
+    result == ruling
+  }
+
+  claim if result is some(correction) and correction != ruling {
+    any entry in @entries { is_named(correction.ad, entry) and entry.copy_of is none }
+  }
+
   claim if result is some(correction)
       and names_later_ad_first(ruling, @entries)
       and @entries.all_distinct(entry => entry.id) {
@@ -137,6 +203,7 @@ fn Ledger.correction_for(self, ruling: Ruling, scores: Map<Text, Int>) -> Ruling
   }
 
   :different(other) = ruling.decision else return ruling
+  if other.fingerprint == ruling.ad.fingerprint { return ruling }
   (later, earlier) = (@position(ruling.ad.id), @position(other.id))
   [thing] = @entries[later].things() else return ruling
   if @entries[earlier].things() != [thing] { return ruling }

@@ -55,6 +55,15 @@ fn Ledger.week_kept(self, entry: Entry, index: Size, unended: [Item]) -> Week? {
       and entry.posted_at < week.top_at + 24h * 7
   }
 
+  // An item that would have repeated one whose week is running gets just that week.
+  claim if entry.items[index].takes_slot()
+      and unended.size == entry.items.size
+      and unended[index] is Item { source: :repeat(_), thing, is_folded: false }
+      and not entry.offers(thing) {
+    top_at = @last_on_top(thing)
+    result?.top_at == if entry.posted_at < top_at + 24h * 7 { some(top_at) } else { none }
+  }
+
   Item { thing, .. } = entry.items[index]
   if not entry.items[index].takes_slot() { return none }
 

@@ -146,3 +146,13 @@ proof fn has_same_wait(entry: Entry, original: Entry, entries: [Entry], weeks: [
     has_waited(entry, entries + [entry], weeks, now) == has_waited(original, entries, weeks, now)
   }
 }
+
+// If the use changes in one category alone, the total changes by as much.
+proof fn one_category_differs(a: Ledger, b: Ledger, changed: Category, now: Moment) {
+  require every category: Category {
+    category == changed or a.slots_used(category, now) == b.slots_used(category, now)
+  }
+
+  claim a.all_slots(now) - b.all_slots(now)
+    == a.slots_used(changed, now) - b.slots_used(changed, now)
+}

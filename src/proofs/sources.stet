@@ -99,3 +99,25 @@ proof fn following_is_traceable(entries: [Entry], at: Size, entry: Entry) {
     }
   }
 }
+
+// Each repeat was there before, or names an earlier ad that offers its thing.
+spec fn is_refit(entry: Entry, was: Entry, earlier: [Entry]) -> Bool {
+  identical(entry, Entry { ..was, items: entry.items })
+    and entry.items.size >= was.items.size
+    and (not owns_its_things(was) or owns_its_things(entry))
+    and every item in entry.items {
+      item.source is :own
+        or any before in was.items { before.source == item.source and before.thing == item.thing }
+        or is_backed([item], earlier)
+    }
+}
+
+proof fn fitting_is_sound(entries: [Entry], at: Size, entry: Entry) {
+  require at < entries.size, is_refit(entry, entries[at], entries[..at])
+
+  claim every now: Moment {
+    if is_sound_up_to(entries, at + 1, now) {
+      is_sound_up_to(entries.with_item_at(at, entry), at + 1, now)
+    }
+  }
+}

@@ -91,11 +91,6 @@ fn Ledger.recount_versions(edit self, bounds: Map<Size, Bounds>) {
 
   var versions = List<Size>()
   for at in 0..@entries.size {
-    invariant has_same_ads(@entries, old @entries)
-    invariant every i, entry in old @entries {
-      bounds.has(i) or @entries[i].slots() == entry.slots()
-    }
-
     invariant every now: Moment {
       if is_traceable(old @entries, now) { is_sound_up_to(@entries, at, now) }
     }
@@ -150,12 +145,8 @@ fn share_slots(edit entry: Entry, earlier: [Entry], versions: [Size], ruled_out:
   claim only_shares(entry.items, (old entry).items, earlier, ruled_out)
 
   for at in versions {
-    invariant only_shares(entry.items, (old entry).items, earlier, ruled_out)
-
     if entry.slots() == 0 { return }
     for index, item in earlier[at].items {
-      invariant only_shares(entry.items, (old entry).items, earlier, ruled_out)
-
       if (item.is_folded and item.source is :own) or entry.offers(item.thing) { continue }
       if not item.thing.is_running(entry.posted_at) or ruled_out.has(item.thing) { continue }
       entry.share_slot(index, first_offer(earlier, item.thing) else continue, item.thing)

@@ -172,17 +172,8 @@ fn admit(edit ledger: Ledger, wordings: [Wording?], id: Str, ad: Ad, now: Moment
   (priced, judgment) = judge(ledger, wordings, ad, now)
   Judgment { repeats, .. } = judgment
   arrival = Arrival { id, category: ad.category, fingerprint: ad.fingerprint(), at: now, repeats }
-  unended = judge_unended(ledger, wordings, judgment, ad, now).map(would => {
-    (
-      ledger.entry_for(Arrival {
-        ..arrival,
-        at: now - waiting_period,
-        repeats: would.repeats,
-      }).items,
-      would.findings,
-    )
-  })
-
+  unended = judge_unended(ledger, wordings, judgment, ad, now)
+  unended_items = unended.map(would => ledger.items_if_unended(arrival, would.repeats))
   entry = ledger.submit(arrival)
   first_verdict = entry.verdict()
   spec is_by_wording = goes_by_wording(old ledger, arrival.fingerprint, priced, now)
@@ -206,8 +197,8 @@ fn admit(edit ledger: Ledger, wordings: [Wording?], id: Str, ad: Ad, now: Moment
 
   // Moderators see why an ad waits out another's week, so that they can rule on that pair.
   var findings = copy judgment.findings
-  if unended is some((items, matches)) and ledger.keep_weeks(entry, items) {
-    for found in matches {
+  if unended is some(would) and unended_items is some(items) and ledger.keep_weeks(entry, items) {
+    for found in would.findings {
       if found.is_match { findings.push_unique(found) }
     }
   }

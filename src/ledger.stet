@@ -379,7 +379,7 @@ pub fn Ledger.submit(edit self, arrival: Arrival) -> Entry {
 }
 
 // Returns an entry with the items that a submission has, once copies and rulings are allowed for.
-pub fn Ledger.entry_for(self, arrival: Arrival) -> Entry {
+fn Ledger.entry_for(self, arrival: Arrival) -> Entry {
   Arrival { id, category, fingerprint, at: now, .. } = arrival
   twin = @twin(fingerprint, now)
   items = if twin is some(original) { original.items_repeated() } else { @items_of(arrival) }

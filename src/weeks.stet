@@ -28,8 +28,13 @@ pub fn Ledger.has_lapsed(self, entry: Entry, now: Moment) -> Bool {
     and now < @next_move_at(entry)
 }
 
+// Returns the items that a submission would have if no ad had lapsed, given what it would repeat.
+pub fn Ledger.items_if_unended(self, arrival: Arrival, repeats: [ItemId?]) -> Items {
+  @entry_for(Arrival { ..arrival, at: arrival.at - waiting_period, repeats }).items
+}
+
 // Has the new items of an ad keep the weeks of those that they would have repeated, and returns
-// whether any did. `unended` has the items that the ad would have had if no ad had lapsed.
+// whether any did. `unended` is what `items_if_unended` gave just before the ad was submitted.
 pub fn Ledger.keep_weeks(edit self, entry: Entry, unended: [Item]) -> Bool {
   claim identical(self, Ledger { ..old self, weeks: @weeks })
 

@@ -97,7 +97,7 @@
 - A lower count also corrects each version that has more items and no count of its own. A count is
   lower if the ad has more items than that, or had before any count. That doesn't bind the other
   versions' wordings when they're posted again.
-- In an ad that was saved before versions were told apart, a count that was as high as its number of
+- In an ad that was saved before ads had versions, a count that was as high as its number of
   items is taken to have added its last ones.
 - Versions share their slots, and between them take as many as the one with the most items would.
   That holds when counted wordings are posted again too. An item's slot runs from the earliest

@@ -56,8 +56,8 @@ way from one to the other is undone**, and the latest on a tie. A copy is never 
 match that a ruling of `same` depends on.
 
 Its limit: that's a guess. If a true rewording scored lower than the wrong match, it's the one that's
-parted, so one item is listed twice and the other stays down. A moderator can rule the parted pair
-`same` or, to leave nothing to guess, rule on the ad that was misjudged and the one that it repeats.
+parted, so one item is listed twice and the other stays down. A moderator can mend that by ruling the
+misjudged ad `different` from the one that it repeats, and then the wrongly parted pair `same`.
 
 ## Running it
 
@@ -65,7 +65,7 @@ parted, so one item is listed twice and the other stays down. A moderator can ru
     ADMIN_NAME=admin ADMIN_PASSWORD='a long admin password' tmp/main
 
 It listens on `HOST` and `PORT` (127.0.0.1:8080), and keeps its data in the folder `DATA` (data/).
-In another shell:
+Once it has saved there, a build from before ads had versions can't read it. In another shell:
 
     url=http://127.0.0.1:8080
     field() { python3 -c "import json, sys; print(json.load(sys.stdin)['$1'])"; }
@@ -121,33 +121,41 @@ so. Nothing checks that of a ledger as it's read from the disk.
 ### Proved
 
 **Slots**
-- No submission takes a seller past three slots in a category, and one is held back only if it would.
+- No submission takes a seller past three slots in a category. One is held back just if it would, or
+  if its items have their slots in several categories and no running ad offers them all.
+- A submission that isn't held back goes on the list where all its items have their slots, or else on
+  that of a running ad that offers them all.
 - The count of slots in use is the number of items that took a slot there in the last 30 days. That's
   just the number of running things that the seller's ads offer there, each counted once.*
-- A submission adds to that count what its `slots` says, or nothing if it's over the limit. So an
+- A submission adds to that count what its `slots` says, or nothing if it's held back. So an
   edit or a repost leaves it as it was. Deleting an ad frees no slot.
 - An ad with the same fingerprint as a running one is never new, and takes no slot.
-- A bundle that has ended or was over the limit is still a bundle when it's sent again. If it takes a
+- A bundle that has ended or was held back is still a bundle when it's sent again. If it takes a
   slot, it shares each one that its items still have. This leaves out a wording with a ruling on it.*
 - When `board.save` stores a ledger, as today's routes all do, the seller's rows on the public list
   become just the ads that the ledger has listed.
 
 **Waiting periods**
-- An ad moves to the top only if each thing in it has waited a week since it was new, and since any
-  ad that offers it last moved. `next_move_at` is exactly when that is.
+- An ad moves to the top only if each thing in it has waited out its first week, and a week since any
+  ad that offers it last moved. `next_move_at` is exactly when that is. A thing's first week begins
+  when it's new, unless it keeps an ended ad's. Which things do is only tested.
 - An edit or a repost of a single ad has that ad's `next_move_at`, and so does a bundle that's posted
-  again whole. No submission changes an earlier ad's.
+  again whole. Keeping an ended ad's week changes only the new items' own, and nothing else
+  in a submission changes an earlier ad's.
 
 **What a ruling gives back**
-- It changes the slots of one ad alone, and `slots_restored` is exactly what the seller's use falls
-  by. That's 0 for an ad that was over the limit. A refused ruling changes nothing.
+- `slots_restored` is exactly what the seller's use falls by, in all categories together. A refused
+  ruling changes nothing.
+- A count changes the slots of none but the ad and those that were found to be its versions. Any
+  other ruling changes those of one ad alone, and gives back 0 if that one was held back.
 - `same` gives back one slot, or none if the items were one thing already.
-- `different` charges one slot for each thing that the two ads shared. But an ad that's a bundle
-  neither by its prices nor by a count pays for just one, or none if it has a slot already.* Looking
-  up whether it had such prices is only tested.
-- A lower count of `items` gives back a slot for each thing too many, up to all that the ad took. A
-  higher one charges a slot for each thing added. If an earlier count folded away an item that was a
-  repeat, it's only proved to charge no more than that.*
+- `different` charges one slot for each thing shared by the two ads that it parts. But an ad that's a
+  bundle neither by its prices nor by a count pays for just one, or none if it has a slot already.*
+  If either named ad is a bundle, those are the two. Otherwise choosing them is only tested, and so
+  is looking up whether an ad had such prices.
+- For an ad that has no other version, a lower count of `items` gives back a slot for each thing too
+  many, up to all that the ad took. A higher one charges a slot for each thing added. If an earlier
+  count folded away an item that was a repeat, it's only proved to charge no more than that.*
 
 **That a ruling holds**
 - It's never dropped from its ledger, and is overturned only by a ruling on the same pair, or by
@@ -192,8 +200,13 @@ of each ad.
 - That a fair ruling is accepted, that all the copies of its ads follow it, and that it puts waiting
   periods and the list as a right verdict would have. That a corrected count costs what the right
   one would have.
+- Which ads are versions, that a lower count reaches them, and that between them they take as many
+  slots as the one with the most items. That `different` undoes the weakest match.
+- That an ad that's posted again after its end waits out its week, and that `different` lifts that.
+- That posting alone never puts more than three of a seller's items on one list.
+- That upgrading a ledger from before ads had versions changes none of its ads or rulings.
 - That a thing is listed in one ad at a time, and the public list's order, contents and end dates.
 - That the whole server shows nobody another seller's unlisted ads or rulings, by running it with
   and without them.
 - Crashes and simultaneous requests. slow/ has a script for the costliest history that the limits
-  allow, where a submission takes about a second.
+  allow, where a submission takes about a second. It can take twice that while ended ads' weeks run.

@@ -811,6 +811,14 @@ test "different undoes no match that a ruling of same depends on" {
   expect ledger.listed(day(7)) == ["0", "2", "3"] and ledger.entry("1").verdict() is :new
 }
 
+test "a moderator can mend a wrong guess at the match to undo" {
+  var ledger = ledger_of([none, 0, 1])
+  expect ledger.different_by("2", "0", [0, 90, 70], day(5)) == -1
+    and ledger.listed(day(5)) == ["1", "2"]
+  expect ledger.different("1", "0", day(5)) == -1 and ledger.same("2", "1", day(5)) == 1
+  expect ledger.listed(day(5)) == ["0", "2"]
+}
+
 test "different corrects the later ad, if it's a bundle or a bundle joins the two" {
   var ledger = Ledger()
   _ = ledger.post("0", :sports, day(0))

@@ -404,6 +404,17 @@ test "an ended bundle's week is kept however it's posted again" {
   expect seller.times_after_end(again) == (day(28), day(35))
 }
 
+test "a new item doesn't take the week that another in its bundle has kept" {
+  var seller = Seller()
+  for gear in [[Gear.kayak, Gear.dartboard][..], [Gear.kayak][..]] {
+    _ = seller.post(ad_for(gear, false))
+  }
+
+  expect seller.times_after_end(ad_for([:kayak], false)) == (day(28), day(35))
+  bundle = seller.post(ad_for([:kayak, :tent], false))
+  expect seller.account.ledger(seller.state).next_move_at(bundle) == day(38)
+}
+
 test "rulings of same and of a count decide whose week an ad keeps" {
   var seller = Seller()
   for ad in [sample("Kayak"), sample("Canoe for two")] { _ = seller.post(ad) }

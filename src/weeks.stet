@@ -64,7 +64,7 @@ fn Ledger.week_kept(self, entry: Entry, index: Size, unended: [Item]) -> Week? {
   claim if entry.items[index].takes_slot()
       and unended.size == entry.items.size
       and unended[index] is Item { source: :repeat(_), thing, is_folded: false }
-      and not entry.offers(thing) {
+      and not @accounts_for(entry, thing) {
     top_at = @last_on_top(thing)
     result?.top_at == if entry.posted_at < top_at + 24h * 7 { some(top_at) } else { none }
   }
@@ -73,16 +73,22 @@ fn Ledger.week_kept(self, entry: Entry, index: Size, unended: [Item]) -> Week? {
   if not entry.items[index].takes_slot() { return none }
 
   // If the ad would have been read as other items, this one could be any of them.
-  is_in_place = unended.size == entry.items.size and not entry.offers(unended[index].thing)
+  is_in_place = unended.size == entry.items.size and not @accounts_for(entry, unended[index].thing)
   alike = if is_in_place { unended[index..index + 1] } else { unended }
   weeks = alike.filter_map(item => {
     :repeat(earlier) = item.source else return none
-    if item.is_folded or entry.offers(item.thing) { return none }
+    if item.is_folded or @accounts_for(entry, item.thing) { return none }
     Week { thing, earlier, top_at: @last_on_top(item.thing) }
   })
 
   latest = try weeks.max_by(week => week.top_at)
   if entry.posted_at < latest.top_at + waiting_period { latest } else { none }
+}
+
+// Whether an ad offers a thing, or the one that it was posted again as.
+fn Ledger.accounts_for(self, entry: Entry, thing: Thing) -> Bool {
+  entry.offers(thing)
+    or @weeks.any(week => entry.offers(week.thing) and @thing_of(week.earlier) == thing)
 }
 
 // Returns the weeks that are left once two ads have been ruled `different`.

@@ -1,9 +1,9 @@
 # Notes
 
 ## Open questions about the spec
-- **May the seller of a mixed bundle fill the rest of its list?** Today they may. A saved bundle, or
-  one that a ruling has mixed, keeps its list, where it may use one slot. Two more ads can be posted
-  there, so that list can have more than three items until the bundle ends.
+- **Is a held-back ad sent again if the seller has since edited another item in it?** Today it
+  isn't. It counts as repeating a later ad if the two would offer any of the same items, whichever
+  version it matched. Otherwise a grant could replace a newer wording, or bring back a deleted one.
 
 ## Rules that must always hold
 1. Nobody gets more free ads in a category than the limit, unless a moderator's ruling puts them over.
@@ -14,12 +14,18 @@
 6. A ruling holds for that pair of ads, until a moderator rules on the same pair again. It binds no
    third ad, so a later ad may not be able to follow all of its rulings. In such a clash, `different`
    and a count always hold, and `same` gives way to them and to a later `same`.
-7. Only I can post, delete or move my ads, and only a moderator can rule on them.
+7. Only I can post, delete or move my ads, and only a moderator can rule on them. The one exception
+   is that granting my appeal on a held-back ad sends that ad again.
 8. If I delete an ad and post it reworded, a swapped title word doesn't stop it being a repost.
 9. If the titles tell my new item from a listed one, posting it doesn't take the listed one down.
 10. No reply to me has scores or phrases, or anything of another seller's that isn't on the list.
 11. However many versions of my ad are ruled on, I pay for each item once.
-12. Nobody posts their way to more than three items on one category's list.
+12. Nobody posts their way to more than three items on one category's list. The exception is the
+    seller of a saved bundle, or one that a ruling has mixed, whose items have their slots in several
+    categories. They may fill its list's free slots, so that list can have more until the bundle ends.
+13. My appeal is in the queue just while it's open, and is answered once at most.
+14. An appeal that isn't granted changes no slot, listing or waiting period.
+15. A grant posts only the ad that I appealed, and only as I could have myself.
 
 ## Other rules that a user would notice
 
@@ -121,6 +127,22 @@
 - If a ruling shows that a seller owes a slot that they don't have, the ads stay up, and the seller
   is over the limit until enough slots end.
 
+### Appeals
+- Ads count as one in an appeal's question if they have the letters, digits and currency signs that
+  make a copy, even in different months. `same` on any items of a pair is that pair's one question.
+- A withdrawn or expired appeal leaves its question free. An answered one closes it until that
+  appeal is deleted.
+- An appeal's 30 days are those of the ad that was appealed, even if that's a copy or an edit.
+- A direct ruling is what was asked if it has the same decision, count and items, whichever of the
+  pair it was sent to. It leaves no note, and if it grants the appeal, it sends a held-back ad again.
+- Who answered isn't stored with an appeal. A grant's ruling has that moderator's name.
+- `would_restore` and `would_exceed` are shown with one appeal, and not in the queue. They're also
+  null for a moderator's own appeal, and for one that isn't open. `would_exceed` looks at every
+  category, including one that's over its limit already.
+- An appeal outlasts the record of its `other` ad. That wording is then null, and a grant gets 404.
+- An ad that's sent again goes to the category that it was first sent to, and counts toward the 200.
+  A later ad that was held back doesn't stop it, and one that another grant sent does.
+
 ### Limits
 - A title has up to 120 characters, a description 2,000 and a location 80. A price is in cents, of
   one currency for the whole site.
@@ -130,6 +152,8 @@
   ads that it wasn't compared with beforehand, as when that many arrive meanwhile. If a slot ends or
   a moderator rules meanwhile, or the week of an ended ad that it's close to runs out, all of the
   seller's ads count toward that.
+- A grant or a ruling that sends an ad again gets `busy` in the same way, and then changes nothing.
+  If another of the seller's ads arrives meanwhile, all of them count toward the 30.
 - If another of the seller's ads arrives while a bundle is being compared, the bundle falls back on
   30 other matching ads at most.
-- A submission is deleted when its seller sends another, 90 days or more later.
+- A submission is deleted when its seller sends another, or a grant does, 90 days or more later.

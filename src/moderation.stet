@@ -2,15 +2,15 @@
 import error
 import json { Json }
 import server/http { Request, Response, Staff }
-import server/saved_state { Tx }
 import server/verbs { Verbs }
-import ./access { Account }
+import ./access
 import ./board
 import ./entry { Verdict }
-import ./ledger { ItemCount, Ledger, Objection, Ruling }
+import ./ledger { Ruling }
 import ./matching { Finding }
+import ./orders { Count, Different, Order, Ruled, Same }
 import ./parts { Part }
-import ./state { database, State }
+import ./state { database }
 import ./views { AdsView, AdView, AllowanceView, Paging }
 
 pub fn add_routes(edit router: http.Router<Text>) {
@@ -46,13 +46,6 @@ fn list(moderator: Staff<Text>, request: Request, filter: Filter, paging: Paging
     Queue { ads: page.items, next: page.next }
   })
 }
-
-data Different { other: Text }
-data Same { other: Text, item: Size = 0, other_item: Size = 0 }
-data Count { count: ItemCount }
-
-type Order = different(Different) | same(Same) | items(Count)
-Order is Json { tag = :member("decision") }
 
 data RulingView { ad: Text, ruling: Order, moderator: Text, at: Moment, is_overturned: Bool }
 
@@ -100,79 +93,13 @@ data Outcome is Json { slots_restored: Int, corrected: AdView }
 fn rule(moderator: Staff<Text>, request: Request, id: Str, order: Order) -> Response {
   database.write(request, moderator, (state, tx) => {
     account = access.ruled_account(moderator, tx, error.found(state.submissions.get(id)).owner)
-    var ledger = account.ledger(state)
-    (ruling, slots_restored) = {
-      made = ruling_for(ledger, ledger.position(id), order, tx)
-      is_priced = ledger.entries.any(entry => {
-        entry.fingerprint == made.ad.fingerprint
-          and not account.wording(state, entry.id).parts.is_empty()
-      })
-
-      (made, ledger.rule(made, is_priced, match_scores(state, account, ledger, moderator)))
-    } catch Objection(objection) {
-      fail explained(objection)
-    }
-
+    Ruled { ledger, ruling, slots_restored } =
+      orders.work_out(state, account, id, order, moderator, tx.user_id, tx.now)
     board.save(edit state, account, ledger, tx.now)
     entry = ledger.entries[ledger.position(ruling.ad.id)]
     corrected = views.ad_view(ledger, entry, account.submission(state, entry.id).ad, tx.now)
     http.json_of(201, Outcome { slots_restored, corrected })
   })
-}
-
-// Returns the score of each ad that was a match, or the lowest if it matched several items.
-fn match_scores(
-  state: State,
-  account: Account,
-  ledger: Ledger,
-  moderator: Staff<Text>,
-) -> Map<Text, Int> {
-  var scores = Map<Text, Int>()
-  for entry in ledger.entries {
-    matches = account.submission(state, entry.id).findings_for(moderator).filter(it => it.is_match)
-    scores[entry.id] = matches.map(found => found.score).min() else continue
-  }
-
-  scores
-}
-
-// Both ads of a pair have to be the same seller's.
-fn ruling_for(ledger: Ledger, at: Size, order: Order, tx: Tx) -> Ruling {
-  match order {
-    :items(Count { count }) => ledger.count_ruling(at, count, tx.user_id, tx.now)
-    :different(Different { other }) => {
-      ledger.pair_ruling(at, error.found(ledger.find(other)), none, tx.user_id, tx.now)
-    }
-    :same(Same { other, item, other_item }) => {
-      ledger.pair_ruling(
-        at,
-        error.found(ledger.find(other)),
-        (item, other_item),
-        tx.user_id,
-        tx.now,
-      )
-    }
-  }
-}
-
-fn explained(objection: Objection) -> error.Error {
-  match objection {
-    :too_old => error.conflict("One of these ads is too old for that ruling.", code: "too_old")
-    :is_copy => error.conflict("These ads have the same wording and location.", code: "is_copy")
-    :other_over_limit =>
-      error.conflict("The earlier ad was never listed.", code: "other_over_limit")
-    :no_such_item => error.conflict("The ad has no item with that number.", code: "no_such_item")
-    :took_no_slot => error.conflict(
-      "The later ad took no slot. Rule on the one that it repeats.",
-      code: "took_no_slot",
-    )
-    :contradicts_ruling => error.conflict(
-      "That can't hold together with the other rulings and running ads.",
-      code: "contradicts_ruling",
-    )
-    :posted_again =>
-      error.conflict("The seller has since posted that ad as a new one.", code: "posted_again")
-  }
 }
 
 fn list_of_seller(

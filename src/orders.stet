@@ -1,0 +1,91 @@
+// A ruling as a request words it, and what making it would do to the seller's ledger.
+import error
+import json { Json }
+import server/http { Staff }
+import ./access { Account }
+import ./ledger { ItemCount, Ledger, Objection, Ruling }
+import ./state { State }
+
+pub data Different { other: Text }
+pub data Same { other: Text, item: Size = 0, other_item: Size = 0 }
+pub data Count { count: ItemCount }
+
+pub type Order = different(Different) | same(Same) | items(Count)
+pub Order is Json { tag = :member("decision") }
+
+pub data Ruled { ledger: Ledger, ruling: Ruling, slots_restored: Int }
+
+// Returns the ledger with a ruling on the ad `id`, in the name of `by`. It saves nothing.
+pub fn work_out(
+  state: State,
+  account: Account,
+  id: Str,
+  order: Order,
+  moderator: Staff<Text>,
+  by: Str,
+  now: Moment,
+) -> Ruled {
+  var ledger = account.ledger(state)
+  (ruling, slots_restored) = {
+    made = ruling_for(ledger, ledger.position(id), order, by, now)
+    is_priced = ledger.entries.any(entry => {
+      entry.fingerprint == made.ad.fingerprint
+        and not account.wording(state, entry.id).parts.is_empty()
+    })
+
+    (made, ledger.rule(made, is_priced, match_scores(state, account, ledger, moderator)))
+  } catch Objection(objection) {
+    fail explained(objection)
+  }
+
+  Ruled { ledger, ruling, slots_restored }
+}
+
+// Returns the score of each ad that was a match, or the lowest if it matched several items.
+fn match_scores(
+  state: State,
+  account: Account,
+  ledger: Ledger,
+  moderator: Staff<Text>,
+) -> Map<Text, Int> {
+  var scores = Map<Text, Int>()
+  for entry in ledger.entries {
+    matches = account.submission(state, entry.id).findings_for(moderator).filter(it => it.is_match)
+    scores[entry.id] = matches.map(found => found.score).min() else continue
+  }
+
+  scores
+}
+
+// Both ads of a pair have to be the same seller's.
+fn ruling_for(ledger: Ledger, at: Size, order: Order, by: Str, now: Moment) -> Ruling {
+  match order {
+    :items(Count { count }) => ledger.count_ruling(at, count, by, now)
+    :different(Different { other }) => {
+      ledger.pair_ruling(at, error.found(ledger.find(other)), none, by, now)
+    }
+    :same(Same { other, item, other_item }) => {
+      ledger.pair_ruling(at, error.found(ledger.find(other)), (item, other_item), by, now)
+    }
+  }
+}
+
+fn explained(objection: Objection) -> error.Error {
+  match objection {
+    :too_old => error.conflict("One of these ads is too old for that ruling.", code: "too_old")
+    :is_copy => error.conflict("These ads have the same wording and location.", code: "is_copy")
+    :other_over_limit =>
+      error.conflict("The earlier ad was never listed.", code: "other_over_limit")
+    :no_such_item => error.conflict("The ad has no item with that number.", code: "no_such_item")
+    :took_no_slot => error.conflict(
+      "The later ad took no slot. Rule on the one that it repeats.",
+      code: "took_no_slot",
+    )
+    :contradicts_ruling => error.conflict(
+      "That can't hold together with the other rulings and running ads.",
+      code: "contradicts_ruling",
+    )
+    :posted_again =>
+      error.conflict("The seller has since posted that ad as a new one.", code: "posted_again")
+  }
+}

@@ -4,6 +4,7 @@ import server/http
 import server/private_rows { Private, Reader }
 import server/saved_state { Tx }
 import ./ad { Ad }
+import ./appeal { Appeal }
 import ./ledger { Ledger }
 import ./parts { Part }
 import ./state { State, Submission }
@@ -53,6 +54,17 @@ pub fn Account.ledger(self, state: State) -> Ledger {
 pub fn Account.submission(self, state: State, id: Str) -> Submission {
   stored = error.found(state.submissions.get(id))
   error.found(stored.read(@reader))
+}
+
+// Someone else's appeal gets 404 too.
+pub fn Account.appeal(self, state: State, id: Str) -> Appeal {
+  stored = error.found(state.appeals.get(id))
+  error.found(stored.read(@reader))
+}
+
+// Oldest first.
+pub fn Account.appeal_ids(self, state: State) -> List<Text> {
+  state.appeals.all_with_key(it => it.seller, @seller()).keys()
 }
 
 // What a seller wrote in an ad, without anything that's only for moderators.

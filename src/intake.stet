@@ -101,6 +101,13 @@ pub fn save(edit state: State, account: Account, id: Str, admission: Admission, 
     }
 
     state.submissions.remove(old_id)
+    for each in state.appeals.all_with_key(it => it.ad, old_id).keys() {
+      if state.appeals.get(each)?.owner != account.seller() {
+        panic("only its seller appeals an ad")
+      }
+
+      state.appeals.remove(each)
+    }
   }
 
   state.submissions.insert(id, Private(account.seller(), admission.submission))

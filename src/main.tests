@@ -11,7 +11,8 @@ import ./samples {
   bike, Goods, oak, oak_chairs, oak_table, Offered, reworded_bike, sample, unrelated,
 }
 import ./scenes {
-  appointed, count_items, listed, log_in, posted, rule_on, sign_up, slots_used, submit,
+  appeal_ids, appealed, appointed, count_items, count_of, different_from, listed, log_in, posted,
+  refusal, rule_on, same_as, send_appeal, sign_up, slots_used, submit,
 }
 
 fn with_server(scenario: fn()) {
@@ -785,6 +786,11 @@ fn set_up_customer(name: Str) -> Customer {
   expect rule_on(moderator, edited, "different", id).status() == 201
   counted = moderator.post("/moderation/ads/{edited}/rulings", `{"decision":"items","count":2}`)
   expect counted.status() == 201
+  for asks in [same_as(id), different_from(id)] {
+    expect seller.delete("/appeals/{appealed(seller, edited, asks)}").status() == 204
+  }
+
+  _ = appealed(seller, edited, count_of(1))
   Customer {
     people: [seller],
     staff: [log_in("admin"), moderator],
@@ -861,5 +867,110 @@ test "an old session needs the password to delete the account" with scenarios {
     wait(day)
     expect ann.delete("/me").status() == 403
     expect ann.call("DELETE", "/me", `{"password":"ann password"}`).status() == 204
+  })
+}
+
+fn focus() -> Ad {
+  sample("Ford Focus", "New clutch £450, new tyres £200. Drives well, long MOT.", 1500)
+}
+
+test "a seller opens appeals, lists them latest first, and withdraws one" with scenarios {
+  with_server(() => {
+    (ann, bo) = (sign_up("ann"), sign_up("bo"))
+    (a, b) = (posted(ann, unrelated(0)), posted(ann, unrelated(1)))
+    opened = send_appeal(ann, b, different_from(a), "Two things")
+    expect opened.status() == 201 and opened.text_at("status") == "open"
+    expect opened.text_at("ad") == b and opened.text_at("reason") == "Two things"
+    expect opened.text_at("asks.decision") == "different" and opened.text_at("asks.other") == a
+    expect moment(opened, "opened_at") >= moment(ann.get("/ads/{b}"), "posted_at")
+
+    (first, second) = (opened.text_at("id"), appealed(ann, a, count_of(2)))
+    expect appeal_ids(ann.get("/appeals")) == [second, first]
+    expect appeal_ids(bo.get("/appeals")).is_empty()
+    next = ann.get("/appeals?limit=1").text_at("next")
+    expect ann.get("/appeals?from={next}").json_at("appeals.0") == opened.body
+
+    expect ann.delete("/appeals/{first}").status() == 204
+    expect ann.get("/appeals").text_at("appeals.1.status") == "withdrawn"
+    expect refusal(ann.delete("/appeals/{first}")) == "409 not_open"
+  })
+}
+
+test "a reason has 1 to 500 characters, and not all spaces" with scenarios {
+  with_server(() => {
+    ann = sign_up("ann")
+    id = posted(ann, focus())
+    for reason in ["", "   ", "\t\u{a0}\u{3000}\n", "é".repeat(501)] {
+      expect send_appeal(ann, id, count_of(1), reason).status() == 400
+    }
+
+    expect send_appeal(ann, id, count_of(1), "é".repeat(500)).status() == 201
+  })
+}
+
+test "a question is appealed once, in either order and in any capitals" with scenarios {
+  with_server(() => {
+    ann = sign_up("ann")
+    (a, b) = (posted(ann, coat("Womens", 0)), posted(ann, coat("Mens", 0)))
+    loud = posted(ann, Ad { ..coat("Mens", 0), title: "MENS WINTER COAT!" })
+    _ = appealed(ann, b, different_from(a))
+    _ = appealed(ann, b, count_of(2))
+    for (id, asks) in [(a, same_as(b)), (loud, different_from(a)), (loud, count_of(3))] {
+      expect refusal(send_appeal(ann, id, asks)) == "409 already_appealed"
+    }
+
+    _ = appealed(ann, a, count_of(2))
+    _ = appealed(ann, loud, different_from(b))
+  })
+}
+
+test "an appeal's refusals come in order, and its limits last 30 days" with scenarios {
+  with_server(() => {
+    (ann, others) = (sign_up("ann"), posted(sign_up("bo"), bike()))
+    first = posted(ann, bike())
+    wait(day)
+    second = posted(ann, unrelated(0))
+    _ = appealed(ann, second, same_as(first))
+    _ = appealed(ann, first, count_of(2))
+    for _ in 2..10 {
+      expect ann.delete("/appeals/{appealed(ann, second, count_of(2))}").status() == 204
+    }
+
+    wait(day * 29)
+    later = log_in("ann")
+    expect send_appeal(later, first, same_as(others)).status() == 404
+    expect refusal(send_appeal(later, first, same_as(second))) == "409 too_old"
+    expect refusal(send_appeal(later, second, same_as(first))) == "409 already_appealed"
+    again = posted(later, bike())
+    expect refusal(send_appeal(later, again, count_of(2))) == "409 too_many_appeals"
+
+    // The first ad's appeal has expired, so its question is free.
+    wait(day)
+    _ = appealed(log_in("ann"), again, count_of(2))
+  })
+}
+
+test "of two appeals on one question that are sent at once, one is opened" with scenarios {
+  with_server(() => {
+    ann = sign_up("ann")
+    id = posted(ann, focus())
+    statuses =
+      simulate(only: [], () => tasks.map_index(2, _ => send_appeal(ann, id, count_of(1)).status()))
+    expect statuses.sorted() == [201, 409]
+  })
+}
+
+test "an appeal is deleted with its ad's record" with scenarios {
+  with_server(() => {
+    ann = sign_up("ann")
+    first = posted(ann, bike())
+    _ = appealed(ann, first, count_of(2))
+    wait(day * 70)
+    later = log_in("ann")
+    kept = appealed(later, posted(later, unrelated(0)), same_as(first))
+    wait(day * 20)
+    expect appeal_ids(log_in("ann").get("/appeals")).size == 2
+    _ = posted(log_in("ann"), unrelated(1))
+    expect appeal_ids(log_in("ann").get("/appeals")) == [kept]
   })
 }

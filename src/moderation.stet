@@ -8,7 +8,7 @@ import ./board
 import ./entry { Verdict }
 import ./ledger { Ruling }
 import ./matching { Finding }
-import ./orders { Count, Different, Order, Ruled, Same }
+import ./orders { Order, Ruled }
 import ./parts { Part }
 import ./state { database }
 import ./views { AdsView, AdView, AllowanceView, Paging }
@@ -51,13 +51,7 @@ data RulingView { ad: Text, ruling: Order, moderator: Text, at: Moment, is_overt
 
 fn view_of(ruling: Ruling) -> RulingView {
   Ruling { ad, decision, moderator, at, is_overturned } = ruling
-  order: Order = match decision {
-    :different(other) => :different(Different { other: other.id })
-    :same(item, other, other_item) => :same(Same { other: other.id, item, other_item })
-    :items(count) => :items(Count { count })
-  }
-
-  RulingView { ad: ad.id, ruling: order, moderator, at, is_overturned }
+  RulingView { ad: ad.id, ruling: orders.order_of(decision), moderator, at, is_overturned }
 }
 
 data Review is Json {

@@ -3,7 +3,7 @@ import error
 import json { Json }
 import server/http { Staff }
 import ./access { Account }
-import ./ledger { ItemCount, Ledger, Objection, Ruling }
+import ./ledger { Decision, ItemCount, Ledger, Objection, Ruling }
 import ./state { State }
 
 pub data Different { other: Text }
@@ -12,6 +12,14 @@ pub data Count { count: ItemCount }
 
 pub type Order = different(Different) | same(Same) | items(Count)
 pub Order is Json { tag = :member("decision") }
+
+pub fn order_of(decision: Decision) -> Order {
+  match decision {
+    :different(other) => :different(Different { other: other.id })
+    :same(item, other, other_item) => :same(Same { other: other.id, item, other_item })
+    :items(count) => :items(Count { count })
+  }
+}
 
 pub data Ruled { ledger: Ledger, ruling: Ruling, slots_restored: Int }
 

@@ -37,7 +37,7 @@ fn Ledger.original(self, at: Size) -> Size {
   @find(@entries[at].original_id()) else fail Objection.too_old
 }
 
-fn Ledger.named(self, at: Size) -> Named {
+pub fn Ledger.named(self, at: Size) -> Named {
   require at < @entries.size
 
   Named { id: @entries[at].id, fingerprint: @entries[at].fingerprint }

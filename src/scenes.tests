@@ -2,6 +2,8 @@
 import json
 import server/scenarios { Reply, TestClient, anonymous, as_user }
 import ./ad { Ad, Category }
+import ./ledger { ItemCount }
+import ./orders { Count, Different, Order, Same }
 
 pub fn sign_up(name: Str) -> TestClient {
   as_user(name).with_login(anonymous().post("/join", "name={name}&password={name}+password", :form))
@@ -49,3 +51,28 @@ pub fn count_items(moderator: TestClient, id: Str, count: Int) -> Int {
   body = json.object().put("decision", "items").put("count", count).finish()
   moderator.post("/moderation/ads/{id}/rulings", body).int_at("slots_restored")
 }
+
+pub fn same_as(other: Str) -> Order { :same(Same { other }) }
+
+pub fn different_from(other: Str) -> Order { :different(Different { other }) }
+
+pub fn count_of(count: ItemCount) -> Order { :items(Count { count }) }
+
+pub fn send_appeal(seller: TestClient, ad: Str, asks: Order, reason: Str = "It's wrong") -> Reply {
+  seller.post("/ads/{ad}/appeals", json.object().put("asks", asks).put("reason", reason).finish())
+}
+
+// Makes an appeal that has to be accepted, and returns its id.
+pub fn appealed(seller: TestClient, ad: Str, asks: Order) -> Text {
+  reply = send_appeal(seller, ad, asks)
+  expect reply.status() == 201
+  reply.text_at("id")
+}
+
+// Returns the ids on a page of appeals.
+pub fn appeal_ids(page: Reply) -> List<Text> {
+  List.filled_by(page.int_at("appeals.size"), i => page.text_at("appeals.{i}.id"))
+}
+
+// Returns a refusal's status and code, as in "409 not_open".
+pub fn refusal(reply: Reply) -> Text { "{reply.status()} {reply.text_at("error")}" }

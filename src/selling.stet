@@ -4,6 +4,7 @@ import server/verbs { Verbs }
 import ./access
 import ./actions
 import ./ad { Ad }
+import ./appealing { AppealsView, NewAppeal }
 import ./intake
 import ./state { database }
 import ./views { AdsView, AdView, AllowanceView, Paging }
@@ -15,6 +16,9 @@ pub fn add_routes(edit router: http.Router<Text>) {
   router.write("DELETE /ads/:id", remove)
   router.write("POST /ads/:id/top", move_to_top)
   router.read("GET /allowance", show_allowance)
+  router.write("POST /ads/:id/appeals", open_appeal)
+  router.read("GET /appeals", list_appeals)
+  router.write("DELETE /appeals/:id", withdraw_appeal)
 }
 
 fn submit(caller: SignedIn<Text>, request: Request, ad: Ad) -> Response {
@@ -58,4 +62,23 @@ fn move_to_top(caller: SignedIn<Text>, request: Request, id: Str) -> Response {
 fn show_allowance(caller: SignedIn<Text>, request: Request) -> AllowanceView {
   now = Clock.now()
   database.read(request, state => views.allowance(access.own_account(caller).ledger(state), now))
+}
+
+fn open_appeal(caller: SignedIn<Text>, request: Request, id: Str, new: NewAppeal) -> Response {
+  database.write(request, caller, (state, tx) => {
+    account = access.writer_account(tx)
+    http.json_of(201, appealing.open(edit state, account, tx.new_id(), id, new, tx.now))
+  })
+}
+
+fn list_appeals(caller: SignedIn<Text>, request: Request, paging: Paging) -> AppealsView {
+  now = Clock.now()
+  database.read(request, state => appealing.list(state, access.own_account(caller), paging, now))
+}
+
+fn withdraw_appeal(caller: SignedIn<Text>, request: Request, id: Str) -> Response {
+  database.write(request, caller, (state, tx) => {
+    appealing.withdraw(edit state, access.writer_account(tx), id, tx.now)
+    http.empty(204)
+  })
 }

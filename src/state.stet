@@ -5,6 +5,7 @@ import server/saved_state { Tx }
 import server/store
 import ./access
 import ./ad { Ad, Category }
+import ./appeal { Appeal }
 import ./entry { Verdict }
 import ./ledger { free_slots, Ledger }
 import ./matching { Finding }
@@ -59,6 +60,15 @@ pub ListingIndexes is store.Indexes<Text, Listing> {
   }
 }
 
+pub data AppealIndexes { seller: store.Index<Text>, ad: store.Index<Text> }
+
+pub AppealIndexes is store.Indexes<Text, Private<Appeal>> {
+  fn add_keys(edit self, _id: Text, stored: Private<Appeal>) {
+    @seller.add(stored.owner)
+    @ad.add(stored.read_for_index(@ad).ad.id)
+  }
+}
+
 pub type State {
   // By the ad's id.
   pub submissions: store.Table<Text, Private<Submission>, store.InMemory, SubmissionIndexes> =
@@ -67,16 +77,19 @@ pub type State {
   pub ledgers: store.Table<Text, Private<Ledger>> = store.Table(),
   // By the ad's id.
   pub listings: store.Table<Text, Listing, store.InMemory, ListingIndexes> = store.Table(),
+  // By the appeal's id.
+  pub appeals: store.Table<Text, Private<Appeal>, store.InMemory, AppealIndexes> = store.Table(),
 }
 
 pub State is store.Tables
 
 pub const database = saved_state.Database<State>.new()
 
-// Deletes a removed member's ads. The library calls it as that member.
+// Deletes a removed member's ads and appeals. The library calls it as that member.
 pub fn State.remove_member(edit self, edit tx: Tx, _member_id: Str) {
   // A new table won't compile until it's listed here.
-  State { submissions: _, ledgers: _, listings: _ } = self
+  State { submissions: _, ledgers: _, listings: _, appeals: _ } = self
+  for id in @appeals.all_with_key(it => it.seller, tx.user_id).keys() { @appeals.remove(id) }
   for id in @listings.all_with_key(it => it.seller, tx.user_id).keys() { @listings.remove(id) }
   @ledgers.remove(tx.user_id)
   for id in @submissions.all_with_key(it => it.seller, tx.user_id).keys() {
@@ -89,7 +102,7 @@ pub State is saved_state.Stored {
 
   fn rules(before: State, after: State, edit tx: Tx) {
     // A new table won't compile until it's listed here.
-    State { submissions, ledgers, listings } = after
+    State { submissions, ledgers, listings, appeals } = after
 
     by_seller = submissions.all_changes(before.submissions, (_, was, now) => match (was, now) {
       (none, some(row)) | (some(row), none) => row.owner == tx.user_id
@@ -126,7 +139,29 @@ pub State is saved_state.Stored {
       fair_ledgers,
     )
     proved require kept_fair_ledgers
+
+    fair_appeals = appeals.all_changes(before.appeals, (_, was, now) => match (was, now) {
+      (none, some(row)) => row.owner == tx.user_id and appeal_in(row).is_open(tx.now)
+      (some(row), none) => row.owner == tx.user_id
+      (some(old_row), some(row)) => row.owner == old_row.owner
+        and row.owner == tx.user_id
+        and is_ending(appeal_in(old_row), appeal_in(row), tx.now)
+      (none, none) => true
+    })
+
+    kept_fair_appeals =
+      tx.keeps_rule("an appeal is opened by its seller, and ends once at most", fair_appeals)
+    proved require kept_fair_appeals
   }
+}
+
+// Only the rules may call this, since it reads anyone's.
+fn appeal_in(stored: Private<Appeal>) -> Appeal {
+  stored.read(private_rows.read_as(stored.owner)) else panic("its owner can read a row")
+}
+
+fn is_ending(before: Appeal, after: Appeal, now: Moment) -> Bool {
+  before.is_open(now) and after == Appeal { ..before, ending: after.ending }
 }
 
 fn is_sellers_change(before: Ledger, after: Ledger, now: Moment) -> Bool {

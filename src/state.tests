@@ -1,7 +1,8 @@
 // These tests break each rule in `State.rules` on purpose. The routes never do, so nothing else
 // would notice if a rule were weakened or removed.
 
-import ./ledger { Arrival }
+import ./appeal { Ending }
+import ./ledger { Arrival, Named }
 
 // Returns whether the rules let `user_id` make this edit, in a State where Ann has the ad "a".
 // Anyone whose name begins with "mo" is a moderator.
@@ -9,8 +10,12 @@ fn is_allowed(user_id: Str, make_edit: fn(edit State), has_ledger: Bool = false)
   var before = State {}
   add_ad(edit before, "ann", "a")
   if has_ledger { put_ledger(edit before, "ann") }
+  is_allowed_in(before, user_id, Moment.epoch(), make_edit)
+}
+
+fn is_allowed_in(before: State, user_id: Str, now: Moment, make_edit: fn(edit State)) -> Bool {
   role = if user_id.starts_with("mo") { access.moderator_role } else { 0 }
-  var after = copy before, tx = saved_state.fake_tx(user_id, Moment.epoch(), role)
+  var after = copy before, tx = saved_state.fake_tx(user_id, now, role)
   make_edit(edit after)
   saved_state.run_rules(before, after, edit tx)
   tx.broken_rule is none
@@ -106,6 +111,38 @@ test "only its seller or a moderator changes a listing" {
   expect is_allowed("ann", state => state.listings.remove("a"))
   expect not is_allowed("bo", state => state.listings.remove("a"))
   expect not is_allowed("ann", state => { _ = state.listings.update("a", it => it.seller = "bo") })
+}
+
+// Saves the appeal "x", on the ad "a".
+fn put_appeal(edit state: State, seller: Str, ending: Ending? = none, reason: Str = "One item") {
+  (ad, at) = (Named { id: "a", fingerprint: "a" }, Moment.epoch())
+  made = Appeal { ad, posted_at: at, asks: :items(1), reason, opened_at: at, ending }
+  state.appeals.put("x", Private(seller, made))
+}
+
+test "an appeal is opened by its seller, and ends once at most" {
+  expect is_allowed("ann", state => put_appeal(edit state, "ann"))
+  expect not is_allowed("mo", state => put_appeal(edit state, "ann"))
+  expect not is_allowed("ann", state => put_appeal(edit state, "ann", :withdrawn))
+
+  var before = State {}
+  put_appeal(edit before, "ann")
+  (user_id, days) = (each("ann", "bo", "mo"), each(29, 30))
+  now = Moment.epoch() + 24h * days
+  expect is_allowed_in(before, user_id, now, state => put_appeal(edit state, "ann", :withdrawn))
+    == (user_id == "ann" and days == 29)
+  expect is_allowed_in(before, user_id, now, state => state.appeals.remove("x"))
+    == (user_id == "ann")
+  expect not is_allowed_in(before, user_id, now, state => put_appeal(edit state, "bo", :withdrawn))
+  expect not is_allowed_in(
+    before,
+    user_id,
+    now,
+    state => put_appeal(edit state, "ann", none, "Two"),
+  )
+
+  put_appeal(edit before, "ann", :withdrawn)
+  expect not is_allowed_in(before, user_id, now, state => put_appeal(edit state, "ann"))
 }
 
 test "a removed member's ads are deleted, and nobody else's are" {

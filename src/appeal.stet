@@ -1,0 +1,72 @@
+// A seller's request for a ruling on one of their ads.
+import json { Json }
+import unicode
+import ./entry { term }
+import ./ledger { Decision, Named }
+import ./letters { Fingerprint }
+
+const max_appeals = 10  // in one term
+
+pub type Reason = Text
+  where it.char_count() <= 500 and not unicode.trim(it).is_empty(),
+    "must have 1 to 500 characters, and not all spaces"
+
+pub type Ending = withdrawn
+
+pub data Appeal {
+  ad: Named,
+  posted_at: Moment,  // When that ad was posted.
+  asks: Decision,     // Its `item` is the appealed ad's, whether that's the earlier or the later.
+  reason: Reason,
+  opened_at: Moment,
+  ending: Ending? = none,  // Expiring isn't stored, since it follows from the time.
+}
+
+pub type Status = open | withdrawn | expired
+pub Status is Json
+
+pub fn Appeal.status(self, now: Moment) -> Status {
+  match @ending {
+    none => if @is_open(now) { :open } else { :expired }
+    some(:withdrawn) => :withdrawn
+  }
+}
+
+pub fn Appeal.is_open(self, now: Moment) -> Bool { @ending is none and now < @posted_at + term }
+
+// An ad's count, or a pair of ads. Copies have one fingerprint, so they count as one ad.
+pub type Question = count(Fingerprint) | pair(Fingerprint, Fingerprint)
+
+pub fn question_of(ad: Named, decision: Decision) -> Question {
+  other = other_ad(decision) else return :count(ad.fingerprint)
+  (a, b) = (ad.fingerprint, other.fingerprint)
+  if a <= b { :pair(a, b) } else { :pair(b, a) }
+}
+
+pub fn Appeal.question(self) -> Question { question_of(@ad, @asks) }
+
+pub fn other_ad(decision: Decision) -> Named? {
+  match decision {
+    :different(other) | :same(_, other, _) => other
+    :items(_) => none
+  }
+}
+
+pub type Refusal = too_old | already_appealed | too_many_appeals
+
+// Returns why a new appeal can't be opened, given all of its seller's earlier ones.
+pub fn Appeal.refusal(self, earlier: [Appeal]) -> Refusal? {
+  now = @opened_at
+  if not @is_open(now) { return :too_old }
+  if earlier.any(
+    it => it.question() == @question() and it.status(now) is not :withdrawn | :expired
+  ) {
+    return :already_appealed
+  }
+
+  if earlier.count(it => now < it.opened_at + term) >= max_appeals {
+    :too_many_appeals
+  } else {
+    none
+  }
+}

@@ -45,6 +45,8 @@ pub fn ruled_account(moderator: http.Staff<Text>, tx: Tx, seller: Str) -> Accoun
 
 pub fn Account.seller(self) -> Str { @reader.owner }
 
+pub fn Account.is_own(self, moderator: http.Staff<Text>) -> Bool { @seller() == moderator.id }
+
 pub fn Account.ledger(self, state: State) -> Ledger {
   stored = state.ledgers.get(@seller()) else return Ledger()
   stored.read(@reader) else panic("a ledger is stored under its owner's id")

@@ -34,6 +34,12 @@ pub fn Appeal.status(self, now: Moment) -> Status {
 
 pub fn Appeal.is_open(self, now: Moment) -> Bool { @ending is none and now < @posted_at + term }
 
+// Returns its place in the queue, which is under 30 days old while the appeal is open. That's so
+// even if the clock was set back after the ad was posted.
+pub fn Appeal.waiting_since(self) -> Moment? {
+  if @ending is none { max(@opened_at, @posted_at) } else { none }
+}
+
 // An ad's count, or a pair of ads. Copies have one fingerprint, so they count as one ad.
 pub type Question = count(Fingerprint) | pair(Fingerprint, Fingerprint)
 

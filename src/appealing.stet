@@ -78,7 +78,7 @@ fn end(edit state: State, account: Account, id: Str, ending: Ending, now: Moment
   state.appeals.put(id, Private(account.seller(), Appeal { ..was, ending }))
 }
 
-fn open_appeal(state: State, account: Account, id: Str, now: Moment) -> Appeal {
+pub fn open_appeal(state: State, account: Account, id: Str, now: Moment) -> Appeal {
   found = account.appeal(state, id)
   if not found.is_open(now) {
     fail error.conflict("This appeal isn't open.", code: "not_open")

@@ -11,8 +11,8 @@ import ./samples {
   bike, Goods, oak, oak_chairs, oak_table, Offered, reworded_bike, sample, unrelated,
 }
 import ./scenes {
-  appeal_ids, appealed, appointed, count_items, count_of, different_from, listed, log_in, posted,
-  refusal, rule_on, same_as, send_appeal, sign_up, slots_used, submit,
+  appeal_ids, appealed, appointed, count_items, count_of, different_from, forecast, queued, listed,
+  log_in, posted, refusal, rule_on, same_as, send_appeal, sign_up, slots_used, submit,
 }
 
 fn with_server(scenario: fn()) {
@@ -786,8 +786,9 @@ fn set_up_customer(name: Str) -> Customer {
   expect rule_on(moderator, edited, "different", id).status() == 201
   counted = moderator.post("/moderation/ads/{edited}/rulings", `{"decision":"items","count":2}`)
   expect counted.status() == 201
-  for asks in [same_as(id), different_from(id)] {
-    expect seller.delete("/appeals/{appealed(seller, edited, asks)}").status() == 204
+  for number, asks in [same_as(id), different_from(id), count_of(2)] {
+    ad = posted(seller, Ad { ..unrelated(number), category: :garden })
+    expect seller.delete("/appeals/{appealed(seller, ad, asks)}").status() == 204
   }
 
   _ = appealed(seller, edited, count_of(1))
@@ -972,5 +973,76 @@ test "an appeal is deleted with its ad's record" with scenarios {
     expect appeal_ids(log_in("ann").get("/appeals")).size == 2
     _ = posted(log_in("ann"), unrelated(1))
     expect appeal_ids(log_in("ann").get("/appeals")) == [kept]
+
+    admin = log_in("admin")
+    expect admin.get("/moderation/appeals/{kept}").json_at("other_wording") == "null"
+    expect queued(admin) == [kept] and forecast(admin, kept) == "null null"
+  })
+}
+
+test "the queue has everyone's appeals in order, and sellers can't reach each other's"
+    with scenarios {
+  with_server(() => {
+    (ann, bo, moderator) = (sign_up("ann"), sign_up("bo"), appointed("mo"))
+    (own, anns) = (posted(bo, focus()), posted(ann, focus()))
+    (first, second) = (appealed(ann, anns, count_of(1)), appealed(bo, own, count_of(1)))
+    expect queued(moderator) == [first, second]
+    kill()
+    start([])
+    expect queued(moderator) == [first, second]
+
+    page = moderator.get("/moderation/appeals?limit=1")
+    expect page.text_at("appeals.0.seller")
+      == moderator.get("/moderation/ads/{anns}").text_at("seller")
+    expect appeal_ids(moderator.get("/moderation/appeals?from={page.text_at("next")}")) == [second]
+
+    expect send_appeal(bo, anns, count_of(1)).status() == 404
+    for asks in [same_as(anns), different_from(anns)] {
+      expect send_appeal(bo, own, asks).status() == 404
+    }
+
+    expect bo.delete("/appeals/{first}").status() == 404
+    expect bo.get("/moderation/appeals").status() == 403
+    expect ann.delete("/me").status() == 204
+    expect queued(moderator) == [second]
+    expect moderator.get("/moderation/appeals/{first}").status() == 404
+  })
+}
+
+test "a moderator sees an appeal's ads and what it would do, which changes nothing" with scenarios {
+  with_server(() => {
+    (ann, moderator) = (sign_up("ann"), appointed("mo"))
+    (car, racket) = (posted(ann, focus()), posted(ann, unrelated(0)))
+    (lower, higher) = (appealed(ann, car, count_of(1)), appealed(ann, racket, count_of(2)))
+    expect forecast(moderator, lower) == "1 false" and forecast(moderator, higher) == "-1 true"
+
+    review = moderator.get("/moderation/appeals/{appealed(ann, racket, same_as(car))}")
+    expect review.json_at("wording") == json.encode(unrelated(0))
+    expect review.json_at("other_wording") == json.encode(focus())
+    expect slots_used(ann) == 3 and listed() == [racket, car]
+
+    expect ann.delete("/appeals/{lower}").status() == 204
+    expect moderator.get("/moderation/appeals/{lower}").text_at("status") == "withdrawn"
+    expect forecast(moderator, lower) == "null null" and not queued(moderator).has(lower)
+
+    own = appealed(moderator, posted(moderator, focus()), count_of(1))
+    expect forecast(moderator, own) == "null null" and forecast(log_in("admin"), own) == "1 false"
+  })
+}
+
+test "an appeal leaves the queue when its ad is 30 days old" with scenarios {
+  with_server(() => {
+    car = posted(sign_up("ann"), focus())
+    wait(day * 29)
+    (ann, moderator) = (log_in("ann"), appointed("mo"))
+    id = appealed(ann, car, count_of(1))
+    wait(day - 1m)
+    expect queued(moderator) == [id]
+
+    wait(2m)
+    expect ann.get("/appeals").text_at("appeals.0.status") == "expired"
+    expect queued(moderator).is_empty()
+    expect refusal(ann.delete("/appeals/{id}")) == "409 not_open"
+    expect refusal(send_appeal(ann, car, count_of(1))) == "409 too_old"
   })
 }

@@ -4,6 +4,7 @@ import json { Json }
 import server/http { Request, Response, Staff }
 import server/verbs { Verbs }
 import ./access
+import ./answering
 import ./board
 import ./entry { Verdict }
 import ./ledger { Ruling }
@@ -21,6 +22,8 @@ pub fn add_routes(edit router: http.Router<Text>) {
   router.write("POST /moderation/ads/:id/rulings", rule)
   router.read("GET /moderation/sellers/:seller/ads", list_of_seller)
   router.read("GET /moderation/sellers/:seller/allowance", show_allowance)
+  router.read("GET /moderation/appeals", list_appeals)
+  router.read("GET /moderation/appeals/:id", show_appeal)
 }
 
 data Filter is http.Query { verdict: Verdict? = none }
@@ -115,4 +118,14 @@ fn show_allowance(moderator: Staff<Text>, request: Request, seller: Str) -> Allo
     if not state.ledgers.has(seller) { fail error.not_found() }
     views.allowance(access.reviewed_account(moderator, seller).ledger(state), now)
   })
+}
+
+fn list_appeals(moderator: Staff<Text>, request: Request, paging: Paging) -> answering.Queue {
+  (now, members) = (Clock.now(), database.members())
+  database.read(request, state => answering.queue(state, members, moderator, paging, now))
+}
+
+fn show_appeal(moderator: Staff<Text>, request: Request, id: Str) -> answering.Review {
+  (now, members) = (Clock.now(), database.members())
+  database.read(request, state => answering.review(state, members, moderator, id, now))
 }

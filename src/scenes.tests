@@ -76,3 +76,13 @@ pub fn appeal_ids(page: Reply) -> List<Text> {
 
 // Returns a refusal's status and code, as in "409 not_open".
 pub fn refusal(reply: Reply) -> Text { "{reply.status()} {reply.text_at("error")}" }
+
+pub fn queued(moderator: TestClient) -> List<Text> {
+  appeal_ids(moderator.get("/moderation/appeals"))
+}
+
+// Returns an appeal's `would_restore` and `would_exceed`, as in "1 false".
+pub fn forecast(moderator: TestClient, id: Str) -> Text {
+  review = moderator.get("/moderation/appeals/{id}")
+  "{review.json_at("would_restore")} {review.json_at("would_exceed")}"
+}

@@ -60,12 +60,17 @@ pub ListingIndexes is store.Indexes<Text, Listing> {
   }
 }
 
-pub data AppealIndexes { seller: store.Index<Text>, ad: store.Index<Text> }
+pub data AppealIndexes {
+  seller: store.Index<Text>,
+  ad: store.Index<Text>,
+  waiting: store.Index<Moment>,  // The open appeals, and those that have expired.
+}
 
 pub AppealIndexes is store.Indexes<Text, Private<Appeal>> {
   fn add_keys(edit self, _id: Text, stored: Private<Appeal>) {
     @seller.add(stored.owner)
     @ad.add(stored.read_for_index(@ad).ad.id)
+    if stored.read_for_index(@waiting).waiting_since() is some(since) { @waiting.add(since) }
   }
 }
 

@@ -1,0 +1,108 @@
+// What a moderator can do with appeals, apart from HTTP.
+import error
+import format { Flat }
+import json { Json }
+import server/http { Staff }
+import server/members { Members }
+import ./access { Account }
+import ./ad { Ad, Category }
+import ./appeal
+import ./appealing { AppealView }
+import ./entry { term }
+import ./ledger { free_slots }
+import ./orders { Ruled }
+import ./state { State }
+import ./views { Paging }
+
+pub data Queued { appeal: Flat<AppealView>, seller: Text }
+pub Queued is Json { writes_null = true }
+
+pub data Queue { appeals: List<Queued>, next: Text? }
+pub Queue is Json { writes_null = true }
+
+// Returns a page of every seller's open appeals, oldest first. A seller's rows are deleted a moment
+// after their account, so `members` says who's still there.
+pub fn queue(
+  state: State,
+  members: Members,
+  moderator: Staff<Text>,
+  paging: Paging,
+  now: Moment,
+) -> Queue {
+  rows = state.appeals.all_by(it => it.waiting).after(now - term)
+  page = rows.page(paging.from, paging.limit, (id, stored) => {
+    found = access.reviewed_account(moderator, stored.owner).appeal(state, id)
+    if not found.is_open(now) or members.get(stored.owner) is none { return none }
+    Queued { appeal: Flat(appealing.view(id, found, now)), seller: stored.owner }
+  })
+
+  Queue { appeals: page.items, next: page.next }
+}
+
+pub fn seller_of(state: State, members: Members, id: Str) -> Text {
+  seller = error.found(state.appeals.get(id)).owner
+  if members.get(seller) is none { fail error.not_found() }
+  seller
+}
+
+pub data Review {
+  appeal: Flat<AppealView>,
+  seller: Text,
+  wording: Ad,
+  other_wording: Ad?,  // None for a count, or once that ad's record has been deleted.
+  would_restore: Int?,
+  would_exceed: Bool?,
+}
+
+pub Review is Json { writes_null = true }
+
+pub fn review(
+  state: State,
+  members: Members,
+  moderator: Staff<Text>,
+  id: Str,
+  now: Moment,
+) -> Review {
+  account = access.reviewed_account(moderator, seller_of(state, members, id))
+  found = account.appeal(state, id)
+  other = appeal.other_ad(found.asks)?.id
+  granted = if_granted(state, account, moderator, id, now)
+  Review {
+    appeal: Flat(appealing.view(id, found, now)),
+    seller: account.seller(),
+    wording: account.wording(state, found.ad.id).ad,
+    other_wording: if other is some(ad) and state.submissions.has(ad) {
+      account.wording(state, ad).ad
+    } else {
+      none
+    },
+    would_restore: granted?.slots_restored,
+    would_exceed: granted.map(ruled => {
+      Category.all.any(category => ruled.ledger.slots_used(category, now) > free_slots)
+    }),
+  }
+}
+
+// Returns none if this moderator's grant would be refused.
+fn if_granted(
+  state: State,
+  account: Account,
+  moderator: Staff<Text>,
+  id: Str,
+  now: Moment,
+) -> Ruled? {
+  if account.is_own(moderator) { return none }
+  as_asked(state, account, moderator, moderator.id, id, now) catch _ { none }
+}
+
+fn as_asked(
+  state: State,
+  account: Account,
+  moderator: Staff<Text>,
+  by: Str,
+  id: Str,
+  now: Moment,
+) -> Ruled {
+  found = appealing.open_appeal(state, account, id, now)
+  orders.work_out(state, account, found.ad.id, orders.order_of(found.asks), moderator, by, now)
+}

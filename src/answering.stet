@@ -4,10 +4,12 @@ import format { Flat }
 import json { Json }
 import server/http { Staff }
 import server/members { Members }
+import server/saved_state { Tx }
 import ./access { Account }
 import ./ad { Ad, Category }
-import ./appeal
+import ./appeal { Answer, Grant, Note }
 import ./appealing { AppealView }
+import ./board
 import ./entry { term }
 import ./ledger { free_slots }
 import ./orders { Ruled }
@@ -105,4 +107,34 @@ fn as_asked(
 ) -> Ruled {
   found = appealing.open_appeal(state, account, id, now)
   orders.work_out(state, account, found.ad.id, orders.order_of(found.asks), moderator, by, now)
+}
+
+pub data NewAnswer { grant: Bool, note: Note? = none }
+pub NewAnswer is Json
+
+pub fn answer(
+  edit state: State,
+  account: Account,
+  moderator: Staff<Text>,
+  tx: Tx,
+  id: Str,
+  new: NewAnswer,
+) -> Queued {
+  given = Answer { at: tx.now, note: new.note }
+  if new.grant {
+    ruled = as_asked(state, account, moderator, tx.user_id, id, tx.now)
+    grant(edit state, account, id, ruled, given)
+  } else {
+    appealing.end(edit state, account, id, :rejected(given), tx.now)
+  }
+
+  view = appealing.view(id, account.appeal(state, id), tx.now)
+  Queued { appeal: Flat(view), seller: account.seller() }
+}
+
+// Saves a ruling along with the appeal that asked for it.
+fn grant(edit state: State, account: Account, id: Str, ruled: Ruled, given: Answer) {
+  board.save(edit state, account, ruled.ledger, given.at)
+  granted = Grant { slots_restored: ruled.slots_restored }
+  appealing.end(edit state, account, id, :granted(given, granted), given.at)
 }

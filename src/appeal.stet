@@ -11,7 +11,14 @@ pub type Reason = Text
   where it.char_count() <= 500 and not unicode.trim(it).is_empty(),
     "must have 1 to 500 characters, and not all spaces"
 
-pub type Ending = withdrawn
+pub type Note = Text where it.char_count() <= 500, "must have at most 500 characters"
+
+// It doesn't say who answered, so nothing can show the seller that.
+pub data Answer { at: Moment, note: Note? = none }
+
+pub type Ending = withdrawn | rejected(Answer) | granted(Answer, Grant)
+
+pub data Grant { slots_restored: Int }
 
 pub data Appeal {
   ad: Named,
@@ -22,14 +29,24 @@ pub data Appeal {
   ending: Ending? = none,  // Expiring isn't stored, since it follows from the time.
 }
 
-pub type Status = open | withdrawn | expired
+pub type Status = open | withdrawn | expired | granted | rejected
 pub Status is Json
 
 pub fn Appeal.status(self, now: Moment) -> Status {
   match @ending {
     none => if @is_open(now) { :open } else { :expired }
     some(:withdrawn) => :withdrawn
+    some(:rejected(_)) => :rejected
+    some(:granted(_, _)) => :granted
   }
+}
+
+pub fn Appeal.answer(self) -> Answer? {
+  if @ending is some(:rejected(answer) | :granted(answer, _)) { answer } else { none }
+}
+
+pub fn Appeal.grant(self) -> Grant? {
+  if @ending is some(:granted(_, grant)) { grant } else { none }
 }
 
 pub fn Appeal.is_open(self, now: Moment) -> Bool { @ending is none and now < @posted_at + term }

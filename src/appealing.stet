@@ -19,6 +19,9 @@ pub data AppealView {
   reason: Text,
   opened_at: Moment,
   status: Status,
+  note: Text?,
+  answered_at: Moment?,
+  slots_restored: Int?,
 }
 
 pub AppealView is Json { writes_null = true }
@@ -31,6 +34,9 @@ pub fn view(id: Str, appeal: Appeal, now: Moment) -> AppealView {
     reason: appeal.reason,
     opened_at: appeal.opened_at,
     status: appeal.status(now),
+    note: appeal.answer()?.note,
+    answered_at: appeal.answer()?.at,
+    slots_restored: appeal.grant()?.slots_restored,
   }
 }
 
@@ -73,7 +79,7 @@ pub fn withdraw(edit state: State, account: Account, id: Str, now: Moment) {
   end(edit state, account, id, :withdrawn, now)
 }
 
-fn end(edit state: State, account: Account, id: Str, ending: Ending, now: Moment) {
+pub fn end(edit state: State, account: Account, id: Str, ending: Ending, now: Moment) {
   was = open_appeal(state, account, id, now)
   state.appeals.put(id, Private(account.seller(), Appeal { ..was, ending }))
 }

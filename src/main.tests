@@ -11,8 +11,8 @@ import ./samples {
   bike, Goods, oak, oak_chairs, oak_table, Offered, reworded_bike, sample, unrelated,
 }
 import ./scenes {
-  appeal_ids, appealed, appointed, count_items, count_of, different_from, forecast, queued, listed,
-  log_in, posted, refusal, rule_on, same_as, send_appeal, sign_up, slots_used, submit,
+  answer, appeal_ids, appealed, appointed, count_items, count_of, different_from, forecast, queued,
+  listed, log_in, posted, refusal, rule_on, same_as, send_appeal, sign_up, slots_used, submit,
 }
 
 fn with_server(scenario: fn()) {
@@ -791,6 +791,8 @@ fn set_up_customer(name: Str) -> Customer {
     expect seller.delete("/appeals/{appealed(seller, ad, asks)}").status() == 204
   }
 
+  expect answer(moderator, appealed(seller, id, count_of(1)), true, "{name} is right").status()
+    == 200
   _ = appealed(seller, edited, count_of(1))
   Customer {
     people: [seller],
@@ -977,6 +979,7 @@ test "an appeal is deleted with its ad's record" with scenarios {
     admin = log_in("admin")
     expect admin.get("/moderation/appeals/{kept}").json_at("other_wording") == "null"
     expect queued(admin) == [kept] and forecast(admin, kept) == "null null"
+    expect answer(admin, kept, true).status() == 404 and answer(admin, kept, false).status() == 200
   })
 }
 
@@ -1043,6 +1046,112 @@ test "an appeal leaves the queue when its ad is 30 days old" with scenarios {
     expect ann.get("/appeals").text_at("appeals.0.status") == "expired"
     expect queued(moderator).is_empty()
     expect refusal(ann.delete("/appeals/{id}")) == "409 not_open"
+    expect refusal(answer(moderator, id, each(true, false))) == "409 not_open"
     expect refusal(send_appeal(ann, car, count_of(1))) == "409 too_old"
+  })
+}
+
+test "of two moderators who grant an appeal at once, one makes the ruling" with scenarios {
+  with_server(() => {
+    (ann, moderators) = (sign_up("ann"), [appointed("mo"), appointed("max")])
+    a = posted(ann, sample("PS5 disc edition", "One controller, boxed", 320))
+    second = submit(ann, sample("PlayStation 5 disc edition", "Boxed with one controller", 310))
+    expect second.text_at("verdict") == "new"
+    b = second.text_at("id")
+    id = appealed(ann, b, same_as(a))
+    expect slots_used(ann) == 2 and queued(moderators[0]) == [id]
+    expect forecast(moderators[0], id) == "1 false"
+
+    replies = simulate(only: [], () => tasks.map_index(2, i => answer(moderators[i], id, true)))
+    winner = if replies[0].status() == 200 { 0 } else { 1 }
+    expect replies[winner].text_at("status") == "granted"
+    expect refusal(replies[1 - winner]) == "409 not_open"
+    review = moderators[0].get("/moderation/ads/{b}")
+    expect review.int_at("rulings.size") == 1
+    own = moderators[0].get("/moderation/ads/{posted(moderators[winner], car("Van", 900, :other))}")
+    expect review.text_at("rulings.0.moderator") == own.text_at("seller")
+
+    seen = ann.get("/appeals")
+    expect seen.text_at("appeals.0.status") == "granted"
+    expect seen.int_at("appeals.0.slots_restored") == 1
+    expect seen.text_at("appeals.0.answered_at") == review.text_at("rulings.0.at")
+    expect not seen.contains(own.text_at("seller"))
+    expect listed() == [b] and slots_used(ann) == 1 and queued(moderators[0]).is_empty()
+  })
+}
+
+test "a rejected appeal has its note, makes no ruling, and closes its question" with scenarios {
+  with_server(() => {
+    (ann, moderator) = (sign_up("ann"), appointed("mo"))
+    for ad in [sample("Leather boots", "", 30), sample("Silk scarf", "", 10)] {
+      _ = posted(ann, ad)
+    }
+
+    (a, b) = (posted(ann, coat("Womens", 0)), posted(ann, coat("Mens", 0)))
+    ads = ann.get("/ads")
+    expect ads.text_at("ads.0.verdict") == "edit"
+    id = appealed(ann, b, different_from(a))
+    expect forecast(moderator, id) == "-1 true"
+
+    expect answer(moderator, id, false, "x".repeat(501)).status() == 400
+    expect answer(moderator, id, false, "Wait for a free slot").text_at("status") == "rejected"
+    seen = ann.get("/appeals")
+    expect seen.text_at("appeals.0.note") == "Wait for a free slot"
+    expect seen.json_at("appeals.0.slots_restored") == "null"
+    expect slots_used(ann) == 3 and ann.get("/ads").body == ads.body
+    for ad in [a, b] {
+      expect moderator.get("/moderation/ads/{ad}").int_at("rulings.size") == 0
+    }
+
+    expect refusal(ann.delete("/appeals/{id}")) == "409 not_open"
+    expect refusal(send_appeal(ann, a, different_from(b))) == "409 already_appealed"
+    loud = posted(ann, Ad { ..coat("Mens", 0), title: "MENS WINTER COAT!" })
+    expect refusal(send_appeal(ann, loud, different_from(a))) == "409 already_appealed"
+  })
+}
+
+test "a grant that's refused leaves the appeal open, and a seller gets ten tries" with scenarios {
+  with_server(() => {
+    (ann, moderator) = (sign_up("ann"), appointed("mo"))
+    (a, b) = (posted(ann, trek()), posted(ann, sample("RED MOUNTAIN BIKE!", "Trek 21 gears", 120)))
+    id = appealed(ann, b, different_from(a))
+    expect forecast(moderator, id) == "null null"
+    expect refusal(answer(moderator, id, true)) == "409 is_copy" and queued(moderator) == [id]
+    expect ann.delete("/appeals/{id}").status() == 204
+    expect refusal(ann.delete("/appeals/{id}")) == "409 not_open"
+
+    for _ in 0..9 {
+      expect ann.delete("/appeals/{appealed(ann, b, different_from(a))}").status() == 204
+    }
+
+    expect refusal(send_appeal(ann, b, different_from(a))) == "409 too_many_appeals"
+  })
+}
+
+test "nobody answers their own appeal" with scenarios {
+  with_server(() => {
+    (seller, code) = each(("ann", "403 forbidden"), ("mo", "403 own_ad"))
+    client = if seller == "mo" { appointed(seller) } else { sign_up(seller) }
+    id = appealed(client, posted(client, focus()), count_of(1))
+    expect refusal(answer(client, id, each(true, false))) == code
+    expect queued(log_in("admin")) == [id] and slots_used(client) == 2
+  })
+}
+
+test "of a grant and a withdrawal that are sent at once, one ends the appeal" with scenarios {
+  with_server(() => {
+    (ann, moderator) = (sign_up("ann"), appointed("mo"))
+    id = appealed(ann, posted(ann, focus()), count_of(1))
+    statuses = simulate(only: [], () => tasks.map_index(2, i => {
+      if i == 0 {
+        answer(moderator, id, true).status()
+      } else {
+        ann.delete("/appeals/{id}").status()
+      }
+    }))
+
+    status = ann.get("/appeals").text_at("appeals.0.status")
+    expect (statuses, status, slots_used(ann))
+      == if statuses[0] == 200 { ([200, 409], "granted", 1) } else { ([409, 204], "withdrawn", 2) }
   })
 }

@@ -4,7 +4,7 @@ import json { Json }
 import server/http { Request, Response, Staff }
 import server/verbs { Verbs }
 import ./access
-import ./answering
+import ./answering { NewAnswer }
 import ./board
 import ./entry { Verdict }
 import ./ledger { Ruling }
@@ -24,6 +24,7 @@ pub fn add_routes(edit router: http.Router<Text>) {
   router.read("GET /moderation/sellers/:seller/allowance", show_allowance)
   router.read("GET /moderation/appeals", list_appeals)
   router.read("GET /moderation/appeals/:id", show_appeal)
+  router.write("POST /moderation/appeals/:id/answer", answer_appeal)
 }
 
 data Filter is http.Query { verdict: Verdict? = none }
@@ -128,4 +129,11 @@ fn list_appeals(moderator: Staff<Text>, request: Request, paging: Paging) -> ans
 fn show_appeal(moderator: Staff<Text>, request: Request, id: Str) -> answering.Review {
   (now, members) = (Clock.now(), database.members())
   database.read(request, state => answering.review(state, members, moderator, id, now))
+}
+
+fn answer_appeal(moderator: Staff<Text>, request: Request, id: Str, new: NewAnswer) -> Response {
+  database.write(request, moderator, (state, tx) => {
+    account = access.ruled_account(moderator, tx, answering.seller_of(state, tx.members, id))
+    http.json_of(200, answering.answer(edit state, account, moderator, tx, id, new))
+  })
 }

@@ -86,3 +86,9 @@ pub fn forecast(moderator: TestClient, id: Str) -> Text {
   review = moderator.get("/moderation/appeals/{id}")
   "{review.json_at("would_restore")} {review.json_at("would_exceed")}"
 }
+
+pub fn answer(moderator: TestClient, id: Str, grant: Bool, note: Str? = none) -> Reply {
+  var body = json.object().put("grant", grant)
+  if note is some(text) { body = body.put("note", text) }
+  moderator.post("/moderation/appeals/{id}/answer", body.finish())
+}

@@ -148,14 +148,20 @@ pub State is saved_state.Stored {
     fair_appeals = appeals.all_changes(before.appeals, (_, was, now) => match (was, now) {
       (none, some(row)) => row.owner == tx.user_id and appeal_in(row).is_open(tx.now)
       (some(row), none) => row.owner == tx.user_id
-      (some(old_row), some(row)) => row.owner == old_row.owner
-        and row.owner == tx.user_id
-        and is_ending(appeal_in(old_row), appeal_in(row), tx.now)
+      (some(old_row), some(row)) => {
+        ended = appeal_in(row)
+        is_own = row.owner == tx.user_id
+        row.owner == old_row.owner
+          and is_ending(appeal_in(old_row), ended, tx.now)
+          and if ended.answer() is none { is_own } else { is_moderator and not is_own }
+      }
       (none, none) => true
     })
 
-    kept_fair_appeals =
-      tx.keeps_rule("an appeal is opened by its seller, and ends once at most", fair_appeals)
+    kept_fair_appeals = tx.keeps_rule(
+      "an appeal is its seller's to open or withdraw and another's to answer, and ends once at most",
+      fair_appeals,
+    )
     proved require kept_fair_appeals
   }
 }

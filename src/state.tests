@@ -1,7 +1,7 @@
 // These tests break each rule in `State.rules` on purpose. The routes never do, so nothing else
 // would notice if a rule were weakened or removed.
 
-import ./appeal { Ending }
+import ./appeal { Answer, Ending, Grant }
 import ./ledger { Arrival, Named }
 
 // Returns whether the rules let `user_id` make this edit, in a State where Ann has the ad "a".
@@ -143,6 +143,21 @@ test "an appeal is opened by its seller, and ends once at most" {
 
   put_appeal(edit before, "ann", :withdrawn)
   expect not is_allowed_in(before, user_id, now, state => put_appeal(edit state, "ann"))
+}
+
+test "an appeal is answered once, by a moderator who isn't its seller" {
+  given = Answer { at: Moment.epoch() }
+  endings: List<Ending> = [:rejected(given), :granted(given, Grant { slots_restored: 0 })]
+  (seller, user_id, pick) = (each("ann", "mo"), each("ann", "bo", "mo", "moira"), each(0..2))
+  earlier: Ending? = each(none, some(:withdrawn), some(endings[1 - pick]))
+  var before = State {}
+  put_appeal(edit before, seller, earlier)
+  expect is_allowed_in(
+    before,
+    user_id,
+    given.at,
+    state => put_appeal(edit state, seller, endings[pick]),
+  ) == (user_id.starts_with("mo") and user_id != seller and earlier is none)
 }
 
 test "a removed member's ads are deleted, and nobody else's are" {

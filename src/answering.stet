@@ -11,7 +11,7 @@ import ./appeal { Answer, Grant, Note }
 import ./appealing { AppealView }
 import ./board
 import ./entry { term }
-import ./ledger { free_slots }
+import ./ledger { free_slots, Ruling }
 import ./orders { Ruled }
 import ./state { State }
 import ./views { Paging }
@@ -130,6 +130,25 @@ pub fn answer(
 
   view = appealing.view(id, account.appeal(state, id), tx.now)
   Queued { appeal: Flat(view), seller: account.seller() }
+}
+
+// Saves a ruling that was made directly, which answers the open appeal on its question.
+pub fn settle(edit state: State, account: Account, ruled: Ruled) {
+  given = Answer { at: ruled.ruling.at }
+  if awaiting(state, account, ruled.ruling) is some(id) {
+    if account.appeal(state, id).asks_for(ruled.ruling) {
+      return grant(edit state, account, id, ruled, given)
+    }
+
+    appealing.end(edit state, account, id, :rejected(given), given.at)
+  }
+
+  board.save(edit state, account, ruled.ledger, given.at)
+}
+
+// A question has one open appeal at most.
+fn awaiting(state: State, account: Account, ruling: Ruling) -> Text? {
+  account.appeal_ids(state).first_where(id => account.appeal(state, id).awaits(ruling))
 }
 
 // Saves a ruling along with the appeal that asked for it.

@@ -2,7 +2,7 @@
 import json { Json }
 import unicode
 import ./entry { term }
-import ./ledger { Decision, Named }
+import ./ledger { Decision, Named, Ruling }
 import ./letters { Fingerprint }
 
 const max_appeals = 10  // in one term
@@ -60,13 +60,28 @@ pub fn Appeal.waiting_since(self) -> Moment? {
 // An ad's count, or a pair of ads. Copies have one fingerprint, so they count as one ad.
 pub type Question = count(Fingerprint) | pair(Fingerprint, Fingerprint)
 
-pub fn question_of(ad: Named, decision: Decision) -> Question {
+fn question_of(ad: Named, decision: Decision) -> Question {
   other = other_ad(decision) else return :count(ad.fingerprint)
   (a, b) = (ad.fingerprint, other.fingerprint)
   if a <= b { :pair(a, b) } else { :pair(b, a) }
 }
 
 pub fn Appeal.question(self) -> Question { question_of(@ad, @asks) }
+
+pub fn Appeal.awaits(self, ruling: Ruling) -> Bool {
+  @is_open(ruling.at) and @question() == question_of(ruling.ad, ruling.decision)
+}
+
+// For a ruling on the appeal's question, which may name the pair in the other order.
+pub fn Appeal.asks_for(self, ruling: Ruling) -> Bool {
+  match (@asks, ruling.decision) {
+    (:items(asked), :items(count)) => asked == count
+    (:different(_), :different(_)) => true
+    (:same(a, _, b), :same(x, _, y)) => (a, b)
+      == if @ad.fingerprint == ruling.ad.fingerprint { (x, y) } else { (y, x) }
+    else => false
+  }
+}
 
 pub fn other_ad(decision: Decision) -> Named? {
   match decision {

@@ -7,12 +7,14 @@ import server/request_search
 import server/scenarios { Reply, TestClient, anonymous, as_user, day, kill, start, wait }
 import server/two_worlds
 import ./ad { Ad, Category }
+import ./orders { Order, Same }
 import ./samples {
   bike, Goods, oak, oak_chairs, oak_table, Offered, reworded_bike, sample, unrelated,
 }
 import ./scenes {
-  answer, appeal_ids, appealed, appointed, count_items, count_of, different_from, forecast, queued,
-  listed, log_in, posted, refusal, rule_on, same_as, send_appeal, sign_up, slots_used, submit,
+  answer, latest_appeal, rule_as, appeal_ids, appealed, appointed, count_items, count_of,
+  different_from, forecast, queued, listed, log_in, posted, refusal, rule_on, same_as, send_appeal,
+  sign_up, slots_used, submit,
 }
 
 fn with_server(scenario: fn()) {
@@ -1153,5 +1155,59 @@ test "of a grant and a withdrawal that are sent at once, one ends the appeal" wi
     status = ann.get("/appeals").text_at("appeals.0.status")
     expect (statuses, status, slots_used(ann))
       == if statuses[0] == 200 { ([200, 409], "granted", 1) } else { ([409, 204], "withdrawn", 2) }
+  })
+}
+
+test "a direct count answers the appeal on it, and later ones don't change that" with scenarios {
+  with_server(() => {
+    (ann, moderator) = (sign_up("ann"), appointed("mo"))
+    id = posted(ann, focus())
+    _ = appealed(ann, id, count_of(1))
+    expect slots_used(ann) == 2
+
+    count = each(1, 2)
+    expect count_items(moderator, id, count) == 2 - count and queued(moderator).is_empty()
+    expect latest_appeal(ann, "status") == if count == 1 { `"granted"` } else { `"rejected"` }
+    expect latest_appeal(ann, "slots_restored") == if count == 1 { "1" } else { "null" }
+
+    answered = ann.get("/appeals").body
+    expect count_items(moderator, id, 3 - count) == if count == 1 { -1 } else { 1 }
+    expect ann.get("/appeals").body == answered
+  })
+}
+
+test "a direct ruling on a pair grants just what was asked, in either order" with scenarios {
+  with_server(() => {
+    (ann, admin) = (sign_up("ann"), log_in("admin"))
+    single = posted(ann, unrelated(0))
+    bundle = posted(ann, sample("Clearing out", "Desk $40, lamp $10"))
+    loud = posted(ann, sample("CLEARING OUT!", "Desk $40, lamp $10"))
+    counted = appealed(ann, bundle, count_of(1))
+    if each(true, false) {
+      _ = appealed(ann, loud, :same(Same { other: single, item: 1 }))
+    } else {
+      _ = appealed(ann, single, :same(Same { other: bundle, other_item: 1 }))
+    }
+
+    (id, order, status): (Text, Order, Str) = each(
+      (bundle, Order.same(Same { other: single, item: 1 }), `"granted"`),
+      (single, Order.same(Same { other: loud, other_item: 1 }), `"granted"`),
+      (bundle, same_as(single), `"rejected"`),
+      (single, different_from(bundle), `"rejected"`),
+    )
+    expect rule_as(admin, id, order).status() == 201
+    expect latest_appeal(ann, "status") == status and queued(admin) == [counted]
+  })
+}
+
+test "a direct ruling that's refused, or comes after a withdrawal, answers nothing" with scenarios {
+  with_server(() => {
+    (ann, admin) = (sign_up("ann"), log_in("admin"))
+    (a, b) = (posted(ann, unrelated(0)), posted(ann, unrelated(1)))
+    id = appealed(ann, b, same_as(a))
+    expect refusal(rule_as(admin, b, :same(Same { other: a, item: 1 }))) == "409 no_such_item"
+    expect ann.delete("/appeals/{id}").status() == 204
+    expect rule_as(admin, b, same_as(a)).status() == 201
+    expect latest_appeal(ann, "status") == `"withdrawn"`
   })
 }

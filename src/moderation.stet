@@ -5,11 +5,10 @@ import server/http { Request, Response, Staff }
 import server/verbs { Verbs }
 import ./access
 import ./answering { NewAnswer }
-import ./board
 import ./entry { Verdict }
 import ./ledger { Ruling }
 import ./matching { Finding }
-import ./orders { Order, Ruled }
+import ./orders { Order }
 import ./parts { Part }
 import ./state { database }
 import ./views { AdsView, AdView, AllowanceView, Paging }
@@ -91,12 +90,10 @@ data Outcome is Json { slots_restored: Int, corrected: AdView }
 fn rule(moderator: Staff<Text>, request: Request, id: Str, order: Order) -> Response {
   database.write(request, moderator, (state, tx) => {
     account = access.ruled_account(moderator, tx, error.found(state.submissions.get(id)).owner)
-    Ruled { ledger, ruling, slots_restored } =
-      orders.work_out(state, account, id, order, moderator, tx.user_id, tx.now)
-    board.save(edit state, account, ledger, tx.now)
-    entry = ledger.entries[ledger.position(ruling.ad.id)]
-    corrected = views.ad_view(ledger, entry, account.submission(state, entry.id).ad, tx.now)
-    http.json_of(201, Outcome { slots_restored, corrected })
+    ruled = orders.work_out(state, account, id, order, moderator, tx.user_id, tx.now)
+    answering.settle(edit state, account, ruled)
+    corrected = views.one_ad(state, account, ruled.ruling.ad.id, tx.now)
+    http.json_of(201, Outcome { slots_restored: ruled.slots_restored, corrected })
   })
 }
 

@@ -92,3 +92,12 @@ pub fn answer(moderator: TestClient, id: Str, grant: Bool, note: Str? = none) ->
   if note is some(text) { body = body.put("note", text) }
   moderator.post("/moderation/appeals/{id}/answer", body.finish())
 }
+
+pub fn rule_as(moderator: TestClient, id: Str, order: Order) -> Reply {
+  moderator.post("/moderation/ads/{id}/rulings", json.encode(order))
+}
+
+// Returns a field of a seller's latest appeal, as JSON.
+pub fn latest_appeal(seller: TestClient, field: Str) -> Text {
+  seller.get("/appeals").json_at("appeals.0.{field}")
+}

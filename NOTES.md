@@ -153,7 +153,7 @@
   a moderator rules meanwhile, or the week of an ended ad that it's close to runs out, all of the
   seller's ads count toward that.
 - A grant or a ruling that sends an ad again gets `busy` in the same way, and then changes nothing.
-  If another of the seller's ads arrives meanwhile, all of them count toward the 30.
+  Its own ruling doesn't count as one that was made meanwhile.
 - If another of the seller's ads arrives while a bundle is being compared, the bundle falls back on
   30 other matching ads at most.
 - A submission is deleted when its seller sends another, or a grant does, 90 days or more later.

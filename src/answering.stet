@@ -12,7 +12,8 @@ import ./appealing { AppealView }
 import ./board
 import ./entry { term }
 import ./ledger { free_slots, Ruling }
-import ./orders { Ruled }
+import ./orders { Order, Ruled }
+import ./resending { Prepared }
 import ./state { State }
 import ./views { Paging }
 
@@ -112,18 +113,50 @@ fn as_asked(
 pub data NewAnswer { grant: Bool, note: Note? = none }
 pub NewAnswer is Json
 
+// Compares the ad that granting this appeal would send again. A refusal is left to the change.
+pub fn prepare_grant(state: State, moderator: Staff<Text>, id: Str, now: Moment) -> Prepared? {
+  account = access.reviewed_account(moderator, (try state.appeals.get(id)).owner)
+  ruled = try if_granted(state, account, moderator, id, now)
+  ad = account.appeal(state, id).ad.id
+  resending.prepare(state, account, ruled.ledger, ad, now)
+}
+
+// The same for a direct ruling, which may grant an appeal.
+pub fn prepare_ruling(
+  state: State,
+  moderator: Staff<Text>,
+  ad: Str,
+  order: Order,
+  now: Moment,
+) -> Prepared? {
+  account = access.reviewed_account(moderator, (try state.submissions.get(ad)).owner)
+  made = orders.ruling_for(account.ledger(state), ad, order, moderator.id, now) catch _ {
+    return none
+  }
+
+  id = try awaiting(state, account, made)
+  found = account.appeal(state, id)
+  if account.is_own(moderator) or not found.asks_for(made) { return none }
+  ruled = orders.work_out(state, account, ad, order, moderator, moderator.id, now) catch _ {
+    return none
+  }
+
+  resending.prepare(state, account, ruled.ledger, found.ad.id, now)
+}
+
 pub fn answer(
   edit state: State,
   account: Account,
   moderator: Staff<Text>,
-  tx: Tx,
+  edit tx: Tx,
   id: Str,
   new: NewAnswer,
+  prepared: Prepared?,
 ) -> Queued {
   given = Answer { at: tx.now, note: new.note }
   if new.grant {
     ruled = as_asked(state, account, moderator, tx.user_id, id, tx.now)
-    grant(edit state, account, id, ruled, given)
+    grant(edit state, account, id, ruled, given, tx.new_id(), prepared)
   } else {
     appealing.end(edit state, account, id, :rejected(given), tx.now)
   }
@@ -133,17 +166,17 @@ pub fn answer(
 }
 
 // Saves a ruling that was made directly, which answers the open appeal on its question.
-pub fn settle(edit state: State, account: Account, ruled: Ruled) {
-  given = Answer { at: ruled.ruling.at }
+pub fn settle(edit state: State, account: Account, edit tx: Tx, ruled: Ruled, prepared: Prepared?) {
+  given = Answer { at: tx.now }
   if awaiting(state, account, ruled.ruling) is some(id) {
     if account.appeal(state, id).asks_for(ruled.ruling) {
-      return grant(edit state, account, id, ruled, given)
+      return grant(edit state, account, id, ruled, given, tx.new_id(), prepared)
     }
 
-    appealing.end(edit state, account, id, :rejected(given), given.at)
+    appealing.end(edit state, account, id, :rejected(given), tx.now)
   }
 
-  board.save(edit state, account, ruled.ledger, given.at)
+  board.save(edit state, account, ruled.ledger, tx.now)
 }
 
 // A question has one open appeal at most.
@@ -151,9 +184,20 @@ fn awaiting(state: State, account: Account, ruling: Ruling) -> Text? {
   account.appeal_ids(state).first_where(id => account.appeal(state, id).awaits(ruling))
 }
 
-// Saves a ruling along with the appeal that asked for it.
-fn grant(edit state: State, account: Account, id: Str, ruled: Ruled, given: Answer) {
-  board.save(edit state, account, ruled.ledger, given.at)
-  granted = Grant { slots_restored: ruled.slots_restored }
+// Saves a ruling along with the appeal that asked for it, and any ad that's sent again as `new_id`.
+fn grant(
+  edit state: State,
+  account: Account,
+  id: Str,
+  ruled: Ruled,
+  given: Answer,
+  new_id: Str,
+  prepared: Prepared?,
+) {
+  ad = account.appeal(state, id).ad.id
+  is_resent =
+    resending.save_and_resend(edit state, account, ruled.ledger, ad, new_id, prepared, given.at)
+  resent: Text? = if is_resent { new_id } else { none }
+  granted = Grant { slots_restored: ruled.slots_restored, resent }
   appealing.end(edit state, account, id, :granted(given, granted), given.at)
 }

@@ -18,7 +18,8 @@ pub data Answer { at: Moment, note: Note? = none }
 
 pub type Ending = withdrawn | rejected(Answer) | granted(Answer, Grant)
 
-pub data Grant { slots_restored: Int }
+// `resent` is the new id of an ad that was held back, if the grant sent it again.
+pub data Grant { slots_restored: Int, resent: Text? = none }
 
 pub data Appeal {
   ad: Named,

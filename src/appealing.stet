@@ -22,6 +22,7 @@ pub data AppealView {
   note: Text?,
   answered_at: Moment?,
   slots_restored: Int?,
+  resent: Text?,
 }
 
 pub AppealView is Json { writes_null = true }
@@ -37,6 +38,7 @@ pub fn view(id: Str, appeal: Appeal, now: Moment) -> AppealView {
     note: appeal.answer()?.note,
     answered_at: appeal.answer()?.at,
     slots_restored: appeal.grant()?.slots_restored,
+    resent: appeal.grant()?.resent,
   }
 }
 

@@ -24,13 +24,15 @@ pub data Shortlist {
 }
 
 // Turns count from 1, so this has every entry.
-const everything = Shortlist { seen_turns: 0 }
+pub const everything = Shortlist { seen_turns: 0 }
 
 const max_unseen = 30
 
 pub fn shortlist(state: State, account: Account, ad: Ad, now: Moment) -> Shortlist {
-  ledger = account.ledger(state)
+  shortlist_in(account.ledger(state), state, account, ad, now)
+}
 
+fn shortlist_in(ledger: Ledger, state: State, account: Account, ad: Ad, now: Moment) -> Shortlist {
   // The change will refuse this ad. Nothing has been ruled out, in case there's room again by then.
   if ledger.is_flooded(now) { return everything }
   wordings = account.wordings(state, to_compare(ledger, ad, everything, now))
@@ -38,6 +40,28 @@ pub fn shortlist(state: State, account: Account, ad: Ad, now: Moment) -> Shortli
   unended = judge_unended(ledger, wordings, judgment, ad, now)
   closest = judgment.closest_ads() + (unended?.closest_ads() else [])
   Shortlist { closest, seen_turns: ledger.turns, seen_rulings: ledger.rulings.size, made_at: now }
+}
+
+// The same for an ad that's sent in one change with a ruling, which would leave the ledger `ruled`.
+// That change has to pass it through `across_ruling`.
+pub fn shortlist_after(
+  ruled: Ledger,
+  state: State,
+  account: Account,
+  ad: Ad,
+  now: Moment,
+) -> Shortlist {
+  Shortlist {
+    ..shortlist_in(ruled, state, account, ad, now),
+    seen_turns: account.ledger(state).turns,
+  }
+}
+
+// A ruling gives the listed ads new turns, which would hide which ads have really arrived.
+pub fn Shortlist.across_ruling(self, before: Ledger, after: Ledger) -> Shortlist {
+  arrived = before.entries.filter(entry => entry.turn > @seen_turns).map(entry => entry.id)
+  if arrived.size > max_unseen { return everything }
+  Shortlist { ..self, closest: @closest + arrived, seen_turns: after.turns }
 }
 
 // The ledger's last entry is the new ad's, and `forgotten` has the ids of those that it has

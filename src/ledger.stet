@@ -204,7 +204,7 @@ pub fn Ledger.forget_old(edit self, now: Moment) -> List<Text> {
   forgotten
 }
 
-fn is_old(entry: Entry, now: Moment) -> Bool { now >= entry.posted_at + kept_for }
+pub fn is_old(entry: Entry, now: Moment) -> Bool { now >= entry.posted_at + kept_for }
 
 pub data Arrival {
   id: Text,

@@ -88,10 +88,13 @@ fn show(moderator: Staff<Text>, request: Request, id: Str) -> Review {
 data Outcome is Json { slots_restored: Int, corrected: AdView }
 
 fn rule(moderator: Staff<Text>, request: Request, id: Str, order: Order) -> Response {
+  now = Clock.now()
+  prepared =
+    database.read(request, state => answering.prepare_ruling(state, moderator, id, order, now))
   database.write(request, moderator, (state, tx) => {
     account = access.ruled_account(moderator, tx, error.found(state.submissions.get(id)).owner)
     ruled = orders.work_out(state, account, id, order, moderator, tx.user_id, tx.now)
-    answering.settle(edit state, account, ruled)
+    answering.settle(edit state, account, edit tx, ruled, prepared)
     corrected = views.one_ad(state, account, ruled.ruling.ad.id, tx.now)
     http.json_of(201, Outcome { slots_restored: ruled.slots_restored, corrected })
   })
@@ -129,8 +132,13 @@ fn show_appeal(moderator: Staff<Text>, request: Request, id: Str) -> answering.R
 }
 
 fn answer_appeal(moderator: Staff<Text>, request: Request, id: Str, new: NewAnswer) -> Response {
+  now = Clock.now()
+  prepared = database.read(request, state => {
+    if new.grant { answering.prepare_grant(state, moderator, id, now) } else { none }
+  })
+
   database.write(request, moderator, (state, tx) => {
     account = access.ruled_account(moderator, tx, answering.seller_of(state, tx.members, id))
-    http.json_of(200, answering.answer(edit state, account, moderator, tx, id, new))
+    http.json_of(200, answering.answer(edit state, account, moderator, edit tx, id, new, prepared))
   })
 }

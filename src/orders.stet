@@ -35,7 +35,7 @@ pub fn work_out(
 ) -> Ruled {
   var ledger = account.ledger(state)
   (ruling, slots_restored) = {
-    made = ruling_for(ledger, ledger.position(id), order, by, now)
+    made = ruling_for(ledger, id, order, by, now)
     is_priced = ledger.entries.any(entry => {
       entry.fingerprint == made.ad.fingerprint
         and not account.wording(state, entry.id).parts.is_empty()
@@ -66,7 +66,8 @@ fn match_scores(
 }
 
 // Both ads of a pair have to be the same seller's.
-fn ruling_for(ledger: Ledger, at: Size, order: Order, by: Str, now: Moment) -> Ruling {
+pub fn ruling_for(ledger: Ledger, id: Str, order: Order, by: Str, now: Moment) -> Ruling {
+  at = ledger.position(id)
   match order {
     :items(Count { count }) => ledger.count_ruling(at, count, by, now)
     :different(Different { other }) => {

@@ -7,7 +7,7 @@ import ./access
 import ./ad { Ad, Category }
 import ./appeal { Appeal }
 import ./entry { Verdict }
-import ./ledger { free_slots, Ledger }
+import ./ledger { free_slots, is_old, Ledger }
 import ./matching { Finding }
 import ./parts { Part }
 
@@ -109,13 +109,18 @@ pub State is saved_state.Stored {
     // A new table won't compile until it's listed here.
     State { submissions, ledgers, listings, appeals } = after
 
-    by_seller = submissions.all_changes(before.submissions, (_, was, now) => match (was, now) {
-      (none, some(row)) | (some(row), none) => row.owner == tx.user_id
+    by_seller = submissions.all_changes(before.submissions, (id, was, now) => match (was, now) {
+      (none, some(row)) => row.owner == tx.user_id or resent_ad(before, after, row.owner) == id
+      (some(row), none) => row.owner == tx.user_id
+        or (resent_ad(before, after, row.owner) is not none
+          and has_aged(before, row.owner, id, tx.now))
       else => false
     })
 
-    kept_by_seller =
-      tx.keeps_rule("a submission is added or removed by its seller, and never edited", by_seller)
+    kept_by_seller = tx.keeps_rule(
+      "a submission is added or removed by its seller or their granted appeal, and never edited",
+      by_seller,
+    )
     proved require kept_by_seller
 
     is_moderator = tx.role >= access.moderator_role
@@ -134,8 +139,12 @@ pub State is saved_state.Stored {
       old_ledger = was?.read(reader) else Ledger()
       if seller == tx.user_id {
         is_sellers_change(old_ledger, new_ledger, tx.now)
-      } else {
+      } else if resent_ad(before, after, seller) is none {
         is_moderator and is_ruling_by(tx.user_id, old_ledger, new_ledger)
+      } else {
+        is_moderator
+          and adds_ruling_by(tx.user_id, old_ledger, new_ledger)
+          and adds_one_ad(old_ledger, new_ledger, tx.now)
       }
     })
 
@@ -146,13 +155,14 @@ pub State is saved_state.Stored {
     proved require kept_fair_ledgers
 
     fair_appeals = appeals.all_changes(before.appeals, (_, was, now) => match (was, now) {
-      (none, some(row)) => row.owner == tx.user_id and appeal_in(row).is_open(tx.now)
+      (none, some(row)) => row.owner == tx.user_id and opened(row).is_open(tx.now)
       (some(row), none) => row.owner == tx.user_id
+        or (before.submissions.has(opened(row).ad.id) and not submissions.has(opened(row).ad.id))
       (some(old_row), some(row)) => {
-        ended = appeal_in(row)
+        ended = opened(row)
         is_own = row.owner == tx.user_id
         row.owner == old_row.owner
-          and is_ending(appeal_in(old_row), ended, tx.now)
+          and is_ending(opened(old_row), ended, tx.now)
           and if ended.answer() is none { is_own } else { is_moderator and not is_own }
       }
       (none, none) => true
@@ -166,9 +176,34 @@ pub State is saved_state.Stored {
   }
 }
 
-// Only the rules may call this, since it reads anyone's.
-fn appeal_in(stored: Private<Appeal>) -> Appeal {
+// Only the rules may call this, since it reads anyone's row.
+fn opened<T>(stored: Private<T>) -> read T {
   stored.read(private_rows.read_as(stored.owner)) else panic("its owner can read a row")
+}
+
+// Returns the id of the seller's latest ad, if this change sent it by granting their appeal on a
+// held-back ad with just the same wording, price and category.
+fn resent_ad(before: State, after: State, seller: Str) -> Text? {
+  id = (try opened(try after.ledgers.get(seller)).entries.last()).id
+  sent = opened(try after.submissions.get(id)).ad
+  entries = opened(try before.ledgers.get(seller)).entries
+  is_unasked = after.appeals.all_changes(before.appeals, (_, _, now) => {
+    row = now else return true
+    appealed = opened(row).ad.id
+    original = before.submissions.get(appealed) else return true
+    not (row.owner == seller
+      and opened(row).grant()?.resent == id
+      and opened(original).ad == sent
+      and entries.any(entry => entry.id == appealed and entry.is_held_back))
+  })
+
+  if is_unasked { none } else { id }
+}
+
+// Whether the seller's own next submission would delete this ad's record.
+fn has_aged(state: State, seller: Str, id: Str, now: Moment) -> Bool {
+  stored = state.ledgers.get(seller) else return false
+  opened(stored).entries.any(entry => entry.id == id and is_old(entry, now))
 }
 
 fn is_ending(before: Appeal, after: Appeal, now: Moment) -> Bool {
@@ -183,11 +218,27 @@ fn is_sellers_change(before: Ledger, after: Ledger, now: Moment) -> Bool {
 
 // A moderator adds one ruling in their own name, and posts, deletes and moves nothing.
 fn is_ruling_by(moderator: Str, before: Ledger, after: Ledger) -> Bool {
-  after.rulings.size == before.rulings.size + 1
-    and after.rulings[before.rulings.size].moderator == moderator
+  adds_ruling_by(moderator, before, after)
     and after.entries.size == before.entries.size
     and every at, was in before.entries {
       entry = after.entries[at]
       entry.id == was.id and entry.is_removed == was.is_removed and entry.moved_at == was.moved_at
     }
+}
+
+fn adds_ruling_by(moderator: Str, before: Ledger, after: Ledger) -> Bool {
+  after.rulings.size == before.rulings.size + 1
+    and after.rulings[before.rulings.size].moderator == moderator
+}
+
+// One ad is posted within the limit, none is deleted or moved, and only old records are dropped.
+fn adds_one_ad(before: Ledger, after: Ledger, now: Moment) -> Bool {
+  posted = after.entries.last() else return false
+  kept = before.entries.filter(entry => not is_old(entry, now))
+  after.entries.map(entry => (entry.id, entry.is_removed, entry.moved_at))
+      == kept.map(entry => (entry.id, entry.is_removed, entry.moved_at))
+        + [(posted.id, false, none)]
+    and (posted.is_held_back
+      or posted.slots() == 0
+      or after.slots_used(posted.category, now) <= free_slots)
 }

@@ -3,7 +3,7 @@ import server/saved_state
 import ./access
 import ./ad { Category }
 import ./entry { term }
-import ./ledger { max_submissions }
+import ./ledger { ItemCount, max_submissions }
 import ./samples { bike, Offered, reworded_bike, sample }
 
 fn submit(
@@ -235,6 +235,54 @@ test "the shortlist gives that verdict too if an ad ends meanwhile, by time or b
 
   var slow = copy seller
   expect seller.finish(coat.ad(), short) == slow.finish(coat.ad(), everything)
+}
+
+// Returns the ledger with a count of its ad at `at`, or none if that's refused.
+fn Seller.if_counted(self, at: Size, count: ItemCount) -> Ledger? {
+  var ledger = @account.ledger(@state)
+  _ = ledger.rule(ledger.count_ruling(at, count, "mo", @now), is_priced: false) catch _ {
+    return none
+  }
+
+  ledger
+}
+
+test "the shortlist gives that verdict too for an ad that's sent in one change with a ruling" (
+  events: List<Event>,
+  offered: Offered,
+  meanwhile: List<Event>,
+  ruled: u8,
+) {
+  var seller = Seller()
+  for event in events.first_items(12) + [:post(offered)] { seller.take_part_in(event) }
+  (at, count) = (Int(ruled) % seller.sent, each(1, 2))
+  expected = seller.if_counted(at, count) else return
+  early = shortlist_after(expected, seller.state, seller.account, offered.ad(), seller.now)
+  for event in meanwhile.first_items(2) { seller.take_part_in(event) }
+
+  ledger = seller.if_counted(at, count) else return
+  short = early.across_ruling(seller.account.ledger(seller.state), ledger)
+  board.save(edit seller.state, seller.account, ledger, seller.now)
+  var slow = copy seller
+  expect seller.finish(offered.ad(), short) == slow.finish(offered.ad(), everything)
+}
+
+test "an ad that's sent with a ruling is sent back only if too many others arrived" {
+  var seller = Seller()
+  for _ in 0..40 { _ = seller.post(bike()) }
+  expected = seller.if_counted(0, 1) else panic("refused")
+  early = shortlist_after(expected, seller.state, seller.account, reworded_bike(), seller.now)
+  count = each(30, 31)
+  for _ in 0..count { _ = seller.post(bike()) }
+
+  ledger = seller.if_counted(0, 1) else panic("refused")
+  short = early.across_ruling(seller.account.ledger(seller.state), ledger)
+  board.save(edit seller.state, seller.account, ledger, seller.now)
+  if count == 30 {
+    expect seller.finish(reworded_bike(), short).verdict() is :edit_
+  } else {
+    expect seller.finish(reworded_bike(), short) fails error.Error { code: "busy", .. }
+  }
 }
 
 test "the shortlist keeps each ad that a bundle's verdict turns on" {

@@ -2,6 +2,7 @@
 // would notice if a rule were weakened or removed.
 
 import ./appeal { Answer, Ending, Grant }
+import ./entry { ItemId }
 import ./ledger { Arrival, Named }
 
 // Returns whether the rules let `user_id` make this edit, in a State where Ann has the ad "a".
@@ -160,9 +161,77 @@ test "an appeal is answered once, by a moderator who isn't its seller" {
   ) == (user_id.starts_with("mo") and user_id != seller and earlier is none)
 }
 
+// Ways in which a grant that sends an ad again could go wrong.
+type Slip =
+  | nothing
+  | not_held_back
+  | other_wording
+  | not_granted
+  | no_ruling
+  | second_ad
+  | deletes_an_ad
+  | drops_a_record
+
+fn Ledger.post(edit self, id: Str, items: Size, at: Moment) {
+  repeats = List<ItemId?>.filled(items, none)
+  _ = @submit(Arrival { id, category: :sports, fingerprint: id, at, repeats })
+}
+
+test "a grant posts the held-back ad that was appealed, and nothing else" {
+  (slip, at) = (each(Slip.all), Moment.epoch())
+  var before = State {}, kept = Ledger()
+  for id, items in Map.of_pairs([
+    ("listed", 1),
+    ("a", if slip is :not_held_back { 1 } else { 4 }),
+  ]) {
+    add_ad(edit before, "ann", id)
+    kept.post(id, items, at)
+  }
+
+  before.ledgers.put("ann", Private("ann", kept))
+  put_appeal(edit before, "ann")
+
+  if slip is not :no_ruling {
+    _ = kept.rule(kept.count_ruling(1, 1, "mo", at), is_priced: false)
+  }
+
+  if slip is :deletes_an_ad { kept.remove(0, at) }
+  if slip is :second_ad { kept.post("second", 1, at) }
+  kept.post("again", 1, at)
+  granted = Grant { slots_restored: 0, resent: "again" }
+  ending: Ending = if slip is :not_granted {
+    :rejected(Answer { at })
+  } else {
+    :granted(Answer { at }, granted)
+  }
+
+  expect is_allowed_in(before, "mo", at, state => {
+    add_ad(edit state, "ann", "again", if slip is :other_wording { "Lamp" } else { "Bike" })
+    if slip is :drops_a_record { state.submissions.remove("listed") }
+    state.ledgers.put("ann", Private("ann", kept))
+    put_appeal(edit state, "ann", ending)
+  }) == (slip is :nothing)
+}
+
+test "a grant can't post an ad over the limit" {
+  var before = Ledger()
+  count = each(2, 3)
+
+  // Each ad is sent after the last has ended, but all are counted at the epoch.
+  for number in 0..count {
+    before.post("{number}", 1, Moment.epoch() + 24h * 30 * number)
+  }
+
+  var after = copy before
+  after.post("again", 1, Moment.epoch() + 24h * 30 * count)
+  expect adds_one_ad(before, after, Moment.epoch()) == (count == 2)
+}
+
 test "a removed member's ads are deleted, and nobody else's are" {
   var state = State {}, tx = saved_state.fake_tx("ann", Moment.epoch())
   for seller in ["ann", "bo"] { add_ad(edit state, seller, seller) }
+  put_appeal(edit state, "ann")
   state.remove_member(edit tx, "ann")
+  expect state.appeals.size() == 0
   expect state.submissions.all().keys() == ["bo"] and state.listings.all().keys() == ["bo"]
 }

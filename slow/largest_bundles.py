@@ -1,6 +1,7 @@
 #!/usr/bin/env python3
 """Sends the costliest history that the limits allow: 200 versions of a full-size bundle of 12
-items, in three scripts. Meanwhile another seller's writes have to stay quick.
+items, in three scripts. Meanwhile another seller's writes have to stay quick. It then does so
+again, but has the last one held back, and sent again by a grant.
 
 Run it with the built server's path in PROGRAM. It takes a few minutes."""
 import json, os, random, subprocess, tempfile, threading, time, urllib.request
@@ -28,11 +29,11 @@ def ad(category, title, description):
     return dict(category=category, title=title, description=description, price_cents=1000, location="Leeds")
 
 
-def send_bundles(script, admin):
+def send_bundles(script, admin, is_appealed):
     def text(size):
         return "".join(" " if at % 7 == 6 else chr(random.randrange(*SCRIPTS[script])) for at in range(size))
 
-    seller, neighbor = join(script), join(script + "2")
+    seller, neighbor = join(f"{script}{is_appealed}"), join(f"{script}{is_appealed}2")
     title, names = text(120), [text(160) for _ in range(12)]
     times, neighbor_times, ids = [], [], []
 
@@ -51,14 +52,36 @@ def send_bundles(script, admin):
     first = call("POST", "/ads", bundle(0), seller)[0]["id"]
     assert count(first, 12)[0]["slots_restored"] == -11
 
-    for version in range(2, 200):
+    def beside_neighbor(*request):
         other = threading.Thread(target=post_as_neighbor)
         other.start()
-        reply, took = call("POST", "/ads", bundle(version), seller)
+        outcome = call(*request)
         other.join()
+        return outcome
+
+    for version in range(2, 198 if is_appealed else 200):
+        reply, took = beside_neighbor("POST", "/ads", bundle(version), seller)
         assert (reply["status"], reply["slots"]) == ("listed", 0) and reply["items"] == 12, reply
         times.append(took)
         ids.append(reply["id"])
+
+    if is_appealed:
+        names[-1] = text(160)
+        held = call("POST", "/ads", bundle(198), seller)[0]
+        assert held["status"] == "over_limit", held
+        asked = {"asks": {"decision": "items", "count": 11}, "reason": text(500)}
+        appeal, opening = call("POST", f"/ads/{held['id']}/appeals", asked, seller)
+        path = f"/moderation/appeals/{appeal['id']}"
+        review = call("GET", path, None, admin)[1]
+        if script == "han":
+            grant = beside_neighbor("POST", f"/moderation/ads/{held['id']}/rulings", asked["asks"], admin)[1]
+        else:
+            grant = beside_neighbor("POST", f"{path}/answer", {"grant": True, "note": text(500)}, admin)[1]
+        resent = call("GET", "/appeals", None, seller)[0]["appeals"][0]["resent"]
+        assert call("GET", f"/ads/{resent}", None, seller)[0]["status"] == "listed"
+        print(f"{script}: appeal {opening:.2f} s, review {review:.2f} s, grant {grant:.2f} s, neighbor {neighbor_times[-1]:.2f} s")
+        assert len(neighbor_times) == 197 and max(neighbor_times) < 0.5
+        return
 
     # The last version takes over the first one's slots, and then gives them back.
     rulings = [count(ids[-1], 12), count(first, 1), count(ids[-1], 1)]
@@ -79,7 +102,8 @@ with tempfile.TemporaryDirectory() as folder:
         server.stdout.readline()
         admin = call("POST", "/login", {"name": "admin", "password": "a long password"})[0]["token"]
         for script in SCRIPTS:
-            send_bundles(script, admin)
+            for is_appealed in (False, True):
+                send_bundles(script, admin, is_appealed)
     finally:
         server.terminate()
         server.wait()

@@ -11,6 +11,8 @@ data Ad is Json { category: Text, title: Text, description: Text, price_cents: I
 data Posted is Json { id: Text, verdict: Text }
 data Listed is Json { ads: List<Entry> }
 data Entry { id: Text }
+data Appeal is Json { id: Text, status: Text }
+data Appeals is Json { appeals: List<Appeal> }
 
 // Returns an ad with every field at its limit, which differs from the others only in a number.
 fn longest_ad(version: Int) -> Ad {
@@ -49,12 +51,17 @@ fn main() {
     latest = posted.id
   }
 
-  // The ads are really on the disk.
+  asked = json.object().object("asks", json.object().put("decision", "items").put("count", 2))
+  longest_reason = asked.put("reason", "𝄞".repeat(500)).finish()
+  opened = api.post_json<Appeal>("/ads/{latest}/appeals", longest_reason)
+
+  // The ads and the appeal are really on the disk.
   _ = exec.stop(server, :kill, 0s)
   server = start()
   if api.get_json<Listed>("/ads?limit=200").ads.size != 200 { panic("an ad is lost") }
   listed = api.get_json<Listed>("/categories/sports/ads").ads
   if listed != [Entry { id: latest }] { panic("the list is wrong") }
+  if api.get_json<Appeals>("/appeals").appeals != [opened] { panic("the appeal is lost") }
 
   // On Windows, :term is a kill.
   stopped = exec.stop(server, :term, 10s)

@@ -136,9 +136,9 @@
 - A direct ruling is what was asked if it has the same decision, count and items, whichever of the
   pair it was sent to. It leaves no note, and if it grants the appeal, it sends a held-back ad again.
 - Who answered isn't stored with an appeal. A grant's ruling has that moderator's name.
-- `would_restore` and `would_exceed` are shown with one appeal, and not in the queue. They're also
-  null for a moderator's own appeal, and for one that isn't open. `would_exceed` looks at every
-  category, including one that's over its limit already.
+- `would_restore` and `would_exceed` are in the queue too. They're null for a moderator's own appeal,
+  and for one that isn't open. `would_exceed` looks at every category, including one that's over its
+  limit already.
 - An appeal outlasts the record of its `other` ad. That wording is then null, and a grant gets 404.
 - An ad that's sent again goes to the category that it was first sent to, and counts toward the 200.
   A later ad that was held back doesn't stop it, and one that another grant sent does.

@@ -17,8 +17,21 @@ import ./resending { Prepared }
 import ./state { State }
 import ./views { Paging }
 
-pub data Queued { appeal: Flat<AppealView>, seller: Text }
+// An appeal as a moderator sees it.
+pub data Queued { appeal: Flat<AppealView>, seller: Text, would_restore: Int?, would_exceed: Bool? }
 pub Queued is Json { writes_null = true }
+
+fn view(state: State, account: Account, moderator: Staff<Text>, id: Str, now: Moment) -> Queued {
+  granted = if_granted(state, account, moderator, id, now)
+  Queued {
+    appeal: Flat(appealing.view(id, account.appeal(state, id), now)),
+    seller: account.seller(),
+    would_restore: granted?.slots_restored,
+    would_exceed: granted.map(ruled => {
+      Category.all.any(category => ruled.ledger.slots_used(category, now) > free_slots)
+    }),
+  }
+}
 
 pub data Queue { appeals: List<Queued>, next: Text? }
 pub Queue is Json { writes_null = true }
@@ -34,9 +47,9 @@ pub fn queue(
 ) -> Queue {
   rows = state.appeals.all_by(it => it.waiting).after(now - term)
   page = rows.page(paging.from, paging.limit, (id, stored) => {
-    found = access.reviewed_account(moderator, stored.owner).appeal(state, id)
-    if not found.is_open(now) or members.get(stored.owner) is none { return none }
-    Queued { appeal: Flat(appealing.view(id, found, now)), seller: stored.owner }
+    account = access.reviewed_account(moderator, stored.owner)
+    is_waiting = account.appeal(state, id).is_open(now) and members.get(stored.owner) is not none
+    if is_waiting { some(view(state, account, moderator, id, now)) } else { none }
   })
 
   Queue { appeals: page.items, next: page.next }
@@ -49,12 +62,9 @@ pub fn seller_of(state: State, members: Members, id: Str) -> Text {
 }
 
 pub data Review {
-  appeal: Flat<AppealView>,
-  seller: Text,
+  appeal: Flat<Queued>,
   wording: Ad,
   other_wording: Ad?,  // None for a count, or once that ad's record has been deleted.
-  would_restore: Int?,
-  would_exceed: Bool?,
 }
 
 pub Review is Json { writes_null = true }
@@ -69,20 +79,14 @@ pub fn review(
   account = access.reviewed_account(moderator, seller_of(state, members, id))
   found = account.appeal(state, id)
   other = appeal.other_ad(found.asks)?.id
-  granted = if_granted(state, account, moderator, id, now)
   Review {
-    appeal: Flat(appealing.view(id, found, now)),
-    seller: account.seller(),
+    appeal: Flat(view(state, account, moderator, id, now)),
     wording: account.wording(state, found.ad.id).ad,
     other_wording: if other is some(ad) and state.submissions.has(ad) {
       account.wording(state, ad).ad
     } else {
       none
     },
-    would_restore: granted?.slots_restored,
-    would_exceed: granted.map(ruled => {
-      Category.all.any(category => ruled.ledger.slots_used(category, now) > free_slots)
-    }),
   }
 }
 
@@ -161,8 +165,7 @@ pub fn answer(
     appealing.end(edit state, account, id, :rejected(given), tx.now)
   }
 
-  view = appealing.view(id, account.appeal(state, id), tx.now)
-  Queued { appeal: Flat(view), seller: account.seller() }
+  view(state, account, moderator, id, tx.now)
 }
 
 // Saves a ruling that was made directly, which answers the open appeal on its question.

@@ -1063,6 +1063,9 @@ test "of two moderators who grant an appeal at once, one makes the ruling" with 
     id = appealed(ann, b, same_as(a))
     expect slots_used(ann) == 2 and queued(moderators[0]) == [id]
     expect forecast(moderators[0], id) == "1 false"
+    queue = moderators[0].get("/moderation/appeals")
+    expect queue.int_at("appeals.0.would_restore") == 1
+    expect queue.json_at("appeals.0.would_exceed") == "false"
 
     replies = simulate(only: [], () => tasks.map_index(2, i => answer(moderators[i], id, true)))
     winner = if replies[0].status() == 200 { 0 } else { 1 }

@@ -91,3 +91,11 @@ pub spec fn Account.stored_wording(self, state: State, id: Text?) -> Wording? {
   known = try (try state.submissions.row(try id)).read(@reader)
   Wording { ad: known.ad, parts: known.parts }
 }
+
+pub spec fn Account.stored_appeal(self, state: State, id: Text) -> Appeal? {
+  (try state.appeals.row(id)).read(@reader)
+}
+
+pub spec fn Account.stored_ledger(self, state: State) -> Ledger? {
+  (try state.ledgers.row(Text(@seller()))).read(@reader)
+}

@@ -1,4 +1,6 @@
 // What a moderator can do with appeals, apart from HTTP.
+part proofs/grants
+
 import error
 import format { Flat }
 import json { Json }
@@ -7,14 +9,15 @@ import server/members { Members }
 import server/saved_state { Tx }
 import ./access { Account }
 import ./ad { Ad, Category }
-import ./appeal { Answer, Grant, Note }
+import ./appeal { Answer, Appeal, Grant, Note }
 import ./appealing { AppealView }
 import ./board
-import ./entry { term }
-import ./ledger { free_slots, Ruling }
+import ./entry { Entry, term }
+import ./intake
+import ./ledger { free_slots, has_same_ads, is_old, Ledger, old_ids, Ruling }
 import ./orders { Order, Ruled }
 import ./resending { Prepared }
-import ./state { State }
+import ./state { adds_one_ad, has_aged, resends, resent_ad, State }
 import ./views { Paging }
 
 // An appeal as a moderator sees it.
@@ -171,19 +174,26 @@ pub fn answer(
 // Saves a ruling that was made directly, which answers the open appeal on its question.
 pub fn settle(edit state: State, account: Account, edit tx: Tx, ruled: Ruled, prepared: Prepared?) {
   given = Answer { at: tx.now }
-  if awaiting(state, account, ruled.ruling) is some(id) {
-    if account.appeal(state, id).asks_for(ruled.ruling) {
-      return grant(edit state, account, id, ruled, given, tx.new_id(), prepared)
-    }
-
-    appealing.end(edit state, account, id, :rejected(given), tx.now)
+  awaited = awaiting(state, account, ruled.ruling)
+  if awaited is some(id) and account.appeal(state, id).asks_for(ruled.ruling) {
+    return grant(edit state, account, id, ruled, given, tx.new_id(), prepared)
   }
 
   board.save(edit state, account, ruled.ledger, tx.now)
+  if awaited is some(id) {
+    appealing.end(edit state, account, id, :rejected(given), tx.now)
+  }
 }
 
 // A question has one open appeal at most.
 fn awaiting(state: State, account: Account, ruling: Ruling) -> Text? {
+  claim if succeeds {
+    match result {
+      some(id) => account.stored_appeal(state, id)?.awaits(ruling) == true
+      none => every id: Text { account.stored_appeal(state, id)?.awaits(ruling) != true }
+    }
+  }
+
   account.appeal_ids(state).first_where(id => account.appeal(state, id).awaits(ruling))
 }
 
@@ -197,6 +207,69 @@ fn grant(
   new_id: Str,
   prepared: Prepared?,
 ) {
+  // The ruling and the answer are saved together.
+  claim if succeeds {
+    account.stored_ledger(state)?.rulings == ruled.ledger.rulings
+      and account.stored_appeal(old state, Text(id)) is some(was)
+      and account.stored_appeal(state, Text(id)) is some(now)
+      and was.is_open(given.at)
+      and now == Appeal { ..was, ending: now.ending }
+      and now.answer() == given
+      and now.grant()?.slots_restored == ruled.slots_restored
+  }
+
+  // The rest is what `State.rules` needs to know.
+  claim if succeeds { board.saves_a_ledger(state, old state, account) }
+
+  claim if succeeds {
+    every each: Text {
+      each == id
+        or state.appeals.row(each) == (old state).appeals.row(each)
+        or (state.appeals.row(each) is none
+          and account.stored_appeal(old state, each) is some(gone)
+          and (old state).submissions.row(gone.ad.id) is not none
+          and state.submissions.row(gone.ad.id) is none)
+    }
+  }
+
+  claim if succeeds and resent_by(state, account, id) is none {
+    account.stored_ledger(state) == ruled.ledger
+      and identical(state.submissions, old state.submissions)
+  }
+
+  spec old_ledger = account.stored_ledger(old state)
+  spec is_ruled = old_ledger is some(kept) and has_same_ads(ruled.ledger.entries, kept.entries)
+  claim if succeeds and resent_by(state, account, id) is not none and is_ruled {
+    resent_ad(old state, state, account.seller()) == new_id
+  } by {
+    is_consented(old state, state, account, ruled.ledger.entries, id, new_id)
+  }
+
+  claim if succeeds
+      and resent_by(state, account, id) is not none
+      and is_ruled
+      and old_ledger is some(before)
+      and account.stored_ledger(state) is some(after) {
+    adds_one_ad(before, after, given.at)
+  } by {
+    if old_ledger is some(before) and account.stored_ledger(state) is some(after) {
+      is_one_more(before, ruled.ledger.entries, after, new_id, given.at)
+    }
+  }
+
+  claim if succeeds and is_ruled {
+    every each: Text {
+      (was, now) = ((old state).submissions.row(each), state.submissions.row(each))
+      was == now
+        or (was is none and now?.owner == account.seller() and each == new_id)
+        or (now is none
+          and was?.owner == account.seller()
+          and has_aged(old state, account.seller(), each, given.at))
+    }
+  } by {
+    are_aged(old state, account, ruled.ledger.entries, given.at)
+  }
+
   ad = account.appeal(state, id).ad.id
   is_resent =
     resending.save_and_resend(edit state, account, ruled.ledger, ad, new_id, prepared, given.at)

@@ -2,7 +2,7 @@
 import json { Json }
 import unicode
 import ./entry { term }
-import ./ledger { Decision, Named, Ruling }
+import ./ledger { Decision, is_same_pair, Named, Ruling }
 import ./letters { Fingerprint }
 
 const max_appeals = 10  // in one term
@@ -50,11 +50,20 @@ pub fn Appeal.grant(self) -> Grant? {
   if @ending is some(:granted(_, grant)) { grant } else { none }
 }
 
-pub fn Appeal.is_open(self, now: Moment) -> Bool { @ending is none and now < @posted_at + term }
+pub fn Appeal.is_open(self, now: Moment) -> Bool {
+  claim result == (@ending is none and now < @posted_at + 24h * 30)
+
+  @ending is none and now < @posted_at + term
+}
 
 // Returns its place in the queue, which is under 30 days old while the appeal is open. That's so
 // even if the clock was set back after the ad was posted.
 pub fn Appeal.waiting_since(self) -> Moment? {
+  // This leaves out the first 30 days that a clock can show.
+  claim every now: Moment {
+    if @is_open(now) and now - term + term == now { result is some(since) and since > now - term }
+  }
+
   if @ending is none { max(@opened_at, @posted_at) } else { none }
 }
 
@@ -95,6 +104,21 @@ pub type Refusal = too_old | already_appealed | too_many_appeals
 
 // Returns why a new appeal can't be opened, given all of its seller's earlier ones.
 pub fn Appeal.refusal(self, earlier: [Appeal]) -> Refusal? {
+  spec is_too_old = @opened_at >= @posted_at + 24h * 30
+  spec is_taken = any it in earlier {
+    asks_the_same(it, self) and (it.is_open(@opened_at) or it.answer() is not none)
+  }
+
+  spec recent = earlier.count(it => @opened_at < it.opened_at + 24h * 30)
+  claim if @ending is none {
+    match result {
+      some(:too_old) => is_too_old
+      some(:already_appealed) => not is_too_old and is_taken
+      some(:too_many_appeals) => not is_too_old and not is_taken and recent >= 10
+      none => not is_too_old and not is_taken and recent < 10
+    }
+  }
+
   now = @opened_at
   if not @is_open(now) { return :too_old }
   if earlier.any(
@@ -107,5 +131,15 @@ pub fn Appeal.refusal(self, earlier: [Appeal]) -> Refusal? {
     :too_many_appeals
   } else {
     none
+  }
+}
+
+// Whether two appeals are on the count of one ad, or on one pair of ads in either order.
+spec fn asks_the_same(a: Appeal, b: Appeal) -> Bool {
+  match (a.asks, b.asks) {
+    (:items(_), :items(_)) => a.ad.fingerprint == b.ad.fingerprint
+    (:items(_), _) | (_, :items(_)) => false
+    (:same(_, x, _) | :different(x), :same(_, y, _) | :different(y)) =>
+      is_same_pair(a.ad, x, b.ad, y)
   }
 }

@@ -50,6 +50,27 @@ pub fn open(
   new: NewAppeal,
   now: Moment,
 ) -> AppealView {
+  claim leaves_ads_alone(state, old state)
+  claim state.appeals.differs_only_at(old state.appeals, Text(id))
+  claim if succeeds {
+    (old state).appeals.row(Text(id)) is none
+      and account.stored_appeal(state, Text(id)) is some(made)
+      and made.is_open(now)
+  }
+
+  open_beside(edit state, account, account.appeal_ids(state), id, ad_id, new, now)
+}
+
+// `earlier_ids` has all of the seller's appeals.
+pub fn open_beside(
+  edit state: State,
+  account: Account,
+  earlier_ids: [Text],
+  id: Str,
+  ad_id: Str,
+  new: NewAppeal,
+  now: Moment,
+) -> AppealView {
   ledger = account.ledger(state)
   at = error.found(ledger.find(ad_id))
   asks: Decision = match new.asks {
@@ -61,7 +82,7 @@ pub fn open(
 
   posted_at = ledger.entries[at].posted_at
   made = Appeal { ad: ledger.named(at), posted_at, asks, reason: new.reason, opened_at: now }
-  earlier = account.appeal_ids(state).map(each => account.appeal(state, each))
+  earlier = earlier_ids.map(each => account.appeal(state, each))
   if made.refusal(earlier) is some(refusal) { fail explained(refusal) }
   state.appeals.insert(id, Private(account.seller(), made))
   view(id, made, now)
@@ -82,6 +103,15 @@ pub fn withdraw(edit state: State, account: Account, id: Str, now: Moment) {
 }
 
 pub fn end(edit state: State, account: Account, id: Str, ending: Ending, now: Moment) {
+  claim leaves_ads_alone(state, old state)
+  claim state.appeals.differs_only_at(old state.appeals, Text(id))
+  claim succeeds == (account.stored_appeal(old state, Text(id))?.is_open(now) == true)
+  claim if fails { identical(state.appeals, old state.appeals) }
+  claim if succeeds {
+    account.stored_appeal(old state, Text(id)) is some(was)
+      and account.stored_appeal(state, Text(id)) == Appeal { ..was, ending }
+  }
+
   was = open_appeal(state, account, id, now)
   state.appeals.put(id, Private(account.seller(), Appeal { ..was, ending }))
 }
@@ -93,6 +123,11 @@ pub fn open_appeal(state: State, account: Account, id: Str, now: Moment) -> Appe
   }
 
   found
+}
+
+// Slots, listings and waiting periods are all in these.
+pub spec fn leaves_ads_alone(after: State, before: State) -> Bool {
+  identical(after, State { ..before, appeals: after.appeals })
 }
 
 pub data AppealsView { appeals: List<AppealView>, next: Text? }

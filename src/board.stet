@@ -24,6 +24,7 @@ pub fn save(edit state: State, account: Account, ledger: Ledger, now: Moment) {
 
   claim saves_only(state, old state, account, ledger)
   claim identical(state.submissions, old state.submissions)
+  claim identical(state.appeals, old state.appeals)
 
   seller = account.seller()
   listed = ledger.entries.filter(entry => ledger.status(entry, now) is :listed)
@@ -63,6 +64,13 @@ pub spec fn saves_only(after: State, before: State, account: Account, ledger: Le
     and after.ledgers.row(account.seller()) is some(stored)
     and stored.owner == account.seller()
     and account.ledger(after) == ledger
+    and spares_others(after, before, account.seller())
+}
+
+// The same of whichever ledger the seller now has.
+pub spec fn saves_a_ledger(after: State, before: State, account: Account) -> Bool {
+  after.ledgers.differs_only_at(before.ledgers, account.seller())
+    and account.stored_ledger(after) is not none
     and spares_others(after, before, account.seller())
 }
 

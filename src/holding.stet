@@ -146,7 +146,7 @@ spec fn answers_again(later: Ruling, earlier: Ruling) -> Bool {
   }
 }
 
-spec fn is_same_pair(a: Named, b: Named, x: Named, y: Named) -> Bool {
+pub spec fn is_same_pair(a: Named, b: Named, x: Named, y: Named) -> Bool {
   (a.fingerprint == x.fingerprint and b.fingerprint == y.fingerprint)
     or (a.fingerprint == y.fingerprint and b.fingerprint == x.fingerprint)
 }

@@ -7,7 +7,9 @@ import ./access { Account, Wording }
 import ./ad { Ad, Category }
 import ./board
 import ./entry { Entry, ItemId, Thing, thing_in }
-import ./ledger { Arrival, is_as_proposed, Ledger, repeatable, slots_taken, waiting_period }
+import ./ledger {
+  Arrival, is_as_proposed, is_old, Ledger, old_ids, repeatable, slots_taken, waiting_period,
+}
 import ./letters { Fingerprint }
 import ./matching { Earlier, Judgment }
 import ./parts { Part }
@@ -85,6 +87,19 @@ pub fn decide(
     }
   }
 
+  // It adds the ad as it was sent, and drops none but old ones.
+  claim if succeeds {
+    before = account.ledger(state)
+    result.submission.ad == ad
+      and is_posted(
+        result.ledger.entries,
+        before.entries.filter(entry => not is_old(entry, now)),
+        id,
+        now,
+      )
+      and result.forgotten == old_ids(before.entries, now)
+  }
+
   // No ad is refused for what it says.
   claim {
     before = account.ledger(state)
@@ -108,6 +123,18 @@ pub fn decide(
   Admission { ledger, submission, forgotten }
 }
 
+// The entries are those `before`, and then an ad that takes no slot past the limit.
+pub spec fn is_posted(entries: [Entry], before: [Entry], id: Str, now: Moment) -> Bool {
+  posted = entries.last() else return false
+  entries == before + [posted]
+    and posted.id == id
+    and not posted.is_removed
+    and posted.moved_at is none
+    and (posted.is_held_back
+      or posted.slots() == 0
+      or slots_taken(entries, posted.category, now) <= 3)
+}
+
 pub fn save(edit state: State, account: Account, id: Str, admission: Admission, now: Moment)
     fails nothing {
   claim board.saves_only(state, old state, account, admission.ledger)
@@ -118,14 +145,22 @@ pub fn save(edit state: State, account: Account, id: Str, admission: Admission, 
       or (is_now is none and was?.owner == account.seller())
   }
 
+  // The one that's added is the new ad, and the others were forgotten, along with their appeals.
+  claim state.submissions.row(Text(id)) == Private(account.seller(), admission.submission)
+  claim replaces_records(admission.forgotten, id, state, old state, account)
+
   if state.submissions.has(id) { panic("a new id is unused") }
   for old_id in admission.forgotten {
+    invariant drops_appeals_on(admission.forgotten, state, old state, account)
+
     if state.submissions.get(old_id)?.owner != account.seller() {
       panic("an entry's submission is its seller's")
     }
 
     state.submissions.remove(old_id)
     for each in state.appeals.all_with_key(it => it.ad, old_id).keys() {
+      invariant drops_appeals_on(admission.forgotten, state, old state, account)
+
       if state.appeals.get(each)?.owner != account.seller() {
         panic("only its seller appeals an ad")
       }
@@ -136,6 +171,37 @@ pub fn save(edit state: State, account: Account, id: Str, admission: Admission, 
 
   state.submissions.insert(id, Private(account.seller(), admission.submission))
   board.save(edit state, account, admission.ledger, now)
+}
+
+// The seller has one more submission, and has lost just the forgotten ones and appeals on them.
+pub spec fn replaces_records(
+  forgotten: [Text],
+  id: Str,
+  after: State,
+  before: State,
+  account: Account,
+) -> Bool {
+  before.submissions.row(Text(id)) is none
+    and after.submissions.row(Text(id))?.owner == account.seller()
+    and drops_appeals_on(forgotten, after, before, account)
+    and every each: Text {
+      (was, now) = (before.submissions.row(each), after.submissions.row(each))
+      if forgotten.has(each) {
+        was?.owner == account.seller() and now is none
+      } else {
+        each == id or now == was
+      }
+    }
+}
+
+// The only appeals that have changed were the seller's on these ads, and are gone.
+spec fn drops_appeals_on(ads: [Text], after: State, before: State, account: Account) -> Bool {
+  every id: Text {
+    after.appeals.row(id) == before.appeals.row(id)
+      or (after.appeals.row(id) is none
+        and account.stored_appeal(before, id) is some(gone)
+        and ads.has(gone.ad.id))
+  }
 }
 
 // Returns the id of each entry that the ad is to be compared with, and none for the others. That's
@@ -199,6 +265,7 @@ fn admit(edit ledger: Ledger, wordings: [Wording?], id: Str, ad: Ad, now: Moment
   }
 
   claim ledger.entries.last()?.verdict() == result.first_verdict
+  claim result.ad == ad and is_posted(ledger.entries, (old ledger).entries, id, now)
 
   (priced, judgment) = judge(ledger, wordings, ad, now)
   Judgment { repeats, .. } = judgment

@@ -198,6 +198,9 @@ pub fn Ledger.forget_old(edit self, now: Moment) -> List<Text> {
     forgetting_is_sound(old @entries, now)
   }
 
+  claim @entries == (old @entries).filter(entry => not is_old(entry, now))
+  claim result == old_ids(old @entries, now)
+
   forgotten = @entries.filter(entry => is_old(entry, now)).map(entry => entry.id)
   @entries.retain(entry => not is_old(entry, now))
   @weeks.retain(week => now < week.thing.since + kept_for + term)
@@ -205,6 +208,10 @@ pub fn Ledger.forget_old(edit self, now: Moment) -> List<Text> {
 }
 
 pub fn is_old(entry: Entry, now: Moment) -> Bool { now >= entry.posted_at + kept_for }
+
+pub spec fn old_ids(entries: [Entry], now: Moment) -> [Text] {
+  entries.filter(entry => is_old(entry, now)).map(entry => entry.id)
+}
 
 pub data Arrival {
   id: Text,
@@ -308,6 +315,7 @@ pub fn Ledger.submit(edit self, arrival: Arrival) -> Entry {
   }
 
   claim result.moved_at is none
+  claim result.id == arrival.id and result.category == arrival.category and not result.is_removed
 
   // An item without a slot is something that an earlier ad offered, and so has that ad's wait.
   claim is_backed(result.items, old @entries)

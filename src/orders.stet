@@ -3,7 +3,7 @@ import error
 import json { Json }
 import server/http { Staff }
 import ./access { Account }
-import ./ledger { Decision, ItemCount, Ledger, Objection, Ruling }
+import ./ledger { Decision, has_same_ads, ItemCount, Ledger, Objection, Ruling }
 import ./state { State }
 
 pub data Different { other: Text }
@@ -33,6 +33,14 @@ pub fn work_out(
   by: Str,
   now: Moment,
 ) -> Ruled {
+  claim if succeeds {
+    account.stored_ledger(state) is some(before)
+      and has_same_ads(result.ledger.entries, before.entries)
+      and result.ledger.rulings.size == before.rulings.size + 1
+      and result.ledger.rulings.last() == result.ruling
+      and result.ruling.moderator == by
+  }
+
   var ledger = account.ledger(state)
   (ruling, slots_restored) = {
     made = ruling_for(ledger, id, order, by, now)

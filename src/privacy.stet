@@ -6,6 +6,8 @@ import server/private_rows { Private }
 import ./access { Account }
 import ./actions
 import ./ad { Ad }
+import ./appeal { Appeal }
+import ./appealing { NewAppeal }
 import ./intake { Shortlist }
 import ./ledger { Ledger }
 import ./matching { Finding }
@@ -17,6 +19,7 @@ pub type Secret =
   | findings(id: Text, List<Finding>)
   | submission(id: Text, Private<Submission>?)
   | ledger(seller: Text, Private<Ledger>?)
+  | appeal(id: Text, Private<Appeal>?)
 
 type Outcome<T> = replied(T) | refused(error.Error)
 
@@ -31,6 +34,9 @@ fn with_other(state: State, account: Account, secret: Secret) -> State {
   }
 
   claim identical(state.ledgers.row(account.seller()), result.ledgers.row(account.seller()))
+  claim every id: Text {
+    account.stored_appeal(state, id) == account.stored_appeal(result, id)
+  }
 
   var other = copy state
   match secret {
@@ -59,6 +65,13 @@ fn with_other(state: State, account: Account, secret: Secret) -> State {
       } else {
         other.ledgers.remove(seller)
       }
+    }
+    :appeal(id, row) => {
+      if state.appeals.get(id)?.owner == account.seller() or row?.owner == account.seller() {
+        return other
+      }
+
+      if row is some(stored) { other.appeals.put(id, stored) } else { other.appeals.remove(id) }
     }
   }
 
@@ -181,5 +194,60 @@ pub fn moving_is_private(
 
   // allow(lost-edit): only the replies are compared
   other_reply = outcome(() => actions.move_to_top(edit other, account, id, now))
+  proof_only(identical(reply, other_reply))
+}
+
+// POST /ads/:id/appeals, once the store's index has found the seller's earlier appeals
+pub fn appealing_is_private(
+  edit state: State,
+  account: Account,
+  secret: Secret,
+  earlier: [Text],
+  id: Str,
+  ad: Str,
+  new: NewAppeal,
+  now: Moment,
+) -> ProofOnly<Bool> fails nothing {
+  claim result
+
+  var other = with_other(state, account, secret)
+  reply = outcome(() => appealing.open_beside(edit state, account, earlier, id, ad, new, now))
+
+  // allow(lost-edit): only the replies are compared
+  other_reply = outcome(() => appealing.open_beside(edit other, account, earlier, id, ad, new, now))
+  proof_only(identical(reply, other_reply))
+}
+
+// GET /appeals, once the store's index has chosen the ids on the page
+pub fn appeals_are_private(
+  state: State,
+  account: Account,
+  secret: Secret,
+  ids: [Text],
+  now: Moment,
+) -> ProofOnly<Bool> fails nothing {
+  claim result
+
+  other = with_other(state, account, secret)
+  reply = outcome(() => appealing.some_appeals(state, account, ids, now))
+  other_reply = outcome(() => appealing.some_appeals(other, account, ids, now))
+  proof_only(identical(reply, other_reply))
+}
+
+// DELETE /appeals/:id
+pub fn withdrawing_is_private(
+  edit state: State,
+  account: Account,
+  secret: Secret,
+  id: Str,
+  now: Moment,
+) -> ProofOnly<Bool> fails nothing {
+  claim result
+
+  var other = with_other(state, account, secret)
+  reply = outcome(() => appealing.withdraw(edit state, account, id, now))
+
+  // allow(lost-edit): only the replies are compared
+  other_reply = outcome(() => appealing.withdraw(edit other, account, id, now))
   proof_only(identical(reply, other_reply))
 }

@@ -4,7 +4,7 @@ import error
 import ./access { Account }
 import ./board
 import ./intake { Shortlist }
-import ./ledger { Ledger }
+import ./ledger { is_old, Ledger, old_ids }
 import ./state { State }
 
 // The comparing for one ad, done in a read before the change, as it is for a seller's submission.
@@ -31,6 +31,41 @@ pub fn save_and_resend(
   prepared: Prepared?,
   now: Moment,
 ) -> Bool {
+  claim if succeeds {
+    board.saves_a_ledger(state, old state, account)
+      and account.stored_ledger(state)?.rulings == ruled.rulings
+  }
+
+  claim if succeeds and not result {
+    account.stored_ledger(state) == ruled
+      and identical(state.submissions, old state.submissions)
+      and identical(state.appeals, old state.appeals)
+  }
+
+  // It sends only that ad, as it was, if it was held back and the seller could have sent it.
+  claim if succeeds and result {
+    any entry in ruled.entries { entry.id == ad and entry.is_held_back }
+      and ruled.entries.count(entry => now < entry.posted_at + 24h * 30) < 200
+      and account.stored_wording(old state, Text(ad)) is some(original)
+      and account.stored_wording(state, Text(new_id))?.ad == original.ad
+      and account.stored_ledger(state) is some(after)
+      and intake.is_posted(
+        after.entries,
+        ruled.entries.filter(entry => not is_old(entry, now)),
+        new_id,
+        now,
+      )
+      and intake.replaces_records(old_ids(ruled.entries, now), new_id, state, old state, account)
+  }
+
+  // It takes down no ad that was sent after that one, and brings none back.
+  claim if succeeds and result and account.stored_ledger(state) is some(after) {
+    entries = after.entries
+    after.find(ad) is some(held) and every at in held + 1..entries.size - 1 {
+      entries[at].is_held_back or not entries[at].overlaps(entries[entries.size - 1])
+    }
+  }
+
   short = if prepared is some(made) and made.ad == ad {
     made.short.across_ruling(account.ledger(state), ruled)
   } else {

@@ -139,12 +139,12 @@ pub State is saved_state.Stored {
       old_ledger = was?.read(reader) else Ledger()
       if seller == tx.user_id {
         is_sellers_change(old_ledger, new_ledger, tx.now)
-      } else if resent_ad(before, after, seller) is none {
-        is_moderator and is_ruling_by(tx.user_id, old_ledger, new_ledger)
       } else {
         is_moderator
-          and adds_ruling_by(tx.user_id, old_ledger, new_ledger)
-          and adds_one_ad(old_ledger, new_ledger, tx.now)
+          and (is_ruling_by(tx.user_id, old_ledger, new_ledger)
+            or (resent_ad(before, after, seller) is not none
+              and adds_ruling_by(tx.user_id, old_ledger, new_ledger)
+              and adds_one_ad(old_ledger, new_ledger, tx.now)))
       }
     })
 
@@ -181,27 +181,30 @@ fn opened<T>(stored: Private<T>) -> read T {
   stored.read(private_rows.read_as(stored.owner)) else panic("its owner can read a row")
 }
 
-// Returns the id of the seller's latest ad, if this change sent it by granting their appeal on a
-// held-back ad with just the same wording, price and category.
-fn resent_ad(before: State, after: State, seller: Str) -> Text? {
+// Returns the id of the seller's latest ad, if this change sent it by granting one of their
+// appeals.
+pub fn resent_ad(before: State, after: State, seller: Str) -> Text? {
   id = (try opened(try after.ledgers.get(seller)).entries.last()).id
-  sent = opened(try after.submissions.get(id)).ad
-  entries = opened(try before.ledgers.get(seller)).entries
-  is_unasked = after.appeals.all_changes(before.appeals, (_, _, now) => {
-    row = now else return true
-    appealed = opened(row).ad.id
-    original = before.submissions.get(appealed) else return true
-    not (row.owner == seller
-      and opened(row).grant()?.resent == id
-      and opened(original).ad == sent
-      and entries.any(entry => entry.id == appealed and entry.is_held_back))
-  })
+  appeals = after.appeals.all_with_key(it => it.seller, seller).keys()
+  if appeals.any(each => resends(before, after, each, id)) { id } else { none }
+}
 
-  if is_unasked { none } else { id }
+// Whether this change grants that appeal, and sends its held-back ad again, unchanged, as `id`.
+pub fn resends(before: State, after: State, appeal_id: Str, id: Str) -> Bool {
+  was = before.appeals.get(appeal_id) else return false
+  now = after.appeals.get(appeal_id) else return false
+  appealed = opened(was).ad.id
+  original = before.submissions.get(appealed) else return false
+  sent = after.submissions.get(id) else return false
+  kept = before.ledgers.get(was.owner) else return false
+  opened(was).ending is none
+    and opened(now).grant()?.resent == id
+    and opened(sent).ad == opened(original).ad
+    and opened(kept).entries.any(entry => entry.id == appealed and entry.is_held_back)
 }
 
 // Whether the seller's own next submission would delete this ad's record.
-fn has_aged(state: State, seller: Str, id: Str, now: Moment) -> Bool {
+pub fn has_aged(state: State, seller: Str, id: Str, now: Moment) -> Bool {
   stored = state.ledgers.get(seller) else return false
   opened(stored).entries.any(entry => entry.id == id and is_old(entry, now))
 }
@@ -232,7 +235,7 @@ fn adds_ruling_by(moderator: Str, before: Ledger, after: Ledger) -> Bool {
 }
 
 // One ad is posted within the limit, none is deleted or moved, and only old records are dropped.
-fn adds_one_ad(before: Ledger, after: Ledger, now: Moment) -> Bool {
+pub fn adds_one_ad(before: Ledger, after: Ledger, now: Moment) -> Bool {
   posted = after.entries.last() else return false
   kept = before.entries.filter(entry => not is_old(entry, now))
   after.entries.map(entry => (entry.id, entry.is_removed, entry.moved_at))

@@ -212,9 +212,14 @@ pub fn Entry.share_slot(edit self, likeliest: Size, earlier: ItemId, thing: Thin
       or (was.takes_slot() and @items[index] == Item { source: :repeat(earlier), thing })
   }
 
+  claim if has_separate_things(old self) and is_foreign(thing, old self) {
+    has_separate_things(self) and things_in(@items).size == things_in(old @items).size
+  }
+
   if @offers(thing) { return }
   is_open = likeliest < @items.size and @items[likeliest].takes_slot()
   index = if is_open { likeliest } else { @items.find_where(item => item.takes_slot()) else return }
+  proof swaps_a_thing(self, index, Item { source: :repeat(earlier), thing })
   @repeat(index, earlier, thing)
 }
 
@@ -376,4 +381,9 @@ pub spec fn has_separate_things(entry: Entry) -> Bool {
       or item.thing.first_item.ad != entry.id
       or item.thing.since != entry.posted_at
   }
+}
+
+// The thing didn't begin with this ad.
+pub spec fn is_foreign(thing: Thing, entry: Entry) -> Bool {
+  thing.first_item.ad != entry.id or thing.since != entry.posted_at
 }

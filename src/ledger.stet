@@ -1,13 +1,22 @@
 // One seller's allowance. It keeps no counters: slots and waiting periods are worked out from the
 // ads, so there's nothing that could drift from them.
-part holding, precedents, rulings, soundness, upgrade, versions, weeks, proofs/slots, proofs/sources
+part holding
+part precedents
+part rulings
+part soundness
+part upgrade
+part versions
+part weeks
+part proofs/counts
+part proofs/slots
+part proofs/sources
 
 import json { Json }
 import server/store
 import ./ad { Category }
 import ./entry {
-  cost_of_parting, Entry, owns_its_things, has_separate_things, is_fair_recount, is_offered, Item,
-  ItemId, Items, term, Thing, thing_in, things_in,
+  cost_of_parting, Entry, owns_its_things, has_separate_things, is_fair_recount, is_foreign,
+  is_offered, Item, ItemId, Items, term, Thing, thing_in, things_in,
 }
 import ./letters { Fingerprint }
 import ./proofs/lists
@@ -58,6 +67,8 @@ pub fn Ledger.slots_used(self, category: Category, now: Moment) -> Int {
 }
 
 fn Ledger.all_slots(self, now: Moment) -> Int {
+  claim result == slots_in_all(@entries, now) by { adds_up_categories(@entries, now) }
+
   Category.all.sum(category => @slots_used(category, now))
 }
 

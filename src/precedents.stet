@@ -121,6 +121,8 @@ fn Ledger.current_ad(self, fingerprint: Fingerprint, now: Moment) -> read Entry?
 }
 
 fn Ledger.ruled_count(self, fingerprint: Fingerprint) -> ItemCount? {
+  claim (result is not none) == is_counted(fingerprint, @rulings)
+
   for _, ruling in reverse @rulings {
     is_standing = not ruling.is_overturned and ruling.is_about(fingerprint)
     if is_standing and ruling.decision is :items(count) { return count }

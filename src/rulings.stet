@@ -158,6 +158,21 @@ pub fn Ledger.rule(
     }
   }
 
+  // It gives back what the versions took between them, less what they take now. That's a slot for
+  // each thing of their own in the one with the most, once each has its due number of things.
+  claim if succeeds
+      and ruling.decision is :items(count)
+      and (old self).find(ruling.ad.id) is some(ruled)
+      and (old self).bounds_after_count(ruled, count).has(ruled) {
+    bounds = (old self).bounds_after_count(ruled, count)
+    result
+        == paid_by(old @entries, bounds, ruling.at).size - paid_by(@entries, bounds, ruling.at).size
+      and if is_sound(old @entries, ruling.at) {
+        are_within(@entries, bounds, ruling.at)
+          and pay_once(@entries, bounds, old @rulings, ruling.at)
+      }
+  }
+
   // A ruling of `same` gives back exactly one slot, unless the two items were one thing already.
   claim if succeeds
       and ruling.decision is :same(item, other, other_item)
@@ -250,6 +265,7 @@ pub fn Ledger.rule(
     if not bounds.is_empty() { after.recount_versions(bounds) }
   }
 
+  spec recounted = after.entries
   if ruling.decision is :different(other) {
     after.weeks = @weeks_apart(@entries[@position(ruling.ad.id)], @entries[@position(other.id)])
   }
@@ -279,6 +295,34 @@ pub fn Ledger.rule(
       == if misjudged.is_held_back { 0 } else { misjudged.slots() - after.entries[at].slots() }
   } by {
     one_category_differs(self, after, misjudged.category, ruling.at)
+  }
+
+  prove if ruling.decision is :items(count) and @bounds_after_count(at, count).has(at) {
+    restored
+      == paid_by(@entries, @bounds_after_count(at, count), ruling.at).size
+        - paid_by(after.entries, @bounds_after_count(at, count), ruling.at).size
+  } by {
+    if ruling.decision is :items(count) {
+      versions_give_back(self, after, @bounds_after_count(at, count), ruling.at)
+    }
+  }
+
+  prove if was_sound
+      and ruling.decision is :items(count)
+      and @bounds_after_count(at, count).has(at) {
+    are_within(after.entries, @bounds_after_count(at, count), ruling.at)
+      and pay_once(after.entries, @bounds_after_count(at, count), @rulings, ruling.at)
+  } by {
+    if ruling.decision is :items(count) {
+      same_links_are_fitted(
+        recounted,
+        after.entries,
+        @bounds_after_count(at, count),
+        @rulings,
+        ruling.at,
+      )
+      fitted_versions_pay_once(after.entries, @bounds_after_count(at, count), @rulings, ruling.at)
+    }
   }
 
   self = after

@@ -18,12 +18,19 @@ fn Ledger.judged_size(self, arrival: Arrival) -> Size {
 // Returns the positions of an ad's versions, oldest first. These include the ad and its copies.
 fn Ledger.versions_of(self, entry: Entry) -> List<Size> {
   claim every at in result { at < @entries.size and not @entries[at].is_held_back }
+  claim every at, other in @entries {
+    if other == entry { result.is_empty() or result.has(at) }
+  }
 
   if entry.is_held_back { return [] }
   origins = @origins()
   things = judged_things(entry, origins)
   var versions = List<Size>()
   for at, other in @entries {
+    invariant every each in 0..at {
+      if @entries[each] == entry { versions.has(each) }
+    }
+
     if not other.is_held_back and judged_things(other, origins) == things { versions.push(at) }
   }
 
@@ -59,12 +66,24 @@ data Bounds { least: Int, most: Int }
 fn Ledger.bounds_after_count(self, ruled: Size, count: ItemCount) -> Map<Size, Bounds> {
   require ruled < @entries.size
 
+  claim every at, bounds in result {
+    at < @entries.size and not @entries[at].is_held_back and are_due(bounds, at, ruled, count, self)
+  }
+
+  claim result.is_empty() or @entries[ruled].copy_of is not none or result.has(ruled)
+
   var bounds = Map<Size, Bounds>()
   versions = @versions_of(@entries[ruled]).filter(at => @entries[at].copy_of is none)
   if versions.size < 2 { return bounds }
 
   is_lower = count < max(@entries[ruled].thing_count(), @entries[ruled].judged_size)
   for at in versions {
+    invariant every each, due in bounds {
+      each < @entries.size
+        and not @entries[each].is_held_back
+        and are_due(due, each, ruled, count, self)
+    }
+
     had = @entries[at].thing_count()
     bounds[at] = if at == ruled {
       Bounds { least: count, most: count }
@@ -80,6 +99,24 @@ fn Ledger.bounds_after_count(self, ruled: Size, count: ItemCount) -> Map<Size, B
   bounds
 }
 
+// The counted ad gets its count, and a version with a count of its own stays as it is. Any other
+// comes down to a lower count, and may follow the ad that it repeats up to it.
+spec fn are_due(bounds: Bounds, at: Int, ruled: Int, count: Int, ledger: Ledger) -> Bool {
+  version = ledger.entries.get(at) else return false
+  counted = ledger.entries.get(ruled) else return false
+  had = things_in(version.items).size
+  (bounds.least, bounds.most)
+    == if at == ruled {
+      (count, count)
+    } else if is_counted(version.fingerprint, ledger.rulings) {
+      (had, had)
+    } else if count < things_in(counted.items).size or count < counted.judged_size {
+      (min(had, count), count)
+    } else {
+      (had, max(had, count))
+    }
+}
+
 // Brings each version within its bounds, and carries that on to the ads that repeat it. An item's
 // slot ends up with the earliest version that has it, whichever was counted first.
 fn Ledger.recount_versions(edit self, bounds: Map<Size, Bounds>) {
@@ -89,18 +126,32 @@ fn Ledger.recount_versions(edit self, bounds: Map<Size, Bounds>) {
     if is_sound(old @entries, now) { is_sound(@entries, now) }
   }
 
+  claim every now: Moment {
+    if is_sound(old @entries, now) { are_fitted(@entries, @entries.size, bounds, @rulings, now) }
+  }
+
   var versions = List<Size>()
   for at in 0..@entries.size {
+    invariant every each in 0..at {
+      if bounds.has(each) { versions.has(each) }
+    }
+
+    invariant every now: Moment {
+      if is_traceable(old @entries, now) { are_fitted(@entries, at, bounds, @rulings, now) }
+    }
+
     invariant every now: Moment {
       if is_traceable(old @entries, now) { is_sound_up_to(@entries, at, now) }
     }
 
     followed = @following_sources(@entries[at])
     proof following_is_traceable(@entries, at, followed)
+    proof stay_fitted(@entries, at, followed, bounds, @rulings)
     @entries[at] = followed
 
     fitted = @fitted(at, bounds.get(at) else continue, versions)
     proof fitting_is_sound(@entries, at, fitted)
+    proof fits_one_more(@entries, at, fitted, versions, bounds, @rulings)
     @entries[at] = fitted
     versions.push(at)
   }
@@ -110,6 +161,13 @@ fn Ledger.fitted(self, at: Size, bounds: Bounds, earlier_versions: [Size]) -> En
   require at < @entries.size
 
   claim is_refit(result, @entries[at], @entries[..at])
+  claim if has_separate_things(@entries[at]) and are_all_foreign(@entries[..at], @entries[at]) {
+    bounds.least <= things_in(result.items).size <= bounds.most
+  }
+
+  claim if owns_its_things(@entries[at]) and not was_parted(result.fingerprint, @rulings) {
+    shares_every_slot(result, @entries[..at], earlier_versions)
+  }
 
   var entry = copy @entries[at]
   if entry.thing_count() < bounds.least { entry.fold_spare_items() }
@@ -143,10 +201,37 @@ fn Ledger.follow_versions(self, edit entry: Entry) {
 fn share_slots(edit entry: Entry, earlier: [Entry], versions: [Size], ruled_out: [Thing]) {
   claim identical(entry, Entry { ..old entry, items: entry.items })
   claim only_shares(entry.items, (old entry).items, earlier, ruled_out)
+  spec is_separate = has_separate_things(old entry) and are_all_foreign(earlier, old entry)
+  claim if is_separate {
+    things_in(entry.items).size == things_in((old entry).items).size
+  }
 
-  for at in versions {
+  spec is_free = owns_its_things(old entry) and every thing: Thing { not ruled_out.has(thing) }
+  claim if is_free { shares_every_slot(entry, earlier, versions) }
+
+  for done, at in versions {
+    invariant if is_separate {
+      has_separate_things(entry)
+        and things_in(entry.items).size == things_in((old entry).items).size
+    }
+
+    invariant if is_free {
+      owns_its_things(entry) and shares_every_slot(entry, earlier, versions[..done])
+    }
+
     if entry.slots() == 0 { return }
     for index, item in earlier[at].items {
+      invariant if is_separate {
+        has_separate_things(entry)
+          and things_in(entry.items).size == things_in((old entry).items).size
+      }
+
+      invariant if is_free {
+        owns_its_things(entry)
+          and shares_every_slot(entry, earlier, versions[..done])
+          and (earlier[at].is_held_back or shares_slots_of(entry, earlier[at].items[..index]))
+      }
+
       if (item.is_folded and item.source is :own) or entry.offers(item.thing) { continue }
       if not item.thing.is_running(entry.posted_at) or ruled_out.has(item.thing) { continue }
       entry.share_slot(index, first_offer(earlier, item.thing) else continue, item.thing)

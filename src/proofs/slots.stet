@@ -123,7 +123,7 @@ proof fn counts_running_things(entries: [Entry], category: Category, now: Moment
 proof fn own_things_are_new(entries: [Entry], at: Size, now: Moment) {
   require is_sound(entries, now), at < entries.size, now < entries[at].posted_at + term
 
-  claim has_separate_things(entries[at])
+  claim has_separate_things(entries[at]) and are_all_foreign(entries[..at], entries[at])
   claim every item in entries[at].items {
     every from in 0..at { not (item.takes_slot() and entries[from].offers(item.thing)) }
   }

@@ -25,3 +25,17 @@ proof fn adds_a_thing(before: [Item], after: [Item], added: Thing) {
   pigeonhole(things_in(after), thing => thing, joined)
   pigeonhole(joined, thing => thing, things_in(after))
 }
+
+proof fn swaps_a_thing(entry: Entry, index: Size, item: Item) {
+  require index < entry.items.size, entry.items[index].takes_slot()
+  require not item.is_folded, not is_offered(item.thing, entry.items)
+
+  claim if has_separate_things(entry) {
+    things_in(entry.items.with_item_at(index, item)).size == things_in(entry.items).size
+  }
+
+  if not has_separate_things(entry) { return }
+  without = entry.items.with_item_at(index, Item { ..entry.items[index], is_folded: true })
+  adds_a_thing(without, entry.items, entry.items[index].thing)
+  adds_a_thing(without, entry.items.with_item_at(index, item), item.thing)
+}

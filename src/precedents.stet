@@ -122,6 +122,12 @@ fn Ledger.current_ad(self, fingerprint: Fingerprint, now: Moment) -> read Entry?
 
 fn Ledger.ruled_count(self, fingerprint: Fingerprint) -> ItemCount? {
   claim (result is not none) == is_counted(fingerprint, @rulings)
+  claim if result is some(count) {
+    any at, ruling in @rulings {
+      count_in(ruling, fingerprint) == count
+        and every later in at + 1..@rulings.size { count_in(@rulings[later], fingerprint) is none }
+    }
+  }
 
   for _, ruling in reverse @rulings {
     is_standing = not ruling.is_overturned and ruling.is_about(fingerprint)

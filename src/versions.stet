@@ -146,7 +146,6 @@ fn Ledger.recount_versions(edit self, bounds: Map<Size, Bounds>) {
 
     followed = @following_sources(@entries[at])
     proof following_is_traceable(@entries, at, followed)
-    proof stay_fitted(@entries, at, followed, bounds, @rulings)
     @entries[at] = followed
 
     fitted = @fitted(at, bounds.get(at) else continue, versions)
@@ -210,11 +209,6 @@ fn share_slots(edit entry: Entry, earlier: [Entry], versions: [Size], ruled_out:
   claim if is_free { shares_every_slot(entry, earlier, versions) }
 
   for done, at in versions {
-    invariant if is_separate {
-      has_separate_things(entry)
-        and things_in(entry.items).size == things_in((old entry).items).size
-    }
-
     invariant if is_free {
       owns_its_things(entry) and shares_every_slot(entry, earlier, versions[..done])
     }

@@ -110,28 +110,6 @@ spec fn are_fitted(
   }
 }
 
-proof fn stay_fitted(
-  entries: [Entry],
-  at: Size,
-  entry: Entry,
-  bounds: Map<Size, Bounds>,
-  rulings: [Ruling],
-) {
-  require at < entries.size
-
-  claim every now: Moment {
-    if are_fitted(entries, at, bounds, rulings, now) {
-      are_fitted(
-        entries.with_item_at(at, entry),
-        if bounds.has(at) { at } else { at + 1 },
-        bounds,
-        rulings,
-        now,
-      )
-    }
-  }
-}
-
 proof fn fits_one_more(
   entries: [Entry],
   at: Size,
@@ -171,14 +149,7 @@ proof fn is_separate_so_far(entries: [Entry], at: Size, now: Moment) {
 
   claim has_separate_things(entries[at]) and are_all_foreign(entries[..at], entries[at])
 
-  so_far = entries[..at + 1]
-  prove every each in 0..=at {
-    names_earlier_ads(so_far, each, now) and agrees_with_sources(so_far, each)
-  } by {
-    prove names_earlier_ads(entries, each, now) and agrees_with_sources(entries, each)
-  }
-
-  own_things_are_new(so_far, at, now)
+  own_things_are_new(entries[..at + 1], at, now)
 }
 
 proof fn paid_once(entries: [Entry], bounds: Map<Size, Bounds>, now: Moment) {

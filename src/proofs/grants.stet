@@ -24,7 +24,6 @@ proof fn is_consented(
 
   claim resent_ad(before, after, account.seller()) == new_id
 
-  prove resends(before, after, id, new_id)
   prove after.appeals.all_with_key(it => it.seller, account.seller()).keys().has(Text(id))
 }
 

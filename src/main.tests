@@ -1390,3 +1390,51 @@ test "whatever fails, the ruling, the answer and the sending happen together" wi
     expect listed().size == 2 + Int(is_granted) and slots_used(ann) == listed().size
   })
 }
+
+type Few = Int where 0 <= it <= 4
+type Asked = same(Few) | different(Few) | count(Few)
+
+fn Asked.order(self, ids: [Text]) -> Order {
+  match self {
+    :same(other) => same_as(ids[other])
+    :different(other) => different_from(ids[other])
+    :count(count) => count_of(count + 1)
+  }
+}
+
+test "a grant does what was forecast, and what a ruling and the seller's own sending would" (
+  offered: [Offered; 5],
+  which: Few,
+  asked: Asked,
+) with scenarios {
+  set_time_limit(120s)
+  with_server(() => {
+    (ann, bo, admin) = (sign_up("ann"), sign_up("bo"), log_in("admin"))
+    anns = offered.map(it => submit(ann, it.ad()).text_at("id"))
+    bos = offered.map(it => submit(bo, it.ad()).text_at("id"))
+    id = appealed(ann, anns[which], asked.order(anns))
+    expected = forecast(admin, id)
+    (granted, ruled) = (answer(admin, id, true), rule_as(admin, bos[which], asked.order(bos)))
+    if ruled.status() != 201 {
+      expect refusal(granted) == refusal(ruled)
+        and expected == "null null"
+        and queued(admin) == [id]
+      return
+    }
+
+    expect granted.int_at("slots_restored") == ruled.int_at("slots_restored")
+    expect expected == "{ruled.int_at("slots_restored")} {slots_used(ann) > 3}"
+    is_held_back = ann.get("/ads/{anns[which]}").text_at("status") == "over_limit"
+    is_resent = granted.json_at("resent") != "null"
+    if is_resent { _ = submit(bo, offered[which].ad()) }
+    expect (is_held_back or not is_resent) and (is_resent or not is_held_back or which < 4)
+
+    (own, other) = (ann.get("/ads"), bo.get("/ads"))
+    expect own.int_at("ads.size") == 5 + Int(is_resent)
+    for at in 0..own.int_at("ads.size") {
+      for field in ["ad", "verdict", "status", "items", "slots"] {
+        expect own.json_at("ads.{at}.{field}") == other.json_at("ads.{at}.{field}")
+      }
+    }
+  })
+}

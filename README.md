@@ -13,7 +13,8 @@ with the seller's recent ads, by wording, price and location, and gets a verdict
 
 A bundle isn't listed if its items would have their slots in more than one category.
 
-Moderators see the matching phrases, and can overrule a verdict. NOTES.md has the finer rules.
+Moderators see the matching phrases, and can overrule a verdict. A seller can appeal for that.
+NOTES.md has the finer rules.
 
 ### Telling two items apart
 While an earlier single item is on the list, in any version, a single-item submission doesn't repeat
@@ -59,13 +60,29 @@ Its limit: that's a guess. If a true rewording scored lower than the wrong match
 parted, so one item is listed twice and the other stays down. A moderator can mend that by ruling the
 misjudged ad `different` from the one that it repeats, and then the wrongly parted pair `same`.
 
+### Appeals
+A seller appeals one of their ads by asking for a ruling, with a reason. The appeal is `open` until
+it's `granted`, `rejected` or `withdrawn`, or has `expired` because its ad is 30 days old.
+
+- Its *question* is the ad's count, or its pair of ads in either order, and copies count as one ad.
+  It's refused as `too_old`, then `already_appealed` if that question has an open, granted or rejected
+  appeal, and then `too_many_appeals` after ten in 30 days.
+- Granting makes the ruling. If that's refused, the appeal stays open. A direct ruling on the question
+  grants the appeal if it's what was asked, and otherwise rejects it.
+- Moderators see `would_restore`, which a grant would give back, and `would_exceed`, whether the seller
+  would then be over a category's limit. Both are null if a grant would be refused.
+- The seller sees the `note`, `answered_at` and `slots_restored`, but not who answered.
+- **Granting an appeal on a held-back ad sends that ad again,** in the same change, and `resent` is its
+  new id. It's judged afresh. It isn't sent if it would repeat an ad that the seller sent after it, or
+  if their 200 submissions are used up.
+
 ## Running it
 
     stet build
     ADMIN_NAME=admin ADMIN_PASSWORD='a long admin password' tmp/main
 
 It listens on `HOST` and `PORT` (127.0.0.1:8080), and keeps its data in the folder `DATA` (data/).
-Once it has saved there, a build from before ads had versions can't read it. In another shell:
+Once it has saved there, a build from before appeals can't read it. In another shell:
 
     url=http://127.0.0.1:8080
     field() { python3 -c "import json, sys; print(json.load(sys.stdin)['$1'])"; }
@@ -95,11 +112,16 @@ Once it has saved there, a build from before ads had versions can't read it. In 
 | | `DELETE /ads/:id` | Takes an ad off the list |
 | | `POST /ads/:id/top` | Moves an ad to the top, or gets 409 `too_soon` |
 | | `GET /allowance` | The slots in use in each category, and when they end |
-| | `POST /logout`, `DELETE /me` | Ends the session, or the account and its ads |
+| | `POST /ads/:id/appeals` | Takes `asks`, which is a ruling, and a `reason` of up to 500 characters |
+| | `GET /appeals`, `DELETE /appeals/:id` | Lists their appeals, latest first, or withdraws an open one |
+| | `POST /logout`, `DELETE /me` | Ends the session, or the account with its ads and appeals |
 | Moderator | `GET /moderation/ads?verdict=` | Everyone's submissions, latest first, by their first verdict |
 | | `GET /moderation/ads/:id` | One ad, with its matching phrases, scores and rulings |
 | | `POST /moderation/ads/:id/rulings` | Overrules a verdict, and returns `slots_restored` |
 | | `GET /moderation/sellers/:seller/ads`, `…/allowance` | What that seller sees |
+| | `GET /moderation/appeals` | Everyone's open appeals, oldest first |
+| | `GET /moderation/appeals/:id` | Any appeal, with its ads as `wording` and `other_wording` |
+| | `POST /moderation/appeals/:id/answer` | Takes `grant`, true or false, and an optional `note` of up to 500 characters |
 | Admin | `PUT` or `DELETE /moderators/:name` | Appoints or dismisses a moderator |
 
 The categories are clothing, electronics, furniture, garden, hobbies, property, services, sports,
@@ -156,6 +178,17 @@ so. Nothing checks that of a ledger as it's read from the disk.
 - For an ad that has no other version, a lower count of `items` gives back a slot for each thing too
   many, up to all that the ad took. A higher one charges a slot for each thing added. If an earlier
   count folded away an item that was a repeat, it's only proved to charge no more than that.*
+- For an ad that has other versions, a count gives back just what they took between them, less what
+  they take afterward. And then:*
+  - The ad has that many things, and a version with a count of its own has as many as before. After a
+    lower count, any other version has no more than the count, and loses no more than it has to. After
+    a higher one, it loses none, and gains none past the count.
+  - Between them they take one slot for each thing in the version with the most. That counts only
+    running things that began with one of the versions, since any other has its slot elsewhere.
+
+  That stops in three places. If a version's wording has been ruled `different` from any ad, it's only
+  proved that they take no fewer slots than that. The number of things in a copy, or in a version
+  that's over 30 days old, isn't covered. And finding which ads are versions is only tested.
 
 **That a ruling holds**
 - It's never dropped from its ledger, and is overturned only by a ruling on the same pair, or by
@@ -171,17 +204,30 @@ so. Nothing checks that of a ledger as it's read from the disk.
 - It's never new if it scores as a match for a running ad that's off the list, whatever the titles,
   as long as that ad was shortlisted for comparison.
 
+**Appeals**
+- Only its seller opens or withdraws an appeal, and only a moderator who isn't its seller answers it.
+  Any of those needs it to be open, so it's answered once at most, and it's never otherwise edited.
+  This is checked on every change too.
+- Given the seller's earlier appeals, a new one gets just the refusal that's described above, if any.
+- Opening, withdrawing or rejecting an appeal changes no ad, slot, listing or waiting period. A direct
+  ruling that rejects one still has its own effect.
+- A grant saves its ruling and its answer together, with that ruling's `slots_restored`.
+- A grant posts one ad at most: the appealed one, if it was held back, with the same wording, price
+  and category. It takes no slot past the limit, and isn't sent once the 200 are used up. It shares no
+  item with a later ad that wasn't held back. That it's sent whenever it may be is only tested.
+
 **Who may change and see what**
-- No route lets anyone but its seller add or remove a submission, or edits one. Only the seller or a
+- No route lets anyone but its seller add or remove a submission, or edits one. The exception is a
+  grant that posts an ad, which also deletes the records that are 90 days old. Only the seller or a
   moderator changes a listing. A seller's own change keeps within the limit, and leaves the rulings
   alone unless it deletes the whole ledger, as leaving does. A moderator's adds one ruling in their
-  own name to someone else's ledger, and posts, deletes and moves nothing. These are checked on every
-  change too.
-- The stored scores and phrases, and other sellers' submissions and ledgers, make no difference to
-  the reply or refusal that a seller gets from the `/ads` and `/allowance` routes (src/privacy.stet).
-  That stops at the handlers in src/selling.stet, which have to pass the real caller. It leaves out
-  timing, and which ids and cursor the store picks for a page of `GET /ads`. A verdict does of course
-  depend on the submission's own score.
+  own name to someone else's ledger, deletes and moves nothing, and posts only by a grant. These are
+  checked on every change too.
+- The stored scores and phrases, and other sellers' submissions, ledgers and appeals, make no difference
+  to the reply or refusal that a seller gets from the `/ads`, `/allowance` and `/appeals` routes
+  (src/privacy.stet). That stops at the handlers in src/selling.stet, which have to pass the real
+  caller. It leaves out timing, which ids and cursor the store picks for a page, and which it finds as
+  the seller's earlier appeals. A verdict does of course depend on the submission's own score.
 - Every route in src/moderation.stet is for moderators. Outside src/state.stet, code can't read an
   ad's stored scores and phrases without a moderator's request, or it won't compile.
 
@@ -196,12 +242,15 @@ of each ad.
   isn't taken for a bundle of the listed ads that it mentions.
 - That capitals, spacing and punctuation don't change a fingerprint, for every assigned character.
 - That the shortlist gives the verdict that comparing every ad would, even if another ad arrives, is
-  deleted or ends meanwhile.
+  deleted or ends meanwhile, or it's sent in one change with a ruling.
 - That a fair ruling is accepted, that all the copies of its ads follow it, and that it puts waiting
   periods and the list as a right verdict would have. That a corrected count costs what the right
   one would have.
-- Which ads are versions, that a lower count reaches them, and that between them they take as many
-  slots as the one with the most items. That `different` undoes the weakest match.
+- Which ads are versions, and that they share their slots when they're posted again. That `different`
+  undoes the weakest match.
+- That the queue has just the open appeals, in order, and its `would_restore` and `would_exceed`. That
+  a grant makes the ruling that was asked for, and whether a direct one is that. That an appeal is
+  deleted with its account or its ad's record.
 - That an ad that's posted again after its end waits out its week, and that `different` lifts that.
 - That posting alone never puts more than three of a seller's items on one list.
 - That upgrading a ledger from before ads had versions changes none of its ads or rulings.
@@ -209,4 +258,5 @@ of each ad.
 - That the whole server shows nobody another seller's unlisted ads or rulings, by running it with
   and without them.
 - Crashes and simultaneous requests. slow/ has a script for the costliest history that the limits
-  allow, where a submission takes about a second. It can take twice that while ended ads' weeks run.
+  allow, where a submission, or a grant that sends one, takes about a second. It can take twice that
+  while ended ads' weeks run.

@@ -1,9 +1,11 @@
 # Notes
 
 ## Open questions about the spec
-- **Is a held-back ad sent again if the seller has since edited another item in it?** Today it
-  isn't. It counts as repeating a later ad if the two would offer any of the same items, whichever
-  version it matched. Otherwise a grant could replace a newer wording, or bring back a deleted one.
+- **May a seller correct an ad into a category that has no room for it?** The ticket lists no such
+  refusal, but rule 1 outranks it. So today that gets 409 `over_limit`, after all the other checks.
+- **If a corrected ad is then ruled `different` from the one that it replaced, where does that one
+  go?** Today both stay in the new category, since no ruling moves a slot. If the replaced one is a
+  bundle, it comes back with its slots in two categories, and counts as one that a ruling has mixed.
 
 ## Rules that must always hold
 1. Nobody gets more free ads in a category than the limit, unless a moderator's ruling puts them over.
@@ -26,6 +28,8 @@
 13. My appeal is in the queue just while it's open, and is answered once at most.
 14. An appeal that isn't granted changes no slot, listing or waiting period.
 15. A grant posts only the ad that I appealed, and only as I could have myself.
+16. Correcting my ad's category changes none of its times.
+17. My ad is on one list at a time, and only I can correct its category.
 
 ## Other rules that a user would notice
 
@@ -87,9 +91,20 @@
   if it's over the limit too. Its new items count in the category that it was sent to.
 - The exception is where one running ad, listed or not, already offers all of those items, as a saved
   bundle or a ruling can bring about. The bundle then goes on that ad's list, wherever it was sent.
+  A bundle that a correction has split doesn't count, unless a ruling has put it back on the list.
 - Only a listed ad can be deleted or moved.
 - An ad that's over the limit or mixed takes no slot, replaces nothing, and is never listed later by
   itself. The seller sends it again once a slot is free or a moderator has ruled.
+
+### Correcting a category
+- The 24 hours run from the ad's oldest item, as its 30 days do. It may be corrected again in them.
+- It moves the slot of each item that the ad offers, and no other. So correcting one item that was
+  posted alone *splits* its old bundle, which is `mixed_categories` if it's sent again (rule 12).
+- The ad, and each earlier one that offers nothing else, then counts as having been sent to the new
+  category. So that's where a later ruling charges them, and what their appeals' wordings show. An ad
+  that was held back stays as it was sent.
+- An ad with slots in several categories is in the one whose list it's on. Correcting it to any
+  other brings all of them there.
 
 ### Rulings
 - A ruling on a pair corrects the later ad, and a ruling on a copy corrects the ad that it copies.
@@ -142,6 +157,8 @@
 - An appeal outlasts the record of its `other` ad. That wording is then null, and a grant gets 404.
 - An ad that's sent again goes to the category that it was first sent to, and counts toward the 200.
   A later ad that was held back doesn't stop it, and one that another grant sent does.
+- It counts as repeating a later ad if the two would offer any of the same items, whichever version
+  it matched. So a bundle isn't sent again if the seller has since edited one of its items.
 
 ### Limits
 - A title has up to 120 characters, a description 2,000 and a location 80. A price is in cents, of

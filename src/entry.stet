@@ -114,8 +114,8 @@ fn Entry.lead(self) -> read Item {
 pub fn Entry.slots(self) -> Int { @items.count(item => item.takes_slot()) }
 
 pub fn Entry.slots_held(self, category: Category, now: Moment) -> Int {
-  is_held = not @is_held_back and @category == category and now < @posted_at + term
-  if is_held { @slots() } else { 0 }
+  if @is_held_back or now >= @posted_at + term { return 0 }
+  @items.count(item => item.takes_slot() and item.thing.category == category)
 }
 
 pub fn Entry.offers(self, thing: Thing) -> Bool {

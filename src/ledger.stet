@@ -75,9 +75,11 @@ fn Ledger.all_slots(self, now: Moment) -> Int {
 // Each item of an ad's own takes a slot for 30 days, even if the ad is deleted or replaced.
 pub spec fn slots_taken(entries: [Entry], category: Category, now: Moment) -> Int {
   entries.sum(entry => {
-    is_counted = entry.category == category and now < entry.posted_at + 24h * 30
-    own_items = entry.items.count(item => item.source is :own and not item.is_folded)
-    if is_counted and not entry.is_held_back { own_items } else { 0 }
+    own_items = entry.items.count(item => {
+      item.source is :own and not item.is_folded and item.thing.category == category
+    })
+
+    if now < entry.posted_at + 24h * 30 and not entry.is_held_back { own_items } else { 0 }
   })
 }
 

@@ -5,15 +5,22 @@ part of ledger
 // `thing` would have repeated the `earlier` item, which was last on top at `top_at`.
 pub data Week { thing: Thing, earlier: ItemId, top_at: Moment }
 
+// A thing's category may have been corrected since, so it's known by its first item.
+fn Week.is_of(self, thing: Thing) -> Bool { @thing.first_item == thing.first_item }
+
+fn Week.is_in(self, entry: Entry) -> Bool {
+  entry.items.any(item => not item.is_folded and @is_of(item.thing))
+}
+
 // Returns when a thing's first week began.
 fn first_on_top(thing: Thing, weeks: [Week]) -> Moment {
   claim result == week_start(thing, weeks)
 
-  weeks.first_where(week => week.thing == thing)?.top_at else thing.since
+  weeks.first_where(week => week.is_of(thing))?.top_at else thing.since
 }
 
 spec fn week_start(thing: Thing, weeks: [Week]) -> Moment {
-  if weeks.first_where(week => week.thing == thing) is some(week) {
+  if weeks.first_where(week => week.thing.first_item == thing.first_item) is some(week) {
     week.top_at
   } else {
     thing.since
@@ -40,8 +47,9 @@ pub fn Ledger.keep_weeks(edit self, entry: Entry, unended: [Item]) -> Bool {
 
   // Nothing else's week changes.
   claim every thing: Thing {
-    week_start(thing, @weeks) == week_start(thing, old @weeks)
-      or any item in entry.items { item.takes_slot() and item.thing == thing }
+    week_start(thing, @weeks) == week_start(thing, old @weeks) or any item in entry.items {
+      item.takes_slot() and item.thing.first_item == thing.first_item
+    }
   }
 
   kept = List
@@ -87,15 +95,13 @@ fn Ledger.week_kept(self, entry: Entry, index: Size, unended: [Item]) -> Week? {
 
 // Whether an ad offers a thing, or the one that it was posted again as.
 fn Ledger.accounts_for(self, entry: Entry, thing: Thing) -> Bool {
-  entry.offers(thing)
-    or @weeks.any(week => entry.offers(week.thing) and @thing_of(week.earlier) == thing)
+  entry.offers(thing) or @weeks.any(week => week.is_in(entry) and @thing_of(week.earlier) == thing)
 }
 
 // Returns the weeks that are left once two ads have been ruled `different`.
 fn Ledger.weeks_apart(self, a: Entry, b: Entry) -> List<Week> {
   @weeks.filter(week => {
     earlier = @thing_of(week.earlier) else return true
-    not (a.offers(week.thing) and b.offers(earlier))
-      and not (b.offers(week.thing) and a.offers(earlier))
+    not (week.is_in(a) and b.offers(earlier)) and not (week.is_in(b) and a.offers(earlier))
   })
 }

@@ -41,5 +41,10 @@ fn explained(refusal: Refusal) -> error.Error {
   match refusal {
     :not_listed => error.conflict("This ad isn't on the list.", code: "not_listed")
     :too_soon => error.conflict("An ad can move to the top once a week.", code: "too_soon")
+    :too_late => error.conflict(
+      "A category can be corrected only in an ad's first 24 hours.",
+      code: "too_late",
+    )
+    :over_limit => error.conflict("That category has no room for this ad.", code: "over_limit")
   }
 }

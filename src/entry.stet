@@ -30,7 +30,7 @@ pub type Items = List<Item> where not it.is_empty()
 
 pub data Entry {
   id: Text,
-  category: Category,  // The one that the seller asked for.
+  category: Category,  // The one that the seller asked for, or has corrected it to.
   fingerprint: Fingerprint,
   posted_at: Moment,
   items: Items,
@@ -42,6 +42,7 @@ pub data Entry {
   is_held_back: Bool = false,    // Such an ad is kept for moderators, but counts for nothing.
   is_mixed: Bool = false,        // It was held back for having items in several categories.
   kept_under: Category? = none,  // If it wasn't, the list that those items were on together.
+  is_split: Bool = false,        // A correction has taken some of its items to another category.
   is_removed: Bool = false,
   moved_at: Moment? = none,  // The last time that the seller moved this ad to the top.
 }
@@ -126,10 +127,12 @@ pub fn Entry.overlaps(self, other: Entry) -> Bool {
   @items.any(item => not item.is_folded and other.offers(item.thing))
 }
 
-// An ad ends with the first of its slots.
-pub fn Entry.ends_at(self) -> Moment {
-  (@things().map(thing => thing.since).min() else panic("an ad has an item")) + term
+// An ad's 30 days are those of the first of its slots.
+pub fn Entry.began_at(self) -> Moment {
+  @things().map(thing => thing.since).min() else panic("an ad has an item")
 }
+
+pub fn Entry.ends_at(self) -> Moment { @began_at() + term }
 
 pub fn Entry.is_running(self, now: Moment) -> Bool {
   not @is_held_back and @items.all(item => item.is_folded or item.thing.is_running(now))

@@ -2,6 +2,7 @@
 // ads, so there's nothing that could drift from them.
 part holding
 part precedents
+part recategorizing
 part rulings
 part soundness
 part upgrade
@@ -31,7 +32,7 @@ const kept_for = term * 3
 pub type Status = listed | replaced | removed | ended | over_limit | mixed_categories
 pub Status is Json
 
-pub type Refusal = not_listed | too_soon
+pub type Refusal = not_listed | too_soon | too_late | over_limit
 
 pub type Ledger {
   pub readonly entries: List<Entry> = [],   // oldest first
@@ -295,7 +296,8 @@ pub fn Ledger.submit(edit self, arrival: Arrival) -> Entry {
         and (old self).slots_used(arrival.category, arrival.at) + result.slots() > 3))
   claim result.is_mixed
     == (not is_in_one_category(result) and every other in old @entries {
-      not (other.is_running(arrival.at) and offers_all(other, result))
+      is_excuse = not other.is_split or (old self).status(other, arrival.at) is :listed
+      not (other.is_running(arrival.at) and is_excuse and offers_all(other, result))
     })
 
   // No item is put on another list than its slot's, unless a running ad has them all there already.
@@ -387,7 +389,7 @@ pub fn Ledger.submit(edit self, arrival: Arrival) -> Entry {
   entry.replaced_listed_ad =
     @entries.any(other => other.overlaps(entry) and @status(other, now) is :listed)
   if entry.spans_categories() {
-    match @entries.last_where(other => other.is_running(now) and other.offers_all_of(entry)) {
+    match @entries.last_where(other => other.offers_all_of(entry) and @excuses_mixing(other, now)) {
       some(other) => entry.kept_under = other.listed_under()
       none => entry.is_mixed = true
     }

@@ -875,3 +875,94 @@ test "a bundle that a ruling has mixed can be edited and reposted, and stays on 
   expect ledger.listed(day(2)) == [again.id] and again.listed_under() is :sports
   expect ledger.post("larger", :sports, day(2), proposed + [none]).is_mixed
 }
+
+fn Ledger.correct(edit self, id: Str, category: Category, at: Moment) {
+  @recategorize(@position(id), category, at)
+}
+
+// Returns each category that has slots in use, as in "garden 1, sports 2".
+fn Ledger.in_use(self, now: Moment) -> Text {
+  used = Category.all.filter(category => @slots_used(category, now) > 0)
+  used.map(category => "{category.name} {@slots_used(category, now)}").join(", ")
+}
+
+test "a category is corrected within 24 hours of an ad's oldest item, as often as need be" {
+  var ledger = Ledger()
+  _ = ledger.post("a", :garden, day(0))
+  _ = ledger.post("b", :garden, day(0) + 12h, [none, item("a")])
+  expect ledger.correct("a", :sports, day(1)) fails :not_listed
+  for category in [Category.hobbies, Category.sports] {
+    ledger.correct("b", category, day(1) - 1ms)
+  }
+
+  expect ledger.correct("b", each(:garden, :sports), day(1)) fails :too_late
+  expect ledger.slot_ends(:sports, day(1)) == [day(30), day(30) + 12h]
+  expect ledger.in_use(day(1)) == "sports 2"
+}
+
+test "a correction needs room for all of an ad's slots, unless it's there already" {
+  var ledger = Ledger()
+  for id in ["a", "b"] { _ = ledger.post(id, :sports, day(0)) }
+  _ = ledger.post("c", :garden, day(0), [none, none])
+  expect ledger.correct("c", :sports, day(0)) fails :over_limit
+
+  _ = ledger.has_items("c", 4, day(0))
+  before = copy ledger
+  expect ledger.correct("c", :hobbies, day(0)) fails :over_limit
+  ledger.correct("c", :garden, day(0))
+  expect ledger == before
+}
+
+test "a corrected ad's later counts are charged in its new category, on any version" {
+  var ledger = Ledger()
+  _ = ledger.post("a", :other, day(0), [none, none])
+  _ = ledger.reword("b", "a", day(0), :hobbies)
+  expect ledger.has_items("b", 1, day(0)) == 1
+  ledger.correct("b", :vehicles, day(0))
+  expect ledger.has_items(each("a", "b"), 3, day(2)) == -2 and ledger.in_use(day(2)) == "vehicles 3"
+  expect ledger.entry("b").listed_under() is :vehicles
+}
+
+test "different leaves both ads in the category that one was corrected to" {
+  var ledger = Ledger()
+  _ = ledger.post("a", :garden, day(0))
+  _ = ledger.post("b", :hobbies, day(0), [item("a")])
+  ledger.correct("b", :sports, day(0))
+  expect ledger.different("b", "a", day(2)) == -1 and ledger.in_use(day(2)) == "sports 2"
+}
+
+test "correcting one item of a bundle moves its slot alone, and the bundle is then mixed" {
+  var ledger = Ledger()
+  _ = ledger.post("both", :garden, day(0), [none, none])
+  for index, id in ["a", "b"] { _ = ledger.post(id, :garden, day(0), [item("both", index)]) }
+  ledger.correct("a", :sports, day(0))
+  expect ledger.in_use(day(0)) == "garden 1, sports 1"
+    and ledger.entry("b").listed_under() is :garden
+  expect ledger.reword(each("both 2", "reworded"), "both", day(0), each(:garden, :sports)).is_mixed
+
+  ledger.correct("b", :sports, day(0))
+  again = ledger.post("both 3", :garden, day(0))
+  expect ledger.listed(day(0)) == [again.id] and again.listed_under() is :sports
+}
+
+test "a split bundle that a ruling has listed again can be edited" {
+  var ledger = Ledger()
+  _ = ledger.post("both", :garden, day(0), [none, none])
+  _ = ledger.post("a", :garden, day(0), [item("both")])
+  ledger.correct("a", :sports, day(0))
+  expect ledger.different("a", "both", day(1)) == -1
+  expect ledger.post("both 2", :sports, day(1)).listed_under() is :garden
+  expect ledger.listed(day(1)) == ["a", "both 2"]
+}
+
+test "a correction brings together a bundle that a ruling has mixed, for good" {
+  var ledger = Ledger()
+  for id in ["a", "b"] { _ = ledger.post(id, :garden, day(0)) }
+  _ = ledger.post("c", :sports, day(0), [none, none])
+  _ = ledger.rule_pair("c", "a", (0, 0), day(0))
+  expect ledger.post("c 2", :garden, day(0)).listed_under() is :sports
+  ledger.correct("c 2", :hobbies, day(0))
+  expect ledger.in_use(day(0)) == "garden 1, hobbies 2"
+  expect ledger.rule_pair("c", "b", (1, 0), day(0)) == 1
+  expect ledger.entry("c 2").listed_under() is :hobbies
+}

@@ -1,7 +1,7 @@
 // What a seller can do, apart from HTTP.
 import error
 import ./access { Account }
-import ./ad { Ad }
+import ./ad { Ad, Category }
 import ./board
 import ./intake { Shortlist }
 import ./ledger { Refusal }
@@ -33,6 +33,20 @@ pub fn move_to_top(edit state: State, account: Account, id: Str, now: Moment) ->
   var ledger = account.ledger(state)
   at = error.found(ledger.find(id))
   ledger.move_to_top(at, now) catch refusal { fail explained(refusal) }
+  board.save(edit state, account, ledger, now)
+  views.ad_view(ledger, ledger.entries[at], account.wording(state, id).ad, now)
+}
+
+pub fn recategorize(
+  edit state: State,
+  account: Account,
+  id: Str,
+  category: Category,
+  now: Moment,
+) -> AdView {
+  var ledger = account.ledger(state)
+  at = error.found(ledger.find(id))
+  ledger.recategorize(at, category, now) catch refusal { fail explained(refusal) }
   board.save(edit state, account, ledger, now)
   views.ad_view(ledger, ledger.entries[at], account.wording(state, id).ad, now)
 }

@@ -12,7 +12,7 @@ import ./samples {
   bike, Goods, oak, oak_chairs, oak_table, Offered, reworded_bike, sample, unrelated,
 }
 import ./scenes {
-  answer, latest_appeal, rule_as, appeal_ids, appealed, appointed, count_items, count_of,
+  answer, latest_appeal, rule_as, appeal_ids, appealed, appointed, correct, count_items, count_of,
   different_from, forecast, queued, listed, log_in, posted, refusal, rule_on, same_as, send_appeal,
   sign_up, slots_used, submit,
 }
@@ -783,6 +783,7 @@ fn set_up_customer(name: Str) -> Customer {
   wait(day * 7)
   (seller, spare) = (log_in(name), log_in(name))
   expect seller.post("/ads/{id}/top", "").status() == 200
+  expect correct(seller, posted(seller, unrelated(3)), :hobbies).status() == 200
   moderator = appointed("{name}3")
   edited = posted(seller, reworded_bike())
   expect rule_on(moderator, edited, "different", id).status() == 201
@@ -818,6 +819,7 @@ test "no reply to a seller or a stranger has scores or phrases" with scenarios {
     path = "/ads/{again.text_at("id")}"
     for reply in [
       again,
+      correct(ann, posted(ann, unrelated(0)), :garden),
       ann.get(path),
       ann.post("{path}/top", ""),
       ann.get("/ads"),
@@ -839,6 +841,7 @@ test "nobody else can tell what a seller sent that isn't listed" with scenarios 
     wait(day * 7)
     held = worlds.secretly(owner: ann, outsiders: [bo, anonymous()], () => submit(ann, bike()))
     for id in [own, held.text_at("id")] { _ = bo.post("/ads/{id}/top", "") }
+    for id in [own, held.text_at("id")] { _ = correct(bo, id, :garden) }
     for ad in [reworded_bike(), bike()] { _ = posted(bo, ad) }
     worlds.also_get(["/ads?limit=1", "/categories/sports/ads?limit=1"])
   })
@@ -1436,5 +1439,152 @@ test "a grant does what was forecast, and what a ruling and the seller's own sen
         expect own.json_at("ads.{at}.{field}") == other.json_at("ads.{at}.{field}")
       }
     }
+  })
+}
+
+fn garden_trek() -> Ad { Ad { ..trek(), category: :garden } }
+
+fn garden_edit() -> Ad { Ad { ..reworded_trek(), category: :garden } }
+
+fn expect_same_times(a: Reply, b: Reply) {
+  for field in ["id", "verdict", "posted_at", "top_at", "next_move_at", "ends_at"] {
+    expect a.text_at(field) == b.text_at(field)
+  }
+}
+
+test "a corrected ad takes its slot to the new list, and keeps its times" with scenarios {
+  with_server(() => {
+    (ann, moderator) = (sign_up("ann"), appointed("mo"))
+    first = submit(ann, garden_trek())
+    id = first.text_at("id")
+    wait(1h)
+    corrected = correct(ann, id, :sports)
+    expect corrected.status() == 200 and corrected.json_at("ad") == json.encode(trek())
+    expect_same_times(corrected, first)
+    if each(false, true) {
+      kill()
+      start([])
+    }
+
+    expect ann.get("/ads/{id}").body == corrected.body
+    expect listed(:sports) == [id] and listed(:garden).is_empty()
+    expect slots_used(ann, :sports) == 1 and slots_used(ann, :garden) == 0
+    expect ann.get("/allowance").text_at("categories.{Int(Category.sports)}.slots_end_at.0")
+      == first.text_at("ends_at")
+    expect moderator.get("/moderation/ads/{id}").text_at("current.ad.category") == "sports"
+  })
+}
+
+test "a corrected ad's edits and reposts go to its new category" with scenarios {
+  with_server(() => {
+    ann = sign_up("ann")
+    expect correct(ann, posted(ann, garden_trek()), :sports).status() == 200
+    edited = submit(ann, garden_edit())
+    expect edited.text_at("verdict") == "edit" and edited.int_at("slots") == 0
+    expect listed(:sports) == [edited.text_at("id")]
+
+    expect ann.delete("/ads/{edited.text_at("id")}").status() == 204
+    again = submit(ann, Ad { ..trek(), category: :hobbies })
+    expect again.text_at("verdict") == "repost" and listed(:sports) == [again.text_at("id")]
+    expect slots_used(ann, :sports) == 1
+  })
+}
+
+test "a corrected ad doesn't go to the top of its new list" with scenarios {
+  with_server(() => {
+    (ann, bo) = (sign_up("ann"), sign_up("bo"))
+    id = posted(ann, garden_trek())
+    wait(1m)
+    racket = posted(bo, sample("Tennis racket", "", 25))
+    expect correct(ann, id, :sports).status() == 200 and listed(:sports) == [racket, id]
+  })
+}
+
+test "a corrected ad keeps its appeal, which gives a slot back in the new category" with scenarios {
+  with_server(() => {
+    (ann, moderator) = (sign_up("ann"), appointed("mo"))
+    ad = posted(ann, Ad { ..focus(), category: :other })
+    expect slots_used(ann, :other) == 2
+    id = appealed(ann, ad, count_of(1))
+    expect correct(ann, ad, :vehicles).status() == 200
+    expect slots_used(ann, :vehicles) == 2 and latest_appeal(ann, "status") == `"open"`
+
+    expect answer(moderator, id, true).int_at("slots_restored") == 1
+    expect slots_used(ann, :vehicles) == 1 and listed(:vehicles) == [ad]
+  })
+}
+
+test "an edit doesn't restart the 24 hours for correcting a category" with scenarios {
+  with_server(() => {
+    ann = sign_up("ann")
+    _ = posted(ann, garden_trek())
+    wait(23h)
+    edited = posted(ann, garden_edit())
+    wait(59m)
+    expect correct(ann, edited, :hobbies).status() == 200
+    wait(2m)
+    expect refusal(correct(ann, edited, :sports)) == "409 too_late" and listed(:hobbies) == [edited]
+  })
+}
+
+test "only its seller corrects a category, and only while the ad is listed" with scenarios {
+  with_server(() => {
+    (ann, bo, moderator) = (sign_up("ann"), sign_up("bo"), appointed("mo"))
+    first = submit(ann, garden_trek())
+    id = first.text_at("id")
+    for other in [bo, moderator] { expect correct(other, id, :sports).status() == 404 }
+    for body in [`{"category":"boats"}`, `{}`] {
+      for caller in [ann, bo] {
+        expect caller.put("/ads/{id}/category", body).status() == 400
+      }
+    }
+
+    unchanged = correct(ann, id, :garden)
+    expect unchanged.status() == 200 and unchanged.body == first.body and listed(:garden) == [id]
+
+    edited = posted(ann, garden_edit())
+    expect refusal(correct(ann, id, :sports)) == "409 not_listed"
+    expect ann.delete("/ads/{edited}").status() == 204
+    expect refusal(correct(ann, edited, :sports)) == "409 not_listed"
+  })
+}
+
+test "a corrected ad still waits out the week of the ended one that it followed" with scenarios {
+  with_server(() => {
+    moved = moved_and_ended(garden_trek(), 28)
+    ann = log_in("ann")
+    again = submit(ann, garden_trek())
+    expect again.text_at("top_at") == moved.text_at("top_at")
+    expect_same_times(correct(ann, again.text_at("id"), :sports), again)
+  })
+}
+
+test "of two corrections and an ad that are sent at once, one gets the last slot" with scenarios {
+  with_server(() => {
+    ann = sign_up("ann")
+    for number in 0..2 { _ = posted(ann, unrelated(number)) }
+    ids = [2, 3].map(number => posted(ann, Ad { ..unrelated(number), category: :garden }))
+    replies = simulate(only: [], () => tasks.map_index(3, i => {
+      if i < 2 { correct(ann, ids[i], :sports) } else { submit(ann, bike()) }
+    }))
+
+    expect replies.count(reply => reply.status() is 200 | 201) == 1
+    for at, id in ids {
+      if replies[at].status() == 200 { continue }
+      expect refusal(replies[at]) == "409 over_limit" and listed(:garden).has(id)
+    }
+
+    expect slots_used(ann) == 3 and listed().size == 3
+  })
+}
+
+test "whatever fails, a corrected ad is on one list, and its slot is there" with scenarios {
+  with_server(() => {
+    ann = sign_up("ann")
+    id = posted(ann, garden_trek())
+    reply = simulate(() => correct(ann, id, :sports))
+    expect listed(:garden) + listed(:sports) == [id]
+    expect Category.all.all(category => slots_used(ann, category) == listed(category).size)
+    if reply.end is :status(200) { expect listed(:sports) == [id] }
   })
 }

@@ -5,7 +5,7 @@ import error
 import server/private_rows { Private }
 import ./access { Account }
 import ./actions
-import ./ad { Ad }
+import ./ad { Ad, Category }
 import ./appeal { Appeal }
 import ./appealing { NewAppeal }
 import ./intake { Shortlist }
@@ -194,6 +194,25 @@ pub fn moving_is_private(
 
   // allow(lost-edit): only the replies are compared
   other_reply = outcome(() => actions.move_to_top(edit other, account, id, now))
+  proof_only(identical(reply, other_reply))
+}
+
+// PUT /ads/:id/category
+pub fn recategorizing_is_private(
+  edit state: State,
+  account: Account,
+  secret: Secret,
+  id: Str,
+  category: Category,
+  now: Moment,
+) -> ProofOnly<Bool> fails nothing {
+  claim result
+
+  var other = with_other(state, account, secret)
+  reply = outcome(() => actions.recategorize(edit state, account, id, category, now))
+
+  // allow(lost-edit): only the replies are compared
+  other_reply = outcome(() => actions.recategorize(edit other, account, id, category, now))
   proof_only(identical(reply, other_reply))
 }
 

@@ -33,6 +33,10 @@ pub fn posted(seller: TestClient, ad: Ad) -> Text {
   reply.text_at("id")
 }
 
+pub fn correct(seller: TestClient, id: Str, category: Category) -> Reply {
+  seller.put("/ads/{id}/category", json.object().put("category", category.name).finish())
+}
+
 // Signs up a member, whom the admin makes a moderator.
 pub fn appointed(name: Str) -> TestClient {
   member = sign_up(name)

@@ -1,9 +1,10 @@
 // The routes for sellers.
+import json { Json }
 import server/http { Request, Response, SignedIn }
 import server/verbs { Verbs }
 import ./access
 import ./actions
-import ./ad { Ad }
+import ./ad { Ad, Category }
 import ./appealing { AppealsView, NewAppeal }
 import ./intake
 import ./state { database }
@@ -15,6 +16,7 @@ pub fn add_routes(edit router: http.Router<Text>) {
   router.read("GET /ads/:id", show)
   router.write("DELETE /ads/:id", remove)
   router.write("POST /ads/:id/top", move_to_top)
+  router.write("PUT /ads/:id/category", recategorize)
   router.read("GET /allowance", show_allowance)
   router.write("POST /ads/:id/appeals", open_appeal)
   router.read("GET /appeals", list_appeals)
@@ -56,6 +58,15 @@ fn remove(caller: SignedIn<Text>, request: Request, id: Str) -> Response {
 fn move_to_top(caller: SignedIn<Text>, request: Request, id: Str) -> Response {
   database.write(request, caller, (state, tx) => {
     http.json_of(200, actions.move_to_top(edit state, access.writer_account(tx), id, tx.now))
+  })
+}
+
+data NewCategory is Json { category: Category }
+
+fn recategorize(caller: SignedIn<Text>, request: Request, id: Str, new: NewCategory) -> Response {
+  database.write(request, caller, (state, tx) => {
+    account = access.writer_account(tx)
+    http.json_of(200, actions.recategorize(edit state, account, id, new.category, tx.now))
   })
 }
 

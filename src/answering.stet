@@ -84,13 +84,19 @@ pub fn review(
   other = appeal.other_ad(found.asks)?.id
   Review {
     appeal: Flat(view(state, account, moderator, id, now)),
-    wording: account.wording(state, found.ad.id).ad,
+    wording: as_corrected(state, account, found.ad.id),
     other_wording: if other is some(ad) and state.submissions.has(ad) {
-      account.wording(state, ad).ad
+      as_corrected(state, account, ad)
     } else {
       none
     },
   }
+}
+
+// Returns an ad as it was sent, unless its seller has corrected its category.
+fn as_corrected(state: State, account: Account, id: Str) -> Ad {
+  ledger = account.ledger(state)
+  Ad { ..account.wording(state, id).ad, category: ledger.entries[ledger.position(id)].category }
 }
 
 // Returns none if this moderator's grant would be refused.

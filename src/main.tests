@@ -1588,3 +1588,18 @@ test "whatever fails, a corrected ad is on one list, and its slot is there" with
     if reply.end is :status(200) { expect listed(:sports) == [id] }
   })
 }
+
+test "an appeal's wordings show the categories that they were sent or corrected to" with scenarios {
+  with_server(() => {
+    (ann, moderator) = (sign_up("ann"), appointed("mo"))
+    first = posted(ann, garden_trek())
+    edited = posted(ann, Ad { ..reworded_trek(), category: :hobbies })
+    path = "/moderation/appeals/{appealed(ann, edited, different_from(first))}"
+    expect moderator.get(path).text_at("wording.category") == "hobbies"
+
+    expect correct(ann, edited, :sports).status() == 200
+    review = moderator.get(path)
+    expect review.json_at("wording") == json.encode(reworded_trek())
+    expect review.json_at("other_wording") == json.encode(trek())
+  })
+}

@@ -17,7 +17,7 @@ import ./intake
 import ./ledger { free_slots, has_same_ads, is_old, Ledger, old_ids, Ruling }
 import ./orders { Order, Ruled }
 import ./resending { Prepared }
-import ./state { adds_one_ad, has_aged, resent_ad, State }
+import ./state { adds_one_ad, has_aged, resent_ad, sellers_part, State }
 import ./views { Paging }
 
 // An appeal as a moderator sees it.

@@ -6,7 +6,7 @@ import server/store
 import ./access
 import ./ad { Ad, Category }
 import ./appeal { Appeal }
-import ./entry { Verdict }
+import ./entry { Entry, Verdict }
 import ./ledger { free_slots, is_old, Ledger }
 import ./matching { Finding }
 import ./parts { Part }
@@ -219,14 +219,16 @@ fn is_sellers_change(before: Ledger, after: Ledger, now: Moment) -> Bool {
   })
 }
 
-// A moderator adds one ruling in their own name, and posts, deletes and moves nothing.
+// A moderator adds one ruling in their own name, and posts, deletes, moves and corrects nothing.
 fn is_ruling_by(moderator: Str, before: Ledger, after: Ledger) -> Bool {
   adds_ruling_by(moderator, before, after)
     and after.entries.size == before.entries.size
-    and every at, was in before.entries {
-      entry = after.entries[at]
-      entry.id == was.id and entry.is_removed == was.is_removed and entry.moved_at == was.moved_at
-    }
+    and every at, was in before.entries { sellers_part(after.entries[at]) == sellers_part(was) }
+}
+
+// Returns what only an ad's seller may change.
+pub fn sellers_part(entry: Entry) -> (Text, Category, Bool, Bool, Moment?) {
+  (entry.id, entry.category, entry.is_split, entry.is_removed, entry.moved_at)
 }
 
 fn adds_ruling_by(moderator: Str, before: Ledger, after: Ledger) -> Bool {
@@ -234,13 +236,14 @@ fn adds_ruling_by(moderator: Str, before: Ledger, after: Ledger) -> Bool {
     and after.rulings[before.rulings.size].moderator == moderator
 }
 
-// One ad is posted within the limit, none is deleted or moved, and only old records are dropped.
+// One ad is posted within the limit, none is deleted, moved or corrected, and only old records are
+// dropped.
 pub fn adds_one_ad(before: Ledger, after: Ledger, now: Moment) -> Bool {
   posted = after.entries.last() else return false
   kept = before.entries.filter(entry => not is_old(entry, now))
-  after.entries.map(entry => (entry.id, entry.is_removed, entry.moved_at))
-      == kept.map(entry => (entry.id, entry.is_removed, entry.moved_at))
-        + [(posted.id, false, none)]
+  after.entries.map(sellers_part) == kept.map(sellers_part) + [sellers_part(posted)]
+    and not posted.is_removed
+    and posted.moved_at is none
     and (posted.is_held_back
       or posted.slots() == 0
       or after.slots_used(posted.category, now) <= free_slots)

@@ -70,7 +70,7 @@ test "a ledger is changed by its seller, or by another's ruling" {
   expect not is_allowed("mo", state => put_ledger(edit state, "mo", 1))
 }
 
-type Extra = nothing | post | delete | move | rule_again
+type Extra = nothing | post | delete | move | correct | rule_again
 
 test "a moderator rules in their own name, and does nothing else to the seller's ads" {
   (user_id, extra) = (each("mo", "moira"), each(Extra.all))
@@ -84,6 +84,7 @@ test "a moderator rules in their own name, and does nothing else to the seller's
       _ = kept.submit(Arrival { id: "b", category: :sports, fingerprint: "b", at, repeats: [none] })
     :delete => kept.remove(0, at)
     :move => kept.move_to_top(0, at)
+    :correct => kept.recategorize(0, :garden, Moment.epoch())
     :rule_again => _ = kept.rule(kept.count_ruling(0, 1, "mo", at), is_priced: false)
   }
 
@@ -170,6 +171,7 @@ type Slip =
   | no_ruling
   | second_ad
   | deletes_an_ad
+  | corrects_an_ad
   | drops_a_record
 
 fn Ledger.post(edit self, id: Str, items: Size, at: Moment) {
@@ -196,6 +198,7 @@ test "a grant posts the held-back ad that was appealed, and nothing else" {
   }
 
   if slip is :deletes_an_ad { kept.remove(0, at) }
+  if slip is :corrects_an_ad { kept.recategorize(0, :garden, at) }
   if slip is :second_ad { kept.post("second", 1, at) }
   kept.post("again", 1, at)
   granted = Grant { slots_restored: 0, resent: "again" }

@@ -40,12 +40,8 @@ proof fn forgets_the_same(a: [Entry], b: [Entry], now: Moment) {
   require has_same_ads(a, b)
   decreases a.size
 
-  claim a
-      .filter(entry => not is_old(entry, now))
-      .map(entry => (entry.id, entry.is_removed, entry.moved_at))
-    == b
-      .filter(entry => not is_old(entry, now))
-      .map(entry => (entry.id, entry.is_removed, entry.moved_at))
+  claim a.filter(entry => not is_old(entry, now)).map(sellers_part)
+    == b.filter(entry => not is_old(entry, now)).map(sellers_part)
 
   if a.size > 0 { forgets_the_same(a[..a.size - 1], b[..b.size - 1], now) }
 }

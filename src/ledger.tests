@@ -335,6 +335,7 @@ type Step =
   | post_bundle(wording: Few, like: Few?, other_like: Few?)
   | remove(Few)
   | move(Few)
+  | correct(Few, is_sports: Bool)
   | wait(Days)
   | same(Few, Few, item: Bool)
   | different(Few, Few)
@@ -358,6 +359,14 @@ data Slot {
 }
 
 test "without rulings, the ledger agrees with a plain list of slots" (steps: List<Step>) {
+  compare_with_slots(steps)
+}
+
+test "it agrees over long runs too, which fill the categories" {
+  for seed in 0..200 { compare_with_slots(long_walk(seed)) }
+}
+
+fn compare_with_slots(steps: [Step]) {
   var ledger = Ledger(), slots = List<Slot>(), today = 0
   for step in steps {
     now = day(today)
@@ -412,6 +421,24 @@ test "without rulings, the ledger agrees with a plain list of slots" (steps: Lis
           slots[slot].may_move = today + 7
         }
       }
+      :correct(back, is_sports) => {
+        at = ledger.recent(back) else continue
+        category: Category = if is_sports { :sports } else { :garden }
+        slot = slots.find_where(each => each.listed == some(at)) else {
+          expect ledger.recategorize(at, category, now) fails :not_listed
+          continue
+        }
+
+        is_full = slots.count(each => each.is_sports == is_sports) == 3
+        if today >= slots[slot].ends - 30 + 1 {
+          expect ledger.recategorize(at, category, now) fails :too_late
+        } else if is_full and slots[slot].is_sports != is_sports {
+          expect ledger.recategorize(at, category, now) fails :over_limit
+        } else {
+          ledger.recategorize(at, category, now)
+          slots[slot].is_sports = is_sports
+        }
+      }
       :wait(days) => {
         today += days
         slots.retain(slot => today < slot.ends)
@@ -423,6 +450,9 @@ test "without rulings, the ledger agrees with a plain list of slots" (steps: Lis
     expect ledger.slots_used(:garden, day(today)) == slots.count(slot => not slot.is_sports)
     listed = slots.filter_map(slot => slot.listed).sorted().map(at => ledger.entries[at].id)
     expect ledger.listed(day(today)) == listed
+    for slot in slots {
+      expect (ledger.entries[slot.listed else continue].listed_under() is :sports) == slot.is_sports
+    }
   }
 }
 
@@ -489,6 +519,20 @@ fn Ledger.expect_to_hold(self, ruling: Ruling, now: Moment) {
   }
 }
 
+// No ad's times, verdict or status have changed, and no listed ad but this one has changed lists.
+fn Ledger.expect_only_moved(self, before: Ledger, moved: Size, now: Moment) {
+  expect @all_slots(now) == before.all_slots(now)
+  for at, was in before.entries {
+    entry = @entries[at]
+    expect @top_at(entry) == before.top_at(was) and @next_move_at(entry) == before.next_move_at(was)
+    expect entry.ends_at() == was.ends_at() and entry.verdict() == was.verdict()
+    expect @status(entry, now) == before.status(was, now)
+    if at != moved and @status(entry, now) is :listed {
+      expect entry.listed_under() == was.listed_under()
+    }
+  }
+}
+
 fn take_steps(steps: [Step]) {
   var ledger = Ledger(), now = day(0)
   for number, step in steps {
@@ -507,6 +551,11 @@ fn take_steps(steps: [Step]) {
       }
       :remove(back) => ledger.remove(ledger.recent(back) else continue, now) catch _ {}
       :move(back) => ledger.move_to_top(ledger.recent(back) else continue, now) catch _ {}
+      :correct(back, is_sports) => {
+        at = ledger.recent(back) else continue
+        ledger.recategorize(at, if is_sports { :sports } else { :garden }, now) catch _ {}
+        ledger.expect_only_moved(before, at, now)
+      }
       :wait(days) => now = now + 24h * days
       else => {
         ruling = (ledger.ruling_in(step, now) catch _ { none }) else continue
@@ -531,23 +580,26 @@ test "no mix of posts and rulings does harm" (steps: List<Step>) { take_steps(st
 // Generated lists are mostly short, so this also takes long walks.
 test "no long run of posts and rulings does harm" {
   set_time_limit(120s)
-  for seed in 0..400 {
-    var rng = random.new(u64(seed))
-    take_steps(List.filled_by(80, _ => {
-      (a, b) = (rng.below(6), rng.below(6))
-      like: Few? = if rng.below(2) == 0 { none } else { b }
-      match rng.below(12) {
-        0..=2 => Step.post(a, rng.below(2) == 0, like)
-        3 => :post_bundle(a, like, if a < 3 { none } else { rng.below(6) })
-        4 => :remove(a)
-        5 => :move(a)
-        6 | 7 => :wait(rng.below(17))
-        8 => :same(a, b, rng.below(4) == 0)
-        9 | 10 => :different(a, b)
-        else => :count(a, b % 3)
-      }
-    }))
-  }
+  for seed in 0..400 { take_steps(long_walk(seed)) }
+}
+
+fn long_walk(seed: Int) -> List<Step> {
+  var rng = random.new(u64(seed))
+  List.filled_by(80, _ => {
+    (a, b) = (rng.below(6), rng.below(6))
+    like: Few? = if rng.below(2) == 0 { none } else { b }
+    match rng.below(14) {
+      0..=2 => Step.post(a, rng.below(2) == 0, like)
+      3 => :post_bundle(a, like, if a < 3 { none } else { rng.below(6) })
+      4 => :remove(a)
+      5 => :move(a)
+      6 | 7 => :wait(rng.below(17))
+      8 => :same(a, b, rng.below(4) == 0)
+      9 | 10 => :different(a, b)
+      11 => :count(a, b % 3)
+      else => :correct(a % 3, b < 3)
+    }
+  })
 }
 
 // `sources` has the earlier ad that each one is taken to repeat. The ads come two days apart, each
@@ -965,4 +1017,32 @@ test "a correction brings together a bundle that a ruling has mixed, for good" {
   expect ledger.in_use(day(0)) == "garden 1, hobbies 2"
   expect ledger.rule_pair("c", "b", (1, 0), day(0)) == 1
   expect ledger.entry("c 2").listed_under() is :hobbies
+}
+
+test "nobody posts and corrects their way to more than three items on one list" {
+  categories = [Category.sports, Category.garden, Category.hobbies]
+  for seed in 0..300 {
+    var ledger = Ledger(), rng = random.new(u64(seed))
+    for number in 0..25 {
+      category = categories[rng.below(3)]
+      match (rng.below(5), ledger.recent(rng.below(6))) {
+        (0 | 1, some(at)) => ledger.recategorize(at, category, day(0)) catch _ {}
+        (2, some(at)) => _ = ledger.reword("{number}", ledger.entries[at].id, day(0), category)
+        else => {
+          proposed = List.filled_by(1 + rng.below(3), _ => {
+            if rng.below(2) == 0 { none } else { ledger.proposal(rng.below(6)) }
+          })
+
+          _ = ledger.post("{number}", category, day(0), proposed)
+        }
+      }
+
+      // Each item on a list has its slot there.
+      for entry in ledger.entries.filter(each => ledger.status(each, day(0)) is :listed) {
+        expect entry.things().all(thing => thing.category == entry.listed_under())
+      }
+
+      expect categories.all(each => ledger.slots_used(each, day(0)) <= 3)
+    }
+  }
 }

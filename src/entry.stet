@@ -114,9 +114,12 @@ fn Entry.lead(self) -> read Item {
 // How many slots the ad takes, or would if it weren't held back.
 pub fn Entry.slots(self) -> Int { @items.count(item => item.takes_slot()) }
 
-pub fn Entry.slots_held(self, category: Category, now: Moment) -> Int {
-  if @is_held_back or now >= @posted_at + term { return 0 }
+pub fn Entry.slots_in(self, category: Category) -> Int {
   @items.count(item => item.takes_slot() and item.thing.category == category)
+}
+
+pub fn Entry.slots_held(self, category: Category, now: Moment) -> Int {
+  if not @is_held_back and now < @posted_at + term { @slots_in(category) } else { 0 }
 }
 
 pub fn Entry.offers(self, thing: Thing) -> Bool {
@@ -181,7 +184,7 @@ pub spec fn owns_its_things(entry: Entry) -> Bool {
     if item.source is :own {
       item.thing.first_item.ad == entry.id
         and item.thing.first_item.index == index
-        and item.thing.category == entry.category
+        and (item.thing.category == entry.category or entry.is_split)
         and item.thing.since == entry.posted_at
     }
   }

@@ -9,6 +9,7 @@ part upgrade
 part versions
 part weeks
 part proofs/counts
+part proofs/moves
 part proofs/slots
 part proofs/sources
 
@@ -397,6 +398,7 @@ pub fn Ledger.submit(edit self, arrival: Arrival) -> Entry {
 
   is_over_limit = entry.slots() > 0 and @slots_used(category, now) + entry.slots() > free_slots
   entry.is_held_back = entry.is_mixed or is_over_limit
+  proof pays_in_one_category(entry)
   @entries.push(entry)
   entry
 }

@@ -127,9 +127,14 @@ pub fn Ledger.rule(
   }
 
   // Unless it's a count of an ad with other versions, that's in the misjudged ad's category alone.
+  // But a split bundle has its slots in several.
   spec is_alone = not (old self).counts_versions(ruling)
   spec correction = (old self).correction_for(ruling, scores) else ruling
-  claim if succeeds and is_alone and (old self).find(correction.ad.id) is some(ruled) {
+  claim if succeeds
+      and is_alone
+      and (old self).find(correction.ad.id) is some(ruled)
+      and owns_its_things((old @entries)[ruled])
+      and not (old @entries)[ruled].is_split {
     every category: Category {
       (old self).slots_used(category, ruling.at) - @slots_used(category, ruling.at)
         == if category == (old @entries)[ruled].category { result } else { 0 }
@@ -245,6 +250,8 @@ pub fn Ledger.rule(
   }
 
   prove is_itemized == (is_priced or is_counted(fix.ad.fingerprint, @rulings))
+  proof pays_in_one_category(misjudged)
+  proof pays_in_one_category(corrected)
   spec slots_left = corrected.slots()
   spec was_sound = is_sound(@entries, ruling.at) and names_later_ad_first(ruling, @entries)
   prove if was_sound {
@@ -294,7 +301,7 @@ pub fn Ledger.rule(
     restored
       == if misjudged.is_held_back { 0 } else { misjudged.slots() - after.entries[at].slots() }
   } by {
-    one_category_differs(self, after, misjudged.category, ruling.at)
+    one_ad_differs(@entries, after.entries, at, ruling.at)
   }
 
   prove if ruling.decision is :items(count) and @bounds_after_count(at, count).has(at) {
@@ -415,7 +422,7 @@ fn Ledger.follow_sources(edit self) {
 
 fn Ledger.following_sources(self, stale: Entry) -> Entry {
   claim follows_sources(result, stale, @entries)
-  claim result.slots() == stale.slots()
+  claim takes_the_same(result, stale)
 
   var entry = copy stale
   for edit item in entry.items {
@@ -455,11 +462,15 @@ pub spec fn has_same_ads(a: [Entry], b: [Entry]) -> Bool {
 
 spec fn has_same_slots(a: [Entry], b: [Entry]) -> Bool {
   a.size == b.size and every at in 0..a.size {
-    a[at].slots() == b[at].slots()
-      and a[at].category == b[at].category
+    takes_the_same(a[at], b[at])
       and a[at].posted_at == b[at].posted_at
       and a[at].is_held_back == b[at].is_held_back
   }
+}
+
+spec fn takes_the_same(a: Entry, b: Entry) -> Bool {
+  a.slots() == b.slots()
+    and every category: Category { a.slots_in(category) == b.slots_in(category) }
 }
 
 proof fn one_entry_differs(a: [Entry], b: [Entry], at: Size, category: Category, now: Moment) {

@@ -5,12 +5,12 @@ part of ledger
 spec fn paid_by(entries: [Entry], bounds: Map<Size, Bounds>, now: Moment) -> [Thing] {
   claim every thing: Thing {
     result.has(thing) == any at, entry in entries {
-      bounds.has(at) and is_held(entry, entry.category, now) and holds_slot_for(entry, thing)
+      bounds.has(at) and is_held(entry, now) and holds_slot_for(entry, thing)
     }
   }
 
   last = entries.last() else return []
-  own = if bounds.has(entries.size - 1) { held_by(last, last.category, now) } else { [] }
+  own = if bounds.has(entries.size - 1) { held_by(last, now) } else { [] }
   paid_by(entries[..entries.size - 1], bounds, now) + own
 }
 
@@ -184,7 +184,7 @@ proof fn pays_for_no_more(entries: [Entry], last: Size, bounds: Map<Size, Bounds
   require is_in_order(entries, now), last < entries.size
   require any item in entries[last].items { item.takes_slot() }
   require every at, version in entries {
-    if bounds.has(at) and is_held(version, version.category, now) {
+    if bounds.has(at) and is_held(version, now) {
       if at < last {
         shares_slots_of(entries[last], version.items)
       } else {
@@ -244,18 +244,30 @@ spec fn last_payer(entries: [Entry], bounds: Map<Size, Bounds>, now: Moment) -> 
 }
 
 spec fn is_paying(entry: Entry, now: Moment) -> Bool {
-  is_held(entry, entry.category, now) and any item in entry.items { item.takes_slot() }
+  is_held(entry, now) and any item in entry.items { item.takes_slot() }
 }
 
 spec fn slots_in_all(entries: [Entry], now: Moment) -> Int {
-  entries.sum(entry => entry.slots_held(entry.category, now))
+  entries.sum(entry => all_held_by(entry, now))
 }
 
 proof fn adds_up_categories(entries: [Entry], now: Moment) {
   claim Category.all.sum(category => slots_taken(entries, category, now))
     == slots_in_all(entries, now)
 
-  if entries.size > 0 { adds_up_categories(entries[..entries.size - 1], now) }
+  last = entries.last() else return
+  adds_up_categories(entries[..entries.size - 1], now)
+  adds_up_items(last.items)
+}
+
+proof fn adds_up_items(items: [Item]) {
+  claim Category.all.sum(category => {
+    items.count(
+      item => item.source is :own and not item.is_folded and item.thing.category == category
+    )
+  }) == items.count(item => item.takes_slot())
+
+  if items.size > 0 { adds_up_items(items[..items.size - 1]) }
 }
 
 // If no other ad's slots change, the seller's use changes by as much as the versions' does.

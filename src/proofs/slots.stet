@@ -25,21 +25,43 @@ proof fn has_a_holder(entries: [Entry], at: Int, item: Item, now: Moment) {
   if offering.source is not :own { has_a_holder(entries, from, offering, now) }
 }
 
-spec fn held_by(entry: Entry, category: Category, now: Moment) -> [Thing] {
-  claim result.size == entry.slots_held(category, now)
-  claim every thing: Thing {
-    result.has(thing) == (is_held(entry, category, now) and holds_slot_for(entry, thing))
+spec fn held_by(entry: Entry, now: Moment) -> [Thing] {
+  claim result.size == all_held_by(entry, now)
+  claim every category: Category {
+    result.count(thing => thing.category == category) == entry.slots_held(category, now)
   }
 
-  if is_held(entry, category, now) { slotted(entry.items) } else { [] }
+  claim every thing: Thing {
+    result.has(thing) == (is_held(entry, now) and holds_slot_for(entry, thing))
+  }
+
+  if is_held(entry, now) { slotted(entry.items) } else { [] }
 }
 
-spec fn is_held(entry: Entry, category: Category, now: Moment) -> Bool {
-  not entry.is_held_back and entry.category == category and now < entry.posted_at + term
+spec fn is_held(entry: Entry, now: Moment) -> Bool {
+  not entry.is_held_back and now < entry.posted_at + term
+}
+
+spec fn all_held_by(entry: Entry, now: Moment) -> Int {
+  if is_held(entry, now) { entry.slots() } else { 0 }
+}
+
+// An ad that isn't split has all of its slots in its own category.
+proof fn pays_in_one_category(entry: Entry) {
+  claim if owns_its_things(entry) and not entry.is_split {
+    every category: Category {
+      entry.slots_in(category) == if category == entry.category { entry.slots() } else { 0 }
+    }
+  }
 }
 
 spec fn slotted(items: [Item]) -> [Thing] {
   claim result.size == items.count(item => item.takes_slot())
+  claim every category: Category {
+    result.count(thing => thing.category == category)
+      == items.count(item => item.takes_slot() and item.thing.category == category)
+  }
+
   claim every item in items { not item.takes_slot() or result.has(item.thing) }
   claim every thing in result {
     any item in items { item.takes_slot() and item.thing == thing }
@@ -55,36 +77,37 @@ spec fn slotted(items: [Item]) -> [Thing] {
   slotted(items[..items.size - 1]) + if last.takes_slot() { [last.thing] } else { [] }
 }
 
-spec fn all_held(entries: [Entry], category: Category, now: Moment) -> [Thing] {
-  claim result.size == entries.sum(entry => entry.slots_held(category, now))
+spec fn all_held(entries: [Entry], now: Moment) -> [Thing] {
+  claim every category: Category {
+    result.count(thing => thing.category == category)
+      == entries.sum(entry => entry.slots_held(category, now))
+  }
+
   claim every thing: Thing {
-    result.has(thing) == any entry in entries {
-      is_held(entry, category, now) and holds_slot_for(entry, thing)
-    }
+    result.has(thing)
+      == any entry in entries { is_held(entry, now) and holds_slot_for(entry, thing) }
   }
 
   last = entries.last() else return []
-  all_held(entries[..entries.size - 1], category, now) + held_by(last, category, now)
+  all_held(entries[..entries.size - 1], now) + held_by(last, now)
 }
 
-proof fn held_once(entries: [Entry], category: Category, now: Moment) {
+proof fn held_once(entries: [Entry], now: Moment) {
   require is_in_order(entries, now)
 
-  claim all_held(entries, category, now).all_distinct(thing => thing)
+  claim all_held(entries, now).all_distinct(thing => thing)
 
   last = entries.last() else return
-  held_once(entries[..entries.size - 1], category, now)
-  prove every thing in all_held(entries[..entries.size - 1], category, now) {
-    thing.first_item.ad != last.id
-  }
+  held_once(entries[..entries.size - 1], now)
+  prove every thing in all_held(entries[..entries.size - 1], now) { thing.first_item.ad != last.id }
 }
 
-proof fn held_is_offered(entries: [Entry], thing: Thing, category: Category, now: Moment) {
-  require is_in_order(entries, now), all_held(entries, category, now).has(thing)
+proof fn held_is_offered(entries: [Entry], thing: Thing, now: Moment) {
+  require is_in_order(entries, now), all_held(entries, now).has(thing)
 
   accepted = entries.filter(entry => not entry.is_held_back)
   claim is_offered(thing, accepted.flat_map(entry => entry.items))
-  claim thing.category == category and now < thing.since + term
+  claim now < thing.since + term
 }
 
 proof fn counts_running_things(entries: [Entry], category: Category, now: Moment) {
@@ -95,8 +118,8 @@ proof fn counts_running_things(entries: [Entry], category: Category, now: Moment
     things_in(items).filter(thing => thing.category == category and now < thing.since + term)
   claim entries.sum(entry => entry.slots_held(category, now)) == running.size
 
-  held = all_held(entries, category, now)
-  held_once(entries, category, now)
+  held = all_held(entries, now).filter(thing => thing.category == category)
+  held_once(entries, now)
   prove every at, entry in entries {
     every item in entry.items {
       if not entry.is_held_back
@@ -111,9 +134,7 @@ proof fn counts_running_things(entries: [Entry], category: Category, now: Moment
   }
 
   prove every thing in running { held.has(thing) }
-  prove every thing in held { running.has(thing) } by {
-    held_is_offered(entries, thing, category, now)
-  }
+  prove every thing in held { running.has(thing) } by { held_is_offered(entries, thing, now) }
 
   pigeonhole(running, thing => thing, held)
   pigeonhole(held, thing => thing, running)
@@ -147,12 +168,11 @@ proof fn has_same_wait(entry: Entry, original: Entry, entries: [Entry], weeks: [
   }
 }
 
-// If the use changes in one category alone, the total changes by as much.
-proof fn one_category_differs(a: Ledger, b: Ledger, changed: Category, now: Moment) {
-  require every category: Category {
-    category == changed or a.slots_used(category, now) == b.slots_used(category, now)
-  }
+// If one ad's slots change, the total changes by as much.
+proof fn one_ad_differs(a: [Entry], b: [Entry], at: Size, now: Moment) {
+  require a.size == b.size, at < a.size
+  require every i in 0..a.size { i == at or all_held_by(a[i], now) == all_held_by(b[i], now) }
 
-  claim a.all_slots(now) - b.all_slots(now)
-    == a.slots_used(changed, now) - b.slots_used(changed, now)
+  claim slots_in_all(a, now) - slots_in_all(b, now)
+    == all_held_by(a[at], now) - all_held_by(b[at], now)
 }

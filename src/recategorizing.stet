@@ -24,9 +24,15 @@ pub fn Ledger.recategorize(edit self, at: Size, category: Category, now: Moment)
   claim if succeeds { @entries[at].listed_under() == category }
   claim if is_sound(old @entries, now) { is_sound(@entries, now) }
 
-  // Nobody corrects their way over the limit, or to a free slot.
+  // Nobody corrects their way over the limit, or to a free slot, and nobody is refused room that
+  // they have.
   claim every each: Category {
     slots_taken(@entries, each, now) <= max(3, slots_taken(old @entries, each, now))
+  }
+
+  claim if fails Refusal.over_limit and is_sound(old @entries, now) {
+    arriving = things_in(was.items).count(thing => thing.category != category)
+    slots_taken(old @entries, category, now) + arriving > 3
   }
 
   claim slots_in_all(@entries, now) == slots_in_all(old @entries, now)
@@ -53,6 +59,7 @@ pub fn Ledger.recategorize(edit self, at: Size, category: Category, now: Moment)
   if ad.listed_under() == category { return }
 
   after = Ledger { ..self, entries: @entries.map(entry => recategorized(entry, ad, category)) }
+  proof if is_sound(@entries, now) { needs_room_for(@entries, after.entries, ad, category, now) }
   if after.slots_used(category, now) > free_slots { fail Refusal.over_limit }
   proof moving_adds_no_slot(@entries, after.entries, ad, category, now)
   proof if is_sound(@entries, now) {

@@ -46,6 +46,70 @@ proof fn moving_adds_no_slot(
   }
 }
 
+// The category gains no more slots than the ad has things elsewhere.
+proof fn needs_room_for(
+  before: [Entry],
+  after: [Entry],
+  ad: Entry,
+  category: Category,
+  now: Moment,
+) {
+  require is_in_order(before, now), are_moved(after, before, ad, category)
+
+  arriving = things_in(ad.items).filter(thing => thing.category != category)
+  claim slots_taken(after, category, now) <= slots_taken(before, category, now) + arriving.size
+
+  gains_what_arrives(before, after, ad, category, now)
+  held_once(before, now)
+  pigeonhole(
+    all_held(before, now).filter(thing => arrives(thing, ad, category)),
+    thing => thing,
+    arriving,
+  )
+}
+
+spec fn arrives(thing: Thing, ad: Entry, category: Category) -> Bool {
+  is_offered(thing, ad.items) and thing.category != category
+}
+
+proof fn gains_what_arrives(
+  before: [Entry],
+  after: [Entry],
+  ad: Entry,
+  category: Category,
+  now: Moment,
+) {
+  require are_moved(after, before, ad, category)
+  decreases before.size
+
+  claim slots_taken(after, category, now) - slots_taken(before, category, now)
+    == all_held(before, now).count(thing => arrives(thing, ad, category))
+
+  last = before.size - 1
+  if last < 0 { return }
+  gains_what_arrives(before[..last], after[..last], ad, category, now)
+  items_gain_what_arrives(before[last].items, after[last].items, ad, category)
+}
+
+proof fn items_gain_what_arrives(before: [Item], after: [Item], ad: Entry, category: Category) {
+  require after.size == before.size,
+    every at, item in before {
+      after[at].takes_slot() == item.takes_slot()
+        and (not item.takes_slot() or after[at].thing == moved(item.thing, ad, category))
+    }
+
+  decreases before.size
+
+  claim after.count(item => item.takes_slot() and item.thing.category == category)
+      - before.count(item => item.takes_slot() and item.thing.category == category)
+    == slotted(before).count(thing => arrives(thing, ad, category))
+
+  last = before.size - 1
+  if last >= 0 {
+    items_gain_what_arrives(before[..last], after[..last], ad, category)
+  }
+}
+
 // A running thing is known by its first item, which holds its slot.
 proof fn is_the_only_one(entries: [Entry], ad: Entry, now: Moment) {
   require is_sound(entries, now), entries.has(ad), ad.is_running(now)

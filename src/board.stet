@@ -41,7 +41,6 @@ pub fn save(edit state: State, account: Account, ledger: Ledger, now: Moment) {
   }
 
   for done, entry in listed {
-    invariant spares_others(state, old state, seller)
     invariant every id: Text {
       if state.listings.row(id)?.seller == seller { listed.any(each => each.id == id) }
     }

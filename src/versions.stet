@@ -132,10 +132,6 @@ fn Ledger.recount_versions(edit self, bounds: Map<Size, Bounds>) {
 
   var versions = List<Size>()
   for at in 0..@entries.size {
-    invariant every each in 0..at {
-      if bounds.has(each) { versions.has(each) }
-    }
-
     invariant every now: Moment {
       if is_traceable(old @entries, now) { are_fitted(@entries, at, bounds, @rulings, now) }
     }

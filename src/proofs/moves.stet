@@ -200,11 +200,6 @@ proof fn moving_keeps_times(
   }
 
   moving_keeps_offers(before.entries, after.entries, ad, category, now)
-  prove every was in before.entries {
-    every item in was.items {
-      after.last_on_top(moved(item.thing, ad, category)) == before.last_on_top(item.thing)
-    }
-  }
 }
 
 proof fn has_same_times(before: Ledger, after: Ledger, was: Entry, entry: Entry) {

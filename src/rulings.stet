@@ -304,6 +304,14 @@ pub fn Ledger.rule(
     one_ad_differs(@entries, after.entries, at, ruling.at)
   }
 
+  // This step spares the claim about the misjudged ad's category a long search.
+  prove if is_alone and owns_its_things(misjudged) and not misjudged.is_split {
+    every category: Category {
+      misjudged.slots_held(category, ruling.at) - after.entries[at].slots_held(category, ruling.at)
+        == if category == misjudged.category { restored } else { 0 }
+    }
+  }
+
   prove if ruling.decision is :items(count) and @bounds_after_count(at, count).has(at) {
     restored
       == paid_by(@entries, @bounds_after_count(at, count), ruling.at).size

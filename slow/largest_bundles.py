@@ -4,7 +4,7 @@ items, in three scripts. Meanwhile another seller's writes have to stay quick. I
 again, but has the last one held back, and sent again by a grant.
 
 Run it with the built server's path in PROGRAM. It takes a few minutes."""
-import json, os, random, subprocess, tempfile, threading, time, urllib.request
+import json, os, random, subprocess, tempfile, threading, time, urllib.error, urllib.request
 
 PORT = os.environ.get("PORT", "8123")
 SCRIPTS = {"latin": (0x61, 0x7B), "han": (0x4E00, 0x6000), "hangul": (0xAC00, 0xD000)}
@@ -83,13 +83,24 @@ def send_bundles(script, admin, is_appealed):
         assert len(neighbor_times) == 197 and max(neighbor_times) < 0.5
         return
 
+    # A correction goes through every version before it finds that twelve items don't fit.
+    began = time.monotonic()
+    try:
+        call("PUT", f"/ads/{ids[-1]}/category", {"category": "garden"}, seller)
+        raise AssertionError("twelve items were moved")
+    except urllib.error.HTTPError as refusal:
+        assert json.load(refusal)["error"] == "over_limit"
+        print(f"{script}: refused correction {time.monotonic() - began:.2f} s")
+
     # The last version takes over the first one's slots, and then gives them back.
     rulings = [count(ids[-1], 12), count(first, 1), count(ids[-1], 1)]
     assert [outcome["slots_restored"] for outcome, _ in rulings] == [0, 0, 11]
+    reply, correction = call("PUT", f"/ads/{ids[-1]}/category", {"category": "garden"}, seller)
+    assert (reply["status"], reply["ad"]["category"]) == ("listed", "garden"), reply
     ruling = max(took for _, took in rulings)
     reads = [("/moderation/ads?limit=200", admin), (f"/moderation/ads/{ids[-1]}", admin), ("/ads?limit=200", seller)]
     read = max(call("GET", path, None, token)[1] for path, token in reads)
-    print(f"{script}: post {max(times):.2f} s, neighbor {max(neighbor_times):.2f} s, ruling {ruling:.2f} s, read {read:.2f} s")
+    print(f"{script}: post {max(times):.2f} s, neighbor {max(neighbor_times):.2f} s, ruling {ruling:.2f} s, correction {correction:.2f} s, read {read:.2f} s")
     assert len(neighbor_times) == 198 and max(neighbor_times) < 0.5
 
 

@@ -55,11 +55,23 @@ fn main() {
   longest_reason = asked.put("reason", "𝄞".repeat(500)).finish()
   opened = api.post_json<Appeal>("/ads/{latest}/appeals", longest_reason)
 
-  // The ads and the appeal are really on the disk.
+  // A correction isn't a submission, so it's allowed once the 200 are used up.
+  correction = web.Request {
+    method: "PUT",
+    body: :bytes("application/json", `{"category":"garden"}`),
+  }
+
+  _ = api.request("/ads/{latest}/category", correction)
+
+  // The ads, the appeal and the correction are really on the disk.
   _ = exec.stop(server, :kill, 0s)
   server = start()
   if api.get_json<Listed>("/ads?limit=200").ads.size != 200 { panic("an ad is lost") }
-  listed = api.get_json<Listed>("/categories/sports/ads").ads
+  if not api.get_json<Listed>("/categories/sports/ads").ads.is_empty() {
+    panic("the ad didn't move")
+  }
+
+  listed = api.get_json<Listed>("/categories/garden/ads").ads
   if listed != [Entry { id: latest }] { panic("the list is wrong") }
   if api.get_json<Appeals>("/appeals").appeals != [opened] { panic("the appeal is lost") }
 

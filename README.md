@@ -60,6 +60,14 @@ Its limit: that's a guess. If a true rewording scored lower than the wrong match
 parted, so one item is listed twice and the other stays down. A moderator can mend that by ruling the
 misjudged ad `different` from the one that it repeats, and then the wrongly parted pair `same`.
 
+### Correcting a category
+A seller can move a listed ad to another category, in the first 24 hours of its 30 days. Its slots go
+with it, and so do its later edits and reposts. It keeps its id, wording, verdict, times, rulings and
+appeals, and it isn't a submission.
+
+It's refused as `not_listed`, and then `too_late`. Asking for the category that it's in then changes
+nothing. Last, it's refused as `over_limit` if the new category hasn't room for all of its slots.
+
 ### Appeals
 A seller appeals one of their ads by asking for a ruling, with a reason. The appeal is `open` until
 it's `granted`, `rejected` or `withdrawn`, or has `expired` because its ad is 30 days old.
@@ -82,7 +90,7 @@ it's `granted`, `rejected` or `withdrawn`, or has `expired` because its ad is 30
     ADMIN_NAME=admin ADMIN_PASSWORD='a long admin password' tmp/main
 
 It listens on `HOST` and `PORT` (127.0.0.1:8080), and keeps its data in the folder `DATA` (data/).
-Once it has saved there, a build from before appeals can't read it. In another shell:
+Once it has saved there, a build from before categories could be corrected may refuse the data. In another shell:
 
     url=http://127.0.0.1:8080
     field() { python3 -c "import json, sys; print(json.load(sys.stdin)['$1'])"; }
@@ -111,6 +119,7 @@ Once it has saved there, a build from before appeals can't read it. In another s
 | | `GET /ads`, `GET /ads/:id` | Their ads, each with its `verdict`, `status` and `next_move_at` |
 | | `DELETE /ads/:id` | Takes an ad off the list |
 | | `POST /ads/:id/top` | Moves an ad to the top, or gets 409 `too_soon` |
+| | `PUT /ads/:id/category` | Takes a `category`, moves the ad and its slots there, and returns the ad |
 | | `GET /allowance` | The slots in use in each category, and when they end |
 | | `POST /ads/:id/appeals` | Takes `asks`, which is a ruling, and a `reason` of up to 500 characters |
 | | `GET /appeals`, `DELETE /appeals/:id` | Lists their appeals, latest first, or withdraws an open one |
@@ -144,7 +153,8 @@ so. Nothing checks that of a ledger as it's read from the disk.
 
 **Slots**
 - No submission takes a seller past three slots in a category. One is held back just if it would, or
-  if its items have their slots in several categories and no running ad offers them all.
+  if its items have their slots in several categories and no running ad offers them all. A bundle that a
+  correction has split counts for that only while it's listed.
 - A submission that isn't held back goes on the list where all its items have their slots, or else on
   that of a running ad that offers them all.
 - The count of slots in use is the number of items that took a slot there in the last 30 days. That's
@@ -164,6 +174,13 @@ so. Nothing checks that of a ledger as it's read from the disk.
 - An edit or a repost of a single ad has that ad's `next_move_at`, and so does a bundle that's posted
   again whole. Keeping an ended ad's week changes only the new items' own, and nothing else
   in a submission changes an earlier ad's.
+
+**Correcting a category**
+- It changes no ad's `posted_at`, `top_at`, `next_move_at`, `ends_at` or `status`.*
+- Afterward the ad is listed under the category that was asked for. If that's another one, all of its
+  things are there too. The seller uses as many slots in all as before.
+- It takes nobody past three slots in a category, and is refused as `over_limit` only if it would.*
+- It's `not_listed`, `too_late` or does nothing just as described above. A refusal changes nothing.
 
 **What a ruling gives back**
 - `slots_restored` is exactly what the seller's use falls by, in all categories together. A refused
@@ -221,8 +238,9 @@ so. Nothing checks that of a ledger as it's read from the disk.
   grant that posts an ad, which also deletes the records that are 90 days old. Only the seller or a
   moderator changes a listing. A seller's own change keeps within the limit, and leaves the rulings
   alone unless it deletes the whole ledger, as leaving does. A moderator's adds one ruling in their
-  own name to someone else's ledger, deletes and moves nothing, and posts only by a grant. These are
-  checked on every change too.
+  own name to someone else's ledger, deletes and moves nothing, and posts only by a grant. It
+  leaves alone the category that each ad was sent or corrected to, though a ruling that joins or parts
+  ads can change which list they're on. These are checked on every change too.
 - The stored scores and phrases, and other sellers' submissions, ledgers and appeals, make no difference
   to the reply or refusal that a seller gets from the `/ads`, `/allowance` and `/appeals` routes
   (src/privacy.stet). That stops at the handlers in src/selling.stet, which have to pass the real
@@ -252,7 +270,9 @@ of each ad.
   a grant makes the ruling that was asked for, and whether a direct one is that. That an appeal is
   deleted with its account or its ad's record.
 - That an ad that's posted again after its end waits out its week, and that `different` lifts that.
-- That posting alone never puts more than three of a seller's items on one list.
+- That posting and correcting categories never put more than three of a seller's items on one list.
+- That a corrected ad keeps its verdict, its appeals and the ends of its slots, and is on one public
+  list. That its edits, reposts and counts go to its new category, and no other listed ad moves.
 - That upgrading a ledger from before ads had versions changes none of its ads or rulings.
 - That a thing is listed in one ad at a time, and the public list's order, contents and end dates.
 - That the whole server shows nobody another seller's unlisted ads or rulings, by running it with

@@ -149,6 +149,12 @@ does. Those marked * also assume that no id is used twice, and that the clock is
 those terms a new ledger is sound (src/soundness.stet), and each of its methods is proved to keep it
 so. Nothing checks that of a ledger as it's read from the disk.
 
+A *ledger* is one seller's ads and rulings. A *thing* is one item for sale, however many ads have
+offered it, and it's *running* for its 30 days. A *copy* has the same letters, digits and currency
+signs as another ad, in its title, description and location. The proofs are about things as the service
+has told them apart. Whether those are the seller's real items is only tested, and REVIEWS.md has
+cases where they aren't.
+
 ### Proved
 
 **Slots**
@@ -157,23 +163,24 @@ so. Nothing checks that of a ledger as it's read from the disk.
   correction has split counts for that only while it's listed.
 - A submission that isn't held back goes on the list where all its items have their slots, or else on
   that of a running ad that offers them all.
-- The count of slots in use is the number of items that took a slot there in the last 30 days. That's
-  just the number of running things that the seller's ads offer there, each counted once.*
+- The count of slots in use in a category is the number of running things that the seller's ads offer
+  there, each counted once.*
 - A submission adds to that count what its `slots` says, or nothing if it's held back. So an
   edit or a repost leaves it as it was. Deleting an ad frees no slot.
-- An ad with the same fingerprint as a running one is never new, and takes no slot.
+- A copy of a running ad is never new, and takes no slot.
 - A bundle that has ended or was held back is still a bundle when it's sent again. If it takes a
   slot, it shares each one that its items still have. This leaves out a wording with a ruling on it.*
 - When `board.save` stores a ledger, as today's routes all do, the seller's rows on the public list
   become just the ads that the ledger has listed.
 
 **Waiting periods**
-- An ad moves to the top only if each thing in it has waited out its first week, and a week since any
-  ad that offers it last moved. `next_move_at` is exactly when that is. A thing's first week begins
-  when it's new, unless it keeps an ended ad's. Which things do is only tested.
+- A seller can move an ad to the top only if each thing in it has waited out its first week, and a week
+  since any ad that offers it last moved. `next_move_at` is exactly when that is. A thing's first week
+  begins when it's new, unless it keeps an ended ad's. Which things do is only tested.
 - An edit or a repost of a single ad has that ad's `next_move_at`, and so does a bundle that's posted
-  again whole. Keeping an ended ad's week changes only the new items' own, and nothing else
-  in a submission changes an earlier ad's.
+  again whole. That they keep its place on the list too is only tested.
+- A submission changes no earlier ad's `next_move_at`. If it keeps an ended ad's week, that's for its
+  own new items alone.
 
 **Correcting a category**
 - It changes no ad's `posted_at`, `top_at`, `next_move_at`, `ends_at` or `status`.*
@@ -183,8 +190,8 @@ so. Nothing checks that of a ledger as it's read from the disk.
 - It's `not_listed`, `too_late` or does nothing just as described above. A refusal changes nothing.
 
 **What a ruling gives back**
-- `slots_restored` is exactly what the seller's use falls by, in all categories together. A refused
-  ruling changes nothing.
+- `slots_restored` is exactly what the seller's use falls by, in all categories together, before any
+  held-back ad is sent again. A refused ruling changes nothing.
 - A count changes the slots of none but the ad and those that were found to be its versions. Any
   other ruling changes those of one ad alone, and gives back 0 if that one was held back.
 - `same` gives back one slot, or none if the items were one thing already.
@@ -207,6 +214,9 @@ so. Nothing checks that of a ledger as it's read from the disk.
   proved that they take no fewer slots than that. The number of things in a copy, or in a version
   that's over 30 days old, isn't covered. And finding which ads are versions is only tested.
 
+For a count, that's all about how many slots. It isn't proved that a lower one drops the right items,
+or that the ad stays on its list after a higher one, and neither is always so (REVIEWS.md).
+
 **That a ruling holds**
 - It's never dropped from its ledger, and is overturned only by a ruling on the same pair, or by
   another count of the same ad.
@@ -216,10 +226,14 @@ so. Nothing checks that of a ledger as it's read from the disk.
   This leaves out a clash with a `different`, with a later `same` on that item, or with a count
   that's less than its number of `same` rulings. Rule 6 in NOTES.md gives the order in a clash.
 
-**Titles,** for a submission that's no copy, has no ruling on its wording, and isn't judged a bundle
-- A listed item stays up if each of its versions is a single item that the titles tell from it.
-- It's never new if it scores as a match for a running ad that's off the list, whatever the titles,
-  as long as that ad was shortlisted for comparison.
+**Titles**
+- A submission doesn't take down a listed item if the titles tell it from every ad that has offered
+  that item, and none of those ads is a bundle.
+- A submission is never new if it scores as a match for a running ad that's off the list, whatever the
+  titles, as long as that ad was shortlisted for comparison.
+
+Both leave out a submission that's a copy, has a ruling on its wording, or is judged a bundle. They
+also leave out one whose prices read as a bundle, even if its verdict is `edit`.
 
 **Appeals**
 - Only its seller opens or withdraws an appeal, and only a moderator who isn't its seller answers it.
@@ -238,9 +252,9 @@ so. Nothing checks that of a ledger as it's read from the disk.
   grant that posts an ad, which also deletes the records that are 90 days old. Only the seller or a
   moderator changes a listing. A seller's own change keeps within the limit, and leaves the rulings
   alone unless it deletes the whole ledger, as leaving does. A moderator's adds one ruling in their
-  own name to someone else's ledger, deletes and moves nothing, and posts only by a grant. It
-  leaves alone the category that each ad was sent or corrected to, though a ruling that joins or parts
-  ads can change which list they're on. These are checked on every change too.
+  own name to someone else's ledger, and posts only by a grant. It doesn't delete an ad, move it to
+  the top or correct its category as its seller would. But the ruling itself, even a count, can change
+  which ads are listed, their places and which list they're on. These are checked on every change too.
 - The stored scores and phrases, and other sellers' submissions, ledgers and appeals, make no difference
   to the reply or refusal that a seller gets from the `/ads`, `/allowance` and `/appeals` routes
   (src/privacy.stet). That stops at the handlers in src/selling.stet, which have to pass the real
@@ -272,11 +286,12 @@ of each ad.
 - That an ad that's posted again after its end waits out its week, and that `different` lifts that.
 - That posting and correcting categories never put more than three of a seller's items on one list.
 - That a corrected ad keeps its verdict, its appeals and the ends of its slots, and is on one public
-  list. That its edits, reposts and counts go to its new category, and no other listed ad moves.
+  list. That its edits and reposts go to its new category, and no other listed ad moves. So do its
+  counts, but not a higher count on a later edit that was sent elsewhere (REVIEWS.md).
 - That upgrading a ledger from before ads had versions changes none of its ads or rulings.
 - That a thing is listed in one ad at a time, and the public list's order, contents and end dates.
 - That the whole server shows nobody another seller's unlisted ads or rulings, by running it with
   and without them.
-- Crashes and simultaneous requests. slow/ has a script for the costliest history that the limits
-  allow, where a submission, or a grant that sends one, takes about a second. It can take twice that
-  while ended ads' weeks run.
+- Crashes and simultaneous requests. slow/ has a script for 200 versions of a full-size bundle,
+  where a submission, or a grant that sends one, takes about a second. It can take twice that while
+  ended ads' weeks run.

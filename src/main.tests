@@ -1603,3 +1603,46 @@ test "an appeal's wordings show the categories that they were sent or corrected 
     expect review.json_at("other_wording") == json.encode(trek())
   })
 }
+
+fn ad_in(category: Category, title: Str, description: Str, pounds: Int) -> Ad {
+  Ad { ..sample(title, description, pounds), category }
+}
+
+// Returns an ad's verdict, `items` and `slots`, as in "bundle 2 0".
+fn judged(reply: Reply) -> Text {
+  "{reply.text_at("verdict")} {reply.int_at("items")} {reply.int_at("slots")}"
+}
+
+const desk = "Desk £40. Solid oak, with three drawers."
+const lamp = "Lamp £10. Brass, with a green shade."
+
+fn desk_and_lamp() -> Ad { ad_in(:furniture, "Desk and lamp", "{desk} {lamp}", 50) }
+
+test "a deleted bundle that comes back with its items swapped is a repost of both" with scenarios {
+  with_server(() => {
+    ann = sign_up("ann")
+    first = submit(ann, desk_and_lamp())
+    expect ann.delete("/ads/{first.text_at("id")}").status() == 204
+
+    wait(day)
+    again = submit(ann, ad_in(:other, "Desk and lamp", "{lamp} {desk}", 50))
+    expect judged(again) == "bundle 2 0" and listed(:furniture) == [again.text_at("id")]
+    for field in ["top_at", "next_move_at"] { expect again.text_at(field) == first.text_at(field) }
+    expect slots_used(ann, :furniture) == 2 and slots_used(ann, :other) == 0
+  })
+}
+
+test "a bundle in one paragraph is cut down for nothing" with scenarios {
+  (ad, expected) = each(
+    (Ad { ..desk_and_lamp(), description: "Desk £40. {lamp}" }, "bundle 2 0"),
+    (ad_in(:furniture, "Lamp", "Brass, with a green shade.", 10), "edit 1 0"),
+    (ad_in(:furniture, "Desk", "Solid oak, with three drawers.", 40), "edit 1 0"),
+  )
+  with_server(() => {
+    ann = sign_up("ann")
+    _ = posted(ann, desk_and_lamp())
+    again = submit(ann, ad)
+    expect judged(again) == expected and listed(:furniture) == [again.text_at("id")]
+    expect slots_used(ann, :furniture) == 2
+  })
+}

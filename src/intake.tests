@@ -546,3 +546,42 @@ test "whatever an ad says, other capitals, spacing or punctuation get it no slot
     }
   }
 }
+
+table Piece | pounds: Int | about: Str {
+  desk      | 40          | "Solid oak, with three drawers"
+  lamp      | 10          | "Brass, with a green shade"
+  bookcase  | 25          | "Five adjustable shelves. Slightly scratched"
+}
+
+table Stop    | mark: Str {
+  period      | "."
+  exclamation | "!"
+  semicolon   | ";"
+}
+
+data Mention { piece: Piece, is_described: Bool }
+data Notice { mentions: [Mention; 3], has_greeting: Bool, stop: Stop }
+
+// `between` goes between its items. If it has only one, it's an ad for that alone.
+fn Notice.ad(self, between: Str) -> Ad {
+  var seen = List<Piece>(), items = List<Text>()
+  if @has_greeting { items.push("Emigrating next month{@stop.mark}") }
+  for Mention { piece, is_described } in @mentions {
+    if seen.has(piece) { continue }
+    seen.push(piece)
+    about = if is_described { " {piece.about}{@stop.mark}" } else { "" }
+    items.push("{piece.name} £{piece.pounds}{@stop.mark}{about}")
+  }
+
+  if seen is [one] { return sample(one.name, one.about, one.pounds) }
+  sample("Furniture", items.join(between), 50)
+}
+
+test "a bundle in one paragraph gets the answers that it gets with each item on a line" (
+  notices: List<Notice>,
+) {
+  var in_paragraphs = Seller(), in_lines = Seller()
+  for notice in notices.first_items(6) {
+    expect in_paragraphs.post(notice.ad(" ")) == in_lines.post(notice.ad("\n"))
+  }
+}

@@ -55,8 +55,11 @@
   winter coat".
 - In telling titles apart, a number that isn't a price is a word, and is never taken for a typo.
 - Filler words, synonyms and price talk are English. Other languages are compared word for word.
-- A price's name is the words since the price before it, or those after it on a line like "$40 desk,
-  $10 lamp". The words of a rate aren't a name, and "$40. A year old" isn't a rate.
+- In telling whether prices make a bundle, a price's name is the words since the price before it, or
+  those after it on a line like "$40 desk, $10 lamp". The words of a rate aren't a name, and "$40. A
+  year old" isn't a rate.
+- A saved bundle's items are matched by the names that they'd be given today (README.md), though
+  moderators see the `parts` that were saved.
 - A price that's in both the title and the description is read where the description has it, unless
   the title is a bundle by itself.
 - Lines that end in a number with no currency ("Desk: 40") are prices too, if the ad's price is one

@@ -50,6 +50,17 @@ Its limits: two named prices that aren't for sale still look like a bundle, as i
 new tyres £200". And "Bike": "Only $120. Helmet $20" is one item. A moderator can rule otherwise on
 either.
 
+### Which words name a bundle's item
+A bundle's items are matched by their names, and a name is usually the words before a price on its
+line. But where a line prices several items, **each begins with the sentence that has its price**,
+as if that began a line. So "Desk £40. Solid oak. Lamp £10. Brass." has a "Desk" and a "Lamp". A
+sentence ends at any of . ! ? ; | • 。 and one that names nothing, like "Only £10", is named by all the
+words since the last price.
+
+Its limit: "Desk. Solid oak, £40. Lamp. Brass, £10." has a "Solid oak" and a "Brass". And in "Desk
+£40, solid oak, lamp £10" the second is a "solid oak, lamp". Such an item may not be recognized in
+other words, until a moderator rules the two `same`.
+
 ### Which match a ruling undoes
 Two ads are *versions* if they offer just the same items, leaving counts aside. When two single ads
 are ruled `different`, and only other versions join them, **the match with the lowest score on the

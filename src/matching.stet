@@ -171,7 +171,7 @@ fn candidates_of(known: Earlier, whole: Offer) -> List<Candidate> {
     }
   }
 
-  for index, part in known.parts {
+  for index, part in parts.renamed(known.parts, known.ad) {
     thing = known.things[index] else continue
     candidates.push(Candidate {
       items: [items[index]],

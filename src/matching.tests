@@ -88,6 +88,13 @@ test "a bundle is recognized without its prices, and so is one of its items" {
   expect repeats(sample("Brass lamp", "Works well.", 10), earlier) == "0.1"
 }
 
+test "a bundle that was saved with a sentence in an item's name is matched by today's names" {
+  saved = lot("Desk $40. Solid oak, with three drawers. Lamp $10.")
+  var earlier = as_earlier([saved])
+  earlier[0].parts[1].name = "Solid oak, with three drawers. Lamp"
+  expect repeats_among(lot("{saved.description} Thanks."), earlier) == "0.0 0.1"
+}
+
 test "an ad that gains a priced extra keeps its slot" {
   grown = Ad { ..bike(), description: "{bike().description}\nYours today at $120\nHelmet $20" }
   expect repeats(grown, [bike()]) == "0.0 new"

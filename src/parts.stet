@@ -39,7 +39,7 @@ data Rate { period: Period, end: Size }
 
 // Returns no parts for an ad that offers one item, however many prices it mentions.
 pub fn of(ad: Ad) -> List<Part> {
-  (priced, listed) = (with_currency(ad), in_price_list(ad))
+  (priced, listed) = (with_currency(ad, is_bundle: true), in_price_list(ad))
   if priced.size >= 2 and (listed.size >= 2 or prices_make_bundle(ad)) {
     return copy priced.first_items(max_parts)
   }
@@ -47,14 +47,27 @@ pub fn of(ad: Ad) -> List<Part> {
   if listed.size >= 2 { copy listed.first_items(max_parts) } else { [] }
 }
 
+// Returns a saved bundle's parts by the names that they'd be given now, so that its edits match it.
+// A name used to take in the sentences about the item before.
+pub fn renamed(saved: [Part], ad: Ad) -> List<Part> {
+  if not saved.any(part => has_sentence_end(part.name)) { return copy saved }
+  priced = with_currency(ad, is_bundle: true).first_items(max_parts)
+  if priced.map(part => part.cents) == saved.map(part => part.cents) {
+    copy priced
+  } else {
+    copy saved
+  }
+}
+
 // Returns what each price seems to be for, whether or not they make a bundle.
-pub fn with_currency(ad: Ad) -> List<Part> {
+pub fn with_currency(ad: Ad, is_bundle: Bool = false) -> List<Part> {
   text = "{ad.title}\n{ad.description}"
   all = words.split(text)
   marked = without_remarks(prices_in(text, all), text, all)
   prices = without_title_repeats(marked, all, ad.title.size)
   var parts = List<Part>()
-  for named in with_names(prices, all, all) {
+  found = with_names(prices, all, all)
+  for at, named in found {
     Named { price, from, to } = named
 
     // In "Also a helmet for $20", the ad's own item has no price in the text.
@@ -63,11 +76,38 @@ pub fn with_currency(ad: Ad) -> List<Part> {
       parts.push(Part { name: ad.title, cents: ad.price_cents })
     }
 
-    name = text[all[from + (also else 0)].start..all[to - 1].end]
-    parts.push(Part { name, cents: price.cents })
+    var first = from + (also else 0)
+    if is_bundle and shares_a_line(found, at, all) and to == price.first {
+      first = sentence_start(text, all, first, price) else first
+    }
+
+    parts.push(Part { name: text[all[first].start..all[to - 1].end], cents: price.cents })
   }
 
   parts
+}
+
+// Whether the price at `at` is on one line with another.
+fn shares_a_line(found: [Named], at: Size, all: [Word]) -> Bool {
+  [at - 1, at + 1].any(other => {
+    neighbor = found.get(other) else return false
+    line_start_of(all, neighbor.price) == line_start_of(all, found[at].price)
+  })
+}
+
+// In a paragraph, an item begins with the sentence that has its price, if that names anything.
+// Returns that sentence's first word, if it's after `from`.
+fn sentence_start(text: Str, all: [Word], from: Size, price: Price) -> Size? {
+  for at in reverse from + 1..price.first + 1 {
+    if not has_sentence_end(text[all[at - 1].end..all[at].start]) { continue }
+    return if names_item(all[at..price.first]) { at } else { none }
+  }
+
+  none
+}
+
+fn has_sentence_end(text: Str) -> Bool {
+  text.chars.any(c => c is '.' | '!' | '?' | ';' | '|' | '•' | '。')
 }
 
 // Leaves out the asides, and the prices that nothing names. `naming` is `all`, perhaps with more

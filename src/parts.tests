@@ -26,6 +26,17 @@ expect found("Bike", "Rides well. Also a helmet for $20") == "Bike=12000; Also a
 expect found("Clearance", "Desk, paid $400, now $40\nLamp $10\n$45 for both")
   == "Desk, paid $400, now=4000; Lamp=1000"
 
+test "in a paragraph, a name begins with its price's sentence, if that names anything" {
+  (description, names) = each(
+    ("Moving house. Desk $40. Solid oak! Lamp $10. Brass.", "Desk=4000; Lamp=1000"),
+    ("Desk. Oak. $40. Lamp. Brass. Only $10.", "Desk. Oak=4000; Lamp. Brass. Only=1000"),
+    ("$40 desk. Solid oak. $10 lamp. Brass.", "desk. Solid oak=4000; lamp. Brass=1000"),
+    ("Desk. Oak, $40\nLamp. Brass, $10", "Desk. Oak=4000; Lamp. Brass=1000"),
+    ("Desk. Oak, $40. Lamp. Brass, $10", "Oak=4000; Brass=1000"),  // This is the rule's limit.
+  )
+  expect found("Moving sale", description) == names
+}
+
 test "an item with several prices is one item" {
   description = each(
     "Was $200, now $120",
@@ -120,7 +131,7 @@ test "prices make a bundle only when two of one kind have names" (
     kinds = mentions.filter(it => it.is_named()).map(it => it.rate.map(rate => rate.1))
     is_bundle = kinds.any(kind => kinds.count(other => other == kind) >= 2)
     drawn_ad = sample("Red bike", text, 10)
-    counted = with_currency(drawn_ad)
+    counted = with_currency(drawn_ad, is_bundle: true)
     expect of(drawn_ad) == if is_bundle and counted.size >= 2 { counted } else { [] }
 
     // The count can miss an item on a line with a remark such as "paid £13 a year".

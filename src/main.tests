@@ -1646,3 +1646,48 @@ test "a bundle in one paragraph is cut down for nothing" with scenarios {
     expect slots_used(ann, :furniture) == 2
   })
 }
+
+fn astra() -> Ad {
+  ad_in(:vehicles, "Vauxhall Astra", "New clutch £400, new tyres £180. Diesel estate.", 2500)
+}
+
+test "a car that's counted as one item stays up beside another with the same repairs"
+    with scenarios {
+  with_server(() => {
+    (ann, admin) = (sign_up("ann"), log_in("admin"))
+    ad = Ad { ..focus(), category: :vehicles }
+    var first = posted(ann, ad)
+    expect count_items(admin, first, 1) == 1
+    if each(false, true) {
+      edited = submit(ann, ad_in(:vehicles, ad.title, "{ad.description} Two keys.", 1450))
+      expect judged(edited) == "edit 1 0"
+      first = edited.text_at("id")
+    }
+
+    second = submit(ann, astra())
+    id = second.text_at("id")
+    expect judged(second) == "bundle 2 2"
+    expect listed(:vehicles) == [id, first] and slots_used(ann, :vehicles) == 3
+    expect admin.get("/moderation/ads/{id}").json_at("findings.0.is_match") == "false"
+    expect count_items(admin, id, 1) == 1 and listed(:vehicles) == [id, first]
+  })
+}
+
+test "two cars that are both still bundles are left to their scores" with scenarios {
+  with_server(() => {
+    ann = sign_up("ann")
+    _ = posted(ann, Ad { ..focus(), category: :vehicles })
+    second = submit(ann, astra())
+    expect judged(second) == "bundle 2 0" and listed(:vehicles) == [second.text_at("id")]
+  })
+}
+
+test "a car that was held back spares a counted one when it's sent again" with scenarios {
+  with_server(() => {
+    (ann, admin) = (sign_up("ann"), log_in("admin"))
+    (first, civic) = (posted(ann, focus()), posted(ann, car("Honda Civic", 3000, :sports)))
+    ad = sample("Vauxhall Astra", "New clutch £400, new tyres £180, new battery £90.", 2500)
+    expect submit(ann, ad).status() == 202 and count_items(admin, first, 1) == 1
+    expect judged(submit(ann, ad)) == "bundle 3 3" and listed() == [civic, first]
+  })
+}

@@ -585,3 +585,51 @@ test "a bundle in one paragraph gets the answers that it gets with each item on 
     expect in_paragraphs.post(notice.ad(" ")) == in_lines.post(notice.ad("\n"))
   }
 }
+
+fn Seller.count(edit self, id: Str, count: ItemCount) {
+  ledger = @if_counted(@account.ledger(@state).position(id), count) else panic("refused")
+  board.save(edit @state, @account, ledger, @now)
+}
+
+type Model = focus | astra | civic
+type Repairs = unpriced | priced | with_battery | only_tyres
+
+// The titles tell any two models apart, though their ads are nearly the same.
+data Car { model: Model, repairs: Repairs, has_keys: Bool }
+
+fn Car.ad(self) -> Ad {
+  repairs = match @repairs {
+    :unpriced => "New clutch, new tyres."
+    :priced => "New clutch $450, new tyres $200."
+    :with_battery => "New clutch $450, new tyres $200, new battery $90."
+    :only_tyres => "New tyres $200."
+  }
+
+  keys = if @has_keys { " Two keys." } else { "" }
+  sample("Silver hatchback {@model.name}", "{repairs} Drives well, long MOT.{keys}", 450)
+}
+
+test "an ad that's counted as one item, or its edit, stays up whatever other model is posted" (
+  first: Car,
+  edits: List<(Repairs, Bool)>,
+  counted: u8,
+  others: List<Car>,
+) {
+  var seller = Seller()
+  _ = seller.post(first.ad())
+  for (repairs, has_keys) in edits.first_items(3) {
+    _ = seller.post(Car { ..first, repairs, has_keys }.ad())
+  }
+
+  (version, last) = (Int(counted) % seller.sent, "{seller.sent - 1}")
+  seller.count("{version}", 1)
+
+  // The listed ad needs a count of its own if it offers anything else.
+  entries = seller.account.ledger(seller.state).entries
+  if entries[seller.sent - 1].things() != entries[version].things() { seller.count(last, 1) }
+
+  for other in others.first_items(4).filter(car => car.model != first.model) {
+    _ = seller.post(other.ad())
+    expect seller.listed().has(last)
+  }
+}

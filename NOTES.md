@@ -30,6 +30,8 @@
 15. A grant posts only the ad that I appealed, and only as I could have myself.
 16. Correcting my ad's category changes none of its times.
 17. My ad is on one list at a time, and only I can correct its category.
+18. My ad that's counted as one item isn't taken down by posting one that the titles tell from it.
+    Rules 2 and 6 come first: a copy of an earlier version replaces it, as does one ruled the `same`.
 
 ## Other rules that a user would notice
 
@@ -50,7 +52,9 @@
   An ad that the titles rule out (README.md) is passed over.
 - Each version of a listed item is compared by itself, so a submission repeats the item if it
   matches any version that the titles don't tell it from. They can tell it from an ad for the item
-  alone, but never from the item's line in a bundle.
+  alone, but never from the item's line in a bundle. If the item is counted as one, though, telling it
+  from the listed ad is enough.
+- An edit that adds a price to a counted ad has one more item, so it's a bundle until it's counted too.
 - A title word may be found inside a longer one, so "Mens winter coat" is an edit of a listed "Womens
   winter coat".
 - In telling titles apart, a number that isn't a price is a word, and is never taken for a typo.
@@ -77,7 +81,7 @@
   that match each other, if the titles tell it from either. Nor does it join a listed item that the
   titles tell it from, if its title has a word that none of the joined ads has.
 - A wording that had several items last time has at least as many when it's sent again, and isn't
-  charged for those that still have a slot.
+  charged for those that still have a slot, unless rule 18 now keeps it from repeating them.
 - Sellers see which ads theirs repeats, but not the scores or phrases.
 
 ### The list
@@ -171,7 +175,7 @@
 - A submission gets 409 `busy`, and has to be sent again, if it would be judged against more than 30
   ads that it wasn't compared with beforehand, as when that many arrive meanwhile. If a slot ends or
   a moderator rules meanwhile, or the week of an ended ad that it's close to runs out, all of the
-  seller's ads count toward that.
+  seller's ads count toward that. So they do if an item gains or loses rule 18's protection from it.
 - A grant or a ruling that sends an ad again gets `busy` in the same way, and then changes nothing.
   Its own ruling doesn't count as one that was made meanwhile.
 - If another of the seller's ads arrives while a bundle is being compared, the bundle falls back on

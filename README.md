@@ -29,6 +29,9 @@ an edit.
   phrases, and `is_match` is false however high its score.
 - Copies and rulings come first. An item that's off the list, and the items of a bundle, are matched
   by their scores alone.
+- **An ad that's counted as one item has more protection, and so do its edits.** While it's listed, a
+  submission that the titles tell from it doesn't repeat it, even one with several prices, and even
+  by way of another version. Two ads that are both still bundles are left to their scores.
 
 Its limits: swapping a title word while the ad is listed costs a slot, until a moderator rules the
 two `same`. And a word can be found by chance, as "table" is in "cable", or "mens coat" in "womens

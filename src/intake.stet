@@ -23,6 +23,7 @@ pub data Shortlist {
   seen_turns: Int,
   seen_rulings: Int = 0,
   made_at: Moment = Moment.epoch(),
+  spared: List<Thing> = [],
 }
 
 // Turns count from 1, so this has every entry.
@@ -38,10 +39,25 @@ fn shortlist_in(ledger: Ledger, state: State, account: Account, ad: Ad, now: Mom
   // The change will refuse this ad. Nothing has been ruled out, in case there's room again by then.
   if ledger.is_flooded(now) { return everything }
   wordings = account.wordings(state, to_compare(ledger, ad, everything, now))
-  (_, judgment) = judge(ledger, wordings, ad, now)
-  unended = judge_unended(ledger, wordings, judgment, ad, now)
+  spared = spared_by(ad, ledger, state, account, now)
+  (_, judgment) = judge(ledger, wordings, spared, ad, now)
+  unended = judge_unended(ledger, wordings, spared, judgment, ad, now)
   closest = judgment.closest_ads() + (unended?.closest_ads() else [])
-  Shortlist { closest, seen_turns: ledger.turns, seen_rulings: ledger.rulings.size, made_at: now }
+  Shortlist {
+    closest,
+    seen_turns: ledger.turns,
+    seen_rulings: ledger.rulings.size,
+    made_at: now,
+    spared,
+  }
+}
+
+// Returns the things that are counted as one item, and whose listed ad the titles tell from this
+// one. It goes by the list of a week ago, so as to have the ads whose weeks may still be running.
+fn spared_by(ad: Ad, ledger: Ledger, state: State, account: Account, now: Moment) -> List<Thing> {
+  ledger.counted_as_one(now - waiting_period)
+    .filter(entry => matching.are_told_apart(ad, account.wording(state, entry.id).ad))
+    .flat_map(entry => entry.things())
 }
 
 // The same for an ad that's sent in one change with a ruling, which would leave the ledger `ruled`.
@@ -103,7 +119,7 @@ pub fn decide(
   // No ad is refused for what it says.
   claim {
     before = account.ledger(state)
-    seen_turns = short.as_of(before, now).seen_turns
+    seen_turns = short.as_of(before, spared_by(ad, before, state, account, now), now).seen_turns
     fails == (before.is_flooded(now) or before.entries.count(entry => entry.turn > seen_turns) > 30)
   }
 
@@ -112,14 +128,15 @@ pub fn decide(
     fail error.conflict("You've sent too many ads in 30 days.", code: "too_many_submissions")
   }
 
-  current = short.as_of(ledger, now)
+  spared = spared_by(ad, ledger, state, account, now)
+  current = short.as_of(ledger, spared, now)
   if ledger.entries.count(entry => entry.turn > current.seen_turns) > max_unseen {
     fail error.conflict("You've sent too many ads at once. Send this one again.", code: "busy")
   }
 
   forgotten = ledger.forget_old(now)
   wordings = account.wordings(state, to_compare(ledger, ad, current, now))
-  submission = admit(edit ledger, wordings, id, ad, now)
+  submission = admit(edit ledger, wordings, spared, id, ad, now)
   Admission { ledger, submission, forgotten }
 }
 
@@ -230,7 +247,14 @@ fn to_compare(ledger: Ledger, ad: Ad, short: Shortlist, now: Moment) -> List<Tex
 }
 
 // Judges the ad, and adds it to the ledger.
-fn admit(edit ledger: Ledger, wordings: [Wording?], id: Str, ad: Ad, now: Moment) -> Submission {
+fn admit(
+  edit ledger: Ledger,
+  wordings: [Wording?],
+  spared: [Thing],
+  id: Str,
+  ad: Ad,
+  now: Moment,
+) -> Submission {
   // A listed item stays up if the titles tell the submission from each of its versions.
   claim if goes_by_wording(old ledger, ad.fingerprint(), parts.of(ad), now)
       and result.first_verdict is not :bundle {
@@ -267,10 +291,18 @@ fn admit(edit ledger: Ledger, wordings: [Wording?], id: Str, ad: Ad, now: Moment
   claim ledger.entries.last()?.verdict() == result.first_verdict
   claim result.ad == ad and is_posted(ledger.entries, (old ledger).entries, id, now)
 
-  (priced, judgment) = judge(ledger, wordings, ad, now)
+  (priced, judgment) = judge(ledger, wordings, spared, ad, now)
   Judgment { repeats, .. } = judgment
-  arrival = Arrival { id, category: ad.category, fingerprint: ad.fingerprint(), at: now, repeats }
-  unended = judge_unended(ledger, wordings, judgment, ad, now)
+  arrival = Arrival {
+    id,
+    category: ad.category,
+    fingerprint: ad.fingerprint(),
+    at: now,
+    repeats,
+    spared,
+  }
+
+  unended = judge_unended(ledger, wordings, spared, judgment, ad, now)
   unended_items = unended.map(would => ledger.items_if_unended(arrival, would.repeats))
   entry = ledger.submit(arrival)
   first_verdict = entry.verdict()
@@ -309,6 +341,7 @@ fn admit(edit ledger: Ledger, wordings: [Wording?], id: Str, ad: Ad, now: Moment
 fn judge_unended(
   ledger: Ledger,
   wordings: [Wording?],
+  spared: [Thing],
   judgment: Judgment,
   ad: Ad,
   now: Moment,
@@ -324,12 +357,12 @@ fn judge_unended(
     if lapsed[at] or closest.has(ledger.entries[at].id) { wordings[at] } else { none }
   })
 
-  judge(ledger, recalled, ad, now - waiting_period).1
+  judge(ledger, recalled, spared, ad, now - waiting_period).1
 }
 
-// If a thing or a lapsed ad's week has ended since, or a moderator has ruled, the closest ads may
-// be out of the running, and any other could win.
-fn Shortlist.as_of(self, ledger: Ledger, now: Moment) -> Shortlist {
+// If a thing or a lapsed ad's week has ended since, a moderator has ruled, or other things are now
+// spared, the closest ads may be out of the running, and any other could win.
+fn Shortlist.as_of(self, ledger: Ledger, spared: [Thing], now: Moment) -> Shortlist {
   has_any_ended = ledger.entries.any(entry => {
     entry.items.any(item => item.thing.is_running(@made_at) and not item.thing.is_running(now))
       or (@closest.has(entry.id)
@@ -337,7 +370,12 @@ fn Shortlist.as_of(self, ledger: Ledger, now: Moment) -> Shortlist {
         and not ledger.has_lapsed(entry, now))
   })
 
-  if has_any_ended or ledger.rulings.size != @seen_rulings { everything } else { self }
+  spares_the_same = spared.all(it => @spared.has(it)) and @spared.all(it => spared.has(it))
+  if has_any_ended or ledger.rulings.size != @seen_rulings or not spares_the_same {
+    everything
+  } else {
+    self
+  }
 }
 
 fn Shortlist.has(self, entry: Entry) -> Bool { entry.turn > @seen_turns or @closest.has(entry.id) }
@@ -368,7 +406,13 @@ spec fn is_off_list(entry: Entry, ledger: Ledger, now: Moment) -> Bool {
     and every item in entry.items { item.is_folded or not ledger.is_on_list(item.thing, now) }
 }
 
-fn judge(ledger: Ledger, wordings: [Wording?], ad: Ad, now: Moment) -> (List<Part>, Judgment) {
+fn judge(
+  ledger: Ledger,
+  wordings: [Wording?],
+  spared: [Thing],
+  ad: Ad,
+  now: Moment,
+) -> (List<Part>, Judgment) {
   claim ledger.twin(ad.fingerprint(), now) is not none or result.0 == parts.of(ad)
   claim if goes_by_wording(ledger, ad.fingerprint(), result.0, now)
       and not joins_two_things(result.1.repeats, ledger, now) {
@@ -400,7 +444,7 @@ fn judge(ledger: Ledger, wordings: [Wording?], ad: Ad, now: Moment) -> (List<Par
   fingerprint = ad.fingerprint()
   priced = if ledger.twin(fingerprint, now) is none { parts.of(ad) } else { [] }
   earlier = earlier_ads(ledger, wordings, fingerprint, now)
-  judgment = matching.judge(ad, priced, earlier)
+  judgment = matching.judge(ad, priced, earlier, spared)
   spec is_by_wording = goes_by_wording(ledger, fingerprint, priced, now)
   prove every known in earlier {
     if is_by_wording { is_truthful(known, ledger, wordings, now) }

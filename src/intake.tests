@@ -633,3 +633,35 @@ test "an ad that's counted as one item, or its edit, stays up whatever other mod
     expect seller.listed().has(last)
   }
 }
+
+test "the shortlist gives the right verdict if a counted ad comes or goes meanwhile" (
+  events: List<Event>,
+  counted: Offered,
+  offered: Offered,
+  meanwhile: Event?,
+) {
+  var seller = Seller()
+  for event in events.first_items(8) { seller.take_part_in(event) }
+  seller.count(seller.post(counted.ad()).id, 1)
+  for event in events.last_items(2) { seller.take_part_in(event) }
+  seller.expect_shortlist_to_suffice(offered.ad(), meanwhile)
+}
+
+test "an ad that's counted as one item is spared only while it's listed, and by other titles" {
+  var seller = Seller()
+  focus = Car { model: :focus, repairs: :priced, has_keys: false }
+  seller.count(seller.post(focus.ad()).id, 1)
+  if each(true, false) {
+    seller.delete("0")
+    expect seller.post(Car { ..focus, model: :astra }.ad()).verdict() is :repost
+  } else {
+    expect seller.post(sample("Cars", "{focus.ad().title} $450, van $900")).slots() == 1
+  }
+}
+
+test "a counted item isn't taken down by way of its line in a bundle" {
+  var seller = Seller()
+  _ = seller.post(sample("Bike and helmet", "Bike $120, helmet $20", 140))
+  seller.count(seller.post(sample("Trek bike", "", 120)).id, 1)
+  expect seller.post(sample("Kids bike")).verdict() is :new and seller.listed() == ["1", "2"]
+}

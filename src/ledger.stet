@@ -233,7 +233,8 @@ pub data Arrival {
   category: Category,
   fingerprint: Fingerprint,
   at: Moment,
-  repeats: List<ItemId?>,  // For each of its items, the earlier one that it seems to repeat.
+  repeats: List<ItemId?>,    // For each of its items, the earlier one that it seems to repeat.
+  spared: List<Thing> = [],  // It's known not to offer these, whatever it offered last time.
 } where not repeats.is_empty()
 
 // Returns the running ad that differs from this one only in capitals, spacing or punctuation.
@@ -320,7 +321,8 @@ pub fn Ledger.submit(edit self, arrival: Arrival) -> Entry {
   claim if (old self).is_unsettled(arrival.fingerprint, arrival.at)
       and (old self).last_time(arrival.fingerprint) is some(last_time)
       and last_time.thing_count() > 1 {
-    result.thing_count() >= 2 and pays_for_none_twice(result, last_time.items, old @entries)
+    result.thing_count() >= 2
+      and pays_for_none_twice(result, last_time.items, arrival.spared, old @entries)
   }
 
   // An edit or a repost takes no slot, and no submission restarts a waiting period.
@@ -422,7 +424,7 @@ fn Ledger.entry_for(self, arrival: Arrival) -> Entry {
   if twin is none {
     @follow_versions(edit entry)
     if @last_time(fingerprint) is some(last_time) and last_time.thing_count() > 1 {
-      @follow_last_time(edit entry, last_time)
+      @follow_last_time(edit entry, last_time, arrival.spared)
     }
 
     @follow_precedents(edit entry)
@@ -433,7 +435,7 @@ fn Ledger.entry_for(self, arrival: Arrival) -> Entry {
 
 // A bundle that was held back, or has ended, may not be read or matched as it was then. That
 // mustn't hide any of its items, or charge again for one that still has a slot.
-fn Ledger.follow_last_time(self, edit entry: Entry, last_time: Entry) {
+fn Ledger.follow_last_time(self, edit entry: Entry, last_time: Entry, spared: [Thing]) {
   require last_time.thing_count() > 1
 
   claim entry.thing_count() >= 2
@@ -442,7 +444,7 @@ fn Ledger.follow_last_time(self, edit entry: Entry, last_time: Entry) {
   claim if keeps_apart(old entry, self) { keeps_apart(entry, self) }
   claim if owns_its_things(old entry) { owns_its_things(entry) }
   claim if @is_unsettled(entry.fingerprint, entry.posted_at) and owns_its_things(old entry) {
-    pays_for_none_twice(entry, last_time.items, @entries)
+    pays_for_none_twice(entry, last_time.items, spared, @entries)
   }
 
   entry.recount(max(entry.thing_count(), last_time.thing_count()))
@@ -450,11 +452,11 @@ fn Ledger.follow_last_time(self, edit entry: Entry, last_time: Entry) {
   for index, was in last_time.items {
     invariant if owns_its_things(old entry) { owns_its_things(entry) }
     invariant if @is_unsettled(entry.fingerprint, entry.posted_at) and owns_its_things(old entry) {
-      pays_for_none_twice(entry, last_time.items[..index], @entries)
+      pays_for_none_twice(entry, last_time.items[..index], spared, @entries)
     }
 
     if was.is_folded or not was.thing.is_running(entry.posted_at) { continue }
-    if ruled_out.has(was.thing) { continue }
+    if ruled_out.has(was.thing) or spared.has(was.thing) { continue }
     entry.share_slot(index, first_offer(@entries, was.thing) else continue, was.thing)
   }
 }
@@ -483,12 +485,17 @@ spec fn is_backed(items: [Item], entries: [Entry]) -> Bool {
 }
 
 // If the ad takes a slot, then it shares each one that's still running from the last time.
-spec fn pays_for_none_twice(entry: Entry, last_time: [Item], entries: [Entry]) -> Bool {
+spec fn pays_for_none_twice(
+  entry: Entry,
+  last_time: [Item],
+  spared: [Thing],
+  entries: [Entry],
+) -> Bool {
   every item in entry.items { not item.takes_slot() } or every was in last_time {
     has_slot = was.thing.is_running(entry.posted_at)
       and was.thing.first_item.ad != entry.id
       and any other in entries { not other.is_held_back and other.offers(was.thing) }
-    was.is_folded or not has_slot or entry.offers(was.thing)
+    was.is_folded or not has_slot or spared.has(was.thing) or entry.offers(was.thing)
   }
 }
 

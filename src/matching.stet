@@ -53,14 +53,15 @@ data Candidate {
   // Its ad is for one item, and either their titles tell that from the submission, or this is only
   // the name of one of its prices.
   is_doubtful: Bool,
+  is_spared: Bool = false,  // It's listed, and no submission with this title may repeat it.
 }
 
 // Whether a submission of one item may repeat this. The seller gets the benefit of the doubt while
 // the earlier item is on the list, since a wrong match would take it down.
-fn Candidate.is_open(self) -> Bool { not (@is_listed and @is_doubtful) }
+fn Candidate.is_open(self) -> Bool { not (@is_listed and (@is_doubtful or @is_spared)) }
 
-// `earlier` is in the order of posting.
-pub fn judge(ad: Ad, priced: [Part], earlier: [Earlier]) -> Judgment {
+// `earlier` is in the order of posting. The ad repeats none of the listed things in `spared`.
+pub fn judge(ad: Ad, priced: [Part], earlier: [Earlier], spared: [Thing] = []) -> Judgment {
   // A single item repeats no listed one that the titles tell it from.
   claim if priced.is_empty() and not joins_two_things(result, earlier) {
     every repeat in result.repeats {
@@ -83,7 +84,7 @@ pub fn judge(ad: Ad, priced: [Part], earlier: [Earlier]) -> Judgment {
   }
 
   whole = Offer.of_ad(ad)
-  candidates = candidates_in(earlier, whole)
+  candidates = candidates_in(earlier, whole, spared)
   if priced.is_empty() {
     (quotes, single) = (quotes_in(whole, candidates), as_a_whole(whole, candidates))
     contenders = single.contenders + quotes.contenders
@@ -125,7 +126,7 @@ spec fn is_from(candidate: Candidate, known: Earlier) -> Bool {
 }
 
 // The latest come first, so that they win a tie.
-fn candidates_in(earlier: [Earlier], whole: Offer) -> List<Candidate> {
+fn candidates_in(earlier: [Earlier], whole: Offer, spared: [Thing]) -> List<Candidate> {
   claim every candidate in result {
     any known in earlier {
       is_from(candidate, known)
@@ -143,11 +144,11 @@ fn candidates_in(earlier: [Earlier], whole: Offer) -> List<Candidate> {
   }
 
   var candidates = List<Candidate>()
-  for _, known in reverse earlier { candidates.append(candidates_of(known, whole)) }
+  for _, known in reverse earlier { candidates.append(candidates_of(known, whole, spared)) }
   candidates
 }
 
-fn candidates_of(known: Earlier, whole: Offer) -> List<Candidate> {
+fn candidates_of(known: Earlier, whole: Offer, spared: [Thing]) -> List<Candidate> {
   claim every candidate in result { is_from(candidate, known) }
   claim if is_single(known) and offer.are_told_apart(whole, Offer.of_ad(known.ad)) {
     every candidate in result { candidate.is_doubtful }
@@ -165,7 +166,16 @@ fn candidates_of(known: Earlier, whole: Offer) -> List<Candidate> {
     thing = if known.things.all(each => each == known.things[0]) { known.things[0] } else { none }
     known_whole = Offer.of_ad(known.ad)
     is_doubtful = thing is not none and offer.are_told_apart(whole, known_whole)
-    candidates.push(Candidate { items, thing, offer: known_whole, is_listed, is_doubtful })
+    is_spared = is_listed and spared.any(each => known.things.has(each))
+    candidates.push(Candidate {
+      items,
+      thing,
+      offer: known_whole,
+      is_listed,
+      is_doubtful,
+      is_spared,
+    })
+
     if thing is not none and not is_listed and known.parts.is_empty() {
       candidates.append(by_price_names(known.ad, items, thing))
     }
@@ -179,6 +189,7 @@ fn candidates_of(known: Earlier, whole: Offer) -> List<Candidate> {
       offer: Offer.of_part(known.ad, part),
       is_listed,
       is_doubtful,
+      is_spared: is_listed and spared.has(thing),
     })
   }
 
@@ -231,7 +242,8 @@ fn as_a_whole(whole: Offer, candidates: [Candidate]) -> Judgment {
 fn contenders_among(matches: [Int], candidates: [Candidate]) -> List<Text> {
   var ads = List<Text>(), things = List<Thing?>()
   for at in matches {
-    Candidate { items, thing, is_doubtful, .. } = candidates[at]
+    Candidate { items, thing, is_doubtful, is_spared, .. } = candidates[at]
+    if is_spared { continue }
     if is_doubtful and things.has(thing) { continue }
     ads.push(items[0].ad)
     things.push(thing)
@@ -253,7 +265,9 @@ fn quotes_in(whole: Offer, candidates: [Candidate]) -> Quotes {
       each.1 < candidates.size and candidates[each.1].thing is not none
     }
 
-    if candidate.thing is not none and is_named_in(candidate, whole.whole) {
+    if candidate.thing is not none
+        and not candidate.is_spared
+        and is_named_in(candidate, whole.whole) {
       named.push((-whole.whole.weight_in(candidate.offer.own_words()), at))
     }
   }
@@ -338,7 +352,7 @@ fn by_parts(whole: Offer, offers: [Offer], candidates: [Candidate]) -> Judgment 
   var pairings = List<Pairing>()
   for part, subject in offers {
     for candidate, each in candidates {
-      if each.thing is none { continue }
+      if each.thing is none or each.is_spared { continue }
       pairings.push(Pairing { score: offer.compare(subject, each.offer).score(), part, candidate })
     }
   }
@@ -358,7 +372,8 @@ fn by_parts(whole: Offer, offers: [Offer], candidates: [Candidate]) -> Judgment 
   if chosen.find(none) is some(part) and closest is some(candidate) {
     best = candidates[candidate]
     if best.thing is not none and not is_taken(best, chosen, candidates) {
-      found = finding(part, whole, best)
+      var found = finding(part, whole, best)
+      if best.is_spared { found.is_match = false }
       if found.is_match { chosen[part] = candidate }
       findings.push(found)
     }
@@ -395,8 +410,12 @@ fn is_taken(wanted: Candidate, chosen: [Size?], candidates: [Candidate]) -> Bool
   })
 }
 
+// A spared candidate is the closest only if no other is a match.
 fn find_closest(subject: Offer, candidates: [Candidate]) -> Size? {
-  candidates.find_min_by(candidate => -offer.compare(subject, candidate.offer).score())
+  candidates.find_min_by(candidate => {
+    likeness = offer.compare(subject, candidate.offer)
+    (candidate.is_spared or not likeness.is_match(), -likeness.score())
+  })
 }
 
 fn finding(item: Size, subject: Offer, candidate: Candidate) -> Finding {

@@ -137,6 +137,15 @@ fn Ledger.ruled_count(self, fingerprint: Fingerprint) -> ItemCount? {
   none
 }
 
+// Returns the listed ads that are for one item, where a moderator has counted an ad for it as one.
+pub fn Ledger.counted_as_one(self, now: Moment) -> List<Entry> {
+  counted =
+    @entries.filter(entry => not entry.is_held_back and @ruled_count(entry.fingerprint) == 1)
+  @entries.filter(entry => {
+    counted.any(other => other.offers_all_of(entry)) and @status(entry, now) is :listed
+  })
+}
+
 // Whether the ads that are running agree with the ruling.
 fn Ledger.obeys(self, ruling: Ruling, now: Moment) -> Bool {
   claim result == agrees_with(ruling, self, now)

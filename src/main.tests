@@ -1691,3 +1691,35 @@ test "a car that was held back spares a counted one when it's sent again" with s
     expect judged(submit(ann, ad)) == "bundle 3 3" and listed() == [civic, first]
   })
 }
+
+fn status_of(seller: TestClient, id: Str) -> Text { seller.get("/ads/{id}").text_at("status") }
+
+test "different on an edit lists the bundle that it wrongly replaced" with scenarios {
+  with_server(() => {
+    (ann, admin) = (sign_up("ann"), log_in("admin"))
+    bundle = posted(ann, ad_in(:other, "Bike and helmet", "Bike £120, helmet £20", 140))
+    first = posted(ann, ad_in(:other, "Kids bike", "Blue, 16 inch wheels", 100))
+    edited = posted(ann, ad_in(:other, "Kids bike", "Blue, 16 inch wheels, stabilisers", 100))
+    granted = answer(admin, appealed(ann, edited, different_from(bundle)), true)
+    expect granted.int_at("slots_restored") == -1
+    for _ in 0..2 {
+      expect listed(:other) == [edited, bundle] and status_of(ann, first) == "replaced"
+      expect slots_used(ann, :other) == 3
+      expect rule_on(admin, first, "different", bundle).int_at("slots_restored") == 0
+    }
+  })
+}
+
+test "different on an edit of a bundle lists the ad that it wrongly replaced" with scenarios {
+  with_server(() => {
+    (ann, admin) = (sign_up("ann"), log_in("admin"))
+    oak_one = posted(ann, ad_in(:other, "Oak table", "", 200))
+    title = "Pine bedroom furniture"
+    first = posted(ann, ad_in(:other, title, "Table £150, wardrobe £100", 250))
+    edited = posted(ann, ad_in(:other, title, "Table £140, wardrobe £100", 240))
+    for (id, restored) in [(edited, -1), (first, 0)] {
+      expect rule_on(admin, id, "different", oak_one).int_at("slots_restored") == restored
+      expect listed(:other) == [edited, oak_one] and slots_used(ann, :other) == 3
+    }
+  })
+}

@@ -819,9 +819,16 @@ test "an ad that's the same as an added item stays with it, whichever version ha
 }
 
 // Makes a ruling of `different`, where ad "n" matched its source with `scores[n]`.
-fn Ledger.different_by(edit self, a: Str, b: Str, scores: [Int], at: Moment) -> Int {
+fn Ledger.different_by(
+  edit self,
+  a: Str,
+  b: Str,
+  scores: [Int],
+  at: Moment,
+  is_priced: Bool = false,
+) -> Int {
   by_id = Map.of_pairs(List.filled_by(scores.size, number => ("{number}", scores[number])))
-  @rule(@pair_ruling(@position(a), @position(b), none, "mo", at), is_priced: false, scores: by_id)
+  @rule(@pair_ruling(@position(a), @position(b), none, "mo", at), is_priced, scores: by_id)
 }
 
 test "different is as if the weakest match between two ads had never been made" (
@@ -1044,5 +1051,40 @@ test "nobody posts and corrects their way to more than three items on one list" 
 
       expect categories.all(each => ledger.slots_used(each, day(0)) <= 3)
     }
+  }
+}
+
+// Posts the versions of two ads, "0", "1" and so on, in which each repeats the one before. But the
+// second ad's first version repeats only that many items of the first ad's last.
+fn two_ads(sizes: [Size], versions: [Size], wrongly_shared: Size) -> Ledger {
+  var ledger = Ledger()
+  for at in 0..versions.sum() {
+    shared = if at == 0 { 0 } else if at == versions[0] { wrongly_shared } else { 3 }
+    proposed = List.filled_by(sizes[Int(at >= versions[0])], index => {
+      if index < shared { item("{at - 1}", index) } else { none }
+    })
+
+    expect not ledger.post("{at}", :sports, day(0), proposed).is_held_back
+  }
+
+  ledger
+}
+
+test "different on any versions of two ads pays for each item once, and lists both" (
+  sizes: [Three; 2],
+  versions: [Three; 2],
+  overlap: Three,
+  pairs: List<(Few, Few)>,
+) {
+  // Both ads have to fit in the category while they're wrongly joined.
+  shared = min(overlap, min(sizes[0], sizes[1])).clamp(max(sizes.sum() - 3, 1), 3)
+  var ledger = two_ads([sizes[0], sizes[1]], [versions[0], versions[1]], shared)
+  scores = List.filled_by(versions.sum(), at => if at == versions[0] { 70 } else { 100 })
+  for number, (a, b) in pairs.first_items(4) {
+    (earlier, later) = (a % versions[0], versions[0] + b % versions[1])
+    expect ledger.different_by("{later}", "{earlier}", scores, day(1), is_priced: true)
+      == if number == 0 { -shared } else { 0 }
+    expect ledger.all_slots(day(1)) == sizes.sum()
+    expect ledger.listed(day(1)) == ["{versions[0] - 1}", "{versions.sum() - 1}"]
   }
 }

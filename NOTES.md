@@ -21,7 +21,7 @@
 8. If I delete an ad and post it reworded, a swapped title word doesn't stop it being a repost.
 9. If the titles tell my new item from a listed one, posting it doesn't take the listed one down.
 10. No reply to me has scores or phrases, or anything of another seller's that isn't on the list.
-11. However many versions of my ad are ruled on, I pay for each item once.
+11. However many versions of my ads are ruled on, bundles included, I pay for each item once.
 12. Nobody posts their way to more than three items on one category's list. The exception is the
     seller of a saved bundle, or one that a ruling has mixed, whose items have their slots in several
     categories. They may fill its list's free slots, so that list can have more until the bundle ends.
@@ -116,9 +116,10 @@
 ### Rulings
 - A ruling on a pair corrects the later ad, and a ruling on a copy corrects the ad that it copies.
   The ads that repeat the corrected one follow it.
-- But if only other versions join two single ads, `different` undoes the weakest match between them
+- But if only other versions join two ads, `different` undoes the weakest match between them
   (README.md), and corrects the ad that made it. It's refused if there's none that it may undo. The
   ruling holds for the pair that the moderator named, and the reply shows the later of those.
+- That corrects one ad, so if two bundles share several items, it has to be on the way of each.
 - `same` gives a slot back only on the ad that took it, and not on a rewording of that ad.
 - Two ads are *versions* if they offer just the same items, leaving counts aside. An ad that wasn't
   listed when it was sent is nobody's version.

@@ -65,14 +65,16 @@ Its limit: "Desk. Solid oak, £40. Lamp. Brass, £10." has a "Solid oak" and a "
 other words, until a moderator rules the two `same`.
 
 ### Which match a ruling undoes
-Two ads are *versions* if they offer just the same items, leaving counts aside. When two single ads
-are ruled `different`, and only other versions join them, **the match with the lowest score on the
-way from one to the other is undone**, and the latest on a tie. A copy is never undone, nor is a
-match that a ruling of `same` depends on.
+Two ads are *versions* if they offer just the same items, leaving counts aside. When two ads are
+ruled `different`, and only other versions join them, **the match with the lowest score on the way
+from one to the other is undone**, and the latest on a tie. In a bundle, only the items that the two
+ads share are scored and parted. A copy is never undone, nor is a match that a ruling of `same`
+depends on.
 
 Its limit: that's a guess. If a true rewording scored lower than the wrong match, it's the one that's
 parted, so one item is listed twice and the other stays down. A moderator can mend that by ruling the
-misjudged ad `different` from the one that it repeats, and then the wrongly parted pair `same`.
+misjudged ad `different` from the one that it repeats, and then the wrongly parted pair `same`. An
+edit that adds or drops an item isn't a version, so there the moderator has to name the misjudged ad.
 
 ### Correcting a category
 A seller can move a listed ad to another category, in the first 24 hours of its 30 days. Its slots go

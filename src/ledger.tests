@@ -827,8 +827,10 @@ fn Ledger.different_by(
   at: Moment,
   is_priced: Bool = false,
 ) -> Int {
-  by_id = Map.of_pairs(List.filled_by(scores.size, number => ("{number}", scores[number])))
-  @rule(@pair_ruling(@position(a), @position(b), none, "mo", at), is_priced, scores: by_id)
+  by_item = Map.of_pairs(
+    List.filled_by(scores.size, number => (ItemId { ad: "{number}", index: 0 }, scores[number]))
+  )
+  @rule(@pair_ruling(@position(a), @position(b), none, "mo", at), is_priced, scores: by_item)
 }
 
 test "different is as if the weakest match between two ads had never been made" (
@@ -878,12 +880,21 @@ test "a moderator can mend a wrong guess at the match to undo" {
   expect ledger.listed(day(5)) == ["0", "2"]
 }
 
-test "different corrects the later ad, if it's a bundle or a bundle joins the two" {
+test "different corrects the later ad, if one that's a version of neither joins the two" {
   var ledger = Ledger()
   _ = ledger.post("0", :sports, day(0))
   _ = ledger.post("1", :sports, day(0), [item("0"), none])
-  _ = ledger.post("2", :sports, day(0), each([item("1")], [item("1"), item("1", 1)]))
+  _ = ledger.post("2", :sports, day(0), [item("1")])
   expect ledger.different_by("2", "0", [0, 70, 100], day(1)) == -1
+  expect ledger.entries.map(entry => entry.slots()) == [1, 1, 1]
+}
+
+test "undoing a match between two versions of a bundle parts only the item that was ruled on" {
+  var ledger = Ledger()
+  _ = ledger.post("0", :sports, day(0))
+  _ = ledger.post("1", :sports, day(0), [item("0"), none])
+  _ = ledger.reword("2", "1", day(0))
+  expect ledger.different_by("2", "0", [0, 100, 70], day(1), is_priced: true) == -1
   expect ledger.entries.map(entry => entry.slots()) == [1, 1, 1]
 }
 

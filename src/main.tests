@@ -1723,3 +1723,28 @@ test "different on an edit of a bundle lists the ad that it wrongly replaced" wi
     }
   })
 }
+
+test "a bundle's weak match on another item isn't the one that different undoes" with scenarios {
+  with_server(() => {
+    (ann, admin) = (sign_up("ann"), log_in("admin"))
+    first = posted(ann, sample("Bike and helmet", "Bike £120, helmet £20", 140))
+    edited = posted(ann, sample("Bike and helmet", "Bike £120, cycling helmet £14", 134))
+    kids = posted(ann, sample("Kids bike", "Blue, 16 inch wheels", 100))
+    expect admin.get("/moderation/ads/{edited}").int_at("findings.1.score")
+      < admin.get("/moderation/ads/{kids}").int_at("findings.0.score")
+    expect rule_on(admin, kids, "different", first).int_at("slots_restored") == -1
+    expect listed() == [kids, edited] and slots_used(ann) == 3
+  })
+}
+
+test "different on an edit with no prices charges for the priced items that it began as"
+    with scenarios {
+  with_server(() => {
+    (ann, admin) = (sign_up("ann"), log_in("admin"))
+    oak_ones = posted(ann, sample("Oak furniture", "Table £200, wardrobe £150", 350))
+    _ = posted(ann, sample("Pine bedroom furniture", "Table £100, wardrobe £70", 170))
+    edited = posted(ann, sample("Pine bedroom furniture", "Table, wardrobe", 170))
+    expect rule_on(admin, edited, "different", oak_ones).int_at("slots_restored") == -2
+    expect listed() == [edited, oak_ones]
+  })
+}

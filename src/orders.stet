@@ -3,6 +3,7 @@ import error
 import json { Json }
 import server/http { Staff }
 import ./access { Account }
+import ./entry { ItemId }
 import ./ledger { Decision, has_same_ads, ItemCount, Ledger, Objection, Ruling }
 import ./state { State }
 
@@ -44,12 +45,13 @@ pub fn work_out(
   var ledger = account.ledger(state)
   (ruling, slots_restored) = {
     made = ruling_for(ledger, id, order, by, now)
+    scores = match_scores(state, account, ledger, moderator)
+    misjudged = ledger.correction_for(made, scores)?.ad.fingerprint
     is_priced = ledger.entries.any(entry => {
-      entry.fingerprint == made.ad.fingerprint
-        and not account.wording(state, entry.id).parts.is_empty()
+      entry.fingerprint == misjudged and not account.wording(state, entry.id).parts.is_empty()
     })
 
-    (made, ledger.rule(made, is_priced, match_scores(state, account, ledger, moderator)))
+    (made, ledger.rule(made, is_priced, scores))
   } catch Objection(objection) {
     fail explained(objection)
   }
@@ -57,17 +59,20 @@ pub fn work_out(
   Ruled { ledger, ruling, slots_restored }
 }
 
-// Returns the score of each ad that was a match, or the lowest if it matched several items.
+// Returns the score of each item that was a match, or the lowest if it has several.
 fn match_scores(
   state: State,
   account: Account,
   ledger: Ledger,
   moderator: Staff<Text>,
-) -> Map<Text, Int> {
-  var scores = Map<Text, Int>()
+) -> Map<ItemId, Int> {
+  var scores = Map<ItemId, Int>()
   for entry in ledger.entries {
-    matches = account.submission(state, entry.id).findings_for(moderator).filter(it => it.is_match)
-    scores[entry.id] = matches.map(found => found.score).min() else continue
+    for found in account.submission(state, entry.id).findings_for(moderator) {
+      if not found.is_match { continue }
+      item = ItemId { ad: entry.id, index: found.item }
+      scores[item] = min(scores.get(item) else found.score, found.score)
+    }
   }
 
   scores

@@ -108,13 +108,13 @@ spec fn is_named(name: Named, entry: Entry) -> Bool {
 }
 
 // Returns how many slots the seller gets back, which is negative if the ruling takes some.
-// `is_priced` says whether the ruled ad's wording was ever read as a bundle by its prices. `scores`
-// has the score of each ad that was a match, by its id.
+// `is_priced` says whether the wording of the ad that it corrects was ever read as a bundle by its
+// prices. `scores` has the score of each item that was a match.
 pub fn Ledger.rule(
   edit self,
   ruling: Ruling,
   is_priced: Bool,
-  scores: Map<Text, Int> = Map(),
+  scores: Map<ItemId, Int> = Map(),
 ) -> Int {
   claim if fails { identical(self, old self) }
   claim if is_sound(old @entries, ruling.at) and names_later_ad_first(ruling, old @entries) {

@@ -241,23 +241,16 @@ spec fn only_shares(items: [Item], before: [Item], earlier: [Entry], ruled_out: 
 data Link { ad: Size, source: Size }
 
 // Returns the ruling that would have named the misjudged ad. That's this one, unless it parts two
-// single ads that are joined only through other versions. The weakest match between them is then
-// the likeliest to be wrong. Returns none if only copies and rulings of `same` join them.
-fn Ledger.correction_for(self, ruling: Ruling, scores: Map<Text, Int>) -> Ruling? {
+// ads that are joined only through other versions. The weakest match between them is then the
+// likeliest to be wrong. Returns none if only copies and rulings of `same` join them.
+pub fn Ledger.correction_for(self, ruling: Ruling, scores: Map<ItemId, Int>) -> Ruling? {
   claim result == ruling
     or (ruling.decision is :different(other)
       and other.fingerprint != ruling.ad.fingerprint
       and (result is none or result?.decision is some(:different(_))))
   claim result is none or result?.at == ruling.at
 
-  // A ruling on a bundle corrects the ad that it names, and no other ruling corrects a copy.
-  claim if ruling.decision is :different(other)
-      and @find(ruling.ad.id) is some(later)
-      and @find(other.id) is some(earlier)
-      and (@entries[later].thing_count() > 1 or @entries[earlier].thing_count() > 1) {
-    result == ruling
-  }
-
+  // No copy is corrected in place of the ad that was named.
   claim if result is some(correction) and correction != ruling {
     any entry in @entries { is_named(correction.ad, entry) and entry.copy_of is none }
   }
@@ -271,19 +264,56 @@ fn Ledger.correction_for(self, ruling: Ruling, scores: Map<Text, Int>) -> Ruling
   :different(other) = ruling.decision else return ruling
   if other.fingerprint == ruling.ad.fingerprint { return ruling }
   (later, earlier) = (@position(ruling.ad.id), @position(other.id))
-  [thing] = @entries[later].things() else return ruling
-  if @entries[earlier].things() != [thing] { return ruling }
+  shared = @entries[later].things().filter(thing => @entries[earlier].offers(thing))
+  ways = shared.map(thing => @way_between(later, earlier, thing))
+  if ways.all(way => way.size < 2) { return ruling }
 
-  way = @way_between(later, earlier, thing)
+  links = ways.flat_map(way => way)
   versions = @versions_of(@entries[later]) + @versions_of(@entries[earlier])
-  if way.size < 2 or not way.all(link => versions.has(link.ad) and versions.has(link.source)) {
-    return ruling
-  }
+  if not links.all(link => versions.has(link.ad) and versions.has(link.source)) { return ruling }
 
-  tied = @links_ruled_same(thing, ruling)
-  matches = way.filter(link => @entries[link.ad].copy_of is none and not tied.has(link))
-  weakest = try matches.min_by(link => (scores.get(@entries[link.ad].id) else 0, -link.ad))
+  // One ad is corrected, so it has to be on the way of each thing.
+  cuts = ways[0].filter_map(link => {
+    if ways.all(way => way.any(each => each.ad == link.ad)) {
+      @cut_at(link, earlier, shared)
+    } else {
+      none
+    }
+  })
+
+  if cuts.is_empty() { return ruling }
+  tied = shared.flat_map(thing => @links_ruled_same(thing, ruling)).map(link => link.ad)
+  matches = cuts.filter(link => @entries[link.ad].copy_of is none and not tied.has(link.ad))
+  weakest = try matches.min_by(link => (match_score(@entries[link.ad], shared, scores), -link.ad))
   Ruling { ..ruling, ad: @named(weakest.ad), decision: :different(@named(weakest.source)) }
+}
+
+// Pairs a link's ad with an earlier one that it has just the `shared` things in common with.
+// Parting those two then leaves a bundle's other items with its other versions.
+fn Ledger.cut_at(self, link: Link, earlier: Size, shared: [Thing]) -> Link? {
+  claim if result is some(cut) { cut.source < cut.ad }
+
+  entry = @entries[link.ad]
+  judged = entry.items.first_items(entry.judged_size).filter(item => not item.is_folded)
+  source = try [link.source, earlier].first_where(at => {
+    at < link.ad and judged.all(item => @entries[at].offers(item.thing) == shared.has(item.thing))
+  })
+
+  Link { ad: link.ad, source }
+}
+
+// Returns the lowest score by which an ad matched any of these things. One that matched as a whole
+// has a score for its first item alone.
+fn match_score(entry: Entry, things: [Thing], scores: Map<ItemId, Int>) -> Int {
+  matched = List.filled_by(entry.items.size, index => {
+    if things.has(try entry.thing_at(index)) {
+      scores.get(ItemId { ad: entry.id, index })
+    } else {
+      none
+    }
+  })
+
+  matched.filter_map(score => score).min() else scores.get(ItemId { ad: entry.id, index: 0 }) else 0
 }
 
 // Returns the links that join two ads that offer a thing.

@@ -1748,3 +1748,31 @@ test "different on an edit with no prices charges for the priced items that it b
     expect listed() == [edited, oak_ones]
   })
 }
+
+// The tyres are on the bike, so this has two items whichever order its sentences are in.
+fn bike_and_helmet(order: [Int] = [0, 1, 2]) -> Ad {
+  sentences: List<Text> = ["Trek bike £120.", "New tyres £30.", "Giro helmet £20."]
+  ad_in(:other, "Bike and helmet", order.map(at => sentences[at]).join(" "), 120)
+}
+
+fn trek_alone() -> Ad { ad_in(:other, "Trek bike", "", 120) }
+
+fn helmet_alone() -> Ad { ad_in(:other, "Giro helmet", "", 20) }
+
+test "after a count of 2, each of two items that's posted alone has a slot" with scenarios {
+  order = each([0, 1, 2], [0, 2, 1], [1, 0, 2], [1, 2, 0], [2, 0, 1], [2, 1, 0])
+  posted_first = each(0..=2)
+  with_server(() => {
+    (ann, admin) = (sign_up("ann"), log_in("admin"))
+    (bundle, alone) = (posted(ann, bike_and_helmet(order)), [trek_alone(), helmet_alone()])
+    expect slots_used(ann, :other) == 3
+    early = alone[..posted_first].map(ad => posted(ann, ad))
+    expect count_items(admin, bundle, 2) == 1
+    ids = early + alone[posted_first..].map(ad => posted(ann, ad))
+    expect ids.all(id => ann.get("/ads/{id}").int_at("slots") == 0)
+    expect listed(:other).sorted() == ids.sorted() and slots_used(ann, :other) == 2
+
+    expect rule_on(admin, ids[1], "different", ids[0]).int_at("slots_restored") == 0
+    expect listed(:other).sorted() == ids.sorted()
+  })
+}

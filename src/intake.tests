@@ -665,3 +665,57 @@ test "a counted item isn't taken down by way of its line in a bundle" {
   seller.count(seller.post(sample("Trek bike", "", 120)).id, 1)
   expect seller.post(sample("Kids bike")).verdict() is :new and seller.listed() == ["1", "2"]
 }
+
+type Ware = kayak | dartboard | tent | guitar
+type Count = Int where 2 <= it <= 4
+
+type Move =
+  | post_alone(Ware, is_reworded: Bool)
+  | reword_bundle(is_reversed: Bool)
+  | leave_out(Ware)
+  | count(Count)
+
+fn price_list(wares: [Ware], ending: Str) -> Ad {
+  sample("Moving", wares.map(ware => "{ware.name} $100. ").join("") + ending)
+}
+
+test "items that are posted alone each have a counted ad's slot, as far as the count goes" (
+  moves: List<Move>,
+) {
+  // It takes a moderator to get four items on one list.
+  var seller = Seller(), count = 4, alone = Set<Ware>(), listed = Map<Ware, Text>()
+  seller.count(seller.post(price_list(Ware.all, "")).id, 1)
+  first = seller.post(price_list(Ware.all, "")).id
+  seller.count(first, 4)
+
+  for number, move in [Move.count(each(2, 3))] + moves.first_items(12) {
+    match move {
+      :post_alone(ware, is_reworded) => {
+        alone.add(ware)
+        listed[ware] = seller.post(ad_alone(ware, is_reworded)).id
+      }
+      :reword_bundle(is_reversed) => {
+        wares: [Ware] = if is_reversed { Ware.all.reversed() } else { Ware.all }
+        expect seller.post(price_list(wares, "No. {number}")).thing_count() == count
+        listed.clear()
+      }
+      :leave_out(ware) => {
+        _ = seller.post(price_list(Ware.all.filter(other => other != ware), "No. {number}"))
+        listed.clear()
+      }
+      :count(ruled) => {
+        seller.count(first, ruled)
+        count = ruled
+      }
+    }
+
+    ledger = seller.account.ledger(seller.state)
+    expect Category.all.sum(category => ledger.slots_used(category, seller.now)) == count
+    if alone.size > count { return }
+    expect listed.values().all(id => seller.listed().has(id))
+  }
+}
+
+fn ad_alone(ware: Ware, is_reworded: Bool) -> Ad {
+  sample(ware.name, if is_reworded { "Collect" } else { "" })
+}

@@ -138,6 +138,10 @@
 - An ad that was a bundle only by what it matched, and not by its prices or a count, pays one slot
   in all for `different`. If it really has more items, that takes a count.
 - A lower count drops the items that took a slot first, and a higher one brings back repeats first.
+- An edit that leaves out some of a counted bundle's items has a slot for each of the rest, as far as
+  the count goes.
+- `same` on an item of a counted bundle gives the ad whichever of its slots that item would get if it
+  were posted alone.
 - If `same` joins two listed ads, the later stays. If only one was listed, that one stays. An ad
   that was new then shows as a `repost`, either way.
 - A ruling applies for good to copies of its two ads. A rewording follows the ad that it's closest to.

@@ -64,6 +64,14 @@ Its limit: "Desk. Solid oak, £40. Lamp. Brass, £10." has a "Solid oak" and a "
 £40, solid oak, lamp £10" the second is a "solid oak, lamp". Such an item may not be recognized in
 other words, until a moderator rules the two `same`.
 
+### Which items a count keeps
+A count says how many items an ad has, and not which. So with a count of 2 or more, **each priced item
+that's posted alone has one of the ad's slots to itself**, before the ruling or after it. They get them
+in the order that they were first posted, and keep them through edits and deletions.
+
+Its limit: if more are posted alone than the count allows, the later ones share a slot with an earlier
+one, and take it down. A higher count parts them.
+
 ### Which match a ruling undoes
 Two ads are *versions* if they offer just the same items, leaving counts aside. When two ads are
 ruled `different`, and only other versions join them, **the match with the lowest score on the way

@@ -124,9 +124,26 @@ spec fn agrees_with(ruling: Ruling, ledger: Ledger, now: Moment) -> Bool {
     }
     :same(item, other, other_item) => {
       partner = ledger.twin(other.fingerprint, now) else return true
-      thing_in(entry.items, item) == thing_in(partner.items, other_item)
+      is_one_item(entry, item, partner, other_item, ledger)
     }
   }
+}
+
+// The two items offer the same thing. Or else they would but for a count, and the first has been
+// given another of the second ad's things.
+spec fn is_one_item(
+  entry: Entry,
+  index: Int,
+  other: Entry,
+  other_index: Int,
+  ledger: Ledger,
+) -> Bool {
+  thing_in(entry.items, index) == thing_in(other.items, other_index)
+    or (entry.items.get(index) is some(item)
+      and other.items.get(other_index) is some(theirs)
+      and not item.is_folded
+      and is_offered(item.thing, other.items)
+      and origin_of(item, ledger.origins()) == origin_of(theirs, ledger.origins()))
 }
 
 // Whether two rulings count the same ad, or are about the same pair. Two of `same` have to be about

@@ -444,7 +444,7 @@ fn judge(
   fingerprint = ad.fingerprint()
   priced = if ledger.twin(fingerprint, now) is none { parts.of(ad) } else { [] }
   earlier = earlier_ads(ledger, wordings, fingerprint, now)
-  judgment = matching.judge(ad, priced, earlier, spared)
+  judgment = matching.judge(ad, priced, earlier, ledger.items_for(spared, now))
   spec is_by_wording = goes_by_wording(ledger, fingerprint, priced, now)
   prove every known in earlier {
     if is_by_wording { is_truthful(known, ledger, wordings, now) }
@@ -497,6 +497,7 @@ fn earlier_ads(
     every thing: Thing { not ruled_out.has(thing) }
   }
 
+  all_origins = ledger.origins()
   var earlier = List<Earlier>()
   for at, entry in ledger.entries {
     invariant if is_unsettled {
@@ -513,7 +514,18 @@ fn earlier_ads(
     things = repeatable(entry, ruled_out, now)
     if things.all(thing => thing is none) { continue }
     is_listed = listed.any(thing => entry.offers(thing))
-    earlier.push(Earlier { id: entry.id, ad: known.ad, parts: known.parts, things, is_listed })
+    origins = List.filled_by(
+      things.size,
+      index => all_origins.get(ItemId { ad: entry.id, index }).map(it => copy it),
+    )
+    earlier.push(Earlier {
+      id: entry.id,
+      ad: known.ad,
+      parts: known.parts,
+      things,
+      is_listed,
+      origins,
+    })
   }
 
   earlier

@@ -719,3 +719,12 @@ test "items that are posted alone each have a counted ad's slot, as far as the c
 fn ad_alone(ware: Ware, is_reworded: Bool) -> Ad {
   sample(ware.name, if is_reworded { "Collect" } else { "" })
 }
+
+test "a counted bundle is posted whole for nothing, after an edit that was left one thing" {
+  var seller = Seller()
+  first = seller.post(price_list([:kayak, :dartboard, :tent], "")).id
+  seller.count(first, 2)
+  _ = seller.post(ad_alone(:dartboard, false))
+  expect seller.post(price_list([:kayak, :tent], "")).thing_count() == 1
+  expect seller.post(price_list([:tent, :dartboard, :kayak], "")).slots() == 0
+}

@@ -1,5 +1,6 @@
 // One seller's allowance. It keeps no counters: slots and waiting periods are worked out from the
 // ads, so there's nothing that could drift from them.
+part allotting
 part holding
 part precedents
 part recategorizing
@@ -422,6 +423,7 @@ fn Ledger.entry_for(self, arrival: Arrival) -> Entry {
   }
 
   if twin is none {
+    entry = @allotted(entry, @entries, @origins(), arrival.spared)
     @follow_versions(edit entry)
     if @last_time(fingerprint) is some(last_time) and last_time.thing_count() > 1 {
       @follow_last_time(edit entry, last_time, arrival.spared)

@@ -577,6 +577,15 @@ fn take_steps(steps: [Step]) {
 
 test "no mix of posts and rulings does harm" (steps: List<Step>) { take_steps(steps) }
 
+test "a ruling of different on a third ad doesn't give an ad another of a bundle's things" {
+  var ledger = Ledger()
+  _ = ledger.post("both", :sports, day(0), [none, none])
+  _ = ledger.post("a", :sports, day(0), [item("both")])
+  _ = ledger.post("b", :sports, day(0))
+  expect ledger.different("b", "a", day(1)) == 0
+  expect ledger.same("b", "both", day(1)) fails :contradicts_ruling
+}
+
 // Generated lists are mostly short, so this also takes long walks.
 test "no long run of posts and rulings does harm" {
   set_time_limit(120s)

@@ -1776,3 +1776,44 @@ test "after a count of 2, each of two items that's posted alone has a slot" with
     expect listed(:other).sorted() == ids.sorted()
   })
 }
+
+test "an item that's ruled the same as a counted bundle's has a slot to itself" with scenarios {
+  with_server(() => {
+    (ann, admin) = (sign_up("ann"), log_in("admin"))
+    bundle = posted(ann, bike_and_helmet())
+    expect count_items(admin, bundle, 2) == 1
+    ids = [trek_alone(), ad_in(:other, "Cycling headgear", "", 20)].map(ad => posted(ann, ad))
+    for restored in [1, 0] {
+      outcome = rule_as(admin, ids[1], :same(Same { other: bundle, other_item: 2 }))
+      expect outcome.int_at("slots_restored") == restored
+      expect listed(:other).sorted() == ids.sorted() and slots_used(ann, :other) == 2
+    }
+  })
+}
+
+test "a counted bundle's items have a slot each, even if one is then counted as one"
+    with scenarios {
+  with_server(() => {
+    (ann, admin) = (sign_up("ann"), log_in("admin"))
+    expect count_items(admin, posted(ann, bike_and_helmet()), 2) == 1
+    ads = each([trek_alone(), helmet_alone()], [helmet_alone(), trek_alone()])
+    first = posted(ann, ads[0])
+    expect count_items(admin, first, 1) == 0
+    second = posted(ann, ads[1])
+    expect listed(:other).sorted() == [first, second] and slots_used(ann, :other) == 2
+  })
+}
+
+test "two of a counted bundle's items that are sent at once each have a slot" with scenarios {
+  with_server(() => {
+    ann = sign_up("ann")
+    expect count_items(log_in("admin"), posted(ann, bike_and_helmet()), 2) == 1
+    ads = [trek_alone(), helmet_alone()]
+    ids = simulate(only: [], () => tasks.map_index(2, i => posted(ann, ads[i])))
+    expect listed(:other).sorted() == ids.sorted() and slots_used(ann, :other) == 2
+
+    // With a third, they're more than the count allows.
+    expect judged(submit(ann, ad_in(:other, "New tyres", "", 30))) == "edit 1 0"
+    expect listed(:other).size == 2 and slots_used(ann, :other) == 2
+  })
+}

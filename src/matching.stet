@@ -11,10 +11,13 @@ import ./passage { Passage }
 pub data Earlier {
   id: Text,
   ad: Ad,
-  parts: List<Part>,     // Part n is item n.
-  things: List<Thing?>,  // For each of its items, what it offers, if that may be repeated.
-  is_listed: Bool,       // Whether something that it offers is on the list, in any version.
+  parts: List<Part>,           // Part n is item n.
+  things: List<Thing?>,        // For each of its items, what it offers, if that may be repeated.
+  is_listed: Bool,             // Whether something that it offers is on the list, in any version.
+  origins: List<Thing?> = [],  // What each item would offer if no count had folded any.
 }
+
+fn Earlier.origin_at(self, index: Size) -> Thing? { try @origins.get(index) }
 
 // What a moderator is shown of one comparison.
 pub data Finding {
@@ -48,6 +51,7 @@ const max_runners_up = 30
 data Candidate {
   items: List<ItemId>,
   thing: Thing?,  // A whole bundle has no thing.
+  origin: Thing? = none,
   offer: Offer,
   is_listed: Bool,
   // Its ad is for one item, and either their titles tell that from the submission, or this is only
@@ -60,8 +64,8 @@ data Candidate {
 // the earlier item is on the list, since a wrong match would take it down.
 fn Candidate.is_open(self) -> Bool { not (@is_listed and (@is_doubtful or @is_spared)) }
 
-// `earlier` is in the order of posting. The ad repeats none of the listed things in `spared`.
-pub fn judge(ad: Ad, priced: [Part], earlier: [Earlier], spared: [Thing] = []) -> Judgment {
+// `earlier` is in the order of posting. The ad repeats none of the listed items in `spared`.
+pub fn judge(ad: Ad, priced: [Part], earlier: [Earlier], spared: Set<ItemId> = Set()) -> Judgment {
   // A single item repeats no listed one that the titles tell it from.
   claim if priced.is_empty() and not joins_two_things(result, earlier) {
     every repeat in result.repeats {
@@ -126,7 +130,7 @@ spec fn is_from(candidate: Candidate, known: Earlier) -> Bool {
 }
 
 // The latest come first, so that they win a tie.
-fn candidates_in(earlier: [Earlier], whole: Offer, spared: [Thing]) -> List<Candidate> {
+fn candidates_in(earlier: [Earlier], whole: Offer, spared: Set<ItemId>) -> List<Candidate> {
   claim every candidate in result {
     any known in earlier {
       is_from(candidate, known)
@@ -148,7 +152,7 @@ fn candidates_in(earlier: [Earlier], whole: Offer, spared: [Thing]) -> List<Cand
   candidates
 }
 
-fn candidates_of(known: Earlier, whole: Offer, spared: [Thing]) -> List<Candidate> {
+fn candidates_of(known: Earlier, whole: Offer, spared: Set<ItemId>) -> List<Candidate> {
   claim every candidate in result { is_from(candidate, known) }
   claim if is_single(known) and offer.are_told_apart(whole, Offer.of_ad(known.ad)) {
     every candidate in result { candidate.is_doubtful }
@@ -166,10 +170,11 @@ fn candidates_of(known: Earlier, whole: Offer, spared: [Thing]) -> List<Candidat
     thing = if known.things.all(each => each == known.things[0]) { known.things[0] } else { none }
     known_whole = Offer.of_ad(known.ad)
     is_doubtful = thing is not none and offer.are_told_apart(whole, known_whole)
-    is_spared = is_listed and spared.any(each => known.things.has(each))
+    is_spared = is_listed and items.any(item => spared.has(item))
     candidates.push(Candidate {
       items,
       thing,
+      origin: known.origin_at(0),
       offer: known_whole,
       is_listed,
       is_doubtful,
@@ -186,10 +191,11 @@ fn candidates_of(known: Earlier, whole: Offer, spared: [Thing]) -> List<Candidat
     candidates.push(Candidate {
       items: [items[index]],
       thing,
+      origin: known.origin_at(index),
       offer: Offer.of_part(known.ad, part),
       is_listed,
       is_doubtful,
-      is_spared: is_listed and spared.has(thing),
+      is_spared: is_listed and spared.has(items[index]),
     })
   }
 
@@ -357,7 +363,9 @@ fn by_parts(whole: Offer, offers: [Offer], candidates: [Candidate]) -> Judgment 
     }
   }
 
-  pairings.sort_by_int(pairing => -pairing.score)
+  // An ad that a count has left with one thing comes last in a tie, since it stands for its first
+  // item, which may be another part's.
+  pairings.sort_by_int(it => -2 * it.score + Int(candidates[it.candidate].items.size > 1))
   var chosen = List<Size?>.filled(offers.size, none), findings = List<Finding>()
   for pairing in pairings {
     Pairing { score, part, candidate } = pairing
@@ -388,25 +396,26 @@ fn by_parts(whole: Offer, offers: [Offer], candidates: [Candidate]) -> Judgment 
 // Returns the ads with each part's best match for each thing. A part may fall back on any of them,
 // if an ad that arrives meanwhile gives its first choice to another part.
 fn runners_up(ranked: [Pairing], candidates: [Candidate]) -> List<Text> {
-  var ads = List<Text>(), seen = Set<(Size, Thing?)>()
+  var ads = List<Text>(), seen = Set<(Size, Thing?, Thing?)>()
   for pairing in ranked {
     if pairing.score < offer.match_score or ads.size == max_runners_up { break }
     candidate = candidates[pairing.candidate]
-    if seen.has((pairing.part, candidate.thing)) { continue }
-    seen.add((pairing.part, candidate.thing))
+    if seen.has((pairing.part, candidate.thing, candidate.origin)) { continue }
+    seen.add((pairing.part, candidate.thing, candidate.origin))
     ads.push_unique(candidate.items[0].ad)
   }
 
   ads
 }
 
-// Two parts may repeat one thing only if one earlier ad had it as two parts. Otherwise two chairs
-// could each repeat another version of the ad for one chair.
+// Two parts may repeat one thing only if they were two until a count, or one earlier ad had it as
+// two parts. Otherwise two chairs could each repeat another version of the ad for one chair.
 fn is_taken(wanted: Candidate, chosen: [Size?], candidates: [Candidate]) -> Bool {
   chosen.any(choice => {
     other = candidates[choice else return false]
     (a, b) = (wanted.items[0], other.items[0])
-    other.thing == wanted.thing and (a.ad != b.ad or a.index == b.index)
+    were_two = wanted.origin is some(ours) and other.origin is some(theirs) and ours != theirs
+    other.thing == wanted.thing and not were_two and (a.ad != b.ad or a.index == b.index)
   })
 }
 

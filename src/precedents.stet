@@ -156,7 +156,7 @@ fn Ledger.obeys(self, ruling: Ruling, now: Moment) -> Bool {
     :different(other) => not entry.overlaps(@twin(other.fingerprint, now) else return true)
     :same(item, other, other_item) => {
       partner = @twin(other.fingerprint, now) else return true
-      entry.thing_at(item) == partner.thing_at(other_item)
+      @is_same_item(entry, item, partner, other_item)
     }
   }
 }

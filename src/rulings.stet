@@ -184,7 +184,7 @@ pub fn Ledger.rule(
       and (old self).find(ruling.ad.id) is some(ruled)
       and (old self).find(other.id) is some(earlier) {
     entry = (old @entries)[ruled]
-    was_same = entry.thing_at(item) == (old @entries)[earlier].thing_at(other_item)
+    was_same = is_one_item(entry, item, (old @entries)[earlier], other_item, old self)
     result == if was_same or entry.is_held_back { 0 } else { 1 }
   }
 
@@ -245,7 +245,7 @@ pub fn Ledger.rule(
   }
 
   prove if ruling.decision is :same(item, other, other_item) and @find(other.id) is some(earlier) {
-    was_same = misjudged.thing_at(item) == @entries[earlier].thing_at(other_item)
+    was_same = is_one_item(misjudged, item, @entries[earlier], other_item, self)
     misjudged.slots() - corrected.slots() == if was_same { 0 } else { 1 }
   }
 
@@ -390,9 +390,10 @@ fn Ledger.corrected(self, misjudged: Entry, decision: Decision, is_itemized: Boo
     :items(count) => entry.recount(count)
     :different(other) => entry.separate_from(@counterpart(entry, other), is_itemized)
     :same(item, other, other_item) => {
-      thing = @counterpart(entry, other).thing_at(other_item) else fail Objection.no_such_item
-      current = entry.thing_at(item) else fail Objection.no_such_item
-      if current == thing { return entry }
+      earlier = @counterpart(entry, other)
+      thing = earlier.thing_at(other_item) else fail Objection.no_such_item
+      if item >= entry.items.size { fail Objection.no_such_item }
+      if @is_same_item(entry, item, earlier, other_item) { return entry }
       if not thing.is_running(entry.posted_at) { fail Objection.too_old }
       if not entry.items[item].takes_slot() { fail Objection.took_no_slot }
       entry.repeat(item, ItemId { ad: other.id, index: other_item }, thing)
@@ -417,22 +418,25 @@ fn Ledger.follow_sources(edit self) {
     if is_traceable(old @entries, now) { is_sound(@entries, now) }
   }
 
+  origins = @origins()
   for at in 0..@entries.size {
     invariant every now: Moment {
       if is_traceable(old @entries, now) { is_sound_up_to(@entries, at, now) }
     }
 
-    entry = @following_sources(@entries[at])
+    entry = @following_sources(at, origins)
     proof following_is_traceable(@entries, at, entry)
     @entries[at] = entry
   }
 }
 
-fn Ledger.following_sources(self, stale: Entry) -> Entry {
-  claim follows_sources(result, stale, @entries)
-  claim takes_the_same(result, stale)
+fn Ledger.following_sources(self, at: Size, origins: Map<ItemId, Thing>) -> Entry {
+  require at < @entries.size
 
-  var entry = copy stale
+  claim follows_sources(result, @entries[at], @entries)
+  claim takes_the_same(result, @entries[at])
+
+  var entry = copy @entries[at]
   for edit item in entry.items {
     if item.source is :repeat(earlier) and @thing_of(earlier) is some(thing) { item.thing = thing }
   }
@@ -442,7 +446,7 @@ fn Ledger.following_sources(self, stale: Entry) -> Entry {
     for index in entry.items.size..added.size { entry.items.push(added[index]) }
   }
 
-  entry
+  @allotted(entry, @entries[..at], origins)
 }
 
 // When a ruling joins a listed ad to a later one that was removed, the listed one has to stay up.

@@ -38,7 +38,7 @@ fn Ledger.versions_of(self, entry: Entry) -> List<Size> {
 }
 
 // Returns what each item would offer if no count had folded any.
-fn Ledger.origins(self) -> Map<ItemId, Thing> {
+pub fn Ledger.origins(self) -> Map<ItemId, Thing> {
   var origins = Map<ItemId, Thing>()
   for entry in @entries {
     for index, item in entry.items {
@@ -130,6 +130,7 @@ fn Ledger.recount_versions(edit self, bounds: Map<Size, Bounds>) {
     if is_sound(old @entries, now) { are_fitted(@entries, @entries.size, bounds, @rulings, now) }
   }
 
+  origins = @origins()
   var versions = List<Size>()
   for at in 0..@entries.size {
     invariant every now: Moment {
@@ -140,7 +141,7 @@ fn Ledger.recount_versions(edit self, bounds: Map<Size, Bounds>) {
       if is_traceable(old @entries, now) { is_sound_up_to(@entries, at, now) }
     }
 
-    followed = @following_sources(@entries[at])
+    followed = @following_sources(at, origins)
     proof following_is_traceable(@entries, at, followed)
     @entries[at] = followed
 

@@ -1817,3 +1817,57 @@ test "two of a counted bundle's items that are sent at once each have a slot" wi
     expect listed(:other).size == 2 and slots_used(ann, :other) == 2
   })
 }
+
+// Returns each category that has slots in use, as in "garden 1, sports 2".
+fn in_use(seller: TestClient) -> Text {
+  used = Category.all.map(category => (category.name, slots_used(seller, category)))
+  used.filter(each => each.1 > 0).map(each => "{each.0} {each.1}").join(", ")
+}
+
+test "a count leaves an edit on its list, and charges it there" with scenarios {
+  with_server(() => {
+    (ann, admin) = (sign_up("ann"), log_in("admin"))
+    first = posted(ann, Ad { ..trek(), category: each(:garden, :hobbies) })
+    expect correct(ann, first, :hobbies).status() == 200
+    edited = submit(ann, garden_edit())
+    id = edited.text_at("id")
+    expect edited.text_at("verdict") == "edit" and count_items(admin, id, 2) == -1
+    expect listed(:hobbies) == [id] and in_use(ann) == "hobbies 2"
+  })
+}
+
+test "same keeps a correction that was made in the earlier ad's 24 hours" with scenarios {
+  (gap, category) = each((0h, Category.sports), (25h, Category.garden))
+  with_server(() => {
+    (ann, admin) = (sign_up("ann"), log_in("admin"))
+    first = posted(ann, garden_trek())
+    expect ann.delete("/ads/{first}").status() == 204
+    wait(gap)
+    second = submit(ann, ad_in(:garden, "Trek hardtail", "Crimson, 21 speed", 120))
+    id = second.text_at("id")
+    expect second.text_at("verdict") == "new" and correct(ann, id, :sports).status() == 200
+    expect rule_on(admin, id, "same", first).int_at("slots_restored") == 1
+    expect listed(category) == [id] and in_use(ann) == "{category.name} 1"
+  })
+}
+
+test "different puts a wrongly replaced ad back where it was, even after a restart" with scenarios {
+  with_server(() => {
+    (ann, admin) = (sign_up("ann"), log_in("admin"))
+    others = [car("Leather sofa", 300, :furniture), car("Pine wardrobe", 90, :furniture)]
+    ids = others.map(ad => posted(ann, ad))
+    about = "Solid oak, seats six, good condition"
+    first = posted(ann, ad_in(:garden, "Garden table", about, 80))
+    second = submit(ann, ad_in(:furniture, "Table", about, 85))
+    id = second.text_at("id")
+    expect second.text_at("verdict") == "edit" and correct(ann, id, :furniture).status() == 200
+    path = "/moderation/appeals/{appealed(ann, id, different_from(first))}"
+    kill()
+    start([])
+
+    expect rule_on(admin, id, "different", first).int_at("slots_restored") == -1
+    expect listed(:garden) == [first] and listed(:furniture) == [id, ids[1], ids[0]]
+    expect in_use(ann) == "furniture 3, garden 1"
+    expect admin.get(path).text_at("other_wording.category") == "garden"
+  })
+}

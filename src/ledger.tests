@@ -1108,3 +1108,61 @@ test "different on any versions of two ads pays for each item once, and lists bo
     expect ledger.listed(day(1)) == ["{versions[0] - 1}", "{versions.sum() - 1}"]
   }
 }
+
+type Place = Int where 0 <= it < 10
+
+// An ad for one of two items, which is sent to one category and may be corrected to another.
+data Sending { is_second: Bool, sent_to: Place, corrected_to: Place? }
+
+// Sends the ads, an hour apart. Each repeats the last ad for its item, except that the first for
+// the later item repeats the ad before it if the two `are_joined`. Returns that ad's position too.
+fn sent(sendings: [Sending], are_joined: Bool) -> (Ledger, Size?) {
+  var ledger = Ledger()
+  turn = sendings.find_where(each => each.is_second != sendings[0].is_second)
+  for at, Sending { is_second, sent_to, corrected_to } in sendings {
+    now = day(0) + 1h * at
+    last = sendings[..at].find_last_where(each => each.is_second == is_second)
+    source = if at == turn and are_joined { some(at - 1) } else { last }
+    _ = ledger.post("{at}", Category.all[sent_to], now, [
+      source.map(ad => ItemId { ad: "{ad}", index: 0 }),
+    ])
+    if corrected_to is some(place) { ledger.correct("{at}", Category.all[place], now) }
+  }
+
+  (ledger, turn)
+}
+
+fn Ledger.lists(self, now: Moment) -> List<(Text, Category)> {
+  @listed(now).map(id => (id, @entry(id).listed_under()))
+}
+
+test "after a ruling on a pair, corrected ads are where a right verdict would have put them" (
+  drawn: List<Sending>,
+  are_same: Bool,
+) {
+  // A correction to the list that an ad is on does nothing, so each of these is to a new one.
+  sendings = List.filled_by(min(drawn.size, 6), at => {
+    Sending { ..drawn[at], corrected_to: drawn[at].corrected_to.map(_ => 4 + at) }
+  })
+
+  var (ledger, turn) = sent(sendings, are_joined: not are_same)
+  (at, now) = (turn else return, day(2))
+  _ = ledger.rule_pair("{at}", "{at - 1}", if are_same { some((0, 0)) } else { none }, now)
+  (right, _) = sent(sendings, are_joined: are_same)
+  expect ledger.lists(now) == right.lists(now) and ledger.in_use(now) == right.in_use(now)
+}
+
+test "no count moves a listed ad, or a slot, off its list" (
+  drawn: List<Sending>,
+  counts: List<(Few, Three)>,
+) {
+  sendings = drawn.first_items(6).map(each => Sending { ..each, is_second: false })
+  var (ledger, _) = sent(sendings, are_joined: false)
+  now = day(2)
+  [(id, list)] = ledger.lists(now) else return
+  for (back, count) in counts.first_items(5) {
+    _ = ledger.has_items("{back % sendings.size}", count, now)
+    expect ledger.lists(now) == [(id, list)]
+    expect ledger.slots_used(list, now) == ledger.all_slots(now)
+  }
+}

@@ -1,11 +1,8 @@
 # Notes
 
 ## Open questions about the spec
-- **May a seller correct an ad into a category that has no room for it?** The ticket lists no such
-  refusal, but rule 1 outranks it. So today that gets 409 `over_limit`, after all the other checks.
-- **If a corrected ad is then ruled `different` from the one that it replaced, where does that one
-  go?** Today both stay in the new category, since no ruling moves a slot. If the replaced one is a
-  bundle, it comes back with its slots in two categories, and counts as one that a ruling has mixed.
+- **Does `same` keep a correction if either ad is a bundle?** The ticket names only two single ads, but
+  rule 19 names no such limit. So today it does, for the item that's ruled on, on the same terms.
 
 ## Rules that must always hold
 1. Nobody gets more free ads in a category than the limit, unless a moderator's ruling puts them over.
@@ -32,6 +29,7 @@
 17. My ad is on one list at a time, and only I can correct its category.
 18. My ad that's counted as one item isn't taken down by posting one that the titles tell from it.
     Rules 2 and 6 come first: a copy of an earlier version replaces it, as does one ruled the `same`.
+19. A ruling doesn't undo a correction that I was entitled to make, or apply it to another item.
 
 ## Other rules that a user would notice
 
@@ -109,7 +107,9 @@
   posted alone *splits* its old bundle, which is `mixed_categories` if it's sent again (rule 12).
 - The ad, and each earlier one that offers nothing else, then counts as having been sent to the new
   category. So that's where a later ruling charges them, and what their appeals' wordings show. An ad
-  that was held back stays as it was sent.
+  that was held back stays as it was sent, and one that `different` parts from it is as it was before.
+- A correction that was saved before they had a record of their own may be undone by `same`, and
+  stays with both ads after `different`.
 - An ad with slots in several categories is in the one whose list it's on. Correcting it to any
   other brings all of them there.
 
@@ -130,7 +130,9 @@
   items is taken to have added its last ones.
 - Versions share their slots, and between them take as many as the one with the most items would.
   That holds when counted wordings are posted again too. An item's slot runs from the earliest
-  version that has it, in the category that that one was sent to.
+  version that has it.
+- An item that a count added goes with its ad if `different` moves that to another category. `same`
+  moves only the item that it names.
 - The corrected ad has to be under 30 days old. For `same`, the earlier ad has to have been running
   when the later one was posted.
 - `different` charges the slot from when the ad was posted, so `slots_restored` is negative. The ad

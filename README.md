@@ -92,6 +92,13 @@ appeals, and it isn't a submission.
 It's refused as `not_listed`, and then `too_late`. Asking for the category that it's in then changes
 nothing. Last, it's refused as `over_limit` if the new category hasn't room for all of its slots.
 
+Rulings keep to it:
+- A count leaves an ad on its list, and charges any added items there, whether or not it was corrected.
+- `different` leaves a correction with the ad that it was made on. The wrongly replaced ad goes back,
+  with its slot, to where it was when it was replaced.
+- After `same`, the latest correction of either ad stands, if it was made in the earlier one's 24
+  hours. Otherwise both are in the earlier ad's category.
+
 ### Appeals
 A seller appeals one of their ads by asking for a ruling, with a reason. The appeal is `open` until
 it's `granted`, `rejected` or `withdrawn`, or has `expired` because its ad is 30 days old.
@@ -114,7 +121,8 @@ it's `granted`, `rejected` or `withdrawn`, or has `expired` because its ad is 30
     ADMIN_NAME=admin ADMIN_PASSWORD='a long admin password' tmp/main
 
 It listens on `HOST` and `PORT` (127.0.0.1:8080), and keeps its data in the folder `DATA` (data/).
-Once it has saved there, a build from before categories could be corrected may refuse the data. In another shell:
+Once it has saved there, a build from before ads kept a record of their corrections may refuse the
+data. In another shell:
 
     url=http://127.0.0.1:8080
     field() { python3 -c "import json, sys; print(json.load(sys.stdin)['$1'])"; }

@@ -96,7 +96,7 @@ pub fn review(
 // Returns an ad as it was sent, unless its seller has corrected its category.
 fn as_corrected(state: State, account: Account, id: Str) -> Ad {
   ledger = account.ledger(state)
-  Ad { ..account.wording(state, id).ad, category: ledger.entries[ledger.position(id)].category }
+  Ad { ..account.wording(state, id).ad, category: ledger.category_of(ledger.position(id)) }
 }
 
 // Returns none if this moderator's grant would be refused.

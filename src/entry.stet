@@ -28,6 +28,9 @@ pub fn Item.takes_slot(self) -> Bool { @source is :own and not @is_folded }
 
 pub type Items = List<Item> where not it.is_empty()
 
+// A seller's correction of an ad's category. Of two, the later has the higher `number`.
+pub data Correction { category: Category, at: Moment, number: Int }
+
 pub data Entry {
   id: Text,
   category: Category,  // The one that the seller asked for, or has corrected it to.
@@ -44,7 +47,9 @@ pub data Entry {
   kept_under: Category? = none,  // If it wasn't, the list that those items were on together.
   is_split: Bool = false,        // A correction has taken some of its items to another category.
   is_removed: Bool = false,
-  moved_at: Moment? = none,  // The last time that the seller moved this ad to the top.
+  moved_at: Moment? = none,        // The last time that the seller moved this ad to the top.
+  correction: Correction? = none,  // The last one that was made on this very ad.
+  sent_to: Category? = none,       // What `category` was at first, if a correction has changed it.
 }
 
 pub Entry is store.Row { is_held_back as "is_over_limit" }
@@ -184,9 +189,15 @@ pub spec fn owns_its_things(entry: Entry) -> Bool {
     if item.source is :own {
       item.thing.first_item.ad == entry.id
         and item.thing.first_item.index == index
-        and (item.thing.category == entry.category or entry.is_split)
         and item.thing.since == entry.posted_at
     }
+  }
+}
+
+// That's so of a new ad, until a correction or a ruling moves a slot.
+pub spec fn pays_where_sent(entry: Entry) -> Bool {
+  every item in entry.items {
+    item.source is not :own or item.thing.category == entry.category
   }
 }
 

@@ -2,6 +2,7 @@
 // ads, so there's nothing that could drift from them.
 part allotting
 part holding
+part placing
 part precedents
 part recategorizing
 part rulings
@@ -18,8 +19,8 @@ import json { Json }
 import server/store
 import ./ad { Category }
 import ./entry {
-  cost_of_parting, Entry, owns_its_things, has_separate_things, is_fair_recount, is_foreign,
-  is_offered, Item, ItemId, Items, term, Thing, thing_in, things_in,
+  Correction, cost_of_parting, Entry, pays_where_sent, owns_its_things, has_separate_things,
+  is_fair_recount, is_foreign, is_offered, Item, ItemId, Items, term, Thing, thing_in, things_in,
 }
 import ./letters { Fingerprint }
 import ./proofs/lists

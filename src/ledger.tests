@@ -1002,12 +1002,77 @@ test "a corrected ad's later counts are charged in its new category, on any vers
   expect ledger.entry("b").listed_under() is :vehicles
 }
 
-test "different leaves both ads in the category that one was corrected to" {
+// Makes the ledger one that was saved before an ad had a record of its correction.
+fn Ledger.forget_corrections(edit self) {
+  @entries = @entries.map(entry => Entry { ..entry, correction: none, sent_to: none })
+}
+
+test "different takes a correction off the replaced ad, unless it has no record" {
   var ledger = Ledger()
   _ = ledger.post("a", :garden, day(0))
   _ = ledger.post("b", :hobbies, day(0), [item("a")])
   ledger.correct("b", :sports, day(0))
-  expect ledger.different("b", "a", day(2)) == -1 and ledger.in_use(day(2)) == "sports 2"
+  is_old = each(false, true)
+  if is_old { ledger.forget_corrections() }
+  expect ledger.different("b", "a", day(2)) == -1
+  expect ledger.in_use(day(2)) == if is_old { "sports 2" } else { "garden 1, sports 1" }
+}
+
+test "different brings back a bundle's slot that a correction of the wrong ad had taken away" {
+  var ledger = Ledger()
+  _ = ledger.post("both", :other, day(0), [none, none])
+  ledger.correct("both", :garden, day(0))
+  _ = ledger.post("a", :garden, day(0), [item("both")])
+  ledger.correct("a", :sports, day(0))
+  expect ledger.different("a", "both", day(1)) == -1
+  expect ledger.lists(day(1)) == [("both", :garden), ("a", :sports)]
+  expect ledger.in_use(day(1)) == "garden 2, sports 1"
+}
+
+test "same goes by the latest correction, if that was in the earlier ad's 24 hours" {
+  var ledger = Ledger()
+  _ = ledger.post("a", :garden, day(0))
+  ledger.correct("a", :hobbies, day(0))
+  _ = ledger.post("b", :garden, day(0) + 12h)
+  ledger.correct("b", :other, day(0) + 12h)
+  _ = ledger.reword("c", "b", day(0) + 12h)
+  (id, at, expected) = each(
+    ("a", day(1) - 1ms, "sports 1"),
+    ("c", day(1) - 1ms, "sports 1"),
+    ("c", day(1), "hobbies 1"),
+  )
+  ledger.correct(id, :sports, at)
+  expect ledger.same("b", "a", day(2)) == 1 and ledger.in_use(day(2)) == expected
+
+  // Parting them again gives each its own correction.
+  expect ledger.different("b", "a", day(2)) == -1
+  expect ledger.lists(day(2))
+    == if id == "a" { [("a", :sports), ("c", :other)] } else { [("a", :hobbies), ("c", :sports)] }
+}
+
+test "an item that a count added goes with its ad when different moves that" {
+  var ledger = Ledger()
+  _ = ledger.post("a", :garden, day(0))
+  _ = ledger.post("b", :hobbies, day(0), [item("a")])
+  _ = ledger.reword("c", "b", day(0), :other)
+  expect ledger.has_items(each("b", "c"), 2, day(0)) == -1 and ledger.in_use(day(0)) == "garden 2"
+  expect ledger.different("b", "a", day(1)) == -1 and ledger.in_use(day(1)) == "garden 1, hobbies 2"
+}
+
+test "a corrected item keeps its category, whichever of a counted bundle's slots it has" {
+  var ledger = Ledger()
+  _ = ledger.post("all", :garden, day(0), [none, none, none])
+  for index in each([0, 2], [2, 0], [1, 2]) {
+    _ = ledger.post("{index}", :garden, day(0), [item("all", index)])
+  }
+
+  ledger.correct("2", :sports, day(0))
+  lists = ledger.lists(day(0))
+  for count in [2, 3, 2] {
+    _ = ledger.has_items("all", count, day(2))
+    expect ledger.lists(day(2)) == lists
+    expect ledger.in_use(day(2)) == "garden {count - 1}, sports 1"
+  }
 }
 
 test "correcting one item of a bundle moves its slot alone, and the bundle is then mixed" {
@@ -1029,6 +1094,7 @@ test "a split bundle that a ruling has listed again can be edited" {
   _ = ledger.post("both", :garden, day(0), [none, none])
   _ = ledger.post("a", :garden, day(0), [item("both")])
   ledger.correct("a", :sports, day(0))
+  if each(false, true) { ledger.forget_corrections() }
   expect ledger.different("a", "both", day(1)) == -1
   expect ledger.post("both 2", :sports, day(1)).listed_under() is :garden
   expect ledger.listed(day(1)) == ["a", "both 2"]
@@ -1142,7 +1208,8 @@ test "after a ruling on a pair, corrected ads are where a right verdict would ha
 ) {
   // A correction to the list that an ad is on does nothing, so each of these is to a new one.
   sendings = List.filled_by(min(drawn.size, 6), at => {
-    Sending { ..drawn[at], corrected_to: drawn[at].corrected_to.map(_ => 4 + at) }
+    Sending { is_second, sent_to, corrected_to } = drawn[at]
+    Sending { is_second, sent_to: sent_to % 4, corrected_to: corrected_to.map(_ => 4 + at) }
   })
 
   var (ledger, turn) = sent(sendings, are_joined: not are_same)

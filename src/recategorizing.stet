@@ -58,7 +58,9 @@ pub fn Ledger.recategorize(edit self, at: Size, category: Category, now: Moment)
   if now >= ad.began_at() + time_to_correct { fail Refusal.too_late }
   if ad.listed_under() == category { return }
 
-  after = Ledger { ..self, entries: @entries.map(entry => recategorized(entry, ad, category)) }
+  last = @entries.filter_map(entry => entry.correction?.number).max() else 0
+  correction = Correction { category, at: now, number: last + 1 }
+  after = Ledger { ..self, entries: @entries.map(entry => recategorized(entry, ad, correction)) }
   proof if is_sound(@entries, now) { needs_room_for(@entries, after.entries, ad, category, now) }
   if after.slots_used(category, now) > free_slots { fail Refusal.over_limit }
   proof moving_adds_no_slot(@entries, after.entries, ad, category, now)
@@ -70,10 +72,11 @@ pub fn Ledger.recategorize(edit self, at: Size, category: Category, now: Moment)
   self = after
 }
 
-// Returns an entry as it is once `ad` has gone to `category`.
-fn recategorized(was: Entry, ad: Entry, category: Category) -> Entry {
-  claim is_moved(result, was, ad, category)
+// Returns an entry as it is once `ad` has been corrected.
+fn recategorized(was: Entry, ad: Entry, correction: Correction) -> Entry {
+  claim is_moved(result, was, ad, correction.category)
 
+  category = correction.category
   goes_whole = not was.is_held_back and ad.offers_all_of(was)
 
   // Its folded items go too, since a higher count would bring them back.
@@ -83,7 +86,15 @@ fn recategorized(was: Entry, ad: Entry, category: Category) -> Entry {
   })
 
   if goes_whole {
-    Entry { ..was, items, category, kept_under: none, is_split: false }
+    Entry {
+      ..was,
+      items,
+      category,
+      kept_under: none,
+      is_split: false,
+      correction: if was.id == ad.id { correction } else { was.correction },
+      sent_to: was.sent_to else was.category,
+    }
   } else {
     Entry { ..was, items, is_split: was.is_split or was.overlaps(ad) }
   }

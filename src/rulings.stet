@@ -126,22 +126,10 @@ pub fn Ledger.rule(
     result == (old self).all_slots(ruling.at) - @all_slots(ruling.at)
   }
 
-  // Unless it's a count of an ad with other versions, that's in the misjudged ad's category alone.
-  // But a split bundle has its slots in several.
+  // Unless it's a count of an ad with other versions, the misjudged ad gives back no more than it
+  // took, and no other ad's slots change.
   spec is_alone = not (old self).counts_versions(ruling)
   spec correction = (old self).correction_for(ruling, scores) else ruling
-  claim if succeeds
-      and is_alone
-      and (old self).find(correction.ad.id) is some(ruled)
-      and owns_its_things((old @entries)[ruled])
-      and not (old @entries)[ruled].is_split {
-    every category: Category {
-      (old self).slots_used(category, ruling.at) - @slots_used(category, ruling.at)
-        == if category == (old @entries)[ruled].category { result } else { 0 }
-    }
-  }
-
-  // The ad then gives back no more than it took, and no other ad's slots change.
   claim if succeeds and is_alone and (old self).find(correction.ad.id) is some(ruled) {
     @entries.size == (old @entries).size and every at, entry in old @entries {
       if at == ruled {
@@ -250,8 +238,6 @@ pub fn Ledger.rule(
   }
 
   prove is_itemized == (is_priced or is_counted(fix.ad.fingerprint, @rulings))
-  proof pays_in_one_category(misjudged)
-  proof pays_in_one_category(corrected)
   spec slots_left = corrected.slots()
   spec was_sound = is_sound(@entries, ruling.at) and names_later_ad_first(ruling, @entries)
   prove if was_sound {
@@ -266,10 +252,12 @@ pub fn Ledger.rule(
     correcting_is_traceable(@entries, at, after.entries[at], fix)
   }
 
-  after.follow_sources()
-  if ruling.decision is :items(count) {
-    bounds = @bounds_after_count(at, count)
-    if not bounds.is_empty() { after.recount_versions(bounds) }
+  bounds = if ruling.decision is :items(count) { @bounds_after_count(at, count) } else { Map() }
+  after.carry_on(bounds)
+  moves = after.misplaced(self, ruling)
+  if not moves.is_empty() {
+    after.move_slots(moves)
+    after.carry_on(bounds)
   }
 
   spec recounted = after.entries
@@ -285,16 +273,6 @@ pub fn Ledger.rule(
   after.rulings.push(ruling)
   if after.revives_a_twin(self, ruling.at) { fail Objection.posted_again }
   if after.breaks_a_ruling(self, ruling.at) { fail Objection.contradicts_ruling }
-  prove every category: Category {
-    if is_alone {
-      @slots_used(category, ruling.at) - after.slots_used(category, ruling.at)
-        == misjudged.slots_held(category, ruling.at)
-          - after.entries[at].slots_held(category, ruling.at)
-    }
-  } by {
-    one_entry_differs(@entries, after.entries, at, category, ruling.at)
-  }
-
   prove if is_alone { after.entries[at].slots() == slots_left }
   restored = @all_slots(ruling.at) - after.all_slots(ruling.at)
   prove if is_alone {
@@ -302,14 +280,6 @@ pub fn Ledger.rule(
       == if misjudged.is_held_back { 0 } else { misjudged.slots() - after.entries[at].slots() }
   } by {
     one_ad_differs(@entries, after.entries, at, ruling.at)
-  }
-
-  // This step spares the claim about the misjudged ad's category a long search.
-  prove if is_alone and owns_its_things(misjudged) and not misjudged.is_split {
-    every category: Category {
-      misjudged.slots_held(category, ruling.at) - after.entries[at].slots_held(category, ruling.at)
-        == if category == misjudged.category { restored } else { 0 }
-    }
   }
 
   prove if ruling.decision is :items(count) and @bounds_after_count(at, count).has(at) {
@@ -410,6 +380,12 @@ fn Ledger.counterpart(self, entry: Entry, other: Named) -> Entry {
   earlier
 }
 
+// Carries a change to one ad on to those that repeat it, and to the versions that `bounds` has.
+fn Ledger.carry_on(edit self, bounds: Map<Size, Bounds>) {
+  @follow_sources()
+  if not bounds.is_empty() { @recount_versions(bounds) }
+}
+
 // Carries a correction on to the later ads that repeat the corrected one. A source is always an
 // earlier ad, so one pass is enough. If it has been forgotten, no ruling could have changed it.
 fn Ledger.follow_sources(edit self) {
@@ -434,7 +410,7 @@ fn Ledger.following_sources(self, at: Size, origins: Map<ItemId, Thing>) -> Entr
   require at < @entries.size
 
   claim follows_sources(result, @entries[at], @entries)
-  claim takes_the_same(result, @entries[at])
+  claim result.slots() == @entries[at].slots()
 
   var entry = copy @entries[at]
   for edit item in entry.items {
@@ -474,23 +450,8 @@ pub spec fn has_same_ads(a: [Entry], b: [Entry]) -> Bool {
 
 spec fn has_same_slots(a: [Entry], b: [Entry]) -> Bool {
   a.size == b.size and every at in 0..a.size {
-    takes_the_same(a[at], b[at])
+    a[at].slots() == b[at].slots()
       and a[at].posted_at == b[at].posted_at
       and a[at].is_held_back == b[at].is_held_back
   }
-}
-
-spec fn takes_the_same(a: Entry, b: Entry) -> Bool {
-  a.slots() == b.slots()
-    and every category: Category { a.slots_in(category) == b.slots_in(category) }
-}
-
-proof fn one_entry_differs(a: [Entry], b: [Entry], at: Size, category: Category, now: Moment) {
-  require a.size == b.size, at < a.size
-  require every i in 0..a.size {
-    i == at or a[i].slots_held(category, now) == b[i].slots_held(category, now)
-  }
-
-  claim a.sum(it => it.slots_held(category, now)) - b.sum(it => it.slots_held(category, now))
-    == a[at].slots_held(category, now) - b[at].slots_held(category, now)
 }

@@ -6,7 +6,7 @@ import server/store
 import ./access
 import ./ad { Ad, Category }
 import ./appeal { Appeal }
-import ./entry { Entry, Verdict }
+import ./entry { Correction, Entry, Verdict }
 import ./ledger { free_slots, is_old, Ledger }
 import ./matching { Finding }
 import ./parts { Part }
@@ -227,8 +227,8 @@ fn is_ruling_by(moderator: Str, before: Ledger, after: Ledger) -> Bool {
 }
 
 // Returns what only an ad's seller may change.
-pub fn sellers_part(entry: Entry) -> (Text, Category, Bool, Bool, Moment?) {
-  (entry.id, entry.category, entry.is_split, entry.is_removed, entry.moved_at)
+pub fn sellers_part(entry: Entry) -> (Text, Category, Correction?, Bool, Bool, Moment?) {
+  (entry.id, entry.category, entry.correction, entry.is_split, entry.is_removed, entry.moved_at)
 }
 
 fn adds_ruling_by(moderator: Str, before: Ledger, after: Ledger) -> Bool {

@@ -12,6 +12,8 @@ spec fn is_moved(entry: Entry, was: Entry, ad: Entry, category: Category) -> Boo
     items: entry.items,
     category: if goes_whole { category } else { was.category },
     kept_under: entry.kept_under,
+    correction: entry.correction,
+    sent_to: entry.sent_to,
     is_split: not goes_whole and (was.is_split or was.overlaps(ad)),
   })
     and entry.items.size == was.items.size

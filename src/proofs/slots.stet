@@ -46,9 +46,8 @@ spec fn all_held_by(entry: Entry, now: Moment) -> Int {
   if is_held(entry, now) { entry.slots() } else { 0 }
 }
 
-// An ad that isn't split has all of its slots in its own category.
 proof fn pays_in_one_category(entry: Entry) {
-  claim if owns_its_things(entry) and not entry.is_split {
+  claim if pays_where_sent(entry) {
     every category: Category {
       entry.slots_in(category) == if category == entry.category { entry.slots() } else { 0 }
     }

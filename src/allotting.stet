@@ -30,34 +30,39 @@ fn allotment(usual: Use, open: [Thing], uses: [Use]) -> Thing {
 }
 
 fn open_things(bundle: Entry, barred: [Thing], now: Moment) -> List<Thing> {
-  bundle.things().filter(thing => thing.is_running(now) and not barred.has(thing))
+  repeatable(bundle, barred, now).filter_map(thing => thing)
 }
 
-// Gives an ad that repeats only some of a bundle's items a thing for each, if there are enough.
+// Gives an ad that repeats only some of a bundle's items a thing for each, if there are enough. The
+// ad is at the position `at`, or is about to be.
 fn Ledger.allotted(
   self,
   entry: Entry,
-  earlier: [Entry],
+  at: Size,
   origins: Map<ItemId, Thing>,
   spared: [Thing] = [],
 ) -> Entry {
-  claim is_allotment(result, entry, earlier)
-  claim result.thing_count() >= entry.thing_count()
+  claim is_allotment(result, entry, @entries)
+  claim result.slots() == entry.slots() and result.thing_count() >= entry.thing_count()
   claim if keeps_apart(entry, self) { keeps_apart(result, self) }
-  claim every index, item in result.items {
-    item == entry.items[index] or not spared.has(item.thing)
-  }
+  claim if is_backed(entry.items, @entries) { is_backed(result.items, @entries) }
+  claim if owns_its_things(entry) { owns_its_things(result) }
+  claim if pays_where_sent(entry) { pays_where_sent(result) }
 
   if entry.copy_of is not none { return entry }
   var allotted = copy entry
   for index, item in entry.items {
+    invariant is_allotment(allotted, entry, @entries) and allotted.slots() == entry.slots()
+    invariant if keeps_apart(entry, self) { keeps_apart(allotted, self) }
+
     :repeat(named) = item.source else continue
-    bundle = earlier.first_where(each => each.id == named.ad) else continue
-    taken = entry.items.count(each => each.source is :repeat(other) and other.ad == named.ad)
-    if item.is_folded or taken >= bundle.judged_size or bundle.thing_count() < 2 { continue }
+    bundle = @entries.first_where(each => each.id == named.ad) else continue
+    if item.is_folded or not takes_part_of(entry, bundle) or named.index >= bundle.items.size {
+      continue
+    }
 
     beside = allotted.items[..index].filter(each => not each.is_folded)
-    uses = uses_alone(earlier, origins)
+    uses = uses_alone(@entries[..at], origins)
       + beside.map(each => Use { origin: origin_of(each, origins), thing: each.thing })
     open = open_things(bundle, @ruled_out(entry.fingerprint) + spared, entry.posted_at)
     usual = Use { origin: origin_of(item, origins), thing: item.thing }
@@ -70,19 +75,27 @@ fn Ledger.allotted(
   if is_fit { allotted } else { entry }
 }
 
-// Each item is as it was, or offers another running thing of the ad that it repeats.
-spec fn is_allotment(entry: Entry, was: Entry, earlier: [Entry]) -> Bool {
+fn takes_part_of(entry: Entry, bundle: Entry) -> Bool {
+  taken = entry.items.count(item => item.source is :repeat(named) and named.ad == bundle.id)
+  taken < bundle.judged_size and bundle.thing_count() > 1
+}
+
+// Each item is as it was, or offers another thing of the ad that it repeats.
+spec fn is_allotment(entry: Entry, was: Entry, entries: [Entry]) -> Bool {
   identical(entry, Entry { ..was, items: entry.items })
     and entry.items.size == was.items.size
-    and every index, item in was.items {
-      thing = entry.items[index].thing
-      entry.items[index] == Item { ..item, thing }
-        and (thing == item.thing
-          or (item.source is :repeat(named)
-            and earlier.first_where(each => each.id == named.ad) is some(bundle)
-            and is_offered(thing, bundle.items)
-            and thing.is_running(was.posted_at)))
+    and every index, item in entry.items {
+      item == Item { ..was.items[index], thing: item.thing }
+        and (item.thing == was.items[index].thing or is_in_source(item, entries))
     }
+}
+
+pub spec fn is_in_source(item: Item, entries: [Entry]) -> Bool {
+  item.source is :repeat(named)
+    and entries.first_where(each => each.id == named.ad) is some(source)
+    and not source.is_held_back
+    and named.index < source.items.size
+    and is_offered(item.thing, source.items)
 }
 
 // Returns the earlier items that would offer one of `things` if they were posted alone.

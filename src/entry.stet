@@ -315,6 +315,7 @@ pub fn Entry.recount(edit self, count: Int, kept: [Thing] = []) {
   }
 
   claim if owns_its_things(old self) { owns_its_things(self) }
+  claim if pays_where_sent(old self) { pays_where_sent(self) }
   claim identical(self, Entry { ..old self, items: @items }) and @items.size >= (old @items).size
   claim if kept.size <= count {
     every index, was in old @items {

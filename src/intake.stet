@@ -8,7 +8,8 @@ import ./ad { Ad, Category }
 import ./board
 import ./entry { Entry, ItemId, Thing, thing_in }
 import ./ledger {
-  Arrival, is_as_proposed, is_old, Ledger, old_ids, repeatable, slots_taken, waiting_period,
+  Arrival, is_as_proposed, is_old, joins_two_things, Ledger, old_ids, repeatable, slots_taken,
+  waiting_period,
 }
 import ./letters { Fingerprint }
 import ./matching { Earlier, Judgment }
@@ -55,9 +56,19 @@ fn shortlist_in(ledger: Ledger, state: State, account: Account, ad: Ad, now: Mom
 // Returns the things that are counted as one item, and whose listed ad the titles tell from this
 // one. It goes by the list of a week ago, so as to have the ads whose weeks may still be running.
 fn spared_by(ad: Ad, ledger: Ledger, state: State, account: Account, now: Moment) -> List<Thing> {
-  ledger.counted_as_one(now - waiting_period)
-    .filter(entry => matching.are_told_apart(ad, account.wording(state, entry.id).ad))
-    .flat_map(entry => entry.things())
+  counted = ledger.counted_as_one(now - waiting_period)
+  things_told_from(ad, counted, account.wordings(state, counted.map(entry => some(entry.id))))
+}
+
+fn things_told_from(ad: Ad, entries: [Entry], wordings: [Wording?]) -> List<Thing> {
+  var things = List<Thing>()
+  for at, entry in entries {
+    if wordings[at] is some(known) and matching.are_told_apart(ad, known.ad) {
+      things.append(entry.things())
+    }
+  }
+
+  things
 }
 
 // The same for an ad that's sent in one change with a ruling, which would leave the ledger `ruled`.
@@ -308,7 +319,7 @@ fn admit(
   first_verdict = entry.verdict()
   spec is_by_wording = goes_by_wording(old ledger, arrival.fingerprint, priced, now)
   prove if is_by_wording and first_verdict is not :bundle {
-    is_as_proposed(entry.items, arrival, old ledger)
+    is_as_proposed(entry.items, arrival, old ledger, may_be_allotted: true)
       and not joins_two_things(arrival.repeats, old ledger, now)
   }
 
@@ -419,7 +430,8 @@ fn judge(
     every repeat in result.1.repeats {
       if repeat is some(item) {
         ledger.running_thing(item, now) is some(thing) and any at, entry in ledger.entries {
-          entry.offers(thing)
+          entry.id == item.ad
+            and entry.offers(thing)
             and ad_at(wordings, at) is some(known)
             and not (ledger.is_on_list(thing, now)
               and is_single(entry)

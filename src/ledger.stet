@@ -377,10 +377,11 @@ pub fn Ledger.submit(edit self, arrival: Arrival) -> Entry {
   }
 
   // Where no copy or ruling comes first, a single item is what was proposed, if that may be
-  // repeated.
+  // repeated. A count may have left it another of that ad's things.
   claim if (old self).is_unsettled(arrival.fingerprint, arrival.at)
       and result.verdict() is not :bundle {
-    is_as_proposed(result.items, arrival, old self)
+    is_as_proposed(result.items, arrival, old self, may_be_allotted: true)
+      and not joins_two_things(arrival.repeats, old self, arrival.at)
   }
 
   // An ad takes down none but those that it shares a thing with.
@@ -409,6 +410,21 @@ pub fn Ledger.submit(edit self, arrival: Arrival) -> Entry {
 
 // Returns an entry with the items that a submission has, once copies and rulings are allowed for.
 fn Ledger.entry_for(self, arrival: Arrival) -> Entry {
+  claim is_backed(result.items, @entries) and owns_its_things(result) and pays_where_sent(result)
+
+  spec is_unsettled = @is_unsettled(arrival.fingerprint, arrival.at)
+  claim if is_unsettled
+      and @last_time(arrival.fingerprint) is some(last_time)
+      and last_time.thing_count() > 1 {
+    result.thing_count() >= 2
+      and pays_for_none_twice(result, last_time.items, arrival.spared, @entries)
+  }
+
+  claim if is_unsettled and result.thing_count() <= 1 {
+    is_as_proposed(result.items, arrival, self, may_be_allotted: true)
+      and not joins_two_things(arrival.repeats, self, arrival.at)
+  }
+
   Arrival { id, category, fingerprint, at: now, .. } = arrival
   twin = @twin(fingerprint, now)
   items = if twin is some(original) { original.items_repeated() } else { @items_of(arrival) }
@@ -424,7 +440,13 @@ fn Ledger.entry_for(self, arrival: Arrival) -> Entry {
   }
 
   if twin is none {
-    entry = @allotted(entry, @entries, @origins(), arrival.spared)
+    prove if is_unsettled and joins_two_things(arrival.repeats, self, now) {
+      entry.offers(entry.items[0].thing)
+        and entry.offers(entry.items[1].thing)
+        and entry.thing_count() > 1
+    }
+
+    entry = @allotted(entry, @entries.size, @origins(), arrival.spared)
     @follow_versions(edit entry)
     if @last_time(fingerprint) is some(last_time) and last_time.thing_count() > 1 {
       @follow_last_time(edit entry, last_time, arrival.spared)
@@ -446,6 +468,7 @@ fn Ledger.follow_last_time(self, edit entry: Entry, last_time: Entry, spared: [T
   claim identical(entry, Entry { ..old entry, items: entry.items })
   claim if keeps_apart(old entry, self) { keeps_apart(entry, self) }
   claim if owns_its_things(old entry) { owns_its_things(entry) }
+  claim if pays_where_sent(old entry) { pays_where_sent(entry) }
   claim if @is_unsettled(entry.fingerprint, entry.posted_at) and owns_its_things(old entry) {
     pays_for_none_twice(entry, last_time.items, spared, @entries)
   }
@@ -529,12 +552,25 @@ pub spec fn Ledger.running_thing(self, item: ItemId, now: Moment) -> Thing? {
   if thing.is_running(now) and not source.is_held_back { thing } else { none }
 }
 
-pub spec fn is_as_proposed(items: [Item], arrival: Arrival, ledger: Ledger) -> Bool {
+pub spec fn joins_two_things(repeats: [ItemId?], ledger: Ledger, now: Moment) -> Bool {
+  repeats is [some(a), some(b), ..]
+    and ledger.running_thing(a, now) is some(first)
+    and ledger.running_thing(b, now) is some(second)
+    and first != second
+}
+
+pub spec fn is_as_proposed(
+  items: [Item],
+  arrival: Arrival,
+  ledger: Ledger,
+  may_be_allotted: Bool,
+) -> Bool {
   items.size == arrival.repeats.size and every index, item in items {
     not item.is_folded
       and if arrival.repeats[index] is some(earlier)
           and ledger.running_thing(earlier, arrival.at) is some(thing) {
-            item.source == :repeat(earlier) and item.thing == thing
+            item.source == :repeat(earlier)
+              and (item.thing == thing or (may_be_allotted and is_in_source(item, ledger.entries)))
           } else {
             item.source is :own and item.thing.first_item.ad == arrival.id
           }
@@ -544,7 +580,10 @@ pub spec fn is_as_proposed(items: [Item], arrival: Arrival, ledger: Ledger) -> B
 // A proposed match counts only if that item may be repeated.
 fn Ledger.items_of(self, arrival: Arrival) -> Items {
   claim is_backed(result, @entries)
-  claim if @is_unsettled(arrival.fingerprint, arrival.at) { is_as_proposed(result, arrival, self) }
+  claim if @is_unsettled(arrival.fingerprint, arrival.at) {
+    is_as_proposed(result, arrival, self, may_be_allotted: false)
+  }
+
   claim every item in result {
     item.source is :own or not is_ruled_out(item.thing, arrival.fingerprint, self)
   }

@@ -72,6 +72,7 @@ fn Ledger.follow_precedents(self, edit entry: Entry) {
   claim identical(entry, Entry { ..old entry, items: entry.items })
   claim if keeps_apart(old entry, self) { keeps_apart(entry, self) }
   claim if owns_its_things(old entry) { owns_its_things(entry) }
+  claim if pays_where_sent(old entry) { pays_where_sent(entry) }
   claim if @is_unsettled(entry.fingerprint, entry.posted_at) { identical(entry, old entry) }
   claim has_ruled_count(entry, @rulings)
   claim keeps_together(entry, self)
@@ -88,6 +89,7 @@ fn Ledger.follow_ties(self, edit entry: Entry) -> List<Thing> {
   claim identical(entry, Entry { ..old entry, items: entry.items })
   claim if keeps_apart(old entry, self) { keeps_apart(entry, self) }
   claim if owns_its_things(old entry) { owns_its_things(entry) }
+  claim if pays_where_sent(old entry) { pays_where_sent(entry) }
   claim if @is_unsettled(entry.fingerprint, entry.posted_at) { identical(entry, old entry) }
   claim result.size <= @rulings.count(ruling => tie_in(ruling, entry.fingerprint) is not none)
   claim follows_ties(entry, result, self, @rulings.size)

@@ -422,7 +422,7 @@ fn Ledger.following_sources(self, at: Size, origins: Map<ItemId, Thing>) -> Entr
     for index in entry.items.size..added.size { entry.items.push(added[index]) }
   }
 
-  @allotted(entry, @entries[..at], origins)
+  @allotted(entry, at, origins)
 }
 
 // When a ruling joins a listed ad to a later one that was removed, the listed one has to stay up.

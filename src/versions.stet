@@ -179,6 +179,7 @@ fn Ledger.follow_versions(self, edit entry: Entry) {
   claim identical(entry, Entry { ..old entry, items: entry.items })
   claim if keeps_apart(old entry, self) { keeps_apart(entry, self) }
   claim if owns_its_things(old entry) { owns_its_things(entry) }
+  claim if pays_where_sent(old entry) { pays_where_sent(entry) }
   claim identical(entry, old entry)
     or not @is_unsettled(entry.fingerprint, entry.posted_at)
     or (@last_time(entry.fingerprint) is some(last_time) and last_time.thing_count() > 1)

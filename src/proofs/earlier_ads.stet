@@ -1,13 +1,6 @@
 // Links what matching is told of the earlier ads to what the ledger has.
 part of intake
 
-spec fn joins_two_things(repeats: [ItemId?], ledger: Ledger, now: Moment) -> Bool {
-  repeats is [some(a), some(b), ..]
-    and ledger.running_thing(a, now) is some(first)
-    and ledger.running_thing(b, now) is some(second)
-    and first != second
-}
-
 // What matching is told of an ad is what the ledger says of it.
 spec fn describes(known: Earlier, entry: Entry, ledger: Ledger, now: Moment) -> Bool {
   known.id == entry.id
@@ -29,7 +22,8 @@ spec fn is_truthful(known: Earlier, ledger: Ledger, wordings: [Wording?], now: M
       known.things[item.index] is some(thing)
         and ledger.running_thing(item, now) == thing
         and any at, entry in ledger.entries {
-          entry.offers(thing)
+          entry.id == item.ad
+            and entry.offers(thing)
             and ad_at(wordings, at) == known.ad
             and (not (ledger.is_on_list(thing, now) and is_single(entry))
               or (known.is_listed and matching.is_single(known)))

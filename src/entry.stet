@@ -244,6 +244,7 @@ pub fn Entry.share_slot(edit self, likeliest: Size, earlier: ItemId, thing: Thin
 // what it matched, then those things are one item, and need one slot between them.
 pub fn Entry.separate_from(edit self, other: Entry, is_itemized: Bool) {
   claim if owns_its_things(old self) { owns_its_things(self) }
+  claim if pays_where_sent(old self) { pays_where_sent(self) }
   claim identical(self, Entry { ..old self, items: @items }) and @items.size == (old @items).size
   claim every index, item in @items { item.source is :own or item == (old @items)[index] }
   claim if every item in old @items { not (item.takes_slot() and other.offers(item.thing)) } {

@@ -447,7 +447,7 @@ fn Ledger.entry_for(self, arrival: Arrival) -> Entry {
     }
 
     entry = @allotted(entry, @entries.size, @origins(), arrival.spared)
-    @follow_versions(edit entry)
+    @follow_versions(edit entry, arrival.spared)
     if @last_time(fingerprint) is some(last_time) and last_time.thing_count() > 1 {
       @follow_last_time(edit entry, last_time, arrival.spared)
     }

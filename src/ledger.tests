@@ -1233,3 +1233,22 @@ test "no count moves a listed ad, or a slot, off its list" (
     expect ledger.slots_used(list, now) == ledger.all_slots(now)
   }
 }
+
+test "a count's added item isn't shared with a version's, if that's spared" {
+  var ledger = Ledger()
+  _ = ledger.post("counted", :sports, day(0))
+  _ = ledger.has_items("counted", 2, day(0))
+  _ = ledger.post("a", :sports, day(40))
+  _ = ledger.has_items("a", 2, day(40))
+  spared = ledger.post("lamp", :sports, day(40), [item("a", 1)]).things()
+  _ = ledger.submit(Arrival {
+    id: "counted 2",
+    category: :sports,
+    fingerprint: "counted",
+    at: day(40),
+    repeats: [item("a")],
+    spared,
+  })
+
+  expect ledger.listed(day(40)) == ["lamp", "counted 2"]
+}

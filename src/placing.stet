@@ -37,6 +37,8 @@ pub fn Ledger.category_of(self, at: Size) -> Category {
 // Returns the slots that a ruling has left in the wrong category, each with the right one. The
 // ledger is as that ruling has made it from the one `before`.
 fn Ledger.misplaced(self, before: Ledger, ruling: Ruling) -> Map<ItemId, Category> {
+  claim if ruling.decision is not :items(_) and are_as_sent(@entries) { result.is_empty() }
+
   var moves = Map<ItemId, Category>()
 
   // If the latest correction is too late for the earlier ad, the two stay where that one is.
@@ -56,6 +58,16 @@ fn Ledger.misplaced(self, before: Ledger, ruling: Ruling) -> Map<ItemId, Categor
   }
 
   moves
+}
+
+// No ad has been corrected, or has a slot that a count has added or moved.
+spec fn are_as_sent(entries: [Entry]) -> Bool {
+  every entry in entries {
+    entry.correction is none
+      and entry.sent_to is none
+      and pays_where_sent(entry)
+      and every index, item in entry.items { item.source is not :own or index < entry.judged_size }
+  }
 }
 
 // Returns the category for the slot of an ad's item, given the `moves` of the earlier ones.

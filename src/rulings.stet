@@ -140,7 +140,19 @@ pub fn Ledger.rule(
     }
   }
 
-  // Otherwise it changes the slots of none but that ad's versions.
+  // With no correction or count to allow for, that's all in the misjudged ad's category.
+  claim if succeeds
+      and ruling.decision is not :items(_)
+      and are_as_sent(old @entries)
+      and (old self).find(correction.ad.id) is some(ruled)
+      and (old @entries)[ruled].items.size <= (old @entries)[ruled].judged_size {
+    every category: Category {
+      (old self).slots_used(category, ruling.at) - @slots_used(category, ruling.at)
+        == if category == (old @entries)[ruled].category { result } else { 0 }
+    }
+  }
+
+  // A count changes the slots of none but that ad's versions.
   claim if succeeds
       and ruling.decision is :items(count)
       and (old self).find(ruling.ad.id) is some(ruled) {
@@ -253,13 +265,11 @@ pub fn Ledger.rule(
   }
 
   bounds = if ruling.decision is :items(count) { @bounds_after_count(at, count) } else { Map() }
-  after.carry_on(bounds)
-  moves = after.misplaced(self, ruling)
-  if not moves.is_empty() {
-    after.move_slots(moves)
-    after.carry_on(bounds)
-  }
-
+  spec is_plain = ruling.decision is not :items(_)
+    and are_as_sent(@entries)
+    and misjudged.items.size <= misjudged.judged_size
+  prove if is_plain { are_as_sent(after.entries) }
+  after.settle(self, ruling, bounds)
   spec recounted = after.entries
   if ruling.decision is :different(other) {
     after.weeks = @weeks_apart(@entries[@position(ruling.ad.id)], @entries[@position(other.id)])
@@ -280,6 +290,16 @@ pub fn Ledger.rule(
       == if misjudged.is_held_back { 0 } else { misjudged.slots() - after.entries[at].slots() }
   } by {
     one_ad_differs(@entries, after.entries, at, ruling.at)
+  }
+
+  prove if is_plain { are_as_sent(after.entries) }
+  prove every category: Category {
+    if is_plain {
+      @slots_used(category, ruling.at) - after.slots_used(category, ruling.at)
+        == if category == misjudged.category { restored } else { 0 }
+    }
+  } by {
+    differs_in_one_category(@entries, after.entries, at, category, ruling.at)
   }
 
   prove if ruling.decision is :items(count) and @bounds_after_count(at, count).has(at) {
@@ -341,6 +361,11 @@ spec fn is_fair(
 
 fn Ledger.corrected(self, misjudged: Entry, decision: Decision, is_itemized: Bool) -> Entry {
   claim if succeeds { is_correction(result, misjudged, decision, @entries) }
+  claim if succeeds and decision is not :items(_) {
+    result.items.size == misjudged.items.size
+      and (pays_where_sent(result) or not pays_where_sent(misjudged))
+  }
+
   claim if succeeds and decision is :items(count) and has_separate_things(misjudged) {
     is_fair_recount(misjudged.slots() - result.slots(), misjudged, count)
   }
@@ -380,6 +405,28 @@ fn Ledger.counterpart(self, entry: Entry, other: Named) -> Entry {
   earlier
 }
 
+// Brings the other ads into line with the one that a ruling has corrected, and then puts each slot
+// in its right category.
+fn Ledger.settle(edit self, before: Ledger, ruling: Ruling, bounds: Map<Size, Bounds>) {
+  claim identical(self, Ledger { ..old self, entries: @entries })
+  claim has_same_ads(@entries, old @entries)
+  claim every at, entry in old @entries { bounds.has(at) or @entries[at].slots() == entry.slots() }
+  claim if is_traceable(old @entries, ruling.at) { is_sound(@entries, ruling.at) }
+  claim if is_traceable(old @entries, ruling.at) and not bounds.is_empty() {
+    are_fitted(@entries, @entries.size, bounds, @rulings, ruling.at)
+  }
+
+  claim if ruling.decision is not :items(_) and bounds.is_empty() and are_as_sent(old @entries) {
+    are_as_sent(@entries)
+  }
+
+  @carry_on(bounds)
+  moves = @misplaced(before, ruling)
+  if moves.is_empty() { return }
+  @move_slots(moves)
+  @carry_on(bounds)
+}
+
 // Carries a change to one ad on to those that repeat it, and to the versions that `bounds` has.
 fn Ledger.carry_on(edit self, bounds: Map<Size, Bounds>) {
   @follow_sources()
@@ -390,6 +437,7 @@ fn Ledger.carry_on(edit self, bounds: Map<Size, Bounds>) {
 // earlier ad, so one pass is enough. If it has been forgotten, no ruling could have changed it.
 fn Ledger.follow_sources(edit self) {
   claim has_same_slots(@entries, old @entries) and has_same_ads(@entries, old @entries)
+  claim if are_as_sent(old @entries) { are_as_sent(@entries) }
   claim every now: Moment {
     if is_traceable(old @entries, now) { is_sound(@entries, now) }
   }
@@ -428,6 +476,7 @@ fn Ledger.following_sources(self, at: Size, origins: Map<ItemId, Thing>) -> Entr
 // When a ruling joins a listed ad to a later one that was removed, the listed one has to stay up.
 fn Ledger.keep_listed(edit self, before: Ledger, now: Moment) {
   claim has_same_slots(@entries, old @entries) and has_same_ads(@entries, old @entries)
+  claim if are_as_sent(old @entries) { are_as_sent(@entries) }
   claim has_same_links(@entries, old @entries)
   claim if is_sound(old @entries, now) { is_sound(@entries, now) } by {
     same_links_are_sound(old @entries, @entries, now)

@@ -175,3 +175,45 @@ proof fn one_ad_differs(a: [Entry], b: [Entry], at: Size, now: Moment) {
   claim slots_in_all(a, now) - slots_in_all(b, now)
     == all_held_by(a[at], now) - all_held_by(b[at], now)
 }
+
+proof fn differs_in_one_category(
+  a: [Entry],
+  b: [Entry],
+  at: Size,
+  category: Category,
+  now: Moment,
+) {
+  require has_same_ads(b, a), at < a.size, are_as_sent(a), are_as_sent(b)
+  require every i in 0..a.size { i == at or a[i].slots() == b[i].slots() }
+
+  claim a.sum(it => it.slots_held(category, now)) - b.sum(it => it.slots_held(category, now))
+    == if category == a[at].category {
+      all_held_by(a[at], now) - all_held_by(b[at], now)
+    } else {
+      0
+    }
+
+  prove every i in 0..a.size {
+    a[i].slots_held(category, now) - b[i].slots_held(category, now)
+      == if i == at and category == a[at].category {
+        all_held_by(a[at], now) - all_held_by(b[at], now)
+      } else {
+        0
+      }
+  } by {
+    pays_in_one_category(a[i])
+    pays_in_one_category(b[i])
+  }
+
+  one_entry_differs(a, b, at, category, now)
+}
+
+proof fn one_entry_differs(a: [Entry], b: [Entry], at: Size, category: Category, now: Moment) {
+  require a.size == b.size, at < a.size
+  require every i in 0..a.size {
+    i == at or a[i].slots_held(category, now) == b[i].slots_held(category, now)
+  }
+
+  claim a.sum(it => it.slots_held(category, now)) - b.sum(it => it.slots_held(category, now))
+    == a[at].slots_held(category, now) - b[at].slots_held(category, now)
+}

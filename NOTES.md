@@ -2,7 +2,8 @@
 
 ## Open questions about the spec
 - **Does `same` keep a correction if either ad is a bundle?** The ticket names only two single ads, but
-  rule 19 names no such limit. So today it does, for the item that's ruled on, on the same terms.
+  rule 19 names no such limit. So today the ruled item's slot moves, on the same terms, but only if the
+  corrected ad would otherwise leave its list.
 
 ## Rules that must always hold
 1. Nobody gets more free ads in a category than the limit, unless a moderator's ruling puts them over.

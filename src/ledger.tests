@@ -1050,6 +1050,18 @@ test "same goes by the latest correction, if that was in the earlier ad's 24 hou
     == if id == "a" { [("a", :sports), ("c", :other)] } else { [("a", :hobbies), ("c", :sports)] }
 }
 
+test "same moves an earlier item's slot only if a corrected bundle would leave its list" {
+  var ledger = Ledger()
+  for id in ["a", "b"] { _ = ledger.post(id, :garden, day(0)) }
+  _ = ledger.post("c", :sports, day(0), [none, none])
+  ledger.correct("c", :hobbies, day(0))
+  for index, other in ["a", "b"] {
+    expect ledger.rule_pair("c", other, (index, 0), day(1)) == 1
+    expect ledger.in_use(day(1)) == "garden {2 - index}, hobbies 1"
+    expect ledger.entry("c").listed_under() is :hobbies
+  }
+}
+
 test "an item that a count added goes with its ad when different moves that" {
   var ledger = Ledger()
   _ = ledger.post("a", :garden, day(0))

@@ -40,11 +40,9 @@ fn Ledger.misplaced(self, before: Ledger, ruling: Ruling) -> Map<ItemId, Categor
   claim if ruling.decision is not :items(_) and are_as_sent(@entries) { result.is_empty() }
 
   var moves = Map<ItemId, Category>()
-
-  // If the latest correction is too late for the earlier ad, the two stay where that one is.
   if ruling.decision is :same(index, _, _)
       and @entries[@position(ruling.ad.id)].thing_at(index) is some(thing)
-      and @last_correction(thing, ruling.at + term) != @correction_of(thing) {
+      and not @undoes_correction(thing, ruling.at) {
     return moves
   }
 
@@ -58,6 +56,16 @@ fn Ledger.misplaced(self, before: Ledger, ruling: Ruling) -> Map<ItemId, Categor
   }
 
   moves
+}
+
+// Whether joining an ad to this thing has taken it off the list that it was corrected to, in time
+// for the thing. A bundle's other items may keep it there.
+fn Ledger.undoes_correction(self, thing: Thing, now: Moment) -> Bool {
+  latest = @last_correction(thing, now + term) else return false
+  latest.at < thing.since + time_to_correct
+    and @entries.any(
+      entry => entry.correction == latest and entry.listed_under() != latest.category
+    )
 }
 
 // No ad has been corrected, or has a slot that a count has added or moved.

@@ -31,7 +31,8 @@ an edit.
   by their scores alone.
 - **An ad that's counted as one item has more protection, and so do its edits.** While it's listed, a
   submission that the titles tell from it doesn't repeat it, even one with several prices, and even
-  by way of another version. Two ads that are both still bundles are left to their scores.
+  by way of another version. So a bundle has to have that ad's whole title to take over its slot. Two
+  ads that are both still bundles are left to their scores.
 
 Its limits: swapping a title word while the ad is listed costs a slot, until a moderator rules the
 two `same`. And a word can be found by chance, as "table" is in "cable", or "mens coat" in "womens
@@ -201,7 +202,8 @@ cases where they aren't.
   edit or a repost leaves it as it was. Deleting an ad frees no slot.
 - A copy of a running ad is never new, and takes no slot.
 - A bundle that has ended or was held back is still a bundle when it's sent again. If it takes a
-  slot, it shares each one that its items still have. This leaves out a wording with a ruling on it.*
+  slot, it shares each one that its items still have. This leaves out a wording with a ruling on it,
+  and the slot of a counted ad that the titles protect from it.*
 - When `board.save` stores a ledger, as today's routes all do, the seller's rows on the public list
   become just the ads that the ledger has listed.
 
@@ -229,8 +231,7 @@ cases where they aren't.
 - `same` gives back one slot, or none if the items were one thing already.
 - `different` charges one slot for each thing shared by the two ads that it parts. But an ad that's a
   bundle neither by its prices nor by a count pays for just one, or none if it has a slot already.*
-  If either named ad is a bundle, those are the two. Otherwise choosing them is only tested, and so
-  is looking up whether an ad had such prices.
+  Choosing those two is only tested, and so is looking up whether an ad had such prices.
 - For an ad that has no other version, a lower count of `items` gives back a slot for each thing too
   many, up to all that the ad took. A higher one charges a slot for each thing added. If an earlier
   count folded away an item that was a repeat, it's only proved to charge no more than that.*
@@ -246,8 +247,9 @@ cases where they aren't.
   proved that they take no fewer slots than that. The number of things in a copy, or in a version
   that's over 30 days old, isn't covered. And finding which ads are versions is only tested.
 
-For a count, that's all about how many slots. It isn't proved that a lower one drops the right items,
-or that the ad stays on its list after a higher one, and neither is always so (REVIEWS.md).
+That's all about how many slots. Which item gets which of a counted ad's slots is only tested. So is
+which category a ruling leaves a slot in, except that one on a pair changes the use of the misjudged
+ad's category alone, if no correction or count has moved or added any of the seller's items.
 
 **That a ruling holds**
 - It's never dropped from its ledger, and is overturned only by a ruling on the same pair, or by
@@ -298,28 +300,34 @@ also leave out one whose prices read as a bundle, even if its verdict is `edit`.
 ### Checked at run time
 A ruling is refused unless the running ads then agree with it, and with each other ruling that they
 agreed with before. It's proved that no ruling skips that check. It looks at the first running copy
-of each ad.
+of each ad. An ad that's the `same` as an item of a counted bundle may have any of that one's slots.
 
 ### Only tested
 - Which ads are alike, which titles tell two apart, and which prices make a bundle, since those are
   judgments of wording. So is which part of a bundle repeats which item, and that a look-alike
-  isn't taken for a bundle of the listed ads that it mentions.
+  isn't taken for a bundle of the listed ads that it mentions. That a bundle in one paragraph gets
+  the answers that it gets in lines.
+- That the titles protect an ad that's counted as one item from a submission with prices, and by way
+  of a version that's a bundle.
+- That a counted ad's items each have a slot when they're posted alone, as far as the count goes.
 - That capitals, spacing and punctuation don't change a fingerprint, for every assigned character.
 - That the shortlist gives the verdict that comparing every ad would, even if another ad arrives, is
   deleted or ends meanwhile, or it's sent in one change with a ruling.
 - That a fair ruling is accepted, that all the copies of its ads follow it, and that it puts waiting
   periods and the list as a right verdict would have. That a corrected count costs what the right
-  one would have.
+  one would have. REVIEWS.md has a fair appeal on a held-back ad that's refused.
 - Which ads are versions, and that they share their slots when they're posted again. That `different`
-  undoes the weakest match.
+  undoes the weakest match, between bundles too.
 - That the queue has just the open appeals, in order, and its `would_restore` and `would_exceed`. That
   a grant makes the ruling that was asked for, and whether a direct one is that. That an appeal is
   deleted with its account or its ad's record.
 - That an ad that's posted again after its end waits out its week, and that `different` lifts that.
+  REVIEWS.md has a case where each fails.
 - That posting and correcting categories never put more than three of a seller's items on one list.
 - That a corrected ad keeps its verdict, its appeals and the ends of its slots, and is on one public
-  list. That its edits and reposts go to its new category, and no other listed ad moves. So do its
-  counts, but not a higher count on a later edit that was sent elsewhere (REVIEWS.md).
+  list. That its edits and reposts go to its new category, and no other listed ad moves.
+- That a count leaves an ad and its added slots on its list, and that a ruling on two single ads leaves
+  their corrections as a right verdict would have.
 - That upgrading a ledger from before ads had versions changes none of its ads or rulings.
 - That a thing is listed in one ad at a time, and the public list's order, contents and end dates.
 - That the whole server shows nobody another seller's unlisted ads or rulings, by running it with

@@ -728,3 +728,23 @@ test "a counted bundle is posted whole for nothing, after an edit that was left 
   expect seller.post(price_list([:kayak, :tent], "")).thing_count() == 1
   expect seller.post(price_list([:tent, :dartboard, :kayak], "")).slots() == 0
 }
+
+test "two items have a slot each, whichever version of their bundle is counted as two" {
+  wares = [Ware.kayak, Ware.dartboard, Ware.tent]
+  var seller = Seller()
+  _ = seller.post(price_list(wares, ""))
+  turn = each(0..3)
+  _ = seller.post(price_list(wares[turn..] + wares[..turn], "Collect"))
+
+  (first, step) = (each(0..3), each(1, 2))
+  (ruled, posted_first) = (each("0", "1"), each(0..=2))
+  for at in 0..=2 {
+    if at == posted_first { seller.count(ruled, 2) }
+    if at < 2 {
+      _ = seller.post(ad_alone(wares[(first + at * step) % 3], false))
+    }
+  }
+
+  expect seller.listed() == ["2", "3"]
+  expect seller.account.ledger(seller.state).entries.sum(entry => entry.slots()) == 2
+}

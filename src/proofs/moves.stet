@@ -150,8 +150,6 @@ proof fn moving_is_sound(
   require are_moved(after, before, ad, category)
 
   claim is_sound(after, now)
-
-  is_the_only_one(before, ad, now)
 }
 
 // Two ads share a thing afterward just if they did before.

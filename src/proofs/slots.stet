@@ -200,20 +200,5 @@ proof fn differs_in_one_category(
       } else {
         0
       }
-  } by {
-    pays_in_one_category(a[i])
-    pays_in_one_category(b[i])
   }
-
-  one_entry_differs(a, b, at, category, now)
-}
-
-proof fn one_entry_differs(a: [Entry], b: [Entry], at: Size, category: Category, now: Moment) {
-  require a.size == b.size, at < a.size
-  require every i in 0..a.size {
-    i == at or a[i].slots_held(category, now) == b[i].slots_held(category, now)
-  }
-
-  claim a.sum(it => it.slots_held(category, now)) - b.sum(it => it.slots_held(category, now))
-    == a[at].slots_held(category, now) - b[at].slots_held(category, now)
 }

@@ -31,8 +31,8 @@ an edit.
   by their scores alone.
 - **An ad that's counted as one item has more protection, and so do its edits.** While it's listed, a
   submission that the titles tell from it doesn't repeat it, even one with several prices, and even
-  by way of another version. So a bundle has to have that ad's whole title to take over its slot. Two
-  ads that are both still bundles are left to their scores.
+  by way of another version. So a real bundle that has only part of that ad's title may pay for the
+  item again. Two ads that are both still bundles are left to their scores.
 
 Its limits: swapping a title word while the ad is listed costs a slot, until a moderator rules the
 two `same`. And a word can be found by chance, as "table" is in "cable", or "mens coat" in "womens

@@ -470,6 +470,8 @@ fn Ledger.following_sources(self, at: Size, origins: Map<ItemId, Thing>) -> Entr
     for index in entry.items.size..added.size { entry.items.push(added[index]) }
   }
 
+  // This step spares the first claim a long search.
+  prove follows_sources(entry, @entries[at], @entries)
   @allotted(entry, at, origins)
 }
 

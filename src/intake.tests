@@ -185,6 +185,26 @@ test "an ad repeats the next closest, if the closest is listed again while it's 
   expect seller.finish(kids, early).verdict() is :repost
 }
 
+test "an ad is known by its prices' names, if it's deleted while another is being compared" {
+  var seller = Seller()
+  _ = seller.post(sample("Bike", "Only $120. Helmet $20", 120))
+  _ = seller.post(sample("Hook", "For a helmet", 35))
+
+  ad = each(sample("Helmet", "", 20), sample("Hook sale", "Helmet $20, pump $5", 25))
+  early = seller.shortlist(ad)
+  seller.delete("0")
+  expect seller.finish(ad, early).items[0].source == :repeat(ItemId { ad: "0", index: 0 })
+}
+
+test "the shortlist has a counted bundle's copy, in case that's deleted meanwhile" {
+  var seller = Seller()
+  bundle = Offered.priced(:helmet, :bike_with_helmet).ad()
+  _ = seller.post(bundle)
+  seller.count(seller.post(Offered.priced(:helmet, :bike).ad()).id, 1)
+  _ = seller.post(bundle)
+  seller.expect_shortlist_to_suffice(Offered.single(:bike_with_helmet, false).ad(), Event.delete(0))
+}
+
 type Event = post(Offered) | delete(u8)
 
 fn Seller.take_part_in(edit self, event: Event) {

@@ -26,7 +26,11 @@ pub fn oak_chairs() -> Ad { oak("Oak dining chairs", 120) }
 
 // Ads whose words overlap, some of which name others or give them prices.
 pub type Goods = bike | helmet | bike_with_helmet | red_bike | oak_table | oak_chairs
-pub type Offered = single(Goods, is_cheap: Bool) | priced(Goods, Goods) | joined(Goods, Goods)
+pub type Offered =
+  | single(Goods, is_cheap: Bool)
+  | priced(Goods, Goods)
+  | joined(Goods, Goods)
+  | with_extra(Goods, Goods)  // Its two prices make no bundle.
 
 fn Goods.words(self) -> Text { @name.replace("_", " ") }
 
@@ -36,5 +40,6 @@ pub fn Offered.ad(self) -> Ad {
       sample(goods.words(), if is_cheap { "Collect" } else { "" }, if is_cheap { 60 } else { 100 })
     :priced(a, b) => sample("Moving", "{a.words()} $100, {b.words()} $60")
     :joined(a, b) => sample("{a.words()} and {b.words()}")
+    :with_extra(a, b) => sample(a.words(), "Only $100. {b.words()} $60")
   }
 }

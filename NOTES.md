@@ -187,5 +187,6 @@
 - A grant or a ruling that sends an ad again gets `busy` in the same way, and then changes nothing.
   Its own ruling doesn't count as one that was made meanwhile.
 - If another of the seller's ads arrives while a bundle is being compared, the bundle falls back on
-  30 other matching ads at most.
+  30 other matching ads at most. If an ad is deleted while a submission is being compared, the latest
+  30 that match only by their prices' names are looked at.
 - A submission is deleted when its seller sends another, or a grant does, 90 days or more later.

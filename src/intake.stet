@@ -41,9 +41,12 @@ fn shortlist_in(ledger: Ledger, state: State, account: Account, ad: Ad, now: Mom
   if ledger.is_flooded(now) { return everything }
   wordings = account.wordings(state, to_compare(ledger, ad, everything, now))
   spared = spared_by(ad, ledger, state, account, now)
-  (_, judgment) = judge(ledger, wordings, spared, ad, now)
+  (priced, judgment) = judge(ledger, wordings, spared, ad, now)
   unended = judge_unended(ledger, wordings, spared, judgment, ad, now)
-  closest = judgment.closest_ads() + (unended?.closest_ads() else [])
+  earlier = earlier_ads(ledger, wordings, ad.fingerprint(), now)
+  closest = judgment.closest_ads()
+    + (unended?.closest_ads() else [])
+    + matching.contenders_by_price_names(ad, priced, earlier)
   Shortlist {
     closest,
     seen_turns: ledger.turns,

@@ -211,11 +211,35 @@ fn by_price_names(ad: Ad, items: [ItemId], thing: Thing?) -> List<Candidate> {
       and candidate.is_doubtful
   }
 
+  price_names(ad).map(named => {
+    Candidate { items, thing, offer: named, is_listed: false, is_doubtful: true }
+  })
+}
+
+fn price_names(ad: Ad) -> List<Offer> {
   priced = parts.with_currency(ad)
   if priced.size < 2 { return [] }
-  priced.first_items(parts.max_parts).map(part => {
-    Candidate { items, thing, offer: Offer.of_part(ad, part), is_listed: false, is_doubtful: true }
-  })
+  priced.first_items(parts.max_parts).map(part => Offer.of_part(ad, part))
+}
+
+// Returns the listed ads that the ad might repeat by those names, if they left the list.
+pub fn contenders_by_price_names(ad: Ad, priced: [Part], earlier: [Earlier]) -> List<Text> {
+  whole = Offer.of_ad(ad)
+  subjects = [whole] + priced.map(part => Offer.of_part(ad, part))
+  var ads = List<Text>()
+  for _, known in reverse earlier {
+    if ads.size == max_runners_up { break }
+    is_one_thing = known.things.all(thing => thing == known.things[0])
+    if not known.is_listed or not is_one_thing or not known.parts.is_empty() { continue }
+    is_close = price_names(known.ad).any(named => {
+      is_named_in(named, whole.whole)
+        or subjects.any(subject => offer.compare(subject, named).is_match())
+    })
+
+    if is_close { ads.push(known.id) }
+  }
+
+  ads
 }
 
 fn as_a_whole(whole: Offer, candidates: [Candidate]) -> Judgment {
@@ -273,7 +297,7 @@ fn quotes_in(whole: Offer, candidates: [Candidate]) -> Quotes {
 
     if candidate.thing is not none
         and not candidate.is_spared
-        and is_named_in(candidate, whole.whole) {
+        and is_named_in(candidate.offer, whole.whole) {
       named.push((-whole.whole.weight_in(candidate.offer.own_words()), at))
     }
   }
@@ -286,7 +310,7 @@ fn quotes_in(whole: Offer, candidates: [Candidate]) -> Quotes {
 
     candidate = candidates[at]
     is_repeated = quoted.any(other => candidates[other].thing == candidate.thing)
-    if is_repeated or is_named_in(candidate, accounted) { continue }
+    if is_repeated or is_named_in(candidate.offer, accounted) { continue }
     if quoted.any(other => is_named_by_likeness(candidate, candidates[other])) { continue }
     quoted.push(at)
     accounted = Passage("{accounted.text}\n{candidate.offer.own_words().text}")
@@ -341,8 +365,8 @@ spec fn are_other_things(chosen: [Size], candidates: [Candidate]) -> Bool {
     and chosen.all_distinct(at => candidates.get(at)?.thing)
 }
 
-fn is_named_in(candidate: Candidate, text: Passage) -> Bool {
-  candidate.offer.name.percent_in(text) is some(percent) and percent >= 80
+fn is_named_in(offered: Offer, text: Passage) -> Bool {
+  offered.name.percent_in(text) is some(percent) and percent >= 80
 }
 
 // A boys' red coat has most of the words of a girls' red coat and of a boys' blue one. But that's

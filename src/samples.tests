@@ -26,6 +26,7 @@ pub fn oak_chairs() -> Ad { oak("Oak dining chairs", 120) }
 
 // Ads whose words overlap, some of which name others or give them prices.
 pub type Goods = bike | helmet | bike_with_helmet | red_bike | oak_table | oak_chairs
+
 pub type Offered =
   | single(Goods, is_cheap: Bool)
   | priced(Goods, Goods)

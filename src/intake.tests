@@ -654,6 +654,19 @@ test "an ad that's counted as one item, or its edit, stays up whatever other mod
   }
 }
 
+test "a counted car stays up, if another would repeat a counted version's spare slot twice" {
+  var seller = Seller()
+  astra = Car { model: :astra, repairs: :priced, has_keys: false }
+  for repairs in [Repairs.priced, :unpriced, :with_battery, :only_tyres] {
+    _ = seller.post(Car { ..astra, repairs, has_keys: repairs is :unpriced }.ad())
+  }
+
+  seller.count("0", 1)
+  _ = seller.post(Car { ..astra, model: :civic, repairs: :unpriced }.ad())
+  _ = seller.post(Car { ..astra, model: :focus }.ad())
+  expect seller.listed().has("3")
+}
+
 test "the shortlist gives the right verdict if a counted ad comes or goes meanwhile" (
   events: List<Event>,
   counted: Offered,

@@ -1871,3 +1871,21 @@ test "different puts a wrongly replaced ad back where it was, even after a resta
     expect admin.get(path).text_at("other_wording.category") == "garden"
   })
 }
+
+test "a counted bundle's helmet stays up beside its bike, posted with the price of the tyres"
+    with scenarios {
+  order = each([0, 1, 2], [0, 2, 1], [1, 0, 2], [1, 2, 0], [2, 0, 1], [2, 1, 0])
+  with_tyres = ad_in(:other, "Trek bike", "Trek bike £120. New tyres £30.", 120)
+  ads = each([helmet_alone(), with_tyres], [with_tyres, helmet_alone()])
+  with_server(() => {
+    (ann, admin) = (sign_up("ann"), log_in("admin"))
+    expect count_items(admin, posted(ann, bike_and_helmet(order)), 2) == 1
+    first = posted(ann, ads[0])
+    expect count_items(admin, first, 1) == 0
+    second = posted(ann, ads[1])
+    for _ in 0..2 {
+      expect listed(:other).sorted() == [first, second] and slots_used(ann, :other) == 2
+      expect count_items(admin, second, 1) == 0
+    }
+  })
+}

@@ -781,3 +781,28 @@ test "two items have a slot each, whichever version of their bundle is counted a
   expect seller.listed() == ["2", "3"]
   expect seller.account.ledger(seller.state).entries.sum(entry => entry.slots()) == 2
 }
+
+test "a counted bundle's real items each have a slot, whichever of its prices they're posted with" (
+  item_of: [u8; 4],
+  postings: List<(u8, Bool)>,
+) {
+  count = each(2, 3)
+  var seller = Seller(), listed = Map<Int, Text>()
+  seller.count(seller.post(price_list(Ware.all, "")).id, count)
+  _ = seller.post(price_list(Ware.all, ""))
+
+  for (drawn, is_reversed) in postings.first_items(6) {
+    item = Int(drawn) % count
+    var wares = Ware.all.filter(ware => Int(item_of[Int(ware)]) % count == item)
+    title = wares.first()?.name else continue
+    if is_reversed { wares.reverse() }
+    id = seller.post(Ad { ..price_list(wares, ""), title }).id
+    listed[item] = id
+    for is_counted in [false, true] {
+      if is_counted { seller.count(id, 1) }
+      expect seller.listed() == listed.values().sorted()
+      ledger = seller.account.ledger(seller.state)
+      expect Category.all.sum(category => ledger.slots_used(category, seller.now)) == count
+    }
+  }
+}

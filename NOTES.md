@@ -142,7 +142,8 @@
   in all for `different`. If it really has more items, that takes a count.
 - A lower count drops the items that took a slot first, and a higher one brings back repeats first.
 - An edit that leaves out some of a counted bundle's items has a slot for each of the rest, as far as
-  the count goes.
+  the count goes. It leaves alone the slots of items that have been posted by themselves, so its own may
+  share one. An ad with several prices that's left with one item is taken to be for the first.
 - `same` on an item of a counted bundle gives the ad whichever of its slots that item would get if it
   were posted alone.
 - If `same` joins two listed ads, the later stays. If only one was listed, that one stays. An ad

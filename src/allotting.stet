@@ -2,20 +2,26 @@
 // whichever of the priced items are posted without the rest, in the order that they're posted.
 part of ledger
 
-// A thing that an ad has used for one item, and what that item would be if nothing were folded.
-data Use { origin: Thing, thing: Thing }
+// A thing that an ad has used for one item, and what that item would be if nothing were folded. If
+// the ad has several prices, it's a guess that the item is the first.
+data Use { origin: Thing, thing: Thing, is_guess: Bool = false }
 
-// Returns the uses by the ads that were posted for one item.
+// Returns the uses by the ads that were posted for one item, or that a count has left with one.
 fn uses_alone(entries: [Entry], origins: Map<ItemId, Thing>) -> List<Use> {
   entries.filter_map(entry => {
-    if entry.is_held_back or entry.judged_size > 1 { return none }
-    Use { origin: origin_of(entry.items[0], origins), thing: try entry.thing_at(0) }
+    lead = try entry.items.first_where(item => not item.is_folded)
+    is_guess = entry.judged_size > 1
+    has_another = entry.items.any(item => not item.is_folded and item.thing != lead.thing)
+    if entry.is_held_back or (is_guess and has_another) { return none }
+    item = if is_guess { lead } else { entry.items[0] }
+    Use { origin: origin_of(item, origins), thing: lead.thing, is_guess }
   })
 }
 
 // Chooses among a bundle's things for an item that would otherwise be `usual.thing`. It's the one
-// that the item has had, or else one that no other has. Failing that, the item shares one.
-fn allotment(usual: Use, open: [Thing], uses: [Use]) -> Thing {
+// that the item has had, or else one that no other has. Failing that, the item shares one, if it
+// can with one of the `fellows` that it's posted with, since that takes no other ad down.
+fn allotment(usual: Use, open: [Thing], uses: [Use], fellows: [Thing] = []) -> Thing {
   claim result == usual.thing or open.has(result)
 
   if uses.all(use => (use.thing == usual.thing) == (use.origin == usual.origin)) {
@@ -23,8 +29,14 @@ fn allotment(usual: Use, open: [Thing], uses: [Use]) -> Thing {
   }
 
   choices = open.filter(thing => thing == usual.thing) + open
-  choices.first_where(thing => uses.has(Use { ..usual, thing }))
-    else choices.first_where(thing => uses.all(use => use.thing != thing))
+  sure = uses.filter(use => not use.is_guess)
+  spare = choices.filter(thing => sure.all(use => use.thing != thing))
+  with_fellows = sure.filter(use => fellows.has(use.origin)).map(use => use.thing)
+  choices.first_where(thing => sure.has(Use { ..usual, thing }))
+    else spare.first_where(thing => uses.has(Use { ..usual, thing, is_guess: true }))
+    else spare.first_where(thing => uses.all(use => use.thing != thing))
+    else choices.first_where(thing => with_fellows.has(thing))
+    else spare.first()
     else choices.first()
     else usual.thing
 }
@@ -43,7 +55,7 @@ fn Ledger.allotted(
   spared: [Thing] = [],
 ) -> Entry {
   claim is_allotment(result, entry, @entries)
-  claim result.slots() == entry.slots() and result.thing_count() >= entry.thing_count()
+  claim result.slots() == entry.slots()
   claim if keeps_apart(entry, self) { keeps_apart(result, self) }
   claim if is_backed(entry.items, @entries) { is_backed(result.items, @entries) }
   claim if owns_its_things(entry) { owns_its_things(result) }
@@ -66,13 +78,11 @@ fn Ledger.allotted(
       + beside.map(each => Use { origin: origin_of(each, origins), thing: each.thing })
     open = open_things(bundle, @ruled_out(entry.fingerprint) + spared, entry.posted_at)
     usual = Use { origin: origin_of(item, origins), thing: item.thing }
-    allotted.items[index].thing = allotment(usual, open, uses)
+    fellows = entry.items.map(each => origin_of(each, origins))
+    allotted.items[index].thing = allotment(usual, open, uses, fellows)
   }
 
-  // The ad's own count comes first.
-  count = allotted.thing_count()
-  is_fit = entry.thing_count() <= count <= (@ruled_count(entry.fingerprint) else count)
-  if is_fit { allotted } else { entry }
+  allotted
 }
 
 fn takes_part_of(entry: Entry, bundle: Entry) -> Bool {

@@ -472,7 +472,11 @@ fn Ledger.following_sources(self, at: Size, origins: Map<ItemId, Thing>) -> Entr
 
   // This step spares the first claim a long search.
   prove follows_sources(entry, @entries[at], @entries)
-  @allotted(entry, at, origins)
+  allotted = @allotted(entry, at, origins)
+
+  // The ad's own count comes first.
+  is_too_many = @ruled_count(entry.fingerprint) is some(count) and allotted.thing_count() > count
+  if is_too_many { entry } else { allotted }
 }
 
 // When a ruling joins a listed ad to a later one that was removed, the listed one has to stay up.

@@ -806,3 +806,42 @@ test "a counted bundle's real items each have a slot, whichever of its prices th
     }
   }
 }
+
+// An ad that prices each of the wares, and has the first as its title.
+fn headed_list(wares: [Ware]) -> Ad { Ad { ..price_list(wares, ""), title: wares[0].name } }
+
+// Returns a seller whose ad "1" prices all four wares, and has this count.
+fn with_counted_bundle(count: Count) -> Seller {
+  var seller = Seller()
+  seller.count(seller.post(price_list(Ware.all, "")).id, count)
+  _ = seller.post(price_list(Ware.all, ""))
+  seller
+}
+
+// Does nothing if the ruling is refused.
+fn Seller.rule_different(edit self, a: Size, b: Size) {
+  var ledger = @account.ledger(@state)
+  _ = ledger.rule(ledger.pair_ruling(a, b, none, "mo", @now), is_priced: true) catch _ { return }
+  board.save(edit @state, @account, ledger, @now)
+}
+
+test "a counted item isn't taken down by way of a whole ad that had its slot for another" {
+  var seller = with_counted_bundle(2)
+  _ = seller.post(headed_list([:kayak, :tent]))
+  pair = seller.post(headed_list([:dartboard, :guitar])).id
+  guitar = seller.post(headed_list([:guitar])).id
+  seller.count(pair, 1)
+  _ = seller.post(headed_list([:dartboard, :tent, :kayak]))
+  expect seller.listed().has(guitar)
+}
+
+test "a counted item isn't taken down by one that's ruled out of its bundle's other slot" {
+  var seller = Seller()
+  _ = seller.post(headed_list([:tent]))
+  seller.now = seller.now + term * 2
+  seller.count(seller.post(price_list([:kayak, :dartboard, :tent], "")).id, 2)
+  seller.count(seller.post(headed_list([:kayak])).id, 1)
+  _ = seller.post(headed_list([:dartboard, :guitar]))
+  seller.rule_different(3, 0)
+  expect seller.post(headed_list([:tent])).verdict() is :new and seller.listed().has("2")
+}

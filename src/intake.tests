@@ -787,10 +787,7 @@ test "a counted bundle's real items each have a slot, whichever of its prices th
   postings: List<(u8, Bool)>,
 ) {
   count = each(2, 3)
-  var seller = Seller(), listed = Map<Int, Text>()
-  seller.count(seller.post(price_list(Ware.all, "")).id, count)
-  _ = seller.post(price_list(Ware.all, ""))
-
+  var seller = with_counted_bundle(count), listed = Map<Int, Text>()
   for (drawn, is_reversed) in postings.first_items(6) {
     item = Int(drawn) % count
     var wares = Ware.all.filter(ware => Int(item_of[Int(ware)]) % count == item)
@@ -844,4 +841,31 @@ test "a counted item isn't taken down by one that's ruled out of its bundle's ot
   _ = seller.post(headed_list([:dartboard, :guitar]))
   seller.rule_different(3, 0)
   expect seller.post(headed_list([:tent])).verdict() is :new and seller.listed().has("2")
+}
+
+type Deed = post(Ware, others: List<Ware>) | count(ad: u8, count: Count?) | different(u8, u8)
+
+test "whatever has been ruled, no ad takes down a counted one that the titles tell from it" (
+  deeds: [Deed; 12],
+) {
+  var seller = with_counted_bundle(each(2, 3))
+  for deed in deeds {
+    match deed {
+      :post(ware, others) => {
+        ad = headed_list(Set.of([ware] + others.first_items(2)).keys())
+        counted = seller.account.ledger(seller.state).counted_as_one(seller.now)
+        protected = counted.map(entry => entry.id).filter(id => {
+          matching.are_told_apart(ad, seller.account.wording(seller.state, id).ad)
+        })
+
+        is_copy = seller.post(ad).copy_of is not none
+        expect is_copy or protected.all(id => seller.listed().has(id))
+      }
+      :count(ad, count) => {
+        ledger = seller.if_counted(Int(ad) % seller.sent, count else 1) else continue
+        board.save(edit seller.state, seller.account, ledger, seller.now)
+      }
+      :different(a, b) => seller.rule_different(Int(a) % seller.sent, Int(b) % seller.sent)
+    }
+  }
 }

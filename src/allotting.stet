@@ -108,19 +108,32 @@ pub spec fn is_in_source(item: Item, entries: [Entry]) -> Bool {
     and is_offered(item.thing, source.items)
 }
 
-// Returns the earlier items that would offer one of `things` if they were posted alone.
-pub fn Ledger.items_for(self, things: [Thing], now: Moment) -> Set<ItemId> {
+// Returns the earlier items by which an ad with this fingerprint would come to offer one of
+// `things`.
+pub fn Ledger.items_for(
+  self,
+  things: [Thing],
+  fingerprint: Fingerprint,
+  now: Moment,
+) -> Set<ItemId> {
   var items = Set<ItemId>()
   if things.is_empty() { return items }
 
   origins = @origins()
   uses = uses_alone(@entries, origins)
+  ruled_out = @ruled_out(fingerprint)
   for entry in @entries.filter(each => things.any(thing => each.offers(thing))) {
-    open = open_things(entry, [], now)
-    for index, item in entry.items_repeated() {
+    (open, together) = (open_things(entry, ruled_out, now), entry.items_repeated())
+    alone = together.map(item => {
       usual = Use { origin: origin_of(item, origins), thing: item.thing }
-      thing = if entry.judged_size > 1 { allotment(usual, open, uses) } else { item.thing }
-      if things.has(thing) { items.add(ItemId { ad: entry.id, index }) }
+      if entry.judged_size > 1 { allotment(usual, open, uses) } else { item.thing }
+    })
+
+    // Repeating all of an ad's items gets even a thing that none of them would get alone.
+    for index, item in together {
+      is_with_rest =
+        things.has(item.thing) and not alone.first_items(entry.judged_size).has(item.thing)
+      if things.has(alone[index]) or is_with_rest { items.add(ItemId { ad: entry.id, index }) }
     }
   }
 

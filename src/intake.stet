@@ -459,7 +459,7 @@ fn judge(
   fingerprint = ad.fingerprint()
   priced = if ledger.twin(fingerprint, now) is none { parts.of(ad) } else { [] }
   earlier = earlier_ads(ledger, wordings, fingerprint, now)
-  judgment = matching.judge(ad, priced, earlier, ledger.items_for(spared, now))
+  judgment = matching.judge(ad, priced, earlier, ledger.items_for(spared, fingerprint, now))
   spec is_by_wording = goes_by_wording(ledger, fingerprint, priced, now)
   prove every known in earlier {
     if is_by_wording { is_truthful(known, ledger, wordings, now) }

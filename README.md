@@ -309,7 +309,8 @@ of each ad. An ad that's the `same` as an item of a counted bundle may have any 
   the answers that it gets in lines.
 - That the titles protect an ad that's counted as one item from a submission with prices, and by way
   of a version that's a bundle.
-- That a counted ad's items each have a slot when they're posted alone, as far as the count goes.
+- That a counted ad's items each have a slot when they're posted alone, as far as the count goes, even
+  with some of its other prices.
 - That capitals, spacing and punctuation don't change a fingerprint, for every assigned character.
 - That the shortlist gives the verdict that comparing every ad would, even if another ad arrives, is
   deleted or ends meanwhile, or it's sent in one change with a ruling.

@@ -8,8 +8,7 @@ import ./ad { Ad, Category }
 import ./board
 import ./entry { Entry, ItemId, Thing, thing_in }
 import ./ledger {
-  Arrival, is_as_proposed, is_old, joins_two_things, Ledger, old_ids, repeatable, slots_taken,
-  waiting_period,
+  Arrival, is_as_proposed, is_old, Ledger, old_ids, repeatable, slots_taken, waiting_period,
 }
 import ./letters { Fingerprint }
 import ./matching { Earlier, Judgment }
@@ -323,8 +322,15 @@ fn admit(
   spec is_by_wording = goes_by_wording(old ledger, arrival.fingerprint, priced, now)
   prove if is_by_wording and first_verdict is not :bundle {
     is_as_proposed(entry.items, arrival, old ledger, may_be_allotted: true)
-      and not joins_two_things(arrival.repeats, old ledger, now)
   }
+
+  proof if is_by_wording
+      and first_verdict is not :bundle
+      and joins_two_things(arrival.repeats, old ledger, now) {
+    shares_a_bundles_thing(entry, arrival, old ledger)
+  }
+
+  proof if is_by_wording and first_verdict is :new { new_has_no_match(entry, arrival, old ledger) }
 
   prove every item in entry.items {
     if is_by_wording
@@ -440,6 +446,14 @@ fn judge(
               and is_single(entry)
               and matching.are_told_apart(ad, known))
         }
+      }
+    }
+  }
+
+  claim if goes_by_wording(ledger, ad.fingerprint(), result.0, now) {
+    every repeat in result.1.repeats {
+      if repeat is some(item) {
+        any at, entry in ledger.entries { entry.id == item.ad and ad_at(wordings, at) is not none }
       }
     }
   }

@@ -381,7 +381,6 @@ pub fn Ledger.submit(edit self, arrival: Arrival) -> Entry {
   claim if (old self).is_unsettled(arrival.fingerprint, arrival.at)
       and result.verdict() is not :bundle {
     is_as_proposed(result.items, arrival, old self, may_be_allotted: true)
-      and not joins_two_things(arrival.repeats, old self, arrival.at)
   }
 
   // An ad takes down none but those that it shares a thing with.
@@ -422,7 +421,6 @@ fn Ledger.entry_for(self, arrival: Arrival) -> Entry {
 
   claim if is_unsettled and result.thing_count() <= 1 {
     is_as_proposed(result.items, arrival, self, may_be_allotted: true)
-      and not joins_two_things(arrival.repeats, self, arrival.at)
   }
 
   Arrival { id, category, fingerprint, at: now, .. } = arrival
@@ -440,12 +438,6 @@ fn Ledger.entry_for(self, arrival: Arrival) -> Entry {
   }
 
   if twin is none {
-    prove if is_unsettled and joins_two_things(arrival.repeats, self, now) {
-      entry.offers(entry.items[0].thing)
-        and entry.offers(entry.items[1].thing)
-        and entry.thing_count() > 1
-    }
-
     entry = @allotted(entry, @entries.size, @origins(), arrival.spared)
     @follow_versions(edit entry, arrival.spared)
     if @last_time(fingerprint) is some(last_time) and last_time.thing_count() > 1 {
@@ -550,13 +542,6 @@ pub spec fn Ledger.running_thing(self, item: ItemId, now: Moment) -> Thing? {
   source = try @entries.first_where(entry => entry.id == item.ad)
   thing = try thing_in(source.items, item.index)
   if thing.is_running(now) and not source.is_held_back { thing } else { none }
-}
-
-pub spec fn joins_two_things(repeats: [ItemId?], ledger: Ledger, now: Moment) -> Bool {
-  repeats is [some(a), some(b), ..]
-    and ledger.running_thing(a, now) is some(first)
-    and ledger.running_thing(b, now) is some(second)
-    and first != second
 }
 
 pub spec fn is_as_proposed(

@@ -66,6 +66,15 @@ fn Candidate.is_open(self) -> Bool { not (@is_listed and (@is_doubtful or @is_sp
 
 // `earlier` is in the order of posting. The ad repeats none of the listed items in `spared`.
 pub fn judge(ad: Ad, priced: [Part], earlier: [Earlier], spared: Set<ItemId> = Set()) -> Judgment {
+  // It names none but the earlier ads' items.
+  claim if priced.is_empty() {
+    every repeat in result.repeats {
+      if repeat is some(item) {
+        any known in earlier { has_item(known, item) }
+      }
+    }
+  }
+
   // A single item repeats no listed one that the titles tell it from.
   claim if priced.is_empty() and not joins_two_things(result, earlier) {
     every repeat in result.repeats {

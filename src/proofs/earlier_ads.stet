@@ -1,6 +1,13 @@
 // Links what matching is told of the earlier ads to what the ledger has.
 part of intake
 
+spec fn joins_two_things(repeats: [ItemId?], ledger: Ledger, now: Moment) -> Bool {
+  repeats is [some(a), some(b), ..]
+    and ledger.running_thing(a, now) is some(first)
+    and ledger.running_thing(b, now) is some(second)
+    and first != second
+}
+
 // What matching is told of an ad is what the ledger says of it.
 spec fn describes(known: Earlier, entry: Entry, ledger: Ledger, now: Moment) -> Bool {
   known.id == entry.id
@@ -39,4 +46,26 @@ proof fn is_described(known: Earlier, ledger: Ledger, wordings: [Wording?], now:
   }
 
   claim is_truthful(known, ledger, wordings, now)
+}
+
+// An ad takes a slot only for an item that was proposed as the repeat of no running one.
+proof fn new_has_no_match(entry: Entry, arrival: Arrival, ledger: Ledger) {
+  require is_as_proposed(entry.items, arrival, ledger, may_be_allotted: true), entry.slots() > 0
+
+  claim any repeat in arrival.repeats {
+    not (repeat is some(item) and ledger.running_thing(item, arrival.at) is not none)
+  }
+}
+
+// If two things were proposed and the ad has just one, that came from a bundle that it repeats.
+proof fn shares_a_bundles_thing(entry: Entry, arrival: Arrival, ledger: Ledger) {
+  require is_as_proposed(entry.items, arrival, ledger, may_be_allotted: true), is_single(entry)
+  require joins_two_things(arrival.repeats, ledger, arrival.at)
+
+  claim any repeat in arrival.repeats {
+    repeat is some(earlier)
+      and ledger.entries.first_where(each => each.id == earlier.ad) is some(source)
+      and not is_single(source)
+      and every item in entry.items { source.offers(item.thing) }
+  }
 }

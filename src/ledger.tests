@@ -577,6 +577,37 @@ fn take_steps(steps: [Step]) {
 
 test "no mix of posts and rulings does harm" (steps: List<Step>) { take_steps(steps) }
 
+test "a higher count of part of a bundle changes nothing when it's made again" {
+  take_steps([
+    :post_bundle(0, none, none),
+    :post(1, false, none),
+    :post(0, false, none),
+    :post_bundle(2, some(0), none),
+    :count(0, 0),
+    :post_bundle(1, none, none),
+    :post(0, false, none),
+    :count(1, 1),
+    :post_bundle(1, none, none),
+    :same(0, 1, true),
+    :count(0, 0),
+    :post(2, false, none),
+    :count(0, 1),
+  ])
+}
+
+test "an item keeps its share of a counted bundle's slots when its own count is raised" {
+  var ledger = Ledger()
+  _ = ledger.post("all", :sports, day(0), [none, none, none])
+  _ = ledger.has_items("all", 2, day(0))
+  for index in [0, 2] {
+    _ = ledger.post("{index}", :sports, day(0), [item("all", index)])
+  }
+
+  for count in [1, 2] {
+    expect ledger.has_items("2", count, day(0)) == 1 - count and ledger.listed(day(0)) == ["0", "2"]
+  }
+}
+
 test "a ruling of different on a third ad doesn't give an ad another of a bundle's things" {
   var ledger = Ledger()
   _ = ledger.post("both", :sports, day(0), [none, none])

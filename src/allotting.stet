@@ -13,8 +13,7 @@ fn uses_alone(entries: [Entry], origins: Map<ItemId, Thing>) -> List<Use> {
     is_guess = entry.judged_size > 1
     has_another = entry.items.any(item => not item.is_folded and item.thing != lead.thing)
     if entry.is_held_back or (is_guess and has_another) { return none }
-    item = if is_guess { lead } else { entry.items[0] }
-    Use { origin: origin_of(item, origins), thing: lead.thing, is_guess }
+    Use { origin: origin_of(lead, origins), thing: lead.thing, is_guess }
   })
 }
 

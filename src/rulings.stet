@@ -269,6 +269,11 @@ pub fn Ledger.rule(
     and are_as_sent(@entries)
     and misjudged.items.size <= misjudged.judged_size
   prove if is_plain { are_as_sent(after.entries) }
+  for edit earlier in after.rulings {
+    if ruling.overturns(earlier) { earlier.is_overturned = true }
+  }
+
+  after.rulings.push(ruling)
   after.settle(self, ruling, bounds)
   spec recounted = after.entries
   if ruling.decision is :different(other) {
@@ -276,11 +281,6 @@ pub fn Ledger.rule(
   }
 
   after.keep_listed(self, ruling.at)
-  for edit earlier in after.rulings {
-    if ruling.overturns(earlier) { earlier.is_overturned = true }
-  }
-
-  after.rulings.push(ruling)
   if after.revives_a_twin(self, ruling.at) { fail Objection.posted_again }
   if after.breaks_a_ruling(self, ruling.at) { fail Objection.contradicts_ruling }
   prove if is_alone { after.entries[at].slots() == slots_left }

@@ -608,6 +608,19 @@ test "an item keeps its share of a counted bundle's slots when its own count is 
   }
 }
 
+test "an item that a count folded doesn't get the slot of one that an edit added" {
+  var ledger = Ledger()
+  _ = ledger.post("both", :sports, day(0), [none, none])
+  _ = ledger.has_items("both", 1, day(0))
+  _ = ledger.post("a", :sports, day(0), [item("both", 1)])
+  _ = ledger.post("grown", :sports, day(0), [item("both"), none])
+  for index in [0, 1] {
+    _ = ledger.post("{index}", :sports, day(0), [item("grown", index)])
+  }
+
+  expect ledger.listed(day(0)) == ["0", "1"]
+}
+
 test "a ruling of different on a third ad doesn't give an ad another of a bundle's things" {
   var ledger = Ledger()
   _ = ledger.post("both", :sports, day(0), [none, none])

@@ -40,8 +40,25 @@ fn allotment(usual: Use, open: [Thing], uses: [Use], fellows: [Thing] = []) -> T
     else usual.thing
 }
 
-fn open_things(bundle: Entry, barred: [Thing], now: Moment) -> List<Thing> {
-  repeatable(bundle, barred, now).filter_map(thing => thing)
+// Returns the things of each ad that has had an item folded, since only those are shared out.
+fn pools_in(entries: [Entry]) -> List<List<Thing>> {
+  var pools = List<List<Thing>>()
+  for entry in entries {
+    if not entry.is_held_back and entry.items.any(item => item.is_folded) {
+      pools.push_unique(entry.things())
+    }
+  }
+
+  pools
+}
+
+// Returns those of a bundle's repeatable things that its item with the `usual` one may have.
+fn open_things(things: [Thing?], usual: Thing, pools: [List<Thing>]) -> List<Thing> {
+  claim every thing in result { things.has(some(thing)) }
+
+  things.filter_map(thing => thing).filter(thing => {
+    thing == usual or pools.any(pool => pool.has(usual) and pool.has(thing))
+  })
 }
 
 // Gives an ad that repeats only some of a bundle's items a thing for each, if there are enough. The
@@ -75,7 +92,8 @@ fn Ledger.allotted(
     beside = allotted.items[..index].filter(each => not each.is_folded)
     uses = uses_alone(@entries[..at], origins)
       + beside.map(each => Use { origin: origin_of(each, origins), thing: each.thing })
-    open = open_things(bundle, @ruled_out(entry.fingerprint) + spared, entry.posted_at)
+    things = repeatable(bundle, @ruled_out(entry.fingerprint) + spared, entry.posted_at)
+    open = open_things(things, item.thing, pools_in(@entries[..at]))
     usual = Use { origin: origin_of(item, origins), thing: item.thing }
     fellows = entry.items.map(each => origin_of(each, origins))
     allotted.items[index].thing = allotment(usual, open, uses, fellows)
@@ -120,11 +138,12 @@ pub fn Ledger.items_for(
 
   origins = @origins()
   uses = uses_alone(@entries, origins)
-  ruled_out = @ruled_out(fingerprint)
+  (pools, ruled_out) = (pools_in(@entries), @ruled_out(fingerprint))
   for entry in @entries.filter(each => things.any(thing => each.offers(thing))) {
-    (open, together) = (open_things(entry, ruled_out, now), entry.items_repeated())
+    (offered, together) = (repeatable(entry, ruled_out, now), entry.items_repeated())
     alone = together.map(item => {
       usual = Use { origin: origin_of(item, origins), thing: item.thing }
+      open = open_things(offered, item.thing, pools)
       if entry.judged_size > 1 { allotment(usual, open, uses) } else { item.thing }
     })
 

@@ -621,6 +621,24 @@ test "an item that a count folded doesn't get the slot of one that an edit added
   expect ledger.listed(day(0)) == ["0", "1"]
 }
 
+test "different isn't charged twice for two ended ads that are joined in two ways" {
+  take_steps([
+    :post(3, false, none),
+    :post(2, false, none),
+    :wait(12),
+    :same(0, 1, false),
+    :post(0, false, none),
+    :wait(13),
+    :wait(5),
+    :post(3, false, some(0)),
+    :post(0, false, none),
+    :post_bundle(2, none, some(0)),
+    :wait(12),
+    :post(0, false, none),
+    :different(2, 1),
+  ])
+}
+
 test "a ruling of different on a third ad doesn't give an ad another of a bundle's things" {
   var ledger = Ledger()
   _ = ledger.post("both", :sports, day(0), [none, none])

@@ -120,7 +120,8 @@
 - But if only other versions join two ads, `different` undoes the weakest match between them
   (README.md), and corrects the ad that made it. It's refused if there's none that it may undo. The
   ruling holds for the pair that the moderator named, and the reply shows the later of those.
-- That corrects one ad, so if two bundles share several items, it has to be on the way of each.
+- That corrects one ad, so if two bundles share several items, it has to be on the way of each. The
+  ruling is refused if the pair would still share an item, even if they've ended.
 - `same` gives a slot back only on the ad that took it, and not on a rewording of that ad.
 - Two ads are *versions* if they offer just the same items, leaving counts aside. An ad that wasn't
   listed when it was sent is nobody's version.
@@ -141,6 +142,7 @@
 - An ad that was a bundle only by what it matched, and not by its prices or a count, pays one slot
   in all for `different`. If it really has more items, that takes a count.
 - A lower count drops the items that took a slot first, and a higher one brings back repeats first.
+- Only a counted ad's own slots are shared out among its items, and not one that an edit added.
 - An edit that leaves out some of a counted bundle's items has a slot for each of the rest, as far as
   the count goes. It leaves alone the slots of items that have been posted by themselves, so its own may
   share one. An ad with several prices that's left with one item is taken to be for the first.

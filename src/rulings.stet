@@ -277,6 +277,8 @@ pub fn Ledger.rule(
   after.settle(self, ruling, bounds)
   spec recounted = after.entries
   if ruling.decision is :different(other) {
+    // `breaks_a_ruling` would miss this if either ad has ended.
+    if after.are_joined(ruling.ad, other) { fail Objection.contradicts_ruling }
     after.weeks = @weeks_apart(@entries[@position(ruling.ad.id)], @entries[@position(other.id)])
   }
 
@@ -403,6 +405,10 @@ fn Ledger.counterpart(self, entry: Entry, other: Named) -> Entry {
   earlier = @entries[@position(other.id)]
   if earlier.is_held_back { fail Objection.other_over_limit }
   earlier
+}
+
+fn Ledger.are_joined(self, a: Named, b: Named) -> Bool {
+  @entries[@position(a.id)].overlaps(@entries[@position(b.id)])
 }
 
 // Brings the other ads into line with the one that a ruling has corrected, and then puts each slot

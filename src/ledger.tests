@@ -639,6 +639,24 @@ test "different isn't charged twice for two ended ads that are joined in two way
   ])
 }
 
+test "a count that's raised and put back leaves each item its own slot" {
+  take_steps([
+    :post_bundle(0, none, none),
+    :count(0, 2),
+    :count(0, 1),
+    :post_bundle(1, none, some(0)),
+    :post_bundle(4, none, none),
+    :post(0, false, none),
+    :post(0, false, none),
+    :post(1, false, none),
+    :post(2, false, some(0)),
+    :same(4, 2, false),
+    :count(1, 0),
+    :post_bundle(4, none, none),
+    :count(0, 0),
+  ])
+}
+
 test "a ruling of different on a third ad doesn't give an ad another of a bundle's things" {
   var ledger = Ledger()
   _ = ledger.post("both", :sports, day(0), [none, none])

@@ -40,11 +40,12 @@ fn allotment(usual: Use, open: [Thing], uses: [Use], fellows: [Thing] = []) -> T
     else usual.thing
 }
 
-// Returns the things of each ad that has had an item folded, since only those are shared out.
+// Returns the things of each ad that has had a judged item folded, since only those are shared out.
 fn pools_in(entries: [Entry]) -> List<List<Thing>> {
   var pools = List<List<Thing>>()
   for entry in entries {
-    if not entry.is_held_back and entry.items.any(item => item.is_folded) {
+    judged = entry.items.first_items(entry.judged_size)
+    if not entry.is_held_back and judged.any(item => item.is_folded) {
       pools.push_unique(entry.things())
     }
   }

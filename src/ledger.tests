@@ -657,6 +657,15 @@ test "a count that's raised and put back leaves each item its own slot" {
   ])
 }
 
+test "different doesn't revive a second posting that its wording's count wasn't made on" {
+  var ledger = Ledger()
+  _ = ledger.post("a", :sports, day(0))
+  _ = ledger.post("both", :sports, day(27), [none, item("a")])
+  _ = ledger.post("both 2", :sports, day(30), [none, none])
+  _ = ledger.has_items("both", 1, day(30))
+  expect ledger.different("both", "a", day(30)) fails :contradicts_ruling
+}
+
 test "a ruling of different on a third ad doesn't give an ad another of a bundle's things" {
   var ledger = Ledger()
   _ = ledger.post("both", :sports, day(0), [none, none])

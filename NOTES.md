@@ -152,7 +152,8 @@
   that was new then shows as a `repost`, either way.
 - A ruling applies for good to copies of its two ads. A rewording follows the ad that it's closest to.
 - An ad keeps an item that was ruled `same`, even if its wording no longer reads as a bundle.
-- A ruling is refused if it would undo one on another pair, or revive an ad whose copy is running.
+- A ruling is refused if it would undo one on another pair, or revive an ad whose copy is running
+  or that hasn't the count that its wording was ruled to have.
 - `different` does revive an ended ad that's since been posted in other words. Both are then listed
   and charged, until a moderator rules them `same`.
 - No ruling makes an ad new that differs only in capitals, spacing or punctuation, even for "1.5 kW"

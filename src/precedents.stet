@@ -189,3 +189,15 @@ fn Ledger.revives_a_twin(self, before: Ledger, now: Moment) -> Bool {
 
   false
 }
+
+// A count corrects one posting of an ended wording, and a ruling may revive another.
+fn Ledger.revives_a_miscount(self, before: Ledger, now: Moment) -> Bool {
+  for at, entry in @entries {
+    if not entry.is_running(now) or before.entries[at].is_running(now) { continue }
+    if @ruled_count(entry.fingerprint) is some(count) and entry.thing_count() != count {
+      return true
+    }
+  }
+
+  false
+}

@@ -284,6 +284,7 @@ pub fn Ledger.rule(
 
   after.keep_listed(self, ruling.at)
   if after.revives_a_twin(self, ruling.at) { fail Objection.posted_again }
+  if after.revives_a_miscount(self, ruling.at) { fail Objection.contradicts_ruling }
   if after.breaks_a_ruling(self, ruling.at) { fail Objection.contradicts_ruling }
   prove if is_alone { after.entries[at].slots() == slots_left }
   restored = @all_slots(ruling.at) - after.all_slots(ruling.at)

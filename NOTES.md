@@ -4,6 +4,9 @@
 - **Does `same` keep a correction if either ad is a bundle?** The ticket names only two single ads, but
   rule 19 names no such limit. So today the ruled item's slot moves, on the same terms, but only if the
   corrected ad would otherwise leave its list.
+- **What does `same` bind, if it names the second item of an ended ad whose wording is already running
+  again as one item?** Today it's accepted, and doesn't bind that running ad, so the other wording takes
+  a slot of its own when it's posted again. Rule 6 could mean that they share one, or that it's refused.
 
 ## Rules that must always hold
 1. Nobody gets more free ads in a category than the limit, unless a moderator's ruling puts them over.

@@ -318,7 +318,8 @@ of each ad. An ad that's the `same` as an item of a counted bundle may have any 
   periods and the list as a right verdict would have. That a corrected count costs what the right
   one would have. REVIEWS.md has a fair appeal on a held-back ad that's refused.
 - Which ads are versions, and that they share their slots when they're posted again. That `different`
-  undoes the weakest match, between bundles too.
+  undoes the weakest match, between bundles too. That it's refused if it would leave two ended ads
+  joined, or revive an ad against its count.
 - That the queue has just the open appeals, in order, and its `would_restore` and `would_exceed`. That
   a grant makes the ruling that was asked for, and whether a direct one is that. That an appeal is
   deleted with its account or its ad's record.

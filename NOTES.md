@@ -1,13 +1,5 @@
 # Notes
 
-## Open questions about the spec
-- **Does `same` keep a correction if either ad is a bundle?** The ticket names only two single ads, but
-  rule 19 names no such limit. So today the ruled item's slot moves, on the same terms, but only if the
-  corrected ad would otherwise leave its list.
-- **What does `same` bind, if it names the second item of an ended ad whose wording is already running
-  again as one item?** Today it's accepted, and doesn't bind that running ad, so the other wording takes
-  a slot of its own when it's posted again. Rule 6 could mean that they share one, or that it's refused.
-
 ## Rules that must always hold
 1. Nobody gets more free ads in a category than the limit, unless a moderator's ruling puts them over.
 2. Changing only capitals, spacing or punctuation never makes my ad new.
@@ -112,6 +104,8 @@
 - The ad, and each earlier one that offers nothing else, then counts as having been sent to the new
   category. So that's where a later ruling charges them, and what their appeals' wordings show. An ad
   that was held back stays as it was sent, and one that `different` parts from it is as it was before.
+- If either ad of a `same` is a bundle, the ruled item's slot follows a correction on the same terms as
+  a single ad's, but only if the corrected ad would otherwise leave its list.
 - A correction that was saved before they had a record of their own may be undone by `same`, and
   stays with both ads after `different`.
 - An ad with slots in several categories is in the one whose list it's on. Correcting it to any
@@ -154,6 +148,7 @@
 - If `same` joins two listed ads, the later stays. If only one was listed, that one stays. An ad
   that was new then shows as a `repost`, either way.
 - A ruling applies for good to copies of its two ads. A rewording follows the ad that it's closest to.
+- `same` on the second item of an ended ad doesn't bind a running one-item ad with that wording.
 - An ad keeps an item that was ruled `same`, even if its wording no longer reads as a bundle.
 - A ruling is refused if it would undo one on another pair, or revive an ad whose copy is running
   or that hasn't the count that its wording was ruled to have.

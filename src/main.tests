@@ -1889,3 +1889,113 @@ test "a counted bundle's helmet stays up beside its bike, posted with the price 
     }
   })
 }
+
+test "a moderator finds an ad by its first verdict, whatever a ruling has made it" with scenarios {
+  with_server(() => {
+    (ann, admin) = (sign_up("ann"), log_in("admin"))
+    first = posted(ann, Ad { ..trek(), category: :other })
+    second = posted(ann, Ad { ..reworded_trek(), category: :other })
+    expect rule_as(admin, second, different_from(first)).int_at("slots_restored") == -1
+
+    review = admin.get("/moderation/ads/{second}")
+    expect review.text_at("first_verdict") == "edit" and review.text_at("current.verdict") == "new"
+    for (verdict, id) in [("edit", second), ("new", first)] {
+      page = admin.get("/moderation/ads?verdict={verdict}")
+      expect page.int_at("ads.size") == 1 and page.text_at("ads.0.id") == id
+    }
+  })
+}
+
+test "same overturns different, and a moderator sees both rulings on either ad" with scenarios {
+  with_server(() => {
+    (ann, admin) = (sign_up("ann"), log_in("admin"))
+    first = posted(ann, Ad { ..trek(), category: :other })
+    second = posted(ann, Ad { ..reworded_trek(), category: :other })
+    expect rule_as(admin, second, different_from(first)).int_at("slots_restored") == -1
+    expect rule_as(admin, second, same_as(first)).int_at("slots_restored") == 1
+
+    for id in [first, second] {
+      review = admin.get("/moderation/ads/{id}")
+      expect review.int_at("rulings.size") == 2
+      for at, (decision, is_overturned) in [("different", "true"), ("same", "false")] {
+        expect review.text_at("rulings.{at}.ruling.decision") == decision
+        expect review.json_at("rulings.{at}.is_overturned") == is_overturned
+      }
+    }
+
+    expect listed(:other) == [second] and slots_used(ann, :other) == 1
+  })
+}
+
+test "an edit that adds a price to a counted ad is a bundle until it's counted too" with scenarios {
+  with_server(() => {
+    (ann, admin) = (sign_up("ann"), log_in("admin"))
+    ad = Ad { ..focus(), category: :other }
+    first = posted(ann, ad)
+    expect count_items(admin, first, 1) == 1
+
+    description = ad.description.replace("£200", "£200, new battery £90")
+    edited = submit(ann, Ad { ..ad, description })
+    id = edited.text_at("id")
+    expect judged(edited) == "bundle 2 1" and status_of(ann, first) == "replaced"
+    expect count_items(admin, id, 1) == 1
+    expect listed(:other) == [id] and slots_used(ann, :other) == 1
+  })
+}
+
+test "a moderator sees a bundle's parts, and which ad a copy is of" with scenarios {
+  with_server(() => {
+    (ann, admin) = (sign_up("ann"), log_in("admin"))
+    first = posted(ann, bike_and_helmet())
+    review = admin.get("/moderation/ads/{first}")
+    expect review.int_at("parts.size") == 3
+    for at, (name, cents) in [("Trek bike", 12000), ("New tyres", 3000), ("Giro helmet", 2000)] {
+      expect review.text_at("parts.{at}.name") == name
+      expect review.int_at("parts.{at}.cents") == cents
+    }
+
+    loud = submit(ann, Ad { ..bike_and_helmet(), title: "BIKE AND HELMET" })
+    expect judged(loud) == "bundle 3 0"
+    loud_review = admin.get("/moderation/ads/{loud.text_at("id")}")
+    expect loud_review.text_at("copy_of") == first and loud_review.int_at("parts.size") == 0
+  })
+}
+
+test "a count is from 1 to 12, and may put a seller over the limit" with scenarios {
+  with_server(() => {
+    (ann, admin) = (sign_up("ann"), log_in("admin"))
+    id = posted(ann, Ad { ..trek(), category: :other })
+    for body in [`{"decision":"items","count":0}`, `{"decision":"items","count":13}`] {
+      expect admin.post("/moderation/ads/{id}/rulings", body).status() == 400
+    }
+
+    expect count_items(admin, id, 12) == -11 and slots_used(ann, :other) == 12
+    expect submit(ann, ad_in(:other, "Kayak", "", 100)).text_at("status") == "over_limit"
+    expect listed(:other) == [id]
+  })
+}
+
+test "a page has 1 to 200 ads" with scenarios {
+  with_server(() => {
+    ann = sign_up("ann")
+    expect [0, 200, 201].map(limit => ann.get("/ads?limit={limit}").status()) == [400, 200, 400]
+  })
+}
+
+test "a moderator gets 404 for an unknown seller" with scenarios {
+  with_server(() => {
+    moderator = appointed("mo")
+    for page in ["ads", "allowance"] {
+      expect moderator.get("/moderation/sellers/nobody/{page}").status() == 404
+    }
+  })
+}
+
+test "logging out ends just that session, and the health check needs none" with scenarios {
+  with_server(() => {
+    (first, second) = (sign_up("ann"), log_in("ann"))
+    expect first.post("/logout", "").status() == 204
+    expect first.get("/ads").status() == 401 and second.get("/ads").status() == 200
+    expect anonymous().get("/healthz").status() == 200
+  })
+}

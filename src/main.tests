@@ -9,12 +9,12 @@ import server/two_worlds
 import ./ad { Ad, Category }
 import ./orders { Order, Same }
 import ./samples {
-  bike, Goods, oak, oak_chairs, oak_table, Offered, reworded_bike, sample, unrelated,
+  ad_in, bike, Goods, oak, oak_chairs, oak_table, Offered, reworded_bike, sample, unrelated,
 }
 import ./scenes {
-  answer, latest_appeal, rule_as, appeal_ids, appealed, appointed, correct, count_items, count_of,
-  different_from, forecast, queued, listed, log_in, posted, refusal, rule_on, same_as, send_appeal,
-  sign_up, slots_used, submit,
+  answer, latest_appeal, rule_as, appeal_ids, appealed, appointed, correct, restored_by, count_of,
+  different_from, forecast, queued, listed, log_in, posted, refusal, same_as, send_appeal, sign_up,
+  slots_used, submit,
 }
 
 fn with_server(scenario: fn()) {
@@ -131,7 +131,7 @@ test "a moderator sees why an ad waits out a week, and different lifts that" wit
 
     edited = submit(ann, Ad { ..reworded_trek(), description: "21 gears. Trek! Collect." })
     expect edited.text_at("top_at") == again.text_at("top_at")
-    outcome = rule_on(admin, each(again, edited).text_at("id"), "different", ended)
+    outcome = rule_as(admin, each(again, edited).text_at("id"), different_from(ended))
     expect outcome.int_at("slots_restored") == 0
     expect outcome.text_at("corrected.top_at") == again.text_at("posted_at")
     expect anonymous().get("/categories/sports/ads").text_at("ads.0.top_at")
@@ -268,7 +268,7 @@ test "a ruling of same holds for two ads whose titles tell them apart" with scen
   with_server(() => {
     (ann, moderator) = (sign_up("ann"), appointed("mo"))
     (first, second) = (posted(ann, oak_table()), posted(ann, oak_chairs()))
-    expect rule_on(moderator, second, "same", first).int_at("slots_restored") == 1
+    expect restored_by(moderator, second, same_as(first)) == 1
     expect listed() == [second]
     expect submit(ann, oak_table()).text_at("verdict") == "edit" and slots_used(ann) == 1
 
@@ -291,10 +291,6 @@ test "a bundle takes a slot for each item, and its copy takes none" with scenari
   })
 }
 
-fn car(title: Str, pounds: Int, category: Category) -> Ad {
-  Ad { ..sample(title, "", pounds), category }
-}
-
 fn cars(lines: [Str], category: Category) -> Ad {
   Ad { ..sample("Cars for sale", lines.join("\n"), 2000), category }
 }
@@ -302,8 +298,8 @@ fn cars(lines: [Str], category: Category) -> Ad {
 test "a bundle of items with slots in two categories isn't listed" with scenarios {
   with_server(() => {
     ann = sign_up("ann")
-    fiesta = posted(ann, car("Ford Fiesta", 2000, :vehicles))
-    civic = posted(ann, car("Honda Civic", 3000, :other))
+    fiesta = posted(ann, ad_in(:vehicles, "Ford Fiesta", "", 2000))
+    civic = posted(ann, ad_in(:other, "Honda Civic", "", 3000))
     both = submit(ann, cars(["Ford Fiesta £2000", "Honda Civic £3000"], :vehicles))
     expect both.status() == 202 and both.text_at("verdict") == "bundle"
     expect both.text_at("status") == "mixed_categories"
@@ -315,8 +311,8 @@ test "a bundle of items with slots in two categories isn't listed" with scenario
 test "a bundle's new items count in the category that it was sent to" with scenarios {
   with_server(() => {
     ann = sign_up("ann")
-    _ = posted(ann, car("Ford Fiesta", 2000, :other))
-    _ = posted(ann, car("Honda Civic", 3000, :other))
+    _ = posted(ann, ad_in(:other, "Ford Fiesta", "", 2000))
+    _ = posted(ann, ad_in(:other, "Honda Civic", "", 3000))
     lines = ["Ford Fiesta £2000", "Honda Civic £3000", "Skoda Fabia £1800"]
     two = submit(ann, cars(lines[..2], :vehicles))
     expect two.int_at("slots") == 0 and listed(:other) == [two.text_at("id")]
@@ -510,7 +506,7 @@ test "a ruling of different puts both ads on the list, and holds a month later" 
   with_server(() => {
     (ann, moderator) = (sign_up("ann"), appointed("mo"))
     (first, second) = (posted(ann, bike()), posted(ann, reworded_bike()))
-    outcome = rule_on(moderator, second, "different", first)
+    outcome = rule_as(moderator, second, different_from(first))
     expect outcome.int_at("slots_restored") == -1 and outcome.text_at("corrected.verdict") == "new"
     expect listed() == [second, first] and slots_used(ann) == 2
     expect moderator.get("/moderation/ads/{first}").text_at("rulings.0.ruling.decision")
@@ -527,7 +523,7 @@ test "one item that was taken for a bundle pays one slot when it's ruled differe
     (ann, moderator) = (sign_up("ann"), appointed("mo"))
     set = sample("Oak dining set", "Table £150, chairs £120. Solid oak. Collection only.", 150)
     (first, bench) = (posted(ann, set), posted(ann, oak("Oak dining bench", 140)))
-    outcome = rule_on(moderator, bench, "different", first)
+    outcome = rule_as(moderator, bench, different_from(first))
     expect outcome.int_at("slots_restored") == -1 and outcome.text_at("corrected.verdict") == "new"
     expect listed() == [bench, first] and slots_used(ann) == 3
   })
@@ -546,7 +542,7 @@ test "an ad that's ruled different from all the others takes the slots that it w
     ids = others.map(other => posted(ann, other))
     id = posted(ann, offered.ad())
     for other in ids {
-      expect rule_on(admin, id, "different", other).status() == 201
+      expect rule_as(admin, id, different_from(other)).status() == 201
     }
 
     _ = posted(bo, offered.ad())
@@ -577,10 +573,10 @@ test "a count on a rewording of a wrong bundle gives back the slot, once" with s
 
     first = bundle.text_at("id")
     second = posted(ann, Ad { ..car, description: "New clutch, new tyres. Drives well, long MOT." })
-    expect count_items(moderator, second, 1) == 1
+    expect restored_by(moderator, second, count_of(1)) == 1
     expect slots_used(ann) == 1 and listed() == [second]
     for id in [first, second] { expect ann.get("/ads/{id}").int_at("items") == 1 }
-    expect count_items(moderator, first, 1) == 0
+    expect restored_by(moderator, first, count_of(1)) == 0
   })
 }
 
@@ -598,9 +594,11 @@ test "a count on each of two versions charges for each item once" with scenarios
     (ann, moderator) = (sign_up("ann"), appointed("mo"))
     ids = missed_bundle(ann)
     order = each(ids, ids.reversed())
-    expect order.map(id => count_items(moderator, id, 3)) == [-2, 0] and slots_used(ann) == 3
+    expect order.map(id => restored_by(moderator, id, count_of(3))) == [-2, 0]
+      and slots_used(ann) == 3
     expect listed() == [ids[1]]
-    expect count_items(moderator, ids[1], 1) == 0 and count_items(moderator, ids[0], 1) == 2
+    expect restored_by(moderator, ids[1], count_of(1)) == 0
+      and restored_by(moderator, ids[0], count_of(1)) == 2
     expect slots_used(ann) == 1
   })
 }
@@ -609,8 +607,10 @@ test "two moderators who count two versions at once charge for each item once" w
   with_server(() => {
     (ann, moderators) = (sign_up("ann"), [appointed("mo"), appointed("max")])
     ids = missed_bundle(ann)
-    restored =
-      simulate(only: [], () => tasks.map_index(2, i => count_items(moderators[i], ids[i], 3)))
+    restored = simulate(
+      only: [],
+      () => tasks.map_index(2, i => restored_by(moderators[i], ids[i], count_of(3))),
+    )
     expect restored.sorted() == [-2, 0] and slots_used(ann) == 3
   })
 }
@@ -628,9 +628,9 @@ test "different on an edit of a wrong match lists each item once" with scenarios
     c = posted(ann, coat("Mens", 1))
     expect [b, c].map(id => moderator.get("/moderation/ads/{id}").int_at("findings.0.score"))
       == [101, 108]
-    expect rule_on(moderator, c, "different", a).int_at("slots_restored") == -1
+    expect restored_by(moderator, c, different_from(a)) == -1
     expect listed() == [c, a] and slots_used(ann) == 2
-    expect rule_on(moderator, b, "different", a).int_at("slots_restored") == 0
+    expect restored_by(moderator, b, different_from(a)) == 0
     expect listed() == [c, a] and slots_used(ann) == 2
   })
 }
@@ -642,7 +642,7 @@ test "different on a wrong match with an edit lists that edit again" with scenar
     c = posted(ann, coat("Mens", 1))
     expect [b, c].map(id => moderator.get("/moderation/ads/{id}").int_at("findings.0.score"))
       == [109, 102]
-    expect rule_on(moderator, c, "different", a).int_at("slots_restored") == -1
+    expect restored_by(moderator, c, different_from(a)) == -1
     expect listed() == [c, b] and slots_used(ann) == 2
   })
 }
@@ -663,7 +663,7 @@ test "different on any version of each of two items lists the latest of each" wi
       mens.push(posted(ann, coat("Mens", number)))
     }
 
-    expect rule_on(admin, mens[j], "different", womens[i]).int_at("slots_restored") == -1
+    expect restored_by(admin, mens[j], different_from(womens[i])) == -1
     expect listed() == [mens[later_edits], womens[edits]] and slots_used(ann) == 2
   })
 }
@@ -673,10 +673,7 @@ test "two moderators who rule at once give back one slot between them" with scen
     (ann, moderators) = (sign_up("ann"), [appointed("mo"), appointed("max")])
     (first, second) = (posted(ann, unrelated(0)), posted(ann, unrelated(1)))
     restored = simulate(only: [], () => {
-      tasks.map_index(
-        2,
-        i => rule_on(moderators[i], second, "same", first).int_at("slots_restored"),
-      )
+      tasks.map_index(2, i => restored_by(moderators[i], second, same_as(first)))
     })
 
     expect restored.sorted() == [0, 1] and slots_used(ann) == 1 and listed() == [second]
@@ -688,10 +685,10 @@ test "a ruling is by a moderator, on two ads of one other seller" with scenarios
     (ann, moderator) = (sign_up("ann"), appointed("mo"))
     (first, second) = (posted(ann, unrelated(0)), posted(ann, unrelated(1)))
     (own, other_own) = (posted(moderator, unrelated(0)), posted(moderator, unrelated(1)))
-    expect rule_on(ann, second, "same", first).status() == 403
-    expect rule_on(moderator, other_own, "same", own).status() == 403
-    expect rule_on(moderator, second, "same", own).status() == 404
-    expect rule_on(moderator, second, "same", second).text_at("error") == "is_copy"
+    expect rule_as(ann, second, same_as(first)).status() == 403
+    expect rule_as(moderator, other_own, same_as(own)).status() == 403
+    expect rule_as(moderator, second, same_as(own)).status() == 404
+    expect rule_as(moderator, second, same_as(second)).text_at("error") == "is_copy"
     expect slots_used(ann) == 2 and slots_used(moderator) == 2
   })
 }
@@ -703,23 +700,23 @@ test "a ruling that can't be made gets 409, and says why" with scenarios {
     (second, third) = (posted(ann, unrelated(0)), posted(ann, unrelated(1)))
     held = submit(ann, unrelated(2)).text_at("id")
     later = posted(ann, Ad { ..unrelated(3), category: :garden })
-    expect rule_on(moderator, third, "different", second).status() == 201
-    expect rule_on(moderator, second, "same", first).status() == 201
-    expect rule_on(moderator, later, "same", first).status() == 201
+    expect rule_as(moderator, third, different_from(second)).status() == 201
+    expect rule_as(moderator, second, same_as(first)).status() == 201
+    expect rule_as(moderator, later, same_as(first)).status() == 201
 
     far = json.object().put("decision", "same").put("other", first).put("item", 1).finish()
     for (reply, code) in [
       (moderator.post("/moderation/ads/{third}/rulings", far), "no_such_item"),
-      (rule_on(moderator, later, "same", held), "other_over_limit"),
-      (rule_on(moderator, later, "same", third), "took_no_slot"),
-      (rule_on(moderator, third, "same", edited), "contradicts_ruling"),
+      (rule_as(moderator, later, same_as(held)), "other_over_limit"),
+      (rule_as(moderator, later, same_as(third)), "took_no_slot"),
+      (rule_as(moderator, third, same_as(edited)), "contradicts_ruling"),
     ] {
       expect reply.status() == 409 and reply.text_at("error") == code
     }
 
     expect slots_used(ann) == 2
     wait(day * 30)
-    expect rule_on(log_in("mo"), third, "same", first).text_at("error") == "too_old"
+    expect rule_as(log_in("mo"), third, same_as(first)).text_at("error") == "too_old"
   })
 }
 
@@ -749,14 +746,14 @@ test "whatever fails, an acknowledged ruling is kept, and the list agrees with t
     (ann, moderator) = (sign_up("ann"), appointed("mo"))
     (first, second) = (posted(ann, unrelated(0)), posted(ann, unrelated(1)))
     replies = simulate(() => tasks.map_index(2, i => {
-      if i == 0 { rule_on(moderator, second, "same", first) } else { submit(ann, bike()) }
+      if i == 0 { rule_as(moderator, second, same_as(first)) } else { submit(ann, bike()) }
     }))
 
     expect listed().size == slots_used(ann)
     if replies[0].end is :status(201) { expect not listed().has(first) }
     if replies[1].end is :status(201) { expect listed().has(replies[1].text_at("id")) }
 
-    expect rule_on(moderator, second, "same", first).status() == 201
+    expect rule_as(moderator, second, same_as(first)).status() == 201
     expect submit(ann, bike()).status() == 201 and slots_used(ann) == 2
   })
 }
@@ -786,7 +783,7 @@ fn set_up_customer(name: Str) -> Customer {
   expect correct(seller, posted(seller, unrelated(3)), :hobbies).status() == 200
   moderator = appointed("{name}3")
   edited = posted(seller, reworded_bike())
-  expect rule_on(moderator, edited, "different", id).status() == 201
+  expect rule_as(moderator, edited, different_from(id)).status() == 201
   counted = moderator.post("/moderation/ads/{edited}/rulings", `{"decision":"items","count":2}`)
   expect counted.status() == 201
   for number, asks in [same_as(id), different_from(id), count_of(2)] {
@@ -856,7 +853,7 @@ test "a ruling on one seller's ads makes no difference to another's" with scenar
     _ = worlds.secretly(
       owner: moderator,
       outsiders: [bo, anonymous()],
-      () => rule_on(moderator, second, "same", first),
+      () => rule_as(moderator, second, same_as(first)),
     )
     own = [0, 1].map(number => posted(bo, unrelated(number)))
     wait(day * 7)
@@ -1076,7 +1073,9 @@ test "of two moderators who grant an appeal at once, one makes the ruling" with 
     expect refusal(replies[1 - winner]) == "409 not_open"
     review = moderators[0].get("/moderation/ads/{b}")
     expect review.int_at("rulings.size") == 1
-    own = moderators[0].get("/moderation/ads/{posted(moderators[winner], car("Van", 900, :other))}")
+    own = moderators[0].get(
+      "/moderation/ads/{posted(moderators[winner], ad_in(:other, "Van", "", 900))}"
+    )
     expect review.text_at("rulings.0.moderator") == own.text_at("seller")
 
     seen = ann.get("/appeals")
@@ -1173,12 +1172,12 @@ test "a direct count answers the appeal on it, and later ones don't change that"
     expect slots_used(ann) == 2
 
     count = each(1, 2)
-    expect count_items(moderator, id, count) == 2 - count and queued(moderator).is_empty()
+    expect restored_by(moderator, id, count_of(count)) == 2 - count and queued(moderator).is_empty()
     expect latest_appeal(ann, "status") == if count == 1 { `"granted"` } else { `"rejected"` }
     expect latest_appeal(ann, "slots_restored") == if count == 1 { "1" } else { "null" }
 
     answered = ann.get("/appeals").body
-    expect count_items(moderator, id, 3 - count) == if count == 1 { -1 } else { 1 }
+    expect restored_by(moderator, id, count_of(3 - count)) == if count == 1 { -1 } else { 1 }
     expect ann.get("/appeals").body == answered
   })
 }
@@ -1222,7 +1221,7 @@ test "a direct ruling that's refused, or comes after a withdrawal, answers nothi
 // Fills two slots, and appeals the Focus, which is then over the limit. Returns its id and the
 // appeal's.
 fn held_focus(seller: TestClient) -> (Text, Text) {
-  for ad in [car("Honda Civic", 3000, :sports), car("Skoda Fabia", 1800, :sports)] {
+  for ad in [ad_in(:sports, "Honda Civic", "", 3000), ad_in(:sports, "Skoda Fabia", "", 1800)] {
     _ = posted(seller, ad)
   }
 
@@ -1263,7 +1262,7 @@ test "an ad that's sent again is held back again if there's no slot for it" with
   with_server(() => {
     (ann, moderator) = (sign_up("ann"), appointed("mo"))
     (_, id) = held_focus(ann)
-    _ = posted(ann, car("Vauxhall Corsa", 900, :sports))
+    _ = posted(ann, ad_in(:sports, "Vauxhall Corsa", "", 900))
     expect answer(moderator, id, true).status() == 200
     expect resent_ad(ann).text_at("status") == "over_limit" and slots_used(ann) == 3
   })
@@ -1323,11 +1322,11 @@ test "an appeal that's rejected or withdrawn sends nothing" with scenarios {
     before = (listed(), ann.get("/allowance").body)
     match each(0..3) {
       0 => expect answer(admin, id, false).status() == 200
-      1 => expect count_items(admin, held, 2) == 0
+      1 => expect restored_by(admin, held, count_of(2)) == 0
       else => expect ann.delete("/appeals/{id}").status() == 204
     }
 
-    expect count_items(admin, held, 1) == 0
+    expect restored_by(admin, held, count_of(1)) == 0
     expect (listed(), ann.get("/allowance").body) == before
     expect ann.get("/ads").int_at("ads.size") == 3
   })
@@ -1339,7 +1338,7 @@ test "an ad is sent again after many others, unless the 200 are used up" with sc
     (ann, admin) = (sign_up("ann"), log_in("admin"))
     (held, id) = held_focus(ann)
     (sent, is_direct) = each((40, true), (199, false), (200, false))
-    for _ in 3..sent { _ = posted(ann, car("Lawnmower", 50, :garden)) }
+    for _ in 3..sent { _ = posted(ann, ad_in(:garden, "Lawnmower", "", 50)) }
     expect grant_count(admin, held, id, is_direct).status() < 300
     expect latest_appeal(ann, "status") == `"granted"`
     expect (latest_appeal(ann, "resent") == "null") == (sent == 200)
@@ -1365,7 +1364,7 @@ test "a grant and its seller's rewording, sent at once, take one slot" with scen
   with_server(() => {
     (ann, admin) = (sign_up("ann"), log_in("admin"))
     (_, id) = held_focus(ann)
-    for _ in 0..31 { _ = posted(ann, car("Lawnmower", 50, :garden)) }
+    for _ in 0..31 { _ = posted(ann, ad_in(:garden, "Lawnmower", "", 50)) }
     reworded = Ad { ..focus(), description: "New clutch, new tyres. Drives well, long MOT." }
     replies = simulate(only: [], () => tasks.map_index(2, i => {
       if i == 0 { answer(admin, id, true) } else { submit(ann, reworded) }
@@ -1604,10 +1603,6 @@ test "an appeal's wordings show the categories that they were sent or corrected 
   })
 }
 
-fn ad_in(category: Category, title: Str, description: Str, pounds: Int) -> Ad {
-  Ad { ..sample(title, description, pounds), category }
-}
-
 // Returns an ad's verdict, `items` and `slots`, as in "bundle 2 0".
 fn judged(reply: Reply) -> Text {
   "{reply.text_at("verdict")} {reply.int_at("items")} {reply.int_at("slots")}"
@@ -1657,7 +1652,7 @@ test "a car that's counted as one item stays up beside another with the same rep
     (ann, admin) = (sign_up("ann"), log_in("admin"))
     ad = Ad { ..focus(), category: :vehicles }
     var first = posted(ann, ad)
-    expect count_items(admin, first, 1) == 1
+    expect restored_by(admin, first, count_of(1)) == 1
     if each(false, true) {
       edited = submit(ann, ad_in(:vehicles, ad.title, "{ad.description} Two keys.", 1450))
       expect judged(edited) == "edit 1 0"
@@ -1669,7 +1664,7 @@ test "a car that's counted as one item stays up beside another with the same rep
     expect judged(second) == "bundle 2 2"
     expect listed(:vehicles) == [id, first] and slots_used(ann, :vehicles) == 3
     expect admin.get("/moderation/ads/{id}").json_at("findings.0.is_match") == "false"
-    expect count_items(admin, id, 1) == 1 and listed(:vehicles) == [id, first]
+    expect restored_by(admin, id, count_of(1)) == 1 and listed(:vehicles) == [id, first]
   })
 }
 
@@ -1685,9 +1680,9 @@ test "two cars that are both still bundles are left to their scores" with scenar
 test "a car that was held back spares a counted one when it's sent again" with scenarios {
   with_server(() => {
     (ann, admin) = (sign_up("ann"), log_in("admin"))
-    (first, civic) = (posted(ann, focus()), posted(ann, car("Honda Civic", 3000, :sports)))
+    (first, civic) = (posted(ann, focus()), posted(ann, ad_in(:sports, "Honda Civic", "", 3000)))
     ad = sample("Vauxhall Astra", "New clutch £400, new tyres £180, new battery £90.", 2500)
-    expect submit(ann, ad).status() == 202 and count_items(admin, first, 1) == 1
+    expect submit(ann, ad).status() == 202 and restored_by(admin, first, count_of(1)) == 1
     expect judged(submit(ann, ad)) == "bundle 3 3" and listed() == [civic, first]
   })
 }
@@ -1705,7 +1700,7 @@ test "different on an edit lists the bundle that it wrongly replaced" with scena
     for _ in 0..2 {
       expect listed(:other) == [edited, bundle] and status_of(ann, first) == "replaced"
       expect slots_used(ann, :other) == 3
-      expect rule_on(admin, first, "different", bundle).int_at("slots_restored") == 0
+      expect restored_by(admin, first, different_from(bundle)) == 0
     }
   })
 }
@@ -1718,7 +1713,7 @@ test "different on an edit of a bundle lists the ad that it wrongly replaced" wi
     first = posted(ann, ad_in(:other, title, "Table £150, wardrobe £100", 250))
     edited = posted(ann, ad_in(:other, title, "Table £140, wardrobe £100", 240))
     for (id, restored) in [(edited, -1), (first, 0)] {
-      expect rule_on(admin, id, "different", oak_one).int_at("slots_restored") == restored
+      expect restored_by(admin, id, different_from(oak_one)) == restored
       expect listed(:other) == [edited, oak_one] and slots_used(ann, :other) == 3
     }
   })
@@ -1732,7 +1727,7 @@ test "a bundle's weak match on another item isn't the one that different undoes"
     kids = posted(ann, sample("Kids bike", "Blue, 16 inch wheels", 100))
     expect admin.get("/moderation/ads/{edited}").int_at("findings.1.score")
       < admin.get("/moderation/ads/{kids}").int_at("findings.0.score")
-    expect rule_on(admin, kids, "different", first).int_at("slots_restored") == -1
+    expect restored_by(admin, kids, different_from(first)) == -1
     expect listed() == [kids, edited] and slots_used(ann) == 3
   })
 }
@@ -1744,7 +1739,7 @@ test "different on an edit with no prices charges for the priced items that it b
     oak_ones = posted(ann, sample("Oak furniture", "Table £200, wardrobe £150", 350))
     _ = posted(ann, sample("Pine bedroom furniture", "Table £100, wardrobe £70", 170))
     edited = posted(ann, sample("Pine bedroom furniture", "Table, wardrobe", 170))
-    expect rule_on(admin, edited, "different", oak_ones).int_at("slots_restored") == -2
+    expect restored_by(admin, edited, different_from(oak_ones)) == -2
     expect listed() == [edited, oak_ones]
   })
 }
@@ -1767,12 +1762,12 @@ test "after a count of 2, each of two items that's posted alone has a slot" with
     (bundle, alone) = (posted(ann, bike_and_helmet(order)), [trek_alone(), helmet_alone()])
     expect slots_used(ann, :other) == 3
     early = alone[..posted_first].map(ad => posted(ann, ad))
-    expect count_items(admin, bundle, 2) == 1
+    expect restored_by(admin, bundle, count_of(2)) == 1
     ids = early + alone[posted_first..].map(ad => posted(ann, ad))
     expect ids.all(id => ann.get("/ads/{id}").int_at("slots") == 0)
     expect listed(:other).sorted() == ids.sorted() and slots_used(ann, :other) == 2
 
-    expect rule_on(admin, ids[1], "different", ids[0]).int_at("slots_restored") == 0
+    expect restored_by(admin, ids[1], different_from(ids[0])) == 0
     expect listed(:other).sorted() == ids.sorted()
   })
 }
@@ -1781,7 +1776,7 @@ test "an item that's ruled the same as a counted bundle's has a slot to itself" 
   with_server(() => {
     (ann, admin) = (sign_up("ann"), log_in("admin"))
     bundle = posted(ann, bike_and_helmet())
-    expect count_items(admin, bundle, 2) == 1
+    expect restored_by(admin, bundle, count_of(2)) == 1
     ids = [trek_alone(), ad_in(:other, "Cycling headgear", "", 20)].map(ad => posted(ann, ad))
     for restored in [1, 0] {
       outcome = rule_as(admin, ids[1], :same(Same { other: bundle, other_item: 2 }))
@@ -1795,10 +1790,10 @@ test "a counted bundle's items have a slot each, even if one is then counted as 
     with scenarios {
   with_server(() => {
     (ann, admin) = (sign_up("ann"), log_in("admin"))
-    expect count_items(admin, posted(ann, bike_and_helmet()), 2) == 1
+    expect restored_by(admin, posted(ann, bike_and_helmet()), count_of(2)) == 1
     ads = each([trek_alone(), helmet_alone()], [helmet_alone(), trek_alone()])
     first = posted(ann, ads[0])
-    expect count_items(admin, first, 1) == 0
+    expect restored_by(admin, first, count_of(1)) == 0
     second = posted(ann, ads[1])
     expect listed(:other).sorted() == [first, second] and slots_used(ann, :other) == 2
   })
@@ -1807,7 +1802,7 @@ test "a counted bundle's items have a slot each, even if one is then counted as 
 test "two of a counted bundle's items that are sent at once each have a slot" with scenarios {
   with_server(() => {
     ann = sign_up("ann")
-    expect count_items(log_in("admin"), posted(ann, bike_and_helmet()), 2) == 1
+    expect restored_by(log_in("admin"), posted(ann, bike_and_helmet()), count_of(2)) == 1
     ads = [trek_alone(), helmet_alone()]
     ids = simulate(only: [], () => tasks.map_index(2, i => posted(ann, ads[i])))
     expect listed(:other).sorted() == ids.sorted() and slots_used(ann, :other) == 2
@@ -1831,7 +1826,7 @@ test "a count leaves an edit on its list, and charges it there" with scenarios {
     expect correct(ann, first, :hobbies).status() == 200
     edited = submit(ann, garden_edit())
     id = edited.text_at("id")
-    expect edited.text_at("verdict") == "edit" and count_items(admin, id, 2) == -1
+    expect edited.text_at("verdict") == "edit" and restored_by(admin, id, count_of(2)) == -1
     expect listed(:hobbies) == [id] and in_use(ann) == "hobbies 2"
   })
 }
@@ -1846,7 +1841,7 @@ test "same keeps a correction that was made in the earlier ad's 24 hours" with s
     second = submit(ann, ad_in(:garden, "Trek hardtail", "Crimson, 21 speed", 120))
     id = second.text_at("id")
     expect second.text_at("verdict") == "new" and correct(ann, id, :sports).status() == 200
-    expect rule_on(admin, id, "same", first).int_at("slots_restored") == 1
+    expect restored_by(admin, id, same_as(first)) == 1
     expect listed(category) == [id] and in_use(ann) == "{category.name} 1"
   })
 }
@@ -1854,7 +1849,10 @@ test "same keeps a correction that was made in the earlier ad's 24 hours" with s
 test "different puts a wrongly replaced ad back where it was, even after a restart" with scenarios {
   with_server(() => {
     (ann, admin) = (sign_up("ann"), log_in("admin"))
-    others = [car("Leather sofa", 300, :furniture), car("Pine wardrobe", 90, :furniture)]
+    others = [
+      ad_in(:furniture, "Leather sofa", "", 300),
+      ad_in(:furniture, "Pine wardrobe", "", 90),
+    ]
     ids = others.map(ad => posted(ann, ad))
     about = "Solid oak, seats six, good condition"
     first = posted(ann, ad_in(:garden, "Garden table", about, 80))
@@ -1865,7 +1863,7 @@ test "different puts a wrongly replaced ad back where it was, even after a resta
     kill()
     start([])
 
-    expect rule_on(admin, id, "different", first).int_at("slots_restored") == -1
+    expect restored_by(admin, id, different_from(first)) == -1
     expect listed(:garden) == [first] and listed(:furniture) == [id, ids[1], ids[0]]
     expect in_use(ann) == "furniture 3, garden 1"
     expect admin.get(path).text_at("other_wording.category") == "garden"
@@ -1879,13 +1877,13 @@ test "a counted bundle's helmet stays up beside its bike, posted with the price 
   ads = each([helmet_alone(), with_tyres], [with_tyres, helmet_alone()])
   with_server(() => {
     (ann, admin) = (sign_up("ann"), log_in("admin"))
-    expect count_items(admin, posted(ann, bike_and_helmet(order)), 2) == 1
+    expect restored_by(admin, posted(ann, bike_and_helmet(order)), count_of(2)) == 1
     first = posted(ann, ads[0])
-    expect count_items(admin, first, 1) == 0
+    expect restored_by(admin, first, count_of(1)) == 0
     second = posted(ann, ads[1])
     for _ in 0..2 {
       expect listed(:other).sorted() == [first, second] and slots_used(ann, :other) == 2
-      expect count_items(admin, second, 1) == 0
+      expect restored_by(admin, second, count_of(1)) == 0
     }
   })
 }
@@ -1895,7 +1893,7 @@ test "a moderator finds an ad by its first verdict, whatever a ruling has made i
     (ann, admin) = (sign_up("ann"), log_in("admin"))
     first = posted(ann, Ad { ..trek(), category: :other })
     second = posted(ann, Ad { ..reworded_trek(), category: :other })
-    expect rule_as(admin, second, different_from(first)).int_at("slots_restored") == -1
+    expect restored_by(admin, second, different_from(first)) == -1
 
     review = admin.get("/moderation/ads/{second}")
     expect review.text_at("first_verdict") == "edit" and review.text_at("current.verdict") == "new"
@@ -1911,8 +1909,8 @@ test "same overturns different, and a moderator sees both rulings on either ad" 
     (ann, admin) = (sign_up("ann"), log_in("admin"))
     first = posted(ann, Ad { ..trek(), category: :other })
     second = posted(ann, Ad { ..reworded_trek(), category: :other })
-    expect rule_as(admin, second, different_from(first)).int_at("slots_restored") == -1
-    expect rule_as(admin, second, same_as(first)).int_at("slots_restored") == 1
+    expect restored_by(admin, second, different_from(first)) == -1
+    expect restored_by(admin, second, same_as(first)) == 1
 
     for id in [first, second] {
       review = admin.get("/moderation/ads/{id}")
@@ -1932,13 +1930,13 @@ test "an edit that adds a price to a counted ad is a bundle until it's counted t
     (ann, admin) = (sign_up("ann"), log_in("admin"))
     ad = Ad { ..focus(), category: :other }
     first = posted(ann, ad)
-    expect count_items(admin, first, 1) == 1
+    expect restored_by(admin, first, count_of(1)) == 1
 
     description = ad.description.replace("£200", "£200, new battery £90")
     edited = submit(ann, Ad { ..ad, description })
     id = edited.text_at("id")
     expect judged(edited) == "bundle 2 1" and status_of(ann, first) == "replaced"
-    expect count_items(admin, id, 1) == 1
+    expect restored_by(admin, id, count_of(1)) == 1
     expect listed(:other) == [id] and slots_used(ann, :other) == 1
   })
 }
@@ -1969,7 +1967,7 @@ test "a count is from 1 to 12, and may put a seller over the limit" with scenari
       expect admin.post("/moderation/ads/{id}/rulings", body).status() == 400
     }
 
-    expect count_items(admin, id, 12) == -11 and slots_used(ann, :other) == 12
+    expect restored_by(admin, id, count_of(12)) == -11 and slots_used(ann, :other) == 12
     expect submit(ann, ad_in(:other, "Kayak", "", 100)).text_at("status") == "over_limit"
     expect listed(:other) == [id]
   })
@@ -1997,5 +1995,21 @@ test "logging out ends just that session, and the health check needs none" with 
     expect first.post("/logout", "").status() == 204
     expect first.get("/ads").status() == 401 and second.get("/ads").status() == 200
     expect anonymous().get("/healthz").status() == 200
+  })
+}
+
+// The other scenes send what `Order` encodes to, so they wouldn't notice if that changed.
+test "a ruling is read as README.md words it, and same needn't name an item" with scenarios {
+  with_server(() => {
+    (ann, admin) = (sign_up("ann"), log_in("admin"))
+    (first, second) = (posted(ann, unrelated(0)), posted(ann, unrelated(1)))
+    for (body, restored) in [
+      (`{"decision": "same", "other": "ID"}`, 1),
+      (`{"decision": "different", "other": "ID"}`, -1),
+      (`{"decision": "items", "count": 3}`, -2),
+    ] {
+      outcome = admin.post("/moderation/ads/{second}/rulings", body.replace("ID", first))
+      expect outcome.int_at("slots_restored") == restored
+    }
   })
 }

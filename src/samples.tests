@@ -1,8 +1,12 @@
 // Ads for the tests.
-import ./ad { Ad }
+import ./ad { Ad, Category }
 
 pub fn sample(title: Str, description: Str = "", dollars: Int = 100) -> Ad {
   Ad { category: :sports, title, description, price_cents: dollars * 100, location: "Leeds" }
+}
+
+pub fn ad_in(category: Category, title: Str, description: Str, dollars: Int) -> Ad {
+  Ad { ..sample(title, description, dollars), category }
 }
 
 pub fn bike() -> Ad {

@@ -44,16 +44,13 @@ pub fn appointed(name: Str) -> TestClient {
   member
 }
 
-// `decision` is "same" or "different".
-pub fn rule_on(moderator: TestClient, id: Str, decision: Str, other: Str) -> Reply {
-  body = json.object().put("decision", decision).put("other", other).finish()
-  moderator.post("/moderation/ads/{id}/rulings", body)
+pub fn rule_as(moderator: TestClient, id: Str, order: Order) -> Reply {
+  moderator.post("/moderation/ads/{id}/rulings", json.encode(order))
 }
 
-// Rules that an ad has `count` items, and returns how many slots that gave back.
-pub fn count_items(moderator: TestClient, id: Str, count: Int) -> Int {
-  body = json.object().put("decision", "items").put("count", count).finish()
-  moderator.post("/moderation/ads/{id}/rulings", body).int_at("slots_restored")
+// Makes a ruling that has to be accepted, and returns how many slots it gave back.
+pub fn restored_by(moderator: TestClient, id: Str, order: Order) -> Int {
+  rule_as(moderator, id, order).int_at("slots_restored")
 }
 
 pub fn same_as(other: Str) -> Order { :same(Same { other }) }
@@ -95,10 +92,6 @@ pub fn answer(moderator: TestClient, id: Str, grant: Bool, note: Str? = none) ->
   var body = json.object().put("grant", grant)
   if note is some(text) { body = body.put("note", text) }
   moderator.post("/moderation/appeals/{id}/answer", body.finish())
-}
-
-pub fn rule_as(moderator: TestClient, id: Str, order: Order) -> Reply {
-  moderator.post("/moderation/ads/{id}/rulings", json.encode(order))
 }
 
 // Returns a field of a seller's latest appeal, as JSON.

@@ -28,6 +28,26 @@ pub fn oak_table() -> Ad { oak("Oak dining table", 150) }
 
 pub fn oak_chairs() -> Ad { oak("Oak dining chairs", 120) }
 
+pub fn trek() -> Ad { sample("Red mountain bike", "Trek, 21 gears", 120) }
+
+pub fn reworded_trek() -> Ad { sample("Mountain bicycle, red", "21 gears. Trek!", 110) }
+
+pub fn focus() -> Ad {
+  sample("Ford Focus", "New clutch £450, new tyres £200. Drives well, long MOT.", 1500)
+}
+
+// Returns an ad whose description has been added to that many times.
+pub fn coat(wearer: Str, edits: Size) -> Ad {
+  added = [". Collection only.", " Lined.", " Hooded.", " Belted."].first_items(edits).join("")
+  sample("{wearer} winter coat", "Warm wool, navy, hardly worn{added}", 30)
+}
+
+// The tyres are on the bike, so this has two items whichever order its sentences are in.
+pub fn bike_and_helmet(order: [Int] = [0, 1, 2]) -> Ad {
+  sentences: List<Text> = ["Trek bike £120.", "New tyres £30.", "Giro helmet £20."]
+  ad_in(:other, "Bike and helmet", order.map(at => sentences[at]).join(" "), 120)
+}
+
 // Ads whose words overlap, some of which name others or give them prices.
 pub type Goods = bike | helmet | bike_with_helmet | red_bike | oak_table | oak_chairs
 

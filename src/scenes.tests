@@ -1,5 +1,7 @@
-// Helpers for the tests that run the real server on a simulated network, disk and clock.
+// Helpers for main.tests and scenes/, which run the real server on a simulated network, disk and
+// clock.
 import json
+import time
 import server/scenarios { Reply, TestClient, anonymous, as_user }
 import ./ad { Ad, Category }
 import ./ledger { ItemCount }
@@ -35,6 +37,29 @@ pub fn posted(seller: TestClient, ad: Ad) -> Text {
 
 pub fn correct(seller: TestClient, id: Str, category: Category) -> Reply {
   seller.put("/ads/{id}/category", json.object().put("category", category.name).finish())
+}
+
+pub fn moment(reply: Reply, field: Str) -> Moment {
+  time.parse(reply.text_at(field)) else panic("no time")
+}
+
+// Returns an ad's verdict, `items` and `slots`, as in "bundle 2 0".
+pub fn judged(reply: Reply) -> Text {
+  "{reply.text_at("verdict")} {reply.int_at("items")} {reply.int_at("slots")}"
+}
+
+pub fn status_of(seller: TestClient, id: Str) -> Text { seller.get("/ads/{id}").text_at("status") }
+
+// Returns each category that has slots in use, as in "garden 1, sports 2".
+pub fn in_use(seller: TestClient) -> Text {
+  used = Category.all.map(category => (category.name, slots_used(seller, category)))
+  used.filter(each => each.1 > 0).map(each => "{each.0} {each.1}").join(", ")
+}
+
+pub fn expect_same_times(a: Reply, b: Reply) {
+  for field in ["id", "verdict", "posted_at", "top_at", "next_move_at", "ends_at"] {
+    expect a.text_at(field) == b.text_at(field)
+  }
 }
 
 // Signs up a member, whom the admin makes a moderator.

@@ -14,6 +14,10 @@ type Step =
   | different(Few, Few)
   | count(Few, Few)
 
+fn category_for(is_sports: Bool) -> Category {
+  if is_sports { :sports } else { :garden }
+}
+
 fn long_walk(seed: Int) -> List<Step> {
   var rng = random.new(u64(seed))
   List.filled_by(80, _ => {
@@ -50,7 +54,7 @@ fn compare_with_slots(steps: [Step]) {
     match step {
       :post(wording, is_sports, like) => {
         (number, alike) = (ledger.entries.size, like.map(back => ledger.recent(back) else -1))
-        category: Category = if is_sports { :sports } else { :garden }
+        category = category_for(is_sports)
         entry = ledger.post("{wording} {number}", category, now, [ledger.proposal(like)])
         found = slots.find_where(slot => slot.wordings.has(wording))
           else slots.find_where(slot => slot.ads.has(alike else -1))
@@ -100,7 +104,7 @@ fn compare_with_slots(steps: [Step]) {
       }
       :correct(back, is_sports) => {
         at = ledger.recent(back) else continue
-        category: Category = if is_sports { :sports } else { :garden }
+        category = category_for(is_sports)
         slot = slots.find_where(each => each.listed == some(at)) else {
           expect ledger.recategorize(at, category, now) fails :not_listed
           continue
@@ -158,46 +162,82 @@ fn Ledger.expect_only_moved(self, before: Ledger, moved: Size, now: Moment) {
   }
 }
 
-fn take_steps(steps: [Step]) {
-  var ledger = Ledger(), now = day(0)
-  for number, step in steps {
-    before = copy ledger
-    match step {
-      :post(wording, is_sports, like) => {
-        category: Category = if is_sports { :sports } else { :garden }
-        _ = ledger.forget_old(now)
-        _ = ledger.post("{wording} {number}", category, now, [ledger.proposal(like)])
-      }
-      :post_bundle(wording, a, b) => {
-        _ = ledger.post("{wording} {number}", :sports, now, [
-          ledger.proposal(a),
-          ledger.proposal(b),
-        ])
-      }
-      :remove(back) => ledger.remove(ledger.recent(back) else continue, now) catch _ {}
-      :move(back) => ledger.move_to_top(ledger.recent(back) else continue, now) catch _ {}
-      :correct(back, is_sports) => {
-        at = ledger.recent(back) else continue
-        ledger.recategorize(at, if is_sports { :sports } else { :garden }, now) catch _ {}
-        ledger.expect_only_moved(before, at, now)
-      }
-      :wait(days) => now = now + 24h * days
-      else => {
-        ruling = (ledger.ruling_in(step, now) catch _ { none }) else continue
-        is_priced = number % 2 == 0
-        restored = ledger.rule(ruling, is_priced) catch _ {
-          expect ledger == before
-          continue
-        }
+// A ledger and its clock. Each method makes one change, and expects that to do no harm.
+type Watched { ledger: Ledger = Ledger(), now: Moment = day(0) }
 
-        expect ledger.all_slots(now) == before.all_slots(now) - restored
-        var again = copy ledger
-        expect again.rule(ruling, is_priced) == 0 and again.listed(now) == ledger.listed(now)
-      }
-    }
+fn Watched.post(edit self, id: Str, category: Category, repeats: [ItemId?] = [none]) {
+  _ = @ledger.post(id, category, @now, repeats)
+  @ledger.expect_no_harm(@now)
+}
 
-    ledger.expect_no_harm(now)
+fn Watched.wait(edit self, days: Int) {
+  @now = @now + 24h * days
+  @ledger.expect_no_harm(@now)
+}
+
+// A ruling has to give back what it says, and change nothing if it's refused or made again.
+fn Watched.rule(edit self, ruling: Ruling, is_priced: Bool = true) -> Int {
+  before = copy @ledger
+  restored = @ledger.rule(ruling, is_priced) catch objection {
+    expect @ledger == before
+    fail objection
   }
+
+  expect @ledger.all_slots(@now) == before.all_slots(@now) - restored
+  var again = copy @ledger
+  expect (again.rule(ruling, is_priced) catch _ { panic("it was refused the second time") }) == 0
+  expect again.listed(@now) == @ledger.listed(@now)
+  @ledger.expect_no_harm(@now)
+  restored
+}
+
+fn Watched.rule_pair(edit self, a: Str, b: Str, items: (Size, Size)?) -> Int {
+  @rule(@ledger.pair_ruling(@ledger.position(a), @ledger.position(b), items, "mo", @now))
+}
+
+fn Watched.same(edit self, a: Str, b: Str, index: Size = 0) -> Int { @rule_pair(a, b, (index, 0)) }
+
+fn Watched.different(edit self, a: Str, b: Str) -> Int { @rule_pair(a, b, none) }
+
+fn Watched.has_items(edit self, id: Str, count: ItemCount) -> Int {
+  @rule(@ledger.count_ruling(@ledger.position(id), count, "mo", @now))
+}
+
+fn Watched.listed(self) -> List<Text> { @ledger.listed(@now) }
+
+fn Watched.take_step(edit self, step: Step, number: Size) {
+  match step {
+    :post(wording, is_sports, like) => {
+      _ = @ledger.forget_old(@now)
+      @post("{wording} {number}", category_for(is_sports), [@ledger.proposal(like)])
+    }
+    :post_bundle(wording, a, b) =>
+      @post("{wording} {number}", :sports, [@ledger.proposal(a), @ledger.proposal(b)])
+    :remove(back) => {
+      @ledger.remove(@ledger.recent(back) else return, @now) catch _ {}
+      @ledger.expect_no_harm(@now)
+    }
+    :move(back) => {
+      @ledger.move_to_top(@ledger.recent(back) else return, @now) catch _ {}
+      @ledger.expect_no_harm(@now)
+    }
+    :correct(back, is_sports) => {
+      (before, at) = (copy @ledger, @ledger.recent(back) else return)
+      @ledger.recategorize(at, category_for(is_sports), @now) catch _ {}
+      @ledger.expect_only_moved(before, at, @now)
+      @ledger.expect_no_harm(@now)
+    }
+    :wait(days) => @wait(days)
+    :same(_, _, _) | :different(_, _) | :count(_, _) => {
+      ruling = (@ledger.ruling_in(step, @now) catch _ { none }) else return
+      _ = @rule(ruling, is_priced: number % 2 == 0) catch _ { return }
+    }
+  }
+}
+
+fn take_steps(steps: [Step]) {
+  var watched = Watched {}
+  for number, step in steps { watched.take_step(step, number) }
 }
 
 test "without rulings, the ledger agrees with a plain list of slots" (steps: List<Step>) {
@@ -216,56 +256,64 @@ test "no long run of posts and rulings does harm" {
   for seed in 0..400 { take_steps(long_walk(seed)) }
 }
 
+// The rest are mixes that once did harm.
+
 test "a higher count of part of a bundle changes nothing when it's made again" {
-  take_steps([
-    :post_bundle(0, none, none),
-    :post(1, false, none),
-    :post(0, false, none),
-    :post_bundle(2, some(0), none),
-    :count(0, 0),
-    :post_bundle(1, none, none),
-    :post(0, false, none),
-    :count(1, 1),
-    :post_bundle(1, none, none),
-    :same(0, 1, true),
-    :count(0, 0),
-    :post(2, false, none),
-    :count(0, 1),
-  ])
+  var ads = Watched {}
+  ads.post("both", :sports, [none, none])
+  ads.post("single", :garden)
+  ads.post("both 2", :garden)
+  ads.post("part", :sports, [item("both 2"), none])
+  expect ads.has_items("part", 1) == 1
+
+  // The single ad gains an item that's the same as the bundle's first, and is left with just that.
+  ads.post("single 2", :sports, [none, none])
+  ads.post("both 3", :garden)
+  expect ads.has_items("single 2", 2) == -1
+  ads.post("single 3", :sports, [none, none])
+  expect ads.same("single 3", "both 3", index: 1) == 1
+  expect ads.has_items("single 3", 1) == 1
+
+  // So the two ads share that item, and a count mustn't give one of them the bundle's other slot.
+  ads.post("part 2", :garden)
+  expect ads.has_items("part 2", 2) == -1
+  expect ads.listed() == ["part 2"]
 }
 
 test "different isn't charged twice for two ended ads that are joined in two ways" {
-  take_steps([
-    :post(3, false, none),
-    :post(2, false, none),
-    :wait(12),
-    :same(0, 1, false),
-    :post(0, false, none),
-    :wait(13),
-    :wait(5),
-    :post(3, false, some(0)),
-    :post(0, false, none),
-    :post_bundle(2, none, some(0)),
-    :wait(12),
-    :post(0, false, none),
-    :different(2, 1),
-  ])
+  var ads = Watched {}
+  for id in ["tied", "bundle"] { ads.post(id, :garden) }
+  ads.wait(12)
+  expect ads.same("bundle", "tied") == 1
+  ads.post("single", :garden)
+  for days in [13, 5] { ads.wait(days) }
+
+  // The bundle's second item matches the single ad, and its first gets there by the ruling.
+  ads.post("tied 2", :garden, [item("single")])
+  ads.post("single 2", :garden)
+  ads.post("bundle 2", :sports, [none, item("single 2")])
+  ads.wait(12)
+  ads.post("single 3", :garden)
+  expect ads.different("single 2", "bundle 2") fails :contradicts_ruling
 }
 
 test "a count that's raised and put back leaves each item its own slot" {
-  take_steps([
-    :post_bundle(0, none, none),
-    :count(0, 2),
-    :count(0, 1),
-    :post_bundle(1, none, some(0)),
-    :post_bundle(4, none, none),
-    :post(0, false, none),
-    :post(0, false, none),
-    :post(1, false, none),
-    :post(2, false, some(0)),
-    :same(4, 2, false),
-    :count(1, 0),
-    :post_bundle(4, none, none),
-    :count(0, 0),
-  ])
+  var ads = Watched {}
+  ads.post("both", :sports, [none, none])
+  expect ads.has_items("both", 3) == -1 and ads.has_items("both", 2) == 1
+
+  // Three more ads come to offer just the bundle's first item.
+  ads.post("part", :sports, [none, item("both")])
+  ads.post("held", :sports, [none, none])
+  for id in ["both 2", "both 3", "part 2"] { ads.post(id, :garden) }
+  ads.post("single", :garden, [item("part 2")])
+  expect ads.same("held", "both 3") == 0
+  expect ads.has_items("part 2", 1) == 1
+  ads.post("held 2", :sports, [none, none])
+  expect ads.has_items("held 2", 1) == 1
+
+  // The count folded only an item that it had added, so there are no slots to share out.
+  for id in ["part", "single", "held 2"] {
+    expect ads.ledger.entry(id).things() == [ads.ledger.entry("both").items[0].thing]
+  }
 }

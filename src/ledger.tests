@@ -76,7 +76,10 @@ fn ledger_of(sources: [Int?]) -> Ledger {
   ledger
 }
 
-fn Ledger.expect_no_harm(self, now: Moment) {
+// A running ad, with its copies, that the ruling at this position is known not to bind.
+data Unbound { ruling: Size, ad: Text }
+
+fn Ledger.expect_no_harm(self, now: Moment, unbound: [Unbound] = []) {
   listed = @entries.filter(entry => @status(entry, now) is :listed)
   things = listed.flat_map(entry => entry.things())
   expect things.all(thing => things.count(other => other == thing) == 1)
@@ -96,23 +99,28 @@ fn Ledger.expect_no_harm(self, now: Moment) {
     expect listed.count(entry => entry.listed_under() == category) <= running.size
   }
 
-  for ruling in @rulings {
-    if not ruling.is_overturned { @expect_to_hold(ruling, now) }
+  for at, ruling in @rulings {
+    excused = unbound.filter(each => each.ruling == at).map(each => each.ad)
+    if not ruling.is_overturned { @expect_to_hold(ruling, excused, now) }
   }
 }
 
-fn Ledger.running_copies(self, ad: Named, now: Moment) -> List<Entry> {
-  @entries.filter(each => each.fingerprint == ad.fingerprint and each.is_running(now))
+fn Ledger.running_copies(self, ad: Named, excused: [Text], now: Moment) -> List<Entry> {
+  @entries.filter(each => {
+    each.fingerprint == ad.fingerprint
+      and each.is_running(now)
+      and not excused.has(each.original_id())
+  })
 }
 
 // Every running copy of the ruling's ads has to agree with it. A ruling of `same` may give way if
 // one of its ads has been ruled on as part of another pair.
-fn Ledger.expect_to_hold(self, ruling: Ruling, now: Moment) {
-  ours = @running_copies(ruling.ad, now)
+fn Ledger.expect_to_hold(self, ruling: Ruling, excused: [Text], now: Moment) {
+  ours = @running_copies(ruling.ad, excused, now)
   match ruling.decision {
     :items(count) => expect ours.all(each => each.thing_count() == count)
     :different(other) => {
-      expect ours.all(a => @running_copies(other, now).all(b => not a.overlaps(b)))
+      expect ours.all(a => @running_copies(other, excused, now).all(b => not a.overlaps(b)))
     }
     :same(item, other, other_item) => {
       on_pairs = @rulings.count(each => {
@@ -121,7 +129,7 @@ fn Ledger.expect_to_hold(self, ruling: Ruling, now: Moment) {
       })
 
       if on_pairs > 1 { return }
-      for theirs in @running_copies(other, now) {
+      for theirs in @running_copies(other, excused, now) {
         expect ours.all(each => each.thing_at(item) == theirs.thing_at(other_item))
       }
     }

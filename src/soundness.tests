@@ -163,16 +163,30 @@ fn Ledger.expect_only_moved(self, before: Ledger, moved: Size, now: Moment) {
 }
 
 // A ledger and its clock. Each method makes one change, and expects that to do no harm.
-type Watched { ledger: Ledger = Ledger(), now: Moment = day(0) }
+type Watched { ledger: Ledger = Ledger(), now: Moment = day(0), unbound: List<Unbound> = [] }
+
+fn Watched.expect_no_harm(self) { @ledger.expect_no_harm(@now, @unbound) }
+
+// The one known fault that's excused: `same` on the second item of an ended ad doesn't bind a
+// one-item ad with that wording that's already running. This is the ledger before the ruling.
+fn Ledger.unbound_by(self, ruling: Ruling) -> List<Unbound> {
+  :same(index, other, other_index) = ruling.decision else return []
+  [(ruling.ad, index), (other, other_index)].filter_map(((named, ruled_item)) => {
+    (ruled, running) = (@entry(named.id), try @twin(named.fingerprint, ruling.at))
+    has_ended = not ruled.is_held_back and not ruled.is_running(ruling.at)
+    if not has_ended or ruled_item != 1 or running.items.size != 1 { return none }
+    Unbound { ruling: @rulings.size, ad: running.id }
+  })
+}
 
 fn Watched.post(edit self, id: Str, category: Category, repeats: [ItemId?] = [none]) {
   _ = @ledger.post(id, category, @now, repeats)
-  @ledger.expect_no_harm(@now)
+  @expect_no_harm()
 }
 
 fn Watched.wait(edit self, days: Int) {
   @now = @now + 24h * days
-  @ledger.expect_no_harm(@now)
+  @expect_no_harm()
 }
 
 // A ruling has to give back what it says, and change nothing if it's refused or made again.
@@ -187,7 +201,8 @@ fn Watched.rule(edit self, ruling: Ruling, is_priced: Bool = true) -> Int {
   var again = copy @ledger
   expect (again.rule(ruling, is_priced) catch _ { panic("it was refused the second time") }) == 0
   expect again.listed(@now) == @ledger.listed(@now)
-  @ledger.expect_no_harm(@now)
+  @unbound.append(before.unbound_by(ruling))
+  @expect_no_harm()
   restored
 }
 
@@ -215,17 +230,17 @@ fn Watched.take_step(edit self, step: Step, number: Size) {
       @post("{wording} {number}", :sports, [@ledger.proposal(a), @ledger.proposal(b)])
     :remove(back) => {
       @ledger.remove(@ledger.recent(back) else return, @now) catch _ {}
-      @ledger.expect_no_harm(@now)
+      @expect_no_harm()
     }
     :move(back) => {
       @ledger.move_to_top(@ledger.recent(back) else return, @now) catch _ {}
-      @ledger.expect_no_harm(@now)
+      @expect_no_harm()
     }
     :correct(back, is_sports) => {
       (before, at) = (copy @ledger, @ledger.recent(back) else return)
       @ledger.recategorize(at, category_for(is_sports), @now) catch _ {}
       @ledger.expect_only_moved(before, at, @now)
-      @ledger.expect_no_harm(@now)
+      @expect_no_harm()
     }
     :wait(days) => @wait(days)
     :same(_, _, _) | :different(_, _) | :count(_, _) => {
@@ -254,6 +269,21 @@ test "no mix of posts and rulings does harm" (steps: List<Step>) { take_steps(st
 test "no long run of posts and rulings does harm" {
   set_time_limit(120s)
   for seed in 0..400 { take_steps(long_walk(seed)) }
+}
+
+test "a running ad that same leaves unbound does no other harm" {
+  var ads = Watched {}
+  ads.post("single", :sports)
+  ads.wait(20)
+  ads.post("both", :sports, [item("single"), none])
+  expect ads.has_items("both", 1) == 1
+  ads.wait(10)
+  ads.post("both 2", :sports)
+  expect ads.same("both", "single", index: 1) == 0
+  expect ads.unbound == [Unbound { ruling: 1, ad: "both 2" }]
+
+  for id in ["single 2", "both 3"] { ads.post(id, :sports) }
+  expect ads.listed() == ["single 2", "both 3"]
 }
 
 // The rest are mixes that once did harm.

@@ -4,12 +4,13 @@ import tasks
 import server/scenarios { day, wait }
 import /src/ad { Ad }
 import /src/main { with_server }
+import /src/orders { Same }
 import /src/samples {
   ad_in, bike, coat, Goods, oak, oak_chairs, oak_table, Offered, reworded_bike, sample, unrelated,
 }
 import /src/scenes {
-  answer, appealed, appointed, different_from, listed, log_in, posted, restored_by, rule_as,
-  same_as, sign_up, slots_used, status_of, submit,
+  answer, appealed, appointed, count_of, different_from, judged, listed, log_in, posted,
+  restored_by, rule_as, same_as, sign_up, slots_used, status_of, submit,
 }
 
 // The other scenes send what `Order` encodes to, so they wouldn't notice if that changed.
@@ -99,6 +100,27 @@ test "a ruling of same on one of a bundle's items gives back that item's slot" w
     expect submit(ann, sample("Lamp", "", 10)).text_at("ends_at")
       == ann.get("/ads/{single}").text_at("ends_at")
     expect slots_used(ann) == 2
+  })
+}
+
+// README.md lists this as a known fault.
+test "same on an ended ad's second item doesn't bind a running one-item ad with that wording"
+    with scenarios {
+  (item, verdict, slots) = each((0, "edit", 1), (1, "new", 2))
+  with_server(() => {
+    (girls, boys) = (sample("Girls winter coat"), sample("Boys winter coat"))
+    first = posted(sign_up("ann"), girls)
+    expect log_in("ann").delete("/ads/{first}").status() == 204
+    wait(day * 20)
+    ended = posted(log_in("ann"), boys)
+    expect restored_by(log_in("admin"), ended, count_of(2)) == -1
+    expect restored_by(log_in("admin"), ended, count_of(1)) == 1
+
+    wait(day * 11)
+    ann = log_in("ann")
+    expect judged(submit(ann, boys)) == "new 1 1"
+    expect restored_by(log_in("admin"), ended, :same(Same { other: first, item })) == 0
+    expect submit(ann, girls).text_at("verdict") == verdict and slots_used(ann) == slots
   })
 }
 

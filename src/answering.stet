@@ -178,7 +178,13 @@ pub fn answer(
 }
 
 // Saves a ruling that was made directly, which answers the open appeal on its question.
-pub fn settle(edit state: State, account: Account, edit tx: Tx, ruled: Ruled, prepared: Prepared?) {
+pub fn save_ruling(
+  edit state: State,
+  account: Account,
+  edit tx: Tx,
+  ruled: Ruled,
+  prepared: Prepared?,
+) {
   given = Answer { at: tx.now }
   awaited = awaiting(state, account, ruled.ruling)
   if awaited is some(id) and account.appeal(state, id).asks_for(ruled.ruling) {

@@ -31,9 +31,17 @@ pub type Items = List<Item> where not it.is_empty()
 // A seller's correction of an ad's category. Of two, the later has the higher `number`.
 pub data Correction { category: Category, at: Moment, number: Int }
 
+// An ad's category can mean three things:
+// - Where its slots are charged. That's each thing's own `category`.
+// - The list that it's on, which sellers are shown. `listed_under` chooses that from its things'
+//   categories, with the help of `kept_under` and `category` if they differ.
+// - Where it counts as having been sent, which is where `different` charges it. That's
+//   `Ledger.category_of`. It's usually `category`, but no ruling edits that field, so after
+//   `different` it may still have another ad's correction. `category_of` therefore starts again
+//   from `sent_to`, and applies just the corrections that are still this ad's.
 pub data Entry {
   id: Text,
-  category: Category,  // The one that the seller asked for, or has corrected it to.
+  category: Category,  // As it was sent, or as the last correction of all its items left it.
   fingerprint: Fingerprint,
   posted_at: Moment,
   items: Items,
@@ -123,7 +131,7 @@ pub fn Entry.slots_in(self, category: Category) -> Int {
   @items.count(item => item.takes_slot() and item.thing.category == category)
 }
 
-pub fn Entry.slots_held(self, category: Category, now: Moment) -> Int {
+pub fn Entry.slots_used(self, category: Category, now: Moment) -> Int {
   if not @is_held_back and now < @posted_at + term { @slots_in(category) } else { 0 }
 }
 

@@ -2,7 +2,7 @@
 // without the helpers in precedents.stet, so that a slip in one of those can't change both.
 part of ledger
 
-// above.
+// Whether a ruling of `different` stands on these two wordings, in either order.
 spec fn are_ruled_different(a: Fingerprint, b: Fingerprint, rulings: [Ruling]) -> Bool {
   any ruling in rulings {
     not ruling.is_overturned

@@ -407,7 +407,7 @@ spec fn goes_by_wording(
   priced: [Part],
   now: Moment,
 ) -> Bool {
-  ledger.is_unsettled(fingerprint, now)
+  ledger.has_no_precedent(fingerprint, now)
     and priced.is_empty()
     and ledger.entries.all_distinct(entry => entry.id)
 }
@@ -501,7 +501,7 @@ fn earlier_ads(
   fingerprint: Fingerprint,
   now: Moment,
 ) -> List<Earlier> {
-  claim if ledger.is_unsettled(fingerprint, now) {
+  claim if ledger.has_no_precedent(fingerprint, now) {
     every known in result {
       any at, entry in ledger.entries {
         describes(known, entry, ledger, now) and ad_at(wordings, at) == known.ad
@@ -509,7 +509,7 @@ fn earlier_ads(
     }
   }
 
-  claim if ledger.is_unsettled(fingerprint, now) {
+  claim if ledger.has_no_precedent(fingerprint, now) {
     every at, entry in ledger.entries {
       if ad_at(wordings, at) is not none and entry.is_running(now) {
         any known in result {
@@ -521,15 +521,15 @@ fn earlier_ads(
 
   ruled_out = ledger.ruled_out(fingerprint)
   listed = if ledger.twin(fingerprint, now) is none { ledger.listed_things(now) } else { [] }
-  spec is_unsettled = ledger.is_unsettled(fingerprint, now)
-  prove if is_unsettled {
+  spec has_no_precedent = ledger.has_no_precedent(fingerprint, now)
+  prove if has_no_precedent {
     every thing: Thing { not ruled_out.has(thing) }
   }
 
   all_origins = ledger.origins()
   var earlier = List<Earlier>()
   for at, entry in ledger.entries {
-    invariant if is_unsettled {
+    invariant if has_no_precedent {
       every i, each in ledger.entries[..at] {
         if ad_at(wordings, i) is not none and each.is_running(now) {
           any known in earlier {

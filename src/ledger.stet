@@ -67,7 +67,7 @@ pub fn Ledger.position(self, id: Str) -> Size {
 pub fn Ledger.slots_used(self, category: Category, now: Moment) -> Int {
   claim result == slots_taken(@entries, category, now)
 
-  @entries.sum(entry => entry.slots_held(category, now))
+  @entries.sum(entry => entry.slots_used(category, now))
 }
 
 fn Ledger.all_slots(self, now: Moment) -> Int {
@@ -92,15 +92,15 @@ pub fn Ledger.slot_ends(self, category: Category, now: Moment) -> List<Moment> {
   claim result.size == @slots_used(category, now) by {
     lists.flat_map_size(
       @entries,
-      entry => List.filled(entry.slots_held(category, now), entry.posted_at + term),
-      entry => entry.slots_held(category, now),
+      entry => List.filled(entry.slots_used(category, now), entry.posted_at + term),
+      entry => entry.slots_used(category, now),
     )
   }
 
   claim every end in result { now < end }
 
   @entries
-    .flat_map(entry => List.filled(entry.slots_held(category, now), entry.posted_at + term))
+    .flat_map(entry => List.filled(entry.slots_used(category, now), entry.posted_at + term))
     .sorted()
 }
 
@@ -320,7 +320,7 @@ pub fn Ledger.submit(edit self, arrival: Arrival) -> Entry {
   }
 
   // A bundle that's sent again, once it has ended or been held back, doesn't pay twice for an item.
-  claim if (old self).is_unsettled(arrival.fingerprint, arrival.at)
+  claim if (old self).has_no_precedent(arrival.fingerprint, arrival.at)
       and (old self).last_time(arrival.fingerprint) is some(last_time)
       and last_time.thing_count() > 1 {
     result.thing_count() >= 2
@@ -365,7 +365,7 @@ pub fn Ledger.submit(edit self, arrival: Arrival) -> Entry {
     entry.thing_count() == 0 or @next_move_at(entry) == (old self).next_move_at(entry)
   }
 
-  // The rulings hold: a copy offers just what its twin does, and any other ad is corrected by them.
+  // The rulings hold: a copy offers just what its twin does, and any other ad follows them.
   claim result.fingerprint == arrival.fingerprint and result.posted_at == arrival.at
   claim match (old self).twin(arrival.fingerprint, arrival.at) {
     some(original) => offer_the_same(result, original) and every index in 0..original.items.size {
@@ -378,7 +378,7 @@ pub fn Ledger.submit(edit self, arrival: Arrival) -> Entry {
 
   // Where no copy or ruling comes first, a single item is what was proposed, if that may be
   // repeated. A count may have left it another of that ad's things.
-  claim if (old self).is_unsettled(arrival.fingerprint, arrival.at)
+  claim if (old self).has_no_precedent(arrival.fingerprint, arrival.at)
       and result.verdict() is not :bundle {
     is_as_proposed(result.items, arrival, old self, may_be_allotted: true)
   }
@@ -411,15 +411,15 @@ pub fn Ledger.submit(edit self, arrival: Arrival) -> Entry {
 fn Ledger.entry_for(self, arrival: Arrival) -> Entry {
   claim is_backed(result.items, @entries) and owns_its_things(result) and pays_where_sent(result)
 
-  spec is_unsettled = @is_unsettled(arrival.fingerprint, arrival.at)
-  claim if is_unsettled
+  spec has_no_precedent = @has_no_precedent(arrival.fingerprint, arrival.at)
+  claim if has_no_precedent
       and @last_time(arrival.fingerprint) is some(last_time)
       and last_time.thing_count() > 1 {
     result.thing_count() >= 2
       and pays_for_none_twice(result, last_time.items, arrival.spared, @entries)
   }
 
-  claim if is_unsettled and result.thing_count() <= 1 {
+  claim if has_no_precedent and result.thing_count() <= 1 {
     is_as_proposed(result.items, arrival, self, may_be_allotted: true)
   }
 
@@ -461,7 +461,7 @@ fn Ledger.follow_last_time(self, edit entry: Entry, last_time: Entry, spared: [T
   claim if keeps_apart(old entry, self) { keeps_apart(entry, self) }
   claim if owns_its_things(old entry) { owns_its_things(entry) }
   claim if pays_where_sent(old entry) { pays_where_sent(entry) }
-  claim if @is_unsettled(entry.fingerprint, entry.posted_at) and owns_its_things(old entry) {
+  claim if @has_no_precedent(entry.fingerprint, entry.posted_at) and owns_its_things(old entry) {
     pays_for_none_twice(entry, last_time.items, spared, @entries)
   }
 
@@ -469,7 +469,8 @@ fn Ledger.follow_last_time(self, edit entry: Entry, last_time: Entry, spared: [T
   ruled_out = @ruled_out(entry.fingerprint)
   for index, was in last_time.items {
     invariant if owns_its_things(old entry) { owns_its_things(entry) }
-    invariant if @is_unsettled(entry.fingerprint, entry.posted_at) and owns_its_things(old entry) {
+    invariant if @has_no_precedent(entry.fingerprint, entry.posted_at)
+        and owns_its_things(old entry) {
       pays_for_none_twice(entry, last_time.items[..index], spared, @entries)
     }
 
@@ -532,7 +533,7 @@ spec fn offers_all(entry: Entry, other: Entry) -> Bool {
 spec fn offer_the_same(a: Entry, b: Entry) -> Bool { offers_all(a, b) and offers_all(b, a) }
 
 // Whether an ad with this wording would be no copy, and has no ruling to follow.
-pub spec fn Ledger.is_unsettled(self, fingerprint: Fingerprint, now: Moment) -> Bool {
+pub spec fn Ledger.has_no_precedent(self, fingerprint: Fingerprint, now: Moment) -> Bool {
   @twin(fingerprint, now) is none
     and every ruling in @rulings { ruling.is_overturned or not ruling.is_about(fingerprint) }
 }
@@ -565,7 +566,7 @@ pub spec fn is_as_proposed(
 // A proposed match counts only if that item may be repeated.
 fn Ledger.items_of(self, arrival: Arrival) -> Items {
   claim is_backed(result, @entries)
-  claim if @is_unsettled(arrival.fingerprint, arrival.at) {
+  claim if @has_no_precedent(arrival.fingerprint, arrival.at) {
     is_as_proposed(result, arrival, self, may_be_allotted: false)
   }
 

@@ -85,7 +85,8 @@ fn show(moderator: Staff<Text>, request: Request, id: Str) -> Review {
   })
 }
 
-data Outcome is Json { slots_restored: Int, corrected: AdView }
+data Outcome { slots_restored: Int, ruled_ad: AdView }
+Outcome is Json { ruled_ad as "corrected" }
 
 fn rule(moderator: Staff<Text>, request: Request, id: Str, order: Order) -> Response {
   now = Clock.now()
@@ -94,9 +95,9 @@ fn rule(moderator: Staff<Text>, request: Request, id: Str, order: Order) -> Resp
   database.write(request, moderator, (state, tx) => {
     account = access.ruled_account(moderator, tx, error.found(state.submissions.get(id)).owner)
     ruled = orders.work_out(state, account, id, order, moderator, tx.user_id, tx.now)
-    answering.settle(edit state, account, edit tx, ruled, prepared)
-    corrected = views.one_ad(state, account, ruled.ruling.ad.id, tx.now)
-    http.json_of(201, Outcome { slots_restored: ruled.slots_restored, corrected })
+    answering.save_ruling(edit state, account, edit tx, ruled, prepared)
+    ruled_ad = views.one_ad(state, account, ruled.ruling.ad.id, tx.now)
+    http.json_of(201, Outcome { slots_restored: ruled.slots_restored, ruled_ad })
   })
 }
 

@@ -46,7 +46,7 @@ pub fn work_out(
   (ruling, slots_restored) = {
     made = ruling_for(ledger, id, order, by, now)
     scores = match_scores(state, account, ledger, moderator)
-    misjudged = ledger.correction_for(made, scores)?.ad.fingerprint
+    misjudged = ledger.fix_for(made, scores)?.ad.fingerprint
     is_priced = ledger.entries.any(entry => {
       entry.fingerprint == misjudged and not account.wording(state, entry.id).parts.is_empty()
     })

@@ -91,27 +91,29 @@ fn Ledger.place_for(
   thing = entry.items[index].thing
   is_charged = was.items.get(index)?.takes_slot() != true
   correction = @correction_of(thing)
-  is_unsettled = is_charged or correction != before.correction_of(thing)
+
+  // A slot is placed afresh if the ruling has just charged it, or has changed its correction.
+  needs_placing = is_charged or correction != before.correction_of(thing)
 
   // A count leaves an ad on its list.
-  if is_unsettled and decision is :items(_) {
+  if needs_placing and decision is :items(_) {
     latest = @entries.find_last_where(each => not each.is_held_back and each.offers(thing)) else at
     return before.entries[latest].listed_under()
   }
 
   if correction is some(standing) {
-    return if is_unsettled { standing.category } else { thing.category }
+    return if needs_placing { standing.category } else { thing.category }
   }
 
   if index < entry.judged_size {
-    return if is_unsettled { @category_of(at) } else { thing.category }
+    return if needs_placing { @category_of(at) } else { thing.category }
   }
 
   // An item that a count added goes with its ad, though `same` moves only the item that it names.
   lead = entry.thing_at(0) else panic("an ad has an item")
   list = moves.get(lead.first_item) else lead.category
   has_moved = list != was.thing_at(0)?.category and decision is not :same(_, _, _)
-  if is_unsettled or has_moved { list } else { thing.category }
+  if needs_placing or has_moved { list } else { thing.category }
 }
 
 // Moves slots to other categories. The ads that repeat them still have to follow their sources.

@@ -66,14 +66,14 @@ pub fn Ledger.ruled_out(self, fingerprint: Fingerprint) -> List<Thing> {
   things
 }
 
-// Corrects a new entry as the moderators corrected it before.
+// Fixes a new entry as the moderators fixed its wording before.
 fn Ledger.follow_precedents(self, edit entry: Entry) {
   claim if is_backed((old entry).items, @entries) { is_backed(entry.items, @entries) }
   claim identical(entry, Entry { ..old entry, items: entry.items })
   claim if keeps_apart(old entry, self) { keeps_apart(entry, self) }
   claim if owns_its_things(old entry) { owns_its_things(entry) }
   claim if pays_where_sent(old entry) { pays_where_sent(entry) }
-  claim if @is_unsettled(entry.fingerprint, entry.posted_at) { identical(entry, old entry) }
+  claim if @has_no_precedent(entry.fingerprint, entry.posted_at) { identical(entry, old entry) }
   claim has_ruled_count(entry, @rulings)
   claim keeps_together(entry, self)
 
@@ -90,7 +90,7 @@ fn Ledger.follow_ties(self, edit entry: Entry) -> List<Thing> {
   claim if keeps_apart(old entry, self) { keeps_apart(entry, self) }
   claim if owns_its_things(old entry) { owns_its_things(entry) }
   claim if pays_where_sent(old entry) { pays_where_sent(entry) }
-  claim if @is_unsettled(entry.fingerprint, entry.posted_at) { identical(entry, old entry) }
+  claim if @has_no_precedent(entry.fingerprint, entry.posted_at) { identical(entry, old entry) }
   claim result.size <= @rulings.count(ruling => tie_in(ruling, entry.fingerprint) is not none)
   claim follows_ties(entry, result, self, @rulings.size)
 
@@ -190,7 +190,7 @@ fn Ledger.revives_a_twin(self, before: Ledger, now: Moment) -> Bool {
   false
 }
 
-// A count corrects one posting of an ended wording, and a ruling may revive another.
+// A count fixes one posting of an ended wording, and a ruling may revive another.
 fn Ledger.revives_a_miscount(self, before: Ledger, now: Moment) -> Bool {
   for at, entry in @entries {
     if not entry.is_running(now) or before.entries[at].is_running(now) { continue }

@@ -1,5 +1,6 @@
-// A moderator's rulings. A ruling corrects the items of the ads that were misjudged. Slots, waiting
-// periods and places on the list all follow from those, so nothing else has to be undone.
+// A moderator's rulings. A ruling fixes the items of the ad that was misjudged. The ads that repeat
+// it, its versions, its slots' categories, the weeks that it kept and the list are then brought
+// into line. A "correction" is something else: a seller's change of category.
 part of ledger
 
 pub type ItemCount = Int where 1 <= it <= 12
@@ -108,7 +109,7 @@ spec fn is_named(name: Named, entry: Entry) -> Bool {
 }
 
 // Returns how many slots the seller gets back, which is negative if the ruling takes some.
-// `is_priced` says whether the wording of the ad that it corrects was ever read as a bundle by its
+// `is_priced` says whether the wording of the ad that it fixes was ever read as a bundle by its
 // prices. `scores` has the score of each item that was a match.
 pub fn Ledger.rule(
   edit self,
@@ -129,8 +130,8 @@ pub fn Ledger.rule(
   // Unless it's a count of an ad with other versions, the misjudged ad gives back no more than it
   // took, and no other ad's slots change.
   spec is_alone = not (old self).counts_versions(ruling)
-  spec correction = (old self).correction_for(ruling, scores) else ruling
-  claim if succeeds and is_alone and (old self).find(correction.ad.id) is some(ruled) {
+  spec due_fix = (old self).fix_for(ruling, scores) else ruling
+  claim if succeeds and is_alone and (old self).find(due_fix.ad.id) is some(ruled) {
     @entries.size == (old @entries).size and every at, entry in old @entries {
       if at == ruled {
         result == if entry.is_held_back { 0 } else { entry.slots() - @entries[at].slots() }
@@ -144,7 +145,7 @@ pub fn Ledger.rule(
   claim if succeeds
       and ruling.decision is not :items(_)
       and are_as_sent(old @entries)
-      and (old self).find(correction.ad.id) is some(ruled)
+      and (old self).find(due_fix.ad.id) is some(ruled)
       and (old @entries)[ruled].items.size <= (old @entries)[ruled].judged_size {
     every category: Category {
       (old self).slots_used(category, ruling.at) - @slots_used(category, ruling.at)
@@ -195,10 +196,10 @@ pub fn Ledger.rule(
       and is_alone
       and is_sound(old @entries, ruling.at)
       and names_later_ad_first(ruling, old @entries)
-      and (old self).find(correction.ad.id) is some(ruled)
+      and (old self).find(due_fix.ad.id) is some(ruled)
       and not (old @entries)[ruled].is_held_back {
-    is_itemized = is_priced or is_counted(correction.ad.fingerprint, old @rulings)
-    is_fair(result, (old @entries)[ruled], correction.decision, is_itemized, old @entries)
+    is_itemized = is_priced or is_counted(due_fix.ad.fingerprint, old @rulings)
+    is_fair(result, (old @entries)[ruled], due_fix.decision, is_itemized, old @entries)
   }
 
   claim has_same_ads(@entries, old @entries)
@@ -229,15 +230,15 @@ pub fn Ledger.rule(
     }
   }
 
-  fix = @correction_for(ruling, scores) else fail Objection.contradicts_ruling
-  prove fix == correction
+  fix = @fix_for(ruling, scores) else fail Objection.contradicts_ruling
+  prove fix == due_fix
   prove if ruling.decision is not :different(_) { fix == ruling }
   at = @position(fix.ad.id)
-  prove @find(correction.ad.id) == at
+  prove @find(due_fix.ad.id) == at
   misjudged = @entries[at]
   if ruling.at >= misjudged.posted_at + term { fail Objection.too_old }
   is_itemized = is_priced or @ruled_count(fix.ad.fingerprint) is not none
-  corrected = @corrected(misjudged, fix.decision, is_itemized)
+  fixed = @fixed(misjudged, fix.decision, is_itemized)
 
   prove if ruling.decision is :different(other) | :same(_, other, _) {
     other.fingerprint != ruling.ad.fingerprint
@@ -246,22 +247,22 @@ pub fn Ledger.rule(
 
   prove if ruling.decision is :same(item, other, other_item) and @find(other.id) is some(earlier) {
     was_same = is_one_item(misjudged, item, @entries[earlier], other_item, self)
-    misjudged.slots() - corrected.slots() == if was_same { 0 } else { 1 }
+    misjudged.slots() - fixed.slots() == if was_same { 0 } else { 1 }
   }
 
   prove is_itemized == (is_priced or is_counted(fix.ad.fingerprint, @rulings))
-  spec slots_left = corrected.slots()
+  spec slots_left = fixed.slots()
   spec was_sound = is_sound(@entries, ruling.at) and names_later_ad_first(ruling, @entries)
   prove if was_sound {
-    is_fair(misjudged.slots() - corrected.slots(), misjudged, fix.decision, is_itemized, @entries)
+    is_fair(misjudged.slots() - fixed.slots(), misjudged, fix.decision, is_itemized, @entries)
   } by {
     own_things_are_new(@entries, at, ruling.at)
   }
 
   var after = copy self
-  after.entries[at] = corrected
+  after.entries[at] = fixed
   prove if was_sound { is_traceable(after.entries, ruling.at) } by {
-    correcting_is_traceable(@entries, at, after.entries[at], fix)
+    fixing_is_traceable(@entries, at, after.entries[at], fix)
   }
 
   bounds = if ruling.decision is :items(count) { @bounds_after_count(at, count) } else { Map() }
@@ -274,7 +275,7 @@ pub fn Ledger.rule(
   }
 
   after.rulings.push(ruling)
-  after.settle(self, ruling, bounds)
+  after.follow_fix(self, ruling, bounds)
   spec recounted = after.entries
   if ruling.decision is :different(other) {
     // `breaks_a_ruling` would miss this if either ad has ended.
@@ -362,8 +363,8 @@ spec fn is_fair(
   }
 }
 
-fn Ledger.corrected(self, misjudged: Entry, decision: Decision, is_itemized: Bool) -> Entry {
-  claim if succeeds { is_correction(result, misjudged, decision, @entries) }
+fn Ledger.fixed(self, misjudged: Entry, decision: Decision, is_itemized: Bool) -> Entry {
+  claim if succeeds { is_fixed(result, misjudged, decision, @entries) }
   claim if succeeds and decision is not :items(_) {
     result.items.size == misjudged.items.size
       and (pays_where_sent(result) or not pays_where_sent(misjudged))
@@ -412,9 +413,9 @@ fn Ledger.are_joined(self, a: Named, b: Named) -> Bool {
   @entries[@position(a.id)].overlaps(@entries[@position(b.id)])
 }
 
-// Brings the other ads into line with the one that a ruling has corrected, and then puts each slot
+// Brings the other ads into line with the one that a ruling has fixed, and then puts each slot
 // in its right category.
-fn Ledger.settle(edit self, before: Ledger, ruling: Ruling, bounds: Map<Size, Bounds>) {
+fn Ledger.follow_fix(edit self, before: Ledger, ruling: Ruling, bounds: Map<Size, Bounds>) {
   claim identical(self, Ledger { ..old self, entries: @entries })
   claim has_same_ads(@entries, old @entries)
   claim every at, entry in old @entries { bounds.has(at) or @entries[at].slots() == entry.slots() }
@@ -440,7 +441,7 @@ fn Ledger.carry_on(edit self, bounds: Map<Size, Bounds>) {
   if not bounds.is_empty() { @recount_versions(bounds) }
 }
 
-// Carries a correction on to the later ads that repeat the corrected one. A source is always an
+// Carries a fix on to the later ads that repeat the fixed one. A source is always an
 // earlier ad, so one pass is enough. If it has been forgotten, no ruling could have changed it.
 fn Ledger.follow_sources(edit self) {
   claim has_same_slots(@entries, old @entries) and has_same_ads(@entries, old @entries)

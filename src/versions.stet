@@ -1,5 +1,5 @@
 // Two ads are versions if they offer just the same items, leaving counts aside. Moderators rule on
-// whichever is listed, so a ruling may have to correct the others.
+// whichever is listed, so a ruling may have to fix the others.
 part of ledger
 
 // Returns how many items a submission has by its wording, and not by a count.
@@ -181,7 +181,7 @@ fn Ledger.follow_versions(self, edit entry: Entry, spared: [Thing]) {
   claim if owns_its_things(old entry) { owns_its_things(entry) }
   claim if pays_where_sent(old entry) { pays_where_sent(entry) }
   claim identical(entry, old entry)
-    or not @is_unsettled(entry.fingerprint, entry.posted_at)
+    or not @has_no_precedent(entry.fingerprint, entry.posted_at)
     or (@last_time(entry.fingerprint) is some(last_time) and last_time.thing_count() > 1)
 
   count = @ruled_count(entry.fingerprint) else @last_time(entry.fingerprint)?.thing_count() else 1
@@ -245,22 +245,22 @@ data Link { ad: Size, source: Size }
 // Returns the ruling that would have named the misjudged ad. That's this one, unless it parts two
 // ads that are joined only through other versions. The weakest match between them is then the
 // likeliest to be wrong. Returns none if only copies and rulings of `same` join them.
-pub fn Ledger.correction_for(self, ruling: Ruling, scores: Map<ItemId, Int>) -> Ruling? {
+pub fn Ledger.fix_for(self, ruling: Ruling, scores: Map<ItemId, Int>) -> Ruling? {
   claim result == ruling
     or (ruling.decision is :different(other)
       and other.fingerprint != ruling.ad.fingerprint
       and (result is none or result?.decision is some(:different(_))))
   claim result is none or result?.at == ruling.at
 
-  // No copy is corrected in place of the ad that was named.
-  claim if result is some(correction) and correction != ruling {
-    any entry in @entries { is_named(correction.ad, entry) and entry.copy_of is none }
+  // No copy is fixed in place of the ad that was named.
+  claim if result is some(fix) and fix != ruling {
+    any entry in @entries { is_named(fix.ad, entry) and entry.copy_of is none }
   }
 
-  claim if result is some(correction)
+  claim if result is some(fix)
       and names_later_ad_first(ruling, @entries)
       and @entries.all_distinct(entry => entry.id) {
-    names_later_ad_first(correction, @entries)
+    names_later_ad_first(fix, @entries)
   }
 
   :different(other) = ruling.decision else return ruling
@@ -274,7 +274,7 @@ pub fn Ledger.correction_for(self, ruling: Ruling, scores: Map<ItemId, Int>) -> 
   versions = @versions_of(@entries[later]) + @versions_of(@entries[earlier])
   if not links.all(link => versions.has(link.ad) and versions.has(link.source)) { return ruling }
 
-  // One ad is corrected, so it has to be on the way of each thing.
+  // One ad is fixed, so it has to be on the way of each thing.
   cuts = ways[0].filter_map(link => {
     if ways.all(way => way.any(each => each.ad == link.ad)) {
       @cut_at(link, earlier, shared)

@@ -5,12 +5,12 @@ part of ledger
 spec fn paid_by(entries: [Entry], bounds: Map<Size, Bounds>, now: Moment) -> [Thing] {
   claim every thing: Thing {
     result.has(thing) == any at, entry in entries {
-      bounds.has(at) and is_held(entry, now) and holds_slot_for(entry, thing)
+      bounds.has(at) and is_chargeable(entry, now) and holds_slot_for(entry, thing)
     }
   }
 
   last = entries.last() else return []
-  own = if bounds.has(entries.size - 1) { held_by(last, now) } else { [] }
+  own = if bounds.has(entries.size - 1) { slotted_by(last, now) } else { [] }
   paid_by(entries[..entries.size - 1], bounds, now) + own
 }
 
@@ -184,7 +184,7 @@ proof fn pays_for_no_more(entries: [Entry], last: Size, bounds: Map<Size, Bounds
   require is_in_order(entries, now), last < entries.size
   require any item in entries[last].items { item.takes_slot() }
   require every at, version in entries {
-    if bounds.has(at) and is_held(version, now) {
+    if bounds.has(at) and is_chargeable(version, now) {
       if at < last {
         shares_slots_of(entries[last], version.items)
       } else {
@@ -244,11 +244,11 @@ spec fn last_payer(entries: [Entry], bounds: Map<Size, Bounds>, now: Moment) -> 
 }
 
 spec fn is_paying(entry: Entry, now: Moment) -> Bool {
-  is_held(entry, now) and any item in entry.items { item.takes_slot() }
+  is_chargeable(entry, now) and any item in entry.items { item.takes_slot() }
 }
 
 spec fn slots_in_all(entries: [Entry], now: Moment) -> Int {
-  entries.sum(entry => all_held_by(entry, now))
+  entries.sum(entry => slots_charged(entry, now))
 }
 
 proof fn adds_up_categories(entries: [Entry], now: Moment) {

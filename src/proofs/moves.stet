@@ -62,9 +62,9 @@ proof fn needs_room_for(
   claim slots_taken(after, category, now) <= slots_taken(before, category, now) + arriving.size
 
   gains_what_arrives(before, after, ad, category, now)
-  held_once(before, now)
+  slotted_once(before, now)
   pigeonhole(
-    all_held(before, now).filter(thing => arrives(thing, ad, category)),
+    all_slotted(before, now).filter(thing => arrives(thing, ad, category)),
     thing => thing,
     arriving,
   )
@@ -85,7 +85,7 @@ proof fn gains_what_arrives(
   decreases before.size
 
   claim slots_taken(after, category, now) - slots_taken(before, category, now)
-    == all_held(before, now).count(thing => arrives(thing, ad, category))
+    == all_slotted(before, now).count(thing => arrives(thing, ad, category))
 
   last = before.size - 1
   if last < 0 { return }

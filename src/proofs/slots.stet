@@ -25,25 +25,25 @@ proof fn has_a_holder(entries: [Entry], at: Int, item: Item, now: Moment) {
   if offering.source is not :own { has_a_holder(entries, from, offering, now) }
 }
 
-spec fn held_by(entry: Entry, now: Moment) -> [Thing] {
-  claim result.size == all_held_by(entry, now)
+spec fn slotted_by(entry: Entry, now: Moment) -> [Thing] {
+  claim result.size == slots_charged(entry, now)
   claim every category: Category {
-    result.count(thing => thing.category == category) == entry.slots_held(category, now)
+    result.count(thing => thing.category == category) == entry.slots_used(category, now)
   }
 
   claim every thing: Thing {
-    result.has(thing) == (is_held(entry, now) and holds_slot_for(entry, thing))
+    result.has(thing) == (is_chargeable(entry, now) and holds_slot_for(entry, thing))
   }
 
-  if is_held(entry, now) { slotted(entry.items) } else { [] }
+  if is_chargeable(entry, now) { slotted(entry.items) } else { [] }
 }
 
-spec fn is_held(entry: Entry, now: Moment) -> Bool {
+spec fn is_chargeable(entry: Entry, now: Moment) -> Bool {
   not entry.is_held_back and now < entry.posted_at + term
 }
 
-spec fn all_held_by(entry: Entry, now: Moment) -> Int {
-  if is_held(entry, now) { entry.slots() } else { 0 }
+spec fn slots_charged(entry: Entry, now: Moment) -> Int {
+  if is_chargeable(entry, now) { entry.slots() } else { 0 }
 }
 
 proof fn pays_in_one_category(entry: Entry) {
@@ -76,33 +76,35 @@ spec fn slotted(items: [Item]) -> [Thing] {
   slotted(items[..items.size - 1]) + if last.takes_slot() { [last.thing] } else { [] }
 }
 
-spec fn all_held(entries: [Entry], now: Moment) -> [Thing] {
+spec fn all_slotted(entries: [Entry], now: Moment) -> [Thing] {
   claim every category: Category {
     result.count(thing => thing.category == category)
-      == entries.sum(entry => entry.slots_held(category, now))
+      == entries.sum(entry => entry.slots_used(category, now))
   }
 
   claim every thing: Thing {
     result.has(thing)
-      == any entry in entries { is_held(entry, now) and holds_slot_for(entry, thing) }
+      == any entry in entries { is_chargeable(entry, now) and holds_slot_for(entry, thing) }
   }
 
   last = entries.last() else return []
-  all_held(entries[..entries.size - 1], now) + held_by(last, now)
+  all_slotted(entries[..entries.size - 1], now) + slotted_by(last, now)
 }
 
-proof fn held_once(entries: [Entry], now: Moment) {
+proof fn slotted_once(entries: [Entry], now: Moment) {
   require is_in_order(entries, now)
 
-  claim all_held(entries, now).all_distinct(thing => thing)
+  claim all_slotted(entries, now).all_distinct(thing => thing)
 
   last = entries.last() else return
-  held_once(entries[..entries.size - 1], now)
-  prove every thing in all_held(entries[..entries.size - 1], now) { thing.first_item.ad != last.id }
+  slotted_once(entries[..entries.size - 1], now)
+  prove every thing in all_slotted(entries[..entries.size - 1], now) {
+    thing.first_item.ad != last.id
+  }
 }
 
-proof fn held_is_offered(entries: [Entry], thing: Thing, now: Moment) {
-  require is_in_order(entries, now), all_held(entries, now).has(thing)
+proof fn slotted_is_offered(entries: [Entry], thing: Thing, now: Moment) {
+  require is_in_order(entries, now), all_slotted(entries, now).has(thing)
 
   accepted = entries.filter(entry => not entry.is_held_back)
   claim is_offered(thing, accepted.flat_map(entry => entry.items))
@@ -115,28 +117,28 @@ proof fn counts_running_things(entries: [Entry], category: Category, now: Moment
   items = entries.filter(entry => not entry.is_held_back).flat_map(entry => entry.items)
   running =
     things_in(items).filter(thing => thing.category == category and now < thing.since + term)
-  claim entries.sum(entry => entry.slots_held(category, now)) == running.size
+  claim entries.sum(entry => entry.slots_used(category, now)) == running.size
 
-  held = all_held(entries, now).filter(thing => thing.category == category)
-  held_once(entries, now)
+  paid = all_slotted(entries, now).filter(thing => thing.category == category)
+  slotted_once(entries, now)
   prove every at, entry in entries {
     every item in entry.items {
       if not entry.is_held_back
           and not item.is_folded
           and item.thing.category == category
           and now < item.thing.since + term {
-        held.has(item.thing)
+        paid.has(item.thing)
       }
     }
   } by {
     if item.source is not :own { has_a_holder(entries, at, item, now) }
   }
 
-  prove every thing in running { held.has(thing) }
-  prove every thing in held { running.has(thing) } by { held_is_offered(entries, thing, now) }
+  prove every thing in running { paid.has(thing) }
+  prove every thing in paid { running.has(thing) } by { slotted_is_offered(entries, thing, now) }
 
-  pigeonhole(running, thing => thing, held)
-  pigeonhole(held, thing => thing, running)
+  pigeonhole(running, thing => thing, paid)
+  pigeonhole(paid, thing => thing, running)
 }
 
 // What an ad took a slot for is offered by no earlier ad, and by none of its other items.
@@ -170,10 +172,12 @@ proof fn has_same_wait(entry: Entry, original: Entry, entries: [Entry], weeks: [
 // If one ad's slots change, the total changes by as much.
 proof fn one_ad_differs(a: [Entry], b: [Entry], at: Size, now: Moment) {
   require a.size == b.size, at < a.size
-  require every i in 0..a.size { i == at or all_held_by(a[i], now) == all_held_by(b[i], now) }
+  require every i in 0..a.size {
+    i == at or slots_charged(a[i], now) == slots_charged(b[i], now)
+  }
 
   claim slots_in_all(a, now) - slots_in_all(b, now)
-    == all_held_by(a[at], now) - all_held_by(b[at], now)
+    == slots_charged(a[at], now) - slots_charged(b[at], now)
 }
 
 proof fn differs_in_one_category(
@@ -186,17 +190,17 @@ proof fn differs_in_one_category(
   require has_same_ads(b, a), at < a.size, are_as_sent(a), are_as_sent(b)
   require every i in 0..a.size { i == at or a[i].slots() == b[i].slots() }
 
-  claim a.sum(it => it.slots_held(category, now)) - b.sum(it => it.slots_held(category, now))
+  claim a.sum(it => it.slots_used(category, now)) - b.sum(it => it.slots_used(category, now))
     == if category == a[at].category {
-      all_held_by(a[at], now) - all_held_by(b[at], now)
+      slots_charged(a[at], now) - slots_charged(b[at], now)
     } else {
       0
     }
 
   prove every i in 0..a.size {
-    a[i].slots_held(category, now) - b[i].slots_held(category, now)
+    a[i].slots_used(category, now) - b[i].slots_used(category, now)
       == if i == at and category == a[at].category {
-        all_held_by(a[at], now) - all_held_by(b[at], now)
+        slots_charged(a[at], now) - slots_charged(b[at], now)
       } else {
         0
       }

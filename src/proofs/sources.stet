@@ -1,7 +1,7 @@
 // Lemmas that show that each change leaves a ledger sound.
 part of ledger
 
-// Sound, except that a correction may not have reached the later ads yet.
+// Sound, except that a ruling's fix may not have reached the later ads yet.
 spec fn is_traceable(entries: [Entry], now: Moment) -> Bool {
   is_in_order(entries, now) and every at in 0..entries.size { names_earlier_ads(entries, at, now) }
 }
@@ -41,7 +41,7 @@ proof fn forgetting_is_sound(entries: [Entry], now: Moment) {
 }
 
 // Each repeat was there before, or is the one that a ruling of `same` asks for.
-spec fn is_correction(entry: Entry, was: Entry, decision: Decision, entries: [Entry]) -> Bool {
+spec fn is_fixed(entry: Entry, was: Entry, decision: Decision, entries: [Entry]) -> Bool {
   identical(entry, Entry { ..was, items: entry.items })
     and entry.items.size >= was.items.size
     and (not owns_its_things(was) or owns_its_things(entry))
@@ -55,10 +55,10 @@ spec fn is_correction(entry: Entry, was: Entry, decision: Decision, entries: [En
     }
 }
 
-proof fn correcting_is_traceable(entries: [Entry], at: Size, entry: Entry, ruling: Ruling) {
+proof fn fixing_is_traceable(entries: [Entry], at: Size, entry: Entry, ruling: Ruling) {
   require at < entries.size, entries[at].id == ruling.ad.id
   require is_sound(entries, ruling.at), names_later_ad_first(ruling, entries)
-  require is_correction(entry, entries[at], ruling.decision, entries)
+  require is_fixed(entry, entries[at], ruling.decision, entries)
 
   claim is_traceable(entries.with_item_at(at, entry), ruling.at)
 }

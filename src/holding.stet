@@ -114,6 +114,21 @@ spec fn keeps_together(entry: Entry, ledger: Ledger) -> Bool {
   }
 }
 
+// The ruling is kept, and overturns none but those on the same ad or pair.
+spec fn is_recorded(ruling: Ruling, before: [Ruling], after: [Ruling]) -> Bool {
+  after.size == before.size + 1 and after.last() == ruling and every at, was in before {
+    after[at] == Ruling { ..was, is_overturned: was.is_overturned or answers_again(ruling, was) }
+  }
+}
+
+// The running ads agree with the new ruling, and with every other that they agreed with before.
+spec fn keeps_rulings(before: Ledger, after: Ledger, now: Moment) -> Bool {
+  every at, ruling in after.rulings {
+    is_due = at == before.rulings.size or agrees_with(ruling, before, now)
+    if is_due and not ruling.is_overturned { agrees_with(ruling, after, now) }
+  }
+}
+
 spec fn agrees_with(ruling: Ruling, ledger: Ledger, now: Moment) -> Bool {
   entry = ledger.twin(ruling.ad.fingerprint, now) else return true
   match ruling.decision {

@@ -5,6 +5,7 @@ part holding
 part placing
 part precedents
 part recategorizing
+part refunds
 part rulings
 part soundness
 part upgrade
@@ -12,6 +13,7 @@ part versions
 part weeks
 part proofs/counts
 part proofs/moves
+part proofs/refunding
 part proofs/slots
 part proofs/sources
 

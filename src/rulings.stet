@@ -117,277 +117,108 @@ pub fn Ledger.rule(
   is_priced: Bool,
   scores: Map<ItemId, Int> = Map(),
 ) -> Int {
+  spec was_sound = is_sound(old @entries, ruling.at) and names_later_ad_first(ruling, old @entries)
+  claim if was_sound { is_sound(@entries, ruling.at) }
+  claim has_same_ads(@entries, old @entries)
   claim if fails { identical(self, old self) }
-  claim if is_sound(old @entries, ruling.at) and names_later_ad_first(ruling, old @entries) {
-    is_sound(@entries, ruling.at)
-  }
 
-  // The answer is just what the seller's use falls by.
+  // No ruling parts an ad from its own copy.
+  claim if pairs_copies(ruling, old self) { fails }
+
+  // holding.stet defines these two.
+  claim if succeeds { is_recorded(ruling, old @rulings, @rulings) }
+  claim if succeeds { keeps_rulings(old self, self, ruling.at) }
+
+  // The answer is just what the seller's use falls by. refunds.stet says how much that is.
   claim if succeeds {
     result == (old self).all_slots(ruling.at) - @all_slots(ruling.at)
   }
 
-  // Unless it's a count of an ad with other versions, the misjudged ad gives back no more than it
-  // took, and no other ad's slots change.
-  spec is_alone = not (old self).counts_versions(ruling)
-  spec due_fix = (old self).fix_for(ruling, scores) else ruling
-  claim if succeeds and is_alone and (old self).find(due_fix.ad.id) is some(ruled) {
-    @entries.size == (old @entries).size and every at, entry in old @entries {
-      if at == ruled {
-        result == if entry.is_held_back { 0 } else { entry.slots() - @entries[at].slots() }
-      } else {
-        @entries[at].slots() == entry.slots()
-      }
-    }
-  }
-
-  // With no correction or count to allow for, that's all in the misjudged ad's category.
-  claim if succeeds
-      and ruling.decision is not :items(_)
-      and are_as_sent(old @entries)
-      and (old self).find(due_fix.ad.id) is some(ruled)
-      and (old @entries)[ruled].items.size <= (old @entries)[ruled].judged_size {
-    every category: Category {
-      (old self).slots_used(category, ruling.at) - @slots_used(category, ruling.at)
-        == if category == (old @entries)[ruled].category { result } else { 0 }
-    }
-  }
-
-  // A count changes the slots of none but that ad's versions.
-  claim if succeeds
-      and ruling.decision is :items(count)
-      and (old self).find(ruling.ad.id) is some(ruled) {
-    every at, entry in old @entries {
-      at == ruled
-        or (old self).bounds_after_count(ruled, count).has(at)
-        or @entries[at].slots() == entry.slots()
-    }
-  }
-
-  // It gives back what the versions took between them, less what they take now. That's a slot for
-  // each thing of their own in the one with the most, once each has its due number of things.
-  claim if succeeds
-      and ruling.decision is :items(count)
-      and (old self).find(ruling.ad.id) is some(ruled)
-      and (old self).bounds_after_count(ruled, count).has(ruled) {
-    bounds = (old self).bounds_after_count(ruled, count)
-    result
-        == paid_by(old @entries, bounds, ruling.at).size - paid_by(@entries, bounds, ruling.at).size
-      and if is_sound(old @entries, ruling.at) {
-        are_within(@entries, bounds, ruling.at)
-          and pay_once(@entries, bounds, old @rulings, ruling.at)
-      }
-  }
-
-  // A ruling of `same` gives back exactly one slot, unless the two items were one thing already.
-  claim if succeeds
-      and ruling.decision is :same(item, other, other_item)
-      and (old self).find(ruling.ad.id) is some(ruled)
-      and (old self).find(other.id) is some(earlier) {
-    entry = (old @entries)[ruled]
-    was_same = is_one_item(entry, item, (old @entries)[earlier], other_item, old self)
-    result == if was_same or entry.is_held_back { 0 } else { 1 }
-  }
-
-  // `different` charges a slot for each thing that the two ads shared, or one in all if neither
-  // prices nor a count made the ad a bundle. A lower count gives back a slot for each thing too
-  // many, up to all that the ad took, and a higher one charges for the rest.
-  claim if succeeds
-      and is_alone
-      and is_sound(old @entries, ruling.at)
-      and names_later_ad_first(ruling, old @entries)
-      and (old self).find(due_fix.ad.id) is some(ruled)
-      and not (old @entries)[ruled].is_held_back {
-    is_itemized = is_priced or is_counted(due_fix.ad.fingerprint, old @rulings)
-    is_fair(result, (old @entries)[ruled], due_fix.decision, is_itemized, old @entries)
-  }
-
-  claim has_same_ads(@entries, old @entries)
-
-  // No ruling parts an ad from its own copy.
-  claim if ruling.decision is :different(other) | :same(_, other, _)
-      and other.fingerprint == ruling.ad.fingerprint
-      and (old self).find(ruling.ad.id) is some(ruled)
-      and is_named(ruling.ad, (old @entries)[ruled]) {
-    fails
-  }
-
-  // The ruling is kept, and overturns none but those on the same ad or pair.
+  claim if succeeds { is_fair_for_same(result, ruling, old self) }
   claim if succeeds {
-    @rulings.size == (old @rulings).size + 1
-      and @rulings.last() == ruling
-      and every at, was in old @rulings {
-        @rulings[at]
-          == Ruling { ..was, is_overturned: was.is_overturned or answers_again(ruling, was) }
+    bounds = (old self).version_bounds(ruling)
+    (old self).fix_for(ruling, scores) is some(fix)
+      and refunds_in_one_category(result, fix, old self, self)
+      and refunds_versions(result, ruling, bounds, old self, self)
+      and if bounds.is_empty() {
+        refunds_one_ad(result, fix, old self, self)
+          and if was_sound { is_fair_for_one_ad(result, fix, is_priced, old self) }
       }
-  }
-
-  // The running ads agree with it, and with every other ruling that they agreed with before.
-  claim if succeeds {
-    every at, each in @rulings {
-      is_due = at == (old @rulings).size or agrees_with(each, old self, ruling.at)
-      if is_due and not each.is_overturned { agrees_with(each, self, ruling.at) }
-    }
   }
 
   fix = @fix_for(ruling, scores) else fail Objection.contradicts_ruling
-  prove fix == due_fix
-  prove if ruling.decision is not :different(_) { fix == ruling }
-  at = @position(fix.ad.id)
-  prove @find(due_fix.ad.id) == at
-  misjudged = @entries[at]
-  if ruling.at >= misjudged.posted_at + term { fail Objection.too_old }
-  is_itemized = is_priced or @ruled_count(fix.ad.fingerprint) is not none
-  fixed = @fixed(misjudged, fix.decision, is_itemized)
-
-  prove if ruling.decision is :different(other) | :same(_, other, _) {
-    other.fingerprint != ruling.ad.fingerprint
-      or not is_named(ruling.ad, @entries[@find(ruling.ad.id) else at])
-  }
-
-  prove if ruling.decision is :same(item, other, other_item) and @find(other.id) is some(earlier) {
-    was_same = is_one_item(misjudged, item, @entries[earlier], other_item, self)
-    misjudged.slots() - fixed.slots() == if was_same { 0 } else { 1 }
-  }
-
-  prove is_itemized == (is_priced or is_counted(fix.ad.fingerprint, @rulings))
-  spec slots_left = fixed.slots()
-  spec was_sound = is_sound(@entries, ruling.at) and names_later_ad_first(ruling, @entries)
-  prove if was_sound {
-    is_fair(misjudged.slots() - fixed.slots(), misjudged, fix.decision, is_itemized, @entries)
-  } by {
+  (at, bounds) = (@position(fix.ad.id), @version_bounds(ruling))
+  fixed = @fixed(at, fix, is_priced)
+  proof if was_sound {
     own_things_are_new(@entries, at, ruling.at)
+    fixing_is_traceable(@entries, at, fixed, fix)
   }
 
   var after = copy self
   after.entries[at] = fixed
-  prove if was_sound { is_traceable(after.entries, ruling.at) } by {
-    fixing_is_traceable(@entries, at, after.entries[at], fix)
-  }
-
-  bounds = if ruling.decision is :items(count) { @bounds_after_count(at, count) } else { Map() }
-  spec is_plain = ruling.decision is not :items(_)
-    and are_as_sent(@entries)
-    and misjudged.items.size <= misjudged.judged_size
-  prove if is_plain { are_as_sent(after.entries) }
-  for edit earlier in after.rulings {
-    if ruling.overturns(earlier) { earlier.is_overturned = true }
-  }
-
-  after.rulings.push(ruling)
+  record(edit after.rulings, ruling)
   after.follow_fix(self, ruling, bounds)
-  spec recounted = after.entries
-  if ruling.decision is :different(other) {
-    // `breaks_a_ruling` would miss this if either ad has ended.
-    if after.are_joined(ruling.ad, other) { fail Objection.contradicts_ruling }
-    after.weeks = @weeks_apart(@entries[@position(ruling.ad.id)], @entries[@position(other.id)])
-  }
+  if after.objection_to(ruling, self) is some(objection) { fail objection }
 
-  after.keep_listed(self, ruling.at)
-  if after.revives_a_twin(self, ruling.at) { fail Objection.posted_again }
-  if after.revives_a_miscount(self, ruling.at) { fail Objection.contradicts_ruling }
-  if after.breaks_a_ruling(self, ruling.at) { fail Objection.contradicts_ruling }
-  prove if is_alone { after.entries[at].slots() == slots_left }
   restored = @all_slots(ruling.at) - after.all_slots(ruling.at)
-  prove if is_alone {
-    restored
-      == if misjudged.is_held_back { 0 } else { misjudged.slots() - after.entries[at].slots() }
-  } by {
-    one_ad_differs(@entries, after.entries, at, ruling.at)
-  }
-
-  prove if is_plain { are_as_sent(after.entries) }
-  prove every category: Category {
-    if is_plain {
-      @slots_used(category, ruling.at) - after.slots_used(category, ruling.at)
-        == if category == misjudged.category { restored } else { 0 }
-    }
-  } by {
-    differs_in_one_category(@entries, after.entries, at, category, ruling.at)
-  }
-
-  prove if ruling.decision is :items(count) and @bounds_after_count(at, count).has(at) {
-    restored
-      == paid_by(@entries, @bounds_after_count(at, count), ruling.at).size
-        - paid_by(after.entries, @bounds_after_count(at, count), ruling.at).size
-  } by {
-    if ruling.decision is :items(count) {
-      versions_give_back(self, after, @bounds_after_count(at, count), ruling.at)
-    }
-  }
-
-  prove if was_sound
-      and ruling.decision is :items(count)
-      and @bounds_after_count(at, count).has(at) {
-    are_within(after.entries, @bounds_after_count(at, count), ruling.at)
-      and pay_once(after.entries, @bounds_after_count(at, count), @rulings, ruling.at)
-  } by {
-    if ruling.decision is :items(count) {
-      same_links_are_fitted(
-        recounted,
-        after.entries,
-        @bounds_after_count(at, count),
-        @rulings,
-        ruling.at,
-      )
-      fitted_versions_pay_once(after.entries, @bounds_after_count(at, count), @rulings, ruling.at)
-    }
-  }
-
+  proof refund_is_right(restored, fix, at, bounds, self, after)
   self = after
   restored
 }
 
-spec fn Ledger.counts_versions(self, ruling: Ruling) -> Bool {
-  ruling.decision is :items(count)
-    and @find(ruling.ad.id) is some(ruled)
-    and not @bounds_after_count(ruled, count).is_empty()
+spec fn pairs_copies(ruling: Ruling, ledger: Ledger) -> Bool {
+  ruling.decision is :different(other) | :same(_, other, _)
+    and other.fingerprint == ruling.ad.fingerprint
+    and ledger.find(ruling.ad.id) is some(ruled)
+    and is_named(ruling.ad, ledger.entries[ruled])
 }
 
-// Whether `restored` is the right amount for a ruling of `different`, or of a count.
-spec fn is_fair(
-  restored: Int,
-  entry: Entry,
-  decision: Decision,
-  is_itemized: Bool,
-  entries: [Entry],
-) -> Bool {
-  match decision {
-    :different(other) => every earlier in entries {
-      if earlier.id == other.id {
-        restored == -cost_of_parting(entry.items, earlier, entry.slots(), is_itemized)
-      }
-    }
-    :items(count) => is_fair_recount(restored, entry, count)
-    :same(_, _, _) => true
-  }
-}
+// Returns the misjudged ad, which is at the position `at`, with the items that it should have had.
+fn Ledger.fixed(self, at: Size, fix: Ruling, is_priced: Bool) -> Entry {
+  require at < @entries.size
 
-fn Ledger.fixed(self, misjudged: Entry, decision: Decision, is_itemized: Bool) -> Entry {
-  claim if succeeds { is_fixed(result, misjudged, decision, @entries) }
-  claim if succeeds and decision is not :items(_) {
-    result.items.size == misjudged.items.size
-      and (pays_where_sent(result) or not pays_where_sent(misjudged))
+  spec was = @entries[at]
+  claim if succeeds { is_fixed(result, was, fix.decision, @entries) }
+  claim if succeeds { fix.at < was.posted_at + term }
+  claim if succeeds and fix.decision is not :items(_) {
+    result.items.size == was.items.size and (pays_where_sent(result) or not pays_where_sent(was))
   }
 
-  claim if succeeds and decision is :items(count) and has_separate_things(misjudged) {
-    is_fair_recount(misjudged.slots() - result.slots(), misjudged, count)
+  claim if fix.decision is :different(other) | :same(_, other, _)
+      and other.fingerprint == was.fingerprint {
+    fails
   }
 
   claim if succeeds
-      and decision is :different(other)
-      and @find(other.id) is some(at)
-      and every item in misjudged.items {
-        not (item.takes_slot() and @entries[at].offers(item.thing))
-      } {
-    result.slots() - misjudged.slots()
-      == cost_of_parting(misjudged.items, @entries[at], misjudged.slots(), is_itemized)
+      and fix.decision is :same(item, other, other_item)
+      and @find(other.id) is some(earlier) {
+    was_same = is_one_item(was, item, @entries[earlier], other_item, self)
+    was.slots() - result.slots() == if was_same { 0 } else { 1 }
   }
 
-  var entry = copy misjudged
-  match decision {
+  claim if succeeds and fix.decision is :items(count) and has_separate_things(was) {
+    is_fair_recount(was.slots() - result.slots(), was, count)
+  }
+
+  claim if succeeds
+      and fix.decision is :different(other)
+      and @find(other.id) is some(earlier)
+      and every item in was.items {
+        not (item.takes_slot() and @entries[earlier].offers(item.thing))
+      } {
+    is_itemized = is_priced or is_counted(fix.ad.fingerprint, @rulings)
+    result.slots() - was.slots()
+      == cost_of_parting(was.items, @entries[earlier], was.slots(), is_itemized)
+  }
+
+  var entry = copy @entries[at]
+  if fix.at >= entry.posted_at + term { fail Objection.too_old }
+  match fix.decision {
     :items(count) => entry.recount(count)
-    :different(other) => entry.separate_from(@counterpart(entry, other), is_itemized)
+    :different(other) => {
+      is_itemized = is_priced or @ruled_count(fix.ad.fingerprint) is not none
+      entry.separate_from(@counterpart(entry, other), is_itemized)
+    }
     :same(item, other, other_item) => {
       earlier = @counterpart(entry, other)
       thing = earlier.thing_at(other_item) else fail Objection.no_such_item
@@ -409,14 +240,36 @@ fn Ledger.counterpart(self, entry: Entry, other: Named) -> Entry {
   earlier
 }
 
+fn record(edit rulings: List<Ruling>, ruling: Ruling) {
+  claim is_recorded(ruling, old rulings, rulings)
+
+  for edit earlier in rulings {
+    if ruling.overturns(earlier) { earlier.is_overturned = true }
+  }
+
+  rulings.push(ruling)
+}
+
+// Returns why a ruling can't stand, now that it has made this ledger from the one `before`.
+fn Ledger.objection_to(self, ruling: Ruling, before: Ledger) -> Objection? {
+  claim if result is none { keeps_rulings(before, self, ruling.at) }
+
+  // `breaks_a_ruling` would miss this if either ad has ended.
+  if ruling.decision is :different(other) and @are_joined(ruling.ad, other) {
+    return :contradicts_ruling
+  }
+
+  if @revives_a_twin(before, ruling.at) { return :posted_again }
+  if @revives_a_miscount(before, ruling.at) { return :contradicts_ruling }
+  if @breaks_a_ruling(before, ruling.at) { :contradicts_ruling } else { none }
+}
+
 fn Ledger.are_joined(self, a: Named, b: Named) -> Bool {
   @entries[@position(a.id)].overlaps(@entries[@position(b.id)])
 }
 
-// Brings the other ads into line with the one that a ruling has fixed, and then puts each slot
-// in its right category.
+// Brings the rest of the ledger into line with the ad that a ruling has fixed.
 fn Ledger.follow_fix(edit self, before: Ledger, ruling: Ruling, bounds: Map<Size, Bounds>) {
-  claim identical(self, Ledger { ..old self, entries: @entries })
   claim has_same_ads(@entries, old @entries)
   claim every at, entry in old @entries { bounds.has(at) or @entries[at].slots() == entry.slots() }
   claim if is_traceable(old @entries, ruling.at) { is_sound(@entries, ruling.at) }
@@ -430,9 +283,17 @@ fn Ledger.follow_fix(edit self, before: Ledger, ruling: Ruling, bounds: Map<Size
 
   @carry_on(bounds)
   moves = @misplaced(before, ruling)
-  if moves.is_empty() { return }
-  @move_slots(moves)
-  @carry_on(bounds)
+  if not moves.is_empty() {
+    @move_slots(moves)
+    @carry_on(bounds)
+  }
+
+  if ruling.decision is :different(other) { @weeks = before.weeks_apart(ruling.ad, other) }
+  spec recounted = @entries
+  @keep_listed(before, ruling.at)
+  proof if is_traceable(old @entries, ruling.at) and not bounds.is_empty() {
+    same_links_are_fitted(recounted, @entries, bounds, @rulings, ruling.at)
+  }
 }
 
 // Carries a change to one ad on to those that repeat it, and to the versions that `bounds` has.

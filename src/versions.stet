@@ -61,6 +61,12 @@ fn judged_things(entry: Entry, origins: Map<ItemId, Thing>) -> Set<Thing> {
 // follows the ad that it repeats.
 data Bounds { least: Int, most: Int }
 
+// Returns the bounds that a ruling puts on its ad's versions. Only a count has any.
+fn Ledger.version_bounds(self, ruling: Ruling) -> Map<Size, Bounds> {
+  :items(count) = ruling.decision else return Map()
+  @bounds_after_count(@position(ruling.ad.id), count)
+}
+
 // Returns the bounds that a count of the ad at `ruled` puts on its versions, by their positions.
 // It's empty if the ad has no other version. Copies are left to follow their originals.
 fn Ledger.bounds_after_count(self, ruled: Size, count: ItemCount) -> Map<Size, Bounds> {

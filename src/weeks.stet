@@ -99,7 +99,8 @@ fn Ledger.accounts_for(self, entry: Entry, thing: Thing) -> Bool {
 }
 
 // Returns the weeks that are left once two ads have been ruled `different`.
-fn Ledger.weeks_apart(self, a: Entry, b: Entry) -> List<Week> {
+fn Ledger.weeks_apart(self, ad: Named, other: Named) -> List<Week> {
+  (a, b) = (@entries[@position(ad.id)], @entries[@position(other.id)])
   @weeks.filter(week => {
     earlier = @thing_of(week.earlier) else return true
     not (week.is_in(a) and b.offers(earlier)) and not (week.is_in(b) and a.offers(earlier))

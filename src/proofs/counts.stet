@@ -271,16 +271,6 @@ proof fn adds_up_items(items: [Item]) {
 }
 
 // If no other ad's slots change, the seller's use changes by as much as the versions' does.
-proof fn versions_give_back(a: Ledger, b: Ledger, bounds: Map<Size, Bounds>, now: Moment) {
-  require has_same_ads(b.entries, a.entries)
-  require every at, entry in a.entries { bounds.has(at) or b.entries[at].slots() == entry.slots() }
-
-  claim a.all_slots(now) - b.all_slots(now)
-    == paid_by(a.entries, bounds, now).size - paid_by(b.entries, bounds, now).size
-
-  only_versions_differ(a.entries, b.entries, bounds, now)
-}
-
 proof fn only_versions_differ(a: [Entry], b: [Entry], bounds: Map<Size, Bounds>, now: Moment) {
   require has_same_ads(b, a)
   require every at, entry in a { bounds.has(at) or b[at].slots() == entry.slots() }

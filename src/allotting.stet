@@ -69,7 +69,7 @@ fn Ledger.allotted(
   entry: Entry,
   at: Size,
   origins: Map<ItemId, Thing>,
-  spared: [Thing] = [],
+  protected: [Thing] = [],
 ) -> Entry {
   claim is_allotment(result, entry, @entries)
   claim result.slots() == entry.slots()
@@ -93,7 +93,7 @@ fn Ledger.allotted(
     beside = allotted.items[..index].filter(each => not each.is_folded)
     uses = uses_alone(@entries[..at], origins)
       + beside.map(each => Use { origin: origin_of(each, origins), thing: each.thing })
-    things = repeatable(bundle, @ruled_out(entry.fingerprint) + spared, entry.posted_at)
+    things = repeatable(bundle, @ruled_out(entry.fingerprint) + protected, entry.posted_at)
     open = open_things(things, item.thing, pools_in(@entries[..at]))
     usual = Use { origin: origin_of(item, origins), thing: item.thing }
     fellows = entry.items.map(each => origin_of(each, origins))
@@ -128,7 +128,7 @@ pub spec fn is_in_source(item: Item, entries: [Entry]) -> Bool {
 
 // Returns the earlier items by which an ad with this fingerprint would come to offer one of
 // `things`.
-pub fn Ledger.items_for(
+pub fn Ledger.items_leading_to(
   self,
   things: [Thing],
   fingerprint: Fingerprint,

@@ -55,7 +55,8 @@ pub fn decide(
   // No ad is refused for what it says.
   claim {
     before = account.ledger(state)
-    seen_turns = short.as_of(before, spared_by(ad, before, state, account, now), now).seen_turns
+    seen_turns =
+      short.as_of(before, protected_from(ad, before, state, account, now), now).seen_turns
     fails == (before.is_flooded(now) or before.entries.count(entry => entry.turn > seen_turns) > 30)
   }
 
@@ -64,15 +65,15 @@ pub fn decide(
     fail error.conflict("You've sent too many ads in 30 days.", code: "too_many_submissions")
   }
 
-  spared = spared_by(ad, ledger, state, account, now)
-  current = short.as_of(ledger, spared, now)
+  protected = protected_from(ad, ledger, state, account, now)
+  current = short.as_of(ledger, protected, now)
   if ledger.entries.count(entry => entry.turn > current.seen_turns) > max_unseen {
     fail error.conflict("You've sent too many ads at once. Send this one again.", code: "busy")
   }
 
   forgotten = ledger.forget_old(now)
   wordings = account.wordings(state, to_compare(ledger, ad, current, now))
-  submission = admit(edit ledger, wordings, spared, id, ad, now)
+  submission = admit(edit ledger, wordings, protected, id, ad, now)
   Admission { ledger, submission, forgotten }
 }
 

@@ -680,7 +680,7 @@ test "the shortlist gives the right verdict if a counted ad comes or goes meanwh
   seller.expect_shortlist_to_suffice(offered.ad(), meanwhile)
 }
 
-test "an ad that's counted as one item is spared only while it's listed, and by other titles" {
+test "an ad that's counted as one item is protected only while it's listed, and by other titles" {
   var seller = Seller()
   focus = Car { model: :focus, repairs: :priced, has_keys: false }
   seller.count(seller.post(focus.ad()).id, 1)

@@ -5,7 +5,7 @@ part of intake
 fn admit(
   edit ledger: Ledger,
   wordings: [Wording?],
-  spared: [Thing],
+  protected: [Thing],
   id: Str,
   ad: Ad,
   now: Moment,
@@ -46,7 +46,7 @@ fn admit(
   claim ledger.entries.last()?.verdict() == result.first_verdict
   claim result.ad == ad and is_posted(ledger.entries, (old ledger).entries, id, now)
 
-  (priced, judgment) = judge(ledger, wordings, spared, ad, now)
+  (priced, judgment) = judge(ledger, wordings, protected, ad, now)
   Judgment { repeats, .. } = judgment
   arrival = Arrival {
     id,
@@ -54,10 +54,10 @@ fn admit(
     fingerprint: ad.fingerprint(),
     at: now,
     repeats,
-    spared,
+    protected,
   }
 
-  unended = judge_unended(ledger, wordings, spared, judgment, ad, now)
+  unended = judge_unended(ledger, wordings, protected, judgment, ad, now)
   unended_items = unended.map(would => ledger.items_if_unended(arrival, would.repeats))
   entry = ledger.submit(arrival)
   first_verdict = entry.verdict()
@@ -101,7 +101,7 @@ fn admit(
 fn judge(
   ledger: Ledger,
   wordings: [Wording?],
-  spared: [Thing],
+  protected: [Thing],
   ad: Ad,
   now: Moment,
 ) -> (List<Part>, Judgment) {
@@ -145,7 +145,8 @@ fn judge(
   fingerprint = ad.fingerprint()
   priced = if ledger.twin(fingerprint, now) is none { parts.of(ad) } else { [] }
   earlier = earlier_ads(ledger, wordings, fingerprint, now)
-  judgment = matching.judge(ad, priced, earlier, ledger.items_for(spared, fingerprint, now))
+  barred = ledger.items_leading_to(protected, fingerprint, now)
+  judgment = matching.judge(ad, priced, earlier, barred)
   spec is_by_wording = goes_by_wording(ledger, fingerprint, priced, now)
   prove every known in earlier {
     if is_by_wording { is_truthful(known, ledger, wordings, now) }
@@ -171,7 +172,7 @@ fn judge(
 fn judge_unended(
   ledger: Ledger,
   wordings: [Wording?],
-  spared: [Thing],
+  protected: [Thing],
   judgment: Judgment,
   ad: Ad,
   now: Moment,
@@ -187,7 +188,7 @@ fn judge_unended(
     if lapsed[at] or closest.has(ledger.entries[at].id) { wordings[at] } else { none }
   })
 
-  judge(ledger, recalled, spared, ad, now - waiting_period).1
+  judge(ledger, recalled, protected, ad, now - waiting_period).1
 }
 
 // Returns what matching needs to know of each ad that has something to repeat.
@@ -256,9 +257,18 @@ fn earlier_ads(
   earlier
 }
 
-// Returns the things that are counted as one item, and whose listed ad the titles tell from this
-// one. It goes by the list of a week ago, so as to have the ads whose weeks may still be running.
-fn spared_by(ad: Ad, ledger: Ledger, state: State, account: Account, now: Moment) -> List<Thing> {
+// A thing is protected from an ad if it's counted as one item, and the titles tell its listed ad
+// from that one. The ad could come to offer it in two ways. So matching is barred from each earlier
+// item that leads to it, and the ledger leaves it out when it shares slots.
+//
+// This goes by the list of a week ago, so as to have the ads whose weeks may still be running.
+fn protected_from(
+  ad: Ad,
+  ledger: Ledger,
+  state: State,
+  account: Account,
+  now: Moment,
+) -> List<Thing> {
   counted = ledger.counted_as_one(now - waiting_period)
   things_told_from(ad, counted, account.wordings(state, counted.map(entry => some(entry.id))))
 }

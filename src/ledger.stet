@@ -237,8 +237,8 @@ pub data Arrival {
   category: Category,
   fingerprint: Fingerprint,
   at: Moment,
-  repeats: List<ItemId?>,    // For each of its items, the earlier one that it seems to repeat.
-  spared: List<Thing> = [],  // It's known not to offer these, whatever it offered last time.
+  repeats: List<ItemId?>,       // For each of its items, the earlier one that it seems to repeat.
+  protected: List<Thing> = [],  // It may not offer these, whatever it offered last time.
 } where not repeats.is_empty()
 
 // Returns the running ad that differs from this one only in capitals, spacing or punctuation.
@@ -326,7 +326,7 @@ pub fn Ledger.submit(edit self, arrival: Arrival) -> Entry {
       and (old self).last_time(arrival.fingerprint) is some(last_time)
       and last_time.thing_count() > 1 {
     result.thing_count() >= 2
-      and pays_for_none_twice(result, last_time.items, arrival.spared, old @entries)
+      and pays_for_none_twice(result, last_time.items, arrival.protected, old @entries)
   }
 
   // An edit or a repost takes no slot, and no submission restarts a waiting period.
@@ -418,7 +418,7 @@ fn Ledger.entry_for(self, arrival: Arrival) -> Entry {
       and @last_time(arrival.fingerprint) is some(last_time)
       and last_time.thing_count() > 1 {
     result.thing_count() >= 2
-      and pays_for_none_twice(result, last_time.items, arrival.spared, @entries)
+      and pays_for_none_twice(result, last_time.items, arrival.protected, @entries)
   }
 
   claim if has_no_precedent and result.thing_count() <= 1 {
@@ -440,10 +440,10 @@ fn Ledger.entry_for(self, arrival: Arrival) -> Entry {
   }
 
   if twin is none {
-    entry = @allotted(entry, @entries.size, @origins(), arrival.spared)
-    @follow_versions(edit entry, arrival.spared)
+    entry = @allotted(entry, @entries.size, @origins(), arrival.protected)
+    @follow_versions(edit entry, arrival.protected)
     if @last_time(fingerprint) is some(last_time) and last_time.thing_count() > 1 {
-      @follow_last_time(edit entry, last_time, arrival.spared)
+      @follow_last_time(edit entry, last_time, arrival.protected)
     }
 
     @follow_precedents(edit entry)
@@ -454,7 +454,7 @@ fn Ledger.entry_for(self, arrival: Arrival) -> Entry {
 
 // A bundle that was held back, or has ended, may not be read or matched as it was then. That
 // mustn't hide any of its items, or charge again for one that still has a slot.
-fn Ledger.follow_last_time(self, edit entry: Entry, last_time: Entry, spared: [Thing]) {
+fn Ledger.follow_last_time(self, edit entry: Entry, last_time: Entry, protected: [Thing]) {
   require last_time.thing_count() > 1
 
   claim entry.thing_count() >= 2
@@ -464,7 +464,7 @@ fn Ledger.follow_last_time(self, edit entry: Entry, last_time: Entry, spared: [T
   claim if owns_its_things(old entry) { owns_its_things(entry) }
   claim if pays_where_sent(old entry) { pays_where_sent(entry) }
   claim if @has_no_precedent(entry.fingerprint, entry.posted_at) and owns_its_things(old entry) {
-    pays_for_none_twice(entry, last_time.items, spared, @entries)
+    pays_for_none_twice(entry, last_time.items, protected, @entries)
   }
 
   entry.recount(max(entry.thing_count(), last_time.thing_count()))
@@ -473,11 +473,11 @@ fn Ledger.follow_last_time(self, edit entry: Entry, last_time: Entry, spared: [T
     invariant if owns_its_things(old entry) { owns_its_things(entry) }
     invariant if @has_no_precedent(entry.fingerprint, entry.posted_at)
         and owns_its_things(old entry) {
-      pays_for_none_twice(entry, last_time.items[..index], spared, @entries)
+      pays_for_none_twice(entry, last_time.items[..index], protected, @entries)
     }
 
     if was.is_folded or not was.thing.is_running(entry.posted_at) { continue }
-    if ruled_out.has(was.thing) or spared.has(was.thing) { continue }
+    if ruled_out.has(was.thing) or protected.has(was.thing) { continue }
     entry.share_slot(index, first_offer(@entries, was.thing) else continue, was.thing)
   }
 }
@@ -509,14 +509,14 @@ spec fn is_backed(items: [Item], entries: [Entry]) -> Bool {
 spec fn pays_for_none_twice(
   entry: Entry,
   last_time: [Item],
-  spared: [Thing],
+  protected: [Thing],
   entries: [Entry],
 ) -> Bool {
   every item in entry.items { not item.takes_slot() } or every was in last_time {
     has_slot = was.thing.is_running(entry.posted_at)
       and was.thing.first_item.ad != entry.id
       and any other in entries { not other.is_held_back and other.offers(was.thing) }
-    was.is_folded or not has_slot or spared.has(was.thing) or entry.offers(was.thing)
+    was.is_folded or not has_slot or protected.has(was.thing) or entry.offers(was.thing)
   }
 }
 

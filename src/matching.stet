@@ -54,18 +54,23 @@ data Candidate {
   origin: Thing? = none,
   offer: Offer,
   is_listed: Bool,
-  // Its ad is for one item, and either their titles tell that from the submission, or this is only
-  // the name of one of its prices.
-  is_doubtful: Bool,
-  is_spared: Bool = false,  // It's listed, and no submission with this title may repeat it.
+  caveat: Caveat?,
 }
+
+// What speaks against repeating a candidate, whatever its score.
+type Caveat =
+  | barred      // That would take down a protected ad, so not even a bundle's part may.
+  | told_apart  // Its ad is for one item, and the titles tell that from the submission.
+  | price_name  // It's only the name of one of its ad's prices.
+
+fn Candidate.is_barred(self) -> Bool { @caveat is some(:barred) }
 
 // Whether a submission of one item may repeat this. The seller gets the benefit of the doubt while
 // the earlier item is on the list, since a wrong match would take it down.
-fn Candidate.is_open(self) -> Bool { not (@is_listed and (@is_doubtful or @is_spared)) }
+fn Candidate.is_open(self) -> Bool { not @is_listed or @caveat is none }
 
-// `earlier` is in the order of posting. The ad repeats none of the listed items in `spared`.
-pub fn judge(ad: Ad, priced: [Part], earlier: [Earlier], spared: Set<ItemId> = Set()) -> Judgment {
+// `earlier` is in the order of posting. The ad repeats none of the listed items in `barred`.
+pub fn judge(ad: Ad, priced: [Part], earlier: [Earlier], barred: Set<ItemId> = Set()) -> Judgment {
   // It names none but the earlier ads' items.
   claim if priced.is_empty() {
     every repeat in result.repeats {
@@ -97,7 +102,7 @@ pub fn judge(ad: Ad, priced: [Part], earlier: [Earlier], spared: Set<ItemId> = S
   }
 
   whole = Offer.of_ad(ad)
-  candidates = candidates_in(earlier, whole, spared)
+  candidates = candidates_in(earlier, whole, barred)
   if priced.is_empty() {
     (quotes, single) = (quotes_in(whole, candidates), as_a_whole(whole, candidates))
     contenders = single.contenders + quotes.contenders
@@ -139,11 +144,11 @@ spec fn is_from(candidate: Candidate, known: Earlier) -> Bool {
 }
 
 // The latest come first, so that they win a tie.
-fn candidates_in(earlier: [Earlier], whole: Offer, spared: Set<ItemId>) -> List<Candidate> {
+fn candidates_in(earlier: [Earlier], whole: Offer, barred: Set<ItemId>) -> List<Candidate> {
   claim every candidate in result {
     any known in earlier {
       is_from(candidate, known)
-        and (candidate.is_doubtful
+        and (candidate.caveat is not none
           or not (is_single(known) and offer.are_told_apart(whole, Offer.of_ad(known.ad))))
     }
   }
@@ -157,14 +162,14 @@ fn candidates_in(earlier: [Earlier], whole: Offer, spared: Set<ItemId>) -> List<
   }
 
   var candidates = List<Candidate>()
-  for _, known in reverse earlier { candidates.append(candidates_of(known, whole, spared)) }
+  for _, known in reverse earlier { candidates.append(candidates_of(known, whole, barred)) }
   candidates
 }
 
-fn candidates_of(known: Earlier, whole: Offer, spared: Set<ItemId>) -> List<Candidate> {
+fn candidates_of(known: Earlier, whole: Offer, barred: Set<ItemId>) -> List<Candidate> {
   claim every candidate in result { is_from(candidate, known) }
   claim if is_single(known) and offer.are_told_apart(whole, Offer.of_ad(known.ad)) {
-    every candidate in result { candidate.is_doubtful }
+    every candidate in result { candidate.caveat is not none }
   }
 
   claim if is_repeatable(known) {
@@ -174,20 +179,19 @@ fn candidates_of(known: Earlier, whole: Offer, spared: Set<ItemId>) -> List<Cand
   var candidates = List<Candidate>()
   items = List.filled_by(known.things.size, index => ItemId { ad: known.id, index })
   is_listed = known.is_listed
-  var is_doubtful = false
+  var by_titles: Caveat? = none
   if known.things.all(thing => thing is not none) {
     thing = if known.things.all(each => each == known.things[0]) { known.things[0] } else { none }
     known_whole = Offer.of_ad(known.ad)
-    is_doubtful = thing is not none and offer.are_told_apart(whole, known_whole)
-    is_spared = is_listed and items.any(item => spared.has(item))
+    if thing is not none and offer.are_told_apart(whole, known_whole) { by_titles = :told_apart }
+    is_barred = is_listed and items.any(item => barred.has(item))
     candidates.push(Candidate {
       items,
       thing,
       origin: known.origin_at(0),
       offer: known_whole,
       is_listed,
-      is_doubtful,
-      is_spared,
+      caveat: if is_barred { :barred } else { by_titles },
     })
 
     if thing is not none and not is_listed and known.parts.is_empty() {
@@ -203,8 +207,7 @@ fn candidates_of(known: Earlier, whole: Offer, spared: Set<ItemId>) -> List<Cand
       origin: known.origin_at(index),
       offer: Offer.of_part(known.ad, part),
       is_listed,
-      is_doubtful,
-      is_spared: is_listed and spared.has(items[index]),
+      caveat: if is_listed and barred.has(items[index]) { :barred } else { by_titles },
     })
   }
 
@@ -217,11 +220,11 @@ fn by_price_names(ad: Ad, items: [ItemId], thing: Thing?) -> List<Candidate> {
     candidate.items == items
       and candidate.thing == thing
       and not candidate.is_listed
-      and candidate.is_doubtful
+      and candidate.caveat is some(:price_name)
   }
 
   price_names(ad).map(named => {
-    Candidate { items, thing, offer: named, is_listed: false, is_doubtful: true }
+    Candidate { items, thing, offer: named, is_listed: false, caveat: :price_name }
   })
 }
 
@@ -281,12 +284,12 @@ fn as_a_whole(whole: Offer, candidates: [Candidate]) -> Judgment {
 fn contenders_among(matches: [Int], candidates: [Candidate]) -> List<Text> {
   var ads = List<Text>(), things = List<Thing?>()
   for at in matches {
-    Candidate { items, thing, is_doubtful, is_spared, .. } = candidates[at]
-    if is_spared { continue }
-    if is_doubtful and things.has(thing) { continue }
+    Candidate { items, thing, caveat, .. } = candidates[at]
+    if caveat is some(:barred) { continue }
+    if caveat is not none and things.has(thing) { continue }
     ads.push(items[0].ad)
     things.push(thing)
-    if not is_doubtful { break }
+    if caveat is none { break }
   }
 
   ads
@@ -305,7 +308,7 @@ fn quotes_in(whole: Offer, candidates: [Candidate]) -> Quotes {
     }
 
     if candidate.thing is not none
-        and not candidate.is_spared
+        and not candidate.is_barred()
         and is_named_in(candidate.offer, whole.whole) {
       named.push((-whole.whole.weight_in(candidate.offer.own_words()), at))
     }
@@ -381,7 +384,7 @@ fn is_named_in(offered: Offer, text: Passage) -> Bool {
 // A boys' red coat has most of the words of a girls' red coat and of a boys' blue one. But that's
 // because the two are alike, and not because it offers both.
 fn is_named_by_likeness(a: Candidate, b: Candidate) -> Bool {
-  (a.is_doubtful or b.is_doubtful) and offer.compare(a.offer, b.offer).is_match()
+  (a.caveat is not none or b.caveat is not none) and offer.compare(a.offer, b.offer).is_match()
 }
 
 data Pairing { score: Int, part: Size, candidate: Size }
@@ -391,7 +394,7 @@ fn by_parts(whole: Offer, offers: [Offer], candidates: [Candidate]) -> Judgment 
   var pairings = List<Pairing>()
   for part, subject in offers {
     for candidate, each in candidates {
-      if each.thing is none or each.is_spared { continue }
+      if each.thing is none or each.is_barred() { continue }
       pairings.push(Pairing { score: offer.compare(subject, each.offer).score(), part, candidate })
     }
   }
@@ -414,7 +417,7 @@ fn by_parts(whole: Offer, offers: [Offer], candidates: [Candidate]) -> Judgment 
     best = candidates[candidate]
     if best.thing is not none and not is_taken(best, chosen, candidates) {
       var found = finding(part, whole, best)
-      if best.is_spared { found.is_match = false }
+      if best.is_barred() { found.is_match = false }
       if found.is_match { chosen[part] = candidate }
       findings.push(found)
     }
@@ -452,11 +455,11 @@ fn is_taken(wanted: Candidate, chosen: [Size?], candidates: [Candidate]) -> Bool
   })
 }
 
-// A spared candidate is the closest only if no other is a match.
+// A barred candidate is the closest only if no other is a match.
 fn find_closest(subject: Offer, candidates: [Candidate]) -> Size? {
   candidates.find_min_by(candidate => {
     likeness = offer.compare(subject, candidate.offer)
-    (candidate.is_spared or not likeness.is_match(), -likeness.score())
+    (candidate.is_barred() or not likeness.is_match(), -likeness.score())
   })
 }
 

@@ -9,7 +9,7 @@ pub data Shortlist {
   seen_turns: Int,
   seen_rulings: Int = 0,
   made_at: Moment = Moment.epoch(),
-  spared: List<Thing> = [],
+  protected: List<Thing> = [],  // What `protected_from` gave when this was made.
 }
 
 // Turns count from 1, so this has every entry.
@@ -20,8 +20,8 @@ const max_unseen = 30
 fn Shortlist.has(self, entry: Entry) -> Bool { entry.turn > @seen_turns or @closest.has(entry.id) }
 
 // If a thing or a lapsed ad's week has ended since, a moderator has ruled, or other things are now
-// spared, the closest ads may be out of the running, and any other could win.
-fn Shortlist.as_of(self, ledger: Ledger, spared: [Thing], now: Moment) -> Shortlist {
+// protected, the closest ads may be out of the running, and any other could win.
+fn Shortlist.as_of(self, ledger: Ledger, protected: [Thing], now: Moment) -> Shortlist {
   has_any_ended = ledger.entries.any(entry => {
     entry.items.any(item => item.thing.is_running(@made_at) and not item.thing.is_running(now))
       or (@closest.has(entry.id)
@@ -29,8 +29,9 @@ fn Shortlist.as_of(self, ledger: Ledger, spared: [Thing], now: Moment) -> Shortl
         and not ledger.has_lapsed(entry, now))
   })
 
-  spares_the_same = spared.all(it => @spared.has(it)) and @spared.all(it => spared.has(it))
-  if has_any_ended or ledger.rulings.size != @seen_rulings or not spares_the_same {
+  protects_the_same =
+    protected.all(it => @protected.has(it)) and @protected.all(it => protected.has(it))
+  if has_any_ended or ledger.rulings.size != @seen_rulings or not protects_the_same {
     everything
   } else {
     self
@@ -67,9 +68,9 @@ fn shortlist_in(ledger: Ledger, state: State, account: Account, ad: Ad, now: Mom
   // The change will refuse this ad. Nothing has been ruled out, in case there's room again by then.
   if ledger.is_flooded(now) { return everything }
   wordings = account.wordings(state, to_compare(ledger, ad, everything, now))
-  spared = spared_by(ad, ledger, state, account, now)
-  (priced, judgment) = judge(ledger, wordings, spared, ad, now)
-  unended = judge_unended(ledger, wordings, spared, judgment, ad, now)
+  protected = protected_from(ad, ledger, state, account, now)
+  (priced, judgment) = judge(ledger, wordings, protected, ad, now)
+  unended = judge_unended(ledger, wordings, protected, judgment, ad, now)
   earlier = earlier_ads(ledger, wordings, ad.fingerprint(), now)
   closest = judgment.closest_ads()
     + (unended?.closest_ads() else [])
@@ -79,7 +80,7 @@ fn shortlist_in(ledger: Ledger, state: State, account: Account, ad: Ad, now: Mom
     seen_turns: ledger.turns,
     seen_rulings: ledger.rulings.size,
     made_at: now,
-    spared,
+    protected,
   }
 }
 

@@ -180,7 +180,7 @@ fn Ledger.fitted(self, at: Size, bounds: Bounds, earlier_versions: [Size]) -> En
 
 // If a count or its last posting gives a submission more items than it was judged to have, those
 // are first the ones that its versions have paid for.
-fn Ledger.follow_versions(self, edit entry: Entry, spared: [Thing]) {
+fn Ledger.follow_versions(self, edit entry: Entry, protected: [Thing]) {
   claim if is_backed((old entry).items, @entries) { is_backed(entry.items, @entries) }
   claim identical(entry, Entry { ..old entry, items: entry.items })
   claim if keeps_apart(old entry, self) { keeps_apart(entry, self) }
@@ -196,7 +196,7 @@ fn Ledger.follow_versions(self, edit entry: Entry, spared: [Thing]) {
   if versions.is_empty() { return }
 
   entry.recount(count)
-  share_slots(edit entry, @entries, versions, @ruled_out(entry.fingerprint) + spared)
+  share_slots(edit entry, @entries, versions, @ruled_out(entry.fingerprint) + protected)
 }
 
 // Leaves an ad with a slot of its own only if it offers all that its earlier versions have one for.

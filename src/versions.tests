@@ -135,20 +135,20 @@ test "an ad that's the same as an added item stays with it, whichever version ha
   expect ledger.slot_ends(:sports, day(3)) == [day(30), day(30), day(31)]
 }
 
-test "a count's added item isn't shared with a version's, if that's spared" {
+test "a count's added item isn't shared with a version's, if that's protected" {
   var ledger = Ledger()
   _ = ledger.post("counted", :sports, day(0))
   _ = ledger.has_items("counted", 2, day(0))
   _ = ledger.post("a", :sports, day(40))
   _ = ledger.has_items("a", 2, day(40))
-  spared = ledger.post("lamp", :sports, day(40), [item("a", 1)]).things()
+  protected = ledger.post("lamp", :sports, day(40), [item("a", 1)]).things()
   _ = ledger.submit(Arrival {
     id: "counted 2",
     category: :sports,
     fingerprint: "counted",
     at: day(40),
     repeats: [item("a")],
-    spared,
+    protected,
   })
 
   expect ledger.listed(day(40)) == ["lamp", "counted 2"]

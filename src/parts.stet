@@ -37,10 +37,32 @@ type Period = hour | day | night | week | month | year
 // The words from the end of a price up to `end` are like "per week".
 data Rate { period: Period, end: Size }
 
+// An ad's title and description, with the amounts in them that have a currency.
+data Reading {
+  text: Text,
+  all: List<Word>,
+  written: List<Price>,  // Every such amount.
+  marked: List<Price>,   // Those that aren't remarks in brackets.
+  prices: List<Price>,   // The same, less the title's that the description repeats.
+}
+
+fn Reading.new(ad: Ad) -> Reading {
+  text = "{ad.title}\n{ad.description}"
+  all = words.split(text)
+  written = prices_in(text, all)
+  marked = without_remarks(written, text, all)
+  prices = without_title_repeats(marked, all, ad.title.size)
+  Reading { text, all, written, marked, prices }
+}
+
+// Where a name begins, on a line that has several prices.
+type NameStart = after_last_price | at_its_sentence
+
 // Returns no parts for an ad that offers one item, however many prices it mentions.
 pub fn of(ad: Ad) -> List<Part> {
-  (priced, listed) = (with_currency(ad, is_bundle: true), in_price_list(ad))
-  if priced.size >= 2 and (listed.size >= 2 or prices_make_bundle(ad)) {
+  reading = Reading(ad)
+  (priced, listed) = (reading.parts(ad, :at_its_sentence), in_price_list(ad))
+  if priced.size >= 2 and (listed.size >= 2 or reading.is_bundle(ad)) {
     return copy priced.first_items(max_parts)
   }
 
@@ -51,7 +73,7 @@ pub fn of(ad: Ad) -> List<Part> {
 // A name used to take in the sentences about the item before.
 pub fn renamed(saved: [Part], ad: Ad) -> List<Part> {
   if not saved.any(part => has_sentence_end(part.name)) { return copy saved }
-  priced = with_currency(ad, is_bundle: true).first_items(max_parts)
+  priced = Reading(ad).parts(ad, :at_its_sentence).first_items(max_parts)
   if priced.map(part => part.cents) == saved.map(part => part.cents) {
     copy priced
   } else {
@@ -60,11 +82,10 @@ pub fn renamed(saved: [Part], ad: Ad) -> List<Part> {
 }
 
 // Returns what each price seems to be for, whether or not they make a bundle.
-pub fn with_currency(ad: Ad, is_bundle: Bool = false) -> List<Part> {
-  text = "{ad.title}\n{ad.description}"
-  all = words.split(text)
-  marked = without_remarks(prices_in(text, all), text, all)
-  prices = without_title_repeats(marked, all, ad.title.size)
+pub fn with_currency(ad: Ad) -> List<Part> { Reading(ad).parts(ad, :after_last_price) }
+
+fn Reading.parts(self, ad: Ad, start: NameStart) -> List<Part> {
+  Reading { text, all, prices, .. } = self
   var parts = List<Part>()
   found = with_names(prices, all, all)
   for at, named in found {
@@ -77,7 +98,7 @@ pub fn with_currency(ad: Ad, is_bundle: Bool = false) -> List<Part> {
     }
 
     var first = from + (also else 0)
-    if is_bundle and shares_a_line(found, at, all) and to == price.first {
+    if start is :at_its_sentence and shares_a_line(found, at, all) and to == price.first {
       first = sentence_start(text, all, first, price) else first
     }
 
@@ -126,23 +147,20 @@ fn with_names(prices: [Price], all: [Word], naming: [Word]) -> List<Named> {
 }
 
 // Whether two prices of one kind each have a name of their own, or "also" adds an item.
-fn prices_make_bundle(ad: Ad) -> Bool {
-  text = "{ad.title}\n{ad.description}"
-  all = words.split(text)
-  found = prices_in(text, all)
+fn Reading.is_bundle(self, ad: Ad) -> Bool {
+  Reading { text, all, .. } = self
 
   // "Per week" says what kind of price it is, and not what it's for.
   var naming = copy all
-  for price in found {
+  for price in @written {
     rate = rate_of(price, text, all) else continue
     for edit word in naming[price.end..rate.end] { word.kind = :filler }
   }
 
   // The title may be a bundle by itself, though the description repeats its prices.
-  marked = without_remarks(found, text, all)
   title_words = all.count(word => word.start < ad.title.size)
-  in_title = marked.filter(price => price.first < title_words)
-  for prices in [without_title_repeats(marked, all, ad.title.size), in_title] {
+  in_title = @marked.filter(price => price.first < title_words)
+  for prices in [@prices, in_title] {
     var kinds = List<Period?>()
     for at, named in with_names(prices, all, naming) {
       is_main_item = at == 0 and named.price.cents == ad.price_cents

@@ -131,7 +131,7 @@ test "prices make a bundle only when two of one kind have names" (
     kinds = mentions.filter(it => it.is_named()).map(it => it.rate.map(rate => rate.1))
     is_bundle = kinds.any(kind => kinds.count(other => other == kind) >= 2)
     drawn_ad = sample("Red bike", text, 10)
-    counted = with_currency(drawn_ad, is_bundle: true)
+    counted = Reading(drawn_ad).parts(drawn_ad, :at_its_sentence)
     expect of(drawn_ad) == if is_bundle and counted.size >= 2 { counted } else { [] }
 
     // The count can miss an item on a line with a remark such as "paid £13 a year".

@@ -6,6 +6,18 @@ part of ledger
 // the ad has several prices, it's a guess that the item is the first.
 data Use { origin: Thing, thing: Thing, is_guess: Bool = false }
 
+fn use_by(item: Item, origins: Map<ItemId, Thing>) -> Use {
+  Use { origin: origin_of(item, origins), thing: item.thing }
+}
+
+// How far some ads have shared out their counted things. An item may swap its thing only for
+// another in the same pool.
+data Shares { pools: List<List<Thing>>, uses: List<Use> }
+
+fn Shares.new(entries: [Entry], origins: Map<ItemId, Thing>) -> Shares {
+  Shares { pools: pools_in(entries), uses: uses_alone(entries, origins) }
+}
+
 // Returns the uses by the ads that were posted for one item, or that a count has left with one.
 fn uses_alone(entries: [Entry], origins: Map<ItemId, Thing>) -> List<Use> {
   entries.filter_map(entry => {
@@ -13,31 +25,8 @@ fn uses_alone(entries: [Entry], origins: Map<ItemId, Thing>) -> List<Use> {
     is_guess = entry.judged_size > 1
     has_another = entry.items.any(item => not item.is_folded and item.thing != lead.thing)
     if entry.is_held_back or (is_guess and has_another) { return none }
-    Use { origin: origin_of(lead, origins), thing: lead.thing, is_guess }
+    Use { ..use_by(lead, origins), is_guess }
   })
-}
-
-// Chooses among a bundle's things for an item that would otherwise be `usual.thing`. It's the one
-// that the item has had, or else one that no other has. Failing that, the item shares one, if it
-// can with one of the `fellows` that it's posted with, since that takes no other ad down.
-fn allotment(usual: Use, open: [Thing], uses: [Use], fellows: [Thing] = []) -> Thing {
-  claim result == usual.thing or open.has(result)
-
-  if uses.all(use => (use.thing == usual.thing) == (use.origin == usual.origin)) {
-    return usual.thing
-  }
-
-  choices = open.filter(thing => thing == usual.thing) + open
-  sure = uses.filter(use => not use.is_guess)
-  spare = choices.filter(thing => sure.all(use => use.thing != thing))
-  with_fellows = sure.filter(use => fellows.has(use.origin)).map(use => use.thing)
-  choices.first_where(thing => sure.has(Use { ..usual, thing }))
-    else spare.first_where(thing => uses.has(Use { ..usual, thing, is_guess: true }))
-    else spare.first_where(thing => uses.all(use => use.thing != thing))
-    else choices.first_where(thing => with_fellows.has(thing))
-    else spare.first()
-    else choices.first()
-    else usual.thing
 }
 
 // Returns the things of each ad that has had a judged item folded, since only those are shared out.
@@ -54,12 +43,44 @@ fn pools_in(entries: [Entry]) -> List<List<Thing>> {
 }
 
 // Returns those of a bundle's repeatable things that its item with the `usual` one may have.
-fn open_things(things: [Thing?], usual: Thing, pools: [List<Thing>]) -> List<Thing> {
-  claim every thing in result { things.has(some(thing)) }
+fn Shares.open_things(self, offered: [Thing?], usual: Thing) -> List<Thing> {
+  claim every thing in result { offered.has(some(thing)) }
 
-  things.filter_map(thing => thing).filter(thing => {
-    thing == usual or pools.any(pool => pool.has(usual) and pool.has(thing))
+  offered.filter_map(thing => thing).filter(thing => {
+    thing == usual or @pools.any(pool => pool.has(usual) and pool.has(thing))
   })
+}
+
+// Chooses among a bundle's repeatable things, for an item that would otherwise be `usual.thing`.
+// `fellows` has the origins of the items that it's posted with.
+fn Shares.allotment(self, usual: Use, offered: [Thing?], fellows: [Thing] = []) -> Thing {
+  claim result == usual.thing or offered.has(some(result))
+
+  // There's nothing to choose if no other item has had this thing, and this item has had no other.
+  if @uses.all(use => (use.thing == usual.thing) == (use.origin == usual.origin)) {
+    return usual.thing
+  }
+
+  // Nor is there if they've all ended or are ruled out. Otherwise the usual thing wins any tie.
+  open = @open_things(offered, usual.thing)
+  choices = open.filter(thing => thing == usual.thing) + open
+  if choices.is_empty() { return usual.thing }
+
+  // An item keeps the thing that it has had.
+  sure = @uses.filter(use => not use.is_guess)
+  if choices.first_where(thing => sure.has(Use { ..usual, thing })) is some(had) { return had }
+
+  // Next best is one that no other item surely has. It's the one that this item is guessed to have
+  // had, or else one that none has used.
+  free = choices.filter(thing => sure.all(use => use.thing != thing))
+  own = free.first_where(thing => @uses.has(Use { ..usual, thing, is_guess: true }))
+    else free.first_where(thing => @uses.all(use => use.thing != thing))
+  if own is some(thing) { return thing }
+
+  // So it has to share. A fellow's thing takes no other ad down, and one that's only guessed to be
+  // another item's may really be this one's. Failing those, it takes an earlier item down.
+  with_fellows = sure.filter(use => fellows.has(use.origin)).map(use => use.thing)
+  choices.first_where(thing => with_fellows.has(thing)) else free.first() else choices[0]
 }
 
 // Gives an ad that repeats only some of a bundle's items a thing for each, if there are enough. The
@@ -79,33 +100,33 @@ fn Ledger.allotted(
   claim if pays_where_sent(entry) { pays_where_sent(result) }
 
   if entry.copy_of is not none { return entry }
-  var allotted = copy entry
+  if entry.items.all(item => @partly_repeated(entry, item) is none) { return entry }
+
+  closed = @ruled_out(entry.fingerprint) + protected
+  fellows = entry.items.map(item => origin_of(item, origins))
+  var allotted = copy entry, shares = Shares(@entries[..at], origins)
   for index, item in entry.items {
     invariant is_allotment(allotted, entry, @entries) and allotted.slots() == entry.slots()
     invariant if keeps_apart(entry, self) { keeps_apart(allotted, self) }
 
-    :repeat(named) = item.source else continue
-    bundle = @entries.first_where(each => each.id == named.ad) else continue
-    if item.is_folded or not takes_part_of(entry, bundle) or named.index >= bundle.items.size {
-      continue
+    if @partly_repeated(entry, item) is some(bundle) {
+      offered = repeatable(bundle, closed, entry.posted_at)
+      allotted.items[index].thing = shares.allotment(use_by(item, origins), offered, fellows)
     }
 
-    beside = allotted.items[..index].filter(each => not each.is_folded)
-    uses = uses_alone(@entries[..at], origins)
-      + beside.map(each => Use { origin: origin_of(each, origins), thing: each.thing })
-    things = repeatable(bundle, @ruled_out(entry.fingerprint) + protected, entry.posted_at)
-    open = open_things(things, item.thing, pools_in(@entries[..at]))
-    usual = Use { origin: origin_of(item, origins), thing: item.thing }
-    fellows = entry.items.map(each => origin_of(each, origins))
-    allotted.items[index].thing = allotment(usual, open, uses, fellows)
+    if not item.is_folded { shares.uses.push(use_by(allotted.items[index], origins)) }
   }
 
   allotted
 }
 
-fn takes_part_of(entry: Entry, bundle: Entry) -> Bool {
-  taken = entry.items.count(item => item.source is :repeat(named) and named.ad == bundle.id)
-  taken < bundle.judged_size and bundle.thing_count() > 1
+// Returns the bundle that an ad's item repeats, if the ad repeats only some of that bundle's items.
+fn Ledger.partly_repeated(self, entry: Entry, item: Item) -> read Entry? {
+  :repeat(named) = item.source else return none
+  bundle = try @entries.first_where(each => each.id == named.ad)
+  if item.is_folded or named.index >= bundle.items.size { return none }
+  taken = entry.items.count(each => each.source is :repeat(other) and other.ad == bundle.id)
+  if taken < bundle.judged_size and bundle.thing_count() > 1 { bundle } else { none }
 }
 
 // Each item is as it was, or offers another thing of the ad that it repeats.
@@ -138,14 +159,15 @@ pub fn Ledger.items_leading_to(
   if things.is_empty() { return items }
 
   origins = @origins()
-  uses = uses_alone(@entries, origins)
-  (pools, ruled_out) = (pools_in(@entries), @ruled_out(fingerprint))
+  (shares, ruled_out) = (Shares(@entries, origins), @ruled_out(fingerprint))
   for entry in @entries.filter(each => things.any(thing => each.offers(thing))) {
     (offered, together) = (repeatable(entry, ruled_out, now), entry.items_repeated())
     alone = together.map(item => {
-      usual = Use { origin: origin_of(item, origins), thing: item.thing }
-      open = open_things(offered, item.thing, pools)
-      if entry.judged_size > 1 { allotment(usual, open, uses) } else { item.thing }
+      if entry.judged_size > 1 {
+        shares.allotment(use_by(item, origins), offered)
+      } else {
+        item.thing
+      }
     })
 
     // Repeating all of an ad's items gets even a thing that none of them would get alone.

@@ -31,6 +31,10 @@ fn uses_alone(entries: [Entry], origins: Map<ItemId, Thing>) -> List<Use> {
 
 // Returns the things of each ad that has had a judged item folded, since only those are shared out.
 fn pools_in(entries: [Entry]) -> List<List<Thing>> {
+  claim every pool in result {
+    any entry in entries { shares_out(entry) and pool == things_in(entry.items) }
+  }
+
   var pools = List<List<Thing>>()
   for entry in entries {
     judged = entry.items.first_items(entry.judged_size)
@@ -40,6 +44,18 @@ fn pools_in(entries: [Entry]) -> List<List<Thing>> {
   }
 
   pools
+}
+
+spec fn shares_out(entry: Entry) -> Bool {
+  not entry.is_held_back
+    and any index, item in entry.items { index < entry.judged_size and item.is_folded }
+}
+
+// One ad that has had a judged item folded offers both things.
+pub spec fn are_pooled(a: Thing, b: Thing, entries: [Entry]) -> Bool {
+  any entry in entries {
+    shares_out(entry) and is_offered(a, entry.items) and is_offered(b, entry.items)
+  }
 }
 
 // Returns those of a bundle's repeatable things that its item with the `usual` one may have.
@@ -55,6 +71,7 @@ fn Shares.open_things(self, offered: [Thing?], usual: Thing) -> List<Thing> {
 // `fellows` has the origins of the items that it's posted with.
 fn Shares.allotment(self, usual: Use, offered: [Thing?], fellows: [Thing] = []) -> Thing {
   claim result == usual.thing or offered.has(some(result))
+  claim result == usual.thing or any pool in @pools { pool.has(usual.thing) and pool.has(result) }
 
   // There's nothing to choose if no other item has had this thing, and this item has had no other.
   if @uses.all(use => (use.thing == usual.thing) == (use.origin == usual.origin)) {
@@ -92,7 +109,7 @@ fn Ledger.allotted(
   origins: Map<ItemId, Thing>,
   protected: [Thing] = [],
 ) -> Entry {
-  claim is_allotment(result, entry, @entries)
+  claim is_allotment(result, entry, @entries) and stays_in_pools(result, entry, @entries)
   claim result.slots() == entry.slots()
   claim if keeps_apart(entry, self) { keeps_apart(result, self) }
   claim if is_backed(entry.items, @entries) { is_backed(result.items, @entries) }
@@ -107,6 +124,7 @@ fn Ledger.allotted(
   var allotted = copy entry, shares = Shares(@entries[..at], origins)
   for index, item in entry.items {
     invariant is_allotment(allotted, entry, @entries) and allotted.slots() == entry.slots()
+    invariant stays_in_pools(allotted, entry, @entries)
     invariant if keeps_apart(entry, self) { keeps_apart(allotted, self) }
 
     if @partly_repeated(entry, item) is some(bundle) {
@@ -137,6 +155,13 @@ spec fn is_allotment(entry: Entry, was: Entry, entries: [Entry]) -> Bool {
       item == Item { ..was.items[index], thing: item.thing }
         and (item.thing == was.items[index].thing or is_in_source(item, entries))
     }
+}
+
+spec fn stays_in_pools(entry: Entry, was: Entry, entries: [Entry]) -> Bool {
+  every index, item in entry.items {
+    was.items.get(index) is some(before)
+      and (item.thing == before.thing or are_pooled(before.thing, item.thing, entries))
+  }
 }
 
 pub spec fn is_in_source(item: Item, entries: [Entry]) -> Bool {

@@ -379,10 +379,15 @@ pub fn Ledger.submit(edit self, arrival: Arrival) -> Entry {
   }
 
   // Where no copy or ruling comes first, a single item is what was proposed, if that may be
-  // repeated. A count may have left it another of that ad's things.
+  // repeated. It gets another of that ad's things only if both are in an ad that has had an item
+  // folded. So if none was ever folded, it's just the thing that was proposed.
   claim if (old self).has_no_precedent(arrival.fingerprint, arrival.at)
       and result.verdict() is not :bundle {
-    is_as_proposed(result.items, arrival, old self, may_be_allotted: true)
+    has_folded = any entry in old @entries {
+      any item in entry.items { item.is_folded }
+    }
+
+    is_as_proposed(result.items, arrival, old self, may_be_allotted: has_folded)
   }
 
   // An ad takes down none but those that it shares a thing with.
@@ -557,8 +562,10 @@ pub spec fn is_as_proposed(
     not item.is_folded
       and if arrival.repeats[index] is some(earlier)
           and ledger.running_thing(earlier, arrival.at) is some(thing) {
+            is_allotted =
+              is_in_source(item, ledger.entries) and are_pooled(thing, item.thing, ledger.entries)
             item.source == :repeat(earlier)
-              and (item.thing == thing or (may_be_allotted and is_in_source(item, ledger.entries)))
+              and (item.thing == thing or (may_be_allotted and is_allotted))
           } else {
             item.source is :own and item.thing.first_item.ad == arrival.id
           }

@@ -3,7 +3,7 @@ import server/saved_state
 import ./access
 import ./ad { Category }
 import ./entry { term }
-import ./ledger { ItemCount, max_submissions }
+import ./ledger { ItemCount, max_submissions, Objection, Refusal }
 import ./samples { bike, Offered, reworded_bike, sample }
 
 fn submit(
@@ -31,6 +31,22 @@ fn Seller.new() -> Seller {
   Seller { account: access.writer_account(saved_state.fake_tx("ann", Moment.epoch())) }
 }
 
+fn Seller.ledger(self) -> Ledger { @account.ledger(@state) }
+
+fn Seller.store(edit self, ledger: Ledger) { board.save(edit @state, @account, ledger, @now) }
+
+// Saves nothing if the edit fails.
+fn Seller.change(edit self, make_edit: fn(edit Ledger, Moment) fails Refusal | Objection) {
+  var ledger = @ledger()
+  make_edit(edit ledger, @now)
+  @store(ledger)
+}
+
+fn Seller.slots_used(self) -> Int {
+  ledger = @ledger()
+  Category.all.sum(category => ledger.slots_used(category, @now))
+}
+
 fn Seller.shortlist(self, ad: Ad) -> Shortlist { shortlist(@state, @account, ad, @now) }
 
 // Each ad goes in the first category where it isn't held back, if there is one.
@@ -49,21 +65,23 @@ fn Seller.finish(edit self, ad: Ad, short: Shortlist) -> Entry {
 fn Seller.post(edit self, ad: Ad) -> Entry { @finish(ad, @shortlist(ad)) }
 
 fn Seller.delete(edit self, id: Str) {
-  var ledger = @account.ledger(@state)
-  ledger.remove(ledger.position(id), @now)
-  board.save(edit @state, @account, ledger, @now)
+  @change((ledger, now) => ledger.remove(ledger.position(id), now))
+}
+
+// Deletes one of the listed ads, if there are any.
+fn Seller.delete_any(edit self, drawn: u8) {
+  listed = @listed()
+  if not listed.is_empty() { @delete(listed[Int(drawn) % listed.size]) }
 }
 
 fn Seller.move(edit self, id: Str) {
-  var ledger = @account.ledger(@state)
-  ledger.move_to_top(ledger.position(id), @now)
-  board.save(edit @state, @account, ledger, @now)
+  @change((ledger, now) => ledger.move_to_top(ledger.position(id), now))
 }
 
 fn Seller.rule_same(edit self, a: Size, b: Size) {
-  var ledger = @account.ledger(@state)
-  _ = ledger.rule(ledger.pair_ruling(a, b, (0, 0), "mo", @now), is_priced: false)
-  board.save(edit @state, @account, ledger, @now)
+  @change((ledger, now) => {
+    _ = ledger.rule(ledger.pair_ruling(a, b, (0, 0), "mo", now), is_priced: false)
+  })
 }
 
 fn Seller.listed(self) -> List<Text> { @state.listings.all().keys().sorted() }
@@ -91,10 +109,11 @@ fn Slot.is_open_to(self, coat: Coat) -> Bool {
   })
 }
 
-type Step = post(Coat) | delete(slot: u8)
+// Builds up a list of look-alikes, for the tests of titles.
+type CoatStep = post(Coat) | delete(slot: u8)
 
 test "an ad leaves the list only for its own item, and is new only if it has to be" (
-  steps: List<Step>,
+  steps: List<CoatStep>,
 ) {
   var seller = Seller(), slots = List<Slot>()
   for step in steps.first_items(30) {
@@ -152,7 +171,7 @@ test "a coat stays up beside one that the titles tell from it, whatever extras t
 
 // Whether an ad can be repeated depends on the list, which may change once the shortlist is made.
 test "an ad that arrives between the shortlist and the change counts as if it had come first" (
-  steps: List<Step>,
+  steps: List<CoatStep>,
   first: Coat,
   second: Coat,
 ) {
@@ -160,10 +179,7 @@ test "an ad that arrives between the shortlist and the change counts as if it ha
   for step in steps.first_items(20) {
     match step {
       :post(coat) => _ = seller.post(coat.ad())
-      :delete(number) => {
-        listed = seller.listed()
-        if not listed.is_empty() { seller.delete(listed[Int(number) % listed.size]) }
-      }
+      :delete(number) => seller.delete_any(number)
     }
   }
 
@@ -202,22 +218,23 @@ test "the shortlist has a counted bundle's copy, in case that's deleted meanwhil
   _ = seller.post(bundle)
   seller.count(seller.post(Offered.priced(:helmet, :bike).ad()).id, 1)
   _ = seller.post(bundle)
-  seller.expect_shortlist_to_suffice(Offered.single(:bike_with_helmet, false).ad(), Event.delete(0))
+  seller.expect_shortlist_to_suffice(
+    Offered.single(:bike_with_helmet, false).ad(),
+    HistoryStep.delete(0),
+  )
 }
 
-type Event = post(Offered) | delete(u8)
+// Builds up a history of overlapping ads and bundles, for a shortlist to choose from.
+type HistoryStep = post(Offered) | delete(u8)
 
-fn Seller.take_part_in(edit self, event: Event) {
+fn Seller.take_part_in(edit self, event: HistoryStep) {
   match event {
     :post(offered) => _ = @post(offered.ad())
-    :delete(number) => {
-      listed = @listed()
-      if not listed.is_empty() { @delete(listed[Int(number) % listed.size]) }
-    }
+    :delete(number) => @delete_any(number)
   }
 }
 
-fn Seller.expect_shortlist_to_suffice(self, ad: Ad, meanwhile: Event?) {
+fn Seller.expect_shortlist_to_suffice(self, ad: Ad, meanwhile: HistoryStep?) {
   var quick = copy self
   short = quick.shortlist(ad)
   if meanwhile is some(event) { quick.take_part_in(event) }
@@ -226,9 +243,9 @@ fn Seller.expect_shortlist_to_suffice(self, ad: Ad, meanwhile: Event?) {
 }
 
 test "the shortlist gives the verdict that comparing every ad would" (
-  events: List<Event>,
+  events: List<HistoryStep>,
   offered: Offered,
-  meanwhile: Event?,
+  meanwhile: HistoryStep?,
 ) {
   var seller = Seller()
   for event in events.first_items(20) { seller.take_part_in(event) }
@@ -259,7 +276,7 @@ test "the shortlist gives that verdict too if an ad ends meanwhile, by time or b
 
 // Returns the ledger with a count of its ad at `at`, or none if that's refused.
 fn Seller.if_counted(self, at: Size, count: ItemCount) -> Ledger? {
-  var ledger = @account.ledger(@state)
+  var ledger = @ledger()
   _ = ledger.rule(ledger.count_ruling(at, count, "mo", @now), is_priced: false) catch _ {
     return none
   }
@@ -268,9 +285,9 @@ fn Seller.if_counted(self, at: Size, count: ItemCount) -> Ledger? {
 }
 
 test "the shortlist gives that verdict too for an ad that's sent in one change with a ruling" (
-  events: List<Event>,
+  events: List<HistoryStep>,
   offered: Offered,
-  meanwhile: List<Event>,
+  meanwhile: List<HistoryStep>,
   ruled: u8,
 ) {
   var seller = Seller()
@@ -281,8 +298,8 @@ test "the shortlist gives that verdict too for an ad that's sent in one change w
   for event in meanwhile.first_items(2) { seller.take_part_in(event) }
 
   ledger = seller.if_counted(at, count) else return
-  short = early.across_ruling(seller.account.ledger(seller.state), ledger)
-  board.save(edit seller.state, seller.account, ledger, seller.now)
+  short = early.across_ruling(seller.ledger(), ledger)
+  seller.store(ledger)
   var slow = copy seller
   expect seller.finish(offered.ad(), short) == slow.finish(offered.ad(), everything)
 }
@@ -296,8 +313,8 @@ test "an ad that's sent with a ruling is sent back only if too many others arriv
   for _ in 0..count { _ = seller.post(bike()) }
 
   ledger = seller.if_counted(0, 1) else panic("refused")
-  short = early.across_ruling(seller.account.ledger(seller.state), ledger)
-  board.save(edit seller.state, seller.account, ledger, seller.now)
+  short = early.across_ruling(seller.ledger(), ledger)
+  seller.store(ledger)
   if count == 30 {
     expect seller.finish(reworded_bike(), short).verdict() is :edit_
   } else {
@@ -329,7 +346,7 @@ test "the shortlist keeps each ad that a bundle's verdict turns on" {
   (earlier, offered, meanwhile) = case
   var seller = Seller()
   for each_ad in earlier { _ = seller.post(each_ad.ad()) }
-  seller.expect_shortlist_to_suffice(offered.ad(), meanwhile.map(other => Event.post(other)))
+  seller.expect_shortlist_to_suffice(offered.ad(), meanwhile.map(other => HistoryStep.post(other)))
 }
 
 test "an ad is sent back if too many others arrived while it was compared" {
@@ -377,7 +394,8 @@ test "an ad repeats the next closest, if the closest ends while it's being compa
 
 type Gear = kayak | dartboard | tent
 
-type Action =
+// What a seller might try, to get an item to the top twice in a week.
+type WeekStep =
   | post(Gear, is_reworded: Bool)
   | bundle(without: Gear, is_reworded: Bool)
   | delete
@@ -398,13 +416,13 @@ fn ad_for(gear: [Gear], is_reworded: Bool) -> Ad {
 }
 
 test "an item is on top once a week and no more, whichever ad it's in" (
-  steps: List<(Days, Action)>,
+  steps: List<(Days, WeekStep)>,
 ) {
   var seller = Seller(), histories = Map<Gear, History>(), offered = Map<Text, List<Gear>>()
 
   // The steps begin near the end of each item's slot.
-  first: List<(Days, Action)> = [(0, :post(:tent, false)), (2, :bundle(:tent, false)), (9, :move)]
-  for (days, action) in first + [(9, Action.move), (7, Action.move)] + steps.first_items(20) {
+  first: List<(Days, WeekStep)> = [(0, :post(:tent, false)), (2, :bundle(:tent, false)), (9, :move)]
+  for (days, action) in first + [(9, WeekStep.move), (7, WeekStep.move)] + steps.first_items(20) {
     seller.now = seller.now + 24h * days
     now = seller.now
     listed = seller.listed().filter(id => offered[id].all(each => now < histories[each].ends_at))
@@ -442,7 +460,7 @@ test "an item is on top once a week and no more, whichever ad it's in" (
       }
     }
 
-    (ledger, tops) = (seller.account.ledger(seller.state), gear.map(each => histories[each].top_at))
+    (ledger, tops) = (seller.ledger(), gear.map(each => histories[each].top_at))
     expect ledger.top_at(entry) == tops.min() and ledger.next_move_at(entry) - 24h * 7 == tops.max()
   }
 }
@@ -456,7 +474,7 @@ fn Seller.times_after_end(edit self, ad: Ad) -> (Moment, Moment) {
   for id in @listed() { @move(id) }
   @now = day(31)
   entry = @post(ad)
-  ledger = @account.ledger(@state)
+  ledger = @ledger()
   (ledger.top_at(entry), ledger.next_move_at(entry))
 }
 
@@ -480,16 +498,14 @@ test "a new item doesn't take the week that another in its bundle has kept" {
 
   expect seller.times_after_end(ad_for([:kayak], false)) == (day(28), day(35))
   bundle = seller.post(ad_for([:kayak, :tent], false))
-  expect seller.account.ledger(seller.state).next_move_at(bundle) == day(38)
+  expect seller.ledger().next_move_at(bundle) == day(38)
 }
 
 test "rulings of same and of a count decide whose week an ad keeps" {
   var seller = Seller()
   for ad in [sample("Kayak"), sample("Canoe for two")] { _ = seller.post(ad) }
   seller.rule_same(1, 0)
-  var ledger = seller.account.ledger(seller.state)
-  _ = ledger.rule(ledger.count_ruling(1, each(1, 3), "mo", seller.now), is_priced: false)
-  board.save(edit seller.state, seller.account, ledger, seller.now)
+  seller.count("1", each(1, 3))
   expect seller.times_after_end(sample(each("Kayak", "Canoe for two"))) == (day(28), day(35))
 }
 
@@ -510,7 +526,7 @@ test "an ad keeps the next closest one's week, if the closest's ends while it's 
   early = seller.shortlist(again)
   seller.now = day(34)
   entry = seller.finish(again, early)
-  expect seller.account.ledger(seller.state).top_at(entry) == day(28)
+  expect seller.ledger().top_at(entry) == day(28)
 }
 
 // Pieces that the readers of prices and words treat specially, to be joined in any order.
@@ -607,8 +623,7 @@ test "a bundle in one paragraph gets the answers that it gets with each item on 
 }
 
 fn Seller.count(edit self, id: Str, count: ItemCount) {
-  ledger = @if_counted(@account.ledger(@state).position(id), count) else panic("refused")
-  board.save(edit @state, @account, ledger, @now)
+  @store(@if_counted(@ledger().position(id), count) else panic("refused"))
 }
 
 type Model = focus | astra | civic
@@ -645,7 +660,7 @@ test "an ad that's counted as one item, or its edit, stays up whatever other mod
   seller.count("{version}", 1)
 
   // The listed ad needs a count of its own if it offers anything else.
-  entries = seller.account.ledger(seller.state).entries
+  entries = seller.ledger().entries
   if entries[seller.sent - 1].things() != entries[version].things() { seller.count(last, 1) }
 
   for other in others.first_items(4).filter(car => car.model != first.model) {
@@ -668,10 +683,10 @@ test "a counted car stays up, if another would repeat a counted version's spare 
 }
 
 test "the shortlist gives the right verdict if a counted ad comes or goes meanwhile" (
-  events: List<Event>,
+  events: List<HistoryStep>,
   counted: Offered,
   offered: Offered,
-  meanwhile: Event?,
+  meanwhile: HistoryStep?,
 ) {
   var seller = Seller()
   for event in events.first_items(8) { seller.take_part_in(event) }
@@ -702,7 +717,8 @@ test "a counted item isn't taken down by way of its line in a bundle" {
 type Ware = kayak | dartboard | tent | guitar
 type Count = Int where 2 <= it <= 4
 
-type Move =
+// What may change which item has which of a counted bundle's slots.
+type SharingStep =
   | post_alone(Ware, is_reworded: Bool)
   | reword_bundle(is_reversed: Bool)
   | leave_out(Ware)
@@ -713,7 +729,7 @@ fn price_list(wares: [Ware], ending: Str) -> Ad {
 }
 
 test "items that are posted alone each have a counted ad's slot, as far as the count goes" (
-  moves: List<Move>,
+  moves: List<SharingStep>,
 ) {
   // It takes a moderator to get four items on one list.
   var seller = Seller(), count = 4, alone = Set<Ware>(), listed = Map<Ware, Text>()
@@ -721,7 +737,7 @@ test "items that are posted alone each have a counted ad's slot, as far as the c
   first = seller.post(price_list(Ware.all, "")).id
   seller.count(first, 4)
 
-  for number, move in [Move.count(each(2, 3))] + moves.first_items(12) {
+  for number, move in [SharingStep.count(each(2, 3))] + moves.first_items(12) {
     match move {
       :post_alone(ware, is_reworded) => {
         alone.add(ware)
@@ -742,8 +758,7 @@ test "items that are posted alone each have a counted ad's slot, as far as the c
       }
     }
 
-    ledger = seller.account.ledger(seller.state)
-    expect Category.all.sum(category => ledger.slots_used(category, seller.now)) == count
+    expect seller.slots_used() == count
     if alone.size > count { return }
     expect listed.values().all(id => seller.listed().has(id))
   }
@@ -779,7 +794,7 @@ test "two items have a slot each, whichever version of their bundle is counted a
   }
 
   expect seller.listed() == ["2", "3"]
-  expect seller.account.ledger(seller.state).entries.sum(entry => entry.slots()) == 2
+  expect seller.ledger().entries.sum(entry => entry.slots()) == 2
 }
 
 test "a counted bundle's real items each have a slot, whichever of its prices they're posted with" (
@@ -798,8 +813,7 @@ test "a counted bundle's real items each have a slot, whichever of its prices th
     for is_counted in [false, true] {
       if is_counted { seller.count(id, 1) }
       expect seller.listed() == listed.values().sorted()
-      ledger = seller.account.ledger(seller.state)
-      expect Category.all.sum(category => ledger.slots_used(category, seller.now)) == count
+      expect seller.slots_used() == count
     }
   }
 }
@@ -817,9 +831,9 @@ fn with_counted_bundle(count: Count) -> Seller {
 
 // Does nothing if the ruling is refused.
 fn Seller.rule_different(edit self, a: Size, b: Size) {
-  var ledger = @account.ledger(@state)
-  _ = ledger.rule(ledger.pair_ruling(a, b, none, "mo", @now), is_priced: true) catch _ { return }
-  board.save(edit @state, @account, ledger, @now)
+  @change((ledger, now) => {
+    _ = ledger.rule(ledger.pair_ruling(a, b, none, "mo", now), is_priced: true)
+  }) catch _ {}
 }
 
 test "a counted item isn't taken down by way of a whole ad that had its slot for another" {
@@ -843,17 +857,21 @@ test "a counted item isn't taken down by one that's ruled out of its bundle's ot
   expect seller.post(headed_list([:tent])).verdict() is :new and seller.listed().has("2")
 }
 
-type Deed = post(Ware, others: List<Ware>) | count(ad: u8, count: Count?) | different(u8, u8)
+// What may lead another ad to the slot of one that's counted as one item.
+type ProtectionStep =
+  | post(Ware, others: List<Ware>)
+  | count(ad: u8, count: Count?)
+  | different(u8, u8)
 
 test "whatever has been ruled, no ad takes down a counted one that the titles tell from it" (
-  deeds: [Deed; 12],
+  deeds: [ProtectionStep; 12],
 ) {
   var seller = with_counted_bundle(each(2, 3))
   for deed in deeds {
     match deed {
       :post(ware, others) => {
         ad = headed_list(Set.of([ware] + others.first_items(2)).keys())
-        counted = seller.account.ledger(seller.state).counted_as_one(seller.now)
+        counted = seller.ledger().counted_as_one(seller.now)
         protected = counted.map(entry => entry.id).filter(id => {
           matching.are_told_apart(ad, seller.account.wording(seller.state, id).ad)
         })
@@ -861,10 +879,8 @@ test "whatever has been ruled, no ad takes down a counted one that the titles te
         is_copy = seller.post(ad).copy_of is not none
         expect is_copy or protected.all(id => seller.listed().has(id))
       }
-      :count(ad, count) => {
-        ledger = seller.if_counted(Int(ad) % seller.sent, count else 1) else continue
-        board.save(edit seller.state, seller.account, ledger, seller.now)
-      }
+      :count(ad, count) =>
+        seller.store(seller.if_counted(Int(ad) % seller.sent, count else 1) else continue)
       :different(a, b) => seller.rule_different(Int(a) % seller.sent, Int(b) % seller.sent)
     }
   }

@@ -1,8 +1,47 @@
 # Free Listing Limits
 
-An HTTP service that meters free classified ads. A seller has three slots in each category, each
-for 30 days, and an ad can move to the top of its list once a week. Every submission is compared
-with the seller's recent ads, by wording, price and location, and gets a verdict:
+This is an HTTP service for a classifieds site that gives each seller three free ads in each
+category, and lets an ad move to the top of its list once a week. Some sellers get around that by
+posting an ad again in other words, or by putting several items in one ad. The service recognizes
+both, by comparing each new ad with the seller's recent ones. Moderators see the matching phrases
+and can overrule it, and a seller can appeal for that.
+
+## Running it
+
+    stet build
+    ADMIN_NAME=admin ADMIN_PASSWORD='a long admin password' tmp/main
+
+It listens on `HOST` and `PORT` (127.0.0.1:8080), and keeps its data in the folder `DATA` (data/).
+In another shell, have a seller post a bike twice, and the admin rule that they're two bikes:
+
+    url=http://127.0.0.1:8080
+    field() { python3 -c "import json, sys; print(json.load(sys.stdin)['$1'])"; }
+    get() { curl -s "$url$2" -H "Authorization: Bearer $1"; }
+    post() { curl -s "$url$2" -H "Authorization: Bearer $1" --json "$3"; }
+
+    ann=$(curl -s $url/join --json '{"name": "ann", "password": "a long password"}' | field token)
+    admin=$(curl -s $url/login --json '{"name": "admin", "password": "a long admin password"}' | field token)
+
+    first=$(post $ann /ads '{"category": "sports", "title": "Red mountain bike",
+      "description": "Trek, 21 gears", "price_cents": 12000, "location": "Leeds"}' | field id)
+    second=$(post $ann /ads '{"category": "sports", "title": "Mountain bicycle, red",
+      "description": "21 gears. Trek!", "price_cents": 11000, "location": "Leeds"}' | field id)
+
+    get $ann /ads/$second | field verdict
+    get $admin /moderation/ads/$second | field findings
+    post $admin /moderation/ads/$second/rulings '{"decision": "different", "other": "'$first'"}' | field slots_restored
+    curl -s $url/categories/sports/ads
+
+That prints `edit`, since the second ad was taken for a rewording and replaced the first. Next come
+the score and the matching phrases. The ruling then prints -1, because it uses up another of the
+seller's free ads, and the list has both bikes.
+
+## How it works
+
+An ad offers one or more *items* for sale. A seller has three *slots* in each category, and each item
+takes one for 30 days from when it's first posted, even if its ad is deleted. The item is *running*
+for those days, and an ad runs until the first of its items ends. Each submission is compared with
+the seller's running ads, by wording, price and location, and gets a verdict:
 
 | Verdict | It | Slots | Waiting period |
 |-|-|-|-|
@@ -11,10 +50,55 @@ with the seller's recent ads, by wording, price and location, and gets a verdict
 | `repost` | matches an ad that's off the list | none | the original's |
 | `bundle` | prices several items, or joins several earlier ads | one for each item that has none | the longest of its items' |
 
-A bundle isn't listed if its items would have their slots in more than one category.
+An ad is *held back*, and isn't listed, if it needs more slots than are free, or if its items would
+have their slots in more than one category.
 
-Moderators see the matching phrases, and can overrule a verdict. A seller can appeal for that.
-NOTES.md has the finer rules.
+- An ad is a *copy* of a running one if its title, description and location have the same letters,
+  digits and currency signs, whatever its price and category. Accents and other symbols are ignored.
+  A copy is never new.
+- A *ruling* is a moderator's decision that two ads offer the `same` item or `different` ones, or else
+  it's a *count*, which says how many items one ad has.
+- Two ads are *versions* if they offer just the same items, leaving counts aside, as an ad and its
+  edit do. An ad that was held back is nobody's version.
+- A *correction* is a seller's change of an ad's category.
+
+The main rules follow the routes, and NOTES.md has the finer ones.
+
+## Routes
+
+| Who | Route | What it does |
+|-|-|-|
+| Anyone | `POST /join`, `POST /login` | Takes a `name` and a `password`, and returns a bearer `token` |
+| | `GET /categories/:category/ads` | The public list, from the top down |
+| | `GET /healthz` | Says that the server is up |
+| Seller | `POST /ads` | Submits an ad, or an edit of one: 201, or 202 if it's held back as `over_limit` or `mixed_categories` |
+| | `GET /ads`, `GET /ads/:id` | Their ads, each with its `verdict`, `status` and `next_move_at` |
+| | `DELETE /ads/:id` | Takes an ad off the list |
+| | `POST /ads/:id/top` | Moves an ad to the top, or gets 409 `too_soon` |
+| | `PUT /ads/:id/category` | Takes a `category`, moves the ad and its slots there, and returns the ad |
+| | `GET /allowance` | The slots in use in each category, and when they end |
+| | `POST /ads/:id/appeals` | Takes `asks`, which is a ruling, and a `reason` of up to 500 characters |
+| | `GET /appeals`, `DELETE /appeals/:id` | Lists their appeals, latest first, or withdraws an open one |
+| | `POST /logout`, `DELETE /me` | Ends the session, or the account with its ads and appeals |
+| Moderator | `GET /moderation/ads?verdict=` | Everyone's submissions, latest first, by their first verdict |
+| | `GET /moderation/ads/:id` | One ad, with its matching phrases, scores and rulings |
+| | `POST /moderation/ads/:id/rulings` | Overrules a verdict, and returns `slots_restored` |
+| | `GET /moderation/sellers/:seller/ads`, `…/allowance` | What that seller sees |
+| | `GET /moderation/appeals` | Everyone's open appeals, oldest first |
+| | `GET /moderation/appeals/:id` | Any appeal, with its ads as `wording` and `other_wording` |
+| | `POST /moderation/appeals/:id/answer` | Takes `grant`, true or false, and an optional `note` of up to 500 characters |
+| Admin | `PUT` or `DELETE /moderators/:name` | Appoints or dismisses a moderator |
+
+The categories are clothing, electronics, furniture, garden, hobbies, property, services, sports,
+vehicles and other. A list takes `limit` (up to 200) and `from`, which is the last page's `next`.
+An error is `{"error": code, "message": text}`. A ruling is one of these:
+
+- `{"decision": "same", "other": ID}`: the two ads offer the same item. For a bundle, add `item`
+  or `other_item`, which count from 0.
+- `{"decision": "different", "other": ID}`: they have nothing in common.
+- `{"decision": "items", "count": N}`: the ad offers that many items, from 1 to 12.
+
+## The main rules
 
 ### Telling two items apart
 While an earlier single item is on the list, in any version, a single-item submission doesn't repeat
@@ -74,11 +158,11 @@ Its limit: if more are posted alone than the count allows, the later ones share 
 one, and take it down. A higher count parts them.
 
 ### Which match a ruling undoes
-Two ads are *versions* if they offer just the same items, leaving counts aside. When two ads are
-ruled `different`, and only other versions join them, **the match with the lowest score on the way
-from one to the other is undone**, and the latest on a tie. In a bundle, only the items that the two
-ads share are scored and parted. A copy is never undone, nor is a match that a ruling of `same`
-depends on.
+When two ads are ruled `different`, and only other versions join them, **the match with the lowest
+score on the way from one to the other is undone**, and the latest on a tie. In a bundle, only the
+items that the two ads share are scored and parted, and one ad has to be on the way of each. A copy
+is never undone, nor is a match that a ruling of `same` depends on, and the ruling is refused if
+there's no other. It holds for the pair that the moderator named, and the reply shows the later one.
 
 Its limit: that's a guess. If a true rewording scored lower than the wrong match, it's the one that's
 parted, so one item is listed twice and the other stays down. A moderator can mend that by ruling the
@@ -116,77 +200,73 @@ it's `granted`, `rejected` or `withdrawn`, or has `expired` because its ad is 30
   new id. It's judged afresh. It isn't sent if it would repeat an ad that the seller sent after it, or
   if their 200 submissions are used up.
 
-## Running it
+## Known faults
 
-    stet build
-    ADMIN_NAME=admin ADMIN_PASSWORD='a long admin password' tmp/main
+Each of these is wrong today. The ads are one seller's, in one location, and at £100 unless a price is
+given.
 
-It listens on `HOST` and `PORT` (127.0.0.1:8080), and keeps its data in the folder `DATA` (data/).
-Once it has saved there, a build from before ads kept a record of their corrections may refuse the
-data. In another shell:
+- **Adding prices to a counted list charges for its items again.** "Toys": "Lego castle, jigsaw puzzle
+  and rag doll.", at £12, is counted as 3. "Toys": "Lego castle £5, jigsaw puzzle £3 and rag doll £4."
+  then needs three more slots.
+- **A hyphen or a space can skip an ended ad's week.** "Xbox" moves to the top on day 29, and "Desk" is
+  posted. 25 hours later, "X-box" is on top at once.
+- **`different` can free the wrong ad from an ended ad's week.** "Mens winter coat" moves to the top on
+  day 29. 25 hours later, "Womens winter coat" and then "Mens winter coat" are posted, and ruled
+  `different`. The men's coat is on top, and the women's waits out the week.
+- **An appeal on a held-back ad can't be granted once a copy is listed.** "Ford Focus": "New clutch
+  £450, new tyres £200.", at £1,500, is held back, appealed for a count of 1, and then listed in another
+  category. The grant gets `contradicts_ruling`. Ruling on the copy works, and grants the appeal.
+- **A remark about delivery hides a bundle whose prices are in brackets.** "Toys": "Lego (£5), puzzle
+  (£3). Delivery £2.", at £8, takes one slot.
+- **Some different items are copies, so no ruling parts them.** "Samsung Galaxy S21+" is a copy of
+  "Samsung Galaxy S21". So are words that differ only in their marks, such as the Thai "เสื่อ" (mat) and
+  "เสื้อ" (shirt).
+- **Over 180 versions of a full-size bundle can get a 500,** if it's written in characters like "㌃"
+  that stand for three letters. The request runs out of memory, and nothing is lost.
+- **`same` on the second item of an ended ad doesn't bind a running one-item ad with that wording.**
+  "Girls winter coat" is deleted, and on day 20 its repost "Boys winter coat" is counted as 2 and then
+  as 1. On day 31 the boys' coat is posted again, and the ended one's `item` 1 is ruled the `same` as
+  the girls'. The girls' coat still takes a slot of its own when it's posted again.
 
-    url=http://127.0.0.1:8080
-    field() { python3 -c "import json, sys; print(json.load(sys.stdin)['$1'])"; }
-    send() { curl -s "$url$2" -H "Authorization: Bearer $1" ${3:+--json "$3"}; }
+## Limits
 
-    ann=$(curl -s $url/join --json '{"name": "ann", "password": "a long password"}' | field token)
-    admin=$(curl -s $url/login --json '{"name": "admin", "password": "a long admin password"}' | field token)
+Beside the limits of each rule above, these can hurt a seller:
+- Titles don't protect an item that's been in a bundle, until it's counted as one. After "Bike £120,
+  helmet £20" and then "Trek bike", "Kids bike" takes the Trek down.
+- Nor do they protect it against a bundle. "Table £150, wardrobe £100" takes down "Oak table". If that
+  match is in another category, the bundle is held back as `mixed_categories`.
+- Some different items are taken for edits, such as "Audi Q3" after "Audi A3", or "Girls coat age 10"
+  after "Girls coat age 1". "Dog bed" replaces both "Dog" and "Bed".
+- Some single items take two slots, such as "Great sofa, £200. Cash on collection, no offers below £180."
+- A grant can put a sold item back on the list, by sending a held-back rewording of a deleted ad.
 
-    first=$(send $ann /ads '{"category": "sports", "title": "Red mountain bike",
-      "description": "Trek, 21 gears", "price_cents": 12000, "location": "Leeds"}' | field id)
-    second=$(send $ann /ads '{"category": "sports", "title": "Mountain bicycle, red",
-      "description": "21 gears. Trek!", "price_cents": 11000, "location": "Leeds"}' | field id)
+These let a seller dodge the allowance:
+- Some bundles take one slot: "Lego £5 new, puzzle £3 new", prices like "50p" or "50元", and a list with
+  no prices.
+- So does a bundle that's a copy of an ad that was read as one item. That ad may be "Lego £.5, puzzle
+  £.3", or a list like "Lego: 5" at a price that isn't in it.
+- A repost is new if its vowels are swapped for Cyrillic ones that look the same.
+- A correction frees a slot in the old category for good, even if the ad is then deleted. Only the
+  room in the other categories limits that.
+- Each account is its own seller. Deleting one and joining again, even by the same name, gives a fresh
+  allowance and drops its rulings.
 
-    send $admin /moderation/ads/$second     # an edit, with its matching phrases
-    send $admin /moderation/ads/$second/rulings '{"decision": "different", "other": "'$first'"}'
-    curl -s $url/categories/sports/ads      # now both are listed
-
-## Routes
-
-| Who | Route | What it does |
-|-|-|-|
-| Anyone | `POST /join`, `POST /login` | Takes a `name` and a `password`, and returns a bearer `token` |
-| | `GET /categories/:category/ads` | The public list, from the top down |
-| | `GET /healthz` | Says that the server is up |
-| Seller | `POST /ads` | Submits an ad, or an edit of one: 201, or 202 if it's held back as `over_limit` or `mixed_categories` |
-| | `GET /ads`, `GET /ads/:id` | Their ads, each with its `verdict`, `status` and `next_move_at` |
-| | `DELETE /ads/:id` | Takes an ad off the list |
-| | `POST /ads/:id/top` | Moves an ad to the top, or gets 409 `too_soon` |
-| | `PUT /ads/:id/category` | Takes a `category`, moves the ad and its slots there, and returns the ad |
-| | `GET /allowance` | The slots in use in each category, and when they end |
-| | `POST /ads/:id/appeals` | Takes `asks`, which is a ruling, and a `reason` of up to 500 characters |
-| | `GET /appeals`, `DELETE /appeals/:id` | Lists their appeals, latest first, or withdraws an open one |
-| | `POST /logout`, `DELETE /me` | Ends the session, or the account with its ads and appeals |
-| Moderator | `GET /moderation/ads?verdict=` | Everyone's submissions, latest first, by their first verdict |
-| | `GET /moderation/ads/:id` | One ad, with its matching phrases, scores and rulings |
-| | `POST /moderation/ads/:id/rulings` | Overrules a verdict, and returns `slots_restored` |
-| | `GET /moderation/sellers/:seller/ads`, `…/allowance` | What that seller sees |
-| | `GET /moderation/appeals` | Everyone's open appeals, oldest first |
-| | `GET /moderation/appeals/:id` | Any appeal, with its ads as `wording` and `other_wording` |
-| | `POST /moderation/appeals/:id/answer` | Takes `grant`, true or false, and an optional `note` of up to 500 characters |
-| Admin | `PUT` or `DELETE /moderators/:name` | Appoints or dismisses a moderator |
-
-The categories are clothing, electronics, furniture, garden, hobbies, property, services, sports,
-vehicles and other. A list takes `limit` (up to 200) and `from`, which is the last page's `next`.
-An error is `{"error": code, "message": text}`. A ruling is one of these:
-
-- `{"decision": "same", "other": ID}`: the two ads offer the same thing. For a bundle, add `item`
-  or `other_item`, which count from 0.
-- `{"decision": "different", "other": ID}`: they have nothing in common.
-- `{"decision": "items", "count": N}`: the ad offers that many things, from 1 to 12.
+These matter to whoever runs the site:
+- A moderator can see the scores and phrases of their own ads.
+- The only admin can delete their account, and anyone can then join by that name. That member has no
+  rights, but nobody can appoint moderators until the server is restarted with another `ADMIN_NAME`.
+- A build from before ads kept a record of their corrections may refuse data that this one has saved.
 
 ## What's proved, and what isn't
 
 The proofs cover calls that finish without a panic, and take the store library's word for what it
-does. Those marked * also assume that no id is used twice, and that the clock isn't set back. On
-those terms a new ledger is sound (src/soundness.stet), and each of its methods is proved to keep it
-so. Nothing checks that of a ledger as it's read from the disk.
+does. Those marked * also assume that a seller's *ledger*, which has their ads and rulings, is
+consistent (src/soundness.stet). A new one is, and each change is proved to keep it so if no id is
+used twice and the clock isn't set back. Nothing checks that of a ledger as it's read from the disk.
 
-A *ledger* is one seller's ads and rulings. A *thing* is one item for sale, however many ads have
-offered it, and it's *running* for its 30 days. A *copy* has the same letters, digits and currency
-signs as another ad, in its title, description and location. The proofs are about things as the service
-has told them apart. Whether those are the seller's real items is only tested, and REVIEWS.md has
-cases where they aren't.
+A *thing* is one item as the service knows it, however many ads have offered it, and the proofs are
+about those. Whether they're the seller's real items is only tested, and the known faults and limits
+above have cases where they aren't.
 
 ### Proved
 
@@ -196,9 +276,9 @@ cases where they aren't.
   correction has split counts for that only while it's listed.
 - A submission that isn't held back goes on the list where all its items have their slots, or else on
   that of a running ad that offers them all.
-- The count of slots in use in a category is the number of running things that the seller's ads offer
-  there, each counted once.*
-- A submission adds to that count what its `slots` says, or nothing if it's held back. So an
+- The slots in use in a category are as many as the running things that the seller's ads offer there,
+  each counted once.*
+- A submission adds to that number what its `slots` says, or nothing if it's held back. So an
   edit or a repost leaves it as it was. Deleting an ad frees no slot.
 - A copy of a running ad is never new, and takes no slot.
 - A bundle that has ended or was held back is still a bundle when it's sent again. If it takes a
@@ -303,37 +383,36 @@ agreed with before. It's proved that no ruling skips that check. It looks at the
 of each ad. An ad that's the `same` as an item of a counted bundle may have any of that one's slots.
 
 ### Only tested
-- Which ads are alike, which titles tell two apart, and which prices make a bundle, since those are
-  judgments of wording. So is which part of a bundle repeats which item, and that a look-alike
-  isn't taken for a bundle of the listed ads that it mentions. That a bundle in one paragraph gets
-  the answers that it gets in lines.
-- That the titles protect an ad that's counted as one item from a submission with prices, and by way
-  of a version that's a bundle.
-- That a counted ad's items each have a slot when they're posted alone, as far as the count goes, even
-  with some of its other prices.
-- That capitals, spacing and punctuation don't change a fingerprint, for every assigned character.
-- That the shortlist gives the verdict that comparing every ad would, even if another ad arrives, is
-  deleted or ends meanwhile, or it's sent in one change with a ruling.
-- That a fair ruling is accepted, that all the copies of its ads follow it, and that it puts waiting
-  periods and the list as a right verdict would have. That a corrected count costs what the right
-  one would have. REVIEWS.md has a fair appeal on a held-back ad that's refused.
-- Which ads are versions, and that they share their slots when they're posted again. That `different`
-  undoes the weakest match, between bundles too. That it's refused if it would leave two ended ads
-  joined, or revive an ad against its count.
-- That the queue has just the open appeals, in order, and its `would_restore` and `would_exceed`. That
-  a grant makes the ruling that was asked for, and whether a direct one is that. That an appeal is
-  deleted with its account or its ad's record.
-- That an ad that's posted again after its end waits out its week, and that `different` lifts that.
-  REVIEWS.md has a case where each fails.
-- That posting and correcting categories never put more than three of a seller's items on one list.
-- That a corrected ad keeps its verdict, its appeals and the ends of its slots, and is on one public
-  list. That its edits and reposts go to its new category, and no other listed ad moves.
-- That a count leaves an ad and its added slots on its list, and that a ruling on two single ads leaves
-  their corrections as a right verdict would have.
-- That upgrading a ledger from before ads had versions changes none of its ads or rulings.
-- That a thing is listed in one ad at a time, and the public list's order, contents and end dates.
-- That the whole server shows nobody another seller's unlisted ads or rulings, by running it with
-  and without them.
-- Crashes and simultaneous requests. slow/ has a script for 200 versions of a full-size bundle,
-  where a submission, or a grant that sends one, takes about a second. It can take twice that while
-  ended ads' weeks run.
+None of these is proved, and the known faults above are exceptions to them.
+
+- **Wording.** The tests have examples of which ads are alike, which titles tell two apart, which
+  prices make a bundle, and which part of a bundle repeats which item. A look-alike isn't taken for a
+  bundle of the listed ads that it mentions. A bundle in one paragraph gets the answers that it gets
+  in lines. For every assigned character, other capitals, spacing or punctuation still make a copy.
+- **Counts.** The titles protect an ad that's counted as one item from a submission with prices, and
+  by way of a version that's a bundle. A counted ad's items each have a slot when they're posted
+  alone, as far as the count goes, even with some of its other prices. A count that replaces a wrong
+  one costs what it would have cost at first.
+- **The shortlist.** The closest ads are picked out before a submission is saved. That gives the
+  verdict that comparing every ad would, even if another ad arrives, is deleted or ends meanwhile, or
+  it's sent in one change with a ruling.
+- **Rulings.** A fair ruling is accepted, all the copies of its ads follow it, and it puts waiting
+  periods and the list as a right verdict would have. An ad's versions are found, and share their
+  slots when they're posted again. `different` undoes the weakest match, between bundles too. It's
+  refused if it would leave two ended ads joined, or revive an ad against its count.
+- **Appeals.** The queue has just the open appeals, in order, with the right `would_restore` and
+  `would_exceed`. A grant makes the ruling that was asked for, and a direct ruling grants just that.
+  An appeal is deleted with its account or its ad's record.
+- **Ended ads.** An ad that's posted again after its end waits out its week, and `different` lifts that.
+- **Categories.** Posting and correcting never put more than three of a seller's items on one list. A
+  corrected ad keeps its verdict, its appeals and the ends of its slots, and is on one public list.
+  Its edits and reposts go to its new category, and no other listed ad moves. A count leaves an ad and
+  its added slots on its list. A ruling on two single ads leaves their corrections as a right verdict
+  would have.
+- **The list.** A thing is listed in one ad at a time, and the public list has the right order,
+  contents and end dates.
+- **Old data.** Upgrading a ledger from before ads had versions changes none of its ads or rulings.
+- **The whole server.** It shows nobody another seller's unlisted ads or rulings, which is tested by
+  running it with and without them. It's also tested under crashes and simultaneous requests.
+- **Speed.** slow/ has a script for 200 versions of a full-size bundle, where a submission, or a grant
+  that sends one, takes about a second. It can take twice that while ended ads' weeks run.

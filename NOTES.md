@@ -1,56 +1,44 @@
 # Notes
 
 ## Rules that must always hold
-1. Nobody gets more free ads in a category than the limit, unless a moderator's ruling puts them over.
+README.md explains the terms. Its known faults and limits say where today's program falls short.
+
+1. Nobody gets more than three slots in a category, or three items on its list, unless a ruling puts
+   them over. The exception is the seller of a saved bundle, or one that a ruling has mixed, whose
+   items have their slots in several categories. They may fill its list's free slots, so that list can
+   have more until the bundle ends.
 2. Changing only capitals, spacing or punctuation never makes my ad new.
-3. An edit or a repost doesn't use a second slot, and keeps the original's waiting period.
+3. An edit or a repost doesn't use a second slot, and keeps the original's waiting period. If I delete
+   an ad and post it reworded, a swapped title word doesn't stop it being a repost.
 4. Nothing moves to the top more than once a week, whichever ad it's in.
-5. A ruling gives me back exactly what was wrongly taken: no less, no more, and only once.
+5. A ruling gives me back exactly what was wrongly taken, and only once. However many versions of my
+   ads are ruled on, bundles included, I pay for each item once.
 6. A ruling holds for that pair of ads, until a moderator rules on the same pair again. It binds no
    third ad, so a later ad may not be able to follow all of its rulings. In such a clash, `different`
    and a count always hold, and `same` gives way to them and to a later `same`.
-7. Only I can post, delete or move my ads, and only a moderator can rule on them. The one exception
-   is that granting my appeal on a held-back ad sends that ad again.
-8. If I delete an ad and post it reworded, a swapped title word doesn't stop it being a repost.
-9. If the titles tell my new item from a listed one, posting it doesn't take the listed one down.
-10. No reply to me has scores or phrases, or anything of another seller's that isn't on the list.
-11. However many versions of my ads are ruled on, bundles included, I pay for each item once.
-12. Nobody posts their way to more than three items on one category's list. The exception is the
-    seller of a saved bundle, or one that a ruling has mixed, whose items have their slots in several
-    categories. They may fill its list's free slots, so that list can have more until the bundle ends.
-13. My appeal is in the queue just while it's open, and is answered once at most.
-14. An appeal that isn't granted changes no slot, listing or waiting period.
-15. A grant posts only the ad that I appealed, and only as I could have myself.
-16. Correcting my ad's category changes none of its times.
-17. My ad is on one list at a time, and only I can correct its category.
-18. My ad that's counted as one item isn't taken down by posting one that the titles tell from it.
-    Rules 2 and 6 come first: a copy of an earlier version replaces it, as does one ruled the `same`.
-19. A ruling doesn't undo a correction that I was entitled to make, or apply it to another item.
+7. Only I can post, delete, move or correct my ads, and only a moderator can rule on them. The one
+   exception is that granting my appeal on a held-back ad sends just that ad again, and only as I could
+   have myself.
+8. If the titles tell my new item from a listed one, posting it doesn't take the listed one down. If
+   that's counted as one item, the same goes for a new bundle. Rules 2 and 6 come first: a copy of an
+   earlier version replaces it, as does an ad that's ruled the `same`.
+9. No reply to me has scores or phrases, or anything of another seller's that isn't on the list.
+10. My appeal is in the queue just while it's open, and is answered once at most. Unless it's granted,
+    it changes no slot, listing or waiting period.
+11. My ad is on one list at a time, and correcting its category changes none of its times.
+12. A ruling doesn't undo a correction that I was entitled to make, or apply it to another item.
 
 ## Other rules that a user would notice
 
-### Slots
-- A slot lasts 30 days from the first posting, and so does its ad. Deleting the ad doesn't give it back.
-- The weekly move is for each ad, and being posted as new counts as a move.
-- Each account is its own seller. Deleting one and joining again, even by the same name, gives a
-  fresh allowance and drops its rulings.
-
 ### Matching
-- An ad is *recent* while its 30 days are running, deleted or not. After that, the same ad is new.
-- An ad is a *copy* of a running one if its title, description and location have the same letters,
-  digits and currency signs, whatever its price and category. Accents and other symbols are ignored.
-- Any other ad is scored against each of the seller's recent ads, in every category. The score is
-  the percentage of shared wording, of which the titles are half. A close price adds up to 10 and a
-  distant one takes 15, the same location adds 5 and another takes 10, and different numbers in the
-  titles ("iPhone 12", "iPhone 13") take 35. The best score of 65 or more wins, and then the latest ad.
-  An ad that the titles rule out (README.md) is passed over.
-- Each version of a listed item is compared by itself, so a submission repeats the item if it
-  matches any version that the titles don't tell it from. They can tell it from an ad for the item
-  alone, but never from the item's line in a bundle. If the item is counted as one, though, telling it
-  from the listed ad is enough.
+- An ad that's no copy is scored against each of the seller's running ads, deleted or not, in every
+  category. The score is the percentage of shared wording, of which the titles are half. A close price
+  adds up to 10 and a distant one takes 15, the same location adds 5 and another takes 10, and different
+  numbers in the titles ("iPhone 12", "iPhone 13") take 35. The best score of 65 or more wins, and then
+  the latest ad.
+- Each version of a listed item is compared by itself. So unless the item is counted as one, a
+  submission repeats it if it matches any version that the titles don't tell it from.
 - An edit that adds a price to a counted ad has one more item, so it's a bundle until it's counted too.
-- A title word may be found inside a longer one, so "Mens winter coat" is an edit of a listed "Womens
-  winter coat".
 - In telling titles apart, a number that isn't a price is a word, and is never taken for a typo.
 - Filler words, synonyms and price talk are English. Other languages are compared word for word.
 - In telling whether prices make a bundle, a price's name is the words since the price before it, or
@@ -75,32 +63,33 @@
   that match each other, if the titles tell it from either. Nor does it join a listed item that the
   titles tell it from, if its title has a word that none of the joined ads has.
 - A wording that had several items last time has at least as many when it's sent again, and isn't
-  charged for those that still have a slot, unless rule 18 now keeps it from repeating them.
-- Sellers see which ads theirs repeats, but not the scores or phrases.
+  charged for those that still have a slot, unless rule 8 now keeps it from a counted one.
+- Sellers see which ads theirs repeats.
 
 ### The list
 - An edit or a repost gets a new id, and keeps the original's place, end and category.
-- A thing is on the list in one ad at a time. Posting one item of a bundle alone replaces the
-  bundle, and the other items can be posted again for nothing.
-- A bundle has the place and the end of its oldest item.
+- An item is on the list in one ad at a time. So posting one item of a bundle alone replaces the bundle,
+  and the other items can be posted again for nothing.
+- A bundle has the place of its oldest item.
+- The weekly move is for each ad, and being posted as new counts as a move. Only a listed ad can be
+  moved or deleted.
 - If a submission would have repeated an ad but for its having ended, and that ad's week is still
   running, it keeps that ad's `top_at` and `next_move_at`. It's still `new`, and takes a slot for a
   fresh 30 days. The same goes for each item of a bundle. One item that matches a whole bundle keeps
   the latest week in it.
 - Moderators see that match. A ruling of `different` on any version of each of the two lifts the wait.
-- A bundle whose items would have their slots in more than one category is `mixed_categories`, even
-  if it's over the limit too. Its new items count in the category that it was sent to.
-- The exception is where one running ad, listed or not, already offers all of those items, as a saved
+- A bundle that's both mixed and over the limit is `mixed_categories`. Its new items count in the
+  category that it was sent to.
+- A bundle isn't mixed if one running ad, listed or not, already offers all of its items, as a saved
   bundle or a ruling can bring about. The bundle then goes on that ad's list, wherever it was sent.
   A bundle that a correction has split doesn't count, unless a ruling has put it back on the list.
-- Only a listed ad can be deleted or moved.
-- An ad that's over the limit or mixed takes no slot, replaces nothing, and is never listed later by
+- An ad that's held back takes no slot, replaces nothing, and is never listed later by
   itself. The seller sends it again once a slot is free or a moderator has ruled.
 
 ### Correcting a category
 - The 24 hours run from the ad's oldest item, as its 30 days do. It may be corrected again in them.
 - It moves the slot of each item that the ad offers, and no other. So correcting one item that was
-  posted alone *splits* its old bundle, which is `mixed_categories` if it's sent again (rule 12).
+  posted alone *splits* its old bundle, which is `mixed_categories` if it's sent again (rule 1).
 - The ad, and each earlier one that offers nothing else, then counts as having been sent to the new
   category. So that's where a later ruling charges them, and what their appeals' wordings show. An ad
   that was held back stays as it was sent, and one that `different` parts from it is as it was before.
@@ -112,17 +101,11 @@
   other brings all of them there.
 
 ### Rulings
-- A ruling on a pair corrects the later ad, and a ruling on a copy corrects the ad that it copies.
-  The ads that repeat the corrected one follow it.
-- But if only other versions join two ads, `different` undoes the weakest match between them
-  (README.md), and corrects the ad that made it. It's refused if there's none that it may undo. The
-  ruling holds for the pair that the moderator named, and the reply shows the later of those.
-- That corrects one ad, so if two bundles share several items, it has to be on the way of each. The
-  ruling is refused if the pair would still share an item, even if they've ended.
+- A ruling on a pair fixes the later ad, or the one whose match it undoes. A ruling on a copy fixes the
+  ad that it copies. The ads that repeat the fixed one follow it.
+- `different` is refused if the pair would still share an item, even if they've ended.
 - `same` gives a slot back only on the ad that took it, and not on a rewording of that ad.
-- Two ads are *versions* if they offer just the same items, leaving counts aside. An ad that wasn't
-  listed when it was sent is nobody's version.
-- A lower count also corrects each version that has more items and no count of its own. A count is
+- A lower count also fixes each version that has more items and no count of its own. A count is
   lower if the ad has more items than that, or had before any count. That doesn't bind the other
   versions' wordings when they're posted again.
 - In an ad that was saved before ads had versions, a count that was as high as its number of
@@ -132,7 +115,7 @@
   version that has it.
 - An item that a count added goes with its ad if `different` moves that to another category. `same`
   moves only the item that it names.
-- The corrected ad has to be under 30 days old. For `same`, the earlier ad has to have been running
+- The fixed ad has to be under 30 days old. For `same`, the earlier ad has to have been running
   when the later one was posted.
 - `different` charges the slot from when the ad was posted, so `slots_restored` is negative. The ad
   gets the place that it would have had, and an ad that it wrongly replaced is listed again.
@@ -148,22 +131,18 @@
 - If `same` joins two listed ads, the later stays. If only one was listed, that one stays. An ad
   that was new then shows as a `repost`, either way.
 - A ruling applies for good to copies of its two ads. A rewording follows the ad that it's closest to.
-- `same` on the second item of an ended ad doesn't bind a running one-item ad with that wording.
 - An ad keeps an item that was ruled `same`, even if its wording no longer reads as a bundle.
 - A ruling is refused if it would undo one on another pair, or revive an ad whose copy is running
   or that hasn't the count that its wording was ruled to have.
 - `different` does revive an ended ad that's since been posted in other words. Both are then listed
   and charged, until a moderator rules them `same`.
-- No ruling makes an ad new that differs only in capitals, spacing or punctuation, even for "1.5 kW"
-  and "15 kW".
 - If a ruling shows that a seller owes a slot that they don't have, the ads stay up, and the seller
   is over the limit until enough slots end.
 
 ### Appeals
-- Ads count as one in an appeal's question if they have the letters, digits and currency signs that
-  make a copy, even in different months. `same` on any items of a pair is that pair's one question.
-- A withdrawn or expired appeal leaves its question free. An answered one closes it until that
-  appeal is deleted.
+- Ads with a copy's wording count as one in an appeal's question even in different months. `same` on
+  any items of a pair is that pair's one question.
+- An answered appeal closes its question only until that appeal is deleted.
 - An appeal's 30 days are those of the ad that was appealed, even if that's a copy or an edit.
 - A direct ruling is what was asked if it has the same decision, count and items, whichever of the
   pair it was sent to. It leaves no note, and if it grants the appeal, it sends a held-back ad again.
@@ -185,7 +164,8 @@
 - A submission gets 409 `busy`, and has to be sent again, if it would be judged against more than 30
   ads that it wasn't compared with beforehand, as when that many arrive meanwhile. If a slot ends or
   a moderator rules meanwhile, or the week of an ended ad that it's close to runs out, all of the
-  seller's ads count toward that. So they do if an item gains or loses rule 18's protection from it.
+  seller's ads count toward that. So they do if a counted item gains or loses rule 8's protection
+  from it.
 - A grant or a ruling that sends an ad again gets `busy` in the same way, and then changes nothing.
   Its own ruling doesn't count as one that was made meanwhile.
 - If another of the seller's ads arrives while a bundle is being compared, the bundle falls back on

@@ -281,6 +281,9 @@ above have cases where they aren't.
 - A submission adds to that number what its `slots` says, or nothing if it's held back. So an
   edit or a repost leaves it as it was. Deleting an ad frees no slot.
 - A copy of a running ad is never new, and takes no slot.
+- An edit or a repost that's no copy, and has no ruling on its wording, shares the slot of the very
+  item that it was matched with. It may get another of that bundle's slots only if both are in an ad
+  that's been left with fewer items than it was judged to have, as by a lower count.
 - A bundle that has ended or was held back is still a bundle when it's sent again. If it takes a
   slot, it shares each one that its items still have. This leaves out a wording with a ruling on it,
   and the slot of a counted ad that the titles protect from it.*
@@ -338,7 +341,8 @@ ad's category alone, if no correction or count has moved or added any of the sel
   wording was ruled `different` from, and offers as many things as its ruled count.
 - It also offers a running item that it was ruled the `same` as, even if that item's bundle has ended.
   This leaves out a clash with a `different`, with a later `same` on that item, or with a count
-  that's less than its number of `same` rulings. Rule 6 in NOTES.md gives the order in a clash.
+  that's less than its number of `same` rulings. Rule 6 in NOTES.md gives the order in a clash. It also
+  leaves out an item that the latest posting of that bundle no longer has, as in the last known fault.
 
 **Titles**
 - A submission doesn't take down a listed item if the titles tell it from every ad that has offered
